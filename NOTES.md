@@ -1,0 +1,15 @@
+# Notes
+
+## Open questions
+SPEC.md doesn't say. Each has the answer that the program uses for now.
+- **Is a ride that nobody assigned repaid?** Yes, if an open order asks for it, and it gives an unconfirmed leg a witness that it didn't have.
+- **What makes two trips the same ride?** One volunteer, and times that overlap. The service can't tell that a time or a fare is false, so coordinators should look over the repayments before they pay.
+- **What are the times of day?** Four fixed bands of Accra time. A whole trip counts in the band in which the rider boarded, so an assigned rider has to board within the assigned band.
+
+## Rules that must always hold
+1. A leg is confirmed only when two different volunteers report it in the same direction and time band.
+2. A rider is never taken as a witness to a leg that they didn't list.
+3. No ride is repaid twice.
+4. A ride that was assigned while its legs were open is repaid, even if someone else finishes them first.
+5. A report never hides a leg that still needs a witness.
+6. A volunteer never sees another's trips or money, and only a coordinator orders, assigns or pays.
