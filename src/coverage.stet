@@ -1,0 +1,74 @@
+// Which legs are confirmed, and which still need a witness. A Coverage is about one survey, which
+// is one route in one direction and one time band.
+import ./alignment { Stretch }
+
+pub data Witness { leg: Int, volunteer_id: Int }
+pub data Coverage { leg_count: Size, witnesses: List<Witness> }
+
+spec fn has_two_volunteers(witnesses: [Witness], leg: Int) -> Bool {
+  any first in witnesses {
+    any second in witnesses {
+      first.leg == leg and second.leg == leg and first.volunteer_id != second.volunteer_id
+    }
+  }
+}
+
+pub fn Coverage.is_confirmed(self, leg: Int) -> Bool {
+  claim result == has_two_volunteers(@witnesses, leg)
+
+  first = @witnesses.first_where(witness => witness.leg == leg) else return false
+  @witnesses.any(other => other.leg == leg and other.volunteer_id != first.volunteer_id)
+}
+
+// However often one volunteer reports a leg, that doesn't confirm it.
+pub proof fn nobody_confirms_alone(coverage: Coverage, leg: Int, volunteer_id: Int) {
+  require every witness in coverage.witnesses {
+    if witness.leg == leg { witness.volunteer_id == volunteer_id }
+  }
+
+  claim not coverage.is_confirmed(leg)
+}
+
+// Whether this volunteer's report would bring the leg closer to being confirmed.
+pub fn Coverage.needs(self, leg: Int, volunteer_id: Int) -> Bool {
+  claim result
+    == (not has_two_volunteers(@witnesses, leg)
+      and not @witnesses.has(Witness { leg, volunteer_id }))
+
+  not @is_confirmed(leg) and not @witnesses.has(Witness { leg, volunteer_id })
+}
+
+// Returns the legs that a trip is credited with, out of those that it reports.
+pub fn Coverage.credits(self, reported: [Int], volunteer_id: Int) -> List<Int> {
+  claim every leg in result { reported.has(leg) and @needs(leg, volunteer_id) }
+  claim every leg in reported {
+    if @needs(leg, volunteer_id) { result.has(leg) }
+  }
+
+  reported.filter(leg => @needs(leg, volunteer_id))
+}
+
+// Returns each run of unconfirmed legs, in the order of the route.
+pub fn Coverage.unconfirmed_stretches(self) -> List<Stretch> {
+  // No leg that needs a witness is left out, and no other is listed.
+  claim every leg in 0..@leg_count {
+    result.any(stretch => stretch.has_leg(leg)) == not has_two_volunteers(@witnesses, leg)
+  }
+
+  var stretches = List<Stretch>(), start = 0
+  for leg in 0..@leg_count {
+    invariant 0 <= start <= leg
+    invariant every stretch in stretches { stretch.end <= start }
+    invariant every done in start..leg { not has_two_volunteers(@witnesses, done) }
+    invariant every done in 0..start {
+      stretches.any(stretch => stretch.has_leg(done)) == not has_two_volunteers(@witnesses, done)
+    }
+
+    if not @is_confirmed(leg) { continue }
+    if start < leg { stretches.push(Stretch { start, end: leg }) }
+    start = leg + 1
+  }
+
+  if start < @leg_count { stretches.push(Stretch { start, end: @leg_count }) }
+  stretches
+}
