@@ -13,3 +13,7 @@ SPEC.md doesn't say. Each has the answer that the program uses for now.
 4. A ride that was assigned while its legs were open is repaid, even if someone else finishes them first.
 5. A report never hides a leg that still needs a witness.
 6. A volunteer never sees another's trips or money, and only a coordinator orders, assigns or pays.
+
+## Other rules
+- Stops' names are compared without regard to case or spacing. A misspelled one is another stop.
+- A route can't be changed. To correct one, or to survey it afresh, add it again.

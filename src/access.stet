@@ -6,6 +6,7 @@ import keys
 import sql { Row }
 import server/auth
 import server/http { Staff }
+import server/row_ids
 import server/tables
 
 // ## Callers
@@ -50,3 +51,17 @@ Accounts is tables.OfMember {
 pub fn accounts(coordinator: Coordinator) -> sql.Writable<Accounts, sql.Everyone> {
   Accounts.whole().for_staff(coordinator)
 }
+
+// ## What everyone may read, and coordinators write
+
+pub type Routes {}
+Routes is tables.Shared { name = "route" }
+
+// This allows an `Id<Routes>`, which a change needs if it replies with the row's text.
+pub Routes is row_ids.Table {
+  Key = Int
+  fn column() -> row_ids.Column { Routes.whole().ids_in("id") }
+}
+
+pub fn routes() -> sql.Rows<Routes> { Routes.rows().read_only() }
+pub fn editable_routes(_: Coordinator) -> sql.Writable<Routes, sql.Everyone> { Routes.rows() }

@@ -1,13 +1,13 @@
 import keys
 import server/scenarios { anonymous }
-import ./scene { add_person, admin, with_server }
+import ./scene { new_person, admin, with_server }
 
 with scenarios
 with Keys, KeyChecks = scene.fake_keys()
 
 test "only a coordinator lists accounts or hands out tokens" {
   with_server(() => {
-    (ama, efua) = (add_person("Ama"), add_person("Efua", "coordinator"))
+    (ama, efua) = (new_person("Ama"), new_person("Efua", "coordinator"))
     expect anonymous().get("/accounts").status() == 401
     expect ama.client.get("/accounts").status() == 403
     expect ama.client.post("/accounts/{efua.id}/token", "").status() == 403
@@ -18,7 +18,7 @@ test "only a coordinator lists accounts or hands out tokens" {
 
 test "a new token ends the last one" {
   with_server(() => {
-    efua = add_person("Efua", "coordinator")
+    efua = new_person("Efua", "coordinator")
     expect admin().post("/accounts/{efua.id}/token", "").status() == 201
     expect efua.client.get("/accounts").status() == 401
     expect admin().post("/accounts/99/token", "").status() == 404

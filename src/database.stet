@@ -24,5 +24,15 @@ pub Migrations is db.Schema {
         insert into account (name, role) values ('admin', 'coordinator')
         """,
     ),
+    db.step(
+      "create_route",
+      """
+        create table route (
+          id bigserial primary key,
+          name text not null,
+          outbound text[] not null,
+          inbound text[] not null)
+        """,
+    ),
   ]
 }

@@ -12,9 +12,11 @@ import server/http
 import ./access { Role }
 import ./accounts
 import ./database
+import ./bus_routes
 
 fn add_routes(edit router: http.Router<Text>) {
   accounts.add_routes(edit router)
+  bus_routes.add_routes(edit router)
   router.health("/healthz", () => true)
 }
 
@@ -28,7 +30,8 @@ pub fn main() {
     fail config.invalid("ADMIN_TOKEN", "it's under 16 bytes, so it could be guessed")
   }
 
-  http_config = http.Config { max_body: 65_536, staff_role: Int(Role.coordinator) }
+  // The longest route fits, even if each character of its stops' names is escaped.
+  http_config = http.Config { max_body: 512 << 10, staff_role: Int(Role.coordinator) }
 
   // Check the settings first, since a migration can't be undone.
   http_config.validate(host)

@@ -25,8 +25,16 @@ pub fn admin() -> TestClient { with_token("admin", admin_token) }
 
 pub data Person { id: Int, client: TestClient }
 
-pub fn add_person(name: Str, role: Str = "volunteer") -> Person {
+pub fn new_person(name: Str, role: Str = "volunteer") -> Person {
   body = json.object().put("name", name).put("role", role).finish()
   id = admin().post("/accounts", body).int_at("id")
   Person { id, client: with_token(name, admin().post("/accounts/{id}/token", "").text_at("token")) }
+}
+
+// In these tests, each letter is the name of a stop.
+pub fn stops(letters: Str) -> List<Text> { letters.char_list().map(letter => "{letter}") }
+
+pub fn new_route(letters: Str) -> Int {
+  body = json.object().put("name", letters).put("outbound", stops(letters)).finish()
+  admin().post("/routes", body).int_at("id")
 }
