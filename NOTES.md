@@ -17,3 +17,4 @@ SPEC.md doesn't say. Each has the answer that the program uses for now.
 ## Other rules
 - Stops' names are compared without regard to case or spacing. A misspelled one is another stop.
 - A route can't be changed. To correct one, or to survey it afresh, add it again.
+- Orders that name the same route, direction and band share one survey, and its confirmed legs.

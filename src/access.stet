@@ -65,3 +65,29 @@ pub Routes is row_ids.Table {
 
 pub fn routes() -> sql.Rows<Routes> { Routes.rows().read_only() }
 pub fn editable_routes(_: Coordinator) -> sql.Writable<Routes, sql.Everyone> { Routes.rows() }
+
+pub type Surveys {}
+Surveys is tables.Shared { name = "survey" }
+
+pub fn surveys() -> sql.Rows<Surveys> { Surveys.rows().read_only() }
+pub fn editable_surveys(_: Coordinator) -> sql.Writable<Surveys, sql.Everyone> { Surveys.rows() }
+
+pub type Orders {}
+Orders is tables.Shared { name = "survey_order" }
+
+pub Orders is row_ids.Table {
+  Key = Int
+  fn column() -> row_ids.Column { Orders.whole().ids_in("id") }
+}
+
+pub fn orders() -> sql.Rows<Orders> { Orders.rows().read_only() }
+pub fn editable_orders(_: Coordinator) -> sql.Writable<Orders, sql.Everyone> { Orders.rows() }
+
+pub type OrderSurveys {}
+OrderSurveys is tables.Shared { name = "order_survey" }
+
+pub fn order_surveys() -> sql.Rows<OrderSurveys> { OrderSurveys.rows().read_only() }
+
+pub fn editable_order_surveys(_: Coordinator) -> sql.Writable<OrderSurveys, sql.Everyone> {
+  OrderSurveys.rows()
+}

@@ -34,5 +34,26 @@ pub Migrations is db.Schema {
           inbound text[] not null)
         """,
     ),
+    db.step(
+      "create_order",
+      """
+        create table survey (
+          id bigserial primary key,
+          route_id bigint not null references route,
+          direction text not null check (direction in ('outbound', 'inbound')),
+          band text not null check (band in ('morning', 'midday', 'evening', 'night')),
+          unique (route_id, direction, band));
+        create table survey_order (
+          id bigserial primary key,
+          title text not null,
+          issued_at timestamptz not null default now(),
+          closed_at timestamptz);
+        create table order_survey (
+          order_id bigint not null references survey_order,
+          survey_id bigint not null references survey,
+          primary key (order_id, survey_id));
+        create index order_by_survey on order_survey (survey_id)
+        """,
+    ),
   ]
 }

@@ -1,9 +1,9 @@
 // What the scenes share. A scene runs the real server beside an empty database, on a simulated
 // network and clock, which starts on 2027-03-01 at 09:00.
-import json
+import json { Json }
 import keys { FakeKeys }
 import server/db { Schema }
-import server/scenarios { TestClient, as_user }
+import server/scenarios { Reply, TestClient, as_user }
 import server/test_db
 import ./database
 import ./main
@@ -37,4 +37,12 @@ pub fn stops(letters: Str) -> List<Text> { letters.char_list().map(letter => "{l
 pub fn new_route(letters: Str) -> Int {
   body = json.object().put("name", letters).put("outbound", stops(letters)).finish()
   admin().post("/routes", body).int_at("id")
+}
+
+data Target is Json { route_id: Int, direction: Text, band: Text }
+
+// Takes a direction and a band for each survey.
+pub fn new_order(route_id: Int, surveys: [(Str, Str)]) -> Reply {
+  targets = surveys.map(((direction, band)) => Target { route_id, direction, band })
+  admin().post("/orders", json.object().put("title", "March").put("surveys", targets).finish())
 }
