@@ -18,3 +18,6 @@ SPEC.md doesn't say. Each has the answer that the program uses for now.
 - Stops' names are compared without regard to case or spacing. A misspelled one is another stop.
 - A route can't be changed. To correct one, or to survey it afresh, add it again.
 - Orders that name the same route, direction and band share one survey, and its confirmed legs.
+- A rider reports a leg only by listing its two stops in order, with none between.
+- A trip is refused if no order had named its survey by the time it ended, if it covers no leg of the route, or if it ends earlier on the route than it began.
+- A trip's stops and times can't be changed once it's accepted.

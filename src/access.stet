@@ -1,13 +1,15 @@
 // Who is calling, and which rows they may reach. A statement takes each table from one of these
 // functions, so a handler can't forget whose rows they are.
 
+import error
 import json { Json }
 import keys
 import sql { Row }
 import server/auth
-import server/http { Staff }
+import server/http { MaybeStaff, SignedIn, Staff }
 import server/row_ids
 import server/tables
+import server/verbs
 
 // ## Callers
 
@@ -17,6 +19,22 @@ pub Role is Json
 pub Role is Row
 
 pub type Coordinator = Staff<Text>
+
+// Coordinators approve the repayments, so they can't ride under the same account.
+pub check Volunteer { pub readonly id: Int, caller: SignedIn<Text> }
+
+pub Volunteer is verbs.Caller<Text> {
+  checks = ["volunteer"]
+
+  fn admit(take by: SignedIn<Text>, _: (), edit _tx: verbs.NoDatabase) -> Volunteer {
+    if by.role != Int(Role.volunteer) { fail error.forbidden("Only a volunteer can do that.") }
+    Volunteer { id: account_id(by), caller: by }
+  }
+}
+
+pub fn account_id(caller: SignedIn<Text>) -> Int {
+  caller.id.to_int() else panic("sign_in names each caller by their account's id")
+}
 
 // The first migration adds this account, which is a coordinator's.
 const admin_id: Str = "1"
@@ -90,4 +108,35 @@ pub fn order_surveys() -> sql.Rows<OrderSurveys> { OrderSurveys.rows().read_only
 
 pub fn editable_order_surveys(_: Coordinator) -> sql.Writable<OrderSurveys, sql.Everyone> {
   OrderSurveys.rows()
+}
+
+// ## What riders report
+
+pub type Trips {}
+
+Trips is tables.OfMember {
+  name = "trip"
+  member_column = "volunteer_id"
+}
+
+pub Trips is row_ids.Table {
+  Key = Int
+  fn column() -> row_ids.Column { Trips.whole().ids_in("id") }
+}
+
+pub fn own_trips(rider: Volunteer) -> sql.Writable<Trips> { Trips.writable(rider.caller.owner()) }
+
+pub fn visible_trips(user: MaybeStaff<Text>) -> sql.Rows<Trips> {
+  if user.staff is some(staff) { return Trips.whole().for_staff(staff).read_only() }
+  Trips.readable(user.caller.owner())
+}
+
+// Whether a leg is confirmed depends on everyone's reports, so any route may read these.
+pub type Witnesses {}
+Witnesses is tables.Shared { name = "witness" }
+
+pub fn witnesses() -> sql.Rows<Witnesses> { Witnesses.rows().read_only() }
+
+pub fn own_witnesses(rider: Volunteer) -> sql.Writable<Witnesses, sql.Everyone> {
+  Witnesses.rows().restrict_to("volunteer_id = {rider.id}")
 }

@@ -1,8 +1,11 @@
 // Which legs are confirmed, and which still need a witness. A Coverage is about one survey, which
 // is one route in one direction and one time band.
+import sql { Row }
 import ./alignment { Stretch }
 
 pub data Witness { leg: Int, volunteer_id: Int }
+pub Witness is Row
+
 pub data Coverage { leg_count: Size, witnesses: List<Witness> }
 
 spec fn has_two_volunteers(witnesses: [Witness], leg: Int) -> Bool {

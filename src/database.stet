@@ -55,5 +55,42 @@ pub Migrations is db.Schema {
         create index order_by_survey on order_survey (survey_id)
         """,
     ),
+    // Nobody is on two buses at once, so a trip that overlaps its rider's other one is the same
+    // ride. The volunteer's id is made a range so that the constraint needs no extension.
+    db.step(
+      "create_trip",
+      """
+        create table trip (
+          id bigserial primary key,
+          volunteer_id bigint not null references account,
+          survey_id bigint not null references survey,
+          boarded_at timestamptz not null,
+          alighted_at timestamptz not null check (boarded_at < alighted_at),
+          fare numeric(6, 2) not null check (fare >= 0),
+          stops text[] not null,
+          reported_legs bigint[] not null,
+          credited_legs bigint[] not null check (credited_legs <@ reported_legs),
+          submitted_at timestamptz not null default now(),
+          unique (volunteer_id, id, survey_id),
+          constraint one_ride_at_a_time exclude using gist (
+            int8range(volunteer_id, volunteer_id, '[]') with &&,
+            tstzrange(boarded_at, alighted_at) with &&));
+        create index trip_by_submission on trip (volunteer_id, submitted_at);
+        create index trip_by_survey on trip (survey_id, id)
+        """,
+    ),
+    // A witness is the rider of a trip in the same survey, and so in the same direction and band.
+    db.step(
+      "create_witness",
+      """
+        create table witness (
+          survey_id bigint not null,
+          leg bigint not null,
+          volunteer_id bigint not null,
+          trip_id bigint not null,
+          primary key (survey_id, leg, volunteer_id),
+          foreign key (volunteer_id, trip_id, survey_id) references trip (volunteer_id, id, survey_id))
+        """,
+    ),
   ]
 }

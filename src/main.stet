@@ -12,6 +12,7 @@ import server/http
 import ./access { Role }
 import ./accounts
 import ./database
+import ./trips
 import ./orders
 import ./bus_routes
 
@@ -19,6 +20,7 @@ fn add_routes(edit router: http.Router<Text>) {
   accounts.add_routes(edit router)
   bus_routes.add_routes(edit router)
   orders.add_routes(edit router)
+  trips.add_routes(edit router)
   router.health("/healthz", () => true)
 }
 

@@ -3,7 +3,7 @@
 import json { Json }
 import keys { FakeKeys }
 import server/db { Schema }
-import server/scenarios { Reply, TestClient, as_user }
+import server/scenarios { Reply, TestClient, as_user, checkpoint, move_clock }
 import server/test_db
 import ./database
 import ./main
@@ -45,4 +45,42 @@ data Target is Json { route_id: Int, direction: Text, band: Text }
 pub fn new_order(route_id: Int, surveys: [(Str, Str)]) -> Reply {
   targets = surveys.map(((direction, band)) => Target { route_id, direction, band })
   admin().post("/orders", json.object().put("title", "March").put("surveys", targets).finish())
+}
+
+pub data MorningSurvey { id: Int, route_id: Int, order_id: Int }
+
+// Adds a route, and orders it outbound in the morning, which lasts for a scene's first hour.
+pub fn morning_survey(letters: Str) -> MorningSurvey {
+  route_id = new_route(letters)
+  order = new_order(route_id, [("outbound", "morning")])
+  MorningSurvey { id: order.int_at("surveys.0.id"), route_id, order_id: order.int_at("id") }
+}
+
+pub type Amount = Decimal(2)
+
+pub data Ride is Json {
+  route_id: Int,
+  direction: Text = "outbound",
+  boarded_at: Moment,
+  alighted_at: Moment,
+  fare: Amount = 4.50,
+  stops: List<Text>,
+}
+
+// Moves the clock to the end of the ride.
+pub fn take_ride(survey: MorningSurvey, letters: Str, length: Duration = 1m) -> Ride {
+  boarded_at = Moment.from_ms(checkpoint().at)
+  move_clock(length)
+  Ride {
+    route_id: survey.route_id,
+    boarded_at,
+    alighted_at: boarded_at + length,
+    stops: stops(letters),
+  }
+}
+
+pub fn Person.submits(self, ride: Ride) -> Reply { @client.post("/trips", json.encode(ride)) }
+
+pub fn Person.rides(self, survey: MorningSurvey, letters: Str) -> Reply {
+  @submits(take_ride(survey, letters))
 }

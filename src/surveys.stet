@@ -5,6 +5,7 @@ import sql { Row }
 import server/db { Tx }
 import ./access
 import ./bands { Band }
+import ./coverage { Coverage, Witness }
 
 pub type Direction = outbound | inbound
 pub Direction is Json
@@ -27,4 +28,30 @@ pub fn of_order(edit tx: Tx, order_id: Int) -> List<Survey> {
     "id in (select link.survey_id from {access.order_surveys()} link where link.order_id = {order_id})"
   )
   tx.all<Survey>("select * from {named} survey order by id")
+}
+
+// Returns the survey if an order had named it by that time, even one that has closed since.
+pub fn ordered_before(
+  edit tx: Tx,
+  route_id: Int,
+  direction: Direction,
+  band: Band,
+  moment: Moment,
+) -> Survey? {
+  tx.one<Survey>("""
+    select * from {all()} survey
+    where route_id = {route_id} and direction = {direction} and band = {band} and exists (
+      select 1 from {access.order_surveys()} link join {access.orders()} on survey_order.id = link.order_id
+      where link.survey_id = survey.id and survey_order.issued_at <= {moment})
+    """)
+}
+
+// Only the reports that were credited are witnesses, so this reads at most two rows for each leg.
+pub fn Survey.coverage(self, edit tx: Tx) -> Coverage {
+  witnesses = tx.all<Witness>("""
+    select leg, volunteer_id from {access.witnesses()} where survey_id = {@id}
+    order by leg, trip_id
+    """)
+
+  Coverage { leg_count: @stops.size - 1, witnesses }
 }

@@ -1,0 +1,142 @@
+// Volunteers submit trips, which are aligned with the route and credited with legs.
+import error
+import json { Json }
+import sql { Row }
+import server/db { Page, Tx }
+import server/http { Created, MaybeStaff }
+import server/owned
+import server/row
+import server/row_ids { Id }
+import server/verbs { Verbs }
+import ./access { Trips, Volunteer }
+import ./alignment { Stretch }
+import ./bands
+import ./names { Stops }
+import ./surveys { Direction, Survey }
+
+pub fn add_routes(edit router: http.Router<Text>) {
+  router.read("GET /trips", list_trips)
+  router.query("GET /trips/:id", show_trip)
+  router.change("POST /trips", submit_trip)
+}
+
+type Cedis = Decimal(2)
+type Fare = Cedis where 0 <= it <= 1000
+
+data Trip is Json, Row {
+  id: Id<Trips>,
+  volunteer_id: Int,
+  survey_id: Int,
+  boarded_at: Moment,
+  alighted_at: Moment,
+  fare: Fare,
+  stops: List<Text>,
+  reported_legs: List<Int>,
+  credited_legs: List<Int>,
+}
+
+data Filter is http.Query { survey_id: Int? = none }
+
+fn list_trips(user: MaybeStaff<Text>, filter: Filter, paging: owned.Wanted<100>) -> Page<Trip> {
+  var rows = access.visible_trips(user)
+  if filter.survey_id is some(survey_id) { rows = rows.where("survey_id = {survey_id}") }
+  db.page<Trip>(rows, "id", paging.page())
+}
+
+fn show_trip(user: MaybeStaff<Text>, edit tx: Tx, id: Int) -> Trip {
+  error.found(tx.find<Trip>(access.visible_trips(user), id))
+}
+
+data NewTrip is Json {
+  route_id: Int,
+  direction: Direction,
+  boarded_at: Moment,
+  alighted_at: Moment,
+  fare: Fare,
+  stops: Stops,
+}
+
+fn submit_trip(rider: Volunteer, edit tx: Tx, new: NewTrip) -> Created<Trip> {
+  check_times(new.boarded_at, new.alighted_at, Clock.now())
+  check_quota(rider, edit tx)
+  band = bands.band_at(new.boarded_at)
+  survey = surveys.ordered_before(edit tx, new.route_id, new.direction, band, new.alighted_at)
+    else fail error.new(
+      422,
+      "No order had asked for this route, direction and time band.",
+      code: "not_ordered",
+    )
+
+  (expected, listed) = (names.stop_keys(survey.stops), names.stop_keys(new.stops))
+  _ = covered_stretch(expected, listed)
+  reported = alignment.reported_legs(expected, listed)
+  credited = survey.coverage(edit tx).credits(reported, rider.id)
+
+  stops: List<Text> = new.stops
+  inserted = tx.execute_one<Trip>("""
+    insert into {access.own_trips(rider)}
+      (survey_id, boarded_at, alighted_at, fare, stops, reported_legs, credited_legs)
+    values ({survey.id}, {new.boarded_at}, {new.alighted_at}, {new.fare}, {stops}::text[],
+      {reported}::bigint[], {credited}::bigint[])
+    returning *
+    """) catch e {
+    fail explain_overlap(e)
+  }
+
+  trip = row.required(inserted)
+  add_witnesses(rider, edit tx, trip)
+  Created(trip)
+}
+
+// A mistyped date would otherwise make a ride so long that it overlapped the rider's next ones.
+const longest_ride = 12h
+
+// A phone's clock may be this far ahead of the server's.
+const clock_slack = 5m
+
+fn check_times(boarded_at: Moment, alighted_at: Moment, now: Moment) {
+  error.check(boarded_at < alighted_at, "A ride has to end after it begins.")
+  error.check(alighted_at - boarded_at <= longest_ride, "A ride can't last over 12 hours.")
+  error.check(alighted_at <= now + clock_slack, "A ride can't end in the future.")
+}
+
+const trips_per_day = 100
+
+fn check_quota(rider: Volunteer, edit tx: Tx) {
+  submitted = row.required(
+    tx.one<Int>("select count(*) from {access.own_trips(rider)} where submitted_at > now() - {24h}")
+  )
+
+  if submitted >= trips_per_day {
+    fail error.new(429, "That's too many trips for one day.", code: "over_quota")
+  }
+}
+
+// A trip that doesn't fit isn't saved, so its rider can put it right and send it again.
+fn covered_stretch(expected: [Text], listed: [Text]) -> Stretch {
+  alignment.covered_stretch(expected, listed) catch misfit {
+    fail match misfit {
+      :off_route => error.new(422, "Those stops cover no leg of the route.", code: "off_route")
+      :wrong_direction => error.new(422, "Those stops run the other way.", code: "wrong_direction")
+    }
+  }
+}
+
+fn explain_overlap(take e: error.Error) -> error.Error {
+  if e.cause != :duplicate("one_ride_at_a_time") { return e }
+  error.conflict("You've already submitted a ride at that time.", code: "same_ride")
+}
+
+data NewWitness is Row { survey_id: Int, leg: Int, volunteer_id: Int, trip_id: Int }
+
+fn add_witnesses(rider: Volunteer, edit tx: Tx, trip: Trip) {
+  _ = tx.insert_all(
+    access.own_witnesses(rider),
+    trip.credited_legs.map(leg => NewWitness {
+      survey_id: trip.survey_id,
+      leg,
+      volunteer_id: rider.id,
+      trip_id: trip.id.value,
+    }),
+  )
+}

@@ -1,0 +1,116 @@
+import keys
+import tasks
+import server/scenarios { move_clock }
+import ./scene {
+  Ride, admin, morning_survey, new_order, new_person, new_route, take_ride, with_server,
+}
+
+with scenarios
+with Keys, KeyChecks = scene.fake_keys()
+
+test "partial rides are credited until each leg has two volunteers" {
+  with_server(() => {
+    (ama, kofi, yaw) = (new_person("Ama"), new_person("Kofi"), new_person("Yaw"))
+    survey = morning_survey("ABCDE")
+    expect ama.rides(survey, "ABC").json_at("credited_legs") == "[0,1]"
+    expect ama.rides(survey, "ABCD").json_at("credited_legs") == "[2]"
+    expect kofi.rides(survey, "bcxe").json_at("credited_legs") == "[1]"
+
+    last = yaw.rides(survey, "ABCDE")
+    expect last.json_at("reported_legs") == "[0,1,2,3]"
+    expect last.json_at("credited_legs") == "[0,2,3]"
+  })
+}
+
+test "a volunteer sees only their own trips, and a coordinator sees all but submits none" {
+  with_server(() => {
+    (ama, kofi, survey) = (new_person("Ama"), new_person("Kofi"), morning_survey("ABC"))
+    id = ama.rides(survey, "AB").int_at("id")
+    expect ama.client.get("/trips/{id}").json_at("fare") == "4.50"
+    expect kofi.client.get("/trips/{id}").status() == 404
+    expect kofi.client.get("/trips").int_at("items.size") == 0
+    expect admin().get("/trips?survey_id={survey.id}").int_at("items.size") == 1
+    expect admin().get("/trips?survey_id=99").int_at("items.size") == 0
+    expect new_person("Efua", "coordinator").rides(survey, "AB").status() == 403
+  })
+}
+
+test "a trip that doesn't fit is refused, and can be sent again once it's put right" {
+  with_server(() => {
+    (ama, survey) = (new_person("Ama"), morning_survey("ABC"))
+    ride = take_ride(survey, "AB")
+    expect ama.submits(Ride { ..ride, stops: ["B", "A"] }).text_at("code") == "wrong_direction"
+    expect ama.submits(Ride { ..ride, stops: ["X", "Y"] }).text_at("code") == "off_route"
+    expect ama.submits(Ride { ..ride, direction: "inbound" }).text_at("code") == "not_ordered"
+    expect ama.submits(Ride { ..ride, fare: -0.01 }).status() == 400
+    expect ama.submits(Ride { ..ride, alighted_at: ride.boarded_at }).status() == 400
+    expect ama.submits(Ride { ..ride, alighted_at: ride.alighted_at + 6m }).status() == 400
+    expect ama.submits(Ride { ..ride, boarded_at: ride.boarded_at - 24h }).status() == 400
+    expect ama.submits(ride).status() == 201
+  })
+}
+
+test "a ride that was over before the order, or began in another band, wasn't ordered" {
+  with_server(() => {
+    (ama, survey) = (new_person("Ama"), morning_survey("ABC"))
+    ride = take_ride(survey, "AB")
+    earlier = Ride { ..ride, boarded_at: ride.boarded_at - 1h, alighted_at: ride.alighted_at - 1h }
+    expect ama.submits(earlier).text_at("code") == "not_ordered"
+
+    move_clock(1h)
+    expect ama.rides(survey, "AB").text_at("code") == "not_ordered"
+    expect ama.submits(Ride { ..ride, alighted_at: ride.alighted_at + 1h }).status() == 201
+  })
+}
+
+test "a ride is taken once, even with other stops, other times or another route" {
+  with_server(() => {
+    (ama, survey, other) = (new_person("Ama"), morning_survey("ABC"), morning_survey("ABD"))
+    ride = take_ride(survey, "AB")
+    expect ama.submits(ride).status() == 201
+    for again in [
+      ride,
+      Ride { ..ride, stops: ["B", "C"] },
+      Ride { ..ride, boarded_at: ride.alighted_at - 1ms, alighted_at: ride.alighted_at + 1m },
+      Ride { ..ride, route_id: other.route_id },
+    ] {
+      expect ama.submits(again).text_at("code") == "same_ride"
+    }
+
+    next = Ride { ..ride, boarded_at: ride.alighted_at, alighted_at: ride.alighted_at + 1m }
+    expect ama.submits(next).status() == 201
+    expect new_person("Kofi").submits(ride).status() == 201
+  })
+}
+
+test "when a ride is sent twice at once, it's taken once" {
+  with_server(() => {
+    (ama, ride) = (new_person("Ama"), take_ride(morning_survey("AB"), "AB"))
+    replies = simulate(only: [], () => tasks.map_index(2, _ => ama.submits(ride)))
+    expect replies.map(reply => reply.status()).sorted() == [201, 409]
+    expect replies.any(reply => reply.contains("same_ride"))
+  })
+}
+
+test "when three volunteers report a leg at once, two are credited" {
+  with_server(() => {
+    riders = ["Ama", "Kofi", "Yaw"].map(name => new_person(name))
+    ride = take_ride(morning_survey("AB"), "AB")
+    replies = simulate(only: [], () => tasks.map_index(3, i => riders[i].submits(ride)))
+    expect replies.sum(reply => reply.int_at("credited_legs.size")) == 2
+  })
+}
+
+test "a volunteer may submit a hundred trips in a day" {
+  with_server(() => {
+    (ama, survey) = (new_person("Ama"), morning_survey("AB"))
+    for _ in 0..100 {
+      expect ama.submits(take_ride(survey, "AB", 1s)).status() == 201
+    }
+
+    ride = take_ride(survey, "AB")
+    expect ama.submits(ride).status() == 429
+    move_clock(24h)
+    expect ama.submits(ride).status() == 201
+  })
+}
