@@ -12,6 +12,7 @@ import server/http
 import ./access { Role }
 import ./accounts
 import ./database
+import ./reports
 import ./trips
 import ./orders
 import ./bus_routes
@@ -21,6 +22,7 @@ fn add_routes(edit router: http.Router<Text>) {
   bus_routes.add_routes(edit router)
   orders.add_routes(edit router)
   trips.add_routes(edit router)
+  reports.add_routes(edit router)
   router.health("/healthz", () => true)
 }
 

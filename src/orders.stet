@@ -12,6 +12,7 @@ import server/verbs { Verbs }
 import ./access { Coordinator, Orders }
 import ./bands { Band }
 import ./names { Name }
+import ./reports { Progress }
 import ./surveys { Direction }
 
 pub fn add_routes(edit router: http.Router<Text>) {
@@ -27,22 +28,20 @@ fn list_orders(_: SignedIn<Text>, paging: owned.Wanted<100>) -> Page<Order> {
   db.page<Order>(access.orders(), "id", paging.page())
 }
 
-data Ordered { id: Int, route_id: Int, direction: Direction, band: Band }
-data OrderView is Json { order: format.Flat<Order>, surveys: List<Ordered> }
+data OrderView is Json { order: format.Flat<Order>, is_filled: Bool, surveys: List<Progress> }
 
 fn show_order(_: SignedIn<Text>, edit tx: Tx, id: Int) -> OrderView {
   view(edit tx, error.found(tx.find<Order>(access.orders(), id)))
 }
 
 fn view(edit tx: Tx, take order: Order) -> OrderView {
-  named = surveys.of_order(edit tx, order.id.value).map(survey => Ordered {
-    id: survey.id,
-    route_id: survey.route_id,
-    direction: survey.direction,
-    band: survey.band,
-  })
+  var named = List<Progress>()
+  for survey in surveys.of_order(edit tx, order.id.value) {
+    named.push(reports.progress(survey, survey.coverage(edit tx)))
+  }
 
-  OrderView { order: format.Flat(order), surveys: named }
+  is_filled = named.all(survey => survey.unconfirmed.is_empty())
+  OrderView { order: format.Flat(order), is_filled, surveys: named }
 }
 
 data Target { route_id: Int, direction: Direction, band: Band }

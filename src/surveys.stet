@@ -23,6 +23,8 @@ fn all() -> sql.Rows<Survey> {
     """
 }
 
+pub fn find(edit tx: Tx, id: Int) -> Survey? { tx.find<Survey>(all(), id) }
+
 pub fn of_order(edit tx: Tx, order_id: Int) -> List<Survey> {
   named = all().where(
     "id in (select link.survey_id from {access.order_surveys()} link where link.order_id = {order_id})"
