@@ -21,3 +21,4 @@ SPEC.md doesn't say. Each has the answer that the program uses for now.
 - A rider reports a leg only by listing its two stops in order, with none between.
 - A trip is refused if no order had named its survey by the time it ended, if it covers no leg of the route, or if it ends earlier on the route than it began.
 - A trip's stops and times can't be changed once it's accepted.
+- Riders disagree at a stop if two of them, in one direction and band, name different stops just before it or just after it. That doesn't stop a leg from being confirmed.

@@ -140,3 +140,13 @@ pub fn witnesses() -> sql.Rows<Witnesses> { Witnesses.rows().read_only() }
 pub fn own_witnesses(rider: Volunteer) -> sql.Writable<Witnesses, sql.Everyone> {
   Witnesses.rows().restrict_to("volunteer_id = {rider.id}")
 }
+
+// So does whether riders disagree.
+pub type Hops {}
+Hops is tables.Shared { name = "hop" }
+
+pub fn hops() -> sql.Rows<Hops> { Hops.rows().read_only() }
+
+pub fn own_hops(rider: Volunteer) -> sql.Writable<Hops, sql.Everyone> {
+  Hops.rows().restrict_to("volunteer_id = {rider.id}")
+}

@@ -92,5 +92,19 @@ pub Migrations is db.Schema {
           foreign key (volunteer_id, trip_id, survey_id) references trip (volunteer_id, id, survey_id))
         """,
     ),
+    db.step(
+      "create_hop",
+      """
+        create table hop (
+          survey_id bigint not null references survey,
+          volunteer_id bigint not null references account,
+          from_key text not null,
+          to_key text not null,
+          from_name text not null,
+          to_name text not null,
+          is_expected boolean not null,
+          primary key (survey_id, from_key, to_key, volunteer_id))
+        """,
+    ),
   ]
 }

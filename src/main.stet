@@ -12,6 +12,7 @@ import server/http
 import ./access { Role }
 import ./accounts
 import ./database
+import ./ways
 import ./reports
 import ./trips
 import ./orders
@@ -23,6 +24,7 @@ fn add_routes(edit router: http.Router<Text>) {
   orders.add_routes(edit router)
   trips.add_routes(edit router)
   reports.add_routes(edit router)
+  ways.add_routes(edit router)
   router.health("/healthz", () => true)
 }
 

@@ -13,6 +13,7 @@ import ./alignment { Stretch }
 import ./bands
 import ./names { Stops }
 import ./surveys { Direction, Survey }
+import ./ways
 
 pub fn add_routes(edit router: http.Router<Text>) {
   router.read("GET /trips", list_trips)
@@ -85,6 +86,7 @@ fn submit_trip(rider: Volunteer, edit tx: Tx, new: NewTrip) -> Created<Trip> {
 
   trip = row.required(inserted)
   add_witnesses(rider, edit tx, trip)
+  ways.add_hops(rider, edit tx, survey, stops)
   Created(trip)
 }
 

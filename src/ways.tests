@@ -1,0 +1,65 @@
+import keys
+import server/scenarios { Reply, move_clock }
+import ./scene { MorningSurvey, admin, morning_survey, new_order, new_person, with_server }
+
+with scenarios
+with Keys, KeyChecks = scene.fake_keys()
+
+fn disagreements(survey: MorningSurvey, query: Str = "") -> Reply {
+  admin().get("/surveys/{survey.id}/disagreements{query}")
+}
+
+fn places(page: Reply) -> List<Text> {
+  List.filled_by(page.int_at("items.size"), i => {
+    "{page.text_at("items.{i}.side")} {page.text_at("items.{i}.stop")}"
+  })
+}
+
+test "riders disagree where their ways part, and where they meet again" {
+  with_server(() => {
+    (ama, kofi, yaw) = (new_person("Ama"), new_person("Kofi"), new_person("Yaw"))
+    survey = morning_survey("DCBA")
+    _ = (ama.rides(survey, "DCBA"), ama.rides(survey, "DCB"), kofi.rides(survey, "dXba"))
+    _ = yaw.rides(survey, "Dx")
+
+    page = disagreements(survey)
+    expect places(page) == ["after D", "before B"]
+    expect page.json_at("items.0.ways")
+      == "["
+        + `{"stop":"X","is_expected":false,"volunteers":2},`
+        + `{"stop":"C","is_expected":true,"volunteers":1}]`
+
+    first = disagreements(survey, "?limit=1")
+    expect places(first) == ["after D"]
+    expect places(disagreements(survey, "?after={first.text_at("next")}")) == ["before B"]
+  })
+}
+
+test "riders can disagree about a skipped stop, or away from the route" {
+  with_server(() => {
+    (ama, kofi, survey) = (new_person("Ama"), new_person("Kofi"), morning_survey("ABCD"))
+    _ = (ama.rides(survey, "ABCXY"), kofi.rides(survey, "ACXZ"))
+    expect places(disagreements(survey)) == ["after A", "before C", "after X"]
+  })
+}
+
+test "it takes two riders in one band to disagree, and getting off early isn't disagreeing" {
+  with_server(() => {
+    (ama, kofi, survey) = (new_person("Ama"), new_person("Kofi"), morning_survey("ABCD"))
+    _ = new_order(survey.route_id, [("outbound", "midday")])
+    _ = (ama.rides(survey, "ABCD"), ama.rides(survey, "BXD"), kofi.rides(survey, "AB"))
+    move_clock(1h)
+    expect kofi.rides(survey, "AYD").status() == 201
+    expect places(disagreements(survey)) == []
+  })
+}
+
+test "a detour that every rider takes is listed, though nobody disagrees" {
+  with_server(() => {
+    (ama, kofi, survey) = (new_person("Ama"), new_person("Kofi"), morning_survey("ABCD"))
+    _ = (ama.rides(survey, "AXCD"), kofi.rides(survey, "AXCD"))
+    expect places(disagreements(survey)) == []
+    expect ama.client.get("/surveys/{survey.id}/detours").json_at("items")
+      == `[{"from":"A","to":"X","volunteers":2},{"from":"X","to":"C","volunteers":2}]`
+  })
+}
