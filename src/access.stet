@@ -150,3 +150,21 @@ pub fn hops() -> sql.Rows<Hops> { Hops.rows().read_only() }
 pub fn own_hops(rider: Volunteer) -> sql.Writable<Hops, sql.Everyone> {
   Hops.rows().restrict_to("volunteer_id = {rider.id}")
 }
+
+// ## Money
+
+pub type Repayments {}
+
+Repayments is tables.OfMember {
+  name = "repayment"
+  member_column = "volunteer_id"
+}
+
+pub fn own_repayments(rider: Volunteer) -> sql.Writable<Repayments> {
+  Repayments.writable(rider.caller.owner())
+}
+
+pub fn visible_repayments(user: MaybeStaff<Text>) -> sql.Rows<Repayments> {
+  if user.staff is some(staff) { return Repayments.whole().for_staff(staff).read_only() }
+  Repayments.readable(user.caller.owner())
+}

@@ -1,5 +1,6 @@
 // The tables, and the rules that the database keeps whichever route writes to them.
 import server/db
+import server/db_rules
 import server/idempotency_sql
 
 pub type Migrations {}
@@ -104,6 +105,27 @@ pub Migrations is db.Schema {
           to_name text not null,
           is_expected boolean not null,
           primary key (survey_id, from_key, to_key, volunteer_id))
+        """,
+    ),
+    db.step(
+      "create_repayment",
+      """
+        alter table trip add verdict text not null;
+        alter table trip add unique (volunteer_id, id);
+        create table repayment (
+          trip_id bigint primary key,
+          volunteer_id bigint not null,
+          amount numeric(6, 2) not null,
+          foreign key (volunteer_id, trip_id) references trip (volunteer_id, id));
+        create index repayment_by_volunteer on repayment (volunteer_id, trip_id)
+        """,
+    ),
+    db_rules.always(
+      "repaid_as_judged",
+      "trip",
+      """
+        (verdict not in ('not_needed', 'order_closed'))
+          = exists (select 1 from repayment where trip_id = trip.id and amount = trip.fare)
         """,
     ),
   ]

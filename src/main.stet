@@ -12,6 +12,7 @@ import server/http
 import ./access { Role }
 import ./accounts
 import ./database
+import ./repayments
 import ./ways
 import ./reports
 import ./trips
@@ -25,6 +26,7 @@ fn add_routes(edit router: http.Router<Text>) {
   trips.add_routes(edit router)
   reports.add_routes(edit router)
   ways.add_routes(edit router)
+  repayments.add_routes(edit router)
   router.health("/healthz", () => true)
 }
 

@@ -3,6 +3,7 @@
 import json { Json }
 import sql { Row }
 import server/db { Tx }
+import server/row
 import ./access
 import ./bands { Band }
 import ./coverage { Coverage, Witness }
@@ -46,6 +47,15 @@ pub fn ordered_before(
       select 1 from {access.order_surveys()} link join {access.orders()} on survey_order.id = link.order_id
       where link.survey_id = survey.id and survey_order.issued_at <= {moment})
     """)
+}
+
+pub fn Survey.has_open_order(self, edit tx: Tx) -> Bool {
+  row.required(tx.one<Bool>("""
+    select exists (
+      select 1 from {access.order_surveys()} link
+      join {access.orders()} on survey_order.id = link.order_id
+      where link.survey_id = {@id} and survey_order.closed_at is null)
+    """))
 }
 
 // Only the reports that were credited are witnesses, so this reads at most two rows for each leg.

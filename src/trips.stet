@@ -11,7 +11,9 @@ import server/verbs { Verbs }
 import ./access { Trips, Volunteer }
 import ./alignment { Stretch }
 import ./bands
+import ./fares { Fare, Verdict }
 import ./names { Stops }
+import ./repayments
 import ./surveys { Direction, Survey }
 import ./ways
 
@@ -20,9 +22,6 @@ pub fn add_routes(edit router: http.Router<Text>) {
   router.query("GET /trips/:id", show_trip)
   router.change("POST /trips", submit_trip)
 }
-
-type Cedis = Decimal(2)
-type Fare = Cedis where 0 <= it <= 1000
 
 data Trip is Json, Row {
   id: Id<Trips>,
@@ -34,6 +33,7 @@ data Trip is Json, Row {
   stops: List<Text>,
   reported_legs: List<Int>,
   credited_legs: List<Int>,
+  verdict: Verdict,
 }
 
 data Filter is http.Query { survey_id: Int? = none }
@@ -72,13 +72,14 @@ fn submit_trip(rider: Volunteer, edit tx: Tx, new: NewTrip) -> Created<Trip> {
   _ = covered_stretch(expected, listed)
   reported = alignment.reported_legs(expected, listed)
   credited = survey.coverage(edit tx).credits(reported, rider.id)
+  verdict = fares.verdict(credited, survey.has_open_order(edit tx))
 
   stops: List<Text> = new.stops
   inserted = tx.execute_one<Trip>("""
     insert into {access.own_trips(rider)}
-      (survey_id, boarded_at, alighted_at, fare, stops, reported_legs, credited_legs)
+      (survey_id, boarded_at, alighted_at, fare, stops, reported_legs, credited_legs, verdict)
     values ({survey.id}, {new.boarded_at}, {new.alighted_at}, {new.fare}, {stops}::text[],
-      {reported}::bigint[], {credited}::bigint[])
+      {reported}::bigint[], {credited}::bigint[], {verdict})
     returning *
     """) catch e {
     fail explain_overlap(e)
@@ -87,6 +88,7 @@ fn submit_trip(rider: Volunteer, edit tx: Tx, new: NewTrip) -> Created<Trip> {
   trip = row.required(inserted)
   add_witnesses(rider, edit tx, trip)
   ways.add_hops(rider, edit tx, survey, stops)
+  if verdict.is_repaid { repayments.prepare(rider, edit tx, trip.id.value, trip.fare) }
   Created(trip)
 }
 
