@@ -151,6 +151,33 @@ pub fn own_hops(rider: Volunteer) -> sql.Writable<Hops, sql.Everyone> {
   Hops.rows().restrict_to("volunteer_id = {rider.id}")
 }
 
+// ## Assignments
+
+pub type Assignments {}
+
+Assignments is tables.OfMember {
+  name = "assignment"
+  member_column = "volunteer_id"
+}
+
+pub Assignments is row_ids.Table {
+  Key = Int
+  fn column() -> row_ids.Column { Assignments.whole().ids_in("id") }
+}
+
+pub fn own_assignments(rider: Volunteer) -> sql.Writable<Assignments> {
+  Assignments.writable(rider.caller.owner())
+}
+
+pub fn all_assignments(coordinator: Coordinator) -> sql.Writable<Assignments, sql.Everyone> {
+  Assignments.whole().for_staff(coordinator)
+}
+
+pub fn visible_assignments(user: MaybeStaff<Text>) -> sql.Rows<Assignments> {
+  if user.staff is some(staff) { return all_assignments(staff).read_only() }
+  Assignments.readable(user.caller.owner())
+}
+
 // ## Money
 
 pub type Repayments {}

@@ -41,6 +41,17 @@ pub fn Coverage.needs(self, leg: Int, volunteer_id: Int) -> Bool {
   not @is_confirmed(leg) and not @witnesses.has(Witness { leg, volunteer_id })
 }
 
+// Whether there's any point in sending this volunteer along the stretch.
+pub fn Coverage.needs_any(self, stretch: Stretch, volunteer_id: Int) -> Bool {
+  claim result == any leg in stretch.start..stretch.end { @needs(leg, volunteer_id) }
+
+  for leg in stretch.start..stretch.end {
+    if @needs(leg, volunteer_id) { return true }
+  }
+
+  false
+}
+
 // Returns the legs that a trip is credited with, out of those that it reports.
 pub fn Coverage.credits(self, reported: [Int], volunteer_id: Int) -> List<Int> {
   claim every leg in result { reported.has(leg) and @needs(leg, volunteer_id) }

@@ -128,5 +128,34 @@ pub Migrations is db.Schema {
           = exists (select 1 from repayment where trip_id = trip.id and amount = trip.fare)
         """,
     ),
+    db.step(
+      "create_assignment",
+      """
+        create table assignment (
+          id bigserial primary key,
+          volunteer_id bigint not null references account,
+          survey_id bigint not null references survey,
+          start_position bigint not null check (start_position >= 0),
+          end_position bigint not null check (end_position > start_position),
+          from_name text not null,
+          to_name text not null,
+          assigned_at timestamptz not null default now(),
+          status text not null default 'pending' check (status in ('pending', 'ridden', 'withdrawn')),
+          trip_id bigint check ((trip_id is not null) = (status = 'ridden')),
+          unique (volunteer_id, trip_id),
+          foreign key (volunteer_id, trip_id, survey_id)
+            references trip (volunteer_id, id, survey_id));
+        create unique index one_pending on assignment (volunteer_id, survey_id)
+          where status = 'pending';
+        create index assignment_by_survey on assignment (survey_id, id);
+        create index assignment_by_trip on assignment (trip_id)
+        """,
+    ),
+    db_rules.always(
+      "assigned_ride_is_repaid",
+      "assignment",
+      "trip_id is null or exists (select 1 from repayment where trip_id = assignment.trip_id)",
+    ),
+    db_rules.on_update("assignment_is_used_once", "assignment", "old.status = 'pending'"),
   ]
 }

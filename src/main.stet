@@ -12,6 +12,7 @@ import server/http
 import ./access { Role }
 import ./accounts
 import ./database
+import ./assignments
 import ./repayments
 import ./ways
 import ./reports
@@ -27,6 +28,7 @@ fn add_routes(edit router: http.Router<Text>) {
   reports.add_routes(edit router)
   ways.add_routes(edit router)
   repayments.add_routes(edit router)
+  assignments.add_routes(edit router)
   router.health("/healthz", () => true)
 }
 

@@ -84,3 +84,9 @@ pub fn Person.submits(self, ride: Ride) -> Reply { @client.post("/trips", json.e
 pub fn Person.rides(self, survey: MorningSurvey, letters: Str) -> Reply {
   @submits(take_ride(survey, letters))
 }
+
+// The admin assigns them the stretch.
+pub fn Person.is_sent(self, survey: MorningSurvey, start: Str, end: Str) -> Reply {
+  who = json.object().put("volunteer_id", @id).put("survey_id", survey.id)
+  admin().post("/assignments", who.put("from", start).put("to", end).finish())
+}

@@ -10,6 +10,7 @@ import server/row_ids { Id }
 import server/verbs { Verbs }
 import ./access { Trips, Volunteer }
 import ./alignment { Stretch }
+import ./assignments
 import ./bands
 import ./fares { Fare, Verdict }
 import ./names { Stops }
@@ -69,10 +70,14 @@ fn submit_trip(rider: Volunteer, edit tx: Tx, new: NewTrip) -> Created<Trip> {
     )
 
   (expected, listed) = (names.stop_keys(survey.stops), names.stop_keys(new.stops))
-  _ = covered_stretch(expected, listed)
+  covered = covered_stretch(expected, listed)
   reported = alignment.reported_legs(expected, listed)
   credited = survey.coverage(edit tx).credits(reported, rider.id)
-  verdict = fares.verdict(credited, survey.has_open_order(edit tx))
+  verdict = fares.verdict(
+    fares.Ride { covered, ended_at: new.alighted_at, credited_legs: copy credited },
+    assignments.promise_to(rider, edit tx, survey.id),
+    survey.has_open_order(edit tx),
+  )
 
   stops: List<Text> = new.stops
   inserted = tx.execute_one<Trip>("""
@@ -88,6 +93,10 @@ fn submit_trip(rider: Volunteer, edit tx: Tx, new: NewTrip) -> Created<Trip> {
   trip = row.required(inserted)
   add_witnesses(rider, edit tx, trip)
   ways.add_hops(rider, edit tx, survey, stops)
+  if verdict == :assigned {
+    assignments.mark_ridden(rider, edit tx, survey.id, trip.id.value)
+  }
+
   if verdict.is_repaid { repayments.prepare(rider, edit tx, trip.id.value, trip.fare) }
   Created(trip)
 }

@@ -1,0 +1,133 @@
+import json
+import keys
+import tasks
+import server/scenarios { Reply, move_clock }
+import ./scene { MorningSurvey, Person, admin, morning_survey, new_person, take_ride, with_server }
+
+with scenarios
+with Keys, KeyChecks = scene.fake_keys()
+
+fn finish(survey: MorningSurvey, letters: Str) {
+  for name in ["Kofi", "Yaw"] {
+    expect new_person(name).rides(survey, letters).status() == 201
+  }
+}
+
+fn repayment_count(rider: Person) -> Int { rider.client.get("/repayments").int_at("items.size") }
+
+test "an assigned ride is repaid even if others finish its legs and the order closes" {
+  with_server(() => {
+    (ama, survey) = (new_person("Ama"), morning_survey("ABCD"))
+    expect ama.is_sent(survey, "b", "d").text_at("from") == "B"
+    finish(survey, "ABCD")
+    _ = admin().post("/orders/{survey.order_id}/close", "")
+
+    trip = ama.rides(survey, "BC")
+    expect trip.text_at("verdict") == "assigned" and trip.json_at("credited_legs") == "[]"
+    expect ama.client.get("/assignments?status=ridden").int_at("items.0.trip_id")
+      == trip.int_at("id")
+
+    // The promise was for one ride.
+    expect ama.rides(survey, "CD").text_at("verdict") == "order_closed"
+    expect repayment_count(ama) == 1
+  })
+}
+
+test "an assigned ride is repaid even if the bus goes another way" {
+  with_server(() => {
+    (ama, survey) = (new_person("Ama"), morning_survey("ABCD"))
+    _ = ama.is_sent(survey, "B", "C")
+    expect ama.rides(survey, "AXD").text_at("verdict") == "assigned"
+  })
+}
+
+test "an earlier ride, another stretch or another rider doesn't use an assignment up" {
+  with_server(() => {
+    (ama, survey) = (new_person("Ama"), morning_survey("ABCD"))
+    earlier = take_ride(survey, "CD")
+    move_clock(1m)
+    _ = ama.is_sent(survey, "C", "D")
+    finish(survey, "ABCD")
+    expect ama.submits(earlier).text_at("verdict") == "not_needed"
+    expect ama.rides(survey, "ABC").text_at("verdict") == "not_needed"
+    expect ama.rides(survey, "CD").text_at("verdict") == "assigned"
+  })
+}
+
+test "a ride is only assigned while one of its legs needs that volunteer" {
+  with_server(() => {
+    (ama, survey) = (new_person("Ama"), morning_survey("ABCD"))
+    finish(survey, "AB")
+    _ = ama.rides(survey, "BC")
+    expect ama.is_sent(survey, "A", "C").text_at("code") == "not_needed"
+
+    whole = json.object().put("volunteer_id", ama.id).put("survey_id", survey.id).finish()
+    expect ama.client.post("/assignments", whole).status() == 403
+    assigned = admin().post("/assignments", whole)
+    expect assigned.text_at("from") == "A" and assigned.text_at("to") == "D"
+    expect ama.is_sent(survey, "C", "D").text_at("code") == "already_assigned"
+
+    _ = admin().post("/orders/{survey.order_id}/close", "")
+    expect new_person("Esi").is_sent(survey, "C", "D").text_at("code") == "order_closed"
+  })
+}
+
+test "an assignment names a volunteer, a survey and two of its stops in order" {
+  with_server(() => {
+    (ama, survey) = (new_person("Ama"), morning_survey("ABC"))
+    expect ama.is_sent(survey, "A", "X").text_at("code") == "unknown_stop"
+    expect ama.is_sent(survey, "C", "A").text_at("code") == "wrong_direction"
+    expect ama.is_sent(survey, "B", "B").text_at("code") == "wrong_direction"
+    expect ama.is_sent(MorningSurvey { ..survey, id: 99 }, "A", "B").text_at("code")
+      == "unknown_survey"
+    expect new_person("Efua", "coordinator").is_sent(survey, "A", "B").text_at("code")
+      == "unknown_volunteer"
+  })
+}
+
+test "only its volunteer gives an assignment up, and only before the ride" {
+  with_server(() => {
+    (ama, survey) = (new_person("Ama"), morning_survey("ABC"))
+    path = "/assignments/{ama.is_sent(survey, "A", "C").int_at("id")}/withdraw"
+    expect admin().post(path, "").status() == 403
+    expect new_person("Esi").client.post(path, "").status() == 404
+    for _ in 0..2 {
+      expect ama.client.post(path, "").text_at("status") == "withdrawn"
+    }
+
+    expect ama.rides(survey, "AB").text_at("verdict") == "needed"
+
+    id = ama.is_sent(survey, "A", "C").int_at("id")
+    expect ama.rides(survey, "BC").text_at("verdict") == "assigned"
+    expect ama.client.post("/assignments/{id}/withdraw", "").text_at("code") == "ridden"
+  })
+}
+
+test "when two rides are sent at once, one assignment repays one of them" {
+  with_server(() => {
+    (ama, survey) = (new_person("Ama"), morning_survey("AB"))
+    _ = ama.is_sent(survey, "A", "B")
+    finish(survey, "AB")
+    rides = [take_ride(survey, "AB"), take_ride(survey, "AB")]
+    replies = simulate(only: [], () => tasks.map_index(2, i => ama.submits(rides[i])))
+    expect replies.map(reply => reply.text_at("verdict")).sorted() == ["assigned", "not_needed"]
+    expect repayment_count(ama) == 1
+  })
+}
+
+test "a ride that's assigned just as its leg is finished is either refused or repaid" {
+  with_server(() => {
+    (ama, yaw, survey) = (new_person("Ama"), new_person("Yaw"), morning_survey("AB"))
+    _ = new_person("Kofi").rides(survey, "AB")
+    ride = take_ride(survey, "AB")
+    (assigned, finished) = simulate(only: [], () => {
+      tasks.all(() => ama.is_sent(survey, "A", "B"), () => yaw.submits(ride))
+    })
+
+    expect finished.text_at("verdict") == "needed"
+    was_assigned = assigned.status() == 201
+    expect was_assigned or assigned.text_at("code") == "not_needed"
+    _ = ama.rides(survey, "AB")
+    expect repayment_count(ama) == if was_assigned { 1 } else { 0 }
+  })
+}
