@@ -28,12 +28,12 @@ pub Volunteer is verbs.Caller<Text> {
 
   fn admit(take by: SignedIn<Text>, _: (), edit _tx: verbs.NoDatabase) -> Volunteer {
     if by.role != Int(Role.volunteer) { fail error.forbidden("Only a volunteer can do that.") }
-    Volunteer { id: account_id(by), caller: by }
+    Volunteer { id: account_id(by.id), caller: by }
   }
 }
 
-pub fn account_id(caller: SignedIn<Text>) -> Int {
-  caller.id.to_int() else panic("sign_in names each caller by their account's id")
+pub fn account_id(caller_id: Str) -> Int {
+  caller_id.to_int() else panic("sign_in names each caller by their account's id")
 }
 
 // The first migration adds this account, which is a coordinator's.
@@ -191,7 +191,32 @@ pub fn own_repayments(rider: Volunteer) -> sql.Writable<Repayments> {
   Repayments.writable(rider.caller.owner())
 }
 
+pub fn all_repayments(coordinator: Coordinator) -> sql.Writable<Repayments, sql.Everyone> {
+  Repayments.whole().for_staff(coordinator)
+}
+
 pub fn visible_repayments(user: MaybeStaff<Text>) -> sql.Rows<Repayments> {
-  if user.staff is some(staff) { return Repayments.whole().for_staff(staff).read_only() }
+  if user.staff is some(staff) { return all_repayments(staff).read_only() }
   Repayments.readable(user.caller.owner())
+}
+
+pub type Payouts {}
+
+Payouts is tables.OfMember {
+  name = "payout"
+  member_column = "volunteer_id"
+}
+
+pub Payouts is row_ids.Table {
+  Key = Int
+  fn column() -> row_ids.Column { Payouts.whole().ids_in("id") }
+}
+
+pub fn all_payouts(coordinator: Coordinator) -> sql.Writable<Payouts, sql.Everyone> {
+  Payouts.whole().for_staff(coordinator)
+}
+
+pub fn visible_payouts(user: MaybeStaff<Text>) -> sql.Rows<Payouts> {
+  if user.staff is some(staff) { return all_payouts(staff).read_only() }
+  Payouts.readable(user.caller.owner())
 }

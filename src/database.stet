@@ -157,5 +157,28 @@ pub Migrations is db.Schema {
       "trip_id is null or exists (select 1 from repayment where trip_id = assignment.trip_id)",
     ),
     db_rules.on_update("assignment_is_used_once", "assignment", "old.status = 'pending'"),
+    db.step(
+      "create_payout",
+      """
+        create table payout (
+          id bigserial primary key,
+          volunteer_id bigint not null references account,
+          total numeric(16, 2) not null,
+          gathered_by bigint not null,
+          paid_at timestamptz,
+          reference text check ((reference is null) = (paid_at is null)),
+          unique (volunteer_id, id));
+        alter table repayment add payout_id bigint,
+          add foreign key (volunteer_id, payout_id) references payout (volunteer_id, id);
+        create index repayment_by_payout on repayment (payout_id, volunteer_id)
+        """,
+    ),
+    db_rules.always(
+      "payout_adds_up",
+      "payout",
+      "total = (select coalesce(sum(amount), 0) from repayment where payout_id = payout.id)",
+    ),
+    db_rules.on_update("fare_is_gathered_once", "repayment", "old.payout_id is null"),
+    db_rules.on_update("payout_is_paid_once", "payout", "old.paid_at is null"),
   ]
 }

@@ -12,6 +12,7 @@ import server/http
 import ./access { Role }
 import ./accounts
 import ./database
+import ./payouts
 import ./assignments
 import ./repayments
 import ./ways
@@ -29,6 +30,7 @@ fn add_routes(edit router: http.Router<Text>) {
   ways.add_routes(edit router)
   repayments.add_routes(edit router)
   assignments.add_routes(edit router)
+  payouts.add_routes(edit router)
   router.health("/healthz", () => true)
 }
 

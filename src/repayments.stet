@@ -19,8 +19,14 @@ pub fn prepare(rider: Volunteer, edit tx: Tx, trip_id: Int, fare: Fare) {
   )
 }
 
-data Repayment is Json, Row { trip_id: Int, volunteer_id: Int, amount: Fare }
-data Filter is http.Query { volunteer_id: Int? = none }
+// A repayment is due until it's gathered into a payout.
+data Repayment is Json, Row { trip_id: Int, volunteer_id: Int, amount: Fare, payout_id: Int? }
+
+data Filter is http.Query {
+  volunteer_id: Int? = none,
+  payout_id: Int? = none,
+  is_due: Bool? = none,
+}
 
 fn list_repayments(
   user: MaybeStaff<Text>,
@@ -29,5 +35,7 @@ fn list_repayments(
 ) -> Page<Repayment> {
   var rows = access.visible_repayments(user)
   if filter.volunteer_id is some(id) { rows = rows.where("volunteer_id = {id}") }
+  if filter.payout_id is some(id) { rows = rows.where("payout_id = {id}") }
+  if filter.is_due is some(is_due) { rows = rows.where("(payout_id is null) = {is_due}") }
   db.page<Repayment>(rows, "trip_id", paging.page())
 }

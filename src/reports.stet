@@ -70,7 +70,7 @@ fn show_survey(user: MaybeStaff<Text>, edit tx: Tx, id: Int) -> SurveyView {
       needs_you: if is_coordinator {
         none
       } else {
-        some(found.needs(leg, access.account_id(user.caller)))
+        some(found.needs(leg, access.account_id(user.caller.id)))
       },
     }
   })

@@ -90,3 +90,7 @@ pub fn Person.is_sent(self, survey: MorningSurvey, start: Str, end: Str) -> Repl
   who = json.object().put("volunteer_id", @id).put("survey_id", survey.id)
   admin().post("/assignments", who.put("from", start).put("to", end).finish())
 }
+
+pub fn new_payout(rider: Person) -> Reply {
+  admin().post("/payouts", json.object().put("volunteer_id", rider.id).finish())
+}

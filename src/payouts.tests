@@ -1,0 +1,62 @@
+import json
+import keys
+import tasks
+import server/scenarios { Reply }
+import ./scene { Ride, admin, morning_survey, new_payout, new_person, take_ride, with_server }
+
+with scenarios
+with Keys, KeyChecks = scene.fake_keys()
+
+fn pay(payout: Reply, reference: Str) -> Reply {
+  body = json.object().put("reference", reference).finish()
+  admin().post("/payouts/{payout.int_at("id")}/paid", body)
+}
+
+test "a payout gathers what's due to one volunteer, and no fare is gathered again" {
+  with_server(() => {
+    (ama, kofi, survey) = (new_person("Ama"), new_person("Kofi"), morning_survey("ABCD"))
+    _ = (ama.rides(survey, "AB"), kofi.rides(survey, "AB"))
+    _ = ama.submits(Ride { ..take_ride(survey, "BC"), fare: 0.75 })
+
+    first = new_payout(ama)
+    expect first.json_at("total") == "5.25"
+    expect admin().get("/repayments?payout_id={first.int_at("id")}").int_at("items.size") == 2
+    expect admin().get("/repayments?is_due=true").int_at("items.0.volunteer_id") == kofi.id
+    expect new_payout(ama).text_at("code") == "nothing_due"
+
+    _ = ama.rides(survey, "CD")
+    expect new_payout(ama).json_at("total") == "4.50"
+    expect ama.client.get("/payouts").int_at("items.size") == 2
+    expect kofi.client.get("/payouts").int_at("items.size") == 0
+  })
+}
+
+test "a payout is paid once" {
+  with_server(() => {
+    ama = new_person("Ama")
+    _ = ama.rides(morning_survey("AB"), "AB")
+    payout = new_payout(ama)
+    expect admin().get("/payouts?is_paid=false").int_at("items.size") == 1
+    expect ama.client.post("/payouts/1/paid", `{"reference":"mine"}`).status() == 403
+
+    paid = pay(payout, "MOMO-1")
+    expect pay(payout, "MOMO-1").body == paid.body
+    expect pay(payout, "MOMO-2").text_at("code") == "already_paid"
+    expect admin().get("/payouts?is_paid=false").int_at("items.size") == 0
+    expect ama.client.get("/payouts?is_paid=true").text_at("items.0.reference") == "MOMO-1"
+  })
+}
+
+test "when two coordinators gather a volunteer's fares at once, one gets them" {
+  with_server(() => {
+    (ama, coordinators) = (new_person("Ama"), [admin(), new_person("Efua", "coordinator").client])
+    _ = ama.rides(morning_survey("AB"), "AB")
+    body = json.object().put("volunteer_id", ama.id).finish()
+    statuses = simulate(only: [], () => {
+      tasks.map_index(2, i => coordinators[i].post("/payouts", body).status())
+    })
+
+    expect statuses.sorted() == [201, 409]
+    expect admin().get("/payouts").int_at("items.size") == 1
+  })
+}
