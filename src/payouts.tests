@@ -60,3 +60,32 @@ test "when two coordinators gather a volunteer's fares at once, one gets them" {
     expect admin().get("/payouts").int_at("items.size") == 1
   })
 }
+
+test "a rider can correct a fare until it's in a payout" {
+  with_server(() => {
+    (ama, kofi, survey) = (new_person("Ama"), new_person("Kofi"), morning_survey("AB"))
+    _ = (ama.submits(Ride { ..take_ride(survey, "AB"), fare: 450 }), ama.rides(survey, "AB"))
+    expect kofi.client.put("/trips/1/fare", `{"fare":1}`).status() == 404
+    expect ama.client.put("/trips/1/fare", `{"fare":4.50}`).json_at("fare") == "4.50"
+
+    // The second ride wasn't needed, and a new fare doesn't change that.
+    expect ama.client.put("/trips/2/fare", `{"fare":9}`).status() == 200
+    expect new_payout(ama).json_at("total") == "4.50"
+
+    expect ama.client.put("/trips/1/fare", `{"fare":9}`).text_at("code") == "in_payout"
+    expect ama.client.get("/trips/1").json_at("fare") == "4.50"
+  })
+}
+
+test "a fare that's corrected as it's gathered is the one that's paid, or is refused" {
+  with_server(() => {
+    ama = new_person("Ama")
+    _ = ama.rides(morning_survey("AB"), "AB")
+    (corrected, payout) = simulate(only: [], () => {
+      tasks.all(() => ama.client.put("/trips/1/fare", `{"fare":6}`), () => new_payout(ama))
+    })
+
+    outcome = (corrected.status(), payout.json_at("total"))
+    expect outcome is (200, "6.00") | (409, "4.50")
+  })
+}

@@ -1,5 +1,6 @@
 // The fares that are owed to volunteers. A repayment goes by its trip's id, so a trip can't have
 // two.
+import error
 import json { Json }
 import sql { Row }
 import server/db { Page, Tx }
@@ -17,6 +18,17 @@ pub fn prepare(rider: Volunteer, edit tx: Tx, trip_id: Int, fare: Fare) {
   tx.execute(
     "insert into {access.own_repayments(rider)} (trip_id, amount) values ({trip_id}, {fare})"
   )
+}
+
+pub fn correct(rider: Volunteer, edit tx: Tx, trip_id: Int, fare: Fare) {
+  changed = tx.execute_and_count("""
+    update {access.own_repayments(rider)} set amount = {fare}
+    where trip_id = {trip_id} and payout_id is null
+    """)
+
+  if changed == 0 {
+    fail error.conflict("That fare is already in a payout.", code: "in_payout")
+  }
 }
 
 // A repayment is due until it's gathered into a payout.

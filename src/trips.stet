@@ -22,6 +22,7 @@ pub fn add_routes(edit router: http.Router<Text>) {
   router.read("GET /trips", list_trips)
   router.query("GET /trips/:id", show_trip)
   router.change("POST /trips", submit_trip)
+  router.change("PUT /trips/:id/fare", correct_fare)
 }
 
 data Trip is Json, Row {
@@ -152,4 +153,18 @@ fn add_witnesses(rider: Volunteer, edit tx: Tx, trip: Trip) {
       trip_id: trip.id.value,
     }),
   )
+}
+
+data NewFare is Json { fare: Fare }
+
+// A ride can't be sent again, so a mistyped fare would otherwise be owed for good.
+fn correct_fare(rider: Volunteer, edit tx: Tx, id: Int, new: NewFare) -> Trip {
+  trip = error.found(
+    tx.execute_one<Trip>(
+      "update {access.own_trips(rider)} set fare = {new.fare} where id = {id} returning *"
+    )
+  )
+
+  if trip.verdict.is_repaid { repayments.correct(rider, edit tx, id, new.fare) }
+  trip
 }
