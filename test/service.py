@@ -1,0 +1,146 @@
+#!/usr/bin/env python3
+"""Runs two copies of the built server on one database. Riders race across them, and then each route
+gets the largest input that it allows."""
+import json
+import os
+import random
+import subprocess
+import time
+import urllib.error
+import urllib.request
+from concurrent.futures import ThreadPoolExecutor
+from datetime import datetime, timedelta, timezone
+
+ADMIN = "the-admin-token-for-this-script"
+PORTS = [int(os.environ["PORT"]), int(os.environ["PORT"]) + 1]
+BANDS = ["morning", "midday", "evening", "night"]
+
+
+def send(token, method, path, body=None, copy=0):
+    """Returns the status and the body."""
+    request = urllib.request.Request(
+        f"http://127.0.0.1:{PORTS[copy]}{path}",
+        data=None if body is None else json.dumps(body).encode(),
+        headers={"authorization": f"Bearer {token}", "content-type": "application/json"},
+        method=method,
+    )
+    try:
+        with urllib.request.urlopen(request, timeout=60) as reply:
+            return reply.status, json.load(reply)
+    except urllib.error.HTTPError as refusal:
+        return refusal.code, json.load(refusal)
+
+
+def ok(token, method, path, body=None):
+    status, reply = send(token, method, path, body)
+    assert status in (200, 201), (method, path, status, reply)
+    return reply
+
+
+def every_item(path):
+    page = ok(ADMIN, "GET", path)
+    items = page["items"]
+    while page.get("next"):
+        page = ok(ADMIN, "GET", f"{path}?after={page['next']}")
+        items += page["items"]
+    return items
+
+
+def wait_until_up(port):
+    for _ in range(300):
+        try:
+            return urllib.request.urlopen(f"http://127.0.0.1:{port}/healthz", timeout=5).close()
+        except OSError:
+            time.sleep(0.1)
+    raise TimeoutError("the server didn't start")
+
+
+def new_volunteer(name):
+    account_id = ok(ADMIN, "POST", "/accounts", {"name": name, "role": "volunteer"})["id"]
+    return account_id, ok(ADMIN, "POST", f"/accounts/{account_id}/token")["token"]
+
+
+def new_order(route_ids):
+    surveys = [{"route_id": r, "direction": "outbound", "band": b} for r in route_ids for b in BANDS]
+    return ok(ADMIN, "POST", "/orders", {"title": "Order", "surveys": surveys})
+
+
+def trip(route_id, stops, at, fare=2.5):
+    """A ride of one second. `at` may be a little ahead, as a phone's clock may."""
+    return {
+        "route_id": route_id,
+        "direction": "outbound",
+        "boarded_at": at.isoformat(timespec="milliseconds"),
+        "alighted_at": (at + timedelta(seconds=1)).isoformat(timespec="milliseconds"),
+        "fare": fare,
+        "stops": stops,
+    }
+
+
+def riders_race():
+    stops = ["Circle", "Kaneshie", "Odorkor", "Mallam"]
+    route_id = ok(ADMIN, "POST", "/routes", {"name": "Circle to Mallam", "outbound": stops})["id"]
+    new_order([route_id])
+    riders = [new_volunteer(f"Rider {n}") for n in range(8)]
+    ride = trip(route_id, stops, datetime.now(timezone.utc))
+
+    # Each rider sends their one ride to both copies at once.
+    with ThreadPoolExecutor(16) as pool:
+        replies = list(pool.map(lambda n: send(riders[n // 2][1], "POST", "/trips", ride, n % 2), range(16)))
+        assert sorted(status for status, _ in replies) == [201] * 8 + [409] * 8, replies
+
+        owed = every_item("/repayments")
+        assert len(owed) == 2 and owed[0]["volunteer_id"] != owed[1]["volunteer_id"], owed
+
+        body = {"volunteer_id": owed[0]["volunteer_id"]}
+        replies = list(pool.map(lambda n: send(ADMIN, "POST", "/payouts", body, n % 2), range(8)))
+        assert sorted(status for status, _ in replies) == [201] + [409] * 7, replies
+
+
+def largest_inputs():
+    rng = random.Random(1)
+
+    def longest_stops():
+        return ["".join(chr(rng.randrange(0x20000, 0x2A000)) for _ in range(100)) for _ in range(200)]
+
+    stops = longest_stops()
+    route = {"name": stops[0], "outbound": stops, "inbound": longest_stops()}
+    route_ids = [ok(ADMIN, "POST", "/routes", route)["id"] for _ in range(50)]
+    assert len(every_item("/routes")) == 51
+    order = new_order(route_ids)
+    assert len(order["surveys"]) == 200
+
+    (ama_id, ama), (_, kofi), (_, yaw) = map(new_volunteer, ["Ama", "Kofi", "Yaw"])
+    now = datetime.now(timezone.utc)
+    whole = trip(route_ids[0], stops, now, fare=1000)
+    survey_id = ok(ama, "POST", "/trips", whole)["survey_id"]
+    assert len(ok(kofi, "POST", "/trips", whole)["credited_legs"]) == 199
+    assert ok(ADMIN, "GET", f"/surveys/{survey_id}")["unconfirmed"] == []
+
+    # Yaw skips every second stop, so the riders disagree after 99 stops, and before 99.
+    ok(yaw, "POST", "/trips", trip(route_ids[0], stops[::2], now))
+    assert len(every_item(f"/surveys/{survey_id}/disagreements")) == 198
+    assert len(every_item(f"/surveys/{survey_id}/detours")) == 99
+
+    for n, route_id in enumerate(route_ids[1:], 1):
+        ok(ama, "POST", "/trips", trip(route_id, stops, now + timedelta(seconds=n), fare=1000))
+    assert len(every_item("/trips")) == 8 + 3 + 49
+    assert ok(ADMIN, "POST", "/payouts", {"volunteer_id": ama_id})["total"] == 50_000
+
+    report = ok(ADMIN, "GET", f"/orders/{order['id']}")
+    assert sum(not survey["unconfirmed"] for survey in report["surveys"]) == 1
+
+
+servers = []
+try:
+    for port in PORTS:
+        settings = {**os.environ, "PORT": str(port), "ADMIN_TOKEN": ADMIN}
+        servers.append(subprocess.Popen([os.environ["PROGRAM"]], env=settings))
+    for port in PORTS:
+        wait_until_up(port)
+    riders_race()
+    largest_inputs()
+finally:
+    for server in servers:
+        server.terminate()
+        server.wait()
