@@ -5,7 +5,7 @@ SPEC.md doesn't say. Each has the answer that the program uses for now.
 - **Is a ride that nobody assigned repaid?** Yes, if an open order asks for it, and it gives an unconfirmed leg a witness that it didn't have.
 - **What is a ride "assigned while its legs were open"?** A coordinator can assign a stretch if at least one of its legs is unconfirmed, and that volunteer hasn't reported it. The first trip that they submit which ended after that, and covers any leg of the stretch, is repaid in full.
 - **What makes two trips the same ride?** One volunteer, and times that overlap. The service can't tell that a time or a fare is false, so coordinators should look over the repayments before they pay.
-- **What are the times of day?** Four fixed bands of Accra time. A whole trip counts in the band in which the rider boarded, so an assigned rider has to board within the assigned band.
+- **What are the times of day?** The four fixed bands in README.md. A whole trip counts in the band in which the rider boarded, so an assigned rider has to board within the assigned band.
 
 ## Rules that must always hold
 1. A leg is confirmed only when two different volunteers report it in the same direction and time band.
@@ -24,3 +24,5 @@ SPEC.md doesn't say. Each has the answer that the program uses for now.
 - A trip's stops and times can't be changed once it's accepted.
 - Riders disagree at a stop if two of them, in one direction and band, name different stops just before it or just after it. That doesn't stop a leg from being confirmed.
 - A volunteer has at most one pending assignment in a survey. It doesn't expire, it outlasts its order, and only they can give it up.
+- A trip may end up to five minutes ahead of the server's clock.
+- A trip that's submitted after its orders have closed still counts toward its legs.

@@ -20,7 +20,7 @@ pub Role is Row
 
 pub type Coordinator = Staff<Text>
 
-// Coordinators approve the repayments, so they can't ride under the same account.
+// Coordinators pay the repayments, so they can't ride under the same account.
 pub check Volunteer { pub readonly id: Int, caller: SignedIn<Text> }
 
 pub Volunteer is verbs.Caller<Text> {
