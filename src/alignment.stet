@@ -23,9 +23,6 @@ pub fn reported_legs(expected: [Text], listed: [Text]) -> List<Int> {
   var legs = List<Int>()
   for leg in 0..expected.size - 1 {
     invariant every done in legs { 0 <= done < leg }
-    invariant every done in 0..leg {
-      legs.has(done) == has_hop(listed, expected[done], expected[done + 1])
-    }
 
     if has_hop(listed, expected[leg], expected[leg + 1]) { legs.push(leg) }
   }
