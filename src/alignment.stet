@@ -8,17 +8,18 @@ pub fn Stretch.has_leg(self, leg: Int) -> Bool { @start <= leg < @end }
 
 pub fn Stretch.overlaps(self, other: Stretch) -> Bool { @start < other.end and other.start < @end }
 
+// The rider listed the leg's two stops in order, with none between.
+pub spec fn lists_leg(expected: [Text], listed: [Text], leg: Int) -> Bool {
+  0 <= leg < expected.size - 1 and any at in 1..listed.size {
+    listed[at - 1] == expected[leg] and listed[at] == expected[leg + 1]
+  }
+}
+
 // Returns the legs that the rider is a witness to. A leg that was skipped or gone around isn't one,
 // since the rider's word is then that the bus didn't go that way.
 pub fn reported_legs(expected: [Text], listed: [Text]) -> List<Int> {
   claim every leg in result { 0 <= leg < expected.size - 1 }
-
-  // A leg is reported exactly when the rider listed its two stops in order, with none between.
-  claim every leg in 0..expected.size - 1 {
-    result.has(leg) == any at in 1..listed.size {
-      listed[at - 1] == expected[leg] and listed[at] == expected[leg + 1]
-    }
-  }
+  claim every leg in 0..expected.size - 1 { result.has(leg) == lists_leg(expected, listed, leg) }
 
   var legs = List<Int>()
   for leg in 0..expected.size - 1 {
@@ -42,9 +43,37 @@ fn has_hop(listed: [Text], origin: Str, next: Str) -> Bool {
 
 pub type Misfit = off_route | wrong_direction
 
+// Of the trip's stops that are on the route, the first comes later there than the last.
+pub spec fn ends_before_it_begins(expected: [Text], listed: [Text]) -> Bool {
+  positions = listed.filter_map(stop => expected.find(stop))
+  positions.first() is some(first) and positions.last() is some(last) and last < first
+}
+
+// The rider passed a stop at or before the leg's start, and one at or after its end. If they
+// boarded away from the route, they came to it along the leg before their earliest stop, and
+// likewise if they alighted away from it.
+pub spec fn covers_leg(expected: [Text], listed: [Text], leg: Int) -> Bool {
+  if listed.is_empty() or not (0 <= leg < expected.size - 1) { return false }
+  latest_start = if expected.has(listed[0]) { leg } else { leg + 1 }
+  earliest_end = if expected.has(listed[listed.size - 1]) { leg + 1 } else { leg }
+  listed.any(stop => expected.find(stop) is some(at) and at <= latest_start)
+    and listed.any(stop => expected.find(stop) is some(at) and at >= earliest_end)
+}
+
 // Returns the part of the route that the trip covered, by whatever way the bus went. A trip that
 // begins or ends away from the route also covers the leg that it took the place of.
 pub fn covered_stretch(expected: [Text], listed: [Text]) -> Stretch {
+  claim if succeeds { result.end < expected.size }
+  claim if succeeds {
+    every leg in 0..expected.size - 1 { result.has_leg(leg) == covers_leg(expected, listed, leg) }
+  }
+
+  // A trip is refused only if it runs the other way, or covers no leg.
+  claim (fails Misfit.wrong_direction) == ends_before_it_begins(expected, listed)
+  claim if fails Misfit.off_route {
+    every leg in 0..expected.size - 1 { not covers_leg(expected, listed, leg) }
+  }
+
   positions = listed.filter_map(stop => expected.find(stop))
   if positions.is_empty() { fail Misfit.off_route }
   if positions[0] > positions[positions.size - 1] { fail Misfit.wrong_direction }
@@ -55,4 +84,14 @@ pub fn covered_stretch(expected: [Text], listed: [Text]) -> Stretch {
   if end < expected.size - 1 and not expected.has(listed[listed.size - 1]) { end += 1 }
   if start == end { fail Misfit.off_route }
   Stretch { start, end }
+}
+
+pub spec fn has_no_repeats(stops: [Text]) -> Bool {
+  every at in 0..stops.size { stops.find(stops[at]) == at }
+}
+
+// A rider who lists a leg has covered it, whatever else they list.
+pub proof fn listed_leg_is_covered(expected: [Text], listed: [Text], leg: Int) {
+  require has_no_repeats(expected), lists_leg(expected, listed, leg)
+  claim covers_leg(expected, listed, leg)
 }
