@@ -9,10 +9,11 @@ import server/row
 import server/row_ids { Id }
 import server/verbs { Verbs }
 import ./access { Trips, Volunteer }
-import ./alignment { Stretch }
+import ./alignment { Misfit }
 import ./assignments
 import ./bands
 import ./fares { Fare, Verdict }
+import ./judging { Report, Standing }
 import ./names { Stops }
 import ./repayments
 import ./surveys { Direction, Survey }
@@ -70,22 +71,21 @@ fn submit_trip(rider: Volunteer, edit tx: Tx, new: NewTrip) -> Created<Trip> {
       code: "not_ordered",
     )
 
-  (expected, listed) = (names.stop_keys(survey.stops), names.stop_keys(new.stops))
-  covered = covered_stretch(expected, listed)
-  reported = alignment.reported_legs(expected, listed)
-  credited = survey.coverage(edit tx).credits(reported, rider.id)
-  verdict = fares.verdict(
-    fares.Ride { covered, ended_at: new.alighted_at, credited_legs: copy credited },
-    assignments.promise_to(rider, edit tx, survey.id),
-    survey.has_open_order(edit tx),
-  )
+  report = Report {
+    rider_id: rider.id,
+    listed: names.stop_keys(new.stops),
+    ended_at: new.alighted_at,
+  }
+
+  standing = standing_of(rider, edit tx, survey)
+  judged = judging.judge(report, standing) catch misfit { fail explain_misfit(misfit) }
 
   stops: List<Text> = new.stops
   inserted = tx.execute_one<Trip>("""
     insert into {access.own_trips(rider)}
       (survey_id, boarded_at, alighted_at, fare, stops, reported_legs, credited_legs, verdict)
     values ({survey.id}, {new.boarded_at}, {new.alighted_at}, {new.fare}, {stops}::text[],
-      {reported}::bigint[], {credited}::bigint[], {verdict})
+      {judged.reported_legs}::bigint[], {judged.credited_legs}::bigint[], {judged.verdict})
     returning *
     """) catch e {
     fail explain_overlap(e)
@@ -94,11 +94,11 @@ fn submit_trip(rider: Volunteer, edit tx: Tx, new: NewTrip) -> Created<Trip> {
   trip = row.required(inserted)
   add_witnesses(rider, edit tx, trip)
   ways.add_hops(rider, edit tx, survey, stops)
-  if verdict == :assigned {
+  if trip.verdict == :assigned {
     assignments.mark_ridden(rider, edit tx, survey.id, trip.id.value)
   }
 
-  if verdict.is_repaid { repayments.prepare(rider, edit tx, trip.id.value, trip.fare) }
+  if trip.verdict.is_repaid { repayments.prepare(rider, edit tx, trip.id.value, trip.fare) }
   Created(trip)
 }
 
@@ -126,13 +126,20 @@ fn check_quota(rider: Volunteer, edit tx: Tx) {
   }
 }
 
+fn standing_of(rider: Volunteer, edit tx: Tx, survey: Survey) -> Standing {
+  Standing {
+    expected: names.stop_keys(survey.stops),
+    coverage: survey.coverage(edit tx),
+    promise: assignments.promise_to(rider, edit tx, survey.id),
+    is_order_open: survey.has_open_order(edit tx),
+  }
+}
+
 // A trip that doesn't fit isn't saved, so its rider can put it right and send it again.
-fn covered_stretch(expected: [Text], listed: [Text]) -> Stretch {
-  alignment.covered_stretch(expected, listed) catch misfit {
-    fail match misfit {
-      :off_route => error.new(422, "Those stops cover no leg of the route.", code: "off_route")
-      :wrong_direction => error.new(422, "Those stops run the other way.", code: "wrong_direction")
-    }
+fn explain_misfit(misfit: Misfit) -> error.Error {
+  match misfit {
+    :off_route => error.new(422, "Those stops cover no leg of the route.", code: "off_route")
+    :wrong_direction => error.new(422, "Those stops run the other way.", code: "wrong_direction")
   }
 }
 
