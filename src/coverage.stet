@@ -1,5 +1,6 @@
 // Which legs are confirmed, and which still need a witness. A Coverage is about one survey, which
 // is one route in one direction and one time band.
+import json { Json }
 import sql { Row }
 import ./alignment { Stretch }
 
@@ -30,6 +31,17 @@ pub proof fn nobody_confirms_alone(coverage: Coverage, leg: Int, volunteer_id: I
   }
 
   claim not coverage.is_confirmed(leg)
+}
+
+pub type LegStatus = unreported | needs_second_witness | confirmed
+pub LegStatus is Json
+
+pub fn Coverage.status(self, leg: Int) -> LegStatus {
+  claim (result == :confirmed) == has_two_volunteers(@witnesses, leg)
+  claim (result == :unreported) == every witness in @witnesses { witness.leg != leg }
+
+  if @is_confirmed(leg) { return :confirmed }
+  if @witnesses.any(witness => witness.leg == leg) { :needs_second_witness } else { :unreported }
 }
 
 // Whether this volunteer's report would bring the leg closer to being confirmed.
@@ -69,10 +81,15 @@ pub fn Coverage.unconfirmed_stretches(self) -> List<Stretch> {
     result.any(stretch => stretch.has_leg(leg)) == not has_two_volunteers(@witnesses, leg)
   }
 
+  // They're on the route and in its order, with a confirmed leg between each and the next.
+  claim every stretch in result { stretch.end <= @leg_count }
+  claim every at in 1..result.size { result[at - 1].end < result[at].start }
+
   var stretches = List<Stretch>(), start = 0
   for leg in 0..@leg_count {
     invariant 0 <= start <= leg
-    invariant every stretch in stretches { stretch.end <= start }
+    invariant every stretch in stretches { stretch.end < start }
+    invariant every at in 1..stretches.size { stretches[at - 1].end < stretches[at].start }
     invariant every done in start..leg { not has_two_volunteers(@witnesses, done) }
     invariant every done in 0..start {
       stretches.any(stretch => stretch.has_leg(done)) == not has_two_volunteers(@witnesses, done)

@@ -11,9 +11,10 @@ import server/row_ids { Id }
 import server/verbs { Verbs }
 import ./access { Coordinator, Orders }
 import ./bands { Band }
+import ./coverage { Coverage }
 import ./names { Name }
-import ./reports { Progress }
-import ./surveys { Direction }
+import ./reports { OrderProgress }
+import ./surveys { Direction, Survey }
 
 pub fn add_routes(edit router: http.Router<Text>) {
   router.read("GET /orders", list_orders)
@@ -28,20 +29,20 @@ fn list_orders(_: SignedIn<Text>, paging: owned.Wanted<100>) -> Page<Order> {
   db.page<Order>(access.orders(), "id", paging.page())
 }
 
-data OrderView is Json { order: format.Flat<Order>, is_filled: Bool, surveys: List<Progress> }
+data OrderView is Json { order: format.Flat<Order>, progress: format.Flat<OrderProgress> }
 
 fn show_order(_: SignedIn<Text>, edit tx: Tx, id: Int) -> OrderView {
   view(edit tx, error.found(tx.find<Order>(access.orders(), id)))
 }
 
 fn view(edit tx: Tx, take order: Order) -> OrderView {
-  var named = List<Progress>()
-  for survey in surveys.of_order(edit tx, order.id.value) {
-    named.push(reports.progress(survey, survey.coverage(edit tx)))
+  var named = List<(Survey, Coverage)>()
+  for survey in take surveys.of_order(edit tx, order.id.value) {
+    found = survey.coverage(edit tx)
+    named.push((survey, found))
   }
 
-  is_filled = named.all(survey => survey.unconfirmed.is_empty())
-  OrderView { order: format.Flat(order), is_filled, surveys: named }
+  OrderView { order: format.Flat(order), progress: format.Flat(reports.order_progress(named)) }
 }
 
 data Target { route_id: Int, direction: Direction, band: Band }

@@ -8,7 +8,7 @@ import server/row_ids
 import server/verbs { Verbs }
 import ./access
 import ./bands { Band }
-import ./coverage { Coverage }
+import ./coverage { Coverage, LegStatus }
 import ./surveys { Direction, Survey }
 
 pub fn add_routes(edit router: http.Router<Text>) { router.query("GET /surveys/:id", show_survey) }
@@ -26,13 +26,30 @@ pub data Progress {
 pub Progress is Json
 pub Progress is row_ids.Searchable { skip unconfirmed }  // A route's stops are never deleted.
 
-pub fn progress(survey: Survey, found: Coverage) -> Progress {
+spec fn is_finished(found: Coverage) -> Bool {
+  every leg in 0..found.leg_count { found.is_confirmed(leg) }
+}
+
+fn progress(survey: Survey, found: Coverage) -> Progress {
+  claim result.unconfirmed.is_empty() == is_finished(found)
+  claim result.unconfirmed.size == found.unconfirmed_stretches().size
+  claim every at, stretch in found.unconfirmed_stretches() {
+    result.unconfirmed[at].from == survey.stops[stretch.start]
+      and result.unconfirmed[at].to == survey.stops[stretch.end]
+      and result.unconfirmed[at].legs == stretch.end - stretch.start
+  }
+
+  stretches = found.unconfirmed_stretches()
+  prove if stretches.first() is some(first) {
+    first.has_leg(first.start) and not found.is_confirmed(first.start)
+  }
+
   Progress {
     id: survey.id,
     route_id: survey.route_id,
     direction: survey.direction,
     band: survey.band,
-    unconfirmed: found.unconfirmed_stretches().map(stretch => NamedStretch {
+    unconfirmed: stretches.map(stretch => NamedStretch {
       from: survey.stops[stretch.start],
       to: survey.stops[stretch.end],
       legs: stretch.end - stretch.start,
@@ -40,7 +57,17 @@ pub fn progress(survey: Survey, found: Coverage) -> Progress {
   }
 }
 
-type LegStatus = unreported | needs_second_witness | confirmed
+pub data OrderProgress { is_filled: Bool, surveys: List<Progress> }
+pub OrderProgress is Json
+
+// Takes each survey that the order names.
+pub fn order_progress(named: [(Survey, Coverage)]) -> OrderProgress {
+  claim result.is_filled == every (_, found) in named { is_finished(found) }
+  claim result.surveys == named.map(((survey, found)) => progress(survey, found))
+
+  reported = named.map(((survey, found)) => progress(survey, found))
+  OrderProgress { is_filled: reported.all(each => each.unconfirmed.is_empty()), surveys: reported }
+}
 
 // A coordinator is told who the witnesses are, so as to send someone else. A volunteer is only told
 // whether their own report would count.
@@ -58,31 +85,51 @@ data SurveyView is Json { progress: format.Flat<Progress>, legs: List<Leg> }
 fn show_survey(user: MaybeStaff<Text>, edit tx: Tx, id: Int) -> SurveyView {
   survey = error.found(surveys.find(edit tx, id))
   found = survey.coverage(edit tx)
-  is_coordinator = user.staff is not none
-  legs = List.filled_by(found.leg_count, leg => {
-    witnesses = found.witnesses.filter(seen => seen.leg == leg).map(seen => seen.volunteer_id)
-    Leg {
-      leg,
-      from: survey.stops[leg],
-      to: survey.stops[leg + 1],
-      status: leg_status(found, leg),
-      witnesses: if is_coordinator { some(witnesses) } else { none },
-      needs_you: if is_coordinator {
-        none
-      } else {
-        some(found.needs(leg, access.account_id(user.caller.id)))
-      },
-    }
-  })
+  legs = if user.staff is not none {
+    legs_for_coordinator(survey, found)
+  } else {
+    legs_for_volunteer(survey, found, access.account_id(user.caller.id))
+  }
 
   SurveyView { progress: format.Flat(progress(survey, found)), legs }
 }
 
-fn leg_status(found: Coverage, leg: Int) -> LegStatus {
-  if found.is_confirmed(leg) { return :confirmed }
-  if found.witnesses.any(witness => witness.leg == leg) {
-    :needs_second_witness
-  } else {
-    :unreported
+// Every leg is listed, in order, under its own stops and with its own status.
+spec fn shows_each_leg(legs: [Leg], survey: Survey, found: Coverage) -> Bool {
+  legs.size == found.leg_count and every at, shown in legs {
+    shown.leg == at
+      and survey.stops.get(at) == shown.from
+      and survey.stops.get(at + 1) == shown.to
+      and shown.status == found.status(at)
+  }
+}
+
+fn legs_for_coordinator(survey: Survey, found: Coverage) -> List<Leg> {
+  claim shows_each_leg(result, survey, found)
+
+  List.filled_by(found.leg_count, leg => Leg {
+    ..plain_leg(survey, found, leg),
+    witnesses: found.witnesses.filter(seen => seen.leg == leg).map(seen => seen.volunteer_id),
+  })
+}
+
+fn legs_for_volunteer(survey: Survey, found: Coverage, volunteer_id: Int) -> List<Leg> {
+  claim shows_each_leg(result, survey, found)
+  claim every at, shown in result { shown.needs_you == found.needs(at, volunteer_id) }
+
+  List.filled_by(found.leg_count, leg => Leg {
+    ..plain_leg(survey, found, leg),
+    needs_you: found.needs(leg, volunteer_id),
+  })
+}
+
+fn plain_leg(survey: Survey, found: Coverage, leg: Int) -> Leg {
+  Leg {
+    leg,
+    from: survey.stops[leg],
+    to: survey.stops[leg + 1],
+    status: found.status(leg),
+    witnesses: none,
+    needs_you: none,
   }
 }

@@ -57,3 +57,18 @@ test "reports in different directions or bands don't confirm each other" {
     }
   })
 }
+
+test "an order isn't filled until its last survey is" {
+  with_server(() => {
+    (ama, kofi, survey) = (new_person("Ama"), new_person("Kofi"), morning_survey("AB"))
+    order = new_order(survey.route_id, [("outbound", "morning"), ("inbound", "morning")])
+    path = "/orders/{order.int_at("id")}"
+    _ = (ama.rides(survey, "AB"), kofi.rides(survey, "AB"))
+    for rider in [ama, kofi] {
+      expect admin().get(path).json_at("is_filled") == "false"
+      _ = rider.submits(Ride { ..take_ride(survey, "BA"), direction: "inbound" })
+    }
+
+    expect admin().get(path).json_at("is_filled") == "true"
+  })
+}
