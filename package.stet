@@ -8,3 +8,6 @@ limits src/main.stet
   // One file says which rows a statement can reach. Plain SQL can reach any.
   only src/access may use server/tables
   nobody may use db.unchecked
+
+  // Only this module reads who rode. It gives the others a Coverage, which keeps that private.
+  only src/surveys may use src/access.witnesses

@@ -131,7 +131,8 @@ pub fn visible_trips(user: MaybeStaff<Text>) -> sql.Rows<Trips> {
   Trips.readable(user.caller.owner())
 }
 
-// Whether a leg is confirmed depends on everyone's reports, so any route may read these.
+// Whether a leg is confirmed depends on everyone's reports. The rows say who rode, so package.stet
+// limits which module may read them all.
 pub type Witnesses {}
 Witnesses is tables.Shared { name = "witness" }
 

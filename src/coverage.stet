@@ -2,12 +2,24 @@
 // is one route in one direction and one time band.
 import json { Json }
 import sql { Row }
+import ./access { Coordinator }
 import ./alignment { Stretch }
 
 pub data Witness { leg: Int, volunteer_id: Int }
 pub Witness is Row
 
-pub data Coverage { leg_count: Size, witnesses: List<Witness> }
+// The witnesses are private, so that listing who rode takes a coordinator.
+pub type Coverage { pub readonly leg_count: Size, witnesses: List<Witness> }
+
+pub fn Coverage.new(leg_count: Size, take witnesses: List<Witness>) -> Coverage {
+  claim result.leg_count == leg_count and result.witnesses == old witnesses
+
+  Coverage { leg_count, witnesses }
+}
+
+pub fn Coverage.witnesses_of(self, _: Coordinator, leg: Int) -> List<Int> {
+  @witnesses.filter(witness => witness.leg == leg).map(witness => witness.volunteer_id)
+}
 
 spec fn has_two_volunteers(witnesses: [Witness], leg: Int) -> Bool {
   any first in witnesses {
@@ -85,21 +97,64 @@ pub fn Coverage.unconfirmed_stretches(self) -> List<Stretch> {
   claim every stretch in result { stretch.end <= @leg_count }
   claim every at in 1..result.size { result[at - 1].end < result[at].start }
 
+  gaps_in(List.filled_by(@leg_count, leg => @is_confirmed(leg)))
+}
+
+// This isn't told who rode, so where it cuts the route can't give that away.
+fn gaps_in(is_confirmed: [Bool]) -> List<Stretch> {
+  claim every leg in 0..is_confirmed.size {
+    result.any(stretch => stretch.has_leg(leg)) == not is_confirmed[leg]
+  }
+
+  claim every stretch in result { stretch.end <= is_confirmed.size }
+  claim every at in 1..result.size { result[at - 1].end < result[at].start }
+
   var stretches = List<Stretch>(), start = 0
-  for leg in 0..@leg_count {
+  for leg in 0..is_confirmed.size {
     invariant 0 <= start <= leg
     invariant every stretch in stretches { stretch.end < start }
     invariant every at in 1..stretches.size { stretches[at - 1].end < stretches[at].start }
-    invariant every done in start..leg { not has_two_volunteers(@witnesses, done) }
+    invariant every done in start..leg { not is_confirmed[done] }
     invariant every done in 0..start {
-      stretches.any(stretch => stretch.has_leg(done)) == not has_two_volunteers(@witnesses, done)
+      stretches.any(stretch => stretch.has_leg(done)) == not is_confirmed[done]
     }
 
-    if not @is_confirmed(leg) { continue }
+    if not is_confirmed[leg] { continue }
     if start < leg { stretches.push(Stretch { start, end: leg }) }
     start = leg + 1
   }
 
-  if start < @leg_count { stretches.push(Stretch { start, end: @leg_count }) }
+  if start < is_confirmed.size { stretches.push(Stretch { start, end: is_confirmed.size }) }
   stretches
+}
+
+// The same reports were made in both, and this volunteer made the same ones. But the other riders
+// may have been anybody.
+pub spec fn differ_only_in_other_riders(a: Coverage, b: Coverage, volunteer_id: Int) -> Bool {
+  a.leg_count == b.leg_count
+    and a.witnesses.size == b.witnesses.size
+    and every i, one in a.witnesses {
+      one.leg == b.witnesses[i].leg
+        and (one.volunteer_id == volunteer_id) == (b.witnesses[i].volunteer_id == volunteer_id)
+        and every j, other in a.witnesses {
+          if one.leg == other.leg {
+            (one.volunteer_id == other.volunteer_id)
+              == (b.witnesses[i].volunteer_id == b.witnesses[j].volunteer_id)
+          }
+        }
+    }
+}
+
+pub proof fn other_riders_change_nothing(a: Coverage, b: Coverage, volunteer_id: Int) {
+  require differ_only_in_other_riders(a, b, volunteer_id)
+  claim every leg: Int { a.status(leg) == b.status(leg) }
+  claim every leg: Int { a.needs(leg, volunteer_id) == b.needs(leg, volunteer_id) }
+  claim a.unconfirmed_stretches() == b.unconfirmed_stretches()
+
+  prove every leg: Int {
+    has_two_volunteers(a.witnesses, leg) == has_two_volunteers(b.witnesses, leg)
+  }
+
+  prove List.filled_by(a.leg_count, leg => a.is_confirmed(leg))
+    == List.filled_by(b.leg_count, leg => b.is_confirmed(leg))
 }

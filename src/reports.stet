@@ -6,7 +6,7 @@ import server/db { Tx }
 import server/http { MaybeStaff }
 import server/row_ids
 import server/verbs { Verbs }
-import ./access
+import ./access { Coordinator }
 import ./bands { Band }
 import ./coverage { Coverage, LegStatus }
 import ./surveys { Direction, Survey }
@@ -85,13 +85,8 @@ data SurveyView is Json { progress: format.Flat<Progress>, legs: List<Leg> }
 fn show_survey(user: MaybeStaff<Text>, edit tx: Tx, id: Int) -> SurveyView {
   survey = error.found(surveys.find(edit tx, id))
   found = survey.coverage(edit tx)
-  legs = if user.staff is not none {
-    legs_for_coordinator(survey, found)
-  } else {
-    legs_for_volunteer(survey, found, access.account_id(user.caller.id))
-  }
-
-  SurveyView { progress: format.Flat(progress(survey, found)), legs }
+  if user.staff is some(coordinator) { return view_for_coordinator(survey, found, coordinator) }
+  view_for_volunteer(survey, found, access.account_id(user.caller.id))
 }
 
 // Every leg is listed, in order, under its own stops and with its own status.
@@ -104,23 +99,31 @@ spec fn shows_each_leg(legs: [Leg], survey: Survey, found: Coverage) -> Bool {
   }
 }
 
-fn legs_for_coordinator(survey: Survey, found: Coverage) -> List<Leg> {
-  claim shows_each_leg(result, survey, found)
+fn view_for_coordinator(survey: Survey, found: Coverage, coordinator: Coordinator) -> SurveyView {
+  claim shows_each_leg(result.legs, survey, found)
+  claim result.progress.value == progress(survey, found)
 
-  List.filled_by(found.leg_count, leg => Leg {
+  legs = List.filled_by(found.leg_count, leg => Leg {
     ..plain_leg(survey, found, leg),
-    witnesses: found.witnesses.filter(seen => seen.leg == leg).map(seen => seen.volunteer_id),
+    witnesses: found.witnesses_of(coordinator, leg),
   })
+
+  SurveyView { progress: format.Flat(progress(survey, found)), legs }
 }
 
-fn legs_for_volunteer(survey: Survey, found: Coverage, volunteer_id: Int) -> List<Leg> {
-  claim shows_each_leg(result, survey, found)
-  claim every at, shown in result { shown.needs_you == found.needs(at, volunteer_id) }
+// This mustn't fail, since the proof that other riders are hidden doesn't compare refusals.
+fn view_for_volunteer(survey: Survey, found: Coverage, volunteer_id: Int) -> SurveyView
+    fails nothing {
+  claim shows_each_leg(result.legs, survey, found)
+  claim result.progress.value == progress(survey, found)
+  claim every at, shown in result.legs { shown.needs_you == found.needs(at, volunteer_id) }
 
-  List.filled_by(found.leg_count, leg => Leg {
+  legs = List.filled_by(found.leg_count, leg => Leg {
     ..plain_leg(survey, found, leg),
     needs_you: found.needs(leg, volunteer_id),
   })
+
+  SurveyView { progress: format.Flat(progress(survey, found)), legs }
 }
 
 fn plain_leg(survey: Survey, found: Coverage, leg: Int) -> Leg {
@@ -132,4 +135,15 @@ fn plain_leg(survey: Survey, found: Coverage, leg: Int) -> Leg {
     witnesses: none,
     needs_you: none,
   }
+}
+
+// Nothing that a volunteer is shown of a survey depends on who the other riders were.
+pub proof fn other_riders_are_hidden(survey: Survey, a: Coverage, b: Coverage, volunteer_id: Int) {
+  require coverage.differ_only_in_other_riders(a, b, volunteer_id)
+  claim if view_for_volunteer(survey, a, volunteer_id) returns one
+      and view_for_volunteer(survey, b, volunteer_id) returns other {
+    one == other
+  }
+
+  coverage.other_riders_change_nothing(a, b, volunteer_id)
 }

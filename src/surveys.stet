@@ -65,5 +65,5 @@ pub fn Survey.coverage(self, edit tx: Tx) -> Coverage {
     order by leg, trip_id
     """)
 
-  Coverage { leg_count: @stops.size - 1, witnesses }
+  Coverage(@stops.size - 1, witnesses)
 }
