@@ -9,5 +9,7 @@ limits src/main.stet
   only src/access may use server/tables
   nobody may use db.unchecked
 
-  // Only this module reads who rode. It gives the others a Coverage, which keeps that private.
+  // Only these modules read who rode. They give the others counts, or a Coverage, which keeps that
+  // private.
   only src/surveys may use src/access.witnesses
+  only src/hops may use src/access.hops

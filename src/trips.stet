@@ -13,11 +13,11 @@ import ./alignment { Misfit }
 import ./assignments
 import ./bands
 import ./fares { Fare, Verdict }
+import ./hops
 import ./judging { Report, Standing }
 import ./names { Stops }
 import ./repayments
 import ./surveys { Direction, Survey }
-import ./ways
 
 pub fn add_routes(edit router: http.Router<Text>) {
   router.read("GET /trips", list_trips)
@@ -93,7 +93,7 @@ fn submit_trip(rider: Volunteer, edit tx: Tx, new: NewTrip) -> Created<Trip> {
 
   trip = row.required(inserted)
   add_witnesses(rider, edit tx, trip)
-  ways.add_hops(rider, edit tx, survey, stops)
+  hops.add(rider, edit tx, survey, stops)
   if trip.verdict == :assigned {
     assignments.mark_ridden(rider, edit tx, survey.id, trip.id.value)
   }

@@ -1,0 +1,126 @@
+// Each trip is kept as its hops from one stop to the next, whether or not the route expects them.
+// A hop says who rode it. So no other module may read them, and this one only gives out counts.
+import json { Json }
+import sql { Row }
+import server/db { Tx }
+import ./access { Volunteer }
+import ./names
+import ./surveys { Survey }
+
+data Hop is Row {
+  survey_id: Int,
+  volunteer_id: Int,
+  from_key: Text,
+  to_key: Text,
+  from_name: Text,
+  to_name: Text,
+  is_expected: Bool,
+}
+
+// A volunteer counts once for a hop, however often they ride it.
+pub fn add(rider: Volunteer, edit tx: Tx, survey: Survey, stops: [Text]) {
+  require not stops.is_empty()
+
+  (expected, keys) = (names.stop_keys(survey.stops), names.stop_keys(stops))
+  positions = keys.map(key => expected.find(key))
+
+  // A stop that's on the route is spelled as the route spells it.
+  spelled = List.filled_by(stops.size, at => {
+    if positions[at] is some(position) { copy survey.stops[position] } else { copy stops[at] }
+  })
+
+  hops = List.filled_by(stops.size - 1, at => Hop {
+    survey_id: survey.id,
+    volunteer_id: rider.id,
+    from_key: keys[at],
+    to_key: keys[at + 1],
+    from_name: spelled[at],
+    to_name: spelled[at + 1],
+    is_expected: positions[at] is some(start)
+      and positions[at + 1] is some(end)
+      and end == start + 1,
+  })
+
+  _ = tx.insert_all_new_and_count(
+    access.own_hops(rider),
+    "survey_id, from_key, to_key, volunteer_id",
+    hops,
+  )
+}
+
+// ## Disagreements
+
+// Whether it's about the stop that comes before a place, or the one that comes after.
+pub type Side = before | after
+pub Side is Json
+pub Side is Row
+
+// What one volunteer says is beside a stop. Each hop says that of both of its stops.
+data Neighbor is Row {
+  key: Text,
+  stop: Text,
+  side: Side,
+  other_key: Text,
+  other: Text,
+  is_expected: Bool,
+  volunteer_id: Int,
+}
+
+fn neighbors(survey_id: Int) -> sql.Rows<Neighbor> {
+  """
+    select from_key as key, from_name as stop, 'after' as side, to_key as other_key,
+      to_name as other, is_expected, volunteer_id
+    from {access.hops()} where survey_id = {survey_id}
+    union all
+    select to_key, to_name, 'before', from_key, from_name, is_expected, volunteer_id
+    from {access.hops()} where survey_id = {survey_id}
+    """
+}
+
+pub data Place { position: Int, key: Text, side: Side, stop: Text }
+pub Place is Row
+
+// With two neighbors and two volunteers in a group, some two volunteers name different neighbors.
+// Places are in the order of the route, and those that aren't on it come last.
+pub fn disputed_places(survey: Survey) -> sql.Rows<Place> {
+  expected = names.stop_keys(survey.stops)
+  """
+    select coalesce(array_position({expected}::text[], key), {expected.size + 1}) as position,
+      key, side, min(stop) as stop
+    from {neighbors(survey.id)} neighbor group by key, side
+    having count(distinct other_key) > 1 and count(distinct volunteer_id) > 1
+    """
+}
+
+pub data Way { stop: Text, is_expected: Bool, volunteers: Int }
+pub Way is Json
+pub Way is Row
+
+pub data WayAt { key: Text, side: Side, way: Way }
+pub WayAt is Row
+
+// Returns the ways to and from each of these stops, with the most reported first.
+pub fn ways_at(edit tx: Tx, survey: Survey, keys: [Text]) -> List<WayAt> {
+  tx.all<WayAt>("""
+    select key, side, min(other) as stop, bool_or(is_expected) as is_expected, count(*) as volunteers
+    from {neighbors(survey.id)} neighbor where key = any({keys})
+    group by key, side, other_key order by volunteers desc, other_key
+    """)
+}
+
+// ## Detours
+
+pub data Detour { from: Text, to: Text, volunteers: Int }
+pub Detour is Json
+pub Detour is Row
+
+pub data KeyedDetour { from_key: Text, to_key: Text, detour: Detour }
+pub KeyedDetour is Row
+
+pub fn detours(survey: Survey) -> sql.Rows<KeyedDetour> {
+  """
+    select from_key, to_key, min(from_name) as "from", min(to_name) as "to", count(*) as volunteers
+    from {access.hops()} where survey_id = {survey.id} and not is_expected
+    group by from_key, to_key
+    """
+}
