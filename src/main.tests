@@ -1,9 +1,11 @@
 // Tests of the whole server, which cover routes that are added later too.
 import json
 import keys
+import sql
 import server/access_test { Customer }
 import server/request_search
 import server/scenarios
+import server/test_db
 import ./scene {
   Ride, admin, morning_survey, new_order, new_payout, new_person, take_ride, with_server,
 }
@@ -11,7 +13,25 @@ import ./scene {
 with scenarios
 with Keys, KeyChecks = scene.fake_keys()
 
-// Leaves the volunteer with a payout, a fare that's due, a pending assignment and a detour.
+// What only a coordinator may write, and what's another rider's. It's one query, to save time.
+fn out_of_reach(rider_id: Int) -> Sql {
+  """
+    select account::text from account
+    union all select route::text from route
+    union all select survey_order::text from survey_order
+    union all select order_survey::text from order_survey
+    union all select payout::text from payout
+    union all select (id, volunteer_id, start_position, end_position)::text from assignment
+    union all select assignment::text from assignment where volunteer_id <> {rider_id}
+    union all select trip::text from trip where volunteer_id <> {rider_id}
+    union all select witness::text from witness where volunteer_id <> {rider_id}
+    union all select hop::text from hop where volunteer_id <> {rider_id}
+    union all select repayment::text from repayment where volunteer_id <> {rider_id}
+    order by 1
+    """
+}
+
+// Leaves the volunteer with two payouts, a fare that's due, a pending assignment and a detour.
 fn set_up_volunteer(name: Str) -> Customer {
   (rider, survey) = (new_person(name), morning_survey("ABCD"))
   _ = rider.is_sent(survey, "A", "B")
@@ -22,30 +42,60 @@ fn set_up_volunteer(name: Str) -> Customer {
   )
   trip_id = rider.rides(survey, "BCXD").int_at("id")
   _ = rider.client.put("/trips/{trip_id}/fare", `{"fare":5}`)
+  _ = new_payout(rider)
   _ = new_person("Second witness").rides(survey, "BYD")
   _ = rider.is_sent(survey, "C", "D")
 
   _ = admin().post("/routes", `{"name":"One way","outbound":["A","B"],"inbound":["B","X","A"]}`)
   _ = new_order(survey.route_id, [("inbound", "morning")])
   _ = rider.submits(Ride { ..take_ride(survey, "DC"), direction: "inbound" })
+
+  // The access test only tries `after` on a list once it has seen that work.
+  lists: List<Text> = [
+    "routes",
+    "orders",
+    "trips",
+    "assignments",
+    "repayments",
+    "payouts",
+    "surveys/{survey.id}/detours",
+    "surveys/{survey.id}/disagreements",
+  ]
+
+  for list in lists {
+    _ = rider.client.get("/{list}?after={rider.client.get("/{list}?limit=1").text_at("next")}")
+  }
+
   Customer {
     people: [rider.client],
     staff: [admin()],
     staff_only: [
       "/accounts/*", "POST /routes", "POST /orders/*", "POST /assignments", "POST /payouts/*",
     ],
+    never_sees: [([rider.client], "select name from account where id <> {rider.id}")],
+    never_changes: [([rider.client], out_of_reach(rider.id))],
   }
 }
 
 // This finds each route by itself, and fails if one volunteer can see or change another's data.
+// Anyone may ask about any route, order or survey, and privacy.tests looks at what that tells them.
 test "each route keeps volunteers apart" {
   set_time_limit(5m)
-  access_test.run(with_server, set_up_volunteer, [
-    :shared("/routes/*"),
-    :shared("/orders/*"),
-    :shared("/surveys/*"),
-    :shared_input("POST /trips", "route_id"),
-  ])
+  access_test.run(
+    with_server,
+    set_up_volunteer,
+    [
+      :shared_reply("GET /routes"),
+      :shared_reply("GET /orders"),
+      :shared_input("GET /routes/:id", "id"),
+      :shared_input("GET /orders/:id", "id"),
+      :shared_input("GET /surveys/*", "id"),
+      // A page's `next` only names stops, which both volunteers' routes have.
+      :shared_input("GET /surveys/:id/*", "limit"),
+      :shared_input("POST /trips", "route_id"),
+    ],
+    read_rows: test_db.rows,
+  )
 }
 
 test "no generated request breaks a rule of the database, or gets a 500" (

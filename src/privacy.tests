@@ -1,0 +1,71 @@
+// Each scene is played in two worlds that differ in one secret. Ama then calls every route, and
+// has to be sent the same bytes in both. That covers counts, orders and refusals, and routes that
+// are added later.
+import json
+import keys
+import server/scenarios { Reply }
+import server/two_worlds
+import ./scene {
+  MorningSurvey, Person, Ride, admin, morning_survey, new_payout, new_person, take_ride,
+  with_server,
+}
+
+with scenarios
+with Keys, KeyChecks = scene.fake_keys()
+
+// Ama has a trip, a payout and an assignment of her own, in the same survey as the secret.
+fn take_part(ama: Person) -> MorningSurvey {
+  survey = morning_survey("ABCDE")
+  _ = (ama.rides(survey, "ABC"), new_payout(ama), ama.is_sent(survey, "C", "E"))
+  survey
+}
+
+// They confirm a leg, disagree with Ama, take a detour and leave a leg with one witness.
+fn rides_and_is_paid(rider: Person, survey: MorningSurvey, fare: scene.Amount) -> Reply {
+  _ = rider.is_sent(survey, "A", "B")
+  trip = rider.submits(Ride { ..take_ride(survey, "ABXDE"), fare })
+  payout_id = new_payout(rider).int_at("id")
+  transfer = json.object().put("reference", "{rider.id} got {fare}").finish()
+  expect admin().post("/payouts/{payout_id}/paid", transfer).status() == 200
+  expect rider.is_sent(survey, "C", "D").status() == 201
+  trip
+}
+
+// two_worlds can't make these requests up.
+fn probe_fares(ama: Person, others_trip: Reply) {
+  for id in [1, others_trip.int_at("id")] {
+    _ = ama.client.put("/trips/{id}/fare", `{"fare":4.50}`)
+  }
+}
+
+test "a volunteer can't tell who else rode, was assigned or was paid" {
+  set_time_limit(5m)
+  two_worlds.run(with_server, worlds => {
+    (ama, kofi, yaw) = (new_person("Ama"), new_person("Kofi"), new_person("Yaw"))
+    survey = take_part(ama)
+    trip = worlds.secretly_either(
+      owner: kofi.client,
+      outsiders: [ama.client],
+      () => rides_and_is_paid(kofi, survey, 4.50),
+      () => rides_and_is_paid(yaw, survey, 4.50),
+    )
+
+    probe_fares(ama, trip)
+  })
+}
+
+test "a volunteer can't tell what another was paid" {
+  set_time_limit(5m)
+  two_worlds.run(with_server, worlds => {
+    (ama, kofi) = (new_person("Ama"), new_person("Kofi"))
+    survey = take_part(ama)
+    trip = worlds.secretly_either(
+      owner: kofi.client,
+      outsiders: [ama.client],
+      () => rides_and_is_paid(kofi, survey, 4.50),
+      () => rides_and_is_paid(kofi, survey, 70),
+    )
+
+    probe_fares(ama, trip)
+  })
+}
