@@ -180,5 +180,34 @@ pub Migrations is db.Schema {
     ),
     db_rules.on_update("fare_is_gathered_once", "repayment", "old.payout_id is null"),
     db_rules.on_update("payout_is_paid_once", "payout", "old.paid_at is null"),
+    // A ride could be sent and repaid again if its trip were moved to another time, or removed.
+    db_rules.on_update(
+      "only_a_fare_is_corrected",
+      "trip",
+      """
+        new.id = old.id and new.volunteer_id = old.volunteer_id and new.survey_id = old.survey_id
+          and new.boarded_at = old.boarded_at and new.alighted_at = old.alighted_at
+          and new.stops = old.stops and new.reported_legs = old.reported_legs
+          and new.credited_legs = old.credited_legs and new.verdict = old.verdict
+          and new.submitted_at = old.submitted_at
+        """,
+    ),
+    db_rules.on_delete("trip_is_kept", "trip", "false"),
+    db_rules.on_delete("repayment_is_kept", "repayment", "false"),
+    // A change to either would make its riders witnesses to legs that they never rode.
+    db_rules.on_update("route_is_final", "route", "false"),
+    db_rules.on_update("survey_is_final", "survey", "false"),
+    db_rules.always(
+      "trip_is_in_its_band",
+      "trip",
+      """
+        exists (
+          select 1 from survey where id = trip.survey_id and band = case
+            when extract(hour from trip.boarded_at at time zone 'UTC') between 5 and 9 then 'morning'
+            when extract(hour from trip.boarded_at at time zone 'UTC') between 10 and 14 then 'midday'
+            when extract(hour from trip.boarded_at at time zone 'UTC') between 15 and 19 then 'evening'
+            else 'night' end)
+        """,
+    ),
   ]
 }
