@@ -209,5 +209,15 @@ pub Migrations is db.Schema {
             else 'night' end)
         """,
     ),
+    db.step(
+      "index_witness_by_trip",
+      "create index concurrently if not exists witness_by_trip on witness (trip_id)",
+    ),
+    // A trip's credited legs are among those that it reported, so its witnesses' legs are too.
+    db_rules.always(
+      "witnessed_as_credited",
+      "trip",
+      "credited_legs = array(select leg from witness where trip_id = trip.id order by leg)",
+    ),
   ]
 }

@@ -81,6 +81,24 @@ test "an accepted trip, its repayment, its survey and its route stay as they are
   })
 }
 
+test "a trip's witnesses are exactly the legs that it was credited with" {
+  with_server(() => {
+    // Both of Ama's trips report leg 1, and only the first is credited with it.
+    (ama, survey) = (new_person("Ama"), morning_survey("ABCD"))
+    _ = (ama.rides(survey, "BC"), ama.rides(survey, "BC"))
+
+    changes: List<sql.Statement> = [
+      "insert into witness values (1, 2, {ama.id}, 1)",
+      "update witness set leg = 0",
+      "update witness set trip_id = 2",
+      "delete from witness",
+    ]
+
+    for change in changes { expect refusal(change).contains("witnessed_as_credited") }
+    expect refusal("update trip set credited_legs = array[1, 2]").contains("trip_check")
+  })
+}
+
 // Saves a trip that isn't repaid, with nothing beside it.
 fn unpaid_trip(rider_id: Int, survey_id: Int, boarded_at: Moment) -> sql.Statement {
   """
