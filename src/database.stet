@@ -197,16 +197,27 @@ pub Migrations is db.Schema {
     // A change to either would make its riders witnesses to legs that they never rode.
     db_rules.on_update("route_is_final", "route", "false"),
     db_rules.on_update("survey_is_final", "survey", "false"),
-    db_rules.always(
+    // As a step from db_rules, this would have all of a survey's riders take turns to commit. A
+    // plain trigger is enough, since neither the trip's time nor the survey can change later.
+    db.step(
       "trip_is_in_its_band",
-      "trip",
       """
-        exists (
-          select 1 from survey where id = trip.survey_id and band = case
-            when extract(hour from trip.boarded_at at time zone 'UTC') between 5 and 9 then 'morning'
-            when extract(hour from trip.boarded_at at time zone 'UTC') between 10 and 14 then 'midday'
-            when extract(hour from trip.boarded_at at time zone 'UTC') between 15 and 19 then 'evening'
-            else 'night' end)
+        create function trip_is_in_its_band() returns trigger language plpgsql as $$
+        declare
+          boarding_hour int := extract(hour from new.boarded_at at time zone 'UTC');
+          boarding_band text := case
+            when boarding_hour between 5 and 9 then 'morning'
+            when boarding_hour between 10 and 14 then 'midday'
+            when boarding_hour between 15 and 19 then 'evening'
+            else 'night' end;
+        begin
+          if not exists (select 1 from survey where id = new.survey_id and band = boarding_band) then
+            raise check_violation using constraint = 'trip_is_in_its_band';
+          end if;
+          return new;
+        end $$;
+        create trigger trip_is_in_its_band before insert on trip
+          for each row execute function trip_is_in_its_band()
         """,
     ),
     db.step(
