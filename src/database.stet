@@ -198,7 +198,8 @@ pub Migrations is db.Schema {
     db_rules.on_update("route_is_final", "route", "false"),
     db_rules.on_update("survey_is_final", "survey", "false"),
     // As a step from db_rules, this would have all of a survey's riders take turns to commit. A
-    // plain trigger is enough, since neither the trip's time nor the survey can change later.
+    // plain trigger is enough, since neither the trip's time nor the survey can change later. It
+    // fails with a broken rule's code, which is a 500, since a check's would blame the rider.
     db.step(
       "trip_is_in_its_band",
       """
@@ -212,7 +213,7 @@ pub Migrations is db.Schema {
             else 'night' end;
         begin
           if not exists (select 1 from survey where id = new.survey_id and band = boarding_band) then
-            raise check_violation using constraint = 'trip_is_in_its_band';
+            raise sqlstate '23R01' using constraint = 'trip_is_in_its_band';
           end if;
           return new;
         end $$;
@@ -230,5 +231,62 @@ pub Migrations is db.Schema {
       "trip",
       "credited_legs = array(select leg from witness where trip_id = trip.id order by leg)",
     ),
+    // These are null in a trip that an older build saved.
+    db.step(
+      "add_covered_stretch",
+      """
+        alter table trip add covered_start bigint, add covered_end bigint,
+          add constraint covers_what_it_reports
+            check (covered_start <= all (reported_legs) and covered_end > all (reported_legs))
+        """,
+    ),
+    db_rules.on_update(
+      "covered_stretch_is_final",
+      "trip",
+      """
+        new.covered_start is not distinct from old.covered_start
+          and new.covered_end is not distinct from old.covered_end
+        """,
+    ),
+    // A trip that meets a pending assignment has to use it up. By the next rule it's then judged
+    // `assigned`, and so has a repayment.
+    db_rules.on_insert(
+      "met_assignment_is_ridden",
+      "trip",
+      """
+        not exists (
+          select 1 from assignment
+          where volunteer_id = new.volunteer_id and survey_id = new.survey_id
+            and status = 'pending' and assigned_at <= new.alighted_at
+            and (start_position < new.covered_end and new.covered_start < end_position
+              or int8range(start_position, end_position) @> any (new.reported_legs)))
+        """,
+    ),
+    db_rules.always(
+      "ridden_as_judged",
+      "trip",
+      "(verdict = 'assigned') = exists (select 1 from assignment where trip_id = trip.id)",
+    ),
+    // Nor can the promise be lost to some other ride, or be changed or taken back.
+    db_rules.always(
+      "ridden_assignment_was_met",
+      "assignment",
+      """
+        trip_id is null or exists (
+          select 1 from trip where id = assignment.trip_id and alighted_at >= assignment.assigned_at
+            and (covered_start is null
+              or covered_start < assignment.end_position and assignment.start_position < covered_end))
+        """,
+    ),
+    db_rules.on_update(
+      "promise_is_final",
+      "assignment",
+      """
+        new.volunteer_id = old.volunteer_id and new.survey_id = old.survey_id
+          and new.start_position = old.start_position and new.end_position = old.end_position
+          and new.assigned_at = old.assigned_at
+        """,
+    ),
+    db_rules.on_delete("assignment_is_kept", "assignment", "false"),
   ]
 }

@@ -1,9 +1,11 @@
 // The database keeps these rules itself, so the writes here go around the routes.
 import keys
 import sql
+import time
 import server/db { Db }
-import server/scenarios { move_clock }
+import server/scenarios { Reply, move_clock }
 import server/test_db
+import ./main
 import ./scene {
   Ride, take_ride, admin, morning_survey, new_order, new_payout, new_person, with_server,
 }
@@ -61,7 +63,7 @@ test "an accepted trip, its repayment, its survey and its route stay as they are
       "update trip set boarded_at = boarded_at + interval '1 second' where id = 2",
       "update trip set alighted_at = alighted_at - interval '1 second' where id = 2",
       "update trip set stops = array['B', 'C'] where id = 2",
-      "update trip set reported_legs = array[0, 1] where id = 2",
+      "update trip set reported_legs = array[]::bigint[] where id = 2",
       "update trip set credited_legs = array[0] where id = 2",
       "update trip set verdict = 'order_closed' where id = 2",
       "update trip set submitted_at = boarded_at where id = 2",
@@ -124,5 +126,122 @@ test "the server and the database put a trip in the same band, at both ends of e
         expect refusal(unpaid_trip(kofi.id, next_band, boarded_at)).contains("trip_is_in_its_band")
       }
     }
+  })
+}
+
+fn assigned_at(assignment: Reply) -> Moment {
+  time.parse(assignment.text_at("assigned_at")) else panic("that's a time")
+}
+
+// Saves a trip in survey 1 that ends at this time, with nothing beside it.
+fn bare_trip(
+  rider_id: Int,
+  ended_at: Moment,
+  covered: (Int, Int)?,
+  reported: [Int],
+) -> sql.Statement {
+  """
+    insert into trip (volunteer_id, survey_id, boarded_at, alighted_at, fare, stops, covered_start,
+      covered_end, reported_legs, credited_legs, verdict)
+    values ({rider_id}, 1, {ended_at - 1us}, {ended_at}, 1, array['A', 'B'],
+      {covered.map(ends => ends.0)}, {covered.map(ends => ends.1)}, {reported}::bigint[],
+      array[]::bigint[], 'not_needed')
+    """
+}
+
+test "a trip that meets a pending assignment can't be saved as if it hadn't" {
+  with_server(() => {
+    (ama, kofi, survey) = (new_person("Ama"), new_person("Kofi"), morning_survey("ABCDE"))
+    made_at = assigned_at(ama.is_sent(survey, "B", "D"))
+
+    // It goes around a leg, or it lists one and comes from a build that doesn't save what's
+    // covered.
+    for (covered, reported) in [(some((0, 2)), [0]), (some((2, 4)), [3]), (none, [2])] {
+      expect refusal(bare_trip(ama.id, made_at, covered, reported))
+        .contains("met_assignment_is_ridden")
+    }
+
+    expect refusal(bare_trip(ama.id, made_at, (0, 1), [1])).contains("covers_what_it_reports")
+    for unmet in [
+      bare_trip(ama.id, made_at - 1us, (1, 3), [1, 2]),
+      bare_trip(ama.id, made_at + 1s, (0, 1), [0]),
+      bare_trip(ama.id, made_at + 2s, (3, 4), [3]),
+      bare_trip(kofi.id, made_at, (1, 3), [1, 2]),
+    ] {
+      expect refusal(unmet) == "it was accepted"
+    }
+  })
+}
+
+// Saves a trip with its repayment, and marks the one assignment as ridden by it.
+fn ridden_by(ended_at: Moment, covered: (Int, Int), verdict: Str) -> sql.Statement {
+  """
+    with ride as (
+      insert into trip (volunteer_id, survey_id, boarded_at, alighted_at, fare, stops, covered_start,
+        covered_end, reported_legs, credited_legs, verdict)
+      select volunteer_id, survey_id, {ended_at - 1us}, {ended_at}, 1, array['A', 'X'], {covered.0},
+        {covered.1}, array[]::bigint[], array[]::bigint[], {verdict}
+      from assignment returning *),
+    repaid as (insert into repayment select id, volunteer_id, fare from ride)
+    update assignment set status = 'ridden', trip_id = (select id from ride)
+    """
+}
+
+test "a promise isn't changed, taken back, or used up by a ride that didn't meet it" {
+  with_server(() => {
+    (ama, survey) = (new_person("Ama"), morning_survey("ABCDE"))
+    _ = new_order(survey.route_id, [("inbound", "morning")])
+    made_at = assigned_at(ama.is_sent(survey, "B", "D"))
+
+    changes: List<sql.Statement> = [
+      "update assignment set volunteer_id = 1",
+      "update assignment set survey_id = 2",
+      "update assignment set start_position = 2",
+      "update assignment set end_position = 2",
+      "update assignment set assigned_at = assigned_at + interval '1 hour'",
+    ]
+
+    for change in changes { expect refusal(change).contains("promise_is_final") }
+    expect refusal("delete from assignment").contains("assignment_is_kept")
+    for (ended_at, covered) in [(made_at - 1us, (1, 3)), (made_at, (0, 1)), (made_at, (3, 4))] {
+      expect refusal(ridden_by(ended_at, covered, "assigned")).contains("ridden_assignment_was_met")
+    }
+
+    expect refusal(ridden_by(made_at, (2, 4), "needed")).contains("ridden_as_judged")
+    expect refusal(ridden_by(made_at, (2, 4), "assigned")) == "it was accepted"
+  })
+}
+
+test "the server saves the stretch that a trip covered, and that doesn't change" {
+  with_server(() => {
+    _ = new_person("Ama").rides(morning_survey("ABCDE"), "XCD")
+    expect test_db.rows("select covered_start, covered_end from trip") == [[some("1"), some("3")]]
+    expect refusal("update trip set covered_start = 0").contains("covered_stretch_is_final")
+    expect refusal("update trip set covered_end = null").contains("covered_stretch_is_final")
+  })
+}
+
+// These are the rows that the first release saved, before the rules about trips were added.
+const first_release_rows: Sql = """
+  with ama as (insert into account (name, role) values ('Ama', 'volunteer')),
+  route as (insert into route values (default, 'ABC', array['A', 'B', 'C'], array['C', 'B', 'A'])),
+  survey as (insert into survey values (default, 1, 'outbound', 'morning')),
+  trip as (
+    insert into trip (volunteer_id, survey_id, boarded_at, alighted_at, fare, stops, reported_legs,
+      credited_legs, verdict)
+    values (2, 1, now(), now() + interval '1 minute', 4, array['A', 'B', 'C'], array[0, 1],
+      array[0, 1], 'assigned')),
+  witness as (insert into witness values (1, 1, 2, 1), (1, 0, 2, 1)),
+  repayment as (insert into repayment values (1, 2, 4))
+  insert into assignment values (default, 2, 1, 0, 1, 'A', 'B', now(), 'ridden', 1)
+  """
+
+test "the first release's trips keep the later rules, and their fares can still be corrected" {
+  test_db.run(main.main, Migrations.steps[..17], inserts: [first_release_rows], () => {
+    token = admin().post("/accounts/2/token", "").text_at("token")
+    ama = scenarios.as_user("Ama").with_header("authorization", "Bearer {token}")
+    expect ama.put("/trips/1/fare", `{"fare":5}`).status() == 200
+    expect admin().post("/payouts", `{"volunteer_id":2}`).json_at("total") == "5.00"
+    expect refusal("update trip set covered_start = 0").contains("covered_stretch_is_final")
   })
 }
