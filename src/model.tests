@@ -11,6 +11,9 @@ with Keys, KeyChecks = scene.fake_keys()
 
 type Rider = ama | kofi | yaw
 
+// The admin's account is the first.
+fn Rider.id(self) -> Int { Int(self) + 2 }
+
 // The route lists ABCD in both directions, so that a report that leaks between them shows.
 type Direction = outbound | inbound
 const legs: List<Text> = ["AB", "BC", "CD"]
@@ -53,10 +56,10 @@ data Model {
   is_open: Bool = true,
 }
 
-fn Model.witnesses(self, direction: Direction, leg: Str) -> List<Rider> {
-  Rider.all.filter(rider => @trips.any(trip => {
-    trip.rider == rider and trip.direction == direction and trip.path.stops.contains(leg)
-  }))
+// Returns those who listed these two stops with none between, in the order that they first did.
+fn Model.witnesses(self, direction: Direction, hop: Str) -> List<Rider> {
+  trips = @trips.filter(trip => trip.direction == direction and trip.path.stops.contains(hop))
+  Set.of(trips.map(trip => trip.rider)).keys()
 }
 
 fn Model.needs(self, rider: Rider, direction: Direction, leg: Str) -> Bool {
@@ -88,42 +91,113 @@ fn Model.ride(edit self, trip: Trip) {
   @trips.push(trip)
 }
 
-fn beside(trip: Trip, stop: u8, offset: Int) -> u8? {
-  trip.path.stops.get((try trip.path.stops.find(stop)) + offset)
+// ## Reports
+// Each of these returns the JSON that the server should send.
+
+fn array(items: [Text]) -> Text { "[{items.join(",")}]" }
+
+// The stops that the report has, in its order: the route's, and then the others.
+const all_stops: Str = "ABCDX"
+
+fn Model.unconfirmed(self, direction: Direction) -> Text {
+  // The route is cut at each confirmed leg, and a piece that's only one stop has no legs left.
+  var route: Text = "ABCD"
+  for leg in legs {
+    if @witnesses(direction, leg).size >= 2 { route = route.replace(leg, "{leg[..1]} {leg[1..]}") }
+  }
+
+  array(route.words().filter(piece => piece.size > 1).map(piece => {
+    json.object()
+      .put("from", piece[..1])
+      .put("to", piece[piece.size - 1..])
+      .put("legs", piece.size - 1)
+      .finish()
+  }))
 }
 
-fn Model.disagreements(self, direction: Direction) -> List<Text> {
-  trips = @trips.filter(trip => trip.direction == direction)
-  var places = List<Text>()
-  for stop in "ABCDX".bytes {
-    for (side, offset) in [("after", 1), ("before", -1)] {
-      is_disputed = trips.any(one => trips.any(other => {
-        one.rider != other.rider
-          and beside(one, stop, offset) is some(mine)
-          and beside(other, stop, offset) is some(theirs)
-          and mine != theirs
-      }))
+// `viewer` is none for a coordinator.
+fn Model.leg_report(self, direction: Direction, viewer: Rider?) -> Text {
+  array(List.filled_by(legs.size, at => {
+    (leg, witnesses) = (legs[at], @witnesses(direction, legs[at]))
+    shown = json.object()
+      .put("leg", at)
+      .put("from", leg[..1])
+      .put("to", leg[1..])
+      .put("status", ["unreported", "needs_second_witness", "confirmed"][min(witnesses.size, 2)])
 
-      if is_disputed { places.push("{side} {Char(stop)}") }
+    if viewer is some(rider) {
+      shown.put("needs_you", @needs(rider, direction, leg)).finish()
+    } else {
+      shown.put("witnesses", witnesses.first_items(2).map(rider => rider.id())).finish()
+    }
+  }))
+}
+
+fn Model.detours(self, direction: Direction) -> Text {
+  var items = List<Text>()
+  for origin in scene.stops(all_stops) {
+    for next in scene.stops(all_stops) {
+      volunteers = @witnesses(direction, origin + next).size
+      if volunteers == 0 or legs.has(origin + next) { continue }
+      items.push(
+        json.object().put("from", origin).put("to", next).put("volunteers", volunteers).finish()
+      )
     }
   }
 
-  places
+  array(items)
 }
 
-fn expect_same_reports(model: Model, direction: Direction, survey_id: Int) {
-  shown = admin().get("/surveys/{survey_id}")
-  for at, leg in legs {
-    status = ["unreported", "needs_second_witness", "confirmed", "confirmed"][model.witnesses(
-      direction, leg,
-    ).size]
-    expect shown.text_at("legs.{at}.status") == status
+data Way { stop: Text, is_expected: Bool, riders: List<Rider> }
+
+// The most reported comes first.
+fn Model.ways(self, direction: Direction, stop: Str, side: Str) -> List<Way> {
+  ways = scene.stops(all_stops).map(other => {
+    hop = if side == "after" { "{stop}{other}" } else { "{other}{stop}" }
+    Way { stop: other, is_expected: legs.has(hop), riders: @witnesses(direction, hop) }
+  })
+
+  ways.filter(way => not way.riders.is_empty()).sorted_by(way => -way.riders.size)
+}
+
+fn is_disputed(ways: [Way]) -> Bool {
+  ways.any(one => ways.any(other => {
+    one.stop != other.stop and one.riders.any(rider => other.riders.any(second => second != rider))
+  }))
+}
+
+fn Model.disagreements(self, direction: Direction) -> Text {
+  var items = List<Text>()
+  for stop in scene.stops(all_stops) {
+    for side in ["after", "before"] {
+      ways = @ways(direction, stop, side)
+      if not is_disputed(ways) { continue }
+      shown = array(ways.map(way => {
+        json.object()
+          .put("stop", way.stop)
+          .put("is_expected", way.is_expected)
+          .put("volunteers", way.riders.size)
+          .finish()
+      }))
+
+      items.push("\{\"stop\":\"{stop}\",\"side\":\"{side}\",\"ways\":{shown}}")
+    }
   }
 
-  page = admin().get("/surveys/{survey_id}/disagreements")
-  expect model.disagreements(direction) == List.filled_by(page.int_at("items.size"), i => {
-    "{page.text_at("items.{i}.side")} {page.text_at("items.{i}.stop")}"
-  })
+  array(items)
+}
+
+fn expect_same_reports(model: Model, people: [Person], direction: Direction, survey_id: Int) {
+  path = "/surveys/{survey_id}"
+  shown = admin().get(path)
+  expect shown.json_at("unconfirmed") == model.unconfirmed(direction)
+  expect shown.json_at("legs") == model.leg_report(direction, none)
+  for rider in Rider.all {
+    expect people[Int(rider)].client.get(path).json_at("legs") == model.leg_report(direction, rider)
+  }
+
+  expect admin().get("{path}/detours").json_at("items") == model.detours(direction)
+  expect admin().get("{path}/disagreements").json_at("items") == model.disagreements(direction)
 }
 
 fn ride_in_both(edit model: Model, people: [Person], survey: MorningSurvey, trip: Trip) {
@@ -189,7 +263,7 @@ test "the server agrees with a plain model" (steps: Steps) with scenarios {
     }
 
     for direction in Direction.all {
-      expect_same_reports(model, direction, surveys[Int(direction)].id)
+      expect_same_reports(model, people, direction, surveys[Int(direction)].id)
     }
   })
 }
