@@ -2,7 +2,7 @@
 // none of the server's code.
 import json
 import keys
-import server/scenarios
+import server/scenarios { Reply, checkpoint, move_clock }
 import ./scene {
   MorningSurvey, Person, Ride, admin, new_order, new_payout, new_person, take_ride, with_server,
 }
@@ -14,8 +14,14 @@ type Rider = ama | kofi | yaw
 // The admin's account is the first.
 fn Rider.id(self) -> Int { Int(self) + 2 }
 
-// The route lists ABCD in both directions, so that a report that leaks between them shows.
-type Direction = outbound | inbound
+// The route lists ABCD in both directions, so that a report that leaks between them shows. A
+// morning ride boards just before ten, and ends in the next band.
+table Survey | direction: Str | band: Str | boards_at: Duration {
+  morning    | "outbound"     | "morning" | 10h - 1s
+  inbound    | "inbound"      | "morning" | 10h - 1s
+  midday     | "outbound"     | "midday"  | 10h
+}
+
 const legs: List<Text> = ["AB", "BC", "CD"]
 
 // `covers` has the first stop of each leg that the trip covers.
@@ -36,59 +42,100 @@ table Part | start: Str | end: Str | covers: Str {
   back     | "B"        | "D"      | "BC"
 }
 
-data Trip { rider: Rider, direction: Direction, path: Path }
-data Assignment { rider: Rider, direction: Direction, part: Part }
+// ## The model
+// It tells the time by counting what has happened.
 
-// Two volunteers' rides make a step too, so that legs are often confirmed.
-type Step =
-  | ride(Trip)
-  | ride_together(Trip, Rider)
-  | assign(Assignment)
-  | pay(Rider)
-  | close_or_reopen
+data Trip { rider: Rider, survey: Survey, path: Path, ended: Int }
+data Accepted { trip: Trip, fare: Int, is_repaid: Bool, is_gathered: Bool = false }
 
-type Steps = List<Step> where it.size <= 20
+type Status = pending | ridden | withdrawn
+data Assignment { rider: Rider, survey: Survey, part: Part, made: Int, status: Status = :pending }
 
 data Model {
-  trips: List<Trip> = [],
-  pending: List<Assignment> = [],
-  due: List<Rider> = [],
-  is_open: Bool = true,
+  now: Int = 0,
+  trips: List<Accepted> = [],
+  assignments: List<Assignment> = [],
+  closed: List<Survey> = [],
 }
 
 // Returns those who listed these two stops with none between, in the order that they first did.
-fn Model.witnesses(self, direction: Direction, hop: Str) -> List<Rider> {
-  trips = @trips.filter(trip => trip.direction == direction and trip.path.stops.contains(hop))
-  Set.of(trips.map(trip => trip.rider)).keys()
+fn Model.witnesses(self, survey: Survey, hop: Str) -> List<Rider> {
+  listing = @trips.filter(each => each.trip.survey == survey and each.trip.path.stops.contains(hop))
+  Set.of(listing.map(each => each.trip.rider)).keys()
 }
 
-fn Model.needs(self, rider: Rider, direction: Direction, leg: Str) -> Bool {
-  witnesses = @witnesses(direction, leg)
+fn Model.needs(self, rider: Rider, survey: Survey, leg: Str) -> Bool {
+  witnesses = @witnesses(survey, leg)
   witnesses.size < 2 and not witnesses.has(rider)
 }
 
-// Returns whether the assignment is made.
-fn Model.assign(edit self, new: Assignment) -> Bool {
-  is_needed =
-    legs.any(leg => new.part.covers.contains(leg[..1]) and @needs(new.rider, new.direction, leg))
-  is_busy = @pending.any(other => other.rider == new.rider and other.direction == new.direction)
-  if not @is_open or not is_needed or is_busy { return false }
-  @pending.push(new)
-  true
+fn Model.find_pending(self, rider: Rider, survey: Survey) -> Size? {
+  @assignments.find_where(made => {
+    made.rider == rider and made.survey == survey and made.status == :pending
+  })
 }
 
-fn Model.ride(edit self, trip: Trip) {
-  is_needed =
-    legs.any(leg => trip.path.stops.contains(leg) and @needs(trip.rider, trip.direction, leg))
-  assigned = @pending.find_where(made => {
-    made.rider == trip.rider
-      and made.direction == trip.direction
-      and made.part.covers.bytes.any(leg => trip.path.covers.bytes.has(leg))
-  })
+// Each change returns its outcome, or the status and the code that it's refused with.
+fn Model.assign(edit self, rider: Rider, survey: Survey, part: Part) -> Text {
+  if @closed.has(survey) { return "409 order_closed" }
+  if not legs.any(leg => part.covers.contains(leg[..1]) and @needs(rider, survey, leg)) {
+    return "409 not_needed"
+  }
 
-  if assigned is some(at) { _ = @pending.remove(at) }
-  if assigned is not none or (@is_open and is_needed) { @due.push(trip.rider) }
-  @trips.push(trip)
+  if @find_pending(rider, survey) is not none { return "409 already_assigned" }
+  @assignments.push(Assignment { rider, survey, part, made: @now })
+  "pending"
+}
+
+fn Model.withdraw(edit self, at: Size) -> Text {
+  if @assignments[at].status == :ridden { return "409 ridden" }
+  @assignments[at].status = :withdrawn
+  "withdrawn"
+}
+
+fn Model.submit(edit self, trip: Trip) -> Text {
+  if @trips.any(other => other.trip.rider == trip.rider and other.trip.ended == trip.ended) {
+    return "409 same_ride"
+  }
+
+  is_needed =
+    legs.any(leg => trip.path.stops.contains(leg) and @needs(trip.rider, trip.survey, leg))
+  var verdict: Text = if @closed.has(trip.survey) {
+    "order_closed"
+  } else if is_needed {
+    "needed"
+  } else {
+    "not_needed"
+  }
+
+  if @find_pending(trip.rider, trip.survey) is some(at)
+      and @assignments[at].made < trip.ended
+      and @assignments[at].part.covers.bytes.any(leg => trip.path.covers.bytes.has(leg)) {
+    @assignments[at].status = :ridden
+    verdict = "assigned"
+  }
+
+  @trips.push(Accepted { trip, fare: 1, is_repaid: verdict is "assigned" | "needed" })
+  verdict
+}
+
+fn Model.correct_fare(edit self, at: Size, fare: Int) -> Text {
+  if @trips[at].is_gathered { return "409 in_payout" }
+  @trips[at].fare = fare
+  "{fare}.00"
+}
+
+fn Accepted.is_due(self) -> Bool { @is_repaid and not @is_gathered }
+
+fn Model.pay(edit self, rider: Rider) -> Text {
+  var fares = List<Int>()
+  for edit each in @trips {
+    if each.trip.rider != rider or not each.is_due() { continue }
+    each.is_gathered = true
+    fares.push(each.fare)
+  }
+
+  if fares.is_empty() { "409 nothing_due" } else { "{fares.sum()}.00" }
 }
 
 // ## Reports
@@ -99,11 +146,11 @@ fn array(items: [Text]) -> Text { "[{items.join(",")}]" }
 // The stops that the report has, in its order: the route's, and then the others.
 const all_stops: Str = "ABCDX"
 
-fn Model.unconfirmed(self, direction: Direction) -> Text {
+fn Model.unconfirmed(self, survey: Survey) -> Text {
   // The route is cut at each confirmed leg, and a piece that's only one stop has no legs left.
   var route: Text = "ABCD"
   for leg in legs {
-    if @witnesses(direction, leg).size >= 2 { route = route.replace(leg, "{leg[..1]} {leg[1..]}") }
+    if @witnesses(survey, leg).size >= 2 { route = route.replace(leg, "{leg[..1]} {leg[1..]}") }
   }
 
   array(route.words().filter(piece => piece.size > 1).map(piece => {
@@ -116,9 +163,9 @@ fn Model.unconfirmed(self, direction: Direction) -> Text {
 }
 
 // `viewer` is none for a coordinator.
-fn Model.leg_report(self, direction: Direction, viewer: Rider?) -> Text {
+fn Model.leg_report(self, survey: Survey, viewer: Rider?) -> Text {
   array(List.filled_by(legs.size, at => {
-    (leg, witnesses) = (legs[at], @witnesses(direction, legs[at]))
+    (leg, witnesses) = (legs[at], @witnesses(survey, legs[at]))
     shown = json.object()
       .put("leg", at)
       .put("from", leg[..1])
@@ -126,18 +173,18 @@ fn Model.leg_report(self, direction: Direction, viewer: Rider?) -> Text {
       .put("status", ["unreported", "needs_second_witness", "confirmed"][min(witnesses.size, 2)])
 
     if viewer is some(rider) {
-      shown.put("needs_you", @needs(rider, direction, leg)).finish()
+      shown.put("needs_you", @needs(rider, survey, leg)).finish()
     } else {
       shown.put("witnesses", witnesses.first_items(2).map(rider => rider.id())).finish()
     }
   }))
 }
 
-fn Model.detours(self, direction: Direction) -> Text {
+fn Model.detours(self, survey: Survey) -> Text {
   var items = List<Text>()
   for origin in scene.stops(all_stops) {
     for next in scene.stops(all_stops) {
-      volunteers = @witnesses(direction, origin + next).size
+      volunteers = @witnesses(survey, origin + next).size
       if volunteers == 0 or legs.has(origin + next) { continue }
       items.push(
         json.object().put("from", origin).put("to", next).put("volunteers", volunteers).finish()
@@ -151,10 +198,10 @@ fn Model.detours(self, direction: Direction) -> Text {
 data Way { stop: Text, is_expected: Bool, riders: List<Rider> }
 
 // The most reported comes first.
-fn Model.ways(self, direction: Direction, stop: Str, side: Str) -> List<Way> {
+fn Model.ways(self, survey: Survey, stop: Str, side: Str) -> List<Way> {
   ways = scene.stops(all_stops).map(other => {
     hop = if side == "after" { "{stop}{other}" } else { "{other}{stop}" }
-    Way { stop: other, is_expected: legs.has(hop), riders: @witnesses(direction, hop) }
+    Way { stop: other, is_expected: legs.has(hop), riders: @witnesses(survey, hop) }
   })
 
   ways.filter(way => not way.riders.is_empty()).sorted_by(way => -way.riders.size)
@@ -166,11 +213,11 @@ fn is_disputed(ways: [Way]) -> Bool {
   }))
 }
 
-fn Model.disagreements(self, direction: Direction) -> Text {
+fn Model.disagreements(self, survey: Survey) -> Text {
   var items = List<Text>()
   for stop in scene.stops(all_stops) {
     for side in ["after", "before"] {
-      ways = @ways(direction, stop, side)
+      ways = @ways(survey, stop, side)
       if not is_disputed(ways) { continue }
       shown = array(ways.map(way => {
         json.object()
@@ -187,83 +234,209 @@ fn Model.disagreements(self, direction: Direction) -> Text {
   array(items)
 }
 
-fn expect_same_reports(model: Model, people: [Person], direction: Direction, survey_id: Int) {
-  path = "/surveys/{survey_id}"
-  shown = admin().get(path)
-  expect shown.json_at("unconfirmed") == model.unconfirmed(direction)
-  expect shown.json_at("legs") == model.leg_report(direction, none)
-  for rider in Rider.all {
-    expect people[Int(rider)].client.get(path).json_at("legs") == model.leg_report(direction, rider)
+// ## The server beside the model
+
+// How far back to look for an earlier ride, trip or assignment.
+type Back = Int where 0 <= it <= 3
+type Fare = Int where 0 <= it <= 3
+
+// Steps are in one survey until `move_to`, and two volunteers' rides make a step too, so that legs
+// are often confirmed. `submit` sends an earlier ride, which may have been sent already, and lists
+// it with these stops, in the current survey if that's in the same band.
+type Step =
+  | ride(Rider, Path)
+  | ride_together(Rider, Rider, Path)
+  | ride_and_wait(Rider)
+  | submit(Back, Path)
+  | assign(Rider, Part)
+  | withdraw(Back)
+  | correct_fare(Back, Fare)
+  | pay(Rider)
+  | close_or_reopen
+  | move_to(Survey)
+
+data Taken { rider: Rider, survey: Survey, ended: Int, ride: Ride }
+
+// The lists of ids are in the order of the model's rows. Each survey has an order of its own.
+data World {
+  people: List<Person>,
+  surveys: List<MorningSurvey>,
+  current: Survey = :morning,
+  model: Model = Model {},
+  taken: List<Taken> = [],
+  trip_ids: List<Int> = [],
+  assignment_ids: List<Int> = [],
+}
+
+fn issue_order(route_id: Int, survey: Survey) -> MorningSurvey {
+  order = new_order(route_id, [(survey.direction, survey.band)])
+  MorningSurvey { id: order.int_at("surveys.0.id"), route_id, order_id: order.int_at("id") }
+}
+
+fn new_world() -> World {
+  stops = scene.stops("ABCD")
+  route = json.object().put("name", "ABCD").put("outbound", stops).put("inbound", stops)
+  route_id = admin().post("/routes", route.finish()).int_at("id")
+  World {
+    people: Rider.all.map(rider => new_person(rider.name)),
+    surveys: Survey.all.map(survey => issue_order(route_id, survey)),
+  }
+}
+
+fn outcome(reply: Reply, field: Str) -> Text {
+  if reply.status() < 300 {
+    reply.text_at(field)
+  } else {
+    "{reply.status()} {reply.text_at("code")}"
+  }
+}
+
+fn World.take_ride(edit self, rider: Rider) -> Taken {
+  now = Moment.from_ms(checkpoint().at)
+  move_clock((now - @current.boards_at).round_down(24h) + 24h + @current.boards_at - now)
+  ride = take_ride(@surveys[Int(@current)], "")
+  move_clock(1s)
+  @model.now += 1
+  @taken.push(Taken { rider, survey: @current, ended: @model.now, ride })
+  @taken[@taken.size - 1]
+}
+
+fn World.submit(edit self, taken: Taken, path: Path) {
+  survey = if taken.survey.band == @current.band { @current } else { taken.survey }
+  ride = Ride { ..taken.ride, direction: survey.direction, stops: scene.stops(path.stops), fare: 1 }
+  reply = @people[Int(taken.rider)].submits(ride)
+  trip = Trip { rider: taken.rider, survey, path, ended: taken.ended }
+  expect outcome(reply, "verdict") == @model.submit(trip)
+  if reply.status() == 201 { @trip_ids.push(reply.int_at("id")) }
+}
+
+fn World.ride(edit self, rider: Rider, path: Path) {
+  taken = @take_ride(rider)
+  @submit(taken, path)
+}
+
+// Returns the position of one of the last few items, if there are any.
+fn pick(back: Back, count: Size) -> Size? {
+  if count == 0 { none } else { max(count - 1 - back, 0) }
+}
+
+fn World.step(edit self, step: Step) {
+  @model.now += 1
+  survey = @surveys[Int(@current)]
+  match step {
+    :ride(rider, path) => @ride(rider, path)
+    :ride_together(one, other, path) => for rider in [one, other] { @ride(rider, path) }
+    :ride_and_wait(rider) => _ = @take_ride(rider)
+    :submit(back, path) => if pick(back, @taken.size) is some(at) { @submit(@taken[at], path) }
+    :assign(rider, part) => {
+      reply = @people[Int(rider)].is_sent(survey, part.start, part.end)
+      expect outcome(reply, "status") == @model.assign(rider, @current, part)
+      if reply.status() == 201 { @assignment_ids.push(reply.int_at("id")) }
+    }
+    :withdraw(back) => if pick(back, @assignment_ids.size) is some(at) {
+      rider = @people[Int(@model.assignments[at].rider)]
+      reply = rider.client.post("/assignments/{@assignment_ids[at]}/withdraw", "")
+      expect outcome(reply, "status") == @model.withdraw(at)
+    }
+    :correct_fare(back, fare) => if pick(back, @trip_ids.size) is some(at) {
+      rider = @people[Int(@model.trips[at].trip.rider)]
+      reply =
+        rider.client.put("/trips/{@trip_ids[at]}/fare", json.object().put("fare", fare).finish())
+      expect outcome(reply, "fare") == @model.correct_fare(at, fare)
+    }
+    :pay(rider) => expect outcome(new_payout(@people[Int(rider)]), "total") == @model.pay(rider)
+    :close_or_reopen => if @model.closed.find(@current) is some(at) {
+      @surveys[Int(@current)] = issue_order(survey.route_id, @current)
+      _ = @model.closed.remove(at)
+    } else {
+      expect admin().post("/orders/{survey.order_id}/close", "").status() == 200
+      @model.closed.push(@current)
+    }
+    :move_to(next) => @current = next
+  }
+}
+
+fn World.expect_same_debts(self) {
+  var due = List<Text>()
+  for at, each in @model.trips {
+    if not each.is_due() { continue }
+    owed = json.object().put("trip_id", @trip_ids[at]).put("volunteer_id", each.trip.rider.id())
+    due.push(owed.put("amount", scene.Amount(each.fare)).finish())
   }
 
-  expect admin().get("{path}/detours").json_at("items") == model.detours(direction)
-  expect admin().get("{path}/disagreements").json_at("items") == model.disagreements(direction)
+  expect admin().get("/repayments?is_due=true").json_at("items") == array(due)
+  page = admin().get("/assignments")
+  expect List.filled_by(page.int_at("items.size"), at => page.text_at("items.{at}.status"))
+    == @model.assignments.map(made => "{made.status.name}")
 }
 
-fn ride_in_both(edit model: Model, people: [Person], survey: MorningSurvey, trip: Trip) {
-  ride = Ride { ..take_ride(survey, trip.path.stops), direction: "{trip.direction.name}", fare: 1 }
-  expect people[Int(trip.rider)].submits(ride).status() == 201
-  model.ride(trip)
+fn World.expect_same_reports(self, survey: Survey) {
+  order = admin().get("/orders/{@surveys[Int(survey)].order_id}")
+  expect order.json_at("surveys.0.unconfirmed") == @model.unconfirmed(survey)
+  expect order.json_at("is_filled") == "{legs.all(leg => @model.witnesses(survey, leg).size >= 2)}"
+
+  path = "/surveys/{@surveys[Int(survey)].id}"
+  shown = admin().get(path)
+  expect shown.json_at("unconfirmed") == @model.unconfirmed(survey)
+  expect shown.json_at("legs") == @model.leg_report(survey, none)
+  for rider in Rider.all {
+    expect @people[Int(rider)].client.get(path).json_at("legs") == @model.leg_report(survey, rider)
+  }
+
+  expect admin().get("{path}/detours").json_at("items") == @model.detours(survey)
+  expect admin().get("{path}/disagreements").json_at("items") == @model.disagreements(survey)
 }
+
+fn compare(steps: [Step]) {
+  with_server(() => {
+    var world = new_world()
+    for step in steps {
+      world.step(step)
+      world.expect_same_debts()
+    }
+
+    for survey in Survey.all { world.expect_same_reports(survey) }
+  })
+}
+
+type Steps = List<Step> where it.size <= 40
 
 test "the server agrees with a plain model" (steps: Steps) with scenarios {
   set_time_limit(5m)
-  with_server(() => {
-    people = Rider.all.map(rider => new_person(rider.name))
-    route = json.object()
-      .put("name", "ABCD")
-      .put("outbound", scene.stops("ABCD"))
-      .put("inbound", scene.stops("ABCD"))
-    route_id = admin().post("/routes", route.finish()).int_at("id")
-    targets = [("outbound", "morning"), ("inbound", "morning")]
-    var order = new_order(route_id, targets), model = Model {}
-    surveys = [0, 1].map(i => MorningSurvey {
-      id: order.int_at("surveys.{i}.id"),
-      route_id,
-      order_id: order.int_at("id"),
-    })
+  compare(steps)
+}
 
-    for step in steps {
-      match step {
-        :ride(trip) => ride_in_both(edit model, people, surveys[0], trip)
-        :ride_together(trip, other) => for rider in [trip.rider, other] {
-          ride_in_both(edit model, people, surveys[0], Trip { ..trip, rider })
-        }
-        :assign(new) => {
-          reply = people[Int(new.rider)].is_sent(
-            surveys[Int(new.direction)],
-            new.part.start,
-            new.part.end,
-          )
-          is_made = model.assign(new)
-          expect reply.status() == if is_made { 201 } else { 409 }
-        }
-        :pay(rider) => {
-          (payout, rides) = (new_payout(people[Int(rider)]), model.due.count(owed => owed == rider))
-          expect if rides == 0 {
-            payout.status() == 409
-          } else {
-            payout.json_at("total") == "{rides}.00"
-          }
-
-          model.due.retain(owed => owed != rider)
-        }
-        :close_or_reopen => {
-          if model.is_open {
-            expect admin().post("/orders/{order.int_at("id")}/close", "").status() == 200
-          } else {
-            order = new_order(route_id, targets)
-          }
-
-          model.is_open = not model.is_open
-        }
-      }
-
-      expect admin().get("/repayments?is_due=true").int_at("items.size") == model.due.size
-    }
-
-    for direction in Direction.all {
-      expect_same_reports(model, people, direction, surveys[Int(direction)].id)
-    }
-  })
+// Generated steps seldom line up like these.
+test "the server agrees with the model about rides that are sent late, or again" with scenarios {
+  compare([
+    // A ride from before an assignment doesn't use it, and one from after it outlasts the order.
+    :ride_and_wait(:ama),
+    :assign(:ama, :back),
+    :ride_and_wait(:ama),
+    :ride_together(:kofi, :yaw, :whole),
+    :close_or_reopen,
+    :submit(3, :rest),
+    :submit(2, :around),
+    // It isn't repaid again in the other direction, or once it's been paid.
+    :correct_fare(0, 3),
+    :move_to(:inbound),
+    :submit(2, :first),
+    :pay(:ama),
+    :correct_fare(0, 2),
+    :submit(2, :whole),
+    :pay(:ama),
+    // A promise is for one band, and is lost if it's withdrawn before the ride is sent.
+    :move_to(:morning),
+    :close_or_reopen,
+    :move_to(:midday),
+    :assign(:kofi, :front),
+    :move_to(:morning),
+    :ride(:kofi, :first),
+    :move_to(:midday),
+    :ride_and_wait(:kofi),
+    :ride_together(:ama, :yaw, :leaving),
+    :withdraw(0),
+    :submit(2, :first),
+    :withdraw(1),
+  ])
 }
