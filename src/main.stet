@@ -22,6 +22,15 @@ import ./orders
 import ./bus_routes
 
 fn add_routes(edit router: http.Router<Text>) {
+  // Only a coordinator may call a route that writes, apart from these three of a rider's.
+  claim before http.Router.adds(_, route, _) {
+    route.entry is :staff
+      or not route.writes
+      or route.text == "POST /trips"
+      or route.text == "PUT /trips/:id/fare"
+      or route.text == "POST /assignments/:id/withdraw"
+  }
+
   accounts.add_routes(edit router)
   bus_routes.add_routes(edit router)
   orders.add_routes(edit router)
