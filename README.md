@@ -60,16 +60,25 @@ A list is `{items, next}`, with up to 100 items. Pass `next` as `?after=` for th
 A name has up to 100 characters, a route or a trip 200 stops, and an order 200 surveys. A ride lasts up to 12 hours and costs up to 1,000 cedis, and a volunteer may submit 100 in a day.
 
 ## How sure it is
-**Proved,** of the functions that decide:
-- A trip reports a leg exactly when it lists the leg's two stops in order, with none between. Matching stops' names is only tested.
-- Given a survey's witnesses, a leg is confirmed exactly when two different volunteers are among that leg's. The unconfirmed stretches hold exactly the legs that aren't. Putting a trip in the right direction and band, saving and loading the witnesses, and naming the stops in a report are only tested.
-- A trip is credited with exactly the legs that it reports, that are unconfirmed, and that its rider isn't a witness to already.
-- A ride is judged repayable if it covers a leg of its rider's pending assignment and ended after that was made, whatever has been confirmed or closed since. Any other is repayable exactly when it's credited with a leg while an order is open. Finding the assignment, and the stretch that the ride covered, are only tested.
+**Proved,** of the functions that decide. They're given a route's stops, a survey's witnesses and a rider's pending assignment. Loading the right ones, matching stops' names and writing the reply's JSON are only tested.
+- A trip reports a leg exactly when it lists the leg's two stops in order, with none between. It's credited with exactly those that are unconfirmed, and that its rider isn't a witness to already.
+- A trip covers exactly the legs between its earliest and latest stops on the route, and the next leg at an end where it boarded or alighted away from the route. Its stops are refused exactly when they cover no leg, or end earlier on the route than they began.
+- A trip is judged `assigned`, and so repayable, exactly when it covers a leg of its rider's pending assignment and didn't end before that was made, whatever has been confirmed or closed since. Listing such a leg is enough, unless the trip as a whole runs the other way. That takes a route with no stop twice, which is checked as it's added. Any other trip is repayable exactly when it's credited with a leg while an order is open.
+- A leg is shown as `confirmed` exactly when two different volunteers are its witnesses, as `unreported` when it has none, and otherwise as `needs_second_witness`. A survey shows every leg, under its own stops.
+- The unconfirmed stretches hold exactly the legs that aren't confirmed. They're on the route, in its order and named by its stops, and no two overlap or touch. An order `is_filled` exactly when every leg of its surveys is confirmed.
+- A volunteer's view of a survey is the same whoever the other riders were. For the other routes, that's only tested.
+- Every route that writes is for coordinators alone, except submitting a trip, correcting its fare and withdrawing an assignment. Telling who is calling is only tested.
 
 **Checked by the database on every write,** and tested:
-- A volunteer's trips never overlap in time, and a trip has at most one repayment, which equals its fare.
+- A volunteer's trips never overlap in time. A trip is never removed, and only its fare changes.
+- A trip has one repayment, equal to its fare, if it was judged repayable, and otherwise none. A repayment is never removed.
 - A repayment goes into one payout, whose total is the sum of its repayments, and which is marked paid once.
-- An assignment is used once, by a trip that has a repayment.
-- A witness is the rider of a trip in the same survey.
+- A new trip can't leave pending an assignment that it met. A trip is judged `assigned` exactly when it used one, which it has to have met. An assignment is used once, and is never removed or given other terms.
+- A trip's witnesses are exactly the legs that it was credited with, which are among those that it reported, and they name its rider and its survey.
+- A new trip is in the band of its boarding time. Surveys and routes never change.
 
-**Only tested:** who may see and do what, disagreements and detours, and races, crashes and retries. The tests compare the server with a plain model, and race two built copies on one database.
+The database takes the server's word for which legs a trip's stops report and cover. A trip that the first release saved has no covered stretch, so it's only known to meet an assignment by a leg that it reported.
+
+**Checked by the compiler:** one module may read everyone's witnesses, and lists them only for a coordinator. One other may read everyone's hops.
+
+**Only tested:** which rows a caller may see and change, when a ride may be assigned, disagreements and detours, and races, crashes and retries. The tests compare the server with a plain model, and race two built copies on one database. They also check that no reply to a volunteer depends on who else rode, or on what they were paid.
