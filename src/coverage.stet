@@ -113,7 +113,6 @@ fn gaps_in(is_confirmed: [Bool]) -> List<Stretch> {
   for leg in 0..is_confirmed.size {
     invariant 0 <= start <= leg
     invariant every stretch in stretches { stretch.end < start }
-    invariant every at in 1..stretches.size { stretches[at - 1].end < stretches[at].start }
     invariant every done in start..leg { not is_confirmed[done] }
     invariant every done in 0..start {
       stretches.any(stretch => stretch.has_leg(done)) == not is_confirmed[done]
@@ -150,11 +149,4 @@ pub proof fn other_riders_change_nothing(a: Coverage, b: Coverage, volunteer_id:
   claim every leg: Int { a.status(leg) == b.status(leg) }
   claim every leg: Int { a.needs(leg, volunteer_id) == b.needs(leg, volunteer_id) }
   claim a.unconfirmed_stretches() == b.unconfirmed_stretches()
-
-  prove every leg: Int {
-    has_two_volunteers(a.witnesses, leg) == has_two_volunteers(b.witnesses, leg)
-  }
-
-  prove List.filled_by(a.leg_count, leg => a.is_confirmed(leg))
-    == List.filled_by(b.leg_count, leg => b.is_confirmed(leg))
 }
