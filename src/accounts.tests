@@ -24,3 +24,11 @@ test "a new token ends the last one" {
     expect admin().post("/accounts/99/token", "").status() == 404
   })
 }
+
+test "the admin's account can't be given a second token" {
+  with_server(() => {
+    refused = new_person("Efua", "coordinator").client.post("/accounts/1/token", "")
+    expect refused.status() == 409 and refused.text_at("code") == "admin_account"
+    expect admin().get("/accounts").status() == 200
+  })
+}
