@@ -1,6 +1,6 @@
 import keys
 import server/scenarios { anonymous }
-import ./scene { new_person, admin, with_server }
+import ./scene { Person, admin, new_person, with_server, with_token }
 
 with scenarios
 with Keys, KeyChecks = scene.fake_keys()
@@ -30,5 +30,28 @@ test "the admin's account can't be given a second token" {
     refused = new_person("Efua", "coordinator").client.post("/accounts/1/token", "")
     expect refused.status() == 409 and refused.text_at("code") == "admin_account"
     expect admin().get("/accounts").status() == 200
+  })
+}
+
+type Holder = admin | coordinator | volunteer
+type Replacements = List<Holder> where it.size <= 6
+
+test "each account's newest token works, and no other does" (replacements: Replacements) {
+  with_server(() => {
+    // This has every token that there has been, and begins with one for each Holder.
+    var issued: List<Person> =
+      [Person { id: 1, client: admin() }, new_person("Efua", "coordinator"), new_person("Ama")]
+
+    for holder in replacements {
+      id = issued[Int(holder)].id
+      reply = admin().post("/accounts/{id}/token", "")
+      if holder == :admin and reply.status() == 409 { continue }
+      issued.push(Person { id, client: with_token("{holder}", reply.text_at("token")) })
+    }
+
+    for at, person in issued {
+      is_newest = issued[at + 1..].all(later => later.id != person.id)
+      expect person.client.get("/routes").status() == if is_newest { 200 } else { 401 }
+    }
   })
 }
