@@ -15,6 +15,7 @@ SPEC.md doesn't say. Each has the answer that the program uses for now.
 4. A ride that was assigned while its legs were open is repaid, even if someone else finishes them first.
 5. A report never hides a leg that still needs a witness.
 6. A volunteer never sees another's trips or money, and is never told who else rode. Only a coordinator orders, assigns or pays.
+7. An account has one token at a time, so replacing it locks out whoever had the last.
 
 ## Other rules
 - Stops' names are compared without regard to case or spacing. A misspelled one is another stop.

@@ -36,7 +36,7 @@ Every call needs a bearer token. Of trips, assignments, repayments and payouts, 
 | Call | Who | What it does |
 |-|-|-|
 | `POST /accounts` `{name, role}`, `GET /accounts` | Coordinator | Adds a `volunteer` or a `coordinator`, or lists them |
-| `POST /accounts/:id/token` | Coordinator | Issues a token, and ends the last one |
+| `POST /accounts/:id/token` | Coordinator | Issues a token, and ends the last one. It refuses account 1, whose only token is `ADMIN_TOKEN` |
 | `POST /routes` `{name, outbound, inbound?}` | Coordinator | Adds a route's stops. `inbound` is the reverse of `outbound` unless it's given |
 | `GET /routes`, `GET /routes/:id` | Both | Shows routes |
 | `POST /orders` `{title, surveys}`, `POST /orders/:id/close` | Coordinator | Issues an order, or closes it |
@@ -76,6 +76,7 @@ A name has up to 100 characters, a route or a trip 200 stops, and an order 200 s
 - A new trip can't leave pending an assignment that it met. A trip is judged `assigned` exactly when it used one, which it has to have met. An assignment is used once, and is never removed or given other terms.
 - A trip's witnesses are exactly the legs that it was credited with, which are among those that it reported, and they name its rider and its survey.
 - A new trip is in the band of its boarding time. Surveys and routes never change.
+- The admin's account has no stored token.
 
 The database takes the server's word for which legs a trip's stops report and cover. A trip that the first release saved has no covered stretch, so it's only known to meet an assignment by a leg that it reported.
 

@@ -1,4 +1,5 @@
 // Coordinators add accounts, and hand out their tokens.
+import error
 import json { Json }
 import sql { Row }
 import server/auth
@@ -36,6 +37,10 @@ fn add_account(coordinator: Coordinator, edit tx: Tx, new: NewAccount) -> Create
 
 // The account's last token stops working. `must_change` fails with 404 if no row matches.
 fn replace_token(coordinator: Coordinator, edit tx: Tx, id: Int) -> http.Response {
+  if id == access.admin_id {
+    fail error.conflict("To replace the admin's token, change ADMIN_TOKEN.", code: "admin_account")
+  }
+
   token = auth.new_token()
   tx.must_change(
     "update {access.accounts(coordinator)} set token_hash = {token.hash} where id = {id}"

@@ -39,8 +39,11 @@ type Replacements = List<Holder> where it.size <= 6
 test "each account's newest token works, and no other does" (replacements: Replacements) {
   with_server(() => {
     // This has every token that there has been, and begins with one for each Holder.
-    var issued: List<Person> =
-      [Person { id: 1, client: admin() }, new_person("Efua", "coordinator"), new_person("Ama")]
+    var issued: List<Person> = [
+      Person { id: 1, client: admin() },
+      new_person("Efua", "coordinator"),
+      new_person("Ama"),
+    ]
 
     for holder in replacements {
       id = issued[Int(holder)].id

@@ -245,3 +245,16 @@ test "the first release's trips keep the later rules, and their fares can still 
     expect refusal("update trip set covered_start = 0").contains("covered_stretch_is_final")
   })
 }
+
+test "a token that an earlier release stored for the admin is ended, and no other is" {
+  tokens: Sql = """
+    with admin as (update account set token_hash = 'first' where id = 1)
+    insert into account (name, role, token_hash) values ('Ama', 'volunteer', 'second')
+    """
+
+  test_db.run(main.main, Migrations.steps[..17], inserts: [tokens], () => {
+    expect test_db.rows("select name from account where token_hash is not null") == [[some("Ama")]]
+    expect refusal("update account set token_hash = 'third' where id = 1")
+      .contains("admin_has_no_stored_token")
+  })
+}
