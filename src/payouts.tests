@@ -89,3 +89,15 @@ test "a fare that's corrected as it's gathered is the one that's paid, or is ref
     expect outcome is (200, "6.00") | (409, "4.50")
   })
 }
+
+test "a rider can't fill the database by correcting a fare over and over" {
+  with_server(() => {
+    ama = new_person("Ama")
+    _ = ama.rides(morning_survey("AB"), "AB")
+    statuses = List.filled_by(600, n => {
+      ama.client.with_header("idempotency-key", "{n}").put("/trips/1/fare", `{"fare":5}`).status()
+    })
+
+    expect statuses[0] == 200 and statuses[599] == 429
+  })
+}
