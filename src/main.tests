@@ -4,7 +4,7 @@ import keys
 import sql
 import server/access_test { Customer }
 import server/request_search
-import server/scenarios
+import server/scenarios { move_clock }
 import server/test_db
 import ./scene {
   Ride, admin, morning_survey, new_order, new_payout, new_person, take_ride, with_server,
@@ -103,4 +103,49 @@ test "no generated request breaks a rule of the database, or gets a 500" (
 ) {
   set_time_limit(5m)
   request_search.run(with_server, seed, set_up_volunteer, requests: 300)
+}
+
+// Counts the rows of every table, including the library's.
+fn stored_rows() -> Int {
+  counted = test_db.rows("""
+    select sum((xpath('//n/text()',
+      query_to_xml(format('select count(*) as n from %I', tablename), false, false, '')))[1]::text::int)
+    from pg_tables where schemaname = 'public'
+    """)
+
+  counted[0][0]?.to_int() else panic("that's a count")
+}
+
+// By the claim in add_routes, these are all of the writes that a volunteer may make.
+type Write = submit | correct_fare | withdraw
+
+test "a volunteer who keeps on writing stops adding rows, and holds nobody else up" {
+  set_time_limit(5m)
+  write = each(Write.all)
+  with_server(() => {
+    (ama, kofi, survey) = (new_person("Ama"), new_person("Kofi"), morning_survey("AB"))
+    _ = (ama.rides(survey, "AB"), kofi.is_sent(survey, "A", "B"))
+    other = morning_survey("AB")
+    assignment_id = ama.is_sent(other, "A", "B").int_at("id")
+
+    var enough = 0
+    for n in 0..600 {
+      if n == 550 { enough = stored_rows() }
+      client = ama.client.with_header("idempotency-key", "{n}")
+      reply = match write {
+        :submit => client.post("/trips", json.encode(take_ride(survey, "AB", 1ms)))
+        :correct_fare => client.put("/trips/1/fare", `{"fare":5}`)
+        :withdraw => client.post("/assignments/{assignment_id}/withdraw", "")
+      }
+
+      expect reply.status() is 200 | 201 | 429
+    }
+
+    expect stored_rows() == enough
+    expect ama.client.get("/trips").status() == 200
+    expect kofi.rides(survey, "AB").text_at("verdict") == "assigned"
+
+    move_clock(24h)
+    expect ama.rides(survey, "AB").status() == 201
+  })
 }
