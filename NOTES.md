@@ -16,6 +16,7 @@ SPEC.md doesn't say. Each has the answer that the program uses for now.
 5. A report never hides a leg that still needs a witness.
 6. A volunteer never sees another's trips or money, and is never told who else rode. Only a coordinator orders, assigns or pays.
 7. An account has one token at a time, so replacing it locks out whoever had the last.
+8. A volunteer can only store so much in a day.
 
 ## Other rules
 - Stops' names are compared without regard to case or spacing. A misspelled one is another stop.

@@ -7,6 +7,7 @@ import keys
 import sql { Row }
 import server/auth
 import server/http { MaybeStaff, SignedIn, Staff }
+import server/rate
 import server/row_ids
 import server/tables
 import server/verbs
@@ -23,8 +24,14 @@ pub type Coordinator = Staff<Text>
 // Coordinators pay the repayments, so they can't ride under the same account.
 pub check Volunteer { pub readonly id: Int, caller: SignedIn<Text> }
 
+// A write's reply is kept for a day in case it's retried, so even one that changes nothing takes up
+// room. This allows five calls for each of a day's 100 trips, all in one sitting.
+const rider_writes = rate.Rate { name: "rider_writes", n: 500, per: 24h, burst: 500 }
+
 pub Volunteer is verbs.Caller<Text> {
   checks = ["volunteer"]
+
+  fn enter(by: SignedIn<Text>, _request: http.Request) { rate.enforce(rider_writes, by.id) }
 
   fn admit(take by: SignedIn<Text>, _: (), edit _tx: verbs.NoDatabase) -> Volunteer {
     if by.role != Int(Role.volunteer) { fail error.forbidden("Only a volunteer can do that.") }

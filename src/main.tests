@@ -4,7 +4,7 @@ import keys
 import sql
 import server/access_test { Customer }
 import server/request_search
-import server/scenarios { move_clock }
+import server/scenarios { wait }
 import server/test_db
 import ./scene {
   Ride, admin, morning_survey, new_order, new_payout, new_person, take_ride, with_server,
@@ -145,7 +145,7 @@ test "a volunteer who keeps on writing stops adding rows, and holds nobody else 
     expect ama.client.get("/trips").status() == 200
     expect kofi.rides(survey, "AB").text_at("verdict") == "assigned"
 
-    move_clock(24h)
+    wait(24h)
     expect ama.rides(survey, "AB").status() == 201
   })
 }

@@ -114,3 +114,19 @@ test "a volunteer may submit a hundred trips in a day" {
     expect ama.submits(ride).status() == 201
   })
 }
+
+test "a whole day's trips can be sent, retried and corrected in one sitting" {
+  with_server(() => {
+    (ama, survey) = (new_person("Ama"), morning_survey("AB"))
+    for n in 0..100 {
+      ride = take_ride(survey, "AB", 1ms)
+      expect ama.submits(Ride { ..ride, stops: ["B", "A"] }).text_at("code") == "wrong_direction"
+      with_key = scene.Person { ..ama, client: ama.client.with_header("idempotency-key", "{n}") }
+      id = with_key.submits(ride).int_at("id")
+      expect with_key.submits(ride).int_at("id") == id
+      for _ in 0..2 {
+        expect ama.client.put("/trips/{id}/fare", `{"fare":5}`).status() == 200
+      }
+    }
+  })
+}
