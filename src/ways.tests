@@ -1,6 +1,6 @@
 import keys
 import server/scenarios { Reply, move_clock }
-import ./scene { MorningSurvey, admin, morning_survey, new_order, new_person, with_server }
+import ./scene { MorningSurvey, admin, morning_survey, new_order, new_person, take_ride, with_server }
 
 with scenarios
 with Keys, KeyChecks = scene.fake_keys()
@@ -61,5 +61,19 @@ test "a detour that every rider takes is listed, though nobody disagrees" {
     expect places(disagreements(survey)) == []
     expect ama.client.get("/surveys/{survey.id}/detours").json_at("items")
       == `[{"from":"A","to":"X","volunteers":2},{"from":"X","to":"C","volunteers":2}]`
+  })
+}
+
+test "one rider's made-up stops don't swell a page of disagreements" {
+  with_server(() => {
+    (ama, kofi, survey) = (new_person("Ama"), new_person("Kofi"), morning_survey("AB"))
+    _ = kofi.rides(survey, "AB")
+    for n in 0..100 {
+      expect ama.submits(scene.Ride { ..take_ride(survey, "", 1s), stops: ["A", "{n}"] }).status() == 201
+    }
+
+    page = disagreements(survey)
+    expect page.int_at("items.0.ways.size") == 20 and page.int_at("items.0.more_ways") == 81
+    expect page.json_at("items.0.ways.19") == `{"stop":"B","is_expected":true,"volunteers":1}`
   })
 }
