@@ -77,3 +77,56 @@ test "one rider's made-up stops don't swell a page of disagreements" {
     expect page.json_at("items.0.ways.19") == `{"stop":"B","is_expected":true,"volunteers":1}`
   })
 }
+
+// Riders go from A to B by way of a stop with a number for its name, or straight if it's none.
+type Via = Int where 0 <= it <= 30
+type Rider = ama | kofi | yaw
+type Rides = List<(Rider, Via?)> where it.size <= 12
+
+fn listed_stops(page: Reply, path: Str, field: Str) -> List<Text> {
+  List.filled_by(page.int_at("{path}.size"), i => page.text_at("{path}.{i}.{field}"))
+}
+
+test "however many ways there are, a place shows the main ones, and the rest are detours" (
+  strays: Via,
+  drawn: Rides,
+) {
+  set_time_limit(5m)
+  var rides: List<(Rider, Via?)> = [(:ama, some(0)), (:kofi, some(1))]
+  for via in 0..strays { rides.push((:ama, some(via))) }
+  rides.extend(drawn)
+
+  with_server(() => {
+    (people, survey) = (Rider.all.map(rider => new_person(rider.name)), morning_survey("AB"))
+    var riders_of = Map<Text, Set<Rider>>()
+    for (rider, via) in rides {
+      way: Text = via.map(number => "{number}") else "straight"
+      stops: List<Text> = if via is none { ["A", "B"] } else { ["A", copy way, "B"] }
+      ride = scene.Ride { ..take_ride(survey, "", 1s), stops }
+      expect people[Int(rider)].submits(ride).status() == 201
+      riders_of.get_or_insert(way, Set()).add(rider)
+    }
+
+    page = disagreements(survey)
+    detours = admin().get("/surveys/{survey.id}/detours")
+    expect places(page) == ["after A", "before B"]
+    for at, field in ["to", "from"] {
+      shown = listed_stops(page, "items.{at}.ways", "stop")
+        .map(stop => if stop is "A" | "B" { "straight" } else { copy stop })
+      expect shown.size == min(riders_of.size, 20) and Set.of(shown).size == shown.size
+      for i, way in shown {
+        expect page.int_at("items.{at}.ways.{i}.volunteers") == riders_of[way].size
+      }
+
+      left_out = riders_of.keys().filter(way => not shown.has(way))
+      if not left_out.is_empty() {
+        expect page.int_at("items.{at}.more_ways") == left_out.size
+      }
+
+      for way in left_out {
+        expect listed_stops(detours, "items", field).has(way)
+        expect shown.all(kept => kept == "straight" or riders_of[kept].size >= riders_of[way].size)
+      }
+    }
+  })
+}
