@@ -42,7 +42,7 @@ Every call needs a bearer token. Of trips, assignments, repayments and payouts, 
 | `POST /orders` `{title, surveys}`, `POST /orders/:id/close` | Coordinator | Issues an order, or closes it |
 | `GET /orders`, `GET /orders/:id` | Both | Lists orders, or shows one with `is_filled` and each survey's `unconfirmed` stretches |
 | `GET /surveys/:id` | Both | Shows each leg as `unreported`, `needs_second_witness` or `confirmed`. A coordinator sees its `witnesses`, and a volunteer whether it `needs_you` |
-| `GET /surveys/:id/disagreements` | Both | Lists the stops where riders' ways part or meet, and how many volunteers reported each way |
+| `GET /surveys/:id/disagreements` | Both | Lists the stops where riders' ways part or meet, and how many volunteers reported each way. A place shows up to 20 `ways`: the expected one, if it was reported, and the most reported. `more_ways` counts the rest, which are all among the detours |
 | `GET /surveys/:id/detours` | Both | Lists the hops that riders reported and the route doesn't expect |
 | `POST /assignments` `{volunteer_id, survey_id, from?, to?}` | Coordinator | Assigns a stretch, and so promises to repay one ride on it |
 | `GET /assignments` | Both | Filters by `survey_id`, and by a `status` of `pending`, `ridden` or `withdrawn` |

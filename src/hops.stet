@@ -96,15 +96,25 @@ pub data Way { stop: Text, is_expected: Bool, volunteers: Int }
 pub Way is Json
 pub Way is Row
 
-pub data WayAt { key: Text, side: Side, way: Way }
+// `way_count` is how many ways there are on that side of the stop.
+pub data WayAt { key: Text, side: Side, way: Way, way_count: Int }
 pub WayAt is Row
 
-// Returns the ways to and from each of these stops, with the most reported first.
-pub fn ways_at(edit tx: Tx, survey: Survey, keys: [Text]) -> List<WayAt> {
+// A rider can name a new way on every trip, so a place can't show them all.
+const ways_shown = 20
+
+// Returns the main ways to and from each of these stops, with the most reported first. The expected
+// way is always kept, so those that are left out are all detours.
+pub fn main_ways_at(edit tx: Tx, survey: Survey, keys: [Text]) -> List<WayAt> {
   tx.all<WayAt>("""
-    select key, side, min(other) as stop, bool_or(is_expected) as is_expected, count(*) as volunteers
-    from {neighbors(survey.id)} neighbor where key = any({keys})
-    group by key, side, other_key order by volunteers desc, other_key
+    select key, side, stop, is_expected, volunteers, way_count from (
+      select key, side, other_key, min(other) as stop, bool_or(is_expected) as is_expected,
+        count(*) as volunteers, count(*) over (partition by key, side) as way_count,
+        row_number() over (
+          partition by key, side order by bool_or(is_expected) desc, count(*) desc, other_key) as rank
+      from {neighbors(survey.id)} neighbor where key = any({keys})
+      group by key, side, other_key) way
+    where rank <= {ways_shown} order by volunteers desc, other_key
     """)
 }
 

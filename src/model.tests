@@ -227,7 +227,7 @@ fn Model.disagreements(self, survey: Survey) -> Text {
           .finish()
       }))
 
-      items.push("\{\"stop\":\"{stop}\",\"side\":\"{side}\",\"ways\":{shown}}")
+      items.push("\{\"stop\":\"{stop}\",\"side\":\"{side}\",\"ways\":{shown},\"more_ways\":0}")
     }
   }
 

@@ -13,7 +13,8 @@ pub fn add_routes(edit router: http.Router<Text>) {
   router.query("GET /surveys/:id/detours", list_detours)
 }
 
-data Disagreement is Json { stop: Text, side: Side, ways: List<Way> }
+// `more_ways` is how many were left out of `ways`.
+data Disagreement is Json { stop: Text, side: Side, ways: List<Way>, more_ways: Int }
 
 fn list_disagreements(
   _: SignedIn<Text>,
@@ -24,11 +25,15 @@ fn list_disagreements(
   survey = error.found(surveys.find(edit tx, id))
   places = tx.page<Place>(hops.disputed_places(survey), "position, key, side", paging.page())
   keys = places.items.map(place => copy place.key)
-  ways = hops.ways_at(edit tx, survey, keys)
-  items = places.items.map(place => Disagreement {
-    stop: place.stop,
-    side: place.side,
-    ways: ways.filter(at => at.key == place.key and at.side == place.side).map(at => copy at.way),
+  ways = hops.main_ways_at(edit tx, survey, keys)
+  items = places.items.map(place => {
+    here = ways.filter(at => at.key == place.key and at.side == place.side)
+    Disagreement {
+      stop: place.stop,
+      side: place.side,
+      ways: here.map(at => copy at.way),
+      more_ways: here[0].way_count - here.size,
+    }
   })
 
   Page { items, next: places.next }

@@ -1,6 +1,8 @@
 import keys
 import server/scenarios { Reply, move_clock }
-import ./scene { MorningSurvey, admin, morning_survey, new_order, new_person, take_ride, with_server }
+import ./scene {
+  MorningSurvey, admin, morning_survey, new_order, new_person, take_ride, with_server,
+}
 
 with scenarios
 with Keys, KeyChecks = scene.fake_keys()
@@ -69,7 +71,8 @@ test "one rider's made-up stops don't swell a page of disagreements" {
     (ama, kofi, survey) = (new_person("Ama"), new_person("Kofi"), morning_survey("AB"))
     _ = kofi.rides(survey, "AB")
     for n in 0..100 {
-      expect ama.submits(scene.Ride { ..take_ride(survey, "", 1s), stops: ["A", "{n}"] }).status() == 201
+      expect ama.submits(scene.Ride { ..take_ride(survey, "", 1s), stops: ["A", "{n}"] }).status()
+        == 201
     }
 
     page = disagreements(survey)
@@ -119,10 +122,7 @@ test "however many ways there are, a place shows the main ones, and the rest are
       }
 
       left_out = riders_of.keys().filter(way => not shown.has(way))
-      if not left_out.is_empty() {
-        expect page.int_at("items.{at}.more_ways") == left_out.size
-      }
-
+      expect page.int_at("items.{at}.more_ways") == left_out.size
       for way in left_out {
         expect listed_stops(detours, "items", field).has(way)
         expect shown.all(kept => kept == "straight" or riders_of[kept].size >= riders_of[way].size)
