@@ -19,7 +19,8 @@ SPEC.md doesn't say. Each has the answer that the program uses for now.
 8. A volunteer can only store so much in a day.
 
 ## Other rules
-- Stops' names are compared without regard to case or spacing. A misspelled one is another stop.
+- Stops' names are compared without regard to case or extra spaces. Any other difference makes it another stop.
+- A route or a trip that names a stop twice is refused.
 - A route can't be changed. To correct one, or to survey it afresh, add it again.
 - Orders that name the same route, direction and band share one survey, and its confirmed legs.
 - A rider reports a leg only by listing its two stops in order, with none between.

@@ -60,10 +60,10 @@ A list is `{items, next}`, with up to 100 items. Pass `next` as `?after=` for th
 A name has up to 100 characters, a route or a trip 200 stops, and an order 200 surveys. A ride lasts up to 12 hours and costs up to 1,000 cedis, and a volunteer may submit 100 in a day. A volunteer may make 500 writes of any kind at once, counting retries and refusals, and gets another about every three minutes. Past that the reply is 429. Each copy of the server keeps its own count of those, until it restarts.
 
 ## How sure it is
-**Proved,** of the functions that decide. They're given a route's stops, a survey's witnesses and a rider's pending assignment. Loading the right ones, matching stops' names and writing the reply's JSON are only tested.
+**Proved,** of the functions that decide. They're given a route's stops, a survey's witnesses and a rider's pending assignment. Loading the right ones, matching stops' names and writing the reply's JSON are only tested. So are the other reasons to refuse a trip, even an assigned one: its times, its band, a stop that's listed twice, an overlap with another ride, and the limits above.
 - A trip reports a leg exactly when it lists the leg's two stops in order, with none between. It's credited with exactly those that are unconfirmed, and that its rider isn't a witness to already.
-- A trip covers exactly the legs between its earliest and latest stops on the route, and the next leg at an end where it boarded or alighted away from the route. Its stops are refused exactly when they cover no leg, or end earlier on the route than they began.
-- A trip is judged `assigned`, and so repayable, exactly when it covers a leg of its rider's pending assignment and didn't end before that was made, whatever has been confirmed or closed since. Listing such a leg is enough, unless the trip as a whole runs the other way. That takes a route with no stop twice, which is checked as it's added. Any other trip is repayable exactly when it's credited with a leg while an order is open.
+- A trip covers exactly the legs between its earliest and latest stops on the route, and the next leg at an end where it boarded or alighted away from the route. Its stops don't fit the route exactly when they cover no leg, or end earlier on it than they began.
+- A trip is judged `assigned`, and so repayable, exactly when it covers a leg of its rider's pending assignment and didn't end before that was made, whatever has been confirmed or closed since. Listing such a leg is enough, unless the trip ends earlier on the route than it began. That takes a route with no stop twice, which is checked as it's added. The first such trip uses the assignment up, even if it reports none of its legs. Any other trip is repayable exactly when it's credited with a leg while an order is open.
 - A leg is shown as `confirmed` exactly when two different volunteers are its witnesses, as `unreported` when it has none, and otherwise as `needs_second_witness`. A survey shows every leg, under its own stops.
 - The unconfirmed stretches hold exactly the legs that aren't confirmed. They're on the route, in its order and named by its stops, and no two overlap or touch. An order `is_filled` exactly when every leg of its surveys is confirmed.
 - A volunteer's view of a survey is the same whoever the other riders were. For the other routes, that's only tested.
@@ -82,4 +82,4 @@ The database takes the server's word for which legs a trip's stops report and co
 
 **Checked by the compiler:** one module may read everyone's witnesses, and lists them only for a coordinator. One other may read everyone's hops.
 
-**Only tested:** which rows a caller may see and change, when a ride may be assigned, disagreements and detours, and races, crashes and retries. The tests compare the server with a plain model, and race two built copies on one database. They also check that no reply to a volunteer depends on who else rode, or on what they were paid.
+**Only tested:** which rows a caller may see and change, that only an account's newest token works, the limits on a volunteer, when a ride may be assigned, disagreements and detours, and races, crashes and retries. The tests compare the server with a plain model, and race two built copies on one database. They also check that no reply to a volunteer depends on who else rode, or on what they were paid.

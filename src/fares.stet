@@ -44,8 +44,8 @@ pub fn verdict(ride: Ride, promise: Promise?, is_order_open: Bool) -> Verdict {
   if ride.credited_legs.is_empty() { :not_needed } else { :needed }
 }
 
-// A volunteer who goes where they were sent is never left out of pocket, even if the order has
-// closed and others have taken every leg.
+// A ride that covers a leg of a pending assignment is repaid, even if the order has closed and
+// others have taken every leg.
 pub proof fn assigned_rider_is_repaid(promise: Promise, ride: Ride, leg: Int, is_order_open: Bool) {
   require promise.stretch.has_leg(leg), ride.covered.has_leg(leg), promise.made_at <= ride.ended_at
   claim verdict(ride, promise, is_order_open).is_repaid

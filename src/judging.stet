@@ -77,8 +77,8 @@ pub fn judge(report: Report, standing: Standing) -> Judgment {
   Judgment { covered, reported_legs, credited_legs, verdict }
 }
 
-// A volunteer who rides a leg that they were sent to, and lists it, is neither turned away nor left
-// out of pocket, whoever has finished it and whether or not the order has closed.
+// A trip that lists a leg of its rider's pending assignment, and doesn't end before it begins, is
+// judged repayable, whoever has finished that leg and whether or not the order has closed.
 pub proof fn listed_assignment_is_repaid(report: Report, standing: Standing, leg: Int) {
   require has_no_repeats(standing.expected), lists_leg(standing.expected, report.listed, leg)
   require not ends_before_it_begins(standing.expected, report.listed)

@@ -10,14 +10,15 @@ fn is_name(text: Str) -> Bool {
 expect is_name("Kaneshie") and is_name("ɛ".repeat(100))
 expect not is_name("") and not is_name(" \t") and not is_name("a".repeat(101))
 
-// Case and spacing don't matter, but spelling does. A guess at a near match could make someone a
-// witness to a leg that they never rode.
+// Case and extra spaces don't matter, but spelling does. A guess at a near match could make someone
+// a witness to a leg that they never rode.
 pub fn stop_key(name: Str) -> Text { unicode.name_key(unicode.words(name).join(" ")) }
 
 pub fn stop_keys(stops: [Text]) -> List<Text> { stops.map(name => stop_key(name)) }
 
 expect stop_key("  First   LIGHT ") == stop_key("First Light")
 expect stop_key("Ɔdɔkɔ") == stop_key("ɔdɔkɔ") and stop_key("Kaneshi") != stop_key("Kaneshie")
+expect stop_key("Lapaz") != stop_key("La Paz")
 
 // Stops in the order that the bus reaches them. A name stands for one place, so none comes twice.
 pub type Stops = List<Text>
