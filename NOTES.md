@@ -2,10 +2,15 @@
 
 ## Open questions
 SPEC.md doesn't say. Each has the answer that the program uses for now.
-- **Is a ride that nobody assigned repaid?** Yes, if an open order asks for it, and it gives an unconfirmed leg a witness that it didn't have.
-- **What is a ride "assigned while its legs were open"?** A coordinator can assign a stretch if at least one of its legs is unconfirmed, and that volunteer hasn't reported it. The first trip that they submit which ended after that, and covers any leg of the stretch, is repaid in full.
-- **What makes two trips the same ride?** One volunteer, and times that overlap. The service can't tell that a time or a fare is false, so coordinators should look over the repayments before they pay.
-- **What are the times of day?** The four fixed bands in README.md. A whole trip counts in the band in which the rider boarded, so an assigned rider has to board within the assigned band.
+- **Which ride does an assignment promise to repay?** One only: the first that they submit which ended after it was made, and covers any leg of its stretch. So a rider who's sent from C to D, and first rides A, B, C and off the route, has used it up. If others then finish that leg, their ride from C to D isn't repaid. A ride over a leg that was already confirmed uses it up too. The alternative is to keep it pending until its open legs have been ridden, and repay more rides.
+- **When may a ride be assigned?** If at least one leg of its stretch is unconfirmed, and that volunteer hasn't reported it.
+- **Is a ride that nobody assigned repaid?** Yes, if it gives an unconfirmed leg a new witness, and an order is open when it's *submitted*. So one that's sent just after the order closes counts but isn't repaid, and one that was taken between two orders is repaid. The alternative is to go by when it was ridden.
+- **Can a false or mistaken trip be put right?** No, apart from its rider correcting the fare. A coordinator can't refuse or reduce a repayment, or take a payout apart, so a false fare holds up the honest ones beside it. A rider can raise a fare until it's gathered, so look over a payout *after* gathering it. Wrong stops count for good, and a wrong time blocks the rider's real rides at that time, even an assigned one. The alternative is to let a coordinator void a trip.
+- **What makes two trips the same ride?** One volunteer, and times that overlap. So a ride that's sent as two halves, each with the whole fare, is repaid twice, since it looks like a change of bus.
+- **What are the times of day?** The four fixed bands in README.md. A whole trip counts in the band in which the rider boarded, even if it lasts 12 hours. An assigned rider whose bus comes a minute after the band ends loses the promise for that ride. The alternative is some minutes' grace.
+- **Are "Lapaz" and "La Paz" one stop?** No, and nor are names that differ in an apostrophe's shape or an invisible character. The trip is accepted, isn't credited with that stop's legs, and can't be sent again. The alternative is a looser match, or other names for a route's stops.
+- **May a bus double back?** Not in a trip as it's sent. One that names a stop twice, or ends earlier on the route than it began, is refused even if it was assigned, so the rider has to leave stops out. A circular route can't end at its first stop.
+- **Are coordinators trusted with everything?** Yes. One can issue a token for any account but the admin's, and then act as that person, as by withdrawing their assignment or being both witnesses to a leg. One transfer's reference may be recorded on several payouts.
 - **May a volunteer learn how busy the others are?** Yes. Ids are counted across all volunteers, so gaps show how many trips, assignments and payouts others have had, though not whose or for how much.
 
 ## Rules that must always hold
