@@ -59,6 +59,8 @@ A list is `{items, next}`, with up to 100 items. Pass `next` as `?after=` for th
 
 A name has up to 100 characters, a route or a trip 200 stops, and an order 200 surveys. A ride lasts up to 12 hours and costs up to 1,000 cedis, and a volunteer may submit 100 in a day. A volunteer may make 500 writes of any kind at once, counting retries and refusals, and gets another about every three minutes. Past that the reply is 429. Each copy of the server keeps its own count of those, until it restarts.
 
+Two trips are the same ride if they're one volunteer's and their times overlap. Nothing can tell one ride that's sent as two halves from a change of bus, so each half can be repaid.
+
 ## How sure it is
 **Proved,** of the functions that decide. They're given a route's stops, a survey's witnesses and a rider's pending assignment. Loading the right ones, matching stops' names and writing the reply's JSON are only tested. So are the other reasons to refuse a trip, even an assigned one: its times, its band, a stop that's listed twice, an overlap with another ride, and the limits above.
 - A trip reports a leg exactly when it lists the leg's two stops in order, with none between. It's credited with exactly those that are unconfirmed, and that its rider isn't a witness to already.
