@@ -2,7 +2,9 @@ import json
 import keys
 import tasks
 import server/scenarios { Reply, move_clock }
-import ./scene { MorningSurvey, Person, admin, morning_survey, new_person, take_ride, with_server }
+import ./scene {
+  MorningSurvey, Person, Ride, admin, morning_survey, new_person, take_ride, with_server,
+}
 
 with scenarios
 with Keys, KeyChecks = scene.fake_keys()
@@ -30,6 +32,44 @@ test "an assigned ride is repaid even if others finish its legs and the order cl
     // The promise was for one ride.
     expect ama.rides(survey, "CD").text_at("verdict") == "order_closed"
     expect repayment_count(ama) == 1
+  })
+}
+
+test "a bus that leaves the route where the stretch begins doesn't cost the ride that was asked for" {
+  with_server(() => {
+    (ama, survey) = (new_person("Ama"), morning_survey("ABCDE"))
+    _ = ama.is_sent(survey, "C", "D")
+    finish(survey, "ABCDE")
+    expect ama.rides(survey, "ABCX").text_at("verdict") == "assigned"
+    expect ama.rides(survey, "BCY").text_at("verdict") == "not_needed"
+    expect ama.rides(survey, "CD").text_at("verdict") == "assigned"
+    expect repayment_count(ama) == 2
+  })
+}
+
+test "a rider who changes bus within the stretch is repaid for each" {
+  with_server(() => {
+    (ama, survey) = (new_person("Ama"), morning_survey("ABCDE"))
+    finish(survey, "ABC")
+    _ = ama.is_sent(survey, "A", "E")
+    finish(survey, "CDE")
+    expect ama.rides(survey, "ABC").text_at("verdict") == "assigned"
+    expect ama.rides(survey, "ABC").text_at("verdict") == "not_needed"
+    expect ama.rides(survey, "CXE").text_at("verdict") == "assigned"
+    expect ama.rides(survey, "ABCDE").text_at("verdict") == "not_needed"
+  })
+}
+
+test "a rider who's assigned during a short ride is repaid for the whole stretch too" {
+  with_server(() => {
+    (ama, survey) = (new_person("Ama"), morning_survey("ABCDE"))
+    begun = take_ride(survey, "DE")
+    _ = ama.is_sent(survey, "A", "E")
+    move_clock(1m)
+    short = Ride { ..begun, alighted_at: begun.alighted_at + 1m }
+    finish(survey, "ABCDE")
+    expect ama.submits(short).text_at("verdict") == "assigned"
+    expect ama.rides(survey, "ABCDE").text_at("verdict") == "assigned"
   })
 }
 
