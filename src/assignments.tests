@@ -73,6 +73,48 @@ test "a rider who's assigned during a short ride is repaid for the whole stretch
   })
 }
 
+type Position = Int where 0 <= it <= 4
+
+// A ride between two positions on the route ABCDE, which may be the same one.
+data Bus { ends: (Position, Position), boards_away: Bool, goes_around: Bool, alights_away: Bool }
+
+fn in_order(ends: (Position, Position)) -> (Position, Position) {
+  (min(ends.0, ends.1), max(ends.0, ends.1))
+}
+
+fn Bus.stops(self) -> Text {
+  (start, end) = in_order(@ends)
+  var letters: Text = "ABCDE"[start..end + 1]
+  if @goes_around and start < end { letters = "{letters[..1]}Z{letters[letters.size - 1..]}" }
+  "{if @boards_away { "X" } else { "" }}{letters}{if @alights_away { "Y" } else { "" }}"
+}
+
+// Others have finished the route, so only the assignment can repay these rides.
+test "the first ride over each assigned leg is repaid, and at most one other is" (
+  buses: [Bus; 10],
+) {
+  set_time_limit(5m)
+  (start, end) = each((0, 4), (1, 3), (2, 3))
+  with_server(() => {
+    (ama, survey) = (new_person("Ama"), morning_survey("ABCDE"))
+    _ = ama.is_sent(survey, "ABCDE"[start..start + 1], "ABCDE"[end..end + 1])
+    finish(survey, "ABCDE")
+
+    var ridden = Set<Int>(), others_repaid = 0
+    for bus in buses {
+      (repaid_before, ridden_before) = (repayment_count(ama), ridden.size)
+      _ = ama.rides(survey, bus.stops())
+      repaid = repayment_count(ama) - repaid_before
+
+      (first, last) = in_order(bus.ends)
+      for leg in max(start, first)..min(end, last) { _ = ridden.add(leg) }
+      if ridden.size > ridden_before { expect repaid == 1 } else { others_repaid += repaid }
+    }
+
+    expect others_repaid <= 1
+  })
+}
+
 test "an assigned ride is repaid even if the bus goes another way" {
   with_server(() => {
     (ama, survey) = (new_person("Ama"), morning_survey("ABCD"))

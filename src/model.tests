@@ -24,16 +24,18 @@ table Survey | direction: Str | band: Str | boards_at: Duration {
 
 const legs: List<Text> = ["AB", "BC", "CD"]
 
-// `covers` has the first stop of each leg that the trip covers.
-table Path | stops: Str | covers: Str {
-  whole    | "ABCD"     | "ABC"
-  first    | "AB"       | "A"
-  middle   | "BC"       | "B"
-  rest     | "BCD"      | "BC"
-  skipping | "ACD"      | "ABC"
-  around   | "AXC"      | "AB"
-  joining  | "XCD"      | "BC"
-  leaving  | "ABX"      | "AB"
+// `rides` has the first stop of each leg that the trip rides, and `covers` of each that it covers.
+table Path | stops: Str | rides: Str | covers: Str {
+  whole    | "ABCD"     | "ABC"      | "ABC"
+  first    | "AB"       | "A"        | "A"
+  middle   | "BC"       | "B"        | "B"
+  rest     | "BCD"      | "BC"       | "BC"
+  skipping | "ACD"      | "ABC"      | "ABC"
+  around   | "AXC"      | "AB"       | "AB"
+  zigzag   | "BAC"      | "AB"       | "AB"
+  joining  | "XCD"      | "C"        | "BC"
+  leaving  | "ABX"      | "A"        | "AB"
+  touching | "BX"       | ""         | "B"
 }
 
 table Part | start: Str | end: Str | covers: Str {
@@ -49,7 +51,16 @@ data Trip { rider: Rider, survey: Survey, path: Path, ended: Int }
 data Accepted { trip: Trip, fare: Int, is_repaid: Bool, is_gathered: Bool = false }
 
 type Status = pending | ridden | withdrawn
-data Assignment { rider: Rider, survey: Survey, part: Part, made: Int, status: Status = :pending }
+
+// `left` has the first stop of each leg that's still to ride.
+data Assignment {
+  rider: Rider,
+  survey: Survey,
+  made: Int,
+  left: List<u8>,
+  has_repaid_covering: Bool = false,
+  status: Status = :pending,
+}
 
 data Model {
   now: Int = 0,
@@ -83,7 +94,7 @@ fn Model.assign(edit self, rider: Rider, survey: Survey, part: Part) -> Text {
   }
 
   if @find_pending(rider, survey) is not none { return "409 already_assigned" }
-  @assignments.push(Assignment { rider, survey, part, made: @now })
+  @assignments.push(Assignment { rider, survey, made: @now, left: copy part.covers.bytes })
   "pending"
 }
 
@@ -108,11 +119,16 @@ fn Model.submit(edit self, trip: Trip) -> Text {
     "not_needed"
   }
 
-  if @find_pending(trip.rider, trip.survey) is some(at)
-      and @assignments[at].made < trip.ended
-      and @assignments[at].part.covers.bytes.any(leg => trip.path.covers.bytes.has(leg)) {
-    @assignments[at].status = :ridden
-    verdict = "assigned"
+  if @find_pending(trip.rider, trip.survey) is some(at) and @assignments[at].made < trip.ended {
+    edit pending = @assignments[at]
+    if pending.left.any(leg => trip.path.rides.bytes.has(leg)) {
+      pending.left.retain(leg => not trip.path.rides.bytes.has(leg))
+      if pending.left.is_empty() { pending.status = :ridden }
+      verdict = "assigned"
+    } else if pending.left.any(leg => trip.path.covers.bytes.has(leg)) and not pending.has_repaid_covering {
+      pending.has_repaid_covering = true
+      verdict = "assigned"
+    }
   }
 
   @trips.push(Accepted { trip, fare: 1, is_repaid: verdict is "assigned" | "needed" })
@@ -438,5 +454,25 @@ test "the server agrees with the model about rides that are sent late, or again"
     :withdraw(0),
     :submit(2, :first),
     :withdraw(1),
+  ])
+}
+
+test "the server agrees with the model about an assignment that takes several rides" with scenarios {
+  compare([
+    :assign(:ama, :all),
+    :assign(:kofi, :back),
+    :ride_together(:kofi, :yaw, :first),
+    // Riding one leg while covering another doesn't count as the ride that only covers one.
+    :ride(:ama, :leaving),
+    :ride(:ama, :joining),
+    :ride(:ama, :touching),
+    :ride(:ama, :leaving),
+    :ride(:ama, :zigzag),
+    :ride(:ama, :whole),
+    // Kofi's is untouched by those, and he gives it up part way.
+    :ride(:kofi, :middle),
+    :ride(:kofi, :touching),
+    :withdraw(0),
+    :ride(:kofi, :rest),
   ])
 }
