@@ -86,12 +86,30 @@ pub fn covered_stretch(expected: [Text], listed: [Text]) -> Stretch {
   Stretch { start, end }
 }
 
+// The rider passed a stop at or before the leg's start, and one at or after its end.
+pub spec fn rides_leg(expected: [Text], listed: [Text], leg: Int) -> Bool {
+  listed.any(stop => expected.find(stop) is some(at) and at <= leg)
+    and listed.any(stop => expected.find(stop) is some(at) and at > leg)
+}
+
+// Returns the part of the route between the trip's earliest and latest stops on it, whichever way
+// the bus went between them. A trip that only touched the route at one stop has none.
+pub fn ridden_stretch(expected: [Text], listed: [Text]) -> Stretch? {
+  claim every leg: Int {
+    (result is some(ridden) and ridden.has_leg(leg)) == rides_leg(expected, listed, leg)
+  }
+
+  positions = listed.filter_map(stop => expected.find(stop))
+  (start, end) = (try positions.min(), try positions.max())
+  if start < end { Stretch { start, end } } else { none }
+}
+
 pub spec fn has_no_repeats(stops: [Text]) -> Bool {
   every at in 0..stops.size { stops.find(stops[at]) == at }
 }
 
-// A rider who lists a leg has covered it, whatever else they list.
+// A rider who lists a leg has ridden and covered it, whatever else they list.
 pub proof fn listed_leg_is_covered(expected: [Text], listed: [Text], leg: Int) {
   require has_no_repeats(expected), lists_leg(expected, listed, leg)
-  claim covers_leg(expected, listed, leg)
+  claim rides_leg(expected, listed, leg) and covers_leg(expected, listed, leg)
 }

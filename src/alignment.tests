@@ -8,6 +8,10 @@ fn covered(trip: Str) -> (Int, Int) {
   (stretch.start, stretch.end)
 }
 
+fn ridden(trip: Str) -> (Int, Int)? {
+  ridden_stretch(stops("ABCDE"), stops(trip)).map(stretch => (stretch.start, stretch.end))
+}
+
 test "a whole or a partial ride reports the legs that it listed" {
   expect legs("ABCDE") == [0, 1, 2, 3] and covered("ABCDE") == (0, 4)
   expect legs("BCD") == [1, 2] and covered("BCD") == (1, 3)
@@ -22,6 +26,11 @@ test "a leg that was skipped or gone around is covered, but not reported" {
 test "a trip may begin or end away from the route" {
   expect covered("XCD") == (1, 3) and covered("BXY") == (1, 2) and covered("XCY") == (1, 3)
   expect covered("XABCDEY") == (0, 4)
+}
+
+test "a trip rides only the legs between its earliest and latest stops on the route" {
+  expect ridden(each("BCD", "BXD", "XBCDY", "CBD", "BDC")) == some((1, 3))
+  expect ridden(each("BX", "XCY", "XY", "")) is none
 }
 
 test "a trip that covers no leg doesn't fit" {

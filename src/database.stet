@@ -297,5 +297,22 @@ pub Migrations is db.Schema {
           check (id <> 1 or token_hash is null)
         """,
     ),
+    // These are null in a trip that rode no leg, or that an older build saved.
+    db.step(
+      "add_ridden_stretch",
+      """
+        alter table trip add ridden_start bigint, add ridden_end bigint,
+          add constraint covers_what_it_rides
+            check (covered_start <= ridden_start and ridden_end <= covered_end)
+        """,
+    ),
+    db_rules.on_update(
+      "ridden_stretch_is_final",
+      "trip",
+      """
+        new.ridden_start is not distinct from old.ridden_start
+          and new.ridden_end is not distinct from old.ridden_end
+        """,
+    ),
   ]
 }

@@ -221,6 +221,18 @@ test "the server saves the stretch that a trip covered, and that doesn't change"
   })
 }
 
+test "the server saves the stretch that a trip rode, and that doesn't change" {
+  with_server(() => {
+    (ama, survey) = (new_person("Ama"), morning_survey("ABCDE"))
+    _ = (ama.rides(survey, "XCD"), ama.rides(survey, "XCY"))
+    expect test_db.rows("select ridden_start, ridden_end from trip order by id")
+      == [[some("2"), some("3")], [none, none]]
+    expect refusal("update trip set ridden_start = 1").contains("ridden_stretch_is_final")
+    expect refusal("update trip set ridden_end = null").contains("ridden_stretch_is_final")
+    expect refusal("update trip set ridden_start = 0").contains("covers_what_it_rides")
+  })
+}
+
 // These are the rows that the first release saved, before the rules about trips were added.
 const first_release_rows: Sql = """
   with ama as (insert into account (name, role) values ('Ama', 'volunteer')),

@@ -1,6 +1,8 @@
 // All that's decided about a trip, from its stops to its verdict. The handler only loads what this
 // needs and saves what it returns, so these claims hold from the list that the rider sent.
-import ./alignment { Misfit, Stretch, covers_leg, ends_before_it_begins, has_no_repeats, lists_leg }
+import ./alignment {
+  Misfit, Stretch, covers_leg, ends_before_it_begins, has_no_repeats, lists_leg, rides_leg,
+}
 import ./coverage { Coverage }
 import ./fares { Promise, Verdict }
 
@@ -18,6 +20,7 @@ pub data Standing {
 
 pub data Judgment {
   covered: Stretch,
+  ridden: Stretch?,
   reported_legs: List<Int>,
   credited_legs: List<Int>,
   verdict: Verdict,
@@ -41,6 +44,8 @@ pub fn judge(report: Report, standing: Standing) -> Judgment {
       result.reported_legs.has(leg) == lists_leg(standing.expected, report.listed, leg)
         and result.credited_legs.has(leg) == earns_credit(report, standing, leg)
         and result.covered.has_leg(leg) == covers_leg(standing.expected, report.listed, leg)
+        and (result.ridden is some(ridden) and ridden.has_leg(leg))
+          == rides_leg(standing.expected, report.listed, leg)
     }
   }
 
@@ -61,6 +66,7 @@ pub fn judge(report: Report, standing: Standing) -> Judgment {
       })
 
   covered = alignment.covered_stretch(standing.expected, report.listed)
+  ridden = alignment.ridden_stretch(standing.expected, report.listed)
   reported_legs = alignment.reported_legs(standing.expected, report.listed)
   credited_legs = standing.coverage.credits(reported_legs, report.rider_id)
   verdict = fares.verdict(
@@ -74,7 +80,7 @@ pub fn judge(report: Report, standing: Standing) -> Judgment {
     covers_leg(standing.expected, report.listed, max(made.stretch.start, covered.start))
   }
 
-  Judgment { covered, reported_legs, credited_legs, verdict }
+  Judgment { covered, ridden, reported_legs, credited_legs, verdict }
 }
 
 // A trip that lists a leg of its rider's pending assignment, and doesn't end before it begins, is

@@ -125,7 +125,8 @@ fn Model.submit(edit self, trip: Trip) -> Text {
       pending.left.retain(leg => not trip.path.rides.bytes.has(leg))
       if pending.left.is_empty() { pending.status = :ridden }
       verdict = "assigned"
-    } else if pending.left.any(leg => trip.path.covers.bytes.has(leg)) and not pending.has_repaid_covering {
+    } else if pending.left.any(leg => trip.path.covers.bytes.has(leg))
+        and not pending.has_repaid_covering {
       pending.has_repaid_covering = true
       verdict = "assigned"
     }
@@ -457,7 +458,8 @@ test "the server agrees with the model about rides that are sent late, or again"
   ])
 }
 
-test "the server agrees with the model about an assignment that takes several rides" with scenarios {
+test "the server agrees with the model about an assignment that takes several rides"
+    with scenarios {
   compare([
     :assign(:ama, :all),
     :assign(:kofi, :back),

@@ -84,9 +84,9 @@ fn submit_trip(rider: Volunteer, edit tx: Tx, new: NewTrip) -> Created<Trip> {
   inserted = tx.execute_one<Trip>("""
     insert into {access.own_trips(rider)}
       (survey_id, boarded_at, alighted_at, fare, stops, covered_start, covered_end,
-        reported_legs, credited_legs, verdict)
+        ridden_start, ridden_end, reported_legs, credited_legs, verdict)
     values ({survey.id}, {new.boarded_at}, {new.alighted_at}, {new.fare}, {stops}::text[],
-      {judged.covered.start}, {judged.covered.end},
+      {judged.covered.start}, {judged.covered.end}, {judged.ridden?.start}, {judged.ridden?.end},
       {judged.reported_legs}::bigint[], {judged.credited_legs}::bigint[], {judged.verdict})
     returning *
     """) catch e {
