@@ -2,14 +2,14 @@
 
 ## Open questions
 SPEC.md doesn't say. Each has the answer that the program uses for now.
-- **Which ride does an assignment promise to repay?** One only: the first that they submit which ended after it was made, and covers any leg of its stretch. So a rider who's sent from C to D, and first rides A, B, C and off the route, has used it up. If others then finish that leg, their ride from C to D isn't repaid. A ride over a leg that was already confirmed uses it up too. The alternative is to keep it pending until its open legs have been ridden, and repay more rides.
+- **Which is a rider's first ride over a leg?** The first that they *send* while the assignment is pending, out of those that didn't end before it was made. So if they ride a leg twice and send the later ride first, the assignment repays that one. A ride that's only sent after they withdraw is judged as if unassigned. Going by when each was ridden would mean changing verdicts that have been given.
 - **Is a ride that nobody assigned repaid?** Yes, if it gives an unconfirmed leg a new witness, and an order is open when it's *submitted*. So one that's sent just after the order closes counts but isn't repaid, and one that was taken between two orders is repaid. The alternative is to go by when it was ridden.
 
 ## Rules that must always hold
 1. A leg is confirmed only when two different volunteers report it in the same direction and time band.
 2. A rider is never taken as a witness to a leg that they didn't list.
-3. No ride is repaid twice.
-4. A ride that was assigned while its legs were open is repaid, even if someone else finishes them first.
+3. No ride is repaid twice, and an assignment repays at most one ride per leg, plus one.
+4. A ride that was assigned while its legs were open is repaid, even if someone else finishes them first. From being assigned until they withdraw, a rider's first ride over each leg of the stretch is repaid, whoever has finished it.
 5. A report never hides a leg that still needs a witness.
 6. A volunteer never sees another's trips or money, and is never told who else rode. Only a coordinator orders, assigns or pays.
 7. An account has one token at a time, so replacing it locks out whoever had the last.

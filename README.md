@@ -44,9 +44,9 @@ Every call needs a bearer token. Of trips, assignments, repayments and payouts, 
 | `GET /surveys/:id` | Both | Shows each leg as `unreported`, `needs_second_witness` or `confirmed`. A coordinator sees its `witnesses`, and a volunteer whether it `needs_you` |
 | `GET /surveys/:id/disagreements` | Both | Lists the stops where riders' ways part or meet, and how many volunteers reported each way. A place shows up to 20 `ways`: the expected one, if it was reported, and the most reported. `more_ways` counts the rest, which are all among the detours |
 | `GET /surveys/:id/detours` | Both | Lists the hops that riders reported and the route doesn't expect |
-| `POST /assignments` `{volunteer_id, survey_id, from?, to?}` | Coordinator | Assigns a stretch, and so promises to repay one ride on it |
-| `GET /assignments` | Both | Filters by `survey_id`, and by a `status` of `pending`, `ridden` or `withdrawn` |
-| `POST /assignments/:id/withdraw` | Volunteer | Gives an assignment up |
+| `POST /assignments` `{volunteer_id, survey_id, from?, to?}` | Coordinator | Assigns a stretch, and so promises to repay the first ride over each of its legs |
+| `GET /assignments` | Both | Shows each with its `legs_left`. Filters by `survey_id`, and by a `status` of `pending`, `ridden` or `withdrawn` |
+| `POST /assignments/:id/withdraw` | Volunteer | Gives an assignment up, even part way. Its `legs_left` and what it has repaid stay as they are |
 | `POST /trips` `{route_id, direction, stops, boarded_at, alighted_at, fare}` | Volunteer | Submits a ride. The reply has its `reported_legs`, the `credited_legs` that needed it, and a `verdict`. `assigned` and `needed` are repaid, and `not_needed` and `order_closed` aren't |
 | `GET /trips`, `GET /trips/:id` | Both | Filters by `survey_id` |
 | `PUT /trips/:id/fare` `{fare}` | Volunteer | Corrects a fare that isn't in a payout yet |
@@ -54,6 +54,8 @@ Every call needs a bearer token. Of trips, assignments, repayments and payouts, 
 | `POST /payouts` `{volunteer_id}` | Coordinator | Gathers the fares that are due. Do this before sending the money |
 | `POST /payouts/:id/paid` `{reference}` | Coordinator | Records that the money was sent |
 | `GET /payouts` | Both | Filters by `is_paid` |
+
+An assignment's `legs_left` begin as every leg of its stretch, confirmed or not. Only its rider's trips change them, and none that ended before it was made. A trip *rides* the legs between its earliest and latest stops on the route, whichever way the bus went. If it rides any that are left, it's `assigned`, and they're struck off. A trip that boards or alights off the route also *covers* the next leg at that end. The first that covers a leg that's left and rides none is `assigned` too, as the assignment's one *spare ride*, and strikes nothing off. Once no leg is left, the assignment is `ridden`, and has the finishing trip's `trip_id`.
 
 A list is `{items, next}`, with up to 100 items. Pass `next` as `?after=` for the rest. A refusal is `{error}`, and has a `code`, such as `same_ride`, if it comes from one of the rules. To retry a write safely, send an `Idempotency-Key` header. `GET /healthz` needs no token.
 

@@ -186,6 +186,27 @@ pub fn visible_assignments(user: MaybeStaff<Text>) -> sql.Rows<Assignments> {
   Assignments.readable(user.caller.owner())
 }
 
+// The legs that have been struck off an assignment, each with the trip that rode it.
+pub type StruckLegs {}
+
+StruckLegs is tables.OfMember {
+  name = "struck_leg"
+  member_column = "volunteer_id"
+}
+
+pub fn own_struck_legs(rider: Volunteer) -> sql.Writable<StruckLegs> {
+  StruckLegs.writable(rider.caller.owner())
+}
+
+pub fn all_struck_legs(coordinator: Coordinator) -> sql.Rows<StruckLegs> {
+  StruckLegs.whole().for_staff(coordinator).read_only()
+}
+
+pub fn visible_struck_legs(user: MaybeStaff<Text>) -> sql.Rows<StruckLegs> {
+  if user.staff is some(staff) { return all_struck_legs(staff) }
+  StruckLegs.readable(user.caller.owner())
+}
+
 // ## Money
 
 pub type Repayments {}

@@ -6,8 +6,6 @@ pub data Stretch { start: Size, end: Size } where start < end
 
 pub fn Stretch.has_leg(self, leg: Int) -> Bool { @start <= leg < @end }
 
-pub fn Stretch.overlaps(self, other: Stretch) -> Bool { @start < other.end and other.start < @end }
-
 // The rider listed the leg's two stops in order, with none between.
 pub spec fn lists_leg(expected: [Text], listed: [Text], leg: Int) -> Bool {
   0 <= leg < expected.size - 1 and any at in 1..listed.size {

@@ -50,10 +50,3 @@ test "a trip covers every leg that it reports" (trip: List<Stop>) {
   expect stretch.end < expected.size
   expect reported_legs(expected, listed).all(leg => stretch.has_leg(leg))
 }
-
-test "stretches overlap only if they share a leg" {
-  middle = Stretch { start: 1, end: 3 }
-  expect middle.overlaps(Stretch { start: 2, end: 4 })
-  expect middle.overlaps(Stretch { start: 0, end: 4 })
-  expect not middle.overlaps(each(Stretch { start: 0, end: 1 }, Stretch { start: 3, end: 4 }))
-}

@@ -1,14 +1,15 @@
-// A coordinator assigns a volunteer a stretch to ride, which is a promise to repay that ride. So
-// only the volunteer can give an assignment up, and it doesn't expire.
+// A coordinator assigns a volunteer a stretch to ride, which is a promise to repay their first ride
+// over each of its legs. So only the volunteer can give an assignment up, and it doesn't expire.
 import error
 import json { Json }
 import sql { Row }
 import server/db { Page, Tx }
 import server/http { Created, MaybeStaff }
 import server/owned
+import server/row
 import server/row_ids { Id }
 import server/verbs { Verbs }
-import ./access { Assignments, Coordinator, Role, Volunteer }
+import ./access { Assignments, Coordinator, Role, StruckLegs, Volunteer }
 import ./alignment { Stretch }
 import ./fares { Promise }
 import ./names { Name }
@@ -32,12 +33,29 @@ data Assignment is Json {
   to: Text,
   assigned_at: Moment,
   status: Status,
+  legs_left: List<Int>,
   trip_id: Int?,
 }
 
 Assignment is Row {
   from as "from_name"
   to as "to_name"
+}
+
+// An assignment that an older build marked as ridden has no struck legs, so this tests the status.
+fn shown(assignments: sql.Rows<Assignments>, struck: sql.Rows<StruckLegs>) -> sql.Rows<Assignment> {
+  """
+    select assignment.*, array(
+      select leg from generate_series(assignment.start_position, assignment.end_position - 1) leg
+      where assignment.status <> 'ridden'
+      except select leg from {struck} where struck_leg.assignment_id = assignment.id
+      order by leg) as legs_left
+    from {assignments}
+    """
+}
+
+fn shown_to(rider: Volunteer) -> sql.Rows<Assignment> {
+  shown(access.own_assignments(rider).read_only(), access.own_struck_legs(rider).read_only())
 }
 
 data Filter is http.Query { survey_id: Int? = none, status: Status? = none }
@@ -47,7 +65,7 @@ fn list_assignments(
   filter: Filter,
   paging: owned.Wanted<100>,
 ) -> Page<Assignment> {
-  var rows = access.visible_assignments(user)
+  var rows = shown(access.visible_assignments(user), access.visible_struck_legs(user))
   if filter.survey_id is some(survey_id) { rows = rows.where("survey_id = {survey_id}") }
   if filter.status is some(status) { rows = rows.where("status = {status}") }
   db.page<Assignment>(rows, "id", paging.page())
@@ -80,20 +98,21 @@ fn assign(coordinator: Coordinator, edit tx: Tx, new: NewAssignment) -> Created<
     fail error.conflict("No leg of that stretch needs that volunteer.", code: "not_needed")
   }
 
-  added = tx.execute_one<Assignment>("""
-    insert into {access.all_assignments(coordinator)}
+  rows = access.all_assignments(coordinator)
+  id = tx.execute_one<Int>("""
+    insert into {rows}
       (volunteer_id, survey_id, start_position, end_position, from_name, to_name)
     values ({new.volunteer_id}, {survey.id}, {stretch.start}, {stretch.end},
       {survey.stops[stretch.start]}, {survey.stops[stretch.end]})
-    on conflict (volunteer_id, survey_id) where status = 'pending' do nothing returning *
+    on conflict (volunteer_id, survey_id) where status = 'pending' do nothing returning id
     """)
-
-  Created(
-    added else fail error.conflict(
+    else fail error.conflict(
       "They already have a ride to take in that survey.",
       code: "already_assigned",
     )
-  )
+
+  added = tx.find<Assignment>(shown(rows.read_only(), access.all_struck_legs(coordinator)), id)
+  Created(row.required(added))
 }
 
 fn stretch_of(survey: Survey, new: NewAssignment) -> Stretch {
@@ -112,36 +131,51 @@ fn position_of(survey: Survey, name: Str) -> Int {
 }
 
 fn withdraw(rider: Volunteer, edit tx: Tx, id: Int) -> Assignment {
-  rows = access.own_assignments(rider)
-  before = error.found(tx.find<Assignment>(rows, id))
+  before = error.found(tx.find<Assignment>(shown_to(rider), id))
   if before.status == :ridden {
     fail error.conflict("That ride has been taken.", code: "ridden")
   }
 
-  after = Assignment { ..copy before, status: :withdrawn }
-  tx.save(rows, before, after)
-  after
+  tx.execute("""
+    update {access.own_assignments(rider)} set status = 'withdrawn'
+    where id = {id} and status = 'pending'
+    """)
+
+  Assignment { ..before, status: :withdrawn }
 }
 
 // ## For trips
 // A rider doesn't name their assignment, so they can't lose its promise by forgetting to. They have
 // at most one that's pending in a survey.
 
-data Pending is Row { start_position: Size, end_position: Size, assigned_at: Moment }
-
 pub fn promise_to(rider: Volunteer, edit tx: Tx, survey_id: Int) -> Promise? {
-  pending = try tx.one<Pending>("""
-    select start_position, end_position, assigned_at from {access.own_assignments(rider)}
-    where survey_id = {survey_id} and status = 'pending'
+  tx.one<Promise>("""
+    select id as assignment_id, shown.assigned_at as made_at, shown.legs_left,
+      assignment.spare_trip_id is null as has_spare_ride
+    from {shown_to(rider)} shown join {access.own_assignments(rider)} using (id)
+    where shown.survey_id = {survey_id} and shown.status = 'pending'
     """)
-
-  stretch = Stretch { start: pending.start_position, end: pending.end_position }
-  Promise { stretch, made_at: pending.assigned_at }
 }
 
-pub fn mark_ridden(rider: Volunteer, edit tx: Tx, survey_id: Int, trip_id: Int) {
-  tx.must_change("""
-    update {access.own_assignments(rider)} set status = 'ridden', trip_id = {trip_id}
-    where survey_id = {survey_id} and status = 'pending'
-    """)
+data NewStruckLeg is Row { assignment_id: Int, leg: Int, trip_id: Int }
+
+// Records a trip that was judged `assigned`. One that strikes no leg off is the spare ride.
+pub fn record_ride(
+  rider: Volunteer,
+  edit tx: Tx,
+  promise: Promise,
+  trip_id: Int,
+  struck_legs: [Int],
+) {
+  assignment_id = promise.assignment_id
+  assignment = access.own_assignments(rider).where("id = {assignment_id}")
+  if struck_legs.is_empty() {
+    return tx.must_change("update {assignment} set spare_trip_id = {trip_id}")
+  }
+
+  struck = struck_legs.map(leg => NewStruckLeg { assignment_id, leg, trip_id })
+  _ = tx.insert_all(access.own_struck_legs(rider), struck)
+  if promise.legs_left.all(leg => struck_legs.has(leg)) {
+    tx.must_change("update {assignment} set status = 'ridden', trip_id = {trip_id}")
+  }
 }

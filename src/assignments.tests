@@ -17,6 +17,13 @@ fn finish(survey: MorningSurvey, letters: Str) {
 
 fn repayment_count(rider: Person) -> Int { rider.client.get("/repayments").int_at("items.size") }
 
+// The status, the legs that are left and any finishing trip of the rider's first assignment.
+fn progress(rider: Person) -> Text {
+  page = rider.client.get("/assignments")
+  trip = if page.body.contains("trip_id") { " by {page.int_at("items.0.trip_id")}" } else { "" }
+  "{page.text_at("items.0.status")} {page.json_at("items.0.legs_left")}{trip}"
+}
+
 test "an assigned ride is repaid even if others finish its legs and the order closes" {
   with_server(() => {
     (ama, survey) = (new_person("Ama"), morning_survey("ABCD"))
@@ -24,12 +31,12 @@ test "an assigned ride is repaid even if others finish its legs and the order cl
     finish(survey, "ABCD")
     _ = admin().post("/orders/{survey.order_id}/close", "")
 
-    trip = ama.rides(survey, "BC")
+    trip = ama.rides(survey, "BCD")
     expect trip.text_at("verdict") == "assigned" and trip.json_at("credited_legs") == "[]"
     expect ama.client.get("/assignments?status=ridden").int_at("items.0.trip_id")
       == trip.int_at("id")
 
-    // The promise was for one ride.
+    // The promise was for one ride over each leg.
     expect ama.rides(survey, "CD").text_at("verdict") == "order_closed"
     expect repayment_count(ama) == 1
   })
@@ -41,8 +48,12 @@ test "a bus that leaves the route where the stretch begins doesn't cost the ride
     _ = ama.is_sent(survey, "C", "D")
     finish(survey, "ABCDE")
     expect ama.rides(survey, "ABCX").text_at("verdict") == "assigned"
+    expect progress(ama) == "pending [2]"
     expect ama.rides(survey, "BCY").text_at("verdict") == "not_needed"
-    expect ama.rides(survey, "CD").text_at("verdict") == "assigned"
+
+    asked = ama.rides(survey, "CD")
+    expect asked.text_at("verdict") == "assigned"
+    expect progress(ama) == "ridden [] by {asked.int_at("id")}"
     expect repayment_count(ama) == 2
   })
 }
@@ -51,11 +62,13 @@ test "a rider who changes bus within the stretch is repaid for each" {
   with_server(() => {
     (ama, survey) = (new_person("Ama"), morning_survey("ABCDE"))
     finish(survey, "ABC")
-    _ = ama.is_sent(survey, "A", "E")
+    expect ama.is_sent(survey, "A", "E").json_at("legs_left") == "[0,1,2,3]"
     finish(survey, "CDE")
     expect ama.rides(survey, "ABC").text_at("verdict") == "assigned"
+    expect progress(ama) == "pending [2,3]"
     expect ama.rides(survey, "ABC").text_at("verdict") == "not_needed"
     expect ama.rides(survey, "CXE").text_at("verdict") == "assigned"
+    expect progress(ama) == "ridden [] by 7"
     expect ama.rides(survey, "ABCDE").text_at("verdict") == "not_needed"
   })
 }
@@ -69,7 +82,24 @@ test "a rider who's assigned during a short ride is repaid for the whole stretch
     short = Ride { ..begun, alighted_at: begun.alighted_at + 1m }
     finish(survey, "ABCDE")
     expect ama.submits(short).text_at("verdict") == "assigned"
+    expect progress(ama) == "pending [0,1,2]"
     expect ama.rides(survey, "ABCDE").text_at("verdict") == "assigned"
+    expect progress(ama) == "ridden [] by 4"
+  })
+}
+
+test "a rider who withdraws part way keeps what they earned" {
+  with_server(() => {
+    (ama, survey) = (new_person("Ama"), morning_survey("ABCDE"))
+    id = ama.is_sent(survey, "A", "E").int_at("id")
+    expect ama.rides(survey, "BC").text_at("verdict") == "assigned"
+    expect progress(ama) == "pending [0,2,3]"
+    expect ama.is_sent(survey, "A", "E").text_at("code") == "already_assigned"
+
+    expect ama.client.post("/assignments/{id}/withdraw", "").json_at("legs_left") == "[0,2,3]"
+    expect repayment_count(ama) == 1
+    expect ama.rides(survey, "CD").text_at("verdict") == "needed"
+    expect progress(ama) == "withdrawn [0,2,3]"
   })
 }
 
@@ -180,7 +210,7 @@ test "only its volunteer gives an assignment up, and only before the ride" {
     expect ama.rides(survey, "AB").text_at("verdict") == "needed"
 
     id = ama.is_sent(survey, "A", "C").int_at("id")
-    expect ama.rides(survey, "BC").text_at("verdict") == "assigned"
+    expect ama.rides(survey, "ABC").text_at("verdict") == "assigned"
     expect ama.client.post("/assignments/{id}/withdraw", "").text_at("code") == "ridden"
   })
 }

@@ -314,5 +314,61 @@ pub Migrations is db.Schema {
           and new.ridden_end is not distinct from old.ridden_end
         """,
     ),
+    // An assignment repays the trip that struck each leg off, and its spare one. An older build
+    // would end an assignment at its first trip.
+    db.step(
+      "add_spare_ride",
+      """
+        alter table assignment add spare_trip_id bigint, add unique (volunteer_id, id),
+          add unique (volunteer_id, spare_trip_id),
+          add foreign key (volunteer_id, spare_trip_id, survey_id)
+            references trip (volunteer_id, id, survey_id);
+        create index assignment_by_spare_trip on assignment (spare_trip_id)
+        """,
+    ).block_rollback(),
+    db.step(
+      "create_struck_leg",
+      """
+        create table struck_leg (
+          assignment_id bigint not null,
+          leg bigint not null,
+          volunteer_id bigint not null,
+          trip_id bigint not null,
+          primary key (assignment_id, leg),
+          foreign key (volunteer_id, assignment_id) references assignment (volunteer_id, id),
+          foreign key (volunteer_id, trip_id) references trip (volunteer_id, id));
+        create index struck_leg_by_trip on struck_leg (trip_id)
+        """,
+    ),
+    // A trip has to strike off each leg that it rode, and if it only covers one that's left, to
+    // take the spare ride. By the next rule it's then judged `assigned`, and so has a repayment.
+    db_rules.on_insert(
+      "met_assignment_is_used",
+      "trip",
+      """
+        not exists (
+          select 1 from assignment,
+            generate_series(assignment.start_position, assignment.end_position - 1) as stretch (leg)
+          where assignment.volunteer_id = new.volunteer_id and assignment.survey_id = new.survey_id
+            and assignment.status = 'pending' and assignment.assigned_at <= new.alighted_at
+            and not exists (
+              select 1 from struck_leg where assignment_id = assignment.id and leg = stretch.leg)
+            and (new.ridden_start <= stretch.leg and stretch.leg < new.ridden_end
+              or stretch.leg = any (new.reported_legs)
+              or new.covered_start <= stretch.leg and stretch.leg < new.covered_end
+                and assignment.spare_trip_id is null and new.verdict <> 'assigned'))
+        """,
+    ),
+    db_rules.always(
+      "assigned_as_judged",
+      "trip",
+      """
+        (verdict = 'assigned') = (exists (select 1 from struck_leg where trip_id = trip.id)
+          or exists (select 1 from assignment where spare_trip_id = trip.id)
+          or exists (select 1 from assignment where trip_id = trip.id))
+        """,
+    ),
+    db_rules.drop("met_assignment_is_ridden"),
+    db_rules.drop("ridden_as_judged"),
   ]
 }

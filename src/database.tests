@@ -7,7 +7,8 @@ import server/scenarios { Reply, move_clock }
 import server/test_db
 import ./main
 import ./scene {
-  Ride, take_ride, admin, morning_survey, new_order, new_payout, new_person, with_server,
+  MorningSurvey, Person, Ride, take_ride, admin, morning_survey, new_order, new_payout, new_person,
+  with_server,
 }
 
 with scenarios
@@ -139,12 +140,14 @@ fn bare_trip(
   ended_at: Moment,
   covered: (Int, Int)?,
   reported: [Int],
+  ridden: (Int, Int)? = none,
 ) -> sql.Statement {
   """
     insert into trip (volunteer_id, survey_id, boarded_at, alighted_at, fare, stops, covered_start,
-      covered_end, reported_legs, credited_legs, verdict)
+      covered_end, ridden_start, ridden_end, reported_legs, credited_legs, verdict)
     values ({rider_id}, 1, {ended_at - 1us}, {ended_at}, 1, array['A', 'B'],
-      {covered.map(ends => ends.0)}, {covered.map(ends => ends.1)}, {reported}::bigint[],
+      {covered.map(ends => ends.0)}, {covered.map(ends => ends.1)},
+      {ridden.map(ends => ends.0)}, {ridden.map(ends => ends.1)}, {reported}::bigint[],
       array[]::bigint[], 'not_needed')
     """
 }
@@ -158,7 +161,7 @@ test "a trip that meets a pending assignment can't be saved as if it hadn't" {
     // covered.
     for (covered, reported) in [(some((0, 2)), [0]), (some((2, 4)), [3]), (none, [2])] {
       expect refusal(bare_trip(ama.id, made_at, covered, reported))
-        .contains("met_assignment_is_ridden")
+        .contains("met_assignment_is_used")
     }
 
     expect refusal(bare_trip(ama.id, made_at, (0, 1), [1])).contains("covers_what_it_reports")
@@ -167,6 +170,29 @@ test "a trip that meets a pending assignment can't be saved as if it hadn't" {
       bare_trip(ama.id, made_at + 1s, (0, 1), [0]),
       bare_trip(ama.id, made_at + 2s, (3, 4), [3]),
       bare_trip(kofi.id, made_at, (1, 3), [1, 2]),
+    ] {
+      expect refusal(unmet) == "it was accepted"
+    }
+  })
+}
+
+test "once the spare ride is used, a trip still has to strike off each leg that it rode" {
+  with_server(() => {
+    (ama, survey) = (new_person("Ama"), morning_survey("ABCDE"))
+    made_at = assigned_at(ama.is_sent(survey, "B", "D"))
+    move_clock(1m)
+    _ = (ama.rides(survey, "BC"), ama.rides(survey, "CX"))
+
+    for met in [
+      bare_trip(ama.id, made_at, (2, 3), [], ridden: (2, 3)),
+      bare_trip(ama.id, made_at, none, [2]),
+    ] {
+      expect refusal(met).contains("met_assignment_is_used")
+    }
+
+    for unmet in [
+      bare_trip(ama.id, made_at + 1s, (1, 3), [1], ridden: (1, 2)),
+      bare_trip(ama.id, made_at + 2s, (2, 4), [3], ridden: (3, 4)),
     ] {
       expect refusal(unmet) == "it was accepted"
     }
@@ -207,7 +233,7 @@ test "a promise isn't changed, taken back, or used up by a ride that didn't meet
       expect refusal(ridden_by(ended_at, covered, "assigned")).contains("ridden_assignment_was_met")
     }
 
-    expect refusal(ridden_by(made_at, (2, 4), "needed")).contains("ridden_as_judged")
+    expect refusal(ridden_by(made_at, (2, 4), "needed")).contains("assigned_as_judged")
     expect refusal(ridden_by(made_at, (2, 4), "assigned")) == "it was accepted"
   })
 }
@@ -255,6 +281,35 @@ test "the first release's trips keep the later rules, and their fares can still 
     expect ama.put("/trips/1/fare", `{"fare":5}`).status() == 200
     expect admin().post("/payouts", `{"volunteer_id":2}`).json_at("total") == "5.00"
     expect refusal("update trip set covered_start = 0").contains("covered_stretch_is_final")
+  })
+}
+
+test "stored assignments keep their status, and only ridden ones have no legs left" {
+  others: Sql = """
+    insert into assignment values (default, 2, 1, 1, 2, 'B', 'C', now(), 'withdrawn', null),
+      (default, 2, 1, 0, 2, 'A', 'C', now(), 'pending', null)
+    """
+
+  test_db.run(main.main, Migrations.steps[..17], inserts: [first_release_rows, others], () => {
+    expect legs_left() == ["ridden []", "withdrawn [1]", "pending [0,1]"]
+
+    token = admin().post("/accounts/2/token", "").text_at("token")
+    ama = Person { id: 2, client: scene.with_token("Ama", token) }
+    survey = MorningSurvey {
+      id: 1,
+      route_id: 1,
+      order_id: new_order(1, [("outbound", "morning")]).int_at("id"),
+    }
+
+    expect ama.rides(survey, "BC").text_at("verdict") == "assigned"
+    expect legs_left() == ["ridden []", "withdrawn [1]", "pending [0]"]
+  })
+}
+
+fn legs_left() -> List<Text> {
+  page = admin().get("/assignments")
+  List.filled_by(page.int_at("items.size"), at => {
+    "{page.text_at("items.{at}.status")} {page.json_at("items.{at}.legs_left")}"
   })
 }
 

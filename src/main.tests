@@ -23,6 +23,7 @@ fn out_of_reach(rider_id: Int) -> Sql {
     union all select payout::text from payout
     union all select (id, volunteer_id, start_position, end_position)::text from assignment
     union all select assignment::text from assignment where volunteer_id <> {rider_id}
+    union all select struck_leg::text from struck_leg where volunteer_id <> {rider_id}
     union all select trip::text from trip where volunteer_id <> {rider_id}
     union all select witness::text from witness where volunteer_id <> {rider_id}
     union all select hop::text from hop where volunteer_id <> {rider_id}

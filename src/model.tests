@@ -385,6 +385,9 @@ fn World.expect_same_debts(self) {
   page = admin().get("/assignments")
   expect List.filled_by(page.int_at("items.size"), at => page.text_at("items.{at}.status"))
     == @model.assignments.map(made => "{made.status.name}")
+  for at, made in @model.assignments {
+    expect page.json_at("items.{at}.legs_left") == array(made.left.map(leg => "{leg - 'A'}"))
+  }
 }
 
 fn World.expect_same_reports(self, survey: Survey) {

@@ -97,7 +97,8 @@ fn submit_trip(rider: Volunteer, edit tx: Tx, new: NewTrip) -> Created<Trip> {
   add_witnesses(rider, edit tx, trip)
   hops.add(rider, edit tx, survey, stops)
   if trip.verdict == :assigned {
-    assignments.mark_ridden(rider, edit tx, survey.id, trip.id.value)
+    promise = standing.promise else panic("an assigned trip met a promise")
+    assignments.record_ride(rider, edit tx, promise, trip.id.value, judged.struck_legs)
   }
 
   if trip.verdict.is_repaid { repayments.prepare(rider, edit tx, trip.id.value, trip.fare) }
