@@ -370,5 +370,43 @@ pub Migrations is db.Schema {
     ),
     db_rules.drop("met_assignment_is_ridden"),
     db_rules.drop("ridden_as_judged"),
+    // Nor can a leg or the spare ride be lost to some other trip, or be given back to repay
+    // another.
+    db_rules.on_insert(
+      "struck_leg_was_ridden",
+      "struck_leg",
+      """
+        exists (
+          select 1 from assignment, trip
+          where assignment.id = new.assignment_id and trip.id = new.trip_id
+            and trip.survey_id = assignment.survey_id and trip.alighted_at >= assignment.assigned_at
+            and assignment.start_position <= new.leg and new.leg < assignment.end_position
+            and trip.ridden_start <= new.leg and new.leg < trip.ridden_end
+            and (assignment.status = 'pending' or assignment.trip_id = trip.id))
+        """,
+    ),
+    db_rules.on_update("struck_leg_is_final", "struck_leg", "false"),
+    db_rules.on_delete("struck_leg_is_kept", "struck_leg", "false"),
+    db_rules.always(
+      "spare_ride_was_met",
+      "assignment",
+      """
+        spare_trip_id is null or exists (
+          select 1 from trip
+          where id = assignment.spare_trip_id and alighted_at >= assignment.assigned_at
+            and covered_start < assignment.end_position and assignment.start_position < covered_end)
+        """,
+    ),
+    db_rules.on_update(
+      "ridden_when_no_leg_is_left",
+      "assignment",
+      """
+        new.status <> 'ridden'
+          or new.end_position - new.start_position
+              = (select count(*) from struck_leg where assignment_id = new.id)
+            and exists (
+              select 1 from struck_leg where assignment_id = new.id and trip_id = new.trip_id)
+        """,
+    ),
   ]
 }

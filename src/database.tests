@@ -199,17 +199,32 @@ test "once the spare ride is used, a trip still has to strike off each leg that 
   })
 }
 
-// Saves a trip with its repayment, and marks the one assignment as ridden by it.
-fn ridden_by(ended_at: Moment, covered: (Int, Int), verdict: Str) -> sql.Statement {
+// What a trip does to the one assignment.
+data Effect { strikes: List<Int> = [], is_spare: Bool = false, finishes: Bool = false }
+
+// Saves a trip that rode and covered this stretch, with its repayment and that effect.
+fn repaid_trip(
+  ended_at: Moment,
+  ridden: (Int, Int),
+  effect: Effect,
+  verdict: Str = "assigned",
+) -> sql.Statement {
   """
     with ride as (
       insert into trip (volunteer_id, survey_id, boarded_at, alighted_at, fare, stops, covered_start,
-        covered_end, reported_legs, credited_legs, verdict)
-      select volunteer_id, survey_id, {ended_at - 1us}, {ended_at}, 1, array['A', 'X'], {covered.0},
-        {covered.1}, array[]::bigint[], array[]::bigint[], {verdict}
+        covered_end, ridden_start, ridden_end, reported_legs, credited_legs, verdict)
+      select volunteer_id, survey_id, {ended_at - 1us}, {ended_at}, 1, array['A', 'X'], {ridden.0},
+        {ridden.1}, {ridden.0}, {ridden.1}, array[]::bigint[], array[]::bigint[], {verdict}
       from assignment returning *),
-    repaid as (insert into repayment select id, volunteer_id, fare from ride)
-    update assignment set status = 'ridden', trip_id = (select id from ride)
+    repaid as (insert into repayment select id, volunteer_id, fare from ride),
+    struck as (
+      insert into struck_leg
+      select 1, leg, volunteer_id, id from ride, unnest({effect.strikes}::bigint[]) leg)
+    update assignment set
+      spare_trip_id = case when {effect.is_spare} then ride.id else spare_trip_id end,
+      status = case when {effect.finishes} then 'ridden' else status end,
+      trip_id = case when {effect.finishes} then ride.id end
+    from ride where {effect.is_spare or effect.finishes}
     """
 }
 
@@ -229,12 +244,49 @@ test "a promise isn't changed, taken back, or used up by a ride that didn't meet
 
     for change in changes { expect refusal(change).contains("promise_is_final") }
     expect refusal("delete from assignment").contains("assignment_is_kept")
-    for (ended_at, covered) in [(made_at - 1us, (1, 3)), (made_at, (0, 1)), (made_at, (3, 4))] {
-      expect refusal(ridden_by(ended_at, covered, "assigned")).contains("ridden_assignment_was_met")
+    for (ended_at, ridden) in [(made_at - 1us, (1, 3)), (made_at, (0, 1)), (made_at, (3, 4))] {
+      for (effect, rule) in [
+        (Effect { finishes: true }, "ridden_assignment_was_met"),
+        (Effect { strikes: [1] }, "struck_leg_was_ridden"),
+        (Effect { strikes: [ridden.0] }, "struck_leg_was_ridden"),
+        (Effect { is_spare: true }, "spare_ride_was_met"),
+      ] {
+        expect refusal(repaid_trip(ended_at, ridden, effect)).contains(rule)
+      }
     }
 
-    expect refusal(ridden_by(made_at, (2, 4), "needed")).contains("assigned_as_judged")
-    expect refusal(ridden_by(made_at, (2, 4), "assigned")) == "it was accepted"
+    whole = Effect { strikes: [1, 2], finishes: true }
+    expect refusal(repaid_trip(made_at, (1, 4), whole, "needed")).contains("assigned_as_judged")
+    expect refusal(repaid_trip(made_at, (1, 4), whole)) == "it was accepted"
+  })
+}
+
+test "an assignment lasts while a leg is left, and repays one ride for each, and one more" {
+  with_server(() => {
+    (ama, survey) = (new_person("Ama"), morning_survey("ABCDE"))
+    made_at = assigned_at(ama.is_sent(survey, "B", "E"))
+    move_clock(1m)
+    _ = (ama.rides(survey, "BC"), ama.rides(survey, "CX"))
+
+    for (ridden, effect, rule) in [
+      ((2, 3), Effect { strikes: [2], finishes: true }, "ridden_when_no_leg_is_left"),
+      ((1, 2), Effect { strikes: [1] }, "struck_leg_pkey"),
+      ((1, 2), Effect { is_spare: true }, "assigned_as_judged"),
+      ((1, 2), Effect {}, "assigned_as_judged"),
+    ] {
+      expect refusal(repaid_trip(made_at, ridden, effect)).contains(rule)
+    }
+
+    expect refusal("update struck_leg set leg = 2").contains("struck_leg_is_final")
+    expect refusal("""
+      with removed as (delete from struck_leg returning *)
+      insert into struck_leg select * from removed
+      """)
+      .contains("struck_leg_is_kept")
+
+    _ = ama.client.post("/assignments/1/withdraw", "")
+    expect refusal(repaid_trip(made_at, (2, 3), Effect { strikes: [2] }))
+      .contains("struck_leg_was_ridden")
   })
 }
 
