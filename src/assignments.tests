@@ -227,6 +227,45 @@ test "when two rides are sent at once, one assignment repays one of them" {
   })
 }
 
+test "when the parts of a stretch are sent at once, each is repaid and the last one finishes it" {
+  with_server(() => {
+    (ama, survey) = (new_person("Ama"), morning_survey("ABC"))
+    _ = ama.is_sent(survey, "A", "C")
+    finish(survey, "ABC")
+    rides = [take_ride(survey, "AB"), take_ride(survey, "BC")]
+    replies = simulate(only: [], () => tasks.map_index(2, i => ama.submits(rides[i])))
+    expect replies.all(reply => reply.text_at("verdict") == "assigned")
+    expect progress(ama) == "ridden [] by {max(replies[0].int_at("id"), replies[1].int_at("id"))}"
+  })
+}
+
+test "when two rides that only cover a leg are sent at once, one is the spare ride" {
+  with_server(() => {
+    (ama, survey) = (new_person("Ama"), morning_survey("AB"))
+    _ = ama.is_sent(survey, "A", "B")
+    rides = [take_ride(survey, "AX"), take_ride(survey, "YB")]
+    replies = simulate(only: [], () => tasks.map_index(2, i => ama.submits(rides[i])))
+    expect replies.map(reply => reply.text_at("verdict")).sorted() == ["assigned", "not_needed"]
+    expect progress(ama) == "pending [0]"
+  })
+}
+
+test "a ride that's sent as its rider withdraws strikes its leg off only if it's repaid" {
+  with_server(() => {
+    (ama, survey) = (new_person("Ama"), morning_survey("ABC"))
+    _ = ama.is_sent(survey, "A", "C")
+    finish(survey, "ABC")
+    ride = take_ride(survey, "AB")
+    (trip, withdrawn) = simulate(only: [], () => {
+      tasks.all(() => ama.submits(ride), () => ama.client.post("/assignments/1/withdraw", ""))
+    })
+
+    outcome = (trip.text_at("verdict"), progress(ama))
+    expect outcome is ("assigned", "withdrawn [1]") | ("not_needed", "withdrawn [0,1]")
+    expect progress(ama) == "withdrawn {withdrawn.json_at("legs_left")}"
+  })
+}
+
 test "a ride that's assigned just as its leg is finished is either refused or repaid" {
   with_server(() => {
     (ama, yaw, survey) = (new_person("Ama"), new_person("Yaw"), morning_survey("AB"))

@@ -111,6 +111,8 @@ def largest_inputs():
     assert len(order["surveys"]) == 200
 
     (ama_id, ama), (_, kofi), (_, yaw) = map(new_volunteer, ["Ama", "Kofi", "Yaw"])
+    for survey in order["surveys"]:
+        ok(ADMIN, "POST", "/assignments", {"volunteer_id": ama_id, "survey_id": survey["id"]})
     now = datetime.now(timezone.utc)
     whole = trip(route_ids[0], stops, now, fare=1000)
     survey_id = ok(ama, "POST", "/trips", whole)["survey_id"]
@@ -125,6 +127,8 @@ def largest_inputs():
     for n, route_id in enumerate(route_ids[1:], 1):
         ok(ama, "POST", "/trips", trip(route_id, stops, now + timedelta(seconds=n), fare=1000))
     assert len(every_item("/trips")) == 8 + 3 + 49
+    legs_left = [assignment["legs_left"] for assignment in every_item("/assignments")]
+    assert sorted(legs_left) == [[]] * 50 + [list(range(199))] * 150
     assert ok(ADMIN, "POST", "/payouts", {"volunteer_id": ama_id})["total"] == 50_000
 
     report = ok(ADMIN, "GET", f"/orders/{order['id']}")
