@@ -1,6 +1,9 @@
 import keys
-import server/scenarios
-import ./scene { Ride, admin, morning_survey, new_order, new_person, take_ride, with_server }
+import time
+import server/scenarios { Reply, checkpoint, move_clock }
+import ./scene {
+  MorningSurvey, Ride, admin, morning_survey, new_order, new_person, take_ride, with_server,
+}
 
 with scenarios
 with Keys, KeyChecks = scene.fake_keys()
@@ -43,6 +46,54 @@ test "once every order for it has closed, a ride is credited but not repaid" {
     late = ama.rides(survey, "BC")
     expect late.text_at("verdict") == "order_closed" and late.json_at("credited_legs") == "[1]"
     expect admin().get("/repayments").int_at("items.size") == 1
+  })
+}
+
+fn at(hour: Int, minute: Int, days_later: Int = 0) -> Moment {
+  midnight = time.parse("2027-03-02T00:00:00Z") else panic("that's a time")
+  midnight + 24h * days_later + 1h * hour + 1m * minute
+}
+
+fn move_clock_to(moment: Moment) { move_clock(moment - Moment.from_ms(checkpoint().at)) }
+
+// Returns the survey, and the time when its order closed, which is a moment before eight.
+fn ordered_from_six_to_eight() -> (MorningSurvey, Moment) {
+  move_clock_to(at(6, 0))
+  survey = morning_survey("ABCDE")
+  move_clock_to(at(8, 0) - 1s)
+  closed = admin().post("/orders/{survey.order_id}/close", "").text_at("closed_at")
+  (survey, time.parse(closed) else panic("that's a time"))
+}
+
+// A new volunteer sends this ride.
+fn send(survey: MorningSurvey, letters: Str, boarded_at: Moment, alighted_at: Moment) -> Reply {
+  ride = Ride { route_id: survey.route_id, boarded_at, alighted_at, stops: scene.stops(letters) }
+  new_person("Rider").submits(ride)
+}
+
+test "a ride that began while the order was open is repaid, though it's sent after that closed" {
+  with_server(() => {
+    (survey, closed_at) = ordered_from_six_to_eight()
+    move_clock_to(at(9, 0))
+    expect send(survey, "ABC", at(7, 0), at(7, 30)).text_at("verdict") == "needed"
+    expect send(survey, "ABC", at(7, 59), at(8, 30)).text_at("verdict") == "needed"
+    expect send(survey, "ABC", at(7, 10), at(7, 40)).text_at("verdict") == "not_needed"
+
+    late = send(survey, "CDE", closed_at, at(8, 30))
+    expect late.text_at("verdict") == "order_closed" and late.json_at("credited_legs") == "[2,3]"
+    expect send(survey, "CDE", closed_at - 1us, at(8, 30)).text_at("verdict") == "needed"
+  })
+}
+
+test "once its order has closed, a ride has to be sent within 48 hours" {
+  with_server(() => {
+    (survey, _) = ordered_from_six_to_eight()
+    move_clock_to(at(7, 29, days_later: 2))
+    expect send(survey, "AB", at(7, 0), at(7, 30)).text_at("verdict") == "needed"
+
+    move_clock(2m)
+    late = send(survey, "AB", at(7, 0), at(7, 30))
+    expect late.text_at("verdict") == "order_closed" and late.json_at("credited_legs") == "[0]"
   })
 }
 
