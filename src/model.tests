@@ -45,9 +45,10 @@ table Part | start: Str | end: Str | covers: Str {
 }
 
 // ## The model
-// It tells the time by counting what has happened.
+// It tells the time by counting what has happened. Each ride is on the next day, and no order is
+// issued or closed during one.
 
-data Trip { rider: Rider, survey: Survey, path: Path, ended: Int }
+data Trip { rider: Rider, survey: Survey, path: Path, ended: Int, day: Int, had_order: Bool }
 data Accepted { trip: Trip, fare: Int, is_repaid: Bool, is_gathered: Bool = false }
 
 type Status = pending | ridden | withdrawn
@@ -64,6 +65,7 @@ data Assignment {
 
 data Model {
   now: Int = 0,
+  day: Int = 0,
   trips: List<Accepted> = [],
   assignments: List<Assignment> = [],
   closed: List<Survey> = [],
@@ -111,7 +113,8 @@ fn Model.submit(edit self, trip: Trip) -> Text {
 
   is_needed =
     legs.any(leg => trip.path.stops.contains(leg) and @needs(trip.rider, trip.survey, leg))
-  var verdict: Text = if @closed.has(trip.survey) {
+  is_in_time = trip.had_order and @day - trip.day < 2
+  var verdict: Text = if @closed.has(trip.survey) and not is_in_time {
     "order_closed"
   } else if is_needed {
     "needed"
@@ -272,7 +275,7 @@ type Step =
   | close_or_reopen
   | move_to(Survey)
 
-data Taken { rider: Rider, survey: Survey, ended: Int, ride: Ride }
+data Taken { rider: Rider, survey: Survey, ended: Int, day: Int, closed: List<Survey>, ride: Ride }
 
 // The lists of ids are in the order of the model's rows. Each survey has an order of its own.
 data World {
@@ -312,9 +315,18 @@ fn World.take_ride(edit self, rider: Rider) -> Taken {
   now = Moment.from_ms(checkpoint().at)
   move_clock((now - @current.boards_at).round_down(24h) + 24h + @current.boards_at - now)
   ride = take_ride(@surveys[Int(@current)], "")
-  move_clock(1s)
+  move_clock(2s)  // It's now over 48 hours since the ride of two days ago ended, in either band.
   @model.now += 1
-  @taken.push(Taken { rider, survey: @current, ended: @model.now, ride })
+  @model.day += 1
+  @taken.push(Taken {
+    rider,
+    survey: @current,
+    ended: @model.now,
+    day: @model.day,
+    closed: @model.closed,
+    ride,
+  })
+
   @taken[@taken.size - 1]
 }
 
@@ -322,7 +334,15 @@ fn World.submit(edit self, taken: Taken, path: Path) {
   survey = if taken.survey.band == @current.band { @current } else { taken.survey }
   ride = Ride { ..taken.ride, direction: survey.direction, stops: scene.stops(path.stops), fare: 1 }
   reply = @people[Int(taken.rider)].submits(ride)
-  trip = Trip { rider: taken.rider, survey, path, ended: taken.ended }
+  trip = Trip {
+    rider: taken.rider,
+    survey,
+    path,
+    ended: taken.ended,
+    day: taken.day,
+    had_order: not taken.closed.has(survey),
+  }
+
   expect outcome(reply, "verdict") == @model.submit(trip)
   if reply.status() == 201 { @trip_ids.push(reply.int_at("id")) }
 }
@@ -479,5 +499,19 @@ test "the server agrees with the model about an assignment that takes several ri
     :ride(:kofi, :touching),
     :withdraw(0),
     :ride(:kofi, :rest),
+  ])
+}
+
+test "the server agrees with the model about rides that are sent after the order closes"
+    with scenarios {
+  compare([
+    :ride_and_wait(:ama),
+    :ride_and_wait(:kofi),
+    :close_or_reopen,
+    :ride_and_wait(:yaw),
+    // Only Kofi's was both ridden under the order and sent in time.
+    :submit(2, :first),
+    :submit(1, :middle),
+    :submit(0, :rest),
   ])
 }
