@@ -3,7 +3,6 @@
 ## Open questions
 SPEC.md doesn't say. Each has the answer that the program uses for now.
 - **Which is a rider's first ride over a leg?** The first that they *send* while the assignment is pending, out of those that didn't end before it was made. So if they ride a leg twice and send the later ride first, the assignment repays that one. A ride that's only sent after they withdraw is judged as if unassigned. Going by when each was ridden would mean changing verdicts that have been given.
-- **Is a ride that nobody assigned repaid?** Yes, if it gives an unconfirmed leg a new witness, and an order is open when it's *submitted*. So one that's sent just after the order closes counts but isn't repaid, and one that was taken between two orders is repaid. The alternative is to go by when it was ridden.
 
 ## Rules that must always hold
 1. A leg is confirmed only when two different volunteers report it in the same direction and time band.

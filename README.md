@@ -57,6 +57,8 @@ Every call needs a bearer token. Of trips, assignments, repayments and payouts, 
 
 An assignment's `legs_left` begin as every leg of its stretch, confirmed or not. Only its rider's trips change them, and none that ended before it was made. A trip *rides* the legs between its earliest and latest stops on the route, whichever way the bus went. If it rides any that are left, it's `assigned`, and they're struck off. A trip that boards or alights off the route also *covers* the next leg at that end. The first that covers a leg that's left and rides none is `assigned` too, as the assignment's one *spare ride*, and strikes nothing off. Once no leg is left, the assignment is `ridden`, and has the finishing trip's `trip_id`.
 
+Any other trip is `needed` if it's credited with a leg and an order counts as open for it. One counts if it's open when the trip is sent. So does one that was issued by the time the ride ended and closed after the rider boarded, if the trip is sent at most 48 hours after the ride ended. With no such order, the trip is `order_closed`.
+
 A list is `{items, next}`, with up to 100 items. Pass `next` as `?after=` for the rest. A refusal is `{error}`, and has a `code`, such as `same_ride`, if it comes from one of the rules. To retry a write safely, send an `Idempotency-Key` header. `GET /healthz` needs no token.
 
 A name has up to 100 characters, a route or a trip 200 stops, and an order 200 surveys. A ride lasts up to 12 hours and costs up to 1,000 cedis, and a volunteer may submit 100 in a day. A volunteer may make 500 writes of any kind at once, counting retries and refusals, and gets another about every three minutes. Past that the reply is 429. Each copy of the server keeps its own count of those, until it restarts.
@@ -67,7 +69,7 @@ Two trips are the same ride if they're one volunteer's and their times overlap. 
 **Proved,** of the functions that decide. They're given a route's stops, a survey's witnesses and a rider's pending assignment. Loading the right ones, matching stops' names and writing the reply's JSON are only tested. So are the other reasons to refuse a trip, even an assigned one: its times, its band, a stop that's listed twice, an overlap with another ride, and the limits above.
 - A trip reports a leg exactly when it lists the leg's two stops in order, with none between. It's credited with exactly those that are unconfirmed, and that its rider isn't a witness to already.
 - A trip covers exactly the legs between its earliest and latest stops on the route, and the next leg at an end where it boarded or alighted away from the route. Its stops don't fit the route exactly when they cover no leg, or end earlier on it than they began.
-- A trip is judged `assigned`, and so repayable, exactly when it covers a leg of its rider's pending assignment and didn't end before that was made, whatever has been confirmed or closed since. Listing such a leg is enough, unless the trip ends earlier on the route than it began. That takes a route with no stop twice, which is checked as it's added. The first such trip uses the assignment up, even if it reports none of its legs. Any other trip is repayable exactly when it's credited with a leg while an order is open.
+- A trip is judged `assigned`, and so repayable, exactly when it covers a leg of its rider's pending assignment and didn't end before that was made, whatever has been confirmed or closed since. Listing such a leg is enough, unless the trip ends earlier on the route than it began. That takes a route with no stop twice, which is checked as it's added. The first such trip uses the assignment up, even if it reports none of its legs. Any other trip is repayable exactly when it's credited with a leg and an order counts as open for it.
 - A leg is shown as `confirmed` exactly when two different volunteers are its witnesses, as `unreported` when it has none, and otherwise as `needs_second_witness`. A survey shows every leg, under its own stops.
 - The unconfirmed stretches hold exactly the legs that aren't confirmed. They're on the route, in its order and named by its stops, and no two overlap or touch. An order `is_filled` exactly when every leg of its surveys is confirmed.
 - A volunteer's view of a survey is the same whoever the other riders were. For the other routes, that's only tested.

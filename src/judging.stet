@@ -10,7 +10,7 @@ import ./fares { Promise, Verdict }
 pub data Report { rider_id: Int, listed: List<Text>, ended_at: Moment }
 
 // How the trip's survey stands. `expected` has the keys of the route's stops, and `promise` is from
-// this rider's pending assignment.
+// this rider's pending assignment. `is_order_open` says whether one counts as open for this trip.
 pub data Standing {
   expected: List<Text>,
   coverage: Coverage,

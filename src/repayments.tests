@@ -3,6 +3,7 @@ import time
 import server/db { Db }
 import server/scenarios { Reply, checkpoint, move_clock }
 import server/test_db
+import ./surveys
 import ./scene {
   Ride, admin, morning_survey, new_order, new_person, new_route, take_ride, with_server,
 }
@@ -96,6 +97,24 @@ test "once its order has closed, a ride has to be sent within 48 hours" {
     move_clock(2m)
     late = send(route_id, "AB", at(7, 0), at(7, 30))
     expect late.text_at("verdict") == "order_closed" and late.json_at("credited_legs") == "[0]"
+  })
+}
+
+test "a trip that's sent exactly 48 hours after the ride is in time" {
+  with_server(() => {
+    _ = ordered_from_six_to_eight()
+    with db.Pool = db.new_pool(), Db = test_db.of_scene() {
+      counts = db.transaction(tx => {
+        survey = surveys.find(edit tx, 1) else panic("it was ordered")
+        sent_at = at(7, 30, days_later: 2)
+        (
+          survey.has_order_for_trip(edit tx, at(7, 0), at(7, 30), sent_at),
+          survey.has_order_for_trip(edit tx, at(7, 0), at(7, 30), sent_at + 1us),
+        )
+      })
+
+      expect counts == (true, false)
+    }
   })
 }
 

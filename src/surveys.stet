@@ -58,6 +58,29 @@ pub fn Survey.has_open_order(self, edit tx: Tx) -> Bool {
     """))
 }
 
+// How long after a ride ends it can still be sent under an order that has since closed.
+const time_to_send = 48h
+
+// Whether an order counts as open for a trip: it's open now, or it was during the ride and the trip
+// is sent in time.
+pub fn Survey.has_order_for_trip(
+  self,
+  edit tx: Tx,
+  boarded_at: Moment,
+  alighted_at: Moment,
+  sent_at: Moment,
+) -> Bool {
+  is_in_time = sent_at - alighted_at <= time_to_send
+  row.required(tx.one<Bool>("""
+    select exists (
+      select 1 from {access.order_surveys()} link
+      join {access.orders()} on survey_order.id = link.order_id
+      where link.survey_id = {@id} and (survey_order.closed_at is null
+        or {is_in_time} and survey_order.issued_at <= {alighted_at}
+          and survey_order.closed_at > {boarded_at}))
+    """))
+}
+
 // Only the reports that were credited are witnesses, so this reads at most two rows for each leg.
 pub fn Survey.coverage(self, edit tx: Tx) -> Coverage {
   witnesses = tx.all<Witness>("""

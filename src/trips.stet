@@ -61,7 +61,8 @@ data NewTrip is Json {
 }
 
 fn submit_trip(rider: Volunteer, edit tx: Tx, new: NewTrip) -> Created<Trip> {
-  check_times(new.boarded_at, new.alighted_at, Clock.now())
+  now = Clock.now()
+  check_times(new.boarded_at, new.alighted_at, now)
   check_quota(rider, edit tx)
   band = bands.band_at(new.boarded_at)
   survey = surveys.ordered_before(edit tx, new.route_id, new.direction, band, new.alighted_at)
@@ -77,7 +78,7 @@ fn submit_trip(rider: Volunteer, edit tx: Tx, new: NewTrip) -> Created<Trip> {
     ended_at: new.alighted_at,
   }
 
-  standing = standing_of(rider, edit tx, survey)
+  standing = standing_of(rider, edit tx, survey, new, now)
   judged = judging.judge(report, standing) catch misfit { fail explain_misfit(misfit) }
 
   stops: List<Text> = new.stops
@@ -129,12 +130,18 @@ fn check_quota(rider: Volunteer, edit tx: Tx) {
   }
 }
 
-fn standing_of(rider: Volunteer, edit tx: Tx, survey: Survey) -> Standing {
+fn standing_of(
+  rider: Volunteer,
+  edit tx: Tx,
+  survey: Survey,
+  new: NewTrip,
+  now: Moment,
+) -> Standing {
   Standing {
     expected: names.stop_keys(survey.stops),
     coverage: survey.coverage(edit tx),
     promise: assignments.promise_to(rider, edit tx, survey.id),
-    is_order_open: survey.has_open_order(edit tx),
+    is_order_open: survey.has_order_for_trip(edit tx, new.boarded_at, new.alighted_at, now),
   }
 }
 
