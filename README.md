@@ -51,7 +51,7 @@ Every call needs a bearer token. Of trips, assignments, repayments and payouts, 
 | `GET /trips`, `GET /trips/:id` | Both | Filters by `survey_id` |
 | `PUT /trips/:id/fare` `{fare}` | Volunteer | Corrects a fare that isn't in a payout yet |
 | `GET /repayments` | Both | Filters by `volunteer_id`, `payout_id` and `is_due` |
-| `POST /payouts` `{volunteer_id}` | Coordinator | Gathers the fares that are due. Do this before sending the money |
+| `POST /payouts` `{volunteer_id, max_fare?}` | Coordinator | Gathers the fares that are due and no higher than any `max_fare`. The others stay due, and can still be corrected. Do this before sending the money |
 | `POST /payouts/:id/paid` `{reference}` | Coordinator | Records that the money was sent |
 | `GET /payouts` | Both | Filters by `is_paid` |
 
@@ -78,7 +78,7 @@ Two trips are the same ride if they're one volunteer's and their times overlap. 
 **Checked by the database on every write,** and tested:
 - A volunteer's trips never overlap in time. A trip is never removed, and only its fare changes.
 - A trip has one repayment, equal to its fare, if it was judged repayable, and otherwise none. A repayment is never removed.
-- A repayment goes into one payout, whose total is the sum of its repayments, and which is marked paid once.
+- A repayment goes into one payout, whose total is the sum of its repayments, which holds no fare above its `max_fare`, and which is marked paid once.
 - A new trip can't leave pending an assignment that it met. A trip is judged `assigned` exactly when it used one, which it has to have met. An assignment is used once, and is never removed or given other terms.
 - A trip's witnesses are exactly the legs that it was credited with, which are among those that it reported, and they name its rider and its survey.
 - A new trip is in the band of its boarding time. Surveys and routes never change.

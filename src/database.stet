@@ -408,5 +408,14 @@ pub Migrations is db.Schema {
               select 1 from struck_leg where assignment_id = new.id and trip_id = new.trip_id)
         """,
     ),
+    db.step("add_max_fare", "alter table payout add max_fare numeric(6, 2)"),
+    db_rules.always(
+      "no_fare_above_max",
+      "payout",
+      """
+        max_fare is null or not exists (
+          select 1 from repayment where payout_id = payout.id and amount > payout.max_fare)
+        """,
+    ),
   ]
 }

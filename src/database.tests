@@ -50,6 +50,19 @@ test "the database refuses a write that would break a rule" {
   })
 }
 
+test "a payout can't hold a fare above its max_fare" {
+  with_server(() => {
+    (ama, survey) = (new_person("Ama"), morning_survey("ABC"))
+    _ = (ama.rides(survey, "AB"), ama.submits(Ride { ..take_ride(survey, "BC"), fare: 4.51 }))
+    _ = new_payout(ama, max_fare: 4.50)
+    expect refusal("""
+      with gathered as (update repayment set payout_id = 1 where trip_id = 2)
+      update payout set total = 9.01
+      """)
+      .contains("no_fare_above_max")
+  })
+}
+
 test "an accepted trip, its repayment, its survey and its route stay as they are" {
   with_server(() => {
     // Ama's trip 1 has a repayment, and her trip 2 wasn't needed.

@@ -43,7 +43,7 @@ fn set_up_volunteer(name: Str) -> Customer {
   )
   trip_id = rider.rides(survey, "BCXD").int_at("id")
   _ = rider.client.put("/trips/{trip_id}/fare", `{"fare":5}`)
-  _ = new_payout(rider)
+  _ = new_payout(rider, max_fare: 5)
   _ = new_person("Second witness").rides(survey, "BYD")
   _ = rider.is_sent(survey, "C", "D")
 

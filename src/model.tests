@@ -147,10 +147,11 @@ fn Model.correct_fare(edit self, at: Size, fare: Int) -> Text {
 
 fn Accepted.is_due(self) -> Bool { @is_repaid and not @is_gathered }
 
-fn Model.pay(edit self, rider: Rider) -> Text {
+fn Model.pay(edit self, rider: Rider, max_fare: Fare?) -> Text {
   var fares = List<Int>()
   for edit each in @trips {
     if each.trip.rider != rider or not each.is_due() { continue }
+    if max_fare is some(most) and each.fare > most { continue }
     each.is_gathered = true
     fares.push(each.fare)
   }
@@ -271,7 +272,7 @@ type Step =
   | assign(Rider, Part)
   | withdraw(Back)
   | correct_fare(Back, Fare)
-  | pay(Rider)
+  | pay(Rider, Fare?)
   | close_or_reopen
   | move_to(Survey)
 
@@ -381,7 +382,10 @@ fn World.step(edit self, step: Step) {
         rider.client.put("/trips/{@trip_ids[at]}/fare", json.object().put("fare", fare).finish())
       expect outcome(reply, "fare") == @model.correct_fare(at, fare)
     }
-    :pay(rider) => expect outcome(new_payout(@people[Int(rider)]), "total") == @model.pay(rider)
+    :pay(rider, max_fare) => {
+      reply = new_payout(@people[Int(rider)], max_fare.map(most => scene.Amount(most)))
+      expect outcome(reply, "total") == @model.pay(rider, max_fare)
+    }
     :close_or_reopen => if @model.closed.find(@current) is some(at) {
       @surveys[Int(@current)] = issue_order(survey.route_id, @current)
       _ = @model.closed.remove(at)
@@ -461,10 +465,11 @@ test "the server agrees with the model about rides that are sent late, or again"
     :correct_fare(0, 3),
     :move_to(:inbound),
     :submit(2, :first),
-    :pay(:ama),
+    :pay(:ama, 2),
+    :pay(:ama, none),
     :correct_fare(0, 2),
     :submit(2, :whole),
-    :pay(:ama),
+    :pay(:ama, none),
     // A promise is for one band, and is lost if it's withdrawn before the ride is sent.
     :move_to(:morning),
     :close_or_reopen,

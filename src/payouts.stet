@@ -11,7 +11,7 @@ import server/row
 import server/row_ids { Id }
 import server/verbs { Verbs }
 import ./access { Coordinator, Payouts }
-import ./fares { Cedis }
+import ./fares { Cedis, Fare }
 import ./names { Name }
 
 pub fn add_routes(edit router: http.Router<Text>) {
@@ -38,17 +38,20 @@ fn list_payouts(user: MaybeStaff<Text>, filter: Filter, paging: owned.Wanted<100
   db.page<Payout>(rows, "id", paging.page())
 }
 
-data NewPayout is Json { volunteer_id: Int }
+// Fares above `max_fare` stay due, so their rider can still correct them.
+data NewPayout is Json { volunteer_id: Int, max_fare: Fare? = none }
 
 fn gather(coordinator: Coordinator, edit tx: Tx, new: NewPayout) -> Created<Payout> {
-  due = access.all_repayments(coordinator)
+  var due = access.all_repayments(coordinator)
     .where("volunteer_id = {new.volunteer_id} and payout_id is null")
+  if new.max_fare is some(max_fare) { due = due.where("amount <= {max_fare}") }
   total = tx.one<Cedis>("select sum(amount) from {due} group by volunteer_id")
     else fail error.conflict("Nothing is due to that volunteer.", code: "nothing_due")
 
   payout = row.required(tx.execute_one<Payout>("""
-    insert into {access.all_payouts(coordinator)} (volunteer_id, total, gathered_by)
-    values ({new.volunteer_id}, {total}, {access.account_id(coordinator.id)}) returning *
+    insert into {access.all_payouts(coordinator)} (volunteer_id, total, max_fare, gathered_by)
+    values ({new.volunteer_id}, {total}, {new.max_fare}, {access.account_id(coordinator.id)})
+    returning *
     """))
 
   tx.must_change("update {due} set payout_id = {payout.id}")

@@ -90,6 +90,48 @@ test "a fare that's corrected as it's gathered is the one that's paid, or is ref
   })
 }
 
+test "a fare above max_fare is left out, and can be corrected and gathered later" {
+  with_server(() => {
+    (ama, survey) = (new_person("Ama"), morning_survey("ABCD"))
+    _ = ama.rides(survey, "AB")
+    _ = ama.submits(Ride { ..take_ride(survey, "BC"), fare: 20 })
+    _ = ama.submits(Ride { ..take_ride(survey, "CD"), fare: 450 })
+
+    expect new_payout(ama, max_fare: 20).json_at("total") == "24.50"
+    again = new_payout(ama, max_fare: 20)
+    expect again.status() == 409 and again.text_at("code") == "nothing_due"
+    for unfit in ["-1", "1000.01", "450.001"] {
+      body = "\{\"volunteer_id\":{ama.id},\"max_fare\":{unfit}}"
+      expect admin().post("/payouts", body).status() == 400
+    }
+
+    expect ama.client.get("/repayments?is_due=true").json_at("items")
+      == `[{"trip_id":3,"volunteer_id":2,"amount":450.00}]`
+    expect ama.client.put("/trips/3/fare", `{"fare":4.50}`).status() == 200
+    expect new_payout(ama).json_at("total") == "4.50"
+  })
+}
+
+test "a fare that's raised past max_fare as it's gathered stays due, or isn't raised" {
+  with_server(() => {
+    ama = new_person("Ama")
+    _ = ama.rides(morning_survey("AB"), "AB")
+    (raised, payout) = simulate(only: [], () => {
+      tasks.all(
+        () => ama.client.put("/trips/1/fare", `{"fare":450}`),
+        () => new_payout(ama, max_fare: 20),
+      )
+    })
+
+    if raised.status() == 200 {
+      expect payout.text_at("code") == "nothing_due"
+      expect admin().get("/repayments?is_due=true").json_at("items.0.amount") == "450.00"
+    } else {
+      expect raised.text_at("code") == "in_payout" and payout.json_at("total") == "4.50"
+    }
+  })
+}
+
 test "a rider can't fill the database by correcting a fare over and over" {
   with_server(() => {
     ama = new_person("Ama")

@@ -91,6 +91,8 @@ pub fn Person.is_sent(self, survey: MorningSurvey, start: Str, end: Str) -> Repl
   admin().post("/assignments", who.put("from", start).put("to", end).finish())
 }
 
-pub fn new_payout(rider: Person) -> Reply {
-  admin().post("/payouts", json.object().put("volunteer_id", rider.id).finish())
+data Gathering is Json { volunteer_id: Int, max_fare: Amount? }
+
+pub fn new_payout(rider: Person, max_fare: Amount? = none) -> Reply {
+  admin().post("/payouts", json.encode(Gathering { volunteer_id: rider.id, max_fare }))
 }

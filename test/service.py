@@ -129,7 +129,7 @@ def largest_inputs():
     assert len(every_item("/trips")) == 8 + 3 + 49
     legs_left = [assignment["legs_left"] for assignment in every_item("/assignments")]
     assert sorted(legs_left) == [[]] * 50 + [list(range(199))] * 150
-    assert ok(ADMIN, "POST", "/payouts", {"volunteer_id": ama_id})["total"] == 50_000
+    assert ok(ADMIN, "POST", "/payouts", {"volunteer_id": ama_id, "max_fare": 1000})["total"] == 50_000
 
     report = ok(ADMIN, "GET", f"/orders/{order['id']}")
     assert sum(not survey["unconfirmed"] for survey in report["surveys"]) == 1
