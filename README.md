@@ -3,7 +3,7 @@
 An HTTP service on Postgres for volunteers who map Accra's shared minibus routes. Coordinators order surveys and assign rides, and volunteers submit the stops that they passed. The service aligns each trip with the route, credits its legs and prepares the fare's repayment. It reports the stretches that are still unconfirmed, and the places where riders disagree. NOTES.md has the rules, and the choices made where SPEC.md is silent.
 
 ## Running it
-Build it with `stet release`, and give it an empty database in Postgres 14 or later. It creates its own tables, and any number of copies can share them. `HOST` and `PORT` change where it listens.
+Build it with `stet release`, and give it an empty database in Postgres 14 or later. It creates its own tables, and any number of copies can share them. `HOST` and `PORT` change where it listens. A build from before `legs_left` won't start on today's tables, and one that's still running answers 500 to a trip that meets an assignment.
 
     export DATABASE_URL=postgres://minibus@localhost/minibus
     export ADMIN_TOKEN=$(openssl rand -hex 16)  # signs in as the first coordinator
@@ -66,10 +66,10 @@ A name has up to 100 characters, a route or a trip 200 stops, and an order 200 s
 Two trips are the same ride if they're one volunteer's and their times overlap. Nothing can tell one ride that's sent as two halves from a change of bus, so each half can be repaid.
 
 ## How sure it is
-**Proved,** of the functions that decide. They're given a route's stops, a survey's witnesses and a rider's pending assignment. Loading the right ones, matching stops' names and writing the reply's JSON are only tested. So are the other reasons to refuse a trip, even an assigned one: its times, its band, a stop that's listed twice, an overlap with another ride, and the limits above.
+**Proved,** of the functions that decide. They judge one trip at a time, and are given a route's stops, a survey's witnesses, what's left of a rider's pending assignment, and whether an order counts as open. Working those out, matching stops' names and writing the reply's JSON are only tested. So are the other reasons to refuse a trip, even an assigned one: its times, its band, a stop that's listed twice, an overlap with another ride, and the limits above.
 - A trip reports a leg exactly when it lists the leg's two stops in order, with none between. It's credited with exactly those that are unconfirmed, and that its rider isn't a witness to already.
 - A trip covers exactly the legs between its earliest and latest stops on the route, and the next leg at an end where it boarded or alighted away from the route. Its stops don't fit the route exactly when they cover no leg, or end earlier on it than they began.
-- A trip is judged `assigned`, and so repayable, exactly when it covers a leg of its rider's pending assignment and didn't end before that was made, whatever has been confirmed or closed since. Listing such a leg is enough, unless the trip ends earlier on the route than it began. That takes a route with no stop twice, which is checked as it's added. The first such trip uses the assignment up, even if it reports none of its legs. Any other trip is repayable exactly when it's credited with a leg and an order counts as open for it.
+- A trip strikes off exactly the legs that it rides, out of those left of a pending assignment that it didn't end before. It's judged `assigned`, and so repayable, exactly when it strikes one off, or covers one of those legs while the spare ride is unused, whatever has been confirmed or closed since. So no leg is struck off unpaid, and only the spare ride is `assigned` without striking one. Riding or listing a leg that's left is enough, unless the trip ends earlier on the route than it began. That takes a route with no stop twice, which is checked as it's added. Any other trip is repayable exactly when it's credited with a leg and an order counts as open for it.
 - A leg is shown as `confirmed` exactly when two different volunteers are its witnesses, as `unreported` when it has none, and otherwise as `needs_second_witness`. A survey shows every leg, under its own stops.
 - The unconfirmed stretches hold exactly the legs that aren't confirmed. They're on the route, in its order and named by its stops, and no two overlap or touch. An order `is_filled` exactly when every leg of its surveys is confirmed.
 - A volunteer's view of a survey is the same whoever the other riders were. For the other routes, that's only tested.
@@ -79,13 +79,15 @@ Two trips are the same ride if they're one volunteer's and their times overlap. 
 - A volunteer's trips never overlap in time. A trip is never removed, and only its fare changes.
 - A trip has one repayment, equal to its fare, if it was judged repayable, and otherwise none. A repayment is never removed.
 - A repayment goes into one payout, whose total is the sum of its repayments, which holds no fare above its `max_fare`, and which is marked paid once.
-- A new trip can't leave pending an assignment that it met. A trip is judged `assigned` exactly when it used one, which it has to have met. An assignment is used once, and is never removed or given other terms.
+- A new trip can't leave a leg that it rode on a pending assignment. If it only covers one that's left, it's `assigned` unless the spare ride has been used.
+- A trip is judged `assigned` exactly when it struck a leg off, was a spare ride or finished an assignment. A leg is struck off once, by a trip that rode it, and an assignment has one spare ride, which covered a leg of its stretch. So it repays at most one ride per leg, plus one.
+- An assignment only becomes `ridden` when no leg is left, and doesn't change once it's ridden or withdrawn. It's never removed or given other terms.
 - A trip's witnesses are exactly the legs that it was credited with, which are among those that it reported, and they name its rider and its survey.
 - A new trip is in the band of its boarding time. Surveys and routes never change.
 - The admin's account has no stored token.
 
-The database takes the server's word for which legs a trip's stops report and cover. A trip that the first release saved has no covered stretch, so it's only known to meet an assignment by a leg that it reported.
+The database takes the server's word for which legs a trip's stops report, ride and cover. An assignment that an earlier release marked as `ridden` has no struck legs, and the first release's trips have no covered stretch.
 
 **Checked by the compiler:** one module may read everyone's witnesses, and lists them only for a coordinator. One other may read everyone's hops.
 
-**Only tested:** which rows a caller may see and change, that only an account's newest token works, the limits on a volunteer, when a ride may be assigned, disagreements and detours, and races, crashes and retries. The tests compare the server with a plain model, and race two built copies on one database. They also check that no reply to a volunteer depends on who else rode, or on what they were paid.
+**Only tested:** which rows a caller may see and change, that only an account's newest token works, the limits on a volunteer, when a ride may be assigned, which orders count as open for a trip, that an assignment becomes `ridden` as soon as no leg is left, that a payout gathers every fare that qualifies, disagreements and detours, and races, crashes and retries. The tests compare the server with a plain model, and race two built copies on one database. They also check that no reply to a volunteer depends on who else rode, or on what they were paid.
