@@ -99,7 +99,7 @@ pub fn judge(report: Report, standing: Standing) -> Judgment {
 // A trip that lists or rides a leg that's left of its rider's assignment, and doesn't end before it
 // begins, is judged repayable, whoever has finished that leg and whether or not the order has
 // closed.
-pub proof fn leg_that_is_left_is_repaid(report: Report, standing: Standing, leg: Int) {
+pub proof fn listed_assignment_is_repaid(report: Report, standing: Standing, leg: Int) {
   require has_no_repeats(standing.expected)
   require lists_leg(standing.expected, report.listed, leg)
     or rides_leg(standing.expected, report.listed, leg)
