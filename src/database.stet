@@ -342,21 +342,26 @@ pub Migrations is db.Schema {
     ),
     // A trip has to strike off each leg that it rode, and if it only covers one that's left, to
     // take the spare ride. By the next rule it's then judged `assigned`, and so has a repayment.
+    // Here and in struck_leg_was_ridden, each table is tied to `new.volunteer_id`. Without that,
+    // all riders' trips would take turns to commit.
     db_rules.on_insert(
       "met_assignment_is_used",
       "trip",
       """
         not exists (
-          select 1 from assignment,
-            generate_series(assignment.start_position, assignment.end_position - 1) as stretch (leg)
-          where assignment.volunteer_id = new.volunteer_id and assignment.survey_id = new.survey_id
-            and assignment.status = 'pending' and assignment.assigned_at <= new.alighted_at
-            and not exists (
-              select 1 from struck_leg where assignment_id = assignment.id and leg = stretch.leg)
-            and (new.ridden_start <= stretch.leg and stretch.leg < new.ridden_end
-              or stretch.leg = any (new.reported_legs)
-              or new.covered_start <= stretch.leg and stretch.leg < new.covered_end
-                and assignment.spare_trip_id is null and new.verdict <> 'assigned'))
+          select 1 from assignment
+          where volunteer_id = new.volunteer_id and survey_id = new.survey_id
+            and status = 'pending' and assigned_at <= new.alighted_at
+            and exists (
+              select 1 from generate_series(assignment.start_position, assignment.end_position - 1)
+                as stretch (leg)
+              where (new.ridden_start <= stretch.leg and stretch.leg < new.ridden_end
+                  or stretch.leg = any (new.reported_legs)
+                  or new.covered_start <= stretch.leg and stretch.leg < new.covered_end
+                    and assignment.spare_trip_id is null and new.verdict <> 'assigned')
+                and not exists (
+                  select 1 from struck_leg where volunteer_id = new.volunteer_id
+                    and assignment_id = assignment.id and leg = stretch.leg)))
         """,
     ),
     db_rules.always(
@@ -377,12 +382,15 @@ pub Migrations is db.Schema {
       "struck_leg",
       """
         exists (
-          select 1 from assignment, trip
-          where assignment.id = new.assignment_id and trip.id = new.trip_id
-            and trip.survey_id = assignment.survey_id and trip.alighted_at >= assignment.assigned_at
-            and assignment.start_position <= new.leg and new.leg < assignment.end_position
-            and trip.ridden_start <= new.leg and new.leg < trip.ridden_end
-            and (assignment.status = 'pending' or assignment.trip_id = trip.id))
+          select 1 from assignment
+          where volunteer_id = new.volunteer_id and id = new.assignment_id
+            and start_position <= new.leg and new.leg < end_position
+            and (status = 'pending' or trip_id = new.trip_id)
+            and exists (
+              select 1 from trip
+              where volunteer_id = new.volunteer_id and id = new.trip_id
+                and ridden_start <= new.leg and new.leg < ridden_end
+                and survey_id = assignment.survey_id and alighted_at >= assignment.assigned_at))
         """,
     ),
     db_rules.on_update("struck_leg_is_final", "struck_leg", "false"),
