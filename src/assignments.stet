@@ -12,8 +12,9 @@ import server/verbs { Verbs }
 import ./access { Assignments, Coordinator, Role, StruckLegs, Volunteer }
 import ./alignment { Stretch }
 import ./fares { Promise }
+import ./itinerary { Itinerary }
 import ./names { Name }
-import ./surveys { Survey }
+import ./surveys
 
 pub fn add_routes(edit router: http.Router<Text>) {
   router.read("GET /assignments", list_assignments)
@@ -89,7 +90,7 @@ fn assign(coordinator: Coordinator, edit tx: Tx, new: NewAssignment) -> Created<
   survey = surveys.find(edit tx, new.survey_id)
     else fail error.new(422, "There's no such survey.", code: "unknown_survey")
 
-  stretch = stretch_of(survey, new)
+  stretch = stretch_of(survey.itinerary(edit tx), new)
   if not survey.has_open_order(edit tx) {
     fail error.conflict("No open order asks for that survey.", code: "order_closed")
   }
@@ -115,9 +116,9 @@ fn assign(coordinator: Coordinator, edit tx: Tx, new: NewAssignment) -> Created<
   Created(row.required(added))
 }
 
-fn stretch_of(survey: Survey, new: NewAssignment) -> Stretch {
-  start = if new.from is some(name) { position_of(survey, name) } else { 0 }
-  end = if new.to is some(name) { position_of(survey, name) } else { survey.stops.size - 1 }
+fn stretch_of(route: Itinerary, new: NewAssignment) -> Stretch {
+  start = if new.from is some(name) { position_of(route, name) } else { 0 }
+  end = if new.to is some(name) { position_of(route, name) } else { route.keys.size - 1 }
   if start >= end {
     fail error.new(422, "`from` has to come before `to`.", code: "wrong_direction")
   }
@@ -125,8 +126,8 @@ fn stretch_of(survey: Survey, new: NewAssignment) -> Stretch {
   Stretch { start, end }
 }
 
-fn position_of(survey: Survey, name: Str) -> Int {
-  names.stop_keys(survey.stops).find(names.stop_key(name))
+fn position_of(route: Itinerary, name: Str) -> Int {
+  route.keys.find(route.key_of(name))
     else fail error.new(422, "That stop isn't on the route.", code: "unknown_stop")
 }
 

@@ -10,15 +10,27 @@ import server/row
 import server/row_ids { Id }
 import server/verbs { Verbs }
 import ./access { Coordinator, Routes }
+import ./itinerary { Spelling }
 import ./names { Name, Stops }
 
 pub fn add_routes(edit router: http.Router<Text>) {
   router.read("GET /routes", list_routes)
   router.query("GET /routes/:id", show_route)
-  router.change("POST /routes", add_route)
+  router.with(http.Options { max_body }, group => group.change("POST /routes", add_route))
 }
 
-data Route is Json, Row { id: Id<Routes>, name: Text, outbound: List<Text>, inbound: List<Text> }
+// The longest route and its spellings fit, even if each character of their names is escaped.
+const max_body = 1536 << 10
+
+data Route is Json, Row {
+  id: Id<Routes>,
+  name: Text,
+  outbound: List<Text>,
+  inbound: List<Text>,
+  spellings: json.AsText<List<Spelling>>,
+}
+
+Route is row_ids.Searchable { skip spellings }  // They're part of the route's row.
 
 fn list_routes(_: SignedIn<Text>, paging: owned.Wanted<100>) -> Page<Route> {
   db.page<Route>(access.routes(), "id", paging.page())
@@ -28,13 +40,25 @@ fn show_route(_: SignedIn<Text>, edit tx: Tx, id: Int) -> Route {
   error.found(tx.find<Route>(access.routes(), id))
 }
 
-data NewRoute is Json { name: Name, outbound: Stops, inbound: Stops? = none }
+type Spellings = List<Spelling> where it.size <= 400, "must be at most 400 spellings"
+
+data NewRoute is Json {
+  name: Name,
+  outbound: Stops,
+  inbound: Stops? = none,
+  spellings: Spellings? = none,
+}
 
 fn add_route(coordinator: Coordinator, edit tx: Tx, new: NewRoute) -> Created<Route> {
   outbound: List<Text> = new.outbound
   inbound: List<Text> = new.inbound else outbound.reversed()
+  spellings: List<Spelling> = new.spellings else []
+  if not itinerary.are_spellings_of(spellings, outbound + inbound) {
+    fail error.new(422, "Each spelling has to be a new name for a stop.", code: "bad_spelling")
+  }
+
   Created(row.required(tx.execute_one<Route>("""
-    insert into {access.editable_routes(coordinator)} (name, outbound, inbound)
-    values ({new.name}, {outbound}::text[], {inbound}::text[]) returning *
+    insert into {access.editable_routes(coordinator)} (name, outbound, inbound, spellings)
+    values ({new.name}, {outbound}::text[], {inbound}::text[], {json.AsText(spellings)}) returning *
     """)))
 }

@@ -425,5 +425,8 @@ pub Migrations is db.Schema {
           select 1 from repayment where payout_id = payout.id and amount > payout.max_fare)
         """,
     ),
+    // An older build would read trips without these.
+    db.step("add_spellings", "alter table route add spellings jsonb not null default '[]'")
+      .block_rollback(),
   ]
 }

@@ -4,6 +4,7 @@ import json { Json }
 import sql { Row }
 import server/db { Tx }
 import ./access { Volunteer }
+import ./itinerary { Itinerary }
 import ./names
 import ./surveys { Survey }
 
@@ -17,34 +18,32 @@ data Hop is Row {
   is_expected: Bool,
 }
 
+// A stop has the route's name for it, if there is one.
+fn hops_of(survey_id: Int, route: Itinerary, volunteer_id: Int, stops: [Text]) -> List<Hop> {
+  keys = route.keys_of(stops)
+  var hops = List<Hop>()
+  for at in 1..keys.size {
+    (from_key, to_key) = (keys[at - 1], keys[at])
+    hops.push(Hop {
+      survey_id,
+      volunteer_id,
+      from_key,
+      to_key,
+      from_name: route.own_name(from_key) else stops[at - 1],
+      to_name: route.own_name(to_key) else stops[at],
+      is_expected: route.next_after(from_key) == to_key,
+    })
+  }
+
+  hops
+}
+
 // A volunteer counts once for a hop, however often they ride it.
-pub fn add(rider: Volunteer, edit tx: Tx, survey: Survey, stops: [Text]) {
-  require not stops.is_empty()
-
-  (expected, keys) = (names.stop_keys(survey.stops), names.stop_keys(stops))
-  positions = keys.map(key => expected.find(key))
-
-  // A stop that's on the route is spelled as the route spells it.
-  spelled = List.filled_by(stops.size, at => {
-    if positions[at] is some(position) { copy survey.stops[position] } else { copy stops[at] }
-  })
-
-  hops = List.filled_by(stops.size - 1, at => Hop {
-    survey_id: survey.id,
-    volunteer_id: rider.id,
-    from_key: keys[at],
-    to_key: keys[at + 1],
-    from_name: spelled[at],
-    to_name: spelled[at + 1],
-    is_expected: positions[at] is some(start)
-      and positions[at + 1] is some(end)
-      and end == start + 1,
-  })
-
+pub fn add(rider: Volunteer, edit tx: Tx, survey_id: Int, route: Itinerary, stops: [Text]) {
   _ = tx.insert_all_new_and_count(
     access.own_hops(rider),
     "survey_id, from_key, to_key, volunteer_id",
-    hops,
+    hops_of(survey_id, route, rider.id, stops),
   )
 }
 

@@ -53,7 +53,7 @@ pub fn main() {
     fail config.invalid("ADMIN_TOKEN", "it's under 16 bytes, so it could be guessed")
   }
 
-  // The longest route fits, even if each character of its stops' names is escaped.
+  // The longest trip fits, even if each character of its stops' names is escaped.
   http_config = http.Config { max_body: 512 << 10, staff_role: Int(Role.coordinator) }
 
   // Check the settings first, since a migration can't be undone.

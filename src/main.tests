@@ -7,7 +7,8 @@ import server/request_search
 import server/scenarios { wait }
 import server/test_db
 import ./scene {
-  Ride, admin, morning_survey, new_order, new_payout, new_person, take_ride, with_server,
+  Draft, Ride, admin, draft, morning_survey, new_order, new_payout, new_person, take_ride,
+  with_server,
 }
 
 with scenarios
@@ -47,7 +48,8 @@ fn set_up_volunteer(name: Str) -> Customer {
   _ = new_person("Second witness").rides(survey, "BYD")
   _ = rider.is_sent(survey, "C", "D")
 
-  _ = admin().post("/routes", `{"name":"One way","outbound":["A","B"],"inbound":["B","X","A"]}`)
+  _ = Draft { ..draft("AB"), name: "One way", inbound: scene.stops("BXA") }.spelled([("Bee", "B")])
+    .add()
   _ = new_order(survey.route_id, [("inbound", "morning")])
   _ = rider.submits(Ride { ..take_ride(survey, "DC"), direction: "inbound" })
 

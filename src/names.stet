@@ -16,6 +16,8 @@ pub fn stop_key(name: Str) -> Text { unicode.name_key(unicode.words(name).join("
 
 pub fn stop_keys(stops: [Text]) -> List<Text> { stops.map(name => stop_key(name)) }
 
+pub fn has_repeats(keys: [Text]) -> Bool { Set.of(keys).size < keys.size }
+
 expect stop_key("  First   LIGHT ") == stop_key("First Light")
 expect stop_key("Ɔdɔkɔ") == stop_key("ɔdɔkɔ") and stop_key("Kaneshi") != stop_key("Kaneshie")
 expect stop_key("Lapaz") != stop_key("La Paz")
@@ -26,9 +28,7 @@ pub type Stops = List<Text>
     "must be 2 to 200 different stops, each with a name of 1 to 100 characters"
 
 fn is_stop_list(stops: [Text]) -> Bool {
-  2 <= stops.size <= 200
-    and stops.all(name => is_name(name))
-    and Set.of(stop_keys(stops)).size == stops.size
+  2 <= stops.size <= 200 and stops.all(name => is_name(name)) and not has_repeats(stop_keys(stops))
 }
 
 expect is_stop_list(["Circle", "Kaneshie"])

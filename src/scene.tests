@@ -31,13 +31,34 @@ pub fn new_person(name: Str, role: Str = "volunteer") -> Person {
   Person { id, client: with_token(name, admin().post("/accounts/{id}/token", "").text_at("token")) }
 }
 
-// In these tests, each letter is the name of a stop.
-pub fn stops(letters: Str) -> List<Text> { letters.char_list().map(letter => "{letter}") }
+// In these tests, each letter is the name of a stop. Longer names have commas between them.
+pub fn stops(letters: Str) -> List<Text> {
+  if letters.has(',') { return letters.split(',').map(name => "{name}") }
+  letters.char_list().map(letter => "{letter}")
+}
 
 pub fn new_route(letters: Str) -> Int {
   body = json.object().put("name", letters).put("outbound", stops(letters)).finish()
   admin().post("/routes", body).int_at("id")
 }
+
+pub data Spelling is Json { name: Text, stop: Text }
+
+pub data Draft is Json {
+  name: Text = "Route",
+  outbound: List<Text>,
+  inbound: List<Text>? = none,
+  spellings: List<Spelling>? = none,
+}
+
+// Takes a name and its stop for each spelling.
+pub fn Draft.spelled(self, pairs: [(Str, Str)]) -> Draft {
+  Draft { ..self, spellings: pairs.map(((name, stop)) => Spelling { name, stop }) }
+}
+
+pub fn draft(letters: Str) -> Draft { Draft { outbound: stops(letters) } }
+
+pub fn Draft.add(self) -> Reply { admin().post("/routes", json.encode(self)) }
 
 data Target is Json { route_id: Int, direction: Text, band: Text }
 
@@ -50,8 +71,9 @@ pub fn new_order(route_id: Int, surveys: [(Str, Str)]) -> Reply {
 pub data MorningSurvey { id: Int, route_id: Int, order_id: Int }
 
 // Adds a route, and orders it outbound in the morning, which lasts for a scene's first hour.
-pub fn morning_survey(letters: Str) -> MorningSurvey {
-  route_id = new_route(letters)
+pub fn morning_survey(letters: Str) -> MorningSurvey { morning_survey_of(new_route(letters)) }
+
+pub fn morning_survey_of(route_id: Int) -> MorningSurvey {
   order = new_order(route_id, [("outbound", "morning")])
   MorningSurvey { id: order.int_at("surveys.0.id"), route_id, order_id: order.int_at("id") }
 }

@@ -7,6 +7,7 @@ import server/row
 import ./access
 import ./bands { Band }
 import ./coverage { Coverage, Witness }
+import ./itinerary { Itinerary, Spelling }
 
 pub type Direction = outbound | inbound
 pub Direction is Json
@@ -47,6 +48,20 @@ pub fn ordered_before(
       select 1 from {access.order_surveys()} link join {access.orders()} on survey_order.id = link.order_id
       where link.survey_id = survey.id and survey_order.issued_at <= {moment})
     """)
+}
+
+data Listed is Row {
+  outbound: List<Text>,
+  inbound: List<Text>,
+  spellings: json.AsText<List<Spelling>>,
+}
+
+pub fn Survey.itinerary(self, edit tx: Tx) -> Itinerary {
+  route = row.required(tx.one<Listed>("select * from {access.routes()} where id = {@route_id}"))
+  match @direction {
+    :outbound => Itinerary(route.outbound, route.inbound, route.spellings.value)
+    :inbound => Itinerary(route.inbound, route.outbound, route.spellings.value)
+  }
 }
 
 pub fn Survey.has_open_order(self, edit tx: Tx) -> Bool {

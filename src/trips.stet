@@ -14,6 +14,7 @@ import ./assignments
 import ./bands
 import ./fares { Fare, Verdict }
 import ./hops
+import ./itinerary { Itinerary }
 import ./judging { Report, Standing }
 import ./names { Stops }
 import ./repayments
@@ -72,13 +73,15 @@ fn submit_trip(rider: Volunteer, edit tx: Tx, new: NewTrip) -> Created<Trip> {
       code: "not_ordered",
     )
 
+  route = survey.itinerary(edit tx)
   report = Report {
     rider_id: rider.id,
-    listed: names.stop_keys(new.stops),
+    listed: route.keys_of(new.stops),
     ended_at: new.alighted_at,
   }
 
-  standing = standing_of(rider, edit tx, survey, new, now)
+  if names.has_repeats(report.listed) { fail repeated_stop() }
+  standing = standing_of(rider, edit tx, survey, route, new, now)
   judged = judging.judge(report, standing) catch misfit { fail explain_misfit(misfit) }
 
   stops: List<Text> = new.stops
@@ -96,7 +99,7 @@ fn submit_trip(rider: Volunteer, edit tx: Tx, new: NewTrip) -> Created<Trip> {
 
   trip = row.required(inserted)
   add_witnesses(rider, edit tx, trip)
-  hops.add(rider, edit tx, survey, stops)
+  hops.add(rider, edit tx, survey.id, route, stops)
   if trip.verdict == :assigned {
     promise = standing.promise else panic("an assigned trip met a promise")
     assignments.record_ride(rider, edit tx, promise, trip.id.value, judged.struck_legs)
@@ -130,15 +133,23 @@ fn check_quota(rider: Volunteer, edit tx: Tx) {
   }
 }
 
+// Two names can be spellings of one stop. That's refused just as the same name twice is.
+fn repeated_stop() -> error.Error {
+  reason =
+    error.bad_request("must be 2 to 200 different stops, each with a name of 1 to 100 characters")
+  error.with_field(reason, "stops")
+}
+
 fn standing_of(
   rider: Volunteer,
   edit tx: Tx,
   survey: Survey,
+  route: Itinerary,
   new: NewTrip,
   now: Moment,
 ) -> Standing {
   Standing {
-    expected: names.stop_keys(survey.stops),
+    expected: route.keys,
     coverage: survey.coverage(edit tx),
     promise: assignments.promise_to(rider, edit tx, survey.id),
     is_order_open: survey.has_order_for_trip(edit tx, new.boarded_at, new.alighted_at, now),

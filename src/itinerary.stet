@@ -1,0 +1,58 @@
+// A route in one direction, and which of its stops a typed name stands for.
+import json { Json }
+import ./names { Name }
+
+// `name` is read as `stop`, in both of a route's directions.
+pub data Spelling { name: Name, stop: Name }
+pub Spelling is Json { is_saved = true }
+
+// Each spelling is a new name for one of the stops, so no name can stand for two.
+pub fn are_spellings_of(spellings: [Spelling], stops: [Text]) -> Bool {
+  known = Set.of(names.stop_keys(stops))
+  given = spellings.map(spelling => names.stop_key(spelling.name))
+  spellings.all(spelling => known.has(names.stop_key(spelling.stop)))
+    and not given.any(key => known.has(key))
+    and not names.has_repeats(given)
+}
+
+// `keys` are those of the stops, in order. The maps go by key too.
+pub type Itinerary {
+  pub readonly keys: List<Text>,
+  positions: Map<Text, Int>,
+  meanings: Map<Text, Text>,
+  own_names: Map<Text, Text>,
+}
+
+// A spelling may be of a stop that's only among those of the other direction.
+pub fn Itinerary.new(stops: [Text], other_way: [Text], spellings: [Spelling]) -> Itinerary {
+  keys = names.stop_keys(stops)
+  var positions = Map<Text, Int>(), own_names = Map<Text, Text>()
+  for at, key in keys {
+    positions[key] = at
+    own_names[key] = stops[at]
+  }
+
+  meanings = Map.of(spellings, each => (names.stop_key(each.name), names.stop_key(each.stop)))
+  if not spellings.is_empty() {
+    spelled = Set.of(meanings.values())
+    for name in other_way {
+      key = names.stop_key(name)
+      if spelled.has(key) and not own_names.has(key) { own_names[key] = name }
+    }
+  }
+
+  Itinerary { keys, positions, meanings, own_names }
+}
+
+// Takes the key of a name as it was typed, and returns that of the stop that it stands for.
+fn Itinerary.meaning(self, key: Str) -> Text { @meanings.get(key) else key }
+
+pub fn Itinerary.key_of(self, name: Str) -> Text { @meaning(names.stop_key(name)) }
+
+pub fn Itinerary.keys_of(self, stops: [Text]) -> List<Text> { stops.map(name => @key_of(name)) }
+
+// Returns the route's name for the stop, if it has one.
+pub fn Itinerary.own_name(self, key: Str) -> Text? { @own_names.get(key) }
+
+// Returns the key of the stop that's expected after this one.
+pub fn Itinerary.next_after(self, key: Str) -> Text? { @keys.get((try @positions.get(key)) + 1) }
