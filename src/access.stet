@@ -91,6 +91,12 @@ pub Routes is row_ids.Table {
 pub fn routes() -> sql.Rows<Routes> { Routes.rows().read_only() }
 pub fn editable_routes(_: Coordinator) -> sql.Writable<Routes, sql.Everyone> { Routes.rows() }
 
+// The versions that have been corrected since.
+pub type PastRoutes {}
+PastRoutes is tables.Shared { name = "past_route" }
+
+pub fn past_routes() -> sql.Rows<PastRoutes> { PastRoutes.rows().read_only() }
+
 pub type Surveys {}
 Surveys is tables.Shared { name = "survey" }
 

@@ -30,6 +30,7 @@ data Assignment is Json {
   id: Id<Assignments>,
   volunteer_id: Int,
   survey_id: Int,
+  route_version: Int,
   from: Text,
   to: Text,
   assigned_at: Moment,
@@ -90,7 +91,7 @@ fn assign(coordinator: Coordinator, edit tx: Tx, new: NewAssignment) -> Created<
   survey = surveys.find(edit tx, new.survey_id)
     else fail error.new(422, "There's no such survey.", code: "unknown_survey")
 
-  stretch = stretch_of(survey.itinerary(edit tx), new)
+  stretch = stretch_of(survey.itinerary(edit tx, survey.route_version), new)
   if not survey.has_open_order(edit tx) {
     fail error.conflict("No open order asks for that survey.", code: "order_closed")
   }
@@ -102,9 +103,9 @@ fn assign(coordinator: Coordinator, edit tx: Tx, new: NewAssignment) -> Created<
   rows = access.all_assignments(coordinator)
   id = tx.execute_one<Int>("""
     insert into {rows}
-      (volunteer_id, survey_id, start_position, end_position, from_name, to_name)
-    values ({new.volunteer_id}, {survey.id}, {stretch.start}, {stretch.end},
-      {survey.stops[stretch.start]}, {survey.stops[stretch.end]})
+      (volunteer_id, survey_id, route_version, start_position, end_position, from_name, to_name)
+    values ({new.volunteer_id}, {survey.id}, {survey.route_version}, {stretch.start},
+      {stretch.end}, {survey.stops[stretch.start]}, {survey.stops[stretch.end]})
     on conflict (volunteer_id, survey_id) where status = 'pending' do nothing returning id
     """)
     else fail error.conflict(

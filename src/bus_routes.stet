@@ -1,5 +1,5 @@
-// The minibus routes, each with the stops that it's expected to make. A route never changes, since
-// riders' reports refer to its legs by number.
+// The minibus routes, each with the stops that it's expected to make. Every version of a route
+// is kept, since trips and assignments refer to its legs by number.
 import error
 import json { Json }
 import sql { Row }
@@ -22,21 +22,37 @@ pub fn add_routes(edit router: http.Router<Text>) {
 // The longest route and its spellings fit, even if each character of their names is escaped.
 const max_body = 1536 << 10
 
-data Route is Json, Row {
+pub data Route {
   id: Id<Routes>,
+  version: Int,
   name: Text,
   outbound: List<Text>,
   inbound: List<Text>,
   spellings: json.AsText<List<Spelling>>,
 }
 
-Route is row_ids.Searchable { skip spellings }  // They're part of the route's row.
+pub Route is Json
+pub Route is Row
+pub Route is row_ids.Searchable { skip spellings }  // They're part of the route's row.
 
 fn list_routes(_: SignedIn<Text>, paging: owned.Wanted<100>) -> Page<Route> {
   db.page<Route>(access.routes(), "id", paging.page())
 }
 
-fn show_route(_: SignedIn<Text>, edit tx: Tx, id: Int) -> Route {
+pub fn find_version(edit tx: Tx, id: Int, version: Int) -> Route? {
+  tx.one<Route>("""
+    select id, version, name, outbound, inbound, spellings from {access.routes()}
+    where id = {id} and version = {version}
+    union all
+    select id, version, name, outbound, inbound, spellings from {access.past_routes()}
+    where id = {id} and version = {version}
+    """)
+}
+
+data Wanted is http.Query { version: Int? = none }
+
+fn show_route(_: SignedIn<Text>, edit tx: Tx, id: Int, wanted: Wanted) -> Route {
+  if wanted.version is some(version) { return error.found(find_version(edit tx, id, version)) }
   error.found(tx.find<Route>(access.routes(), id))
 }
 

@@ -1,6 +1,6 @@
 import keys
 import server/scenarios
-import ./scene { new_person, new_route, admin, with_server }
+import ./scene { morning_survey, new_person, new_route, admin, with_server }
 
 with scenarios
 with Keys, KeyChecks = scene.fake_keys()
@@ -27,5 +27,20 @@ test "a route needs two or more different stops" {
     ] {
       expect admin().post("/routes", body).status() == 400
     }
+  })
+}
+
+test "a route begins at version 1, and its trips and assignments refer to that" {
+  with_server(() => {
+    (ama, survey) = (new_person("Ama"), morning_survey("ABC"))
+    path = "/routes/{survey.route_id}"
+    expect ama.client.get(path).int_at("version") == 1
+    expect ama.client.get("{path}?version=1").body == ama.client.get(path).body
+    for version in [0, 2] {
+      expect ama.client.get("{path}?version={version}").status() == 404
+    }
+
+    expect ama.is_sent(survey, "A", "B").int_at("route_version") == 1
+    expect ama.rides(survey, "AB").int_at("route_version") == 1
   })
 }

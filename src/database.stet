@@ -428,5 +428,85 @@ pub Migrations is db.Schema {
     // An older build would read trips without these.
     db.step("add_spellings", "alter table route add spellings jsonb not null default '[]'")
       .block_rollback(),
+    // A route's row is its latest version, and a correction moves the one before it here.
+    db.step(
+      "add_route_version",
+      """
+        alter table route add version bigint not null default 1;
+        create table past_route (
+          id bigint not null references route,
+          name text not null,
+          outbound text[] not null,
+          inbound text[] not null,
+          spellings jsonb not null,
+          version bigint not null,
+          primary key (id, version))
+        """,
+    ),
+    // Legs are known by their numbers, so the stops of a version can never change.
+    db_rules.on_update(
+      "route_is_final_in_each_version",
+      "route",
+      """
+        new.id = old.id and new.version = old.version + 1 and exists (
+          select 1 from past_route
+          where id = old.id and version = old.version and name = old.name
+            and outbound = old.outbound and inbound = old.inbound and spellings = old.spellings)
+        """,
+    ),
+    db_rules.drop("route_is_final"),
+    db_rules.on_update("past_route_is_final", "past_route", "false"),
+    db_rules.on_delete("past_route_is_kept", "past_route", "false"),
+    db.step("add_trip_version", "alter table trip add route_version bigint not null default 1"),
+    db.step(
+      "add_assignment_version",
+      "alter table assignment add route_version bigint not null default 1",
+    ),
+    db_rules.on_update("trip_version_is_final", "trip", "new.route_version = old.route_version"),
+    db_rules.on_update(
+      "assignment_version_is_final",
+      "assignment",
+      "new.route_version = old.route_version",
+    ),
+    // This is a plain trigger for the same reason as trip_is_in_its_band.
+    db.step(
+      "is_of_latest_version",
+      """
+        create function is_of_latest_version() returns trigger language plpgsql as $$
+        begin
+          if not exists (
+            select 1 from survey join route on route.id = survey.route_id
+            where survey.id = new.survey_id and route.version = new.route_version
+          ) then
+            raise sqlstate '23R01' using constraint = 'is_of_latest_version';
+          end if;
+          return new;
+        end $$;
+        create trigger is_of_latest_version before insert on trip
+          for each row execute function is_of_latest_version();
+        create trigger is_of_latest_version before insert on assignment
+          for each row execute function is_of_latest_version()
+        """,
+    ),
+    // Each version of a route has its own witnesses. Those of a trip's own version are still the
+    // legs that it was credited with.
+    db.step(
+      "add_witness_version",
+      """
+        alter table witness add route_version bigint not null default 1,
+          drop constraint witness_pkey,
+          add constraint witness_pkey primary key (survey_id, route_version, leg, volunteer_id)
+        """,
+    ),
+    db_rules.always(
+      "witnessed_as_credited_in_its_version",
+      "trip",
+      """
+        credited_legs = array(
+          select leg from witness
+          where trip_id = trip.id and route_version <= trip.route_version order by leg)
+        """,
+    ),
+    db_rules.drop("witnessed_as_credited"),
   ]
 }

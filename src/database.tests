@@ -115,6 +115,39 @@ test "a trip's witnesses are exactly the legs that it was credited with" {
   })
 }
 
+// Makes the next version of each route, with these stops, and keeps the last one with these.
+fn new_version(outbound: Str, kept: Str) -> sql.Statement {
+  """
+    with kept as (
+      insert into past_route
+      select id, name, {scene.stops(kept)}::text[], inbound, spellings, version from route)
+    update route set version = version + 1, outbound = {scene.stops(outbound)}::text[]
+    """
+}
+
+test "a version of a route is kept as it was, and so is each reference to it" {
+  with_server(() => {
+    (ama, survey) = (new_person("Ama"), morning_survey("ABC"))
+    _ = (ama.rides(survey, "AB"), ama.is_sent(survey, "B", "C"))
+
+    expect refusal("update route set version = 2").contains("route_is_final")
+    expect refusal(new_version("AXC", kept: "AXC")).contains("route_is_final")
+    expect refusal(new_version("AXC", kept: "ABC")) == "it was accepted"
+    expect refusal("update past_route set outbound = inbound").contains("past_route_is_final")
+    expect refusal("delete from past_route").contains("past_route_is_kept")
+    expect refusal("update trip set route_version = 2").contains("trip_version_is_final")
+    expect refusal("update assignment set route_version = 2")
+      .contains("assignment_version_is_final")
+    expect refusal("update witness set route_version = 2").contains("witnessed_as_credited")
+
+    // These leave the version out, as an older build would.
+    expect refusal(unpaid_trip(ama.id, 1, take_ride(survey, "").boarded_at))
+      .contains("is_of_latest_version")
+    expect refusal("insert into assignment values (default, 1, 1, 0, 1, 'A', 'B')")
+      .contains("is_of_latest_version")
+  })
+}
+
 // Saves a trip that isn't repaid, with nothing beside it.
 fn unpaid_trip(rider_id: Int, survey_id: Int, boarded_at: Moment) -> sql.Statement {
   """

@@ -19,6 +19,7 @@ fn out_of_reach(rider_id: Int) -> Sql {
   """
     select account::text from account
     union all select route::text from route
+    union all select past_route::text from past_route
     union all select survey_order::text from survey_order
     union all select order_survey::text from order_survey
     union all select payout::text from payout

@@ -6,20 +6,29 @@ import server/db { Tx }
 import server/row
 import ./access
 import ./bands { Band }
+import ./bus_routes
 import ./coverage { Coverage, Witness }
-import ./itinerary { Itinerary, Spelling }
+import ./itinerary { Itinerary }
 
 pub type Direction = outbound | inbound
 pub Direction is Json
 pub Direction is Row
 
-// `stops` are the route's, in this direction.
-pub data Survey { id: Int, route_id: Int, direction: Direction, band: Band, stops: List<Text> }
+// `stops` are those of the route's latest version, in this direction.
+pub data Survey {
+  id: Int,
+  route_id: Int,
+  route_version: Int,
+  direction: Direction,
+  band: Band,
+  stops: List<Text>,
+}
+
 pub Survey is Row
 
 fn all() -> sql.Rows<Survey> {
   """
-    select survey.id, survey.route_id, survey.direction, survey.band,
+    select survey.id, survey.route_id, route.version as route_version, survey.direction, survey.band,
       case when survey.direction = 'outbound' then route.outbound else route.inbound end as stops
     from {access.surveys()} join {access.routes()} on route.id = survey.route_id
     """
@@ -50,14 +59,9 @@ pub fn ordered_before(
     """)
 }
 
-data Listed is Row {
-  outbound: List<Text>,
-  inbound: List<Text>,
-  spellings: json.AsText<List<Spelling>>,
-}
-
-pub fn Survey.itinerary(self, edit tx: Tx) -> Itinerary {
-  route = row.required(tx.one<Listed>("select * from {access.routes()} where id = {@route_id}"))
+// Takes the latest version of the survey's route, or an earlier one.
+pub fn Survey.itinerary(self, edit tx: Tx, version: Int) -> Itinerary {
+  route = row.required(bus_routes.find_version(edit tx, @route_id, version))
   match @direction {
     :outbound => Itinerary(route.outbound, route.inbound, route.spellings.value)
     :inbound => Itinerary(route.inbound, route.outbound, route.spellings.value)
@@ -99,8 +103,8 @@ pub fn Survey.has_order_for_trip(
 // Only the reports that were credited are witnesses, so this reads at most two rows for each leg.
 pub fn Survey.coverage(self, edit tx: Tx) -> Coverage {
   witnesses = tx.all<Witness>("""
-    select leg, volunteer_id from {access.witnesses()} where survey_id = {@id}
-    order by leg, trip_id
+    select leg, volunteer_id from {access.witnesses()}
+    where survey_id = {@id} and route_version = {@route_version} order by leg, trip_id
     """)
 
   Coverage(@stops.size - 1, witnesses)

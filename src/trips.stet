@@ -35,6 +35,7 @@ data Trip is Json, Row {
   alighted_at: Moment,
   fare: Fare,
   stops: List<Text>,
+  route_version: Int,
   reported_legs: List<Int>,
   credited_legs: List<Int>,
   verdict: Verdict,
@@ -73,7 +74,7 @@ fn submit_trip(rider: Volunteer, edit tx: Tx, new: NewTrip) -> Created<Trip> {
       code: "not_ordered",
     )
 
-  route = survey.itinerary(edit tx)
+  route = survey.itinerary(edit tx, survey.route_version)
   report = Report {
     rider_id: rider.id,
     listed: route.keys_of(new.stops),
@@ -88,10 +89,11 @@ fn submit_trip(rider: Volunteer, edit tx: Tx, new: NewTrip) -> Created<Trip> {
   inserted = tx.execute_one<Trip>("""
     insert into {access.own_trips(rider)}
       (survey_id, boarded_at, alighted_at, fare, stops, covered_start, covered_end,
-        ridden_start, ridden_end, reported_legs, credited_legs, verdict)
+        ridden_start, ridden_end, route_version, reported_legs, credited_legs, verdict)
     values ({survey.id}, {new.boarded_at}, {new.alighted_at}, {new.fare}, {stops}::text[],
       {judged.covered.start}, {judged.covered.end}, {judged.ridden?.start}, {judged.ridden?.end},
-      {judged.reported_legs}::bigint[], {judged.credited_legs}::bigint[], {judged.verdict})
+      {survey.route_version}, {judged.reported_legs}::bigint[], {judged.credited_legs}::bigint[],
+      {judged.verdict})
     returning *
     """) catch e {
     fail explain_overlap(e)
@@ -169,13 +171,20 @@ fn explain_overlap(take e: error.Error) -> error.Error {
   error.conflict("You've already submitted a ride at that time.", code: "same_ride")
 }
 
-data NewWitness is Row { survey_id: Int, leg: Int, volunteer_id: Int, trip_id: Int }
+data NewWitness is Row {
+  survey_id: Int,
+  route_version: Int,
+  leg: Int,
+  volunteer_id: Int,
+  trip_id: Int,
+}
 
 fn add_witnesses(rider: Volunteer, edit tx: Tx, trip: Trip) {
   _ = tx.insert_all(
     access.own_witnesses(rider),
     trip.credited_legs.map(leg => NewWitness {
       survey_id: trip.survey_id,
+      route_version: trip.route_version,
       leg,
       volunteer_id: rider.id,
       trip_id: trip.id.value,
