@@ -49,39 +49,51 @@ pub spec fn ends_before_it_begins(expected: [Text], listed: [Text]) -> Bool {
 
 // The rider passed a stop at or before the leg's start, and one at or after its end. If they
 // boarded away from the route, they came to it along the leg before their earliest stop, and
-// likewise if they alighted away from it.
+// likewise if they alighted away from it. A trip that runs the other way has those ends swapped.
 pub spec fn covers_leg(expected: [Text], listed: [Text], leg: Int) -> Bool {
   if listed.is_empty() or not (0 <= leg < expected.size - 1) { return false }
-  latest_start = if expected.has(listed[0]) { leg } else { leg + 1 }
-  earliest_end = if expected.has(listed[listed.size - 1]) { leg + 1 } else { leg }
+  (boards_on, alights_on) = (expected.has(listed[0]), expected.has(listed[listed.size - 1]))
+  is_backward = ends_before_it_begins(expected, listed)
+  latest_start = if (if is_backward { alights_on } else { boards_on }) { leg } else { leg + 1 }
+  earliest_end = if (if is_backward { boards_on } else { alights_on }) { leg + 1 } else { leg }
   listed.any(stop => expected.find(stop) is some(at) and at <= latest_start)
     and listed.any(stop => expected.find(stop) is some(at) and at >= earliest_end)
 }
 
 // Returns the part of the route that the trip covered, by whatever way the bus went. A trip that
 // begins or ends away from the route also covers the leg that it took the place of.
-pub fn covered_stretch(expected: [Text], listed: [Text]) -> Stretch {
-  claim if succeeds { result.end < expected.size }
-  claim if succeeds {
-    every leg in 0..expected.size - 1 { result.has_leg(leg) == covers_leg(expected, listed, leg) }
-  }
-
-  // A trip is refused only if it runs the other way, or covers no leg.
-  claim (fails Misfit.wrong_direction) == ends_before_it_begins(expected, listed)
-  claim if fails Misfit.off_route {
-    every leg in 0..expected.size - 1 { not covers_leg(expected, listed, leg) }
+pub fn covered_stretch(expected: [Text], listed: [Text]) -> Stretch? {
+  claim if result is some(covered) { covered.end < expected.size }
+  claim every leg: Int {
+    (result is some(covered) and covered.has_leg(leg)) == covers_leg(expected, listed, leg)
   }
 
   positions = listed.filter_map(stop => expected.find(stop))
-  if positions.is_empty() { fail Misfit.off_route }
-  if positions[0] > positions[positions.size - 1] { fail Misfit.wrong_direction }
+  var start: Int = try positions.min()
+  var end: Int = try positions.max()
+  var starts_on = expected.has(listed[0]), ends_on = expected.has(listed[listed.size - 1])
+  if positions[0] > positions[positions.size - 1] { swap(edit starts_on, edit ends_on) }
+  if start > 0 and not starts_on { start -= 1 }
+  if end < expected.size - 1 and not ends_on { end += 1 }
+  if start < end { Stretch { start, end } } else { none }
+}
 
-  var start: Int = positions.min() else panic("there's a position")
-  var end: Int = positions.max() else panic("there's a position")
-  if start > 0 and not expected.has(listed[0]) { start -= 1 }
-  if end < expected.size - 1 and not expected.has(listed[listed.size - 1]) { end += 1 }
-  if start == end { fail Misfit.off_route }
-  Stretch { start, end }
+pub spec fn fits(expected: [Text], listed: [Text]) -> Bool {
+  not ends_before_it_begins(expected, listed)
+    and any leg in 0..expected.size - 1 { covers_leg(expected, listed, leg) }
+}
+
+// A trip doesn't fit if it runs the other way, or covers no leg.
+pub fn misfit(expected: [Text], listed: [Text]) -> Misfit? {
+  claim (result is none) == fits(expected, listed)
+  claim (result == Misfit.wrong_direction) == ends_before_it_begins(expected, listed)
+
+  positions = listed.filter_map(stop => expected.find(stop))
+  if positions.first() is some(first) and positions.last() is some(last) and last < first {
+    return :wrong_direction
+  }
+
+  if covered_stretch(expected, listed) is none { :off_route } else { none }
 }
 
 // The rider passed a stop at or before the leg's start, and one at or after its end.

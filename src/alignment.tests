@@ -4,8 +4,12 @@ fn stops(letters: Str) -> List<Text> { letters.char_list().map(letter => "{lette
 fn legs(trip: Str) -> List<Int> { reported_legs(stops("ABCDE"), stops(trip)) }
 
 fn covered(trip: Str) -> (Int, Int) {
-  stretch = covered_stretch(stops("ABCDE"), stops(trip))
-  (stretch.start, stretch.end)
+  if misfit(stops("ABCDE"), stops(trip)) is some(reason) { fail reason }
+  covered_either_way(trip) else panic("a trip that fits covers a leg")
+}
+
+fn covered_either_way(trip: Str) -> (Int, Int)? {
+  covered_stretch(stops("ABCDE"), stops(trip)).map(stretch => (stretch.start, stretch.end))
 }
 
 fn ridden(trip: Str) -> (Int, Int)? {
@@ -41,12 +45,17 @@ test "a trip the other way doesn't fit, even with a pair of stops in the expecte
   expect covered(each("EDCBA", "CXB", "ECDBA")) fails :wrong_direction
 }
 
+test "a trip the other way covers the next leg at the end where it's away from the route" {
+  expect covered_either_way(each("CBX", "XBC")) == some((0, 2))
+  expect covered_either_way(each("XCB", "BCX")) == some((1, 3))
+}
+
 type Stop = a | b | c | d | x | y
 
 test "a trip covers every leg that it reports" (trip: List<Stop>) {
   expected = stops("abcd")
   listed = Set.of(trip.map(stop => "{stop.name}")).keys()
-  stretch = covered_stretch(expected, listed) catch _ { return }
+  stretch = covered_stretch(expected, listed) else return
   expect stretch.end < expected.size
   expect reported_legs(expected, listed).all(leg => stretch.has_leg(leg))
 }

@@ -152,7 +152,7 @@ fn withdraw(rider: Volunteer, edit tx: Tx, id: Int) -> Assignment {
 
 pub fn promise_to(rider: Volunteer, edit tx: Tx, survey_id: Int) -> Promise? {
   tx.one<Promise>("""
-    select id as assignment_id, shown.assigned_at as made_at, shown.legs_left,
+    select id as assignment_id, shown.route_version, shown.assigned_at as made_at, shown.legs_left,
       assignment.spare_trip_id is null as has_spare_ride
     from {shown_to(rider)} shown join {access.own_assignments(rider)} using (id)
     where shown.survey_id = {survey_id} and shown.status = 'pending'

@@ -508,5 +508,57 @@ pub Migrations is db.Schema {
         """,
     ),
     db_rules.drop("witnessed_as_credited"),
+    // A trip's stretches are for its rider's pending assignment, so they go by that one's version,
+    // which may not be the version of its reported legs.
+    db.step(
+      "add_stretch_version",
+      """
+        alter table trip add stretch_version bigint not null default 1,
+          drop constraint covers_what_it_reports,
+          add constraint covers_what_it_reports check (stretch_version <> route_version
+            or covered_start <= all (reported_legs) and covered_end > all (reported_legs));
+        create function stretches_are_as_assigned() returns trigger language plpgsql as $$
+        begin
+          if new.stretch_version <> coalesce((
+            select route_version from assignment
+            where volunteer_id = new.volunteer_id and survey_id = new.survey_id and status = 'pending'
+          ), new.route_version) then
+            raise sqlstate '23R01' using constraint = 'stretches_are_as_assigned';
+          end if;
+          return new;
+        end $$;
+        create trigger stretches_are_as_assigned before insert on trip
+          for each row execute function stretches_are_as_assigned()
+        """,
+    ),
+    db_rules.on_update(
+      "stretch_version_is_final",
+      "trip",
+      "new.stretch_version = old.stretch_version",
+    ),
+    // This is met_assignment_is_used, except that a reported leg of another version isn't one of
+    // the assignment's.
+    db_rules.on_insert(
+      "met_assignment_is_used_in_its_version",
+      "trip",
+      """
+        not exists (
+          select 1 from assignment
+          where volunteer_id = new.volunteer_id and survey_id = new.survey_id
+            and status = 'pending' and assigned_at <= new.alighted_at
+            and exists (
+              select 1 from generate_series(assignment.start_position, assignment.end_position - 1)
+                as stretch (leg)
+              where (new.ridden_start <= stretch.leg and stretch.leg < new.ridden_end
+                  or stretch.leg = any (new.reported_legs)
+                    and assignment.route_version = new.route_version
+                  or new.covered_start <= stretch.leg and stretch.leg < new.covered_end
+                    and assignment.spare_trip_id is null and new.verdict <> 'assigned')
+                and not exists (
+                  select 1 from struck_leg where volunteer_id = new.volunteer_id
+                    and assignment_id = assignment.id and leg = stretch.leg)))
+        """,
+    ),
+    db_rules.drop("met_assignment_is_used"),
   ]
 }

@@ -148,6 +148,27 @@ test "a version of a route is kept as it was, and so is each reference to it" {
   })
 }
 
+test "a trip's stretches go by the version of its rider's pending assignment" {
+  with_server(() => {
+    (ama, survey) = (new_person("Ama"), morning_survey("ABC"))
+    _ = (ama.is_sent(survey, "A", "B"), refusal(new_version("BCD", kept: "ABC")))
+    ride = take_ride(survey, "BCD")
+    expect refusal("""
+      insert into trip (volunteer_id, survey_id, boarded_at, alighted_at, fare, stops,
+        route_version, stretch_version, reported_legs, credited_legs, verdict)
+      values ({ama.id}, 1, {ride.boarded_at}, {ride.alighted_at}, 1, array['A', 'B'], 2, 2,
+        array[]::bigint[], array[]::bigint[], 'not_needed')
+      """)
+      .contains("stretches_are_as_assigned")
+
+    // It reports leg 0 of the new version, which isn't the leg 0 that she was assigned.
+    expect ama.submits(ride).text_at("verdict") == "needed"
+    expect test_db.rows("select stretch_version, ridden_start, ridden_end from trip")
+      == [[some("1"), some("1"), some("2")]]
+    expect refusal("update trip set stretch_version = 3").contains("stretch_version_is_final")
+  })
+}
+
 // Saves a trip that isn't repaid, with nothing beside it.
 fn unpaid_trip(rider_id: Int, survey_id: Int, boarded_at: Moment) -> sql.Statement {
   """

@@ -19,10 +19,19 @@ pub Verdict is Row
 
 // What a pending assignment still promises to repay: a ride over each leg that's left, and one
 // spare ride that only covers such a leg, since a rider can't help a bus that leaves the route.
-pub data Promise { assignment_id: Int, made_at: Moment, legs_left: List<Int>, has_spare_ride: Bool }
+pub data Promise {
+  assignment_id: Int,
+  route_version: Int,
+  made_at: Moment,
+  legs_left: List<Int>,
+  has_spare_ride: Bool,
+}
+
 pub Promise is Row
 
-pub data Ride { covered: Stretch, ridden: Stretch?, ended_at: Moment, credited_legs: List<Int> }
+pub data Ride { covered: Stretch?, ridden: Stretch?, ended_at: Moment, credited_legs: List<Int> }
+
+fn Ride.covers(self, leg: Int) -> Bool { @covered is some(covered) and covered.has_leg(leg) }
 
 spec fn strikes(ride: Ride, promise: Promise?, leg: Int) -> Bool {
   promise is some(made)
@@ -43,7 +52,8 @@ pub fn struck_legs(ride: Ride, promise: Promise?) -> List<Int> {
 
 spec fn was_promised(ride: Ride, promise: Promise?) -> Bool {
   promise is some(made) and made.made_at <= ride.ended_at and any leg in made.legs_left {
-    strikes(ride, promise, leg) or (made.has_spare_ride and ride.covered.has_leg(leg))
+    strikes(ride, promise, leg)
+      or (made.has_spare_ride and ride.covered is some(covered) and covered.has_leg(leg))
   }
 }
 
@@ -56,7 +66,7 @@ pub fn verdict(ride: Ride, promise: Promise?, is_order_open: Bool) -> Verdict {
   if promise is some(made)
       and made.has_spare_ride
       and made.made_at <= ride.ended_at
-      and made.legs_left.any(leg => ride.covered.has_leg(leg)) {
+      and made.legs_left.any(leg => ride.covers(leg)) {
     return :assigned
   }
 
@@ -69,7 +79,7 @@ pub fn verdict(ride: Ride, promise: Promise?, is_order_open: Bool) -> Verdict {
 pub proof fn assigned_rider_is_repaid(promise: Promise, ride: Ride, leg: Int, is_order_open: Bool) {
   require promise.legs_left.has(leg), promise.made_at <= ride.ended_at
   require (ride.ridden is some(ridden) and ridden.has_leg(leg))
-    or (promise.has_spare_ride and ride.covered.has_leg(leg))
+    or (promise.has_spare_ride and ride.covered is some(covered) and covered.has_leg(leg))
 
   claim verdict(ride, promise, is_order_open).is_repaid
 }

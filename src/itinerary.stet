@@ -51,6 +51,18 @@ pub fn Itinerary.key_of(self, name: Str) -> Text { @meaning(names.stop_key(name)
 
 pub fn Itinerary.keys_of(self, stops: [Text]) -> List<Text> { stops.map(name => @key_of(name)) }
 
+// Matches a trip's stops to this version's, by its own spellings or failing that by the latest's.
+// Those may make one stop out of several of this version's, and then the earliest is taken.
+pub fn Itinerary.matched_keys(self, latest: Itinerary, stops: [Text]) -> List<Text> {
+  in_latest = @keys.map(key => latest.meaning(key))
+  stops.map(name => {
+    own = @key_of(name)
+    if @positions.has(own) { return own }
+    key = latest.key_of(name)
+    if in_latest.find(key) is some(at) { copy @keys[at] } else { key }
+  })
+}
+
 // Returns the route's name for the stop, if it has one.
 pub fn Itinerary.own_name(self, key: Str) -> Text? { @own_names.get(key) }
 

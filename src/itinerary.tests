@@ -7,6 +7,19 @@ import ./scene {
 with scenarios
 with Keys, KeyChecks = scene.fake_keys()
 
+fn one_way(letters: Str, pairs: [(Str, Str)] = []) -> Itinerary {
+  Itinerary(scene.stops(letters), [], pairs.map(((name, stop)) => Spelling {
+    name: "{name}",
+    stop: "{stop}",
+  }))
+}
+
+test "a stop is matched by its version's spellings, and then by the latest's, to the earliest" {
+  assigned = one_way("ABCD", [("Dee", "D")])
+  latest = one_way("A,M,Dee,X", [("B", "M"), ("C", "M"), ("Ay", "A"), ("Ex", "X")])
+  expect assigned.matched_keys(latest, scene.stops("Ay,M,B,C,Dee,Ex,Y")) == scene.stops("abbcdxy")
+}
+
 test "a route shows its spellings as they were sent" {
   with_server(() => {
     expect draft("ABC").add().json_at("spellings") == "[]"

@@ -1,25 +1,30 @@
 // All that's decided about a trip, from its stops to its verdict. The handler only loads what this
 // needs and saves what it returns, so these claims hold from the list that the rider sent.
 import ./alignment {
-  Misfit, Stretch, covers_leg, ends_before_it_begins, has_no_repeats, lists_leg, rides_leg,
+  Misfit, Stretch, covers_leg, ends_before_it_begins, fits, has_no_repeats, lists_leg, rides_leg,
 }
 import ./coverage { Coverage }
 import ./fares { Promise, Verdict }
 
-// `listed` has the keys of its stops.
+// `listed` has the keys of its stops, as the route's latest version reads them.
 pub data Report { rider_id: Int, listed: List<Text>, ended_at: Moment }
 
-// How the trip's survey stands. `expected` has the keys of the route's stops, and `promise` is from
-// this rider's pending assignment. `is_order_open` says whether one counts as open for this trip.
+// The rider's pending assignment. `expected` has the keys of the stops that it was made with, and
+// `listed` those of the trip's stops, matched to them.
+pub data Assigned { promise: Promise, expected: List<Text>, listed: List<Text> }
+
+// How the trip's survey stands. `expected` has the keys of the latest version's stops, and
+// `is_order_open` says whether an order counts as open for this trip.
 pub data Standing {
   expected: List<Text>,
   coverage: Coverage,
-  promise: Promise?,
+  assigned: Assigned?,
   is_order_open: Bool,
 }
 
+// The stretches and the struck legs go by the stops of any assignment. The rest go by the latest.
 pub data Judgment {
-  covered: Stretch,
+  covered: Stretch?,
   ridden: Stretch?,
   reported_legs: List<Int>,
   credited_legs: List<Int>,
@@ -28,21 +33,31 @@ pub data Judgment {
 }
 
 spec fn strikes_off(report: Report, standing: Standing, leg: Int) -> Bool {
-  standing.promise is some(made)
-    and made.made_at <= report.ended_at
-    and made.legs_left.has(leg)
-    and rides_leg(standing.expected, report.listed, leg)
+  standing.assigned is some(sent)
+    and sent.promise.made_at <= report.ended_at
+    and sent.promise.legs_left.has(leg)
+    and rides_leg(sent.expected, sent.listed, leg)
 }
 
 spec fn meets_promise(report: Report, standing: Standing) -> Bool {
-  standing.promise is some(made) and made.made_at <= report.ended_at and any leg in made.legs_left {
-    rides_leg(standing.expected, report.listed, leg)
-      or (made.has_spare_ride and covers_leg(standing.expected, report.listed, leg))
-  }
+  standing.assigned is some(sent)
+    and sent.promise.made_at <= report.ended_at
+    and any leg in sent.promise.legs_left {
+      rides_leg(sent.expected, sent.listed, leg)
+        or (sent.promise.has_spare_ride and covers_leg(sent.expected, sent.listed, leg))
+    }
 }
 
 spec fn earns_credit(report: Report, standing: Standing, leg: Int) -> Bool {
   lists_leg(standing.expected, report.listed, leg) and standing.coverage.needs(leg, report.rider_id)
+}
+
+spec fn has_stretches_of(judged: Judgment, expected: [Text], listed: [Text]) -> Bool {
+  every leg: Int {
+    (judged.covered is some(covered) and covered.has_leg(leg)) == covers_leg(expected, listed, leg)
+      and (judged.ridden is some(ridden) and ridden.has_leg(leg))
+        == rides_leg(expected, listed, leg)
+  }
 }
 
 pub fn judge(report: Report, standing: Standing) -> Judgment {
@@ -51,9 +66,14 @@ pub fn judge(report: Report, standing: Standing) -> Judgment {
       result.reported_legs.has(leg) == lists_leg(standing.expected, report.listed, leg)
         and result.credited_legs.has(leg) == earns_credit(report, standing, leg)
         and result.struck_legs.has(leg) == strikes_off(report, standing, leg)
-        and result.covered.has_leg(leg) == covers_leg(standing.expected, report.listed, leg)
-        and (result.ridden is some(ridden) and ridden.has_leg(leg))
-          == rides_leg(standing.expected, report.listed, leg)
+    }
+  }
+
+  claim if succeeds {
+    if standing.assigned is some(sent) {
+      has_stretches_of(result, sent.expected, sent.listed)
+    } else {
+      has_stretches_of(result, standing.expected, report.listed)
     }
   }
 
@@ -71,17 +91,28 @@ pub fn judge(report: Report, standing: Standing) -> Judgment {
   // spare.
   claim if succeeds and not result.struck_legs.is_empty() { result.verdict.is_repaid }
   claim if succeeds and result.verdict == :assigned and result.struck_legs.is_empty() {
-    standing.promise is some(made) and made.has_spare_ride
+    standing.assigned is some(sent) and sent.promise.has_spare_ride
   }
 
-  claim fails
-    == (ends_before_it_begins(standing.expected, report.listed)
-      or every leg in 0..standing.expected.size - 1 {
-        not covers_leg(standing.expected, report.listed, leg)
-      })
+  // A trip may fit either list of stops. If it fits neither, the latest says why.
+  claim succeeds
+    == (fits(standing.expected, report.listed)
+      or (standing.assigned is some(sent) and fits(sent.expected, sent.listed)))
+  claim if fails {
+    (fails Misfit.wrong_direction) == ends_before_it_begins(standing.expected, report.listed)
+  }
 
-  covered = alignment.covered_stretch(standing.expected, report.listed)
-  ridden = alignment.ridden_stretch(standing.expected, report.listed)
+  if alignment.misfit(standing.expected, report.listed) is some(misfit) {
+    sent = standing.assigned else fail misfit
+    if alignment.misfit(sent.expected, sent.listed) is not none { fail misfit }
+  }
+
+  (covered, ridden) = if standing.assigned is some(sent) {
+    stretches(sent.expected, sent.listed)
+  } else {
+    stretches(standing.expected, report.listed)
+  }
+
   reported_legs = alignment.reported_legs(standing.expected, report.listed)
   credited_legs = standing.coverage.credits(reported_legs, report.rider_id)
   ride = fares.Ride {
@@ -91,27 +122,33 @@ pub fn judge(report: Report, standing: Standing) -> Judgment {
     credited_legs: copy credited_legs,
   }
 
-  struck_legs = fares.struck_legs(ride, standing.promise)
-  verdict = fares.verdict(ride, standing.promise, standing.is_order_open)
+  promise = standing.assigned.map(sent => copy sent.promise)
+  struck_legs = fares.struck_legs(ride, promise)
+  verdict = fares.verdict(ride, promise, standing.is_order_open)
   Judgment { covered, ridden, reported_legs, credited_legs, struck_legs, verdict }
 }
 
-// A trip that lists or rides a leg that's left of its rider's assignment, and doesn't end before it
-// begins, is judged repayable, whoever has finished that leg and whether or not the order has
-// closed.
-pub proof fn listed_assignment_is_repaid(report: Report, standing: Standing, leg: Int) {
-  require has_no_repeats(standing.expected)
-  require lists_leg(standing.expected, report.listed, leg)
-    or rides_leg(standing.expected, report.listed, leg)
+fn stretches(expected: [Text], listed: [Text]) -> (Stretch?, Stretch?) {
+  (alignment.covered_stretch(expected, listed), alignment.ridden_stretch(expected, listed))
+}
 
-  require not ends_before_it_begins(standing.expected, report.listed)
-  require standing.promise is some(made)
-    and made.legs_left.has(leg)
-    and made.made_at <= report.ended_at
+// A trip that lists or rides a leg that's left of its rider's assignment, and doesn't end before it
+// begins, is judged repayable, whoever has finished that leg, whether or not the order has closed,
+// and whatever the route has been corrected to.
+pub proof fn listed_assignment_is_repaid(
+  report: Report,
+  standing: Standing,
+  sent: Assigned,
+  leg: Int,
+) {
+  require standing.assigned == some(sent), has_no_repeats(sent.expected)
+  require lists_leg(sent.expected, sent.listed, leg) or rides_leg(sent.expected, sent.listed, leg)
+  require not ends_before_it_begins(sent.expected, sent.listed)
+  require sent.promise.legs_left.has(leg), sent.promise.made_at <= report.ended_at
 
   claim judge(report, standing).verdict.is_repaid catch _ { false }
 
-  if lists_leg(standing.expected, report.listed, leg) {
-    alignment.listed_leg_is_covered(standing.expected, report.listed, leg)
+  if lists_leg(sent.expected, sent.listed, leg) {
+    alignment.listed_leg_is_covered(sent.expected, sent.listed, leg)
   }
 }

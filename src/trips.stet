@@ -15,7 +15,7 @@ import ./bands
 import ./fares { Fare, Verdict }
 import ./hops
 import ./itinerary { Itinerary }
-import ./judging { Report, Standing }
+import ./judging { Assigned, Judgment, Report, Standing }
 import ./names { Stops }
 import ./repayments
 import ./surveys { Direction, Survey }
@@ -81,19 +81,19 @@ fn submit_trip(rider: Volunteer, edit tx: Tx, new: NewTrip) -> Created<Trip> {
     ended_at: new.alighted_at,
   }
 
-  if names.has_repeats(report.listed) { fail repeated_stop() }
   standing = standing_of(rider, edit tx, survey, route, new, now)
-  judged = judging.judge(report, standing) catch misfit { fail explain_misfit(misfit) }
+  judged = judge_or_refuse(report, standing)
+  stretch_version = standing.assigned?.promise.route_version else survey.route_version
 
   stops: List<Text> = new.stops
   inserted = tx.execute_one<Trip>("""
     insert into {access.own_trips(rider)}
-      (survey_id, boarded_at, alighted_at, fare, stops, covered_start, covered_end,
+      (survey_id, boarded_at, alighted_at, fare, stops, stretch_version, covered_start, covered_end,
         ridden_start, ridden_end, route_version, reported_legs, credited_legs, verdict)
     values ({survey.id}, {new.boarded_at}, {new.alighted_at}, {new.fare}, {stops}::text[],
-      {judged.covered.start}, {judged.covered.end}, {judged.ridden?.start}, {judged.ridden?.end},
-      {survey.route_version}, {judged.reported_legs}::bigint[], {judged.credited_legs}::bigint[],
-      {judged.verdict})
+      {stretch_version}, {judged.covered?.start}, {judged.covered?.end}, {judged.ridden?.start},
+      {judged.ridden?.end}, {survey.route_version}, {judged.reported_legs}::bigint[],
+      {judged.credited_legs}::bigint[], {judged.verdict})
     returning *
     """) catch e {
     fail explain_overlap(e)
@@ -103,8 +103,8 @@ fn submit_trip(rider: Volunteer, edit tx: Tx, new: NewTrip) -> Created<Trip> {
   add_witnesses(rider, edit tx, trip)
   hops.add(rider, edit tx, survey.id, route, stops)
   if trip.verdict == :assigned {
-    promise = standing.promise else panic("an assigned trip met a promise")
-    assignments.record_ride(rider, edit tx, promise, trip.id.value, judged.struck_legs)
+    sent = standing.assigned else panic("an assigned trip met a promise")
+    assignments.record_ride(rider, edit tx, sent.promise, trip.id.value, judged.struck_legs)
   }
 
   if trip.verdict.is_repaid { repayments.prepare(rider, edit tx, trip.id.value, trip.fare) }
@@ -135,6 +135,20 @@ fn check_quota(rider: Volunteer, edit tx: Tx) {
   }
 }
 
+// A correction may have made one stop out of two that a rider was sent between. Refusing that as a
+// repeat would cost them the ride.
+fn judge_or_refuse(report: Report, standing: Standing) -> Judgment {
+  has_repeat = names.has_repeats(report.listed)
+  judged = judging.judge(report, standing) catch misfit {
+    fail if has_repeat { repeated_stop() } else { explain_misfit(misfit) }
+  }
+
+  if not has_repeat { return judged }
+  sent = standing.assigned else fail repeated_stop()
+  if judged.verdict != :assigned or names.has_repeats(sent.listed) { fail repeated_stop() }
+  judged
+}
+
 // Two names can be spellings of one stop. That's refused just as the same name twice is.
 fn repeated_stop() -> error.Error {
   reason =
@@ -150,10 +164,15 @@ fn standing_of(
   new: NewTrip,
   now: Moment,
 ) -> Standing {
+  assigned = assignments.promise_to(rider, edit tx, survey.id).map(promise => {
+    made_with = survey.itinerary(edit tx, promise.route_version)
+    Assigned { promise, expected: made_with.keys, listed: made_with.matched_keys(route, new.stops) }
+  })
+
   Standing {
     expected: route.keys,
     coverage: survey.coverage(edit tx),
-    promise: assignments.promise_to(rider, edit tx, survey.id),
+    assigned,
     is_order_open: survey.has_order_for_trip(edit tx, new.boarded_at, new.alighted_at, now),
   }
 }
