@@ -11,5 +11,5 @@ limits src/main.stet
 
   // Only these modules read who rode. They give the others counts, or a Coverage, which keeps that
   // private.
-  only src/surveys may use src/access.witnesses
-  only src/hops may use src/access.hops
+  only src/surveys may use src/access.witnesses, src/access.editable_witnesses
+  only src/hops may use src/access.hops, src/access.editable_hops

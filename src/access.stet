@@ -97,6 +97,10 @@ PastRoutes is tables.Shared { name = "past_route" }
 
 pub fn past_routes() -> sql.Rows<PastRoutes> { PastRoutes.rows().read_only() }
 
+pub fn editable_past_routes(_: Coordinator) -> sql.Writable<PastRoutes, sql.Everyone> {
+  PastRoutes.rows()
+}
+
 pub type Surveys {}
 Surveys is tables.Shared { name = "survey" }
 
@@ -139,8 +143,12 @@ pub Trips is row_ids.Table {
 
 pub fn own_trips(rider: Volunteer) -> sql.Writable<Trips> { Trips.writable(rider.caller.owner()) }
 
+pub fn all_trips(coordinator: Coordinator) -> sql.Writable<Trips, sql.Everyone> {
+  Trips.whole().for_staff(coordinator)
+}
+
 pub fn visible_trips(user: MaybeStaff<Text>) -> sql.Rows<Trips> {
-  if user.staff is some(staff) { return Trips.whole().for_staff(staff).read_only() }
+  if user.staff is some(staff) { return all_trips(staff).read_only() }
   Trips.readable(user.caller.owner())
 }
 
@@ -151,6 +159,10 @@ Witnesses is tables.Shared { name = "witness" }
 
 pub fn witnesses() -> sql.Rows<Witnesses> { Witnesses.rows().read_only() }
 
+pub fn editable_witnesses(_: Coordinator) -> sql.Writable<Witnesses, sql.Everyone> {
+  Witnesses.rows()
+}
+
 pub fn own_witnesses(rider: Volunteer) -> sql.Writable<Witnesses, sql.Everyone> {
   Witnesses.rows().restrict_to("volunteer_id = {rider.id}")
 }
@@ -160,6 +172,7 @@ pub type Hops {}
 Hops is tables.Shared { name = "hop" }
 
 pub fn hops() -> sql.Rows<Hops> { Hops.rows().read_only() }
+pub fn editable_hops(_: Coordinator) -> sql.Writable<Hops, sql.Everyone> { Hops.rows() }
 
 pub fn own_hops(rider: Volunteer) -> sql.Writable<Hops, sql.Everyone> {
   Hops.rows().restrict_to("volunteer_id = {rider.id}")

@@ -20,7 +20,7 @@ pub fn add_routes(edit router: http.Router<Text>) {
 }
 
 // The longest route and its spellings fit, even if each character of their names is escaped.
-const max_body = 1536 << 10
+pub const max_body = 1536 << 10
 
 pub data Route {
   id: Id<Routes>,
@@ -56,25 +56,50 @@ fn show_route(_: SignedIn<Text>, edit tx: Tx, id: Int, wanted: Wanted) -> Route 
   error.found(tx.find<Route>(access.routes(), id))
 }
 
-type Spellings = List<Spelling> where it.size <= 400, "must be at most 400 spellings"
+pub type Spellings = List<Spelling> where it.size <= 400, "must be at most 400 spellings"
 
-data NewRoute is Json {
+pub data NewRoute {
   name: Name,
   outbound: Stops,
   inbound: Stops? = none,
   spellings: Spellings? = none,
 }
 
-fn add_route(coordinator: Coordinator, edit tx: Tx, new: NewRoute) -> Created<Route> {
-  outbound: List<Text> = new.outbound
-  inbound: List<Text> = new.inbound else outbound.reversed()
-  spellings: List<Spelling> = new.spellings else []
+pub NewRoute is Json
+
+// Returns the stops of both directions, and the spellings.
+fn NewRoute.checked(self) -> (List<Text>, List<Text>, json.AsText<List<Spelling>>) {
+  outbound: List<Text> = @outbound
+  inbound: List<Text> = @inbound else outbound.reversed()
+  spellings: List<Spelling> = @spellings else []
   if not itinerary.are_spellings_of(spellings, outbound + inbound) {
     fail error.new(422, "Each spelling has to be a new name for a stop.", code: "bad_spelling")
   }
 
+  (outbound, inbound, json.AsText(spellings))
+}
+
+fn add_route(coordinator: Coordinator, edit tx: Tx, new: NewRoute) -> Created<Route> {
+  (outbound, inbound, spellings) = new.checked()
   Created(row.required(tx.execute_one<Route>("""
     insert into {access.editable_routes(coordinator)} (name, outbound, inbound, spellings)
-    values ({new.name}, {outbound}::text[], {inbound}::text[], {json.AsText(spellings)}) returning *
+    values ({new.name}, {outbound}::text[], {inbound}::text[], {spellings}) returning *
     """)))
+}
+
+// Makes the route's next version. The caller has to give its surveys their witnesses and hops.
+pub fn replace(coordinator: Coordinator, edit tx: Tx, id: Int, new: NewRoute) -> Route {
+  (outbound, inbound, spellings) = new.checked()
+  tx.execute("""
+    insert into {access.editable_past_routes(coordinator)}
+      (id, version, name, outbound, inbound, spellings)
+    select route.id, route.version, route.name, route.outbound, route.inbound, route.spellings
+    from {access.routes()} where route.id = {id}
+    """)
+
+  row.required(tx.execute_one<Route>("""
+    update {access.editable_routes(coordinator)} set version = version + 1, name = {new.name},
+      outbound = {outbound}::text[], inbound = {inbound}::text[], spellings = {spellings}
+    where id = {id} returning *
+    """))
 }

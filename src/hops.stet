@@ -3,7 +3,7 @@
 import json { Json }
 import sql { Row }
 import server/db { Tx }
-import ./access { Volunteer }
+import ./access { Coordinator, Hops, Volunteer }
 import ./itinerary { Itinerary }
 import ./names
 import ./surveys { Survey }
@@ -18,33 +18,68 @@ data Hop is Row {
   is_expected: Bool,
 }
 
-// A stop has the route's name for it, if there is one.
-fn hops_of(survey_id: Int, route: Itinerary, volunteer_id: Int, stops: [Text]) -> List<Hop> {
-  keys = route.keys_of(stops)
-  var hops = List<Hop>()
-  for at in 1..keys.size {
-    (from_key, to_key) = (keys[at - 1], keys[at])
-    hops.push(Hop {
-      survey_id,
-      volunteer_id,
-      from_key,
-      to_key,
-      from_name: route.own_name(from_key) else stops[at - 1],
-      to_name: route.own_name(to_key) else stops[at],
-      is_expected: route.next_after(from_key) == to_key,
-    })
-  }
+// A trip's stops as they were typed, and the keys of the stops that those stand for.
+pub data Ridden { volunteer_id: Int, stops: List<Text>, keys: List<Text> }
 
-  hops
+// Returns the hop that ends at this position, unless that's only a second spelling of the stop
+// before. A stop has the route's name for it, if there is one.
+fn Ridden.hop_to(self, at: Int, survey_id: Int, route: Itinerary) -> Hop? {
+  (from_key, to_key) = (@keys[at - 1], @keys[at])
+  if from_key == to_key { return none }
+  Hop {
+    survey_id,
+    volunteer_id: @volunteer_id,
+    from_key,
+    to_key,
+    from_name: route.own_name(from_key) else @stops[at - 1],
+    to_name: route.own_name(to_key) else @stops[at],
+    is_expected: route.next_after(from_key) == to_key,
+  }
 }
 
 // A volunteer counts once for a hop, however often they ride it.
-pub fn add(rider: Volunteer, edit tx: Tx, survey_id: Int, route: Itinerary, stops: [Text]) {
-  _ = tx.insert_all_new_and_count(
-    access.own_hops(rider),
-    "survey_id, from_key, to_key, volunteer_id",
-    hops_of(survey_id, route, rider.id, stops),
-  )
+fn save(edit tx: Tx, rows: sql.Writable<Hops, sql.Everyone>, hops: [Hop]) {
+  _ = tx.insert_all_new_and_count(rows, "survey_id, from_key, to_key, volunteer_id", hops)
+}
+
+pub fn add(rider: Volunteer, edit tx: Tx, survey_id: Int, route: Itinerary, trip: Ridden) {
+  var hops = List<Hop>()
+  for at in 1..trip.keys.size { hops.push(trip.hop_to(at, survey_id, route) else continue) }
+  save(edit tx, access.own_hops(rider), hops)
+}
+
+// ## Corrections
+// A survey can have a million hops, so only those to or from the stops that changed are made again.
+
+pub fn remove_at(coordinator: Coordinator, edit tx: Tx, survey_id: Int, changed: Set<Text>) {
+  keys = changed.keys()
+  tx.execute("""
+    delete from {access.editable_hops(coordinator)} where survey_id = {survey_id}
+      and (from_key in (select unnest({keys}::text[])) or to_key in (select unnest({keys}::text[])))
+    """)
+}
+
+// Each volunteer's trips have to come in the order that they were sent, since a hop keeps the names
+// that they first typed for it.
+pub fn add_at(
+  coordinator: Coordinator,
+  edit tx: Tx,
+  survey_id: Int,
+  route: Itinerary,
+  changed: Set<Text>,
+  trips: [Ridden],
+) {
+  var hops = List<Hop>(), seen = Set<(Int, Text, Text)>()
+  for trip in trips {
+    for at in 1..trip.keys.size {
+      (from_key, to_key) = (trip.keys[at - 1], trip.keys[at])
+      if not changed.has(from_key) and not changed.has(to_key) { continue }
+      if not seen.add((trip.volunteer_id, from_key, to_key)) { continue }
+      hops.push(trip.hop_to(at, survey_id, route) else continue)
+    }
+  }
+
+  save(edit tx, access.editable_hops(coordinator), hops)
 }
 
 // ## Disagreements

@@ -68,3 +68,18 @@ pub fn Itinerary.own_name(self, key: Str) -> Text? { @own_names.get(key) }
 
 // Returns the key of the stop that's expected after this one.
 pub fn Itinerary.next_after(self, key: Str) -> Text? { @keys.get((try @positions.get(key)) + 1) }
+
+// Returns the keys of the stops whose hops may differ between the two versions: those that gain or
+// lose a spelling, are named differently, or are followed by another stop.
+pub fn Itinerary.stops_changed_in(self, other: Itinerary) -> Set<Text> {
+  var changed = Set<Text>()
+  for key in @own_names.keys() + @meanings.keys() + other.own_names.keys() + other.meanings.keys() {
+    if @meaning(key) != other.meaning(key)
+        or @own_name(key) != other.own_name(key)
+        or @next_after(key) != other.next_after(key) {
+      changed.extend([@meaning(key), other.meaning(key)])
+    }
+  }
+
+  changed
+}

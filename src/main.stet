@@ -20,6 +20,7 @@ import ./reports
 import ./trips
 import ./orders
 import ./bus_routes
+import ./corrections
 
 fn add_routes(edit router: http.Router<Text>) {
   // Only a coordinator may call a route that writes, apart from these three of a rider's.
@@ -33,6 +34,7 @@ fn add_routes(edit router: http.Router<Text>) {
 
   accounts.add_routes(edit router)
   bus_routes.add_routes(edit router)
+  corrections.add_routes(edit router)
   orders.add_routes(edit router)
   trips.add_routes(edit router)
   reports.add_routes(edit router)

@@ -54,6 +54,8 @@ fn set_up_volunteer(name: Str) -> Customer {
   _ = new_order(survey.route_id, [("inbound", "morning")])
   _ = rider.submits(Ride { ..take_ride(survey, "DC"), direction: "inbound" })
 
+  Draft { ..draft("ABCD"), inbound: scene.stops("DCBA") }.spelled([("Bee", "B")]).corrects(survey)
+
   // The access test only tries `after` on a list once it has seen that work.
   lists: List<Text> = [
     "routes",
@@ -74,7 +76,8 @@ fn set_up_volunteer(name: Str) -> Customer {
     people: [rider.client],
     staff: [admin()],
     staff_only: [
-      "/accounts/*", "POST /routes", "POST /orders/*", "POST /assignments", "POST /payouts/*",
+      "/accounts/*", "POST /routes", "PUT /routes/:id", "POST /orders/*", "POST /assignments",
+      "POST /payouts/*",
     ],
     never_sees: [([rider.client], "select name from account where id <> {rider.id}")],
     never_changes: [([rider.client], out_of_reach(rider.id))],

@@ -44,7 +44,9 @@ pub fn new_route(letters: Str) -> Int {
 
 pub data Spelling is Json { name: Text, stop: Text }
 
+// A route to add, or with a `version`, a correction.
 pub data Draft is Json {
+  version: Int? = none,
   name: Text = "Route",
   outbound: List<Text>,
   inbound: List<Text>? = none,
@@ -59,6 +61,16 @@ pub fn Draft.spelled(self, pairs: [(Str, Str)]) -> Draft {
 pub fn draft(letters: Str) -> Draft { Draft { outbound: stops(letters) } }
 
 pub fn Draft.add(self) -> Reply { admin().post("/routes", json.encode(self)) }
+
+pub fn Draft.replaces(self, route_id: Int, version: Int) -> Reply {
+  admin().put("/routes/{route_id}", json.encode(Draft { ..self, version }))
+}
+
+// Corrects the latest version of the survey's route.
+pub fn Draft.corrects(self, survey: MorningSurvey) {
+  version = admin().get("/routes/{survey.route_id}").int_at("version")
+  expect @replaces(survey.route_id, version).int_at("version") == version + 1
+}
 
 data Target is Json { route_id: Int, direction: Text, band: Text }
 

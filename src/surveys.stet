@@ -4,11 +4,12 @@ import json { Json }
 import sql { Row }
 import server/db { Tx }
 import server/row
-import ./access
+import ./access { Coordinator }
 import ./bands { Band }
-import ./bus_routes
+import ./bus_routes { Route }
 import ./coverage { Coverage, Witness }
 import ./itinerary { Itinerary }
+import ./replay { FirstReport }
 
 pub type Direction = outbound | inbound
 pub Direction is Json
@@ -36,6 +37,10 @@ fn all() -> sql.Rows<Survey> {
 
 pub fn find(edit tx: Tx, id: Int) -> Survey? { tx.find<Survey>(all(), id) }
 
+pub fn of_route(edit tx: Tx, route_id: Int) -> List<Survey> {
+  tx.all<Survey>("select * from {all()} survey where route_id = {route_id} order by id")
+}
+
 pub fn of_order(edit tx: Tx, order_id: Int) -> List<Survey> {
   named = all().where(
     "id in (select link.survey_id from {access.order_surveys()} link where link.order_id = {order_id})"
@@ -61,7 +66,10 @@ pub fn ordered_before(
 
 // Takes the latest version of the survey's route, or an earlier one.
 pub fn Survey.itinerary(self, edit tx: Tx, version: Int) -> Itinerary {
-  route = row.required(bus_routes.find_version(edit tx, @route_id, version))
+  @itinerary_in(row.required(bus_routes.find_version(edit tx, @route_id, version)))
+}
+
+pub fn Survey.itinerary_in(self, route: Route) -> Itinerary {
   match @direction {
     :outbound => Itinerary(route.outbound, route.inbound, route.spellings.value)
     :inbound => Itinerary(route.inbound, route.outbound, route.spellings.value)
@@ -100,7 +108,8 @@ pub fn Survey.has_order_for_trip(
     """))
 }
 
-// Only the reports that were credited are witnesses, so this reads at most two rows for each leg.
+// Only the first two volunteers to report a leg are its witnesses, so this reads at most two rows
+// for each leg.
 pub fn Survey.coverage(self, edit tx: Tx) -> Coverage {
   witnesses = tx.all<Witness>("""
     select leg, volunteer_id from {access.witnesses()}
@@ -108,4 +117,28 @@ pub fn Survey.coverage(self, edit tx: Tx) -> Coverage {
     """)
 
   Coverage(@stops.size - 1, witnesses)
+}
+
+pub data NewWitness {
+  survey_id: Int,
+  route_version: Int,
+  leg: Int,
+  volunteer_id: Int,
+  trip_id: Int,
+}
+
+pub NewWitness is Row
+
+// Gives a new version of the route its witnesses. Those of earlier versions are kept.
+pub fn Survey.add_witnesses(self, coordinator: Coordinator, edit tx: Tx, reports: [FirstReport]) {
+  _ = tx.insert_all(
+    access.editable_witnesses(coordinator),
+    reports.map(report => NewWitness {
+      survey_id: @id,
+      route_version: @route_version,
+      leg: report.leg,
+      volunteer_id: report.volunteer_id,
+      trip_id: report.trip_id,
+    }),
+  )
 }

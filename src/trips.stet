@@ -18,7 +18,7 @@ import ./itinerary { Itinerary }
 import ./judging { Assigned, Judgment, Report, Standing }
 import ./names { Stops }
 import ./repayments
-import ./surveys { Direction, Survey }
+import ./surveys { Direction, NewWitness, Survey }
 
 pub fn add_routes(edit router: http.Router<Text>) {
   router.read("GET /trips", list_trips)
@@ -101,7 +101,8 @@ fn submit_trip(rider: Volunteer, edit tx: Tx, new: NewTrip) -> Created<Trip> {
 
   trip = row.required(inserted)
   add_witnesses(rider, edit tx, trip)
-  hops.add(rider, edit tx, survey.id, route, stops)
+  ridden = hops.Ridden { volunteer_id: rider.id, stops, keys: report.listed }
+  hops.add(rider, edit tx, survey.id, route, ridden)
   if trip.verdict == :assigned {
     sent = standing.assigned else panic("an assigned trip met a promise")
     assignments.record_ride(rider, edit tx, sent.promise, trip.id.value, judged.struck_legs)
@@ -188,14 +189,6 @@ fn explain_misfit(misfit: Misfit) -> error.Error {
 fn explain_overlap(take e: error.Error) -> error.Error {
   if e.cause != :duplicate("one_ride_at_a_time") { return e }
   error.conflict("You've already submitted a ride at that time.", code: "same_ride")
-}
-
-data NewWitness is Row {
-  survey_id: Int,
-  route_version: Int,
-  leg: Int,
-  volunteer_id: Int,
-  trip_id: Int,
 }
 
 fn add_witnesses(rider: Volunteer, edit tx: Tx, trip: Trip) {

@@ -1,0 +1,151 @@
+import json
+import keys
+import server/scenarios { Reply }
+import ./scene {
+  Draft, MorningSurvey, Person, Ride, admin, draft, morning_survey, new_order, new_person,
+  take_ride, with_server,
+}
+
+with scenarios
+with Keys, KeyChecks = scene.fake_keys()
+
+// Ama's account is 2, Kofi's is 3 and Esi's is 4.
+fn start() -> (Person, Person, Person, MorningSurvey) {
+  (new_person("Ama"), new_person("Kofi"), new_person("Esi"), morning_survey("ABCDE"))
+}
+
+fn with_bee() -> Draft { draft("ABCDE").spelled([("bee", "B")]) }
+
+fn witnesses(survey_id: Int) -> Text {
+  shown = admin().get("/surveys/{survey_id}")
+  List.filled_by(shown.int_at("legs.size"), at => shown.json_at("legs.{at}.witnesses")).join(" ")
+}
+
+fn detours(survey: MorningSurvey) -> List<Text> {
+  page = admin().get("/surveys/{survey.id}/detours")
+  List.filled_by(page.int_at("items.size"), at => {
+    ["from", "to", "volunteers"].map(field => page.text_at("items.{at}.{field}")).join(" ")
+  })
+}
+
+fn is_filled(survey: MorningSurvey) -> Bool {
+  admin().get("/orders/{survey.order_id}").json_at("is_filled") == "true"
+}
+
+// A trip's verdict, its credited legs and the version that they refer to.
+fn judged(trip: Reply) -> Text {
+  "{trip.text_at("verdict")} {trip.json_at("credited_legs")} v{trip.int_at("route_version")}"
+}
+
+fn stored(trip_id: Int) -> Text { judged(admin().get("/trips/{trip_id}")) }
+
+fn repayment_count() -> Int { admin().get("/repayments").int_at("items.size") }
+
+test "adding the stop that riders agree on fills the order" {
+  with_server(() => {
+    (ama, kofi, esi, survey) = start()
+    for rider in [ama, kofi] {
+      expect rider.rides(survey, "ABXCDE").text_at("verdict") == "needed"
+    }
+
+    expect esi.rides(survey, "BXC").text_at("verdict") == "not_needed"
+
+    expect draft("ABXCDE").replaces(survey.route_id, 1).int_at("version") == 2
+    expect is_filled(survey) and detours(survey) == []
+    expect witnesses(survey.id) == "[2,3] [2,3] [2,3] [2,3] [2,3]"
+    expect stored(3) == "not_needed [] v1" and stored(1) == "needed [0,2,3] v1"
+
+    path = "/routes/{survey.route_id}"
+    first = ama.client.get("{path}?version=1")
+    expect first.json_at("outbound") == `["A","B","C","D","E"]`
+      and first.json_at("spellings") == "[]"
+    expect ama.client.get("{path}?version=2").body == ama.client.get(path).body
+    expect ama.client.get("{path}?version=3").status() == 404
+    expect ama.client.get("/routes").int_at("items.size") == 1
+  })
+}
+
+test "a correction can open a filled order again, and undoing it takes no fare back" {
+  with_server(() => {
+    (ama, kofi, _, survey) = start()
+    _ = (ama.rides(survey, "ABCDE"), kofi.rides(survey, "ABCDE"))
+    expect is_filled(survey)
+
+    draft("ABXCDE").corrects(survey)
+    shown = admin().get("/surveys/{survey.id}")
+    expect shown.json_at("unconfirmed") == `[{"from":"B","to":"C","legs":2}]`
+    for leg in [1, 2] { expect shown.text_at("legs.{leg}.status") == "unreported" }
+    expect detours(survey) == ["B C 2"]
+    expect judged(ama.rides(survey, "BXC")) == "needed [1,2] v2"
+
+    expect draft("ABCDE").replaces(survey.route_id, 2).int_at("version") == 3
+    expect is_filled(survey) and detours(survey) == ["B X 1", "X C 1"]
+    expect repayment_count() == 3
+  })
+}
+
+test "a stored trip that names a stop by two spellings counts, and so does one with no order" {
+  with_server(() => {
+    (ama, kofi, _, survey) = start()
+    expect judged(kofi.rides(survey, "A,Bee,B,C")) == "needed [1] v1"
+    _ = admin().post("/orders/{survey.order_id}/close", "")
+    expect ama.rides(survey, "A,Bee").text_at("verdict") == "order_closed"
+
+    with_bee().corrects(survey)
+    expect witnesses(survey.id) == "[3,2] [3] [] []" and detours(survey) == []
+    expect stored(2) == "order_closed [] v1" and repayment_count() == 1
+    expect ama.rides(survey, "A,Bee,B").status() == 400
+  })
+}
+
+test "one correction changes both directions" {
+  with_server(() => {
+    (ama, kofi, _, survey) = start()
+    inbound = new_order(survey.route_id, [("inbound", "morning")]).int_at("surveys.0.id")
+    for rider in [ama, kofi] {
+      _ = rider.submits(Ride { ..take_ride(survey, "E,D,C,X,Bee,A"), direction: "inbound" })
+    }
+
+    draft("ABXCDE").spelled([("Bee", "B")]).corrects(survey)
+    expect witnesses(inbound) == "[2,3] [2,3] [2,3] [2,3] [2,3]"
+    expect witnesses(survey.id) == "[] [] [] [] []"
+  })
+}
+
+test "only a coordinator corrects a route, at its latest version and with good spellings" {
+  with_server(() => {
+    (ama, _, _, survey) = start()
+    path = "/routes/{survey.route_id}"
+    expect ama.client.put(path, json.encode(Draft { ..with_bee(), version: 1 })).status() == 403
+    expect with_bee().replaces(99, 1).status() == 404
+    expect admin().put(path, json.encode(with_bee())).status() == 400
+    expect admin().put(path, `{"version":1,"name":"R","outbound":["A","B"],"other":1}`).status()
+      == 400
+    expect draft("ABA").replaces(survey.route_id, 1).status() == 400
+    expect with_bee().replaces(survey.route_id, 1).status() == 200
+    for version in [1, 3] {
+      stale = with_bee().replaces(survey.route_id, version)
+      expect stale.status() == 409 and stale.text_at("code") == "stale_version"
+    }
+
+    bad: List<List<(Str, Str)>> = [[("X", "Y")], [("C", "B")], [("Bee", "B"), ("BEE", "C")]]
+    for pairs in bad {
+      reply = draft("ABCDE").spelled(pairs).replaces(survey.route_id, 2)
+      expect reply.status() == 422 and reply.text_at("code") == "bad_spelling"
+    }
+
+    expect admin().get(path).int_at("version") == 2
+  })
+}
+
+test "a stop goes by the latest version's name, or as it was typed once that drops it" {
+  with_server(() => {
+    (ama, _, _, survey) = start()
+    _ = (ama.rides(survey, "AbxD"), ama.rides(survey, "ABXD"))
+    expect detours(survey) == ["B x 1", "x D 1"]
+    draft("aXd").corrects(survey)
+    expect detours(survey) == ["a b 1", "b X 1"]
+    draft("ABCDE").corrects(survey)
+    expect detours(survey) == ["B x 1", "x D 1"]
+  })
+}

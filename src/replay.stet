@@ -1,0 +1,43 @@
+// Finds a survey's witnesses from all of its trips, whatever they were credited with at the time.
+
+// A stored trip, with the legs that it lists of the route's latest version.
+pub data Sent { trip_id: Int, volunteer_id: Int, legs: List<Int> }
+
+// A witness's first report of a leg.
+pub data FirstReport { leg: Int, volunteer_id: Int, trip_id: Int }
+
+// The trip lists the leg. Of those before it that do, none is its rider's, and all are one rider's.
+spec fn is_witness(sent: [Sent], leg: Int, at: Int) -> Bool {
+  0 <= at < sent.size and sent[at].legs.has(leg) and every one in 0..at {
+    if sent[one].legs.has(leg) {
+      sent[one].volunteer_id != sent[at].volunteer_id and every other in 0..at {
+        if sent[other].legs.has(leg) { sent[other].volunteer_id == sent[one].volunteer_id }
+      }
+    }
+  }
+}
+
+// Takes the trips in the order that they were sent, and returns the first from each of the first
+// two volunteers to list the leg.
+pub fn first_reports(sent: [Sent], leg: Int) -> List<FirstReport> {
+  claim result.size <= 2
+  claim every report in result {
+    any at in 0..sent.size {
+      is_witness(sent, leg, at) and report == sent[at].report_of(leg)
+    }
+  }
+
+  claim every at in 0..sent.size {
+    if is_witness(sent, leg, at) { result.has(sent[at].report_of(leg)) }
+  }
+
+  first = sent.first_where(trip => trip.legs.has(leg)) else return []
+  second = sent.first_where(trip => trip.volunteer_id != first.volunteer_id and trip.legs.has(leg))
+    else return [first.report_of(leg)]
+
+  [first.report_of(leg), second.report_of(leg)]
+}
+
+fn Sent.report_of(self, leg: Int) -> FirstReport {
+  FirstReport { leg, volunteer_id: @volunteer_id, trip_id: @trip_id }
+}
