@@ -11,6 +11,7 @@ import ./access { Coordinator }
 import ./alignment
 import ./bus_routes { NewRoute, Route }
 import ./hops
+import ./repayments
 import ./replay { Sent }
 import ./surveys { Survey }
 
@@ -75,4 +76,5 @@ fn rework(coordinator: Coordinator, edit tx: Tx, survey: Survey, before: Route, 
   var reports = List<replay.FirstReport>()
   for leg in 0..route.keys.size - 1 { reports.append(replay.first_reports(sent, leg)) }
   survey.add_witnesses(coordinator, edit tx, reports)
+  repayments.prepare_late(coordinator, edit tx, reports.map(report => report.trip_id))
 }

@@ -2,8 +2,8 @@ import json
 import keys
 import server/scenarios { Reply }
 import ./scene {
-  Draft, MorningSurvey, Person, Ride, admin, draft, morning_survey, new_order, new_person,
-  take_ride, with_server,
+  Draft, MorningSurvey, Person, Ride, admin, draft, morning_survey, new_order, new_payout,
+  new_person, take_ride, with_server,
 }
 
 with scenarios
@@ -81,6 +81,49 @@ test "a correction can open a filled order again, and undoing it takes no fare b
     expect draft("ABCDE").replaces(survey.route_id, 2).int_at("version") == 3
     expect is_filled(survey) and detours(survey) == ["B X 1", "X C 1"]
     expect repayment_count() == 3
+  })
+}
+
+test "a trip that a spelling makes a witness is repaid once, even if the correction is undone" {
+  with_server(() => {
+    (ama, kofi, esi, survey) = start()
+    _ = ama.rides(survey, "ABC")
+    for rider in [kofi, esi] {
+      trip = rider.submits(Ride { ..take_ride(survey, "A,Bee,C"), fare: 6 })
+      expect trip.text_at("verdict") == "not_needed"
+    }
+
+    with_bee().corrects(survey)
+    expect witnesses(survey.id) == "[2,3] [2,3] [] []" and detours(survey) == []
+    expect admin().get("/surveys/{survey.id}/disagreements").json_at("items") == "[]"
+    expect stored(2) == "needed_later [] v1" and stored(3) == "not_needed [] v1"
+    expect kofi.client.get("/trips/2").json_at("stops") == `["A","Bee","C"]`
+    expect new_payout(kofi).json_at("total") == "6.00"
+
+    draft("ABCDE").corrects(survey)
+    shown = admin().get("/surveys/{survey.id}")
+    for leg in [0, 1] {
+      expect shown.text_at("legs.{leg}.status") == "needs_second_witness"
+    }
+
+    expect stored(2) == "needed_later [] v1"
+
+    with_bee().corrects(survey)
+    expect kofi.client.get("/repayments").int_at("items.size") == 1
+    expect new_payout(kofi).text_at("code") == "nothing_due"
+  })
+}
+
+test "a fare that's needed later is due like any other, even once its order has closed" {
+  with_server(() => {
+    (ama, _, _, survey) = start()
+    _ = (ama.rides(survey, "A,Bee"), ama.client.put("/trips/1/fare", `{"fare":5}`))
+    _ = admin().post("/orders/{survey.order_id}/close", "")
+    with_bee().corrects(survey)
+    expect ama.client.get("/repayments?is_due=true").json_at("items.0.amount") == "5.00"
+    expect ama.client.put("/trips/1/fare", `{"fare":7}`).text_at("verdict") == "needed_later"
+    expect new_payout(ama).json_at("total") == "7.00"
+    expect ama.client.put("/trips/1/fare", `{"fare":8}`).text_at("code") == "in_payout"
   })
 }
 

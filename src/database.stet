@@ -560,5 +560,28 @@ pub Migrations is db.Schema {
         """,
     ),
     db_rules.drop("met_assignment_is_used"),
+    // This is only_a_fare_is_corrected, except that a trip can become `needed_later`. By
+    // repaid_as_judged it then has a repayment.
+    db_rules.on_update(
+      "only_a_fare_is_corrected_or_made_due",
+      "trip",
+      """
+        new.id = old.id and new.volunteer_id = old.volunteer_id and new.survey_id = old.survey_id
+          and new.boarded_at = old.boarded_at and new.alighted_at = old.alighted_at
+          and new.stops = old.stops and new.reported_legs = old.reported_legs
+          and new.credited_legs = old.credited_legs and new.submitted_at = old.submitted_at
+          and (new.verdict = old.verdict
+            or old.verdict = 'not_needed' and new.verdict = 'needed_later')
+        """,
+    ),
+    db_rules.drop("only_a_fare_is_corrected"),
+    db_rules.always(
+      "needed_later_as_witnessed",
+      "trip",
+      """
+        verdict not in ('not_needed', 'needed_later') or (verdict = 'needed_later') = exists (
+          select 1 from witness where trip_id = trip.id and route_version > trip.route_version)
+        """,
+    ),
   ]
 }

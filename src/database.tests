@@ -78,7 +78,10 @@ test "an accepted trip, its repayment, its survey and its route stay as they are
       "update trip set alighted_at = alighted_at - interval '1 second' where id = 2",
       "update trip set stops = array['B', 'C'] where id = 2",
       "update trip set reported_legs = array[]::bigint[] where id = 2",
-      "update trip set credited_legs = array[0] where id = 2",
+      """
+        with moved as (update witness set trip_id = 2)
+        update trip set credited_legs = case when id = 2 then array[0] else array[]::int[] end
+        """,
       "update trip set verdict = 'order_closed' where id = 2",
       "update trip set submitted_at = boarded_at where id = 2",
     ]
@@ -166,6 +169,28 @@ test "a trip's stretches go by the version of its rider's pending assignment" {
     expect test_db.rows("select stretch_version, ridden_start, ridden_end from trip")
       == [[some("1"), some("1"), some("2")]]
     expect refusal("update trip set stretch_version = 3").contains("stretch_version_is_final")
+  })
+}
+
+test "a trip is needed later exactly if it wasn't needed, and a later version makes it a witness" {
+  with_server(() => {
+    // Ama's trip 1 becomes a witness's first report, and her trip 2 doesn't.
+    (ama, survey) = (new_person("Ama"), morning_survey("ABC"))
+    _ = (ama.rides(survey, "AX"), ama.rides(survey, "AX"))
+    scene.draft("AXC").corrects(survey)
+
+    expect refusal("update trip set verdict = 'needed' where id = 1")
+      .contains("only_a_fare_is_corrected")
+    changes: List<sql.Statement> = [
+      "insert into witness values (1, 1, {ama.id}, 2, 2)",
+      "delete from witness",
+      """
+        with repaid as (insert into repayment values (2, {ama.id}, 4.50))
+        update trip set verdict = 'needed_later' where id = 2
+        """,
+    ]
+
+    for change in changes { expect refusal(change).contains("needed_later_as_witnessed") }
   })
 }
 

@@ -6,10 +6,11 @@ import ./alignment { Stretch }
 pub type Cedis = Decimal(2)
 pub type Fare = Cedis where 0 <= it <= 1000
 
-// Why a ride is repaid, or why it isn't.
+// Why a ride is repaid, or why it isn't. Only a route's correction makes one `needed_later`.
 pub table Verdict | is_repaid: Bool {
   assigned        | true
   needed          | true
+  needed_later    | true
   not_needed      | false
   order_closed    | false
 }

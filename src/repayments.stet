@@ -7,7 +7,7 @@ import server/db { Page, Tx }
 import server/http { MaybeStaff }
 import server/owned
 import server/verbs { Verbs }
-import ./access { Volunteer }
+import ./access { Coordinator, Volunteer }
 import ./fares { Fare }
 
 pub fn add_routes(edit router: http.Router<Text>) {
@@ -18,6 +18,20 @@ pub fn prepare(rider: Volunteer, edit tx: Tx, trip_id: Int, fare: Fare) {
   tx.execute(
     "insert into {access.own_repayments(rider)} (trip_id, amount) values ({trip_id}, {fare})"
   )
+}
+
+data Owed is Row { trip_id: Int, volunteer_id: Int, amount: Fare }
+
+// Takes the trips that a correction has made witnesses' first reports. Those that weren't needed
+// when they were sent are repaid after all, and the rest keep their verdicts.
+pub fn prepare_late(coordinator: Coordinator, edit tx: Tx, trip_ids: [Int]) {
+  owed = tx.execute_all<Owed>("""
+    update {access.all_trips(coordinator)} set verdict = 'needed_later'
+    where id = any({trip_ids}) and verdict = 'not_needed'
+    returning id as trip_id, volunteer_id, fare as amount
+    """)
+
+  _ = tx.insert_all(access.all_repayments(coordinator), owed)
 }
 
 pub fn correct(rider: Volunteer, edit tx: Tx, trip_id: Int, fare: Fare) {
