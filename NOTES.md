@@ -2,7 +2,7 @@
 
 ## Open questions
 SPEC.md doesn't say. Each has the answer that the program uses for now.
-- **What if a correction makes two stops of an assignment into spellings of one?** A trip that lists both names one stop twice, but refusing it would cost its rider a promised ride (rule 11). So it's accepted if it's judged `assigned`, and has no repeat among the assignment's own stops. Any other repeat is refused.
+- **What if a correction makes two stops of an assignment into spellings of one?** A trip that lists both names one stop twice, but refusing it would cost its rider a promised ride (rule 11). So it's accepted if it's judged `assigned`, and fits the assignment's own stops with no repeat. Any other repeat is refused.
 - **Which leg does a trip cover if it runs against its assignment's stops, and boards or alights off them?** The next one at the end where it did so. On A, B, C, D, the trip C, B, X covers A to B, as X, B, C does.
 
 ## Rules that must always hold

@@ -1,6 +1,7 @@
 import json
 import keys
-import server/scenarios { Reply }
+import tasks
+import server/scenarios { Reply, move_clock }
 import ./scene {
   Draft, MorningSurvey, Person, Ride, admin, draft, morning_survey, new_order, new_payout,
   new_person, take_ride, with_server,
@@ -190,5 +191,164 @@ test "a stop goes by the latest version's name, or as it was typed once that dro
     expect detours(survey) == ["a b 1", "b X 1"]
     draft("ABCDE").corrects(survey)
     expect detours(survey) == ["B x 1", "x D 1"]
+  })
+}
+
+// ## Assignments
+
+// The status, the legs that are left and the version of the rider's first assignment.
+fn assignment(rider: Person) -> Text {
+  page = rider.client.get("/assignments")
+  left = page.json_at("items.0.legs_left")
+  "{page.text_at("items.0.status")} {left} v{page.int_at("items.0.route_version")}"
+}
+
+test "an assigned rider is repaid for legs that the route no longer has" {
+  with_server(() => {
+    (ama, kofi, _, survey) = start()
+    _ = ama.is_sent(survey, "C", "E")
+    draft("ZABC").corrects(survey)
+    expect assignment(ama) == "pending [2,3] v1"
+
+    refused = kofi.rides(survey, "CD")
+    expect refused.status() == 422 and refused.text_at("code") == "off_route"
+    expect judged(ama.rides(survey, "CD")) == "assigned [] v2"
+    expect assignment(ama) == "pending [3] v1"
+    expect judged(ama.rides(survey, "DE")) == "assigned [] v2"
+    expect assignment(ama) == "ridden [] v1"
+    expect ama.rides(survey, "DE").text_at("code") == "off_route"
+  })
+}
+
+test "assignments of two versions each keep their own legs" {
+  with_server(() => {
+    (ama, kofi, _, survey) = start()
+    _ = ama.is_sent(survey, "B", "C")
+    draft("A,Bee,X,C,D,E").spelled([("B", "Bee")]).corrects(survey)
+    expect kofi.is_sent(survey, "B", "C").text_at("from") == "Bee"
+    expect assignment(kofi) == "pending [1,2] v2" and assignment(ama) == "pending [1] v1"
+
+    expect judged(ama.rides(survey, "Bee,X,C")) == "assigned [1,2] v2"
+    expect assignment(ama) == "ridden [] v1"
+    expect judged(kofi.rides(survey, "BX")) == "assigned [1] v2"
+    expect assignment(kofi) == "pending [2] v2"
+  })
+}
+
+test "a trip that fits either version counts toward an assignment, whichever way it runs" {
+  with_server(() => {
+    (ama, _, _, survey) = start()
+    _ = ama.is_sent(survey, "A", "E")
+    draft("EDCBA").corrects(survey)
+    expect judged(ama.rides(survey, "CB")) == "assigned [2] v2"
+    expect assignment(ama) == "pending [0,2,3] v1"
+
+    // This runs against the latest version, though it lists a leg of it.
+    expect judged(ama.rides(survey, "CED")) == "assigned [0] v2"
+    expect assignment(ama) == "pending [0] v1"
+    expect judged(ama.rides(survey, "CBX")) == "assigned [] v2"
+    expect judged(ama.rides(survey, "XBC")) == "not_needed [] v2"
+    expect assignment(ama) == "pending [0] v1"
+  })
+}
+
+test "a trip that fits neither version gets the latest's refusal" {
+  with_server(() => {
+    (ama, _, _, survey) = start()
+    _ = ama.is_sent(survey, "A", "E")
+    draft("XYZ").corrects(survey)
+    expect ama.rides(survey, "CB").text_at("code") == "off_route"
+    expect ama.rides(survey, "ZY").text_at("code") == "wrong_direction"
+  })
+}
+
+test "a ride from before an assignment may fit its stops, and doesn't count toward it" {
+  with_server(() => {
+    (ama, _, _, survey) = start()
+    earlier = take_ride(survey, "CD")
+    move_clock(1m)
+    _ = ama.is_sent(survey, "C", "E")
+    draft("ZABC").corrects(survey)
+    expect judged(ama.submits(earlier)) == "not_needed [] v2"
+    expect assignment(ama) == "pending [2,3] v1"
+  })
+}
+
+test "making two assigned stops into one doesn't cost the ride between them" {
+  with_server(() => {
+    (ama, kofi, _, survey) = start()
+    _ = ama.is_sent(survey, "B", "C")
+    draft("AMDE").spelled([("B", "M"), ("C", "M")]).corrects(survey)
+    expect kofi.rides(survey, "BC").status() == 400
+    expect ama.rides(survey, "BMC").status() == 400
+    expect ama.rides(survey, "CDM").status() == 400
+    expect judged(ama.rides(survey, "BC")) == "assigned [] v2"
+    expect assignment(ama) == "ridden [] v1" and detours(survey) == []
+  })
+}
+
+test "two assigned stops that have become one are a repeat in a ride that isn't promised" {
+  with_server(() => {
+    (ama, _, _, survey) = start()
+    _ = ama.is_sent(survey, "D", "E")
+    draft("AMDE").spelled([("B", "M"), ("C", "M")]).corrects(survey)
+    expect ama.rides(survey, "ABC").status() == 400
+  })
+}
+
+// ## Races
+
+test "a trip that's sent during a correction is judged wholly before it or wholly after" {
+  with_server(() => {
+    (ama, _, _, survey) = start()
+    ride = take_ride(survey, "A,Bee,X")
+    (trip, corrected) = simulate(only: [], () => {
+      tasks.all(() => ama.submits(ride), () => with_bee().replaces(survey.route_id, 1))
+    })
+
+    expect corrected.status() == 200
+    expect (judged(trip), stored(trip.int_at("id"))) is ("not_needed [] v1", "needed_later [] v1")
+      | ("needed [0] v2", "needed [0] v2")
+    expect witnesses(survey.id) == "[2] [] [] []" and detours(survey) == ["B X 1"]
+    expect repayment_count() == 1
+  })
+}
+
+test "of two corrections at once, one is stale" {
+  with_server(() => {
+    (ama, _, _, survey) = start()
+    _ = ama.rides(survey, "A,Bee")
+    replies =
+      simulate(only: [], () => tasks.map_index(2, _ => with_bee().replaces(survey.route_id, 1)))
+    expect replies.map(reply => reply.status()).sorted() == [200, 409]
+    expect replies.any(reply => reply.contains("stale_version")) and repayment_count() == 1
+  })
+}
+
+test "a fare that's corrected as it becomes due is owed as corrected" {
+  with_server(() => {
+    (ama, _, _, survey) = start()
+    _ = ama.rides(survey, "A,Bee")
+    _ = simulate(
+      only: [],
+      () => tasks.all(
+        () => ama.client.put("/trips/1/fare", `{"fare":7}`),
+        () => with_bee().replaces(survey.route_id, 1),
+      ),
+    )
+
+    expect new_payout(ama).json_at("total") == "7.00"
+  })
+}
+
+test "whatever fails, a correction that's sent again is made once" {
+  with_server(() => {
+    (ama, _, _, survey) = start()
+    _ = ama.rides(survey, "A,Bee")
+    client = admin().with_header("idempotency-key", "k")
+    body = json.encode(Draft { ..with_bee(), version: 1 })
+    _ = simulate(() => client.put("/routes/{survey.route_id}", body))
+    expect client.put("/routes/{survey.route_id}", body).int_at("version") == 2
+    expect witnesses(survey.id) == "[2] [] [] []" and repayment_count() == 1
   })
 }

@@ -450,6 +450,32 @@ test "stored assignments keep their status, and only ridden ones have no legs le
   })
 }
 
+test "what an earlier release stored belongs to version 1, and follows a correction" {
+  // It saved a hop under the route's names for its stops.
+  others: Sql = """
+    with hop as (
+      insert into hop values (1, 2, 'a', 'b', 'A', 'B', true), (1, 2, 'b', 'c', 'B', 'C', true),
+        (1, 2, 'c', 'x', 'C', 'X', false))
+    insert into trip (volunteer_id, survey_id, boarded_at, alighted_at, fare, stops, reported_legs,
+      credited_legs, verdict)
+    values (2, 1, now() + interval '2 minutes', now() + interval '3 minutes', 5, array['c', 'X'],
+      array[]::bigint[], array[]::bigint[], 'not_needed')
+    """
+
+  test_db.run(main.main, Migrations.steps[..17], inserts: [first_release_rows, others], () => {
+    expect admin().get("/routes/1?version=1").json_at("spellings") == "[]"
+    expect admin().get("/surveys/1").json_at("legs.1.witnesses") == "[2]"
+
+    expect scene.draft("ACX").replaces(1, 1).status() == 200
+    expect admin().get("/surveys/1/detours").json_at("items")
+      == `[{"from":"A","to":"B","volunteers":1},{"from":"B","to":"C","volunteers":1}]`
+    expect admin().get("/assignments").int_at("items.0.route_version") == 1
+    trip = admin().get("/trips/2")
+    expect trip.int_at("route_version") == 1 and trip.text_at("verdict") == "needed_later"
+    expect admin().post("/payouts", `{"volunteer_id":2}`).json_at("total") == "9.00"
+  })
+}
+
 fn legs_left() -> List<Text> {
   page = admin().get("/assignments")
   List.filled_by(page.int_at("items.size"), at => {

@@ -146,8 +146,11 @@ fn judge_or_refuse(report: Report, standing: Standing) -> Judgment {
 
   if not has_repeat { return judged }
   sent = standing.assigned else fail repeated_stop()
-  if judged.verdict != :assigned or names.has_repeats(sent.listed) { fail repeated_stop() }
-  judged
+  was_promised = judged.verdict == :assigned
+    and not names.has_repeats(sent.listed)
+    and alignment.misfit(sent.expected, sent.listed) is none
+
+  if was_promised { judged } else { fail repeated_stop() }
 }
 
 // Two names can be spellings of one stop. That's refused just as the same name twice is.
