@@ -17,7 +17,7 @@ import ./surveys { Survey }
 
 pub fn add_routes(edit router: http.Router<Text>) {
   // With a time limit of its own, a request is only limited in the CPU time between its waits.
-  options = http.Options { max_body: bus_routes.max_body, time_limit: 2m }
+  options = http.Options { max_body: bus_routes.max_body, time_limit: 2m, cpu: 2s }
   router.with(options, group => group.change("PUT /routes/:id", correct_route))
 }
 

@@ -1,10 +1,12 @@
 #!/usr/bin/env python3
 """Runs two copies of the built server on one database. Riders race across them, and then each route
-gets the largest input that it allows."""
+gets the largest input that it allows. Last, a route with 5,000 trips is corrected as riders send
+more."""
 import json
 import os
 import random
 import subprocess
+import threading
 import time
 import urllib.error
 import urllib.request
@@ -104,7 +106,9 @@ def largest_inputs():
         return ["".join(chr(rng.randrange(0x20000, 0x2A000)) for _ in range(100)) for _ in range(200)]
 
     stops = longest_stops()
-    route = {"name": stops[0], "outbound": stops, "inbound": longest_stops()}
+    misspelled = longest_stops()
+    spellings = [{"name": name, "stop": stop} for name, stop in zip(misspelled + longest_stops(), stops * 2)]
+    route = {"name": stops[0], "outbound": stops, "inbound": longest_stops(), "spellings": spellings}
     route_ids = [ok(ADMIN, "POST", "/routes", route)["id"] for _ in range(50)]
     assert len(every_item("/routes")) == 51
     order = new_order(route_ids)
@@ -116,7 +120,7 @@ def largest_inputs():
     now = datetime.now(timezone.utc)
     whole = trip(route_ids[0], stops, now, fare=1000)
     survey_id = ok(ama, "POST", "/trips", whole)["survey_id"]
-    assert len(ok(kofi, "POST", "/trips", whole)["credited_legs"]) == 199
+    assert len(ok(kofi, "POST", "/trips", {**whole, "stops": misspelled})["credited_legs"]) == 199
     assert ok(ADMIN, "GET", f"/surveys/{survey_id}")["unconfirmed"] == []
 
     # Yaw skips every second stop, so the riders disagree after 99 stops, and before 99.
@@ -124,6 +128,9 @@ def largest_inputs():
     assert len(every_item(f"/surveys/{survey_id}/disagreements")) == 198
     assert len(every_item(f"/surveys/{survey_id}/detours")) == 99
 
+    # Ama is still assigned the old stops of the route that's turned around.
+    turned = {**route, "outbound": stops[::-1], "version": 1}
+    assert ok(ADMIN, "PUT", f"/routes/{route_ids[1]}", turned)["spellings"] == spellings
     for n, route_id in enumerate(route_ids[1:], 1):
         ok(ama, "POST", "/trips", trip(route_id, stops, now + timedelta(seconds=n), fare=1000))
     assert len(every_item("/trips")) == 8 + 3 + 49
@@ -133,6 +140,54 @@ def largest_inputs():
 
     report = ok(ADMIN, "GET", f"/orders/{order['id']}")
     assert sum(not survey["unconfirmed"] for survey in report["surveys"]) == 1
+
+    # Without its spellings, all of Kofi's hops are detours.
+    ok(ADMIN, "PUT", f"/routes/{route_ids[0]}", {**route, "spellings": [], "version": 1})
+    assert len(every_item(f"/surveys/{survey_id}/detours")) == 99 + 199
+
+
+def busy_correction():
+    listed = [f"Stop {n}" for n in range(40)]
+    real = listed[:20] + ["Lapaz"] + listed[20:]
+    route_id = ok(ADMIN, "POST", "/routes", {"name": "Busy", "outbound": listed})["id"]
+    new_order([route_id])
+    riders = [new_volunteer(f"Regular {n}")[1] for n in range(50)]
+    latecomers = [new_volunteer(f"Latecomer {n}")[1] for n in range(4)]
+
+    # The rides begin in one minute, so they're all in one band.
+    start = (datetime.now(timezone.utc) + timedelta(minutes=1)).replace(second=0, microsecond=0)
+
+    def ride(rider, n, stops):
+        boarded_at = start + timedelta(milliseconds=10 * n)
+        alighted_at = (boarded_at + timedelta(milliseconds=10)).isoformat(timespec="milliseconds")
+        body = {**trip(route_id, stops, boarded_at), "alighted_at": alighted_at}
+        status, reply = send(rider, "POST", "/trips", body, n % 2)
+        assert status == 201, reply
+        return reply
+
+    corrected = threading.Event()
+
+    def keep_riding(rider):
+        sent = 0
+        while sent < 100 and not corrected.wait(0.1 + sent / 100):
+            ride(rider, sent, [listed[19], "Lapaz", "Elsewhere"])
+            sent += 1
+        return sent
+
+    with ThreadPoolExecutor(4) as pool:
+        trips = list(pool.map(lambda n: ride(riders[n % 50], n // 50, real), range(5000)))
+        late = [pool.submit(keep_riding, rider) for rider in latecomers]
+        time.sleep(0.5)
+        body = {"name": "Busy", "outbound": listed[:20] + ["La Paz"] + listed[20:], "version": 1}
+        ok(ADMIN, "PUT", f"/routes/{route_id}", {**body, "spellings": [{"name": "Lapaz", "stop": "La Paz"}]})
+        corrected.set()
+        assert all(0 < each.result() < 100 for each in late), "the correction waited for the riders to stop"
+
+    path = f"/surveys/{trips[0]['survey_id']}"
+    by_id = sorted(trips, key=lambda each: each["id"])
+    first_two = list(dict.fromkeys(each["volunteer_id"] for each in by_id))[:2]
+    assert [leg["witnesses"] for leg in ok(ADMIN, "GET", path)["legs"]] == [first_two] * 40
+    assert every_item(f"{path}/detours") == [{"from": "La Paz", "to": "Elsewhere", "volunteers": 4}]
 
 
 servers = []
@@ -144,6 +199,7 @@ try:
         wait_until_up(port)
     riders_race()
     largest_inputs()
+    busy_correction()
 finally:
     for server in servers:
         server.terminate()
