@@ -22,9 +22,77 @@ table Survey | direction: Str | band: Str | boards_at: Duration {
   midday     | "outbound"     | "midday"  | 10h
 }
 
-const legs: List<Text> = ["AB", "BC", "CD"]
+// What the route may be corrected to. Each spelling is a name and then its stop.
+table Version | stops: Str | spellings: Str {
+  original    | "ABCD"     | ""
+  longer      | "ABXCD"    | ""
+  spelled     | "ABCD"     | "XB"
+  renamed     | "AXCD"     | "BX"
+  merged      | "AXD"      | "BX CX"
+  turned      | "DCBA"     | ""
+  shifted     | "YAB"      | "XY"
+}
 
-// `rides` has the first stop of each leg that the trip rides, and `covers` of each that it covers.
+fn Version.legs(self) -> List<Text> {
+  List.filled_by(@stops.size - 1, at => "{@stops[at..at + 2]}")
+}
+
+fn Version.read(self, typed: Str) -> Text {
+  scene.stops(typed)
+    .map(name => {
+      spelling =
+        @spellings.words().first_where(pair => pair.starts_with(name)) else return copy name
+      "{spelling[1..]}"
+    })
+    .join("")
+}
+
+// Returns the trip's stops as those of an assignment that was made in this version.
+fn Version.matched(self, latest: Version, typed: Str) -> Text {
+  scene.stops(typed)
+    .map(name => {
+      if @stops.contains(@read(name)) { return @read(name) }
+      same = scene.stops(@stops).filter(stop => latest.read(stop) == latest.read(name))
+      same.first() else latest.read(name)
+    })
+    .join("")
+}
+
+fn Version.positions(self, stops: Str) -> List<Int> {
+  stops.bytes.filter_map(stop => @stops.bytes.find(stop))
+}
+
+fn Version.is_against(self, stops: Str) -> Bool {
+  positions = @positions(stops)
+  not positions.is_empty() and positions[positions.size - 1] < positions[0]
+}
+
+// This and `covers` return the first stop of each leg.
+fn Version.rides(self, stops: Str) -> Text {
+  positions = @positions(stops)
+  if positions.is_empty() { return "" }
+  sorted = positions.sorted()
+  @stops[sorted[0]..sorted[sorted.size - 1]]
+}
+
+fn Version.covers(self, stops: Str) -> Text {
+  forward = if @is_against(stops) { scene.stops(stops).reversed().join("") } else { "{stops}" }
+  sorted = @positions(forward).sorted()
+  if sorted.is_empty() { return "" }
+  start = sorted[0] - if @stops.contains(forward[..1]) { 0 } else { 1 }
+  end = sorted[sorted.size - 1] + if @stops.contains(forward[forward.size - 1..]) { 0 } else { 1 }
+  @stops[max(start, 0)..min(end, @stops.size - 1)]
+}
+
+fn Version.refusal(self, stops: Str) -> Text? {
+  if @is_against(stops) { return "422 wrong_direction" }
+  if @covers(stops).is_empty() { "422 off_route" } else { none }
+}
+
+fn names_a_stop_twice(stops: Str) -> Bool { Set.of(stops.bytes).size < stops.size }
+
+// On the original route, `rides` has the first stop of each leg that the trip rides, and `covers`
+// of each that it covers.
 table Path | stops: Str | rides: Str | covers: Str {
   whole    | "ABCD"     | "ABC"      | "ABC"
   first    | "AB"       | "A"        | "A"
@@ -36,12 +104,21 @@ table Path | stops: Str | rides: Str | covers: Str {
   joining  | "XCD"      | "C"        | "BC"
   leaving  | "ABX"      | "A"        | "AB"
   touching | "BX"       | ""         | "B"
+  longer   | "ABXC"     | "AB"       | "AB"
+  back     | "CBX"      | "B"        | "AB"
 }
 
-table Part | start: Str | end: Str | covers: Str {
-  all      | "A"        | "D"      | "ABC"
-  front    | "A"        | "B"      | "A"
-  back     | "B"        | "D"      | "BC"
+test "the model agrees with the legs that were worked out by hand" {
+  path = each(Path.all)
+  expect Version.original.rides(path.stops) == path.rides
+  expect Version.original.covers(path.stops) == path.covers
+}
+
+table Part | start: Str | end: Str {
+  all      | "A"        | "D"
+  front    | "A"        | "B"
+  middle   | "B"        | "C"
+  back     | "B"        | "D"
 }
 
 // ## The model
@@ -49,7 +126,7 @@ table Part | start: Str | end: Str | covers: Str {
 // issued or closed during one.
 
 data Trip { rider: Rider, survey: Survey, path: Path, ended: Int, day: Int, had_order: Bool }
-data Accepted { trip: Trip, fare: Int, is_repaid: Bool, is_gathered: Bool = false }
+data Accepted { trip: Trip, fare: Int, verdict: Text, is_gathered: Bool = false }
 
 type Status = pending | ridden | withdrawn
 
@@ -57,6 +134,7 @@ type Status = pending | ridden | withdrawn
 data Assignment {
   rider: Rider,
   survey: Survey,
+  version: Version,
   made: Int,
   left: List<u8>,
   has_repaid_covering: Bool = false,
@@ -66,6 +144,7 @@ data Assignment {
 data Model {
   now: Int = 0,
   day: Int = 0,
+  version: Version = :original,
   trips: List<Accepted> = [],
   assignments: List<Assignment> = [],
   closed: List<Survey> = [],
@@ -73,8 +152,25 @@ data Model {
 
 // Returns those who listed these two stops with none between, in the order that they first did.
 fn Model.witnesses(self, survey: Survey, hop: Str) -> List<Rider> {
-  listing = @trips.filter(each => each.trip.survey == survey and each.trip.path.stops.contains(hop))
+  listing = @trips.filter(each => @lists(each.trip, survey, hop))
   Set.of(listing.map(each => each.trip.rider)).keys()
+}
+
+fn Model.lists(self, trip: Trip, survey: Survey, hop: Str) -> Bool {
+  trip.survey == survey and hop[0] != hop[1] and @version.read(trip.path.stops).contains(hop)
+}
+
+fn Model.correct(edit self, version: Version) {
+  @version = version
+  for survey in Survey.all {
+    for leg in version.legs() {
+      for rider in @witnesses(survey, leg).first_items(2) {
+        at = @trips.find_where(each => each.trip.rider == rider and @lists(each.trip, survey, leg))
+          else panic("a witness listed the leg")
+        if @trips[at].verdict == "not_needed" { @trips[at].verdict = "needed_later" }
+      }
+    }
+  }
 }
 
 fn Model.needs(self, rider: Rider, survey: Survey, leg: Str) -> Bool {
@@ -90,13 +186,24 @@ fn Model.find_pending(self, rider: Rider, survey: Survey) -> Size? {
 
 // Each change returns its outcome, or the status and the code that it's refused with.
 fn Model.assign(edit self, rider: Rider, survey: Survey, part: Part) -> Text {
+  ends = @version.read(part.start + part.end)
+  [start, end] = @version.positions(ends) else return "422 unknown_stop"
+  if start >= end { return "422 wrong_direction" }
+  stretch = @version.stops[start..end]
   if @closed.has(survey) { return "409 order_closed" }
-  if not legs.any(leg => part.covers.contains(leg[..1]) and @needs(rider, survey, leg)) {
+  if not @version.legs().any(leg => stretch.contains(leg[..1]) and @needs(rider, survey, leg)) {
     return "409 not_needed"
   }
 
   if @find_pending(rider, survey) is not none { return "409 already_assigned" }
-  @assignments.push(Assignment { rider, survey, made: @now, left: copy part.covers.bytes })
+  @assignments.push(Assignment {
+    rider,
+    survey,
+    version: @version,
+    made: @now,
+    left: copy stretch.bytes,
+  })
+
   "pending"
 }
 
@@ -106,13 +213,33 @@ fn Model.withdraw(edit self, at: Size) -> Text {
   "withdrawn"
 }
 
+fn Assignment.is_met_by(self, trip: Trip, stops: Str) -> Bool {
+  met = if @has_repaid_covering { @version.rides(stops) } else { @version.covers(stops) }
+  @made < trip.ended and @left.any(leg => met.bytes.has(leg))
+}
+
+fn Model.refusal(self, trip: Trip) -> Text? {
+  stops = @version.read(trip.path.stops)
+  if @find_pending(trip.rider, trip.survey) is some(at) {
+    pending = @assignments[at]
+    matched = pending.version.matched(@version, trip.path.stops)
+    is_promised = pending.is_met_by(trip, matched) and not names_a_stop_twice(matched)
+    if pending.version.refusal(matched) is none and (is_promised or not names_a_stop_twice(stops)) {
+      return none
+    }
+  }
+
+  if names_a_stop_twice(stops) { "400" } else { @version.refusal(stops) }
+}
+
 fn Model.submit(edit self, trip: Trip) -> Text {
+  if @refusal(trip) is some(refusal) { return refusal }
   if @trips.any(other => other.trip.rider == trip.rider and other.trip.ended == trip.ended) {
     return "409 same_ride"
   }
 
-  is_needed =
-    legs.any(leg => trip.path.stops.contains(leg) and @needs(trip.rider, trip.survey, leg))
+  is_needed = @version.legs()
+    .any(leg => @lists(trip, trip.survey, leg) and @needs(trip.rider, trip.survey, leg))
   is_in_time = trip.had_order and @day - trip.day < 2
   var verdict: Text = if @closed.has(trip.survey) and not is_in_time {
     "order_closed"
@@ -123,19 +250,20 @@ fn Model.submit(edit self, trip: Trip) -> Text {
   }
 
   if @find_pending(trip.rider, trip.survey) is some(at) and @assignments[at].made < trip.ended {
+    matched = @assignments[at].version.matched(@version, trip.path.stops)
     edit pending = @assignments[at]
-    if pending.left.any(leg => trip.path.rides.bytes.has(leg)) {
-      pending.left.retain(leg => not trip.path.rides.bytes.has(leg))
+    (rides, covers) = (pending.version.rides(matched), pending.version.covers(matched))
+    if pending.left.any(leg => rides.bytes.has(leg)) {
+      pending.left.retain(leg => not rides.bytes.has(leg))
       if pending.left.is_empty() { pending.status = :ridden }
       verdict = "assigned"
-    } else if pending.left.any(leg => trip.path.covers.bytes.has(leg))
-        and not pending.has_repaid_covering {
+    } else if pending.left.any(leg => covers.bytes.has(leg)) and not pending.has_repaid_covering {
       pending.has_repaid_covering = true
       verdict = "assigned"
     }
   }
 
-  @trips.push(Accepted { trip, fare: 1, is_repaid: verdict is "assigned" | "needed" })
+  @trips.push(Accepted { trip, fare: 1, verdict })
   verdict
 }
 
@@ -145,7 +273,9 @@ fn Model.correct_fare(edit self, at: Size, fare: Int) -> Text {
   "{fare}.00"
 }
 
-fn Accepted.is_due(self) -> Bool { @is_repaid and not @is_gathered }
+fn Accepted.is_due(self) -> Bool {
+  @verdict is "assigned" | "needed" | "needed_later" and not @is_gathered
+}
 
 fn Model.pay(edit self, rider: Rider, max_fare: Fare?) -> Text {
   var fares = List<Int>()
@@ -164,13 +294,12 @@ fn Model.pay(edit self, rider: Rider, max_fare: Fare?) -> Text {
 
 fn array(items: [Text]) -> Text { "[{items.join(",")}]" }
 
-// The stops that the report has, in its order: the route's, and then the others.
-const all_stops: Str = "ABCDX"
+const all_stops: Str = "ABCDXY"
 
 fn Model.unconfirmed(self, survey: Survey) -> Text {
   // The route is cut at each confirmed leg, and a piece that's only one stop has no legs left.
-  var route: Text = "ABCD"
-  for leg in legs {
+  var route: Text = @version.stops
+  for leg in @version.legs() {
     if @witnesses(survey, leg).size >= 2 { route = route.replace(leg, "{leg[..1]} {leg[1..]}") }
   }
 
@@ -185,6 +314,7 @@ fn Model.unconfirmed(self, survey: Survey) -> Text {
 
 // `viewer` is none for a coordinator.
 fn Model.leg_report(self, survey: Survey, viewer: Rider?) -> Text {
+  legs = @version.legs()
   array(List.filled_by(legs.size, at => {
     (leg, witnesses) = (legs[at], @witnesses(survey, legs[at]))
     shown = json.object()
@@ -206,7 +336,7 @@ fn Model.detours(self, survey: Survey) -> Text {
   for origin in scene.stops(all_stops) {
     for next in scene.stops(all_stops) {
       volunteers = @witnesses(survey, origin + next).size
-      if volunteers == 0 or legs.has(origin + next) { continue }
+      if volunteers == 0 or @version.legs().has(origin + next) { continue }
       items.push(
         json.object().put("from", origin).put("to", next).put("volunteers", volunteers).finish()
       )
@@ -222,7 +352,7 @@ data Way { stop: Text, is_expected: Bool, riders: List<Rider> }
 fn Model.ways(self, survey: Survey, stop: Str, side: Str) -> List<Way> {
   ways = scene.stops(all_stops).map(other => {
     hop = if side == "after" { "{stop}{other}" } else { "{other}{stop}" }
-    Way { stop: other, is_expected: legs.has(hop), riders: @witnesses(survey, hop) }
+    Way { stop: other, is_expected: @version.legs().has(hop), riders: @witnesses(survey, hop) }
   })
 
   ways.filter(way => not way.riders.is_empty()).sorted_by(way => -way.riders.size)
@@ -236,7 +366,9 @@ fn is_disputed(ways: [Way]) -> Bool {
 
 fn Model.disagreements(self, survey: Survey) -> Text {
   var items = List<Text>()
-  for stop in scene.stops(all_stops) {
+
+  // The route's stops come first, in its order.
+  for stop in Set.of(scene.stops(@version.stops + all_stops)) {
     for side in ["after", "before"] {
       ways = @ways(survey, stop, side)
       if not is_disputed(ways) { continue }
@@ -275,6 +407,7 @@ type Step =
   | pay(Rider, Fare?)
   | close_or_reopen
   | move_to(Survey)
+  | correct(Version)
 
 data Taken { rider: Rider, survey: Survey, ended: Int, day: Int, closed: List<Survey>, ride: Ride }
 
@@ -307,6 +440,8 @@ fn new_world() -> World {
 fn outcome(reply: Reply, field: Str) -> Text {
   if reply.status() < 300 {
     reply.text_at(field)
+  } else if reply.status() == 400 and reply.contains("different stops") {
+    "400"
   } else {
     "{reply.status()} {reply.text_at("code")}"
   }
@@ -394,6 +529,12 @@ fn World.step(edit self, step: Step) {
       @model.closed.push(@current)
     }
     :move_to(next) => @current = next
+    :correct(version) => {
+      route = scene.Draft { ..scene.draft(version.stops), inbound: scene.stops(version.stops) }
+      route.spelled(version.spellings.words().map(pair => (pair[..1], pair[1..]))).corrects(survey)
+      @model.correct(version)
+      @expect_same_reports(@current)
+    }
   }
 }
 
@@ -410,14 +551,22 @@ fn World.expect_same_debts(self) {
   expect List.filled_by(page.int_at("items.size"), at => page.text_at("items.{at}.status"))
     == @model.assignments.map(made => "{made.status.name}")
   for at, made in @model.assignments {
-    expect page.json_at("items.{at}.legs_left") == array(made.left.map(leg => "{leg - 'A'}"))
+    expect page.json_at("items.{at}.legs_left")
+      == json.encode(made.version.positions(made.left.utf8_lossy()))
   }
+}
+
+fn World.expect_same_verdicts(self) {
+  page = admin().get("/trips")
+  expect List.filled_by(page.int_at("items.size"), at => page.text_at("items.{at}.verdict"))
+    == @model.trips.map(each => copy each.verdict)
 }
 
 fn World.expect_same_reports(self, survey: Survey) {
   order = admin().get("/orders/{@surveys[Int(survey)].order_id}")
   expect order.json_at("surveys.0.unconfirmed") == @model.unconfirmed(survey)
-  expect order.json_at("is_filled") == "{legs.all(leg => @model.witnesses(survey, leg).size >= 2)}"
+  expect order.json_at("is_filled")
+    == "{@model.version.legs().all(leg => @model.witnesses(survey, leg).size >= 2)}"
 
   path = "/surveys/{@surveys[Int(survey)].id}"
   shown = admin().get(path)
@@ -439,6 +588,7 @@ fn compare(steps: [Step]) {
       world.expect_same_debts()
     }
 
+    world.expect_same_verdicts()
     for survey in Survey.all { world.expect_same_reports(survey) }
   })
 }
@@ -519,4 +669,17 @@ test "the server agrees with the model about rides that are sent after the order
     :submit(1, :middle),
     :submit(0, :rest),
   ])
+}
+
+test "the server agrees with the model about each path, across each correction and back"
+    with scenarios {
+  set_time_limit(5m)
+  version = each(Version.all)
+  var steps: List<Step> = [:assign(:ama, :all), :assign(:kofi, :middle)]
+  for path in Path.all { steps.push(:ride(:yaw, path)) }
+  steps.extend([:correct(version), :assign(:yaw, :back)])
+  for path in Path.all.reversed() { steps.push(:ride_together(:ama, :kofi, path)) }
+  steps.push(:correct(:original))
+  for path in Path.all { steps.push(:ride(:yaw, path)) }
+  compare(steps)
 }
