@@ -93,7 +93,9 @@ pub fn misfit(expected: [Text], listed: [Text]) -> Misfit? {
     return :wrong_direction
   }
 
-  if covered_stretch(expected, listed) is none { :off_route } else { none }
+  covered = covered_stretch(expected, listed) else return :off_route
+  prove covered.has_leg(covered.start) and covers_leg(expected, listed, covered.start)
+  none
 }
 
 // The rider passed a stop at or before the leg's start, and one at or after its end.

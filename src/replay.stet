@@ -20,7 +20,6 @@ spec fn is_witness(sent: [Sent], leg: Int, at: Int) -> Bool {
 // Takes the trips in the order that they were sent, and returns the first from each of the first
 // two volunteers to list the leg.
 pub fn first_reports(sent: [Sent], leg: Int) -> List<FirstReport> {
-  claim result.size <= 2
   claim every report in result {
     any at in 0..sent.size {
       is_witness(sent, leg, at) and report == sent[at].report_of(leg)
@@ -29,6 +28,15 @@ pub fn first_reports(sent: [Sent], leg: Int) -> List<FirstReport> {
 
   claim every at in 0..sent.size {
     if is_witness(sent, leg, at) { result.has(sent[at].report_of(leg)) }
+  }
+
+  // Nobody confirms a leg alone, and a leg that two volunteers listed needs no third.
+  claim result.size <= 2
+  claim if result is [one, other] { one.volunteer_id != other.volunteer_id }
+  claim (result.size == 2) == any one in sent {
+    any other in sent {
+      one.legs.has(leg) and other.legs.has(leg) and one.volunteer_id != other.volunteer_id
+    }
   }
 
   first = sent.first_where(trip => trip.legs.has(leg)) else return []
