@@ -3,7 +3,7 @@
 An HTTP service on Postgres for volunteers who map Accra's shared minibus routes. Coordinators order surveys and assign rides, and volunteers submit the stops that they passed. The service aligns each trip with the route, credits its legs and prepares the fare's repayment. It reports the stretches that are still unconfirmed, and the places where riders disagree. NOTES.md has the rules, and the choices made where SPEC.md is silent.
 
 ## Running it
-Build it with `stet release`, and give it an empty database in Postgres 14 or later. It creates its own tables, and any number of copies can share them. `HOST` and `PORT` change where it listens. A build from before `legs_left` won't start on today's tables, and one that's still running answers 500 to a trip that meets an assignment.
+Build it with `stet release`, and give it an empty database in Postgres 14 or later. It creates its own tables, and any number of copies can share them. `HOST` and `PORT` change where it listens. A build from before routes had versions won't start on today's tables. Stop any that's still running before you correct a route or give one spellings, since it would misread those.
 
     export DATABASE_URL=postgres://minibus@localhost/minibus
     export ADMIN_TOKEN=$(openssl rand -hex 16)  # signs in as the first coordinator
@@ -37,17 +37,18 @@ Every call needs a bearer token. Of trips, assignments, repayments and payouts, 
 |-|-|-|
 | `POST /accounts` `{name, role}`, `GET /accounts` | Coordinator | Adds a `volunteer` or a `coordinator`, or lists them |
 | `POST /accounts/:id/token` | Coordinator | Issues a token, and ends the last one. It refuses account 1, whose only token is `ADMIN_TOKEN` |
-| `POST /routes` `{name, outbound, inbound?}` | Coordinator | Adds a route's stops. `inbound` is the reverse of `outbound` unless it's given |
-| `GET /routes`, `GET /routes/:id` | Both | Shows routes |
+| `POST /routes` `{name, outbound, inbound?, spellings?}` | Coordinator | Adds a route's stops, as `version` 1. `inbound` is the reverse of `outbound` unless it's given. Each spelling is `{name, stop}` |
+| `PUT /routes/:id` `{version, name, outbound, inbound?, spellings?}` | Coordinator | Corrects the latest `version`, and replies with the next. Any other is 409 `stale_version` |
+| `GET /routes`, `GET /routes/:id` | Both | Shows routes at their latest version, or one route at `?version=N` |
 | `POST /orders` `{title, surveys}`, `POST /orders/:id/close` | Coordinator | Issues an order, or closes it |
 | `GET /orders`, `GET /orders/:id` | Both | Lists orders, or shows one with `is_filled` and each survey's `unconfirmed` stretches |
 | `GET /surveys/:id` | Both | Shows each leg as `unreported`, `needs_second_witness` or `confirmed`. A coordinator sees its `witnesses`, and a volunteer whether it `needs_you` |
 | `GET /surveys/:id/disagreements` | Both | Lists the stops where riders' ways part or meet, and how many volunteers reported each way. A place shows up to 20 `ways`: the expected one, if it was reported, and the most reported. `more_ways` counts the rest, which are all among the detours |
 | `GET /surveys/:id/detours` | Both | Lists the hops that riders reported and the route doesn't expect |
 | `POST /assignments` `{volunteer_id, survey_id, from?, to?}` | Coordinator | Assigns a stretch, and so promises to repay the first ride over each of its legs |
-| `GET /assignments` | Both | Shows each with its `legs_left`. Filters by `survey_id`, and by a `status` of `pending`, `ridden` or `withdrawn` |
+| `GET /assignments` | Both | Shows each with its `legs_left`, and the `route_version` that it was made in. Filters by `survey_id`, and by a `status` of `pending`, `ridden` or `withdrawn` |
 | `POST /assignments/:id/withdraw` | Volunteer | Gives an assignment up, even part way. Its `legs_left` and what it has repaid stay as they are |
-| `POST /trips` `{route_id, direction, stops, boarded_at, alighted_at, fare}` | Volunteer | Submits a ride. The reply has its `reported_legs`, the `credited_legs` that needed it, and a `verdict`. `assigned` and `needed` are repaid, and `not_needed` and `order_closed` aren't |
+| `POST /trips` `{route_id, direction, stops, boarded_at, alighted_at, fare}` | Volunteer | Submits a ride. The reply has its `reported_legs`, the `credited_legs` that needed it, the `route_version` that those refer to, and a `verdict`. `assigned`, `needed` and `needed_later` are repaid, and `not_needed` and `order_closed` aren't |
 | `GET /trips`, `GET /trips/:id` | Both | Filters by `survey_id` |
 | `PUT /trips/:id/fare` `{fare}` | Volunteer | Corrects a fare that isn't in a payout yet |
 | `GET /repayments` | Both | Filters by `volunteer_id`, `payout_id` and `is_due` |
@@ -59,35 +60,45 @@ An assignment's `legs_left` begin as every leg of its stretch, confirmed or not.
 
 Any other trip is `needed` if it's credited with a leg and an order counts as open for it. One counts if it's open when the trip is sent. So does one that was issued by the time the ride ended and closed after the rider boarded, if the trip is sent at most 48 hours after the ride ended. With no such order, the trip is `order_closed`.
 
+A spelling's `name` is read as its `stop`, in both directions, in old and new trips and in an assignment's `from` and `to`. Reports show the stop's own name. It's 422 `bad_spelling` if `stop` is on neither list, or if `name` is on either or is given twice.
+
+A correction keeps a route's surveys and their orders, and works their witnesses, disagreements and detours out again from every stored trip. A stored trip keeps its `stops` and its legs, and a hop from a stop to itself is ignored. A `not_needed` trip that becomes a witness's first report of a leg is `needed_later`, and its fare is due. No other verdict changes, and no repayment is taken back.
+
+An assignment keeps the stops that it was made with. A trip's stop is matched to those by that version's spellings, or failing that by the latest's, taking the earliest match. While it's pending, its rider's trips in that survey may fit either those stops or the latest, and count toward it whichever way they run. Credit always goes by the latest.
+
+Correcting a route with 5,000 trips of 200 stops, by 50 volunteers, takes 1 to 3 seconds, or up to 10 with the longest names. It takes about 30 if they hold a million hops, counting each once per volunteer, and the correction changes every stop. If new trips keep arriving, a correction has to start again a few times, and then other writes wait for it, for up to 15 seconds. One that takes longer than that needs a quiet moment.
+
 A list is `{items, next}`, with up to 100 items. Pass `next` as `?after=` for the rest. A refusal is `{error}`, and has a `code`, such as `same_ride`, if it comes from one of the rules. To retry a write safely, send an `Idempotency-Key` header. `GET /healthz` needs no token.
 
-A name has up to 100 characters, a route or a trip 200 stops, and an order 200 surveys. A ride lasts up to 12 hours and costs up to 1,000 cedis, and a volunteer may submit 100 in a day. A volunteer may make 500 writes of any kind at once, counting retries and refusals, and gets another about every three minutes. Past that the reply is 429. Each copy of the server keeps its own count of those, until it restarts.
+A name has up to 100 characters, a route or a trip 200 stops, a route 400 spellings, and an order 200 surveys. A ride lasts up to 12 hours and costs up to 1,000 cedis, and a volunteer may submit 100 in a day. A volunteer may make 500 writes of any kind at once, counting retries and refusals, and gets another about every three minutes. Past that the reply is 429. Each copy of the server keeps its own count of those, until it restarts.
 
 Two trips are the same ride if they're one volunteer's and their times overlap. Nothing can tell one ride that's sent as two halves from a change of bus, so each half can be repaid.
 
 ## How sure it is
-**Proved,** of the functions that decide. They judge one trip at a time, and are given a route's stops, a survey's witnesses, what's left of a rider's pending assignment, and whether an order counts as open. Working those out, matching stops' names and writing the reply's JSON are only tested. So are the other reasons to refuse a trip, even an assigned one: its times, its band, a stop that's listed twice, an overlap with another ride, and the limits above.
+**Proved,** of the functions that decide. They judge one trip at a time, and are given a route's latest stops, a survey's witnesses, the stops and the legs left of a rider's pending assignment, and whether an order counts as open. Working those out, matching stops' names and spellings, and writing the reply's JSON are only tested. So are the other reasons to refuse a trip, even an assigned one: its times, its band, a stop that's listed twice, an overlap with another ride, and the limits above.
 - A trip reports a leg exactly when it lists the leg's two stops in order, with none between. It's credited with exactly those that are unconfirmed, and that its rider isn't a witness to already.
-- A trip covers exactly the legs between its earliest and latest stops on the route, and the next leg at an end where it boarded or alighted away from the route. Its stops don't fit the route exactly when they cover no leg, or end earlier on it than they began.
-- A trip strikes off exactly the legs that it rides, out of those left of a pending assignment that it didn't end before. It's judged `assigned`, and so repayable, exactly when it strikes one off, or covers one of those legs while the spare ride is unused, whatever has been confirmed or closed since. So no leg is struck off unpaid, and only the spare ride is `assigned` without striking one. Riding or listing a leg that's left is enough, unless the trip ends earlier on the route than it began. That takes a route with no stop twice, which is checked as it's added. Any other trip is repayable exactly when it's credited with a leg and an order counts as open for it.
+- A trip covers exactly the legs between its earliest and latest stops on the route, and the next leg at an end where it boarded or alighted away from the route. Its stops don't fit a version of the route exactly when they cover no leg, or end earlier on it than they began. It's refused for that exactly when they fit neither the latest version nor that of a pending assignment, and the reason is the latest's.
+- Going by the assignment's own stops, whatever the route has been corrected to, a trip strikes off exactly the legs that it rides, out of those left of a pending assignment that it didn't end before. It's judged `assigned`, and so repayable, exactly when it strikes one off, or covers one of those legs while the spare ride is unused, whatever has been confirmed or closed since. So no leg is struck off unpaid, and only the spare ride is `assigned` without striking one. Riding or listing a leg that's left is enough, unless the trip ends earlier on those stops than it began. That takes a route with no stop twice, which is checked as it's added or corrected. Any other trip is repayable exactly when it's credited with a leg and an order counts as open for it.
+- Given a survey's trips in order, and the legs that each lists, a correction picks as a leg's witnesses exactly the first trips of the first two different volunteers to list it. So there are two exactly when two volunteers did. Reading the trips, ordering them and saving the answer are only tested.
 - A leg is shown as `confirmed` exactly when two different volunteers are its witnesses, as `unreported` when it has none, and otherwise as `needs_second_witness`. A survey shows every leg, under its own stops.
 - The unconfirmed stretches hold exactly the legs that aren't confirmed. They're on the route, in its order and named by its stops, and no two overlap or touch. An order `is_filled` exactly when every leg of its surveys is confirmed.
 - A volunteer's view of a survey is the same whoever the other riders were. For the other routes, that's only tested.
 - Every route that writes is for coordinators alone, except submitting a trip, correcting its fare and withdrawing an assignment. Telling who is calling is only tested.
 
 **Checked by the database on every write,** and tested:
-- A volunteer's trips never overlap in time. A trip is never removed, and only its fare changes.
+- A volunteer's trips never overlap in time. A trip is never removed, and only its fare changes, or its verdict from `not_needed` to `needed_later`. That happens exactly when it's a witness in a later version of its route.
 - A trip has one repayment, equal to its fare, if it was judged repayable, and otherwise none. A repayment is never removed.
 - A repayment goes into one payout, whose total is the sum of its repayments, which holds no fare above its `max_fare`, and which is marked paid once.
 - A new trip can't leave a leg that it rode on a pending assignment. If it only covers one that's left, it's `assigned` unless the spare ride has been used.
 - A trip is judged `assigned` exactly when it struck a leg off, was a spare ride or finished an assignment. A leg is struck off once, by a trip that rode it, and an assignment has one spare ride, which covered a leg of its stretch. So it repays at most one ride per leg, plus one.
 - An assignment only becomes `ridden` when no leg is left, and doesn't change once it's ridden or withdrawn. It's never removed or given other terms.
-- A trip's witnesses are exactly the legs that it was credited with, which are among those that it reported, and they name its rider and its survey.
-- A new trip is in the band of its boarding time. Surveys and routes never change.
+- In its own version of the route, a trip's witnesses are exactly the legs that it was credited with, which are among those that it reported, and they name its rider and its survey.
+- A new trip is in the band of its boarding time. Surveys never change, and a route only changes to its next version, while the last is kept as it was.
+- A new trip or assignment refers to the route's latest version. The legs that a trip rides and covers go by the version of any pending assignment.
 - The admin's account has no stored token.
 
-The database takes the server's word for which legs a trip's stops report, ride and cover. An assignment that an earlier release marked as `ridden` has no struck legs, and the first release's trips have no covered stretch.
+The database takes the server's word for which legs a trip's stops report, ride and cover, and for the witnesses that a correction finds. An assignment that an earlier release marked as `ridden` has no struck legs, and the first release's trips have no covered stretch.
 
 **Checked by the compiler:** one module may read everyone's witnesses, and lists them only for a coordinator. One other may read everyone's hops.
 
-**Only tested:** which rows a caller may see and change, that only an account's newest token works, the limits on a volunteer, when a ride may be assigned, which orders count as open for a trip, that an assignment becomes `ridden` as soon as no leg is left, that a payout gathers every fare that qualifies, disagreements and detours, and races, crashes and retries. The tests compare the server with a plain model, and race two built copies on one database. They also check that no reply to a volunteer depends on who else rode, or on what they were paid.
+**Only tested:** which rows a caller may see and change, that only an account's newest token works, the limits on a volunteer, when a ride may be assigned, which orders count as open for a trip, that an assignment becomes `ridden` as soon as no leg is left, that a payout gathers every fare that qualifies, disagreements and detours, that a survey doesn't depend on the corrections in between, and races, crashes and retries. The tests compare the server with a plain model, and race two built copies on one database. They also check that no reply to a volunteer depends on who else rode, or on what they were paid.
