@@ -2,8 +2,8 @@
 
 ## Open questions
 SPEC.md doesn't say. Each has the answer that the program uses for now.
-- **What if a correction makes two stops of an assignment into spellings of one?** A trip that lists both names one stop twice, but refusing it would cost its rider a promised ride (rule 11). So it's accepted if it's judged `assigned`, and fits the assignment's own stops with no repeat. Any other repeat is refused.
-- **Which leg does a trip cover if it runs against its assignment's stops, and boards or alights off them?** The next one at the end where it did so. On A, B, C, D, the trip C, B, X covers A to B, as X, B, C does.
+- **Is a late trip a witness in its assignment's survey?** No. The ticket takes it as the assignment's ride "like any other", but its rider boarded in the next band, and rule 1 confirms a leg only from reports in one band. So it's repaid and strikes legs off, but it's credited with none, in either band's survey, even after a correction. An assignment can therefore be `ridden` while its legs still need a witness. Its stops do count in the survey's detours and disagreements.
+- **Is there grace for an assignment that was made after the band ended?** Yes. As with any ride, it only has to be made by the time the ride ends. So a rider who's assigned a morning survey at 10:05, and boards at 10:10, is late.
 
 ## Rules that must always hold
 1. A leg is confirmed only when two different volunteers report it in the same direction and time band.
@@ -17,22 +17,27 @@ SPEC.md doesn't say. Each has the answer that the program uses for now.
 9. A payout never holds a fare above its `max_fare`, and a fare that's left out is still due.
 10. What a survey shows depends only on its stored trips and its route's latest version, never on the corrections in between.
 11. No correction takes back a fare, repays a ride twice, or costs an assigned rider a ride that they were promised.
+12. An assigned rider who boards less than 30 minutes after the band ends is repaid for the assignment's ride just as if they had boarded in time.
+13. A trip counts toward one assignment at most, and is repaid once at most.
 
 ## Other rules
 - Stops' names are compared without regard to case or extra spaces. Any other difference makes it another stop, so "Lapaz" isn't "La Paz" unless the route gives it as a spelling.
 - A spelling holds in both directions, even one that doesn't list its stop, and reports there use the name that the other list gives the stop. A route shows its spellings as they were sent.
-- A route or a trip that names a stop twice, by one spelling or two, is refused, even if the trip was assigned (but see the first question). So a rider whose bus doubles back has to leave stops out, and a circular route can't end at its first stop.
+- A route or a trip that names a stop twice, by one spelling or two, is refused, even if the trip was assigned. So a rider whose bus doubles back has to leave stops out, and a circular route can't end at its first stop.
+- The one exception is a promised ride that names two stops which a correction has made one. It's accepted if it's judged `assigned`, and fits the assignment's own stops with no repeat.
+- A trip that runs against its assignment's stops, and boards or alights off them, covers the next leg at the end where it did so. On A, B, C, D, the trip C, B, X covers A to B, as X, B, C does.
 - A correction replaces the whole route, so it drops any spellings or `inbound` that it leaves out. It makes a new version even if nothing differs. To survey a route afresh, add it again.
-- A leg's witnesses are the first two different volunteers to send a trip that lists it, as the latest version reads their stops. Every stored trip counts, whatever its verdict, even one that would now be refused.
+- A leg's witnesses are the first two different volunteers to send a trip that lists it, as the latest version reads their stops. Every stored trip that isn't late counts, whatever its verdict, even one that would now be refused.
 - A `not_needed` trip that a correction makes a witness's first report of a leg becomes `needed_later` for good, and is repaid even if its orders have closed. No other verdict ever changes.
 - A trip that's sent during a correction is judged wholly before it or wholly after.
 - Orders that name the same route, direction and band share one survey, and its confirmed legs.
-- A whole trip counts in the band in which its rider boarded. There's no grace at a band's end, even for an assigned rider.
+- A whole trip counts in the band in which its rider boarded, unless it's late. It's late if they boarded less than 30 minutes after a band ended, and it would be `assigned` in that band but not in the one in which they boarded. It then belongs to the assignment's survey, even if the later band's needed it.
+- A late trip that's sent again is `same_ride`, whatever has become of its assignment or its route. So is any trip that overlaps it, on the same route and direction and within the same grace, and that would otherwise be `not_ordered`.
 - A rider reports a leg only by listing its two stops in order, with none between.
 - A trip is refused if no order had named its survey by the time it ended, if it covers no leg of the route, or if it ends earlier on the route than it began. While its rider has a pending assignment in the survey, it need only fit that one's stops or the latest, even if it ended before the assignment was made.
 - Once a trip is accepted, it can't be voided or removed. Only its fare can be changed, by its rider, who may raise or lower it until it's gathered. Wrong stops count for good, unless the route is given them as spellings, and wrong times block the rider's real rides at those times.
 - A coordinator can't refuse or reduce a repayment, or take a payout apart.
-- Riders disagree at a stop if two of them, in one direction and band, name different stops just before it or just after it. That doesn't stop a leg from being confirmed.
+- Riders disagree at a stop if two of them, in one survey, name different stops just before it or just after it. That doesn't stop a leg from being confirmed.
 - A stretch may be assigned if an order is open, and at least one of its legs is unconfirmed and hasn't been reported by that volunteer.
 - A volunteer has at most one pending assignment in a survey. It doesn't expire, it outlasts its order, and only they can give it up.
 - An assignment keeps the stops of the version that it was made in, and its legs are numbered, ridden and covered by those.
