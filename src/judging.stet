@@ -5,6 +5,7 @@ import ./alignment {
 }
 import ./coverage { Coverage }
 import ./fares { Promise, Verdict }
+import ./names
 
 // `listed` has the keys of its stops, as the route's latest version reads them.
 pub data Report { rider_id: Int, listed: List<Text>, ended_at: Moment }
@@ -130,6 +131,16 @@ pub fn judge(report: Report, standing: Standing) -> Judgment {
 
 fn stretches(expected: [Text], listed: [Text]) -> (Stretch?, Stretch?) {
   (alignment.covered_stretch(expected, listed), alignment.ridden_stretch(expected, listed))
+}
+
+// Whether the trip is accepted as its assignment's ride. It may name a stop twice, since a
+// correction may have made one stop out of two that its rider was sent between.
+pub fn is_assigned(report: Report, standing: Standing) -> Bool {
+  sent = standing.assigned else return false
+  judged = judge(report, standing) catch _ { return false }
+  if judged.verdict != :assigned { return false }
+  not names.has_repeats(report.listed)
+    or (not names.has_repeats(sent.listed) and alignment.misfit(sent.expected, sent.listed) is none)
 }
 
 // A trip that lists or rides a leg that's left of its rider's assignment, and doesn't end before it

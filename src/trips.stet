@@ -136,21 +136,12 @@ fn check_quota(rider: Volunteer, edit tx: Tx) {
   }
 }
 
-// A correction may have made one stop out of two that a rider was sent between. Refusing that as a
-// repeat would cost them the ride.
 fn judge_or_refuse(report: Report, standing: Standing) -> Judgment {
-  has_repeat = names.has_repeats(report.listed)
-  judged = judging.judge(report, standing) catch misfit {
-    fail if has_repeat { repeated_stop() } else { explain_misfit(misfit) }
+  if names.has_repeats(report.listed) and not judging.is_assigned(report, standing) {
+    fail repeated_stop()
   }
 
-  if not has_repeat { return judged }
-  sent = standing.assigned else fail repeated_stop()
-  was_promised = judged.verdict == :assigned
-    and not names.has_repeats(sent.listed)
-    and alignment.misfit(sent.expected, sent.listed) is none
-
-  if was_promised { judged } else { fail repeated_stop() }
+  judging.judge(report, standing) catch misfit { fail explain_misfit(misfit) }
 }
 
 // Two names can be spellings of one stop. That's refused just as the same name twice is.
