@@ -583,5 +583,40 @@ pub Migrations is db.Schema {
           select 1 from witness where trip_id = trip.id and route_version > trip.route_version)
         """,
     ),
+    // A late trip is an assignment's ride, in the band that ended up to 30 minutes before it began.
+    // An older build would take it as a witness when it corrected the route.
+    db.step(
+      "add_late_trip",
+      """
+        alter table trip add is_late boolean not null default false,
+          add constraint late_trip_is_assigned check (not is_late or verdict = 'assigned');
+        create function band_at(moment timestamptz) returns text language sql immutable as $$
+          select case
+            when extract(hour from moment at time zone 'UTC') between 5 and 9 then 'morning'
+            when extract(hour from moment at time zone 'UTC') between 10 and 14 then 'midday'
+            when extract(hour from moment at time zone 'UTC') between 15 and 19 then 'evening'
+            else 'night' end
+        $$;
+        create or replace function trip_is_in_its_band() returns trigger language plpgsql as $$
+        begin
+          if not exists (
+            select 1 from survey where id = new.survey_id and case
+              when new.is_late then band <> band_at(new.boarded_at)
+                and band = band_at(new.boarded_at - interval '30 minutes')
+              else band = band_at(new.boarded_at) end
+          ) then
+            raise sqlstate '23R01' using constraint = 'trip_is_in_its_band';
+          end if;
+          return new;
+        end $$
+        """,
+    ).block_rollback(),
+    db_rules.on_update("lateness_is_final", "trip", "new.is_late = old.is_late"),
+    // So a leg's witnesses still all boarded in its survey's band.
+    db_rules.always(
+      "late_trip_is_no_witness",
+      "trip",
+      "not is_late or not exists (select 1 from witness where trip_id = trip.id)",
+    ),
   ]
 }

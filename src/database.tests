@@ -300,13 +300,15 @@ fn repaid_trip(
   ridden: (Int, Int),
   effect: Effect,
   verdict: Str = "assigned",
+  is_late: Bool = false,
 ) -> sql.Statement {
   """
     with ride as (
       insert into trip (volunteer_id, survey_id, boarded_at, alighted_at, fare, stops, covered_start,
-        covered_end, ridden_start, ridden_end, reported_legs, credited_legs, verdict)
+        covered_end, ridden_start, ridden_end, reported_legs, credited_legs, verdict, is_late)
       select volunteer_id, survey_id, {ended_at - 1us}, {ended_at}, 1, array['A', 'X'], {ridden.0},
-        {ridden.1}, {ridden.0}, {ridden.1}, array[]::bigint[], array[]::bigint[], {verdict}
+        {ridden.1}, {ridden.0}, {ridden.1}, array[]::bigint[], array[]::bigint[], {verdict},
+        {is_late}
       from assignment returning *),
     repaid as (insert into repayment select id, volunteer_id, fare from ride),
     struck as (
@@ -382,6 +384,31 @@ test "an assignment lasts while a leg is left, and repays one ride for each, and
   })
 }
 
+test "a late trip is an assigned ride from the 30 minutes after its band, and is no witness" {
+  with_server(() => {
+    (ama, survey) = (new_person("Ama"), morning_survey("ABC"))
+    ten = assigned_at(ama.is_sent(survey, "A", "C")).round_down(1h) + 1h
+    first = Effect { strikes: [0] }
+
+    // These trips end a microsecond after they begin.
+    for boarded_at in [ten - 1us, ten + 30m, ten + 5h, ten + 19h] {
+      expect refusal(repaid_trip(boarded_at + 1us, (0, 1), first, is_late: true))
+        .contains("trip_is_in_its_band")
+    }
+
+    expect refusal(repaid_trip(ten + 1us, (0, 1), first)).contains("trip_is_in_its_band")
+    expect refusal(repaid_trip(ten + 1us, (0, 1), Effect {}, "needed", is_late: true))
+      .contains("late_trip_is_assigned")
+    expect refusal(repaid_trip(ten + 1us, (0, 1), first, is_late: true)) == "it was accepted"
+    expect refusal(repaid_trip(ten + 30m, (1, 2), Effect { strikes: [1] }, is_late: true))
+      == "it was accepted"
+
+    expect refusal("update trip set is_late = false").contains("lateness_is_final")
+    expect refusal("insert into witness select 1, 0, volunteer_id, id, 2 from trip limit 1")
+      .contains("late_trip_is_no_witness")
+  })
+}
+
 test "the server saves the stretch that a trip covered, and that doesn't change" {
   with_server(() => {
     _ = new_person("Ama").rides(morning_survey("ABCDE"), "XCD")
@@ -418,10 +445,21 @@ const first_release_rows: Sql = """
   insert into assignment values (default, 2, 1, 0, 1, 'A', 'B', now(), 'ridden', 1)
   """
 
+// Starts the server on the first release's tables, which hold these rows. On the simulated network
+// the later migrations take over the 10 s that `autostart` would wait.
+fn with_upgrade(inserts: [Sql], scene: fn()) {
+  test_db.run(main.main, Migrations.steps[..17], autostart: false, inserts: inserts, () => {
+    scenarios.start([])
+    expect scenarios.becomes_true(30s, () => admin().get("/healthz").end is :status(200))
+    scene()
+  })
+}
+
 test "the first release's trips keep the later rules, and their fares can still be corrected" {
-  test_db.run(main.main, Migrations.steps[..17], inserts: [first_release_rows], () => {
+  with_upgrade([first_release_rows], () => {
     token = admin().post("/accounts/2/token", "").text_at("token")
     ama = scenarios.as_user("Ama").with_header("authorization", "Bearer {token}")
+    expect ama.get("/trips/1").json_at("is_late") == "false"
     expect ama.put("/trips/1/fare", `{"fare":5}`).status() == 200
     expect admin().post("/payouts", `{"volunteer_id":2}`).json_at("total") == "5.00"
     expect refusal("update trip set covered_start = 0").contains("covered_stretch_is_final")
@@ -434,7 +472,7 @@ test "stored assignments keep their status, and only ridden ones have no legs le
       (default, 2, 1, 0, 2, 'A', 'C', now(), 'pending', null)
     """
 
-  test_db.run(main.main, Migrations.steps[..17], inserts: [first_release_rows, others], () => {
+  with_upgrade([first_release_rows, others], () => {
     expect legs_left() == ["ridden []", "withdrawn [1]", "pending [0,1]"]
 
     token = admin().post("/accounts/2/token", "").text_at("token")
@@ -462,7 +500,7 @@ test "what an earlier release stored belongs to version 1, and follows a correct
       array[]::bigint[], array[]::bigint[], 'not_needed')
     """
 
-  test_db.run(main.main, Migrations.steps[..17], inserts: [first_release_rows, others], () => {
+  with_upgrade([first_release_rows, others], () => {
     expect admin().get("/routes/1?version=1").json_at("spellings") == "[]"
     expect admin().get("/surveys/1").json_at("legs.1.witnesses") == "[2]"
 
@@ -489,7 +527,7 @@ test "a token that an earlier release stored for the admin is ended, and no othe
     insert into account (name, role, token_hash) values ('Ama', 'volunteer', 'second')
     """
 
-  test_db.run(main.main, Migrations.steps[..17], inserts: [tokens], () => {
+  with_upgrade([tokens], () => {
     expect test_db.rows("select name from account where token_hash is not null") == [[some("Ama")]]
     expect refusal("update account set token_hash = 'third' where id = 1")
       .contains("admin_has_no_stored_token")

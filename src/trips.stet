@@ -33,6 +33,7 @@ data Trip is Json, Row {
   survey_id: Int,
   boarded_at: Moment,
   alighted_at: Moment,
+  is_late: Bool,
   fare: Fare,
   stops: List<Text>,
   route_version: Int,
