@@ -38,7 +38,7 @@ fn correct_route(coordinator: Coordinator, edit tx: Tx, id: Int, correction: Cor
   after
 }
 
-data StoredTrip is Row { id: Int, volunteer_id: Int, stops: List<Text> }
+data StoredTrip is Row { id: Int, volunteer_id: Int, is_late: Bool, stops: List<Text> }
 
 // This many of the longest trips are read well within a request's limits on memory and CPU time.
 const batch_size = 50
@@ -60,11 +60,15 @@ fn rework(coordinator: Coordinator, edit tx: Tx, survey: Survey, before: Route, 
       "select * from {trips} where id = any({batch}) order by volunteer_id, id"
     ) {
       keys = route.keys_of(trip.stops)
-      sent.push(Sent {
-        trip_id: trip.id,
-        volunteer_id: trip.volunteer_id,
-        legs: alignment.reported_legs(route.keys, keys),
-      })
+
+      // A late trip began in another band, so it's no witness in this one.
+      if not trip.is_late {
+        sent.push(Sent {
+          trip_id: trip.id,
+          volunteer_id: trip.volunteer_id,
+          legs: alignment.reported_legs(route.keys, keys),
+        })
+      }
 
       ridden.push(hops.Ridden { volunteer_id: trip.volunteer_id, stops: take trip.stops, keys })
     }

@@ -3,12 +3,14 @@
 import ./alignment {
   Misfit, Stretch, covers_leg, ends_before_it_begins, fits, has_no_repeats, lists_leg, rides_leg,
 }
+import ./bands { Band }
 import ./coverage { Coverage }
 import ./fares { Promise, Verdict }
 import ./names
 
-// `listed` has the keys of its stops, as the route's latest version reads them.
-pub data Report { rider_id: Int, listed: List<Text>, ended_at: Moment }
+// `band` is the one in which its rider boarded. `listed` has the keys of its stops, as the route's
+// latest version reads them.
+pub data Report { rider_id: Int, band: Band, listed: List<Text>, ended_at: Moment }
 
 // The rider's pending assignment. `expected` has the keys of the stops that it was made with, and
 // `listed` those of the trip's stops, matched to them.
@@ -17,6 +19,7 @@ pub data Assigned { promise: Promise, expected: List<Text>, listed: List<Text> }
 // How the trip's survey stands. `expected` has the keys of the latest version's stops, and
 // `is_order_open` says whether an order counts as open for this trip.
 pub data Standing {
+  band: Band,
   expected: List<Text>,
   coverage: Coverage,
   assigned: Assigned?,
@@ -50,7 +53,9 @@ spec fn meets_promise(report: Report, standing: Standing) -> Bool {
 }
 
 spec fn earns_credit(report: Report, standing: Standing, leg: Int) -> Bool {
-  lists_leg(standing.expected, report.listed, leg) and standing.coverage.needs(leg, report.rider_id)
+  report.band == standing.band
+    and lists_leg(standing.expected, report.listed, leg)
+    and standing.coverage.needs(leg, report.rider_id)
 }
 
 spec fn has_stretches_of(judged: Judgment, expected: [Text], listed: [Text]) -> Bool {
@@ -115,7 +120,14 @@ pub fn judge(report: Report, standing: Standing) -> Judgment {
   }
 
   reported_legs = alignment.reported_legs(standing.expected, report.listed)
-  credited_legs = standing.coverage.credits(reported_legs, report.rider_id)
+
+  // A leg's two witnesses have to be of one band, so a late trip can't be either.
+  credited_legs: List<Int> = if report.band == standing.band {
+    standing.coverage.credits(reported_legs, report.rider_id)
+  } else {
+    []
+  }
+
   ride = fares.Ride {
     covered,
     ridden,
@@ -141,6 +153,12 @@ pub fn is_assigned(report: Report, standing: Standing) -> Bool {
   if judged.verdict != :assigned { return false }
   not names.has_repeats(report.listed)
     or (not names.has_repeats(sent.listed) and alignment.misfit(sent.expected, sent.listed) is none)
+}
+
+// For a trip that began within a band's grace. `ended` is that band's survey, and `boarded` is the
+// next band's, if it was ordered.
+pub fn is_late(report: Report, ended: Standing, boarded: Standing?) -> Bool {
+  is_assigned(report, ended) and not (boarded is some(own) and is_assigned(report, own))
 }
 
 // A trip that lists or rides a leg that's left of its rider's assignment, and doesn't end before it

@@ -1,4 +1,4 @@
-// Finds a survey's witnesses from all of its trips, whatever they were credited with at the time.
+// Finds a survey's witnesses from its trips that aren't late, whatever they were credited with.
 
 // A stored trip, with the legs that it lists of the route's latest version.
 pub data Sent { trip_id: Int, volunteer_id: Int, legs: List<Int> }

@@ -11,8 +11,8 @@ import server/verbs { Verbs }
 import ./access { Trips, Volunteer }
 import ./alignment { Misfit }
 import ./assignments
-import ./bands
-import ./fares { Fare, Verdict }
+import ./bands { Band }
+import ./fares { Fare, Promise, Verdict }
 import ./hops
 import ./itinerary { Itinerary }
 import ./judging { Assigned, Judgment, Report, Standing }
@@ -67,22 +67,12 @@ fn submit_trip(rider: Volunteer, edit tx: Tx, new: NewTrip) -> Created<Trip> {
   now = Clock.now()
   check_times(new.boarded_at, new.alighted_at, now)
   check_quota(rider, edit tx)
-  band = bands.band_at(new.boarded_at)
-  survey = surveys.ordered_before(edit tx, new.route_id, new.direction, band, new.alighted_at)
-    else fail error.new(
-      422,
-      "No order had asked for this route, direction and time band.",
-      code: "not_ordered",
-    )
+  Placed { survey, route, report, standing } = place(rider, edit tx, new, now) else fail error.new(
+    422,
+    "No order had asked for this route, direction and time band.",
+    code: "not_ordered",
+  )
 
-  route = survey.itinerary(edit tx, survey.route_version)
-  report = Report {
-    rider_id: rider.id,
-    listed: route.keys_of(new.stops),
-    ended_at: new.alighted_at,
-  }
-
-  standing = standing_of(rider, edit tx, survey, route, new, now)
   judged = judge_or_refuse(report, standing)
   stretch_version = standing.assigned?.promise.route_version else survey.route_version
 
@@ -90,11 +80,11 @@ fn submit_trip(rider: Volunteer, edit tx: Tx, new: NewTrip) -> Created<Trip> {
   inserted = tx.execute_one<Trip>("""
     insert into {access.own_trips(rider)}
       (survey_id, boarded_at, alighted_at, fare, stops, stretch_version, covered_start, covered_end,
-        ridden_start, ridden_end, route_version, reported_legs, credited_legs, verdict)
+        ridden_start, ridden_end, route_version, reported_legs, credited_legs, verdict, is_late)
     values ({survey.id}, {new.boarded_at}, {new.alighted_at}, {new.fare}, {stops}::text[],
       {stretch_version}, {judged.covered?.start}, {judged.covered?.end}, {judged.ridden?.start},
       {judged.ridden?.end}, {survey.route_version}, {judged.reported_legs}::bigint[],
-      {judged.credited_legs}::bigint[], {judged.verdict})
+      {judged.credited_legs}::bigint[], {judged.verdict}, {report.band != survey.band})
     returning *
     """) catch e {
     fail explain_overlap(e)
@@ -152,25 +142,56 @@ fn repeated_stop() -> error.Error {
   error.with_field(reason, "stops")
 }
 
-fn standing_of(
+// A trip in one survey, with all that judging it there needs.
+data Placed { survey: Survey, route: Itinerary, report: Report, standing: Standing }
+
+// A trip goes in the band in which its rider boarded, unless it's late.
+fn place(rider: Volunteer, edit tx: Tx, new: NewTrip, now: Moment) -> Placed? {
+  boarded = new.survey_in(edit tx, bands.band_at(new.boarded_at)).map(survey => {
+    place_in(rider, edit tx, survey, assignments.promise_to(rider, edit tx, survey.id), new, now)
+  })
+
+  band = bands.just_ended(new.boarded_at) else return boarded
+  survey = new.survey_in(edit tx, band) else return boarded
+  promise = assignments.promise_to(rider, edit tx, survey.id) else return boarded
+  ended = place_in(rider, edit tx, survey, promise, new, now)
+  if judging.is_late(ended.report, ended.standing, boarded?.standing) { ended } else { boarded }
+}
+
+fn NewTrip.survey_in(self, edit tx: Tx, band: Band) -> Survey? {
+  surveys.ordered_before(edit tx, @route_id, @direction, band, @alighted_at)
+}
+
+fn place_in(
   rider: Volunteer,
   edit tx: Tx,
   survey: Survey,
-  route: Itinerary,
+  pending: Promise?,
   new: NewTrip,
   now: Moment,
-) -> Standing {
-  assigned = assignments.promise_to(rider, edit tx, survey.id).map(promise => {
+) -> Placed {
+  route = survey.itinerary(edit tx, survey.route_version)
+  report = Report {
+    rider_id: rider.id,
+    band: bands.band_at(new.boarded_at),
+    listed: route.keys_of(new.stops),
+    ended_at: new.alighted_at,
+  }
+
+  assigned = pending.map(promise => {
     made_with = survey.itinerary(edit tx, promise.route_version)
     Assigned { promise, expected: made_with.keys, listed: made_with.matched_keys(route, new.stops) }
   })
 
-  Standing {
+  standing = Standing {
+    band: survey.band,
     expected: route.keys,
     coverage: survey.coverage(edit tx),
     assigned,
     is_order_open: survey.has_order_for_trip(edit tx, new.boarded_at, new.alighted_at, now),
   }
+
+  Placed { survey, route, report, standing }
 }
 
 // A trip that doesn't fit isn't saved, so its rider can put it right and send it again.

@@ -1,0 +1,190 @@
+// An assigned rider may board up to 30 minutes after their band has ended.
+import keys
+import time
+import server/scenarios { Reply, checkpoint, move_clock }
+import ./scene {
+  MorningSurvey, Person, Ride, admin, draft, morning_survey, new_order, new_payout, new_person,
+  take_ride, with_server,
+}
+
+with scenarios
+with Keys, KeyChecks = scene.fake_keys()
+
+// Moves the clock on to the next time that it's this time of day.
+fn wait_until(clock: Str) -> Moment {
+  now = Moment.from_ms(checkpoint().at)
+  today = time.date(now).at(time.TimeOfDay.parse(clock) else panic("that's a time"))
+  then = if today < now - 1m { today + 24h } else { today }
+  move_clock(max(then - now, 0s))
+  then
+}
+
+// A ride of ten minutes. This moves the clock to its end.
+fn ride_at(clock: Str, survey: MorningSurvey, letters: Str) -> Ride {
+  boarded_at = wait_until(clock)
+  Ride { ..take_ride(survey, letters, 10m), boarded_at, alighted_at: boarded_at + 10m, fare: 6 }
+}
+
+fn ordered(route_id: Int, band: Str) -> MorningSurvey {
+  order = new_order(route_id, [("outbound", band)])
+  MorningSurvey { route_id, id: order.int_at("surveys.0.id"), order_id: order.int_at("id") }
+}
+
+fn others_finish(clock: Str, survey: MorningSurvey) {
+  ride = ride_at(clock, survey, "ABCDE")
+  for name in ["Kofi", "Esi"] {
+    expect judged(new_person(name).submits(ride)) == "needed in 1"
+  }
+}
+
+// Ama is assigned all of survey 1, which is the morning's.
+fn assign_ama() -> (Person, MorningSurvey) {
+  (ama, survey) = (new_person("Ama"), morning_survey("ABCDE"))
+  _ = wait_until("08:00:00")
+  expect ama.is_sent(survey, "A", "E").status() == 201
+  (ama, survey)
+}
+
+fn start() -> (Person, MorningSurvey) {
+  (ama, survey) = assign_ama()
+  others_finish("08:30:00", survey)
+  (ama, survey)
+}
+
+// A trip's verdict and survey, or why it was refused.
+fn judged(trip: Reply) -> Text {
+  if trip.status() >= 400 { return "{trip.status()} {trip.text_at("code")}" }
+  lateness = if trip.json_at("is_late") == "true" { ", late" } else { "" }
+  "{trip.text_at("verdict")} in {trip.int_at("survey_id")}{lateness}"
+}
+
+fn progress(rider: Person) -> List<Text> {
+  page = rider.client.get("/assignments")
+  List.filled_by(page.int_at("items.size"), at => {
+    "{page.text_at("items.{at}.status")} {page.json_at("items.{at}.legs_left")}"
+  })
+}
+
+fn repayment_count(rider: Person) -> Int { rider.client.get("/repayments").int_at("items.size") }
+
+test "a late trip is its assignment's ride, and is repaid" {
+  with_server(() => {
+    (ama, survey) = start()
+    ride = ride_at("10:10:00", survey, "ABCDE")
+    trip = ama.submits(ride)
+    expect judged(trip) == "assigned in 1, late"
+    expect trip.text_at("boarded_at") == "2027-03-02T10:10:00.000Z"
+    expect ama.client.get("/trips/{trip.int_at("id")}").body == trip.body
+    expect progress(ama) == ["ridden []"]
+    expect ama.client.get("/assignments").int_at("items.0.trip_id") == trip.int_at("id")
+    expect new_payout(ama).json_at("total") == "6.00"
+    expect admin().get("/trips").json_at("items.0.is_late") == "false"
+  })
+}
+
+test "the grace runs from the band's end up to half past" {
+  (clock, outcome, left) = each(
+    ("09:59:59", "assigned in 1", "ridden []"),
+    ("10:00:00", "assigned in 1, late", "ridden []"),
+    ("10:29:59", "assigned in 1, late", "ridden []"),
+    ("10:30:00", "422 not_ordered", "pending [0,1,2,3]"),
+  )
+
+  with_server(() => {
+    (ama, survey) = start()
+    expect judged(ama.submits(ride_at(clock, survey, "ABCDE"))) == outcome
+    expect progress(ama) == [left]
+  })
+}
+
+test "there's only grace for a leg that's left" {
+  with_server(() => {
+    (ama, survey) = start()
+    expect judged(ama.submits(ride_at("09:45:00", survey, "ABC"))) == "assigned in 1"
+    expect progress(ama) == ["pending [2,3]"]
+    expect judged(ama.submits(ride_at("10:00:00", survey, "AB"))) == "422 not_ordered"
+    expect judged(ama.submits(ride_at("10:15:00", survey, "CDE"))) == "assigned in 1, late"
+    expect progress(ama) == ["ridden []"] and repayment_count(ama) == 2
+  })
+}
+
+test "a late trip can be the spare ride, once" {
+  with_server(() => {
+    (ama, survey) = start()
+    expect judged(ama.submits(ride_at("10:00:00", survey, "AX"))) == "assigned in 1, late"
+    expect progress(ama) == ["pending [0,1,2,3]"]
+    expect judged(ama.submits(ride_at("10:15:00", survey, "AX"))) == "422 not_ordered"
+  })
+}
+
+test "there's no grace without a pending assignment in that direction" {
+  with_server(() => {
+    (ama, survey) = start()
+    ride = ride_at("10:05:00", survey, "ABC")
+    expect judged(new_person("Yaw").submits(ride)) == "422 not_ordered"
+    inbound = Ride { ..ride, direction: "inbound", stops: scene.stops("EDC") }
+    expect judged(ama.submits(inbound)) == "422 not_ordered"
+
+    _ = wait_until("10:16:00")
+    expect ama.client.post("/assignments/1/withdraw", "").status() == 200
+    expect judged(ama.submits(ride_at("10:20:00", survey, "ABC"))) == "422 not_ordered"
+  })
+}
+
+test "an assignment in the band of boarding comes first" {
+  with_server(() => {
+    (ama, survey) = start()
+    _ = wait_until("09:00:00")
+    _ = ama.is_sent(ordered(survey.route_id, "midday"), "A", "C")
+    expect judged(ama.submits(ride_at("10:00:00", survey, "ABC"))) == "assigned in 2"
+    expect progress(ama) == ["pending [0,1,2,3]", "ridden []"]
+    expect judged(ama.submits(ride_at("10:15:00", survey, "CDE"))) == "assigned in 1, late"
+    expect progress(ama) == ["pending [0,1]", "ridden []"]
+  })
+}
+
+test "the night has grace after it, and none before" {
+  with_server(() => {
+    (ama, night) = (new_person("Ama"), ordered(scene.new_route("ABCDE"), "night"))
+    _ = wait_until("19:00:00")
+    _ = ama.is_sent(night, "A", "E")
+    expect judged(ama.submits(ride_at("19:45:00", night, "ABC"))) == "422 not_ordered"
+    others_finish("21:00:00", night)
+    expect judged(ama.submits(ride_at("05:20:00", night, "ABC"))) == "assigned in 1, late"
+    expect progress(ama) == ["pending [2,3]"]
+  })
+}
+
+test "a late trip goes by the stops that were assigned" {
+  with_server(() => {
+    (ama, survey) = start()
+    _ = wait_until("09:00:00")
+    draft("ZABC").corrects(survey)
+    trip = ama.submits(ride_at("10:10:00", survey, "CDE"))
+    expect judged(trip) == "assigned in 1, late" and trip.int_at("route_version") == 2
+    expect progress(ama) == ["pending [0,1]"]
+  })
+}
+
+test "a late trip confirms no leg of a band that its rider didn't board in" {
+  with_server(() => {
+    (ama, survey) = assign_ama()
+    midday = ordered(survey.route_id, "midday")
+    _ = new_person("Kofi").submits(ride_at("08:30:00", survey, "ABC"))
+    trip = ama.submits(ride_at("10:10:00", survey, "ABCDX"))
+    expect judged(trip) == "assigned in 1, late"
+    expect trip.json_at("reported_legs") == "[0,1,2]" and trip.json_at("credited_legs") == "[]"
+
+    // Nor does it once a correction has worked the witnesses out again.
+    for is_corrected in [false, true] {
+      if is_corrected { draft("ABCDY").corrects(survey) }
+      for (id, expected) in [(survey.id, "[3] [3] [] []"), (midday.id, "[] [] [] []")] {
+        shown = admin().get("/surveys/{id}")
+        expect List.filled_by(4, at => shown.json_at("legs.{at}.witnesses")).join(" ") == expected
+      }
+
+      expect admin().get("/surveys/{survey.id}/detours").json_at("items")
+        == `[{"from":"D","to":"X","volunteers":1}]`
+    }
+  })
+}
