@@ -1,5 +1,6 @@
 // An assigned rider may board up to 30 minutes after their band has ended.
 import keys
+import tasks
 import time
 import server/scenarios { Reply, checkpoint, move_clock }
 import ./scene {
@@ -77,6 +78,7 @@ test "a late trip is its assignment's ride, and is repaid" {
     expect ama.client.get("/trips/{trip.int_at("id")}").body == trip.body
     expect progress(ama) == ["ridden []"]
     expect ama.client.get("/assignments").int_at("items.0.trip_id") == trip.int_at("id")
+    expect judged(ama.submits(ride)) == "409 same_ride"
     expect new_payout(ama).json_at("total") == "6.00"
     expect admin().get("/trips").json_at("items.0.is_late") == "false"
   })
@@ -186,5 +188,83 @@ test "a late trip confirms no leg of a band that its rider didn't board in" {
       expect admin().get("/surveys/{survey.id}/detours").json_at("items")
         == `[{"from":"D","to":"X","volunteers":1}]`
     }
+  })
+}
+
+test "a late trip that's sent again is the same ride, whatever has changed since" {
+  (letters, is_midday_ordered) = (each("ABCDE", "CDE", "CX"), each(false, true))
+  with_server(() => {
+    (ama, survey) = start()
+    if is_midday_ordered { _ = ordered(survey.route_id, "midday") }
+    ride = ride_at("10:10:00", survey, letters)
+    expect judged(ama.submits(ride)) == "assigned in 1, late"
+    expect judged(ama.submits(ride)) == "409 same_ride"
+
+    _ = ama.client.post("/assignments/1/withdraw", "")
+    expect judged(ama.submits(Ride { ..ride, boarded_at: ride.boarded_at + 1m })) == "409 same_ride"
+    draft("PQ").corrects(survey)
+    expect judged(ama.submits(Ride { ..ride, fare: 7 })) == "409 same_ride"
+    expect repayment_count(ama) == 1
+  })
+}
+
+test "other trips at the time of a late one are refused as they always were" {
+  with_server(() => {
+    (ama, survey) = start()
+    ride = ride_at("10:10:00", survey, "ABCDE")
+    expect judged(ama.submits(ride)) == "assigned in 1, late"
+    _ = wait_until("11:00:00")
+    for other in [
+      Ride { ..ride, direction: "inbound" },
+      Ride { ..ride, route_id: scene.new_route("ABCDE") },
+      Ride { ..ride, boarded_at: ride.alighted_at, alighted_at: ride.alighted_at + 1m },
+      Ride { ..ride, boarded_at: ride.boarded_at - 1m, alighted_at: ride.boarded_at },
+    ] {
+      expect judged(ama.submits(other)) == "422 not_ordered"
+    }
+
+    expect judged(new_person("Yaw").submits(ride)) == "422 not_ordered"
+    _ = ordered(survey.route_id, "midday")
+    backward = Ride { ..ride, alighted_at: ride.alighted_at + 41m, stops: ["B", "A"] }
+    expect judged(ama.submits(backward)) == "422 wrong_direction"
+  })
+}
+
+// ## Races
+
+test "when a late trip is sent twice at once, it's taken once" {
+  with_server(() => {
+    (ama, survey) = start()
+    ride = ride_at("10:10:00", survey, "ABCDE")
+    replies = simulate(only: [], () => tasks.map_index(2, _ => ama.submits(ride)))
+    expect replies.map(reply => judged(reply)).sorted() == ["409 same_ride", "assigned in 1, late"]
+    expect repayment_count(ama) == 1
+  })
+}
+
+test "when two rides that meet both bands' assignments are sent at once, each counts toward one" {
+  with_server(() => {
+    (ama, survey) = start()
+    _ = ama.is_sent(ordered(survey.route_id, "midday"), "A", "C")
+    rides = [ride_at("10:00:00", survey, "ABC"), ride_at("10:15:00", survey, "ABC")]
+    replies = simulate(only: [], () => tasks.map_index(2, i => ama.submits(rides[i])))
+    expect replies.map(reply => judged(reply)).sorted() == ["assigned in 1, late", "assigned in 2"]
+    expect progress(ama) == ["pending [2,3]", "ridden []"] and repayment_count(ama) == 2
+  })
+}
+
+test "a ride that's sent as its rider withdraws is late only if it strikes its legs off" {
+  with_server(() => {
+    (ama, survey) = start()
+    ride = ride_at("10:10:00", survey, "ABC")
+    (trip, _) = simulate(only: [], () => {
+      tasks.all(() => ama.submits(ride), () => ama.client.post("/assignments/1/withdraw", ""))
+    })
+
+    expect (judged(trip), progress(ama)[0], repayment_count(ama)) is (
+      "assigned in 1, late",
+      "withdrawn [2,3]",
+      1,
+    ) | ("422 not_ordered", "withdrawn [0,1,2,3]", 0)
   })
 }

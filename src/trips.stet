@@ -67,13 +67,17 @@ fn submit_trip(rider: Volunteer, edit tx: Tx, new: NewTrip) -> Created<Trip> {
   now = Clock.now()
   check_times(new.boarded_at, new.alighted_at, now)
   check_quota(rider, edit tx)
-  Placed { survey, route, report, standing } = place(rider, edit tx, new, now) else fail error.new(
-    422,
-    "No order had asked for this route, direction and time band.",
-    code: "not_ordered",
-  )
 
-  judged = judge_or_refuse(report, standing)
+  // A late trip has used up what made it late, so it may be refused here if it's sent again.
+  Placed { survey, route, report, standing } = place(rider, edit tx, new, now) else {
+    fail if late_trips_during(rider, edit tx, new).is_empty() { not_ordered() } else { same_ride() }
+  }
+
+  judged = judge_or_refuse(report, standing) catch e {
+    is_again = late_trips_during(rider, edit tx, new).any(late => late.stops == new.stops)
+    fail if is_again { same_ride() } else { e }
+  }
+
   stretch_version = standing.assigned?.promise.route_version else survey.route_version
 
   stops: List<Text> = new.stops
@@ -194,6 +198,21 @@ fn place_in(
   Placed { survey, route, report, standing }
 }
 
+// Returns the rider's late trips that overlap this one, on its route and in the same grace.
+fn late_trips_during(rider: Volunteer, edit tx: Tx, new: NewTrip) -> List<Trip> {
+  band = bands.just_ended(new.boarded_at) else return []
+  tx.all<Trip>("""
+    select trip.* from {access.own_trips(rider)} join {access.surveys()} on survey.id = trip.survey_id
+    where trip.is_late and trip.boarded_at < {new.alighted_at} and {new.boarded_at} < trip.alighted_at
+      and survey.route_id = {new.route_id} and survey.direction = {new.direction}
+      and survey.band = {band}
+    """)
+}
+
+fn not_ordered() -> error.Error {
+  error.new(422, "No order had asked for this route, direction and time band.", code: "not_ordered")
+}
+
 // A trip that doesn't fit isn't saved, so its rider can put it right and send it again.
 fn explain_misfit(misfit: Misfit) -> error.Error {
   match misfit {
@@ -203,7 +222,10 @@ fn explain_misfit(misfit: Misfit) -> error.Error {
 }
 
 fn explain_overlap(take e: error.Error) -> error.Error {
-  if e.cause != :duplicate("one_ride_at_a_time") { return e }
+  if e.cause == :duplicate("one_ride_at_a_time") { same_ride() } else { e }
+}
+
+fn same_ride() -> error.Error {
   error.conflict("You've already submitted a ride at that time.", code: "same_ride")
 }
 
