@@ -15,7 +15,8 @@ type Rider = ama | kofi | yaw
 fn Rider.id(self) -> Int { Int(self) + 2 }
 
 // The route lists ABCD in both directions, so that a report that leaks between them shows. A
-// morning ride boards just before ten, and ends in the next band.
+// morning ride boards just before ten, and ends in the next band. A midday one boards within the
+// morning's grace.
 table Survey | direction: Str | band: Str | boards_at: Duration {
   morning    | "outbound"     | "morning" | 10h - 1s
   inbound    | "inbound"      | "morning" | 10h - 1s
@@ -125,7 +126,16 @@ table Part | start: Str | end: Str {
 // It tells the time by counting what has happened. Each ride is on the next day, and no order is
 // issued or closed during one.
 
-data Trip { rider: Rider, survey: Survey, path: Path, ended: Int, day: Int, had_order: Bool }
+data Trip {
+  rider: Rider,
+  survey: Survey,
+  path: Path,
+  ended: Int,
+  day: Int,
+  had_order: Bool,
+  is_late: Bool = false,
+}
+
 data Accepted { trip: Trip, fare: Int, verdict: Text, is_gathered: Bool = false }
 
 type Status = pending | ridden | withdrawn
@@ -151,9 +161,19 @@ data Model {
 }
 
 // Returns those who listed these two stops with none between, in the order that they first did.
-fn Model.witnesses(self, survey: Survey, hop: Str) -> List<Rider> {
+fn Model.riders(self, survey: Survey, hop: Str) -> List<Rider> {
   listing = @trips.filter(each => @lists(each.trip, survey, hop))
   Set.of(listing.map(each => each.trip.rider)).keys()
+}
+
+// Likewise, of the trips that began in the survey's band.
+fn Model.witnesses(self, survey: Survey, leg: Str) -> List<Rider> {
+  listing = @trips.filter(each => @attests(each.trip, survey, leg))
+  Set.of(listing.map(each => each.trip.rider)).keys()
+}
+
+fn Model.attests(self, trip: Trip, survey: Survey, leg: Str) -> Bool {
+  not trip.is_late and @lists(trip, survey, leg)
 }
 
 fn Model.lists(self, trip: Trip, survey: Survey, hop: Str) -> Bool {
@@ -165,8 +185,9 @@ fn Model.correct(edit self, version: Version) {
   for survey in Survey.all {
     for leg in version.legs() {
       for rider in @witnesses(survey, leg).first_items(2) {
-        at = @trips.find_where(each => each.trip.rider == rider and @lists(each.trip, survey, leg))
-          else panic("a witness listed the leg")
+        at = @trips.find_where(
+          each => each.trip.rider == rider and @attests(each.trip, survey, leg)
+        ) else panic("a witness listed the leg")
         if @trips[at].verdict == "not_needed" { @trips[at].verdict = "needed_later" }
       }
     }
@@ -233,6 +254,19 @@ fn Model.refusal(self, trip: Trip) -> Text? {
 }
 
 fn Model.submit(edit self, trip: Trip) -> Text {
+  late = Trip { ..trip, survey: :morning, is_late: true }
+  if @trips.any(other => other.trip == late) { return "409 same_ride" }
+  is_late = trip.survey == :midday and @would_assign(late) and not @would_assign(trip)
+  @judge(if is_late { late } else { trip })
+}
+
+// Leaves aside whether the ride has been sent before.
+fn Model.would_assign(self, trip: Trip) -> Bool {
+  var tried = Model { ..self, trips: [] }
+  tried.judge(trip) == "assigned"
+}
+
+fn Model.judge(edit self, trip: Trip) -> Text {
   if @refusal(trip) is some(refusal) { return refusal }
   if @trips.any(other => other.trip.rider == trip.rider and other.trip.ended == trip.ended) {
     return "409 same_ride"
@@ -335,7 +369,7 @@ fn Model.detours(self, survey: Survey) -> Text {
   var items = List<Text>()
   for origin in scene.stops(all_stops) {
     for next in scene.stops(all_stops) {
-      volunteers = @witnesses(survey, origin + next).size
+      volunteers = @riders(survey, origin + next).size
       if volunteers == 0 or @version.legs().has(origin + next) { continue }
       items.push(
         json.object().put("from", origin).put("to", next).put("volunteers", volunteers).finish()
@@ -352,7 +386,7 @@ data Way { stop: Text, is_expected: Bool, riders: List<Rider> }
 fn Model.ways(self, survey: Survey, stop: Str, side: Str) -> List<Way> {
   ways = scene.stops(all_stops).map(other => {
     hop = if side == "after" { "{stop}{other}" } else { "{other}{stop}" }
-    Way { stop: other, is_expected: @version.legs().has(hop), riders: @witnesses(survey, hop) }
+    Way { stop: other, is_expected: @version.legs().has(hop), riders: @riders(survey, hop) }
   })
 
   ways.filter(way => not way.riders.is_empty()).sorted_by(way => -way.riders.size)
@@ -560,6 +594,10 @@ fn World.expect_same_verdicts(self) {
   page = admin().get("/trips")
   expect List.filled_by(page.int_at("items.size"), at => page.text_at("items.{at}.verdict"))
     == @model.trips.map(each => copy each.verdict)
+  for at, each in @model.trips {
+    expect page.json_at("items.{at}.is_late") == "{each.trip.is_late}"
+    expect page.int_at("items.{at}.survey_id") == @surveys[Int(each.trip.survey)].id
+  }
 }
 
 fn World.expect_same_reports(self, survey: Survey) {
@@ -681,5 +719,21 @@ test "the server agrees with the model about each path, across each correction a
   for path in Path.all.reversed() { steps.push(:ride_together(:ama, :kofi, path)) }
   steps.push(:correct(:original))
   for path in Path.all { steps.push(:ride(:yaw, path)) }
+  compare(steps)
+}
+
+test "the server agrees with the model about each path in the grace, across each correction"
+    with scenarios {
+  set_time_limit(5m)
+  version = each(Version.all)
+  var steps: List<Step> = [:assign(:ama, :all), :assign(:kofi, :middle), :ride(:yaw, :whole)]
+
+  // Only Kofi is assigned in both bands, and the morning's order closes.
+  steps.extend([:close_or_reopen, :move_to(:midday), :assign(:kofi, :back), :correct(version)])
+  for path in Path.all.reversed() {
+    steps.extend([:ride_together(:kofi, :ama, path), :submit(0, path), :submit(1, :first)])
+  }
+
+  steps.push(:correct(:original))
   compare(steps)
 }
