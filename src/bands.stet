@@ -15,8 +15,21 @@ const grace = 30m
 
 // Returns the band whose grace this moment is in, if any.
 pub fn just_ended(moment: Moment) -> Band? {
+  claim if 0 <= moment.ms() <= time.max_millis { result == band_ended_at(time.time_of_day(moment)) }
+
   earlier = band_at(moment - grace)
   if earlier == band_at(moment) { none } else { earlier }
+}
+
+spec fn band_ended_at(clock: time.TimeOfDay) -> Band? {
+  if clock.minute >= 30 { return none }
+  match clock.hour {
+    10 => Band.morning
+    15 => Band.midday
+    20 => Band.evening
+    5 => Band.night
+    else => none
+  }
 }
 
 table band_of_hour(hour: time.Hour) -> Band {

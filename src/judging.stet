@@ -100,6 +100,9 @@ pub fn judge(report: Report, standing: Standing) -> Judgment {
     standing.assigned is some(sent) and sent.promise.has_spare_ride
   }
 
+  // No leg gets a witness who boarded in another band.
+  claim if succeeds and report.band != standing.band { result.credited_legs.is_empty() }
+
   // A trip may fit either list of stops. If it fits neither, the latest says why.
   claim succeeds
     == (fits(standing.expected, report.listed)
@@ -145,9 +148,21 @@ fn stretches(expected: [Text], listed: [Text]) -> (Stretch?, Stretch?) {
   (alignment.covered_stretch(expected, listed), alignment.ridden_stretch(expected, listed))
 }
 
+spec fn is_promised_ride(report: Report, standing: Standing) -> Bool {
+  meets_promise(report, standing)
+    and standing.assigned is some(sent)
+    and if names.has_repeats(report.listed) {
+      fits(sent.expected, sent.listed) and not names.has_repeats(sent.listed)
+    } else {
+      fits(sent.expected, sent.listed) or fits(standing.expected, report.listed)
+    }
+}
+
 // Whether the trip is accepted as its assignment's ride. It may name a stop twice, since a
 // correction may have made one stop out of two that its rider was sent between.
 pub fn is_assigned(report: Report, standing: Standing) -> Bool {
+  claim result == is_promised_ride(report, standing)
+
   sent = standing.assigned else return false
   judged = judge(report, standing) catch _ { return false }
   if judged.verdict != :assigned { return false }
@@ -158,7 +173,35 @@ pub fn is_assigned(report: Report, standing: Standing) -> Bool {
 // For a trip that began within a band's grace. `ended` is that band's survey, and `boarded` is the
 // next band's, if it was ordered.
 pub fn is_late(report: Report, ended: Standing, boarded: Standing?) -> Bool {
+  claim result
+    == (is_promised_ride(Report { ..report, band: ended.band }, ended)
+      and not (boarded is some(own) and is_promised_ride(report, own)))
+
   is_assigned(report, ended) and not (boarded is some(own) and is_assigned(report, own))
+}
+
+// A rider whose assignment would have repaid them had they boarded in time is repaid in whichever
+// survey the trip goes. If it's late, it strikes off just the legs that it would have.
+pub proof fn grace_costs_nothing(
+  report: Report,
+  in_time: Report,
+  ended: Standing,
+  boarded: Standing?,
+) {
+  require in_time == Report { ..report, band: ended.band }, is_assigned(in_time, ended)
+
+  claim if is_late(report, ended, boarded) {
+    judge(report, ended).verdict.is_repaid catch _ { false }
+  } else {
+    boarded is some(own) and (judge(report, own).verdict.is_repaid catch _ { false })
+  }
+
+  claim every leg: Int {
+    (judge(report, ended).struck_legs.has(leg)
+        == judge(in_time, ended).struck_legs.has(leg)) catch _ {
+      false
+    }
+  }
 }
 
 // A trip that lists or rides a leg that's left of its rider's assignment, and doesn't end before it
