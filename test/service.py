@@ -146,6 +146,35 @@ def largest_inputs():
     assert len(every_item(f"/surveys/{survey_id}/detours")) == 99 + 199
 
 
+def largest_late_trip():
+    stops = [chr(0x20000 + n) * 100 for n in range(200)]
+    route = {"name": "Late", "outbound": stops}
+    route_id = ok(ADMIN, "POST", "/routes", route)["id"]
+    survey_ids = {survey["band"]: survey["id"] for survey in new_order([route_id])["surveys"]}
+
+    # The ride began as the last band ended, whatever the time is now.
+    now = datetime.now(timezone.utc)
+    ended = dict(zip([10, 15, 20, 5], BANDS))
+    boarded_at = now.replace(minute=0, second=0, microsecond=0)
+    while boarded_at.hour not in ended:
+        boarded_at -= timedelta(hours=1)
+    survey_id = survey_ids[ended[boarded_at.hour]]
+    ride = {**trip(route_id, stops, now + timedelta(minutes=1)), "boarded_at": boarded_at.isoformat()}
+
+    riders = [new_volunteer(f"Kept waiting {n}") for n in range(4)]
+    for rider_id, _ in riders:
+        ok(ADMIN, "POST", "/assignments", {"volunteer_id": rider_id, "survey_id": survey_id})
+    with ThreadPoolExecutor(8) as pool:
+        replies = list(pool.map(lambda n: send(riders[n // 2][1], "POST", "/trips", ride, n % 2), range(8)))
+    assert [reply["code"] for status, reply in replies if status != 201] == ["same_ride"] * 4, replies
+
+    ok(ADMIN, "PUT", f"/routes/{route_id}", {**route, "version": 1})
+    trips = every_item(f"/trips?survey_id={survey_id}")
+    assert [(each["verdict"], each["is_late"]) for each in trips] == [("assigned", True)] * 4
+    assert [each["status"] for each in every_item(f"/assignments?survey_id={survey_id}")] == ["ridden"] * 4
+    assert {leg["status"] for leg in ok(ADMIN, "GET", f"/surveys/{survey_id}")["legs"]} == {"unreported"}
+
+
 def busy_correction():
     listed = [f"Stop {n}" for n in range(40)]
     real = listed[:20] + ["Lapaz"] + listed[20:]
@@ -199,6 +228,7 @@ try:
         wait_until_up(port)
     riders_race()
     largest_inputs()
+    largest_late_trip()
     busy_correction()
 finally:
     for server in servers:
