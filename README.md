@@ -3,7 +3,7 @@
 An HTTP service on Postgres for volunteers who map Accra's shared minibus routes. Coordinators order surveys and assign rides, and volunteers submit the stops that they passed. The service aligns each trip with the route, credits its legs and prepares the fare's repayment. It reports the stretches that are still unconfirmed, and the places where riders disagree. NOTES.md has the rules, and the choices made where SPEC.md is silent.
 
 ## Running it
-Build it with `stet release`, and give it an empty database in Postgres 14 or later. It creates its own tables, and any number of copies can share them. `HOST` and `PORT` change where it listens. A build from before routes had versions won't start on today's tables. Stop any that's still running before you correct a route or give one spellings, since it would misread those.
+Build it with `stet release`, and give it an empty database in Postgres 14 or later. It creates its own tables, and any number of copies can share them. `HOST` and `PORT` change where it listens. A build from before trips could be late won't start on today's tables. Stop any that's still running, since it gives no grace, and can't correct a route whose late trips would be witnesses. One from before routes had versions would also misread corrections and spellings.
 
     export DATABASE_URL=postgres://minibus@localhost/minibus
     export ADMIN_TOKEN=$(openssl rand -hex 16)  # signs in as the first coordinator
@@ -48,7 +48,7 @@ Every call needs a bearer token. Of trips, assignments, repayments and payouts, 
 | `POST /assignments` `{volunteer_id, survey_id, from?, to?}` | Coordinator | Assigns a stretch, and so promises to repay the first ride over each of its legs |
 | `GET /assignments` | Both | Shows each with its `legs_left`, and the `route_version` that it was made in. Filters by `survey_id`, and by a `status` of `pending`, `ridden` or `withdrawn` |
 | `POST /assignments/:id/withdraw` | Volunteer | Gives an assignment up, even part way. Its `legs_left` and what it has repaid stay as they are |
-| `POST /trips` `{route_id, direction, stops, boarded_at, alighted_at, fare}` | Volunteer | Submits a ride. The reply has its `reported_legs`, the `credited_legs` that needed it, the `route_version` that those refer to, and a `verdict`. `assigned`, `needed` and `needed_later` are repaid, and `not_needed` and `order_closed` aren't |
+| `POST /trips` `{route_id, direction, stops, boarded_at, alighted_at, fare}` | Volunteer | Submits a ride. The reply has its `reported_legs`, the `credited_legs` that needed it, the `route_version` that those refer to, `is_late` and a `verdict`. `assigned`, `needed` and `needed_later` are repaid, and `not_needed` and `order_closed` aren't |
 | `GET /trips`, `GET /trips/:id` | Both | Filters by `survey_id` |
 | `PUT /trips/:id/fare` `{fare}` | Volunteer | Corrects a fare that isn't in a payout yet |
 | `GET /repayments` | Both | Filters by `volunteer_id`, `payout_id` and `is_due` |
@@ -58,7 +58,9 @@ Every call needs a bearer token. Of trips, assignments, repayments and payouts, 
 
 An assignment's `legs_left` begin as every leg of its stretch, confirmed or not. Only its rider's trips change them, and none that ended before it was made. A trip *rides* the legs between its earliest and latest stops on the route, whichever way the bus went. If it rides any that are left, it's `assigned`, and they're struck off. A trip that boards or alights off the route also *covers* the next leg at that end. The first that covers a leg that's left and rides none is `assigned` too, as the assignment's one *spare ride*, and strikes nothing off. Once no leg is left, the assignment is `ridden`, and has the finishing trip's `trip_id`.
 
-Any other trip is `needed` if it's credited with a leg and an order counts as open for it. One counts if it's open when the trip is sent. So does one that was issued by the time the ride ended and closed after the rider boarded, if the trip is sent at most 48 hours after the ride ended. With no such order, the trip is `order_closed`.
+A trip is in the band in which its rider boarded, unless it's *late*. It's late if they boarded less than 30 minutes after a band ended, it would have been `assigned` had they boarded in that band, and it wouldn't be in the band in which they did. It's then that assignment's ride, with its `survey_id` and the times that were sent, whether or not the later band was ordered. It's repaid, and its stops count in the survey's detours and disagreements. But it's never credited with a leg or made a witness, since a leg is only confirmed by reports from one band.
+
+A trip that isn't `assigned` is `needed` if it's credited with a leg and an order counts as open for it. One counts if it's open when the trip is sent. So does one that was issued by the time the ride ended and closed after the rider boarded, if the trip is sent at most 48 hours after the ride ended. With no such order, the trip is `order_closed`.
 
 A spelling's `name` is read as its `stop`, in both directions, in old and new trips and in an assignment's `from` and `to`. Reports show the stop's own name. It's 422 `bad_spelling` if `stop` is on neither list, or if `name` is on either or is given twice.
 
@@ -75,11 +77,12 @@ A name has up to 100 characters, a route or a trip 200 stops, a route 400 spelli
 Two trips are the same ride if they're one volunteer's and their times overlap. Nothing can tell one ride that's sent as two halves from a change of bus, so each half can be repaid.
 
 ## How sure it is
-**Proved,** of the functions that decide. They judge one trip at a time, and are given a route's latest stops, a survey's witnesses, the stops and the legs left of a rider's pending assignment, and whether an order counts as open. Working those out, matching stops' names and spellings, and writing the reply's JSON are only tested. So are the other reasons to refuse a trip, even an assigned one: its times, its band, a stop that's listed twice, an overlap with another ride, and the limits above.
-- A trip reports a leg exactly when it lists the leg's two stops in order, with none between. It's credited with exactly those that are unconfirmed, and that its rider isn't a witness to already.
+**Proved,** of the functions that decide. They judge one trip at a time, and are given a route's latest stops, a survey's witnesses, the stops and the legs left of a rider's pending assignment, whether an order counts as open, and the bands of the trip and the survey. Working those out, matching stops' names and spellings, and writing the reply's JSON are only tested. So are the other reasons to refuse a trip, even an assigned one: its times, its band, a stop that's listed twice, an overlap with another ride, and the limits above.
+- A trip reports a leg exactly when it lists the leg's two stops in order, with none between. If its rider boarded in the survey's band, it's credited with exactly those that are unconfirmed, and that they aren't a witness to already. Otherwise it's credited with none.
 - A trip covers exactly the legs between its earliest and latest stops on the route, and the next leg at an end where it boarded or alighted away from the route. Its stops don't fit a version of the route exactly when they cover no leg, or end earlier on it than they began. It's refused for that exactly when they fit neither the latest version nor that of a pending assignment, and the reason is the latest's.
 - Going by the assignment's own stops, whatever the route has been corrected to, a trip strikes off exactly the legs that it rides, out of those left of a pending assignment that it didn't end before. It's judged `assigned`, and so repayable, exactly when it strikes one off, or covers one of those legs while the spare ride is unused, whatever has been confirmed or closed since. So no leg is struck off unpaid, and only the spare ride is `assigned` without striking one. Riding or listing a leg that's left is enough, unless the trip ends earlier on those stops than it began. That takes a route with no stop twice, which is checked as it's added or corrected. Any other trip is repayable exactly when it's credited with a leg and an order counts as open for it.
-- Given a survey's trips in order, and the legs that each lists, a correction picks as a leg's witnesses exactly the first trips of the first two different volunteers to list it. So there are two exactly when two volunteers did. Reading the trips, ordering them and saving the answer are only tested.
+- From 1970 to 9999, a band's grace is exactly the 30 minutes from its end. Given how the two bands' surveys stand, a trip in the grace is late exactly when it would be accepted as `assigned` in the band that ended, and not in the next. So if it would have been `assigned` in time, it's judged repayable in one or the other, and if it's late it strikes off the same legs. Finding those surveys, spotting a repeated stop and saving the trip in the survey that was chosen are only tested.
+- Given a survey's trips in order, and the legs that each lists, a correction picks as a leg's witnesses exactly the first trips of the first two different volunteers to list it. So there are two exactly when two volunteers did. Reading the trips, leaving out the late ones, ordering them and saving the answer are only tested.
 - A leg is shown as `confirmed` exactly when two different volunteers are its witnesses, as `unreported` when it has none, and otherwise as `needs_second_witness`. A survey shows every leg, under its own stops.
 - The unconfirmed stretches hold exactly the legs that aren't confirmed. They're on the route, in its order and named by its stops, and no two overlap or touch. An order `is_filled` exactly when every leg of its surveys is confirmed.
 - A volunteer's view of a survey is the same whoever the other riders were. For the other routes, that's only tested.
@@ -93,7 +96,8 @@ Two trips are the same ride if they're one volunteer's and their times overlap. 
 - A trip is judged `assigned` exactly when it struck a leg off, was a spare ride or finished an assignment. A leg is struck off once, by a trip that rode it, and an assignment has one spare ride, which covered a leg of its stretch. So it repays at most one ride per leg, plus one.
 - An assignment only becomes `ridden` when no leg is left, and doesn't change once it's ridden or withdrawn. It's never removed or given other terms.
 - In its own version of the route, a trip's witnesses are exactly the legs that it was credited with, which are among those that it reported, and they name its rider and its survey.
-- A new trip is in the band of its boarding time. Surveys never change, and a route only changes to its next version, while the last is kept as it was.
+- A new trip is in the band of its boarding time, or if it's late, in the band that ended less than 30 minutes before. A late trip is `assigned`, and is never a witness in any version of its route.
+- Surveys never change, and a route only changes to its next version, while the last is kept as it was.
 - A new trip or assignment refers to the route's latest version. The legs that a trip rides and covers go by the version of any pending assignment.
 - The admin's account has no stored token.
 
@@ -101,4 +105,4 @@ The database takes the server's word for which legs a trip's stops report, ride 
 
 **Checked by the compiler:** one module may read everyone's witnesses, and lists them only for a coordinator. One other may read everyone's hops.
 
-**Only tested:** which rows a caller may see and change, that only an account's newest token works, the limits on a volunteer, when a ride may be assigned, which orders count as open for a trip, that an assignment becomes `ridden` as soon as no leg is left, that a payout gathers every fare that qualifies, disagreements and detours, that a survey doesn't depend on the corrections in between, and races, crashes and retries. The tests compare the server with a plain model, and race two built copies on one database. They also check that no reply to a volunteer depends on who else rode, or on what they were paid.
+**Only tested:** which rows a caller may see and change, that only an account's newest token works, the limits on a volunteer, when a ride may be assigned, which orders count as open for a trip, that an assignment becomes `ridden` as soon as no leg is left, that a trip counts toward one assignment at most, that a late trip gets `same_ride` if it's sent again, that a payout gathers every fare that qualifies, disagreements and detours, that a survey doesn't depend on the corrections in between, and races, crashes and retries. The tests compare the server with a plain model, and race two built copies on one database. They also check that no reply to a volunteer depends on who else rode, or on what they were paid.
