@@ -77,16 +77,38 @@ A name has up to 100 characters, a route or a trip 200 stops, a route 400 spelli
 Two trips are the same ride if they're one volunteer's and their times overlap. Nothing can tell one ride that's sent as two halves from a change of bus, so each half can be repaid.
 
 ## How sure it is
-**Proved,** of the functions that decide. They judge one trip at a time, and are given a route's latest stops, a survey's witnesses, the stops and the legs left of a rider's pending assignment, whether an order counts as open, and the bands of the trip and the survey. Working those out, matching stops' names and spellings, and writing the reply's JSON are only tested. So are the other reasons to refuse a trip, even an assigned one: its times, its band, a stop that's listed twice, an overlap with another ride, and the limits above.
-- A trip reports a leg exactly when it lists the leg's two stops in order, with none between. If its rider boarded in the survey's band, it's credited with exactly those that are unconfirmed, and that they aren't a witness to already. Otherwise it's credited with none.
-- A trip covers exactly the legs between its earliest and latest stops on the route, and the next leg at an end where it boarded or alighted away from the route. Its stops don't fit a version of the route exactly when they cover no leg, or end earlier on it than they began. It's refused for that exactly when they fit neither the latest version nor that of a pending assignment, and the reason is the latest's.
-- Going by the assignment's own stops, whatever the route has been corrected to, a trip strikes off exactly the legs that it rides, out of those left of a pending assignment that it didn't end before. It's judged `assigned`, and so repayable, exactly when it strikes one off, or covers one of those legs while the spare ride is unused, whatever has been confirmed or closed since. So no leg is struck off unpaid, and only the spare ride is `assigned` without striking one. Riding or listing a leg that's left is enough, unless the trip ends earlier on those stops than it began. That takes a route with no stop twice, which is checked as it's added or corrected. Any other trip is repayable exactly when it's credited with a leg and an order counts as open for it.
-- From 1970 to 9999, a band's grace is exactly the 30 minutes from its end. Given how the two bands' surveys stand, a trip in the grace is late exactly when it would be accepted as `assigned` in the band that ended, and not in the next. So if it would have been `assigned` in time, it's judged repayable in one or the other, and if it's late it strikes off the same legs. Finding those surveys, spotting a repeated stop and saving the trip in the survey that was chosen are only tested.
-- Given a survey's trips in order, and the legs that each lists, a correction picks as a leg's witnesses exactly the first trips of the first two different volunteers to list it. So there are two exactly when two volunteers did. Reading the trips, leaving out the late ones, ordering them and saving the answer are only tested.
-- A leg is shown as `confirmed` exactly when two different volunteers are its witnesses, as `unreported` when it has none, and otherwise as `needs_second_witness`. A survey shows every leg, under its own stops.
-- The unconfirmed stretches hold exactly the legs that aren't confirmed. They're on the route, in its order and named by its stops, and no two overlap or touch. An order `is_filled` exactly when every leg of its surveys is confirmed.
-- A volunteer's view of a survey is the same whoever the other riders were. For the other routes, that's only tested.
-- Every route that writes is for coordinators alone, except submitting a trip, correcting its fare and withdrawing an assignment. Telling who is calling is only tested.
+**Proved,** of the functions that judge one trip or report on a survey. The proofs take what those functions are given on trust, so the work around them is only tested:
+- Finding the right surveys, their stops, legs and witnesses, a trip's band, the rider's pending assignment, and whether an order counts as open.
+- Matching names and spellings to stops. A stop that's renamed without a spelling is another stop, even for a rider who was assigned it.
+- Refusing a trip, even an assigned one, for its times, a survey that wasn't ordered, a repeated stop, an overlap with another ride, or the limits above.
+- Saving the answer, and writing the reply. The database checks much of what's saved, as listed further down.
+
+Of a trip:
+- It reports a leg exactly when it lists the leg's two stops in order, with none between.
+- It's credited with exactly the reported legs that are unconfirmed and don't have its rider as a witness already. If they boarded outside the survey's band, it's credited with none.
+- It rides exactly the legs between its earliest and latest stops on the route. It covers those, and the next leg at an end where it boarded or alighted off the route.
+- It *fits* a list of stops if it covers a leg, and doesn't end earlier on the list than it began. It's `off_route` or `wrong_direction` exactly when it fits neither the route's latest stops nor those of its rider's pending assignment. The latest stops decide which.
+- If it isn't `assigned`, it's judged repayable exactly when it's credited with a leg and an order counts as open. Whether an unpaid trip is `not_needed` or `order_closed` is only tested.
+
+Of a trip whose rider has a pending assignment, made by the time the ride ended. These go by the assignment's own stops, whatever has been confirmed, closed or corrected since:
+- An accepted trip strikes off exactly the legs that it rides, out of those that are left.
+- It's `assigned`, and so repayable, exactly when it strikes a leg off, or covers one that's left while the spare ride is unused.
+- So a trip that rides or lists a leg that's left is judged repayable, unless it ends earlier on those stops than it began. This relies on a route having no stop twice, which is checked as it's added or corrected.
+
+Of the grace:
+- It's exactly the 30 minutes from a band's end, on any date from 1970 to 9999.
+- A trip in the grace is late exactly when it would be accepted as `assigned` in the band that ended, and wouldn't in the next.
+- If it would have been `assigned` in time, it's judged repayable in one of those two bands. If it's late, it strikes off the same legs as it would have in time.
+
+Of a survey:
+- It shows each leg under its two stops. A leg is `confirmed` exactly when two different volunteers are its witnesses, `unreported` when it has none, and otherwise `needs_second_witness`.
+- Its unconfirmed stretches hold exactly the legs that aren't confirmed. They're in the route's order and named by its stops, and no two overlap or touch.
+- An order `is_filled` exactly when every leg of its surveys is confirmed.
+- A correction picks as a leg's witnesses the first two different volunteers to list it, each with their first trip that did. Reading the trips in order, leaving out the late ones and making a trip `needed_later` aren't proved.
+
+Of callers:
+- `GET /surveys/:id` shows a volunteer the same whoever the other riders were. For the other calls, that's only tested.
+- Every call that writes is for coordinators alone, except submitting a trip, correcting its fare and withdrawing an assignment. Telling who is calling, and whether they're a coordinator, is only tested.
 
 **Checked by the database on every write,** and tested:
 - A volunteer's trips never overlap in time. A trip is never removed, and only its fare changes, or its verdict from `not_needed` to `needed_later`. That happens exactly when it's a witness in a later version of its route.
