@@ -3,8 +3,8 @@ import keys
 import tasks
 import server/scenarios { Reply, move_clock }
 import ./scene {
-  Draft, MorningSurvey, Person, Ride, admin, draft, morning_survey, new_order, new_payout,
-  new_person, take_ride, with_server,
+  Draft, MorningSurvey, Person, Ride, admin, detours, draft, morning_survey, new_order, new_payout,
+  new_person, take_ride, with_server, witnesses,
 }
 
 with scenarios
@@ -16,18 +16,6 @@ fn start() -> (Person, Person, Person, MorningSurvey) {
 }
 
 fn with_bee() -> Draft { draft("ABCDE").spelled([("bee", "B")]) }
-
-fn witnesses(survey_id: Int) -> Text {
-  shown = admin().get("/surveys/{survey_id}")
-  List.filled_by(shown.int_at("legs.size"), at => shown.json_at("legs.{at}.witnesses")).join(" ")
-}
-
-fn detours(survey: MorningSurvey) -> List<Text> {
-  page = admin().get("/surveys/{survey.id}/detours")
-  List.filled_by(page.int_at("items.size"), at => {
-    ["from", "to", "volunteers"].map(field => page.text_at("items.{at}.{field}")).join(" ")
-  })
-}
 
 fn is_filled(survey: MorningSurvey) -> Bool {
   admin().get("/orders/{survey.order_id}").json_at("is_filled") == "true"

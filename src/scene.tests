@@ -119,6 +119,10 @@ pub fn Person.rides(self, survey: MorningSurvey, letters: Str) -> Reply {
   @submits(take_ride(survey, letters))
 }
 
+pub fn Person.takes_back(self, trip_id: Int) -> Reply {
+  @client.post("/trips/{trip_id}/withdraw", "")
+}
+
 // The admin assigns them the stretch.
 pub fn Person.is_sent(self, survey: MorningSurvey, start: Str, end: Str) -> Reply {
   who = json.object().put("volunteer_id", @id).put("survey_id", survey.id)
@@ -129,4 +133,16 @@ data Gathering is Json { volunteer_id: Int, max_fare: Amount? }
 
 pub fn new_payout(rider: Person, max_fare: Amount? = none) -> Reply {
   admin().post("/payouts", json.encode(Gathering { volunteer_id: rider.id, max_fare }))
+}
+
+pub fn witnesses(survey_id: Int) -> Text {
+  shown = admin().get("/surveys/{survey_id}")
+  List.filled_by(shown.int_at("legs.size"), at => shown.json_at("legs.{at}.witnesses")).join(" ")
+}
+
+pub fn detours(survey: MorningSurvey) -> List<Text> {
+  page = admin().get("/surveys/{survey.id}/detours")
+  List.filled_by(page.int_at("items.size"), at => {
+    ["from", "to", "volunteers"].map(field => page.text_at("items.{at}.{field}")).join(" ")
+  })
 }

@@ -1,0 +1,120 @@
+// A rider may take back a trip that has no repayment and has never been a witness.
+import keys
+import server/scenarios { Reply, move_clock }
+import ./scene {
+  Person, Ride, admin, detours, draft, morning_survey, new_payout, new_person, take_ride,
+  with_server, witnesses,
+}
+
+with scenarios
+with Keys, KeyChecks = scene.fake_keys()
+
+fn is_counted(reply: Reply) -> Bool {
+  reply.status() == 409 and reply.text_at("code") == "trip_counted"
+}
+
+test "a ride that was sent under the wrong route can be taken back, and repaid under the right one" {
+  with_server(() => {
+    (ama, kofi) = (new_person("Ama"), new_person("Kofi"))
+    right = morning_survey("Circle,Kaneshie,Odorkor,Mallam")
+    wrong = morning_survey("Circle,Achimota,Dome")
+    _ = ama.is_sent(right, "Circle", "Mallam")
+    ride = Ride { ..take_ride(wrong, "Circle,Kaneshie,Odorkor,Mallam"), fare: 6 }
+    slip = ama.submits(ride)
+    expect slip.text_at("verdict") == "not_needed" and detours(wrong).size == 3
+
+    id = slip.int_at("id")
+    withdrawn = ama.takes_back(id)
+    expect withdrawn.status() == 200 and withdrawn.body == slip.body
+    expect ama.takes_back(id).status() == 404 and admin().get("/trips/{id}").status() == 404
+    expect ama.client.put("/trips/{id}/fare", `{"fare":5}`).status() == 404
+    expect detours(wrong) == [] and ama.client.get("/trips").json_at("items") == "[]"
+
+    trip = ama.submits(Ride { ..ride, route_id: right.route_id })
+    expect trip.text_at("verdict") == "assigned" and trip.json_at("credited_legs") == "[0,1,2]"
+    expect ama.client.get("/assignments").text_at("items.0.status") == "ridden"
+    expect new_payout(ama).json_at("total") == "6.00"
+    expect is_counted(ama.takes_back(trip.int_at("id")))
+    expect kofi.takes_back(trip.int_at("id")).status() == 404
+  })
+}
+
+test "only its rider takes a trip back" {
+  with_server(() => {
+    (ama, kofi) = (new_person("Ama"), new_person("Kofi"))
+    id = ama.rides(morning_survey("ABC"), "AX").int_at("id")
+    expect kofi.takes_back(id).status() == 404
+    expect admin().post("/trips/{id}/withdraw", "").status() == 403
+    expect ama.takes_back(id).status() == 200
+  })
+}
+
+test "a volunteer counts for a detour until their last trip over it is taken back" {
+  with_server(() => {
+    (ama, kofi, survey) = (new_person("Ama"), new_person("Kofi"), morning_survey("ABCDE"))
+    for rider in [ama, ama, kofi] {
+      expect rider.rides(survey, "AXC").text_at("verdict") == "not_needed"
+    }
+
+    expect detours(survey) == ["A X 2", "X C 2"]
+    expect ama.takes_back(1).status() == 200 and detours(survey) == ["A X 2", "X C 2"]
+    expect ama.takes_back(2).status() == 200 and detours(survey) == ["A X 1", "X C 1"]
+
+    draft("AXCDE").corrects(survey)
+    expect witnesses(survey.id) == "[3] [3] [] []"
+    expect kofi.client.get("/trips/3").text_at("verdict") == "needed_later"
+    expect is_counted(kofi.takes_back(3))
+    expect ama.client.get("/repayments").json_at("items") == "[]"
+  })
+}
+
+test "a stop that's off the route is shown as it was typed in the trips that are left" {
+  with_server(() => {
+    (ama, survey) = (new_person("Ama"), morning_survey("ABC"))
+    for letters in ["A,LAPAZ,C", "A,lapaz,C", "A,Lapaz,C"] { _ = ama.rides(survey, letters) }
+    expect ama.takes_back(1).status() == 200
+    expect detours(survey) == ["A lapaz 1", "lapaz C 1"]
+  })
+}
+
+test "an unpaid trip that has been a witness in any version can't be taken back" {
+  with_server(() => {
+    (ama, survey) = (new_person("Ama"), morning_survey("ABCDE"))
+    _ = admin().post("/orders/{survey.order_id}/close", "")
+    move_clock(1m)
+    for letters in ["AB", "AX", "AY"] {
+      expect ama.rides(survey, letters).text_at("verdict") == "order_closed"
+    }
+
+    expect is_counted(ama.takes_back(1))
+    draft("AYBCDE").corrects(survey)
+    expect is_counted(ama.takes_back(1)) and ama.takes_back(2).status() == 200
+
+    // The third was only a witness in the second version.
+    draft("ABCDE").corrects(survey)
+    expect is_counted(ama.takes_back(3))
+  })
+}
+
+test "a trip that's taken back still counts toward the day's hundred" {
+  with_server(() => {
+    (ama, survey) = (new_person("Ama"), morning_survey("AB"))
+    for n in 0..100 {
+      id = ama.submits(take_ride(survey, "AX", 1s)).int_at("id")
+      if n % 10 == 0 { expect ama.takes_back(id).status() == 200 }
+    }
+
+    ride = take_ride(survey, "AX")
+    expect ama.submits(ride).text_at("code") == "over_quota"
+
+    // The day runs from when a trip was sent, and not from when it was taken back.
+    move_clock(23h)
+    for id in 2..=10 { expect ama.takes_back(id).status() == 200 }
+    expect ama.submits(ride).text_at("code") == "over_quota"
+    move_clock(1h)
+    for n in 0..100 {
+      boarded_at = ride.boarded_at + 1s * n
+      expect ama.submits(Ride { ..ride, boarded_at, alighted_at: boarded_at + 1s }).status() == 201
+    }
+  })
+}
