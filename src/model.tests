@@ -136,7 +136,7 @@ data Trip {
   is_late: Bool = false,
 }
 
-data Accepted { trip: Trip, fare: Int, verdict: Text, is_gathered: Bool = false }
+data Accepted { trip: Trip, fare: Int, verdict: Text, was_witness: Bool, is_gathered: Bool = false }
 
 type Status = pending | ridden | withdrawn
 
@@ -188,6 +188,7 @@ fn Model.correct(edit self, version: Version) {
         at = @trips.find_where(
           each => each.trip.rider == rider and @attests(each.trip, survey, leg)
         ) else panic("a witness listed the leg")
+        @trips[at].was_witness = true
         if @trips[at].verdict == "not_needed" { @trips[at].verdict = "needed_later" }
       }
     }
@@ -297,8 +298,15 @@ fn Model.judge(edit self, trip: Trip) -> Text {
     }
   }
 
-  @trips.push(Accepted { trip, fare: 1, verdict })
+  @trips.push(Accepted { trip, fare: 1, verdict, was_witness: is_needed and not trip.is_late })
   verdict
+}
+
+// The model keeps nothing of the trip, so all that follows is as if it had never been sent.
+fn Model.take_back(edit self, at: Size) -> Text {
+  stored = @trips[at]
+  if stored.was_witness or stored.is_due() or stored.is_gathered { return "409 trip_counted" }
+  @trips.remove(at).verdict
 }
 
 fn Model.correct_fare(edit self, at: Size, fare: Int) -> Text {
@@ -437,6 +445,7 @@ type Step =
   | submit(Back, Path)
   | assign(Rider, Part)
   | withdraw(Back)
+  | take_back(Back)
   | correct_fare(Back, Fare)
   | pay(Rider, Fare?)
   | close_or_reopen
@@ -522,6 +531,21 @@ fn World.ride(edit self, rider: Rider, path: Path) {
   @submit(taken, path)
 }
 
+fn World.take_back(edit self, at: Size) {
+  (trip, before) = (@model.trips[at].trip, @what_counts())
+  reply = @people[Int(trip.rider)].takes_back(@trip_ids[at])
+  expect outcome(reply, "verdict") == @model.take_back(at)
+  if reply.status() == 200 { _ = @trip_ids.remove(at) }
+  expect @what_counts() == before
+  @expect_same_reports(trip.survey)
+}
+
+// Every leg's witnesses, every assignment and everyone's money, as the server shows them.
+fn World.what_counts(self) -> List<Text> {
+  @surveys.map(survey => scene.witnesses(survey.id))
+    + ["assignments", "repayments", "payouts"].map(list => admin().get("/{list}").json_at("items"))
+}
+
 // Returns the position of one of the last few items, if there are any.
 fn pick(back: Back, count: Size) -> Size? {
   if count == 0 { none } else { max(count - 1 - back, 0) }
@@ -545,6 +569,7 @@ fn World.step(edit self, step: Step) {
       reply = rider.client.post("/assignments/{@assignment_ids[at]}/withdraw", "")
       expect outcome(reply, "status") == @model.withdraw(at)
     }
+    :take_back(back) => if pick(back, @trip_ids.size) is some(at) { @take_back(at) }
     :correct_fare(back, fare) => if pick(back, @trip_ids.size) is some(at) {
       rider = @people[Int(@model.trips[at].trip.rider)]
       reply =
@@ -735,5 +760,25 @@ test "the server agrees with the model about each path in the grace, across each
   }
 
   steps.push(:correct(:original))
+  compare(steps)
+}
+
+test "the server agrees with the model about taking each path back, across each correction"
+    with scenarios {
+  set_time_limit(5m)
+  (version, is_closed) = (each(Version.all), each(false, true))
+  var steps: List<Step> = [:assign(:kofi, :middle)]
+  if is_closed { steps.push(:close_or_reopen) }
+
+  // Ama rides each path twice, and a trip that she takes back may share hops with any before it.
+  for at, path in Path.all {
+    if at == Path.all.size / 2 {
+      steps.extend([:correct(version), :take_back(3), :take_back(2)])
+    }
+
+    steps.extend([:ride(:kofi, path), :ride_together(:ama, :ama, path), :take_back(at % 3)])
+  }
+
+  steps.extend([:take_back(0), :submit(0, :first), :correct(:longer), :take_back(1)])
   compare(steps)
 }

@@ -1,5 +1,6 @@
 // A rider may take back a trip that has no repayment and has never been a witness.
 import keys
+import tasks
 import server/scenarios { Reply, move_clock }
 import ./scene {
   Person, Ride, admin, detours, draft, morning_survey, new_payout, new_person, take_ride,
@@ -116,5 +117,63 @@ test "a trip that's taken back still counts toward the day's hundred" {
       boarded_at = ride.boarded_at + 1s * n
       expect ama.submits(Ride { ..ride, boarded_at, alighted_at: boarded_at + 1s }).status() == 201
     }
+  })
+}
+
+// ## Races and retries
+
+test "a trip that's taken back during a correction is either a witness for good, or never one" {
+  is_closed = each(false, true)
+  with_server(() => {
+    (ama, kofi, survey) = (new_person("Ama"), new_person("Kofi"), morning_survey("ABC"))
+    if is_closed { _ = admin().post("/orders/{survey.order_id}/close", "") }
+    move_clock(1m)
+    _ = (ama.rides(survey, "A,Bee,X"), kofi.rides(survey, "A,Bee"))
+    (withdrawn, corrected) = simulate(only: [], () => tasks.all(
+      () => ama.takes_back(1),
+      () => draft("ABC").spelled([("Bee", "B")]).replaces(survey.route_id, 1),
+    ))
+
+    expect corrected.status() == 200
+    repaid = ama.client.get("/repayments").int_at("items.size")
+    if withdrawn.status() == 200 {
+      expect witnesses(survey.id) == "[3] []" and detours(survey) == [] and repaid == 0
+    } else {
+      expect is_counted(withdrawn) and repaid == if is_closed { 0 } else { 1 }
+      expect witnesses(survey.id) == "[2,3] []" and detours(survey) == ["B X 1"]
+    }
+  })
+}
+
+test "a rider's detours are those of the trips that are left, however their calls overlap" {
+  with_server(() => {
+    (ama, survey) = (new_person("Ama"), morning_survey("ABC"))
+    _ = (ama.rides(survey, "AXC"), ama.rides(survey, "AXC"))
+    ride = take_ride(survey, "AX")
+    statuses = simulate(only: [], () => tasks.map_index(4, at => {
+      (if at == 3 { ama.submits(ride) } else { ama.takes_back(at % 2 + 1) }).status()
+    }))
+
+    expect statuses.sorted() == [200, 200, 201, 404] and detours(survey) == ["A X 1"]
+  })
+}
+
+test "whatever fails, a withdrawal that's sent again under its key gets the trip" {
+  with_server(() => {
+    (ama, survey) = (new_person("Ama"), morning_survey("ABC"))
+    trip = ama.rides(survey, "AX")
+    with_key = Person { ..ama, client: ama.client.with_header("idempotency-key", "k") }
+    _ = simulate(() => with_key.takes_back(1))
+    expect with_key.takes_back(1).body == trip.body and detours(survey) == []
+  })
+}
+
+test "a late retry of a trip that has been taken back doesn't store it again" {
+  with_server(() => {
+    (ama, ride) = (new_person("Ama"), take_ride(morning_survey("ABC"), "AX"))
+    with_key = Person { ..ama, client: ama.client.with_header("idempotency-key", "k") }
+    expect ama.takes_back(with_key.submits(ride).int_at("id")).status() == 200
+    expect with_key.submits(ride).text_at("code") == "already_done"
+    expect ama.client.get("/trips").json_at("items") == "[]"
   })
 }
