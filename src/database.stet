@@ -618,5 +618,30 @@ pub Migrations is db.Schema {
       "trip",
       "not is_late or not exists (select 1 from witness where trip_id = trip.id)",
     ),
+    // All that's left of a trip that its rider took back, so that it counts toward their day's
+    // limit.
+    db.step(
+      "create_withdrawn_trip",
+      """
+        create table withdrawn_trip (
+          id bigint primary key,
+          volunteer_id bigint not null references account,
+          submitted_at timestamptz not null);
+        create index withdrawn_trip_by_submission on withdrawn_trip (volunteer_id, submitted_at)
+        """,
+    ),
+    // Repayments, witnesses, struck legs and assignments are all kept, and each refers to its trip.
+    // So a trip that any of them counts can't be removed.
+    db_rules.on_delete("witness_is_kept", "witness", "false"),
+    db_rules.on_delete(
+      "trip_is_kept_unless_withdrawn",
+      "trip",
+      """
+        exists (
+          select 1 from withdrawn_trip
+          where volunteer_id = old.volunteer_id and id = old.id and submitted_at = old.submitted_at)
+        """,
+    ),
+    db_rules.drop("trip_is_kept"),
   ]
 }

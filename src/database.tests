@@ -100,6 +100,39 @@ test "an accepted trip, its repayment, its survey and its route stay as they are
   })
 }
 
+// Removes the trip as a withdrawal does, but with or without its witnesses.
+fn withdrawal(trip_id: Int, removes_witnesses: Bool = false) -> sql.Statement {
+  """
+    with removed as (delete from trip where id = {trip_id} returning *),
+    unwitnessed as (delete from witness where trip_id = {trip_id} and {removes_witnesses})
+    insert into withdrawn_trip select id, volunteer_id, submitted_at from removed
+    """
+}
+
+test "a trip is only removed if it has no repayment and has never been a witness" {
+  with_server(() => {
+    // Ama's trip 1 is repaid and is no witness. Her others are unpaid, and 2 and 3 were witnesses.
+    (ama, survey) = (new_person("Ama"), morning_survey("ABC"))
+    _ = (ama.is_sent(survey, "A", "C"), ama.rides(survey, "AC"))
+    _ = admin().post("/orders/{survey.order_id}/close", "")
+    move_clock(1m)
+    for letters in ["AB", "AX", "AY"] { _ = ama.rides(survey, letters) }
+    for letters in ["AXC", "AZC"] { scene.draft(letters).corrects(survey) }
+
+    for trip_id in 1..=3 { expect refusal(withdrawal(trip_id)).contains("_fkey") }
+    for trip_id in 2..=3 {
+      expect refusal(withdrawal(trip_id, removes_witnesses: true)).contains("witness_is_kept")
+    }
+
+    expect refusal("""
+      with removed as (delete from trip where id = 4 returning *)
+      insert into withdrawn_trip select id, volunteer_id, submitted_at - interval '1 day' from removed
+      """)
+      .contains("trip_is_kept_unless_withdrawn")
+    expect refusal(withdrawal(4)) == "it was accepted"
+  })
+}
+
 test "a trip's witnesses are exactly the legs that it was credited with" {
   with_server(() => {
     // Both of Ama's trips report leg 1, and only the first is credited with it.
