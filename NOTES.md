@@ -19,6 +19,7 @@ SPEC.md doesn't say. Each has the answer that the program uses for now.
 11. No correction takes back a fare, repays a ride twice, or costs an assigned rider a ride that they were promised.
 12. An assigned rider who boards less than 30 minutes after the band ends is repaid for the assignment's ride just as if they had boarded in time.
 13. A trip counts toward one assignment at most, and is repaid once at most.
+14. Taking a trip back never changes a leg's witnesses, an assignment or anyone's money, even during a correction.
 
 ## Other rules
 - Stops' names are compared without regard to case or extra spaces. Any other difference makes it another stop, so "Lapaz" isn't "La Paz" unless the route gives it as a spelling.
@@ -29,13 +30,14 @@ SPEC.md doesn't say. Each has the answer that the program uses for now.
 - A correction replaces the whole route, so it drops any spellings or `inbound` that it leaves out. It makes a new version even if nothing differs. To survey a route afresh, add it again.
 - A leg's witnesses are the first two different volunteers to send a trip that lists it, as the latest version reads their stops. Every stored trip that isn't late counts, whatever its verdict, even one that would now be refused.
 - A `not_needed` trip that a correction makes a witness's first report of a leg becomes `needed_later` for good, and is repaid even if its orders have closed. No other verdict ever changes.
-- A trip that's sent during a correction is judged wholly before it or wholly after.
+- A trip that's sent or taken back during a correction is judged wholly before it or wholly after.
 - Orders that name the same route, direction and band share one survey, and its confirmed legs.
 - A whole trip counts in the band in which its rider boarded, unless it's late. It's late if they boarded less than 30 minutes after a band ended, and it would be `assigned` in that band but not in the one in which they boarded. It then belongs to the assignment's survey, even if the later band's needed it.
 - A late trip that's sent again is `same_ride`, whatever has become of its assignment or its route. So is any trip that overlaps it, on the same route and direction and within the same grace, and that would otherwise be `not_ordered`.
 - A rider reports a leg only by listing its two stops in order, with none between.
 - A trip is refused if no order had named its survey by the time it ended, if it covers no leg of the route, or if it ends earlier on the route than it began. While its rider has a pending assignment in the survey, it need only fit that one's stops or the latest, even if it ended before the assignment was made.
-- Once a trip is accepted, it can't be voided or removed. Only its fare can be changed, by its rider, who may raise or lower it until it's gathered. Wrong stops count for good, unless the route is given them as spellings, and wrong times block the rider's real rides at those times.
+- A trip that has a repayment, or has been a witness in any version of its route, can't be voided or removed. Only its fare can be changed, by its rider, who may raise or lower it until it's gathered. Its wrong stops count for good, unless the route is given them as spellings, and its wrong times block the rider's real rides at those times.
+- A withdrawal that's repeated under its `Idempotency-Key` gets its first reply. The withdrawn trip itself, if it's repeated under its own key, is 409 `already_done` and isn't stored again, so sending it afresh takes a new key.
 - A coordinator can't refuse or reduce a repayment, or take a payout apart.
 - Riders disagree at a stop if two of them, in one survey, name different stops just before it or just after it. That doesn't stop a leg from being confirmed.
 - A stretch may be assigned if an order is open, and at least one of its legs is unconfirmed and hasn't been reported by that volunteer.

@@ -51,6 +51,7 @@ Every call needs a bearer token. Of trips, assignments, repayments and payouts, 
 | `POST /trips` `{route_id, direction, stops, boarded_at, alighted_at, fare}` | Volunteer | Submits a ride. The reply has its `reported_legs`, the `credited_legs` that needed it, the `route_version` that those refer to, `is_late` and a `verdict`. `assigned`, `needed` and `needed_later` are repaid, and `not_needed` and `order_closed` aren't |
 | `GET /trips`, `GET /trips/:id` | Both | Filters by `survey_id` |
 | `PUT /trips/:id/fare` `{fare}` | Volunteer | Corrects a fare that isn't in a payout yet |
+| `POST /trips/:id/withdraw` | Volunteer | Takes back a trip that has no repayment and has never been a witness, in any version of its route, and replies with it as it was. Any other is 409 `trip_counted` |
 | `GET /repayments` | Both | Filters by `volunteer_id`, `payout_id` and `is_due` |
 | `POST /payouts` `{volunteer_id, max_fare?}` | Coordinator | Gathers the fares that are due and no higher than any `max_fare`. The others stay due, and can still be corrected. Do this before sending the money |
 | `POST /payouts/:id/paid` `{reference}` | Coordinator | Records that the money was sent |
@@ -61,6 +62,8 @@ An assignment's `legs_left` begin as every leg of its stretch, confirmed or not.
 A trip is in the band in which its rider boarded, unless it's *late*. It's late if they boarded less than 30 minutes after a band ended, it would have been `assigned` had they boarded in that band, and it wouldn't be in the band in which they did. It's then that assignment's ride, with its `survey_id` and the times that were sent, whether or not the later band was ordered. It's repaid, and its stops count in the survey's detours and disagreements. But it's never credited with a leg or made a witness, since a leg is only confirmed by reports from one band.
 
 A trip that isn't `assigned` is `needed` if it's credited with a leg and an order counts as open for it. One counts if it's open when the trip is sent. So does one that was issued by the time the ride ended and closed after the rider boarded, if the trip is sent at most 48 hours after the ride ended. With no such order, the trip is `order_closed`.
+
+A trip that's taken back is gone, and its times are free, so a ride that was sent under the wrong route can be sent again under the right one. Every report and later correction is as if it had never been sent. It still counts toward its rider's 100 a day.
 
 A spelling's `name` is read as its `stop`, in both directions, in old and new trips and in an assignment's `from` and `to`. Reports show the stop's own name. It's 422 `bad_spelling` if `stop` is on neither list, or if `name` is on either or is given twice.
 
@@ -108,10 +111,11 @@ Of a survey:
 
 Of callers:
 - `GET /surveys/:id` shows a volunteer the same whoever the other riders were. For the other calls, that's only tested.
-- Every call that writes is for coordinators alone, except submitting a trip, correcting its fare and withdrawing an assignment. Telling who is calling, and whether they're a coordinator, is only tested.
+- Every call that writes is for coordinators alone, except submitting a trip, correcting its fare, taking it back and withdrawing an assignment. Telling who is calling, and whether they're a coordinator, is only tested.
 
 **Checked by the database on every write,** and tested:
-- A volunteer's trips never overlap in time. A trip is never removed, and only its fare changes, or its verdict from `not_needed` to `needed_later`. That happens exactly when it's a witness in a later version of its route.
+- A volunteer's trips never overlap in time. Only a trip's fare changes, or its verdict from `not_needed` to `needed_later`. That happens exactly when it's a witness in a later version of its route.
+- A trip is only removed if it has no repayment, has never been a witness and counts toward no assignment. It leaves a record of when it was sent. A witness is never removed.
 - A trip has one repayment, equal to its fare, if it was judged repayable, and otherwise none. A repayment is never removed.
 - A repayment goes into one payout, whose total is the sum of its repayments, which holds no fare above its `max_fare`, and which is marked paid once.
 - A new trip can't leave a leg that it rode on a pending assignment. If it only covers one that's left, it's `assigned` unless the spare ride has been used.
@@ -127,4 +131,4 @@ The database takes the server's word for which legs a trip's stops report, ride 
 
 **Checked by the compiler:** one module may read everyone's witnesses, and lists them only for a coordinator. One other may read everyone's hops.
 
-**Only tested:** which rows a caller may see and change, that only an account's newest token works, the limits on a volunteer, when a ride may be assigned, which orders count as open for a trip, that an assignment becomes `ridden` as soon as no leg is left, that a trip counts toward one assignment at most, that a late trip gets `same_ride` if it's sent again, that a payout gathers every fare that qualifies, disagreements and detours, that a survey doesn't depend on the corrections in between, and races, crashes and retries. The tests compare the server with a plain model, and race two built copies on one database. They also check that no reply to a volunteer depends on who else rode, or on what they were paid.
+**Only tested:** which rows a caller may see and change, that only an account's newest token works, the limits on a volunteer, when a ride may be assigned, which orders count as open for a trip, that an assignment becomes `ridden` as soon as no leg is left, that a trip counts toward one assignment at most, that a late trip gets `same_ride` if it's sent again, that a payout gathers every fare that qualifies, disagreements and detours, that a survey doesn't depend on the corrections in between or on trips that were taken back, and races, crashes and retries. The tests compare the server with a plain model, and race two built copies on one database. They also check that no reply to a volunteer depends on who else rode, or on what they were paid.

@@ -152,6 +152,18 @@ pub fn visible_trips(user: MaybeStaff<Text>) -> sql.Rows<Trips> {
   Trips.readable(user.caller.owner())
 }
 
+// The trips that riders have taken back. A row has only its trip's id, and when that was sent.
+pub type WithdrawnTrips {}
+
+WithdrawnTrips is tables.OfMember {
+  name = "withdrawn_trip"
+  member_column = "volunteer_id"
+}
+
+pub fn own_withdrawn_trips(rider: Volunteer) -> sql.Writable<WithdrawnTrips> {
+  WithdrawnTrips.writable(rider.caller.owner())
+}
+
 // Whether a leg is confirmed depends on everyone's reports. The rows say who rode, so package.stet
 // limits which module may read them all.
 pub type Witnesses {}

@@ -40,9 +40,6 @@ fn correct_route(coordinator: Coordinator, edit tx: Tx, id: Int, correction: Cor
 
 data StoredTrip is Row { id: Int, volunteer_id: Int, is_late: Bool, stops: List<Text> }
 
-// This many of the longest trips are read well within a request's limits on memory and CPU time.
-const batch_size = 50
-
 fn rework(coordinator: Coordinator, edit tx: Tx, survey: Survey, before: Route, after: Route) {
   route = survey.itinerary_in(after)
   changed = survey.itinerary_in(before).stops_changed_in(route)
@@ -54,7 +51,7 @@ fn rework(coordinator: Coordinator, edit tx: Tx, survey: Survey, before: Route, 
     "select id from {trips} where survey_id = {survey.id} order by volunteer_id, id"
   )
   var sent = List<Sent>()
-  for batch in ids.chunks(batch_size) {
+  for batch in ids.chunks(hops.batch_size) {
     var ridden = List<hops.Ridden>()
     for trip in take tx.all<StoredTrip>(
       "select * from {trips} where id = any({batch}) order by volunteer_id, id"

@@ -48,6 +48,40 @@ pub fn add(rider: Volunteer, edit tx: Tx, survey_id: Int, route: Itinerary, trip
   save(edit tx, access.own_hops(rider), hops)
 }
 
+// This many of the longest trips are read well within a request's limits on memory and CPU time.
+pub const batch_size = 50
+
+// Takes the stops of a trip that has just been removed. Any of its hops that its rider's other
+// trips have is made again, from the first of those, since a hop keeps the names that were typed
+// for it.
+pub fn remove(rider: Volunteer, edit tx: Tx, survey_id: Int, route: Itinerary, stops: [Text]) {
+  keys = route.keys_of(stops)
+  (from_keys, to_keys) = (keys[..keys.size - 1], keys[1..])
+  tx.execute("""
+    delete from {access.own_hops(rider)} where survey_id = {survey_id}
+      and (from_key, to_key) in (select * from unnest({from_keys}::text[], {to_keys}::text[]))
+    """)
+
+  var removed = Set.of(List.filled_by(from_keys.size, at => (copy from_keys[at], copy to_keys[at])))
+  var hops = List<Hop>()
+  trips = access.own_trips(rider)
+  ids = tx.all<Int>("select id from {trips} where survey_id = {survey_id} order by id")
+  for batch in ids.chunks(batch_size) {
+    if removed.is_empty() { break }
+    for typed in take tx.all<List<Text>>(
+      "select stops from {trips} where id = any({batch}) order by id"
+    ) {
+      other = Ridden { volunteer_id: rider.id, keys: route.keys_of(typed), stops: typed }
+      for at in 1..other.keys.size {
+        if not removed.swap_remove((other.keys[at - 1], other.keys[at])) { continue }
+        hops.push(other.hop_to(at, survey_id, route) else continue)
+      }
+    }
+  }
+
+  save(edit tx, access.own_hops(rider), hops)
+}
+
 // ## Corrections
 // A survey can have a million hops, so only those to or from the stops that changed are made again.
 

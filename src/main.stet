@@ -23,12 +23,13 @@ import ./bus_routes
 import ./corrections
 
 fn add_routes(edit router: http.Router<Text>) {
-  // Only a coordinator may call a route that writes, apart from these three of a rider's.
+  // Only a coordinator may call a route that writes, apart from these four of a rider's.
   claim before http.Router.adds(_, route, _) {
     route.entry is :staff
       or not route.writes
       or route.text == "POST /trips"
       or route.text == "PUT /trips/:id/fare"
+      or route.text == "POST /trips/:id/withdraw"
       or route.text == "POST /assignments/:id/withdraw"
   }
 

@@ -27,6 +27,7 @@ fn out_of_reach(rider_id: Int) -> Sql {
     union all select assignment::text from assignment where volunteer_id <> {rider_id}
     union all select struck_leg::text from struck_leg where volunteer_id <> {rider_id}
     union all select trip::text from trip where volunteer_id <> {rider_id}
+    union all select withdrawn_trip::text from withdrawn_trip where volunteer_id <> {rider_id}
     union all select witness::text from witness where volunteer_id <> {rider_id}
     union all select hop::text from hop where volunteer_id <> {rider_id}
     union all select repayment::text from repayment where volunteer_id <> {rider_id}
@@ -34,7 +35,8 @@ fn out_of_reach(rider_id: Int) -> Sql {
     """
 }
 
-// Leaves the volunteer with two payouts, a fare that's due, a pending assignment and a detour.
+// Leaves the volunteer with two payouts, a fare that's due, a pending assignment, a detour, a trip
+// that they took back and one that they could.
 fn set_up_volunteer(name: Str) -> Customer {
   (rider, survey) = (new_person(name), morning_survey("ABCD"))
   _ = rider.is_sent(survey, "A", "B")
@@ -47,6 +49,7 @@ fn set_up_volunteer(name: Str) -> Customer {
   _ = rider.client.put("/trips/{trip_id}/fare", `{"fare":5}`)
   _ = new_payout(rider, max_fare: 5)
   _ = new_person("Second witness").rides(survey, "BYD")
+  _ = (rider.takes_back(rider.rides(survey, "AZ").int_at("id")), rider.rides(survey, "AZ"))
   _ = rider.is_sent(survey, "C", "D")
 
   _ = Draft { ..draft("AB"), name: "One way", inbound: scene.stops("BXA") }.spelled([("Bee", "B")])
@@ -124,7 +127,7 @@ fn stored_rows() -> Int {
 }
 
 // By the claim in add_routes, these are all of the writes that a volunteer may make.
-type Write = submit | correct_fare | withdraw
+type Write = submit | correct_fare | take_back | withdraw
 
 test "a volunteer who keeps on writing stops adding rows, and holds nobody else up" {
   set_time_limit(5m)
@@ -142,6 +145,14 @@ test "a volunteer who keeps on writing stops adding rows, and holds nobody else 
       reply = match write {
         :submit => client.post("/trips", json.encode(take_ride(survey, "AB", 1ms)))
         :correct_fare => client.put("/trips/1/fare", `{"fare":5}`)
+        :take_back => {
+          trip = ama.submits(take_ride(survey, "AB", 1ms))
+          if trip.status() == 201 {
+            client.post("/trips/{trip.int_at("id")}/withdraw", "")
+          } else {
+            trip
+          }
+        }
         :withdraw => client.post("/assignments/{assignment_id}/withdraw", "")
       }
 

@@ -32,10 +32,13 @@ fn rides_and_is_paid(rider: Person, survey: MorningSurvey, fare: scene.Amount) -
 }
 
 // two_worlds can't make these requests up.
-fn probe_fares(ama: Person, others_trip: Reply) {
+fn probe_trips(ama: Person, survey: MorningSurvey, others_trip: Reply) {
   for id in [1, others_trip.int_at("id")] {
-    _ = ama.client.put("/trips/{id}/fare", `{"fare":4.50}`)
+    _ = (ama.client.put("/trips/{id}/fare", `{"fare":4.50}`), ama.takes_back(id))
   }
+
+  // She takes back a detour that the other rider took too.
+  expect ama.takes_back(ama.rides(survey, "BX").int_at("id")).status() == 200
 }
 
 test "a volunteer can't tell who else rode, was assigned or was paid" {
@@ -50,7 +53,7 @@ test "a volunteer can't tell who else rode, was assigned or was paid" {
       () => rides_and_is_paid(yaw, survey, 4.50),
     )
 
-    probe_fares(ama, trip)
+    probe_trips(ama, survey, trip)
   })
 }
 
@@ -66,6 +69,6 @@ test "a volunteer can't tell what another was paid" {
       () => rides_and_is_paid(kofi, survey, 70),
     )
 
-    probe_fares(ama, trip)
+    probe_trips(ama, survey, trip)
   })
 }

@@ -1,5 +1,6 @@
 // Volunteers submit trips, which are aligned with the route and credited with legs.
 import error
+import format
 import json { Json }
 import sql { Row }
 import server/db { Page, Tx }
@@ -25,6 +26,11 @@ pub fn add_routes(edit router: http.Router<Text>) {
   router.query("GET /trips/:id", show_trip)
   router.change("POST /trips", submit_trip)
   router.change("PUT /trips/:id/fare", correct_fare)
+
+  // This may read all of its rider's trips in a survey, so it has a correction's limits.
+  router.with(http.Options { time_limit: 2m, cpu: 2s }, group => {
+    group.change("POST /trips/:id/withdraw", withdraw)
+  })
 }
 
 data Trip is Json, Row {
@@ -122,9 +128,12 @@ fn check_times(boarded_at: Moment, alighted_at: Moment, now: Moment) {
 const trips_per_day = 100
 
 fn check_quota(rider: Volunteer, edit tx: Tx) {
-  submitted = row.required(
-    tx.one<Int>("select count(*) from {access.own_trips(rider)} where submitted_at > now() - {24h}")
-  )
+  submitted = row.required(tx.one<Int>("""
+    select count(*) from (
+      select submitted_at from {access.own_trips(rider)}
+      union all select submitted_at from {access.own_withdrawn_trips(rider)}) sent
+    where submitted_at > now() - {24h}
+    """))
 
   if submitted >= trips_per_day {
     fail error.new(429, "That's too many trips for one day.", code: "over_quota")
@@ -244,7 +253,7 @@ fn add_witnesses(rider: Volunteer, edit tx: Tx, trip: Trip) {
 
 data NewFare is Json { fare: Fare }
 
-// A ride can't be sent again, so a mistyped fare would otherwise be owed for good.
+// A repaid ride can't be sent again, so a mistyped fare would otherwise be owed for good.
 fn correct_fare(rider: Volunteer, edit tx: Tx, id: Int, new: NewFare) -> Trip {
   trip = error.found(
     tx.execute_one<Trip>(
@@ -254,4 +263,35 @@ fn correct_fare(rider: Volunteer, edit tx: Tx, id: Int, new: NewFare) -> Trip {
 
   if trip.verdict.is_repaid { repayments.correct(rider, edit tx, id, new.fare) }
   trip
+}
+
+// The trip as it was. A retry is sent this too, though the trip's row has gone.
+data Withdrawn is Json { trip: format.Flat<Trip> }
+Withdrawn is row_ids.Searchable { skip trip }
+
+// A trip that nothing counts can be taken back, as when it was sent under the wrong route.
+fn withdraw(rider: Volunteer, edit tx: Tx, id: Int) -> Withdrawn {
+  trips = access.own_trips(rider)
+  trip = error.found(tx.find<Trip>(trips, id))
+  if trip.verdict.is_repaid or has_been_witness(rider, edit tx, id) {
+    fail error.conflict("That trip is repaid, or has been a witness.", code: "trip_counted")
+  }
+
+  submitted_at = row.required(
+    tx.execute_one<Moment>("delete from {trips} where id = {id} returning submitted_at")
+  )
+  tx.execute(
+    "insert into {access.own_withdrawn_trips(rider)} (id, submitted_at) values ({id}, {submitted_at})"
+  )
+
+  survey = row.required(surveys.find(edit tx, trip.survey_id))
+  route = survey.itinerary(edit tx, survey.route_version)
+  hops.remove(rider, edit tx, survey.id, route, trip.stops)
+  Withdrawn { trip: format.Flat(trip) }
+}
+
+// In any version of its route.
+fn has_been_witness(rider: Volunteer, edit tx: Tx, trip_id: Int) -> Bool {
+  witnesses = access.own_witnesses(rider)
+  row.required(tx.one<Bool>("select exists (select 1 from {witnesses} where trip_id = {trip_id})"))
 }

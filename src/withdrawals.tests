@@ -129,10 +129,13 @@ test "a trip that's taken back during a correction is either a witness for good,
     if is_closed { _ = admin().post("/orders/{survey.order_id}/close", "") }
     move_clock(1m)
     _ = (ama.rides(survey, "A,Bee,X"), kofi.rides(survey, "A,Bee"))
-    (withdrawn, corrected) = simulate(only: [], () => tasks.all(
-      () => ama.takes_back(1),
-      () => draft("ABC").spelled([("Bee", "B")]).replaces(survey.route_id, 1),
-    ))
+    (withdrawn, corrected) = simulate(
+      only: [],
+      () => tasks.all(
+        () => ama.takes_back(1),
+        () => draft("ABC").spelled([("Bee", "B")]).replaces(survey.route_id, 1),
+      ),
+    )
 
     expect corrected.status() == 200
     repaid = ama.client.get("/repayments").int_at("items.size")
