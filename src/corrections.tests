@@ -284,6 +284,82 @@ test "two assigned stops that have become one are a repeat in a ride that isn't 
   })
 }
 
+// ## Assigned stops
+
+fn is_refused_for(reply: Reply, stop: Str) -> Bool {
+  reply.status() == 409
+    and reply.text_at("code") == "stop_assigned"
+    and reply.text_at("error").contains("\"{stop}\"")
+}
+
+test "renaming assigned stops takes spellings, until the assignment has been ridden" {
+  with_server(() => {
+    (ama, survey) = (new_person("Ama"), morning_survey("Circle,Kaneshi,Odorkr,Mallam"))
+    _ = ama.is_sent(survey, "Kaneshi", "Odorkr")
+    renamed = draft("Circle,Kaneshie,Odorkor,Mallam")
+    expect is_refused_for(renamed.replaces(survey.route_id, 1), "Kaneshi")
+    expect admin().get("/routes/{survey.route_id}").int_at("version") == 1
+
+    renamed.spelled([("Kaneshi", "Kaneshie"), ("Odorkr", "Odorkor")]).corrects(survey)
+    for name in ["Kofi", "Esi"] {
+      _ = new_person(name).rides(survey, "Circle,Kaneshie,Odorkor,Mallam")
+    }
+
+    expect is_refused_for(renamed.spelled([]).replaces(survey.route_id, 2), "Kaneshi")
+    expect ama.rides(survey, "Kaneshie,Odorkor").text_at("verdict") == "assigned"
+    expect assignment(ama) == "ridden [] v1"
+    renamed.spelled([]).corrects(survey)
+  })
+}
+
+test "only the stops of legs that are left hold a correction up, until it says that it drops them" {
+  with_server(() => {
+    (ama, _, _, survey) = start()
+    _ = (ama.is_sent(survey, "A", "E"), ama.rides(survey, "ABC"))
+    expect assignment(ama) == "pending [2,3] v1"
+    draft("BCDE").corrects(survey)
+    expect is_refused_for(draft("BCD").replaces(survey.route_id, 2), "E")
+    draft("BCD").dropping_stops().corrects(survey)
+    draft("ZBCD").corrects(survey)
+    expect ama.rides(survey, "CDE").text_at("verdict") == "assigned"
+    expect assignment(ama) == "ridden [] v1"
+  })
+}
+
+test "an assigned stop has to stay in its own direction, until its rider withdraws" {
+  with_server(() => {
+    (ama, _, _, survey) = start()
+    id = new_order(survey.route_id, [("inbound", "morning")]).int_at("surveys.0.id")
+    _ = ama.is_sent(MorningSurvey { ..survey, id }, "D", "C")
+    one_way = Draft { ..draft("ABCDE"), inbound: scene.stops("EDBA") }
+    expect is_refused_for(one_way.replaces(survey.route_id, 1), "C")
+
+    // Nor does it help to spell a stop that only the other direction has.
+    spelled = Draft { ..one_way, outbound: scene.stops("ABXDE") }.spelled([("C", "X")])
+    expect is_refused_for(spelled.replaces(survey.route_id, 1), "C")
+    Draft { ..draft("AB"), inbound: scene.stops("c,  d ") }.corrects(survey)
+
+    _ = ama.client.post("/assignments/1/withdraw", "")
+    one_way.corrects(survey)
+  })
+}
+
+test "a correction's other refusals come before an assigned stop's, which names it as it is" {
+  with_server(() => {
+    odd = `St. "John's" {stop} 100%`
+    (ama, survey) = (new_person("Ama"), morning_survey("A,B,{odd}"))
+    _ = ama.is_sent(survey, "A", odd)
+    expect draft("AB").replaces(survey.route_id, 2).text_at("code") == "stale_version"
+    expect draft("AB").spelled([("X", "Y")]).replaces(survey.route_id, 1).text_at("code")
+      == "bad_spelling"
+    for unsaid in [draft("AB"), Draft { ..draft("AB"), drops_stops: false }] {
+      expect is_refused_for(unsaid.replaces(survey.route_id, 1), odd)
+    }
+
+    expect draft("AB").dropping_stops().add().status() == 400
+  })
+}
+
 // ## Races
 
 test "a trip that's sent during a correction is judged wholly before it or wholly after" {

@@ -51,12 +51,15 @@ pub data Draft is Json {
   outbound: List<Text>,
   inbound: List<Text>? = none,
   spellings: List<Spelling>? = none,
+  drops_stops: Bool? = none,
 }
 
 // Takes a name and its stop for each spelling.
 pub fn Draft.spelled(self, pairs: [(Str, Str)]) -> Draft {
   Draft { ..self, spellings: pairs.map(((name, stop)) => Spelling { name, stop }) }
 }
+
+pub fn Draft.dropping_stops(self) -> Draft { Draft { ..self, drops_stops: true } }
 
 pub fn draft(letters: Str) -> Draft { Draft { outbound: stops(letters) } }
 
