@@ -312,6 +312,36 @@ test "renaming assigned stops takes spellings, until the assignment has been rid
   })
 }
 
+// What a correction does with a stop. One that's `respelled` has its old name as a spelling.
+type Fate = kept | respelled | renamed | dropped
+
+test "if a correction goes through unwarned, an assigned rider is repaid under the route's names" {
+  fates = [(Fate.kept, "A"), (each(Fate.all), "B"), (each(Fate.all), "C"), (each(Fate.all), "D")]
+  with_server(() => {
+    (ama, survey) = (new_person("Ama"), morning_survey("ABCD"))
+    _ = ama.is_sent(survey, "B", "C")
+    _ = admin().post("/orders/{survey.order_id}/close", "")
+
+    shown = fates.map(((fate, stop)) => if fate == :kept { "{stop}" } else { "New {stop}" })
+    var outbound = List<Text>(), spellings = List<scene.Spelling>()
+    for at, (fate, stop) in fates {
+      if fate != :dropped { outbound.push(shown[at]) }
+      if fate == :respelled {
+        spellings.push(scene.Spelling { name: stop, stop: shown[at] })
+      }
+    }
+
+    reply = Draft { outbound: outbound + ["Z"], spellings }.replaces(survey.route_id, 1)
+    if reply.status() == 200 {
+      ride = Ride { ..take_ride(survey, ""), stops: [shown[1], shown[2]] }
+      expect ama.submits(ride).text_at("verdict") == "assigned"
+      expect assignment(ama) == "ridden [] v1"
+    }
+
+    expect (reply.status() == 200) == fates[1..3].all(((fate, _)) => fate is :kept | :respelled)
+  })
+}
+
 test "only the stops of legs that are left hold a correction up, until it says that it drops them" {
   with_server(() => {
     (ama, _, _, survey) = start()
@@ -375,6 +405,24 @@ test "a trip that's sent during a correction is judged wholly before it or wholl
       | ("needed [0] v2", "needed [0] v2")
     expect witnesses(survey.id) == "[2] [] [] []" and detours(survey) == ["B X 1"]
     expect repayment_count() == 1
+  })
+}
+
+test "a stop that's assigned as a correction drops it holds that up, or is no longer there" {
+  with_server(() => {
+    (ama, _, _, survey) = start()
+    (assigned, corrected) = simulate(only: [], () => {
+      tasks.all(
+        () => ama.is_sent(survey, "D", "E"),
+        () => draft("ABCD").replaces(survey.route_id, 1),
+      )
+    })
+
+    if corrected.status() == 200 {
+      expect assigned.text_at("code") == "unknown_stop"
+    } else {
+      expect assigned.status() == 201 and is_refused_for(corrected, "E")
+    }
   })
 }
 

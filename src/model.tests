@@ -48,6 +48,8 @@ fn Version.read(self, typed: Str) -> Text {
     .join("")
 }
 
+fn Version.has_stop(self, name: Str) -> Bool { @stops.contains(@read(name)) }
+
 // Returns the trip's stops as those of an assignment that was made in this version.
 fn Version.matched(self, latest: Version, typed: Str) -> Text {
   scene.stops(typed)
@@ -178,6 +180,18 @@ fn Model.attests(self, trip: Trip, survey: Survey, leg: Str) -> Bool {
 
 fn Model.lists(self, trip: Trip, survey: Survey, hop: Str) -> Bool {
   trip.survey == survey and hop[0] != hop[1] and @version.read(trip.path.stops).contains(hop)
+}
+
+// Returns the stops that riders still have to ride, and that this correction would lose.
+fn Model.lost_stops(self, version: Version) -> List<Text> {
+  var stops = List<Text>()
+  for made in @assignments.filter(made => made.status == :pending) {
+    for leg in made.version.legs() {
+      if made.left.has(leg[0]) { stops.extend(scene.stops(leg)) }
+    }
+  }
+
+  stops.filter(stop => @version.has_stop(stop) and not version.has_stop(stop))
 }
 
 fn Model.correct(edit self, version: Version) {
@@ -531,6 +545,29 @@ fn World.ride(edit self, rider: Rider, path: Path) {
   @submit(taken, path)
 }
 
+// The coordinator only says that a correction drops stops once it has been refused.
+fn World.correct(edit self, version: Version) {
+  survey = @surveys[Int(@current)]
+  route = scene.Draft { ..scene.draft(version.stops), inbound: scene.stops(version.stops) }.spelled(
+    version.spellings.words().map(pair => (pair[..1], pair[1..]))
+  )
+  lost = @model.lost_stops(version)
+  if lost.is_empty() {
+    route.corrects(survey)
+  } else {
+    path = "/routes/{survey.route_id}"
+    before = admin().get(path)
+    refused = route.replaces(survey.route_id, before.int_at("version"))
+    expect outcome(refused, "name") == "409 stop_assigned"
+    expect lost.any(stop => refused.text_at("error").contains("\"{stop}\""))
+    expect admin().get(path).body == before.body
+    route.dropping_stops().corrects(survey)
+  }
+
+  @model.correct(version)
+  @expect_same_reports(@current)
+}
+
 fn World.take_back(edit self, at: Size) {
   (trip, before) = (@model.trips[at].trip, @what_counts())
   reply = @people[Int(trip.rider)].takes_back(@trip_ids[at])
@@ -588,12 +625,7 @@ fn World.step(edit self, step: Step) {
       @model.closed.push(@current)
     }
     :move_to(next) => @current = next
-    :correct(version) => {
-      route = scene.Draft { ..scene.draft(version.stops), inbound: scene.stops(version.stops) }
-      route.spelled(version.spellings.words().map(pair => (pair[..1], pair[1..]))).corrects(survey)
-      @model.correct(version)
-      @expect_same_reports(@current)
-    }
+    :correct(version) => @correct(version)
   }
 }
 
@@ -781,4 +813,20 @@ test "the server agrees with the model about taking each path back, across each 
 
   steps.extend([:take_back(0), :submit(0, :first), :correct(:longer), :take_back(1)])
   compare(steps)
+}
+
+test "the server agrees with the model about which corrections lose an assigned stop"
+    with scenarios {
+  set_time_limit(5m)
+  (first, second) = (each(Version.all), each(Version.all))
+  compare([
+    :assign(:ama, :all),
+    :ride(:ama, :first),
+    :correct(first),
+    :move_to(:inbound),
+    :assign(:kofi, :front),
+    :correct(second),
+    :withdraw(1),
+    :correct(first),
+  ])
 }
