@@ -16,10 +16,11 @@ SPEC.md doesn't say. Each has the answer that the program uses for now.
 8. A volunteer can only store so much in a day.
 9. A payout never holds a fare above its `max_fare`, and a fare that's left out is still due.
 10. What a survey shows depends only on its stored trips and its route's latest version, never on the corrections in between.
-11. No correction takes back a fare, repays a ride twice, or costs an assigned rider a ride that they were promised.
+11. No correction takes back a fare, repays a ride twice, or costs an assigned rider a ride that they were promised. If it drops a stop, they have to use that stop's old name.
 12. An assigned rider who boards less than 30 minutes after the band ends is repaid for the assignment's ride just as if they had boarded in time.
 13. A trip counts toward one assignment at most, and is repaid once at most.
 14. Taking a trip back never changes a leg's witnesses, an assignment or anyone's money, even during a correction.
+15. No correction loses a stop that an assigned rider still has to ride, unless it says that it drops stops.
 
 ## Other rules
 - Stops' names are compared without regard to case or extra spaces. Any other difference makes it another stop, so "Lapaz" isn't "La Paz" unless the route gives it as a spelling.

@@ -38,7 +38,7 @@ Every call needs a bearer token. Of trips, assignments, repayments and payouts, 
 | `POST /accounts` `{name, role}`, `GET /accounts` | Coordinator | Adds a `volunteer` or a `coordinator`, or lists them |
 | `POST /accounts/:id/token` | Coordinator | Issues a token, and ends the last one. It refuses account 1, whose only token is `ADMIN_TOKEN` |
 | `POST /routes` `{name, outbound, inbound?, spellings?}` | Coordinator | Adds a route's stops, as `version` 1. `inbound` is the reverse of `outbound` unless it's given. Each spelling is `{name, stop}` |
-| `PUT /routes/:id` `{version, name, outbound, inbound?, spellings?}` | Coordinator | Corrects the latest `version`, and replies with the next. Any other is 409 `stale_version` |
+| `PUT /routes/:id` `{version, name, outbound, inbound?, spellings?, drops_stops?}` | Coordinator | Corrects the latest `version`, and replies with the next. Any other is 409 `stale_version` |
 | `GET /routes`, `GET /routes/:id` | Both | Shows routes at their latest version, or one route at `?version=N` |
 | `POST /orders` `{title, surveys}`, `POST /orders/:id/close` | Coordinator | Issues an order, or closes it |
 | `GET /orders`, `GET /orders/:id` | Both | Lists orders, or shows one with `is_filled` and each survey's `unconfirmed` stretches |
@@ -71,6 +71,8 @@ A correction keeps a route's surveys and their orders, and works their witnesses
 
 An assignment keeps the stops that it was made with. A trip's stop is matched to those by that version's spellings, or failing that by the latest's, taking the earliest match. While it's pending, its rider's trips in that survey may fit either those stops or the latest, and count toward it whichever way they run. Credit always goes by the latest.
 
+Nothing can tell a renamed stop from a dropped one. So a correction is 409 `stop_assigned`, and changes nothing, if it would lose a stop at either end of a leg that's left on a pending assignment. That's a stop whose assigned name the route now reads as a stop in that direction, directly or by a spelling, and afterwards wouldn't. The `error` names one, and a correction's other refusals come first. To rename the stop, give its old name as a spelling. To drop it, send `"drops_stops": true`. **A dropped stop's rider must use its old name,** since a ride under any new one may not be repaid.
+
 Correcting a route with 5,000 trips of 200 stops, by 50 volunteers, takes 1 to 3 seconds, or up to 10 with the longest names. It takes about 30 if they hold a million hops, counting each once per volunteer, and the correction changes every stop. If new trips keep arriving, a correction has to start again a few times, and then other writes wait for it, for up to 15 seconds. One that takes longer than that needs a quiet moment.
 
 A list is `{items, next}`, with up to 100 items. Pass `next` as `?after=` for the rest. A refusal is `{error}`, and has a `code`, such as `same_ride`, if it comes from one of the rules. To retry a write safely, send an `Idempotency-Key` header. `GET /healthz` needs no token.
@@ -82,7 +84,7 @@ Two trips are the same ride if they're one volunteer's and their times overlap. 
 ## How sure it is
 **Proved,** of the functions that judge one trip or report on a survey. The proofs take what those functions are given on trust, so the work around them is only tested:
 - Finding the right surveys, their stops, legs and witnesses, a trip's band, the rider's pending assignment, and whether an order counts as open.
-- Matching names and spellings to stops. A stop that's renamed without a spelling is another stop, even for a rider who was assigned it.
+- Matching names and spellings to stops. A stop that's renamed without a spelling is another stop, even for a rider who was assigned it, which is why such a correction has to say `drops_stops`.
 - Refusing a trip, even an assigned one, for its times, a survey that wasn't ordered, a repeated stop, an overlap with another ride, or the limits above.
 - Saving the answer, and writing the reply. The database checks much of what's saved, as listed further down.
 
@@ -108,6 +110,9 @@ Of a survey:
 - Its unconfirmed stretches hold exactly the legs that aren't confirmed. They're in the route's order and named by its stops, and no two overlap or touch.
 - An order `is_filled` exactly when every leg of its surveys is confirmed.
 - A correction picks as a leg's witnesses the first two different volunteers to list it, each with their first trip that did. Reading the trips in order, leaving out the late ones and making a trip `needed_later` aren't proved.
+
+Of a correction:
+- The search for an assigned stop that it would lose misses none at either end of a leg that's left, and names no other. Finding the pending assignments and their legs, reading a name as a stop, and refusing the correction are only tested.
 
 Of callers:
 - `GET /surveys/:id` shows a volunteer the same whoever the other riders were. For the other calls, that's only tested.

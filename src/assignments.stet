@@ -146,6 +146,23 @@ fn withdraw(rider: Volunteer, edit tx: Tx, id: Int) -> Assignment {
   Assignment { ..before, status: :withdrawn }
 }
 
+// ## For corrections
+
+pub data LegsLeft { route_version: Int, legs: List<Int> }
+pub LegsLeft is Row
+
+// Returns the legs that are left on the survey's pending assignments, for each version of the route
+// that any was made in.
+pub fn legs_left_in(coordinator: Coordinator, edit tx: Tx, survey_id: Int) -> List<LegsLeft> {
+  rows = shown(access.all_assignments(coordinator).read_only(), access.all_struck_legs(coordinator))
+  tx.all<LegsLeft>("""
+    select route_version, array_agg(distinct leg order by leg) as legs
+    from {rows} shown, unnest(shown.legs_left) leg
+    where survey_id = {survey_id} and status = 'pending'
+    group by route_version order by route_version
+    """)
+}
+
 // ## For trips
 // A rider doesn't name their assignment, so they can't lose its promise by forgetting to. They have
 // at most one that's pending in a survey.

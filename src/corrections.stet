@@ -9,8 +9,10 @@ import server/http
 import server/verbs { Verbs }
 import ./access { Coordinator }
 import ./alignment
+import ./assignments
 import ./bus_routes { NewRoute, Route }
 import ./hops
+import ./itinerary
 import ./repayments
 import ./replay { Sent }
 import ./surveys { Survey }
@@ -22,7 +24,7 @@ pub fn add_routes(edit router: http.Router<Text>) {
 }
 
 // `version` is the one that's being corrected.
-data Correction is Json { version: Int, route: format.Flat<NewRoute> }
+data Correction is Json { version: Int, route: format.Flat<NewRoute>, drops_stops: Bool = false }
 
 fn correct_route(coordinator: Coordinator, edit tx: Tx, id: Int, correction: Correction) -> Route {
   before = error.found(tx.find<Route>(access.routes(), id))
@@ -31,11 +33,36 @@ fn correct_route(coordinator: Coordinator, edit tx: Tx, id: Int, correction: Cor
   }
 
   after = bus_routes.replace(coordinator, edit tx, id, correction.route.value)
-  for survey in surveys.of_route(edit tx, id) {
-    rework(coordinator, edit tx, survey, before, after)
+  affected = surveys.of_route(edit tx, id)
+  if not correction.drops_stops {
+    for survey in affected {
+      check_assigned_stops(coordinator, edit tx, survey, before, after)
+    }
   }
 
+  for survey in affected { rework(coordinator, edit tx, survey, before, after) }
   after
+}
+
+// Nothing can tell a renamed stop from a dropped one. If it was renamed, a rider who's assigned it
+// will use the new name, and wouldn't be repaid.
+fn check_assigned_stops(
+  coordinator: Coordinator,
+  edit tx: Tx,
+  survey: Survey,
+  before: Route,
+  after: Route,
+) {
+  (was, now) = (survey.itinerary_in(before), survey.itinerary_in(after))
+  for left in assignments.legs_left_in(coordinator, edit tx, survey.id) {
+    assigned = survey.stops_at(edit tx, left.route_version)
+    stop = itinerary.lost_stop(assigned, left.legs, was, now) else continue
+    fail error.with_sentence(
+      error.conflict(code: "stop_assigned"),
+      `"{stop}" is on a pending assignment. Keep it, give it as a spelling, or send drops_stops.`,
+      [("stop", stop)],
+    )
+  }
 }
 
 data StoredTrip is Row { id: Int, volunteer_id: Int, is_late: Bool, stops: List<Text> }

@@ -195,7 +195,7 @@ test "an assigned rider is repaid for legs that the route no longer has" {
   with_server(() => {
     (ama, kofi, _, survey) = start()
     _ = ama.is_sent(survey, "C", "E")
-    draft("ZABC").corrects(survey)
+    draft("ZABC").dropping_stops().corrects(survey)
     expect assignment(ama) == "pending [2,3] v1"
 
     refused = kofi.rides(survey, "CD")
@@ -244,7 +244,7 @@ test "a trip that fits neither version gets the latest's refusal" {
   with_server(() => {
     (ama, _, _, survey) = start()
     _ = ama.is_sent(survey, "A", "E")
-    draft("XYZ").corrects(survey)
+    draft("XYZ").dropping_stops().corrects(survey)
     expect ama.rides(survey, "CB").text_at("code") == "off_route"
     expect ama.rides(survey, "ZY").text_at("code") == "wrong_direction"
   })
@@ -256,7 +256,7 @@ test "a ride from before an assignment may fit its stops, and doesn't count towa
     earlier = take_ride(survey, "CD")
     move_clock(1m)
     _ = ama.is_sent(survey, "C", "E")
-    draft("ZABC").corrects(survey)
+    draft("ZABC").dropping_stops().corrects(survey)
     expect judged(ama.submits(earlier)) == "not_needed [] v2"
     expect assignment(ama) == "pending [2,3] v1"
   })

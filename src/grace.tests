@@ -161,7 +161,7 @@ test "a late trip goes by the stops that were assigned" {
   with_server(() => {
     (ama, survey) = start()
     _ = wait_until("09:00:00")
-    draft("ZABC").corrects(survey)
+    draft("ZABC").dropping_stops().corrects(survey)
     trip = ama.submits(ride_at("10:10:00", survey, "CDE"))
     expect judged(trip) == "assigned in 1, late" and trip.int_at("route_version") == 2
     expect progress(ama) == ["pending [0,1]"]
@@ -179,7 +179,7 @@ test "a late trip confirms no leg of a band that its rider didn't board in" {
 
     // Nor does it once a correction has worked the witnesses out again.
     for is_corrected in [false, true] {
-      if is_corrected { draft("ABCDY").corrects(survey) }
+      if is_corrected { draft("ABCDY").dropping_stops().corrects(survey) }
       for (id, expected) in [(survey.id, "[3] [3] [] []"), (midday.id, "[] [] [] []")] {
         shown = admin().get("/surveys/{id}")
         expect List.filled_by(4, at => shown.json_at("legs.{at}.witnesses")).join(" ") == expected

@@ -51,6 +51,36 @@ pub fn Itinerary.key_of(self, name: Str) -> Text { @meaning(names.stop_key(name)
 
 pub fn Itinerary.keys_of(self, stops: [Text]) -> List<Text> { stops.map(name => @key_of(name)) }
 
+// Whether the name is read as a stop in this direction, directly or by a spelling.
+fn Itinerary.has_stop(self, name: Str) -> Bool { @keys.has(@key_of(name)) }
+
+// Takes the stops that an assignment was made with, and its legs that are left. Returns a stop at
+// an end of one of those that a correction would lose.
+pub fn lost_stop(assigned: [Text], legs_left: [Int], before: Itinerary, after: Itinerary) -> Text? {
+  require legs_left.all(leg => 0 <= leg < assigned.size - 1)
+  claim if result is some(stop) {
+    before.has_stop(stop)
+      and not after.has_stop(stop)
+      and any leg in legs_left { stop == assigned[leg] or stop == assigned[leg + 1] }
+  }
+
+  claim if result is none {
+    every leg in legs_left {
+      every at in leg..=leg + 1 {
+        if before.has_stop(assigned[at]) { after.has_stop(assigned[at]) }
+      }
+    }
+  }
+
+  for leg in legs_left {
+    for stop in assigned[leg..leg + 2] {
+      if before.has_stop(stop) and not after.has_stop(stop) { return copy stop }
+    }
+  }
+
+  none
+}
+
 // Matches a trip's stops to this version's, by its own spellings or failing that by the latest's.
 // Those may make one stop out of several of this version's, and then the earliest is taken.
 pub fn Itinerary.matched_keys(self, latest: Itinerary, stops: [Text]) -> List<Text> {

@@ -3,6 +3,8 @@
 // must always hold.
 
 import cores
+import error
+import json
 import keys
 import settings
 import system
@@ -46,6 +48,14 @@ fn add_routes(edit router: http.Router<Text>) {
   router.health("/healthz", () => true)
 }
 
+// A refusal's message is logged, so one that quotes what someone typed has a sentence in its place.
+fn show_error(request: http.Request, e: error.Error) -> http.Response {
+  (sentence, values) = e.sentence() else return http.json_errors(request, e)
+  var message = sentence
+  for (name, value) in values { message = message.replace("\{{name}}", value) }
+  http.json(e.status, json.object().put("error", message).put("code", e.client_code()).finish())
+}
+
 // HOSTS lists the names that the server answers to, and DATABASE_URL names the database.
 pub fn main() {
   system.private_file_modes()  // so that this machine's other users can't read what it saves
@@ -80,7 +90,7 @@ pub fn main() {
         port,
         http_config,
         request => access.sign_in(request, admin_token),
-        http.json_errors,
+        show_error,
         add_routes,
       )
     }

@@ -57,7 +57,9 @@ fn set_up_volunteer(name: Str) -> Customer {
   _ = new_order(survey.route_id, [("inbound", "morning")])
   _ = rider.submits(Ride { ..take_ride(survey, "DC"), direction: "inbound" })
 
-  Draft { ..draft("ABCD"), inbound: scene.stops("DCBA") }.spelled([("Bee", "B")]).corrects(survey)
+  Draft { ..draft("ABCD"), inbound: scene.stops("DCBA") }.spelled([("Bee", "B")])
+    .dropping_stops()
+    .corrects(survey)
 
   // The access test only tries `after` on a list once it has seen that work.
   lists: List<Text> = [

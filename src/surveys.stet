@@ -65,8 +65,17 @@ pub fn ordered_before(
 }
 
 // Takes the latest version of the survey's route, or an earlier one.
+fn Survey.route_at(self, edit tx: Tx, version: Int) -> Route {
+  row.required(bus_routes.find_version(edit tx, @route_id, version))
+}
+
+pub fn Survey.stops_at(self, edit tx: Tx, version: Int) -> List<Text> {
+  route = @route_at(edit tx, version)
+  if @direction == :outbound { route.outbound } else { route.inbound }
+}
+
 pub fn Survey.itinerary(self, edit tx: Tx, version: Int) -> Itinerary {
-  @itinerary_in(row.required(bus_routes.find_version(edit tx, @route_id, version)))
+  @itinerary_in(@route_at(edit tx, version))
 }
 
 pub fn Survey.itinerary_in(self, route: Route) -> Itinerary {
