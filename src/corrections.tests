@@ -182,6 +182,35 @@ test "a stop goes by the latest version's name, or as it was typed once that dro
   })
 }
 
+// ## What a correction leaves out
+
+test "a correction that only renames a route keeps its inbound and spellings, and its order filled" {
+  with_server(() => {
+    route_id = Draft { ..with_bee(), inbound: scene.stops("EXA") }.add().int_at("id")
+    order = new_order(route_id, [("outbound", "morning"), ("inbound", "morning")])
+    survey = MorningSurvey { id: 1, route_id, order_id: order.int_at("id") }
+    for rider in [new_person("Ama"), new_person("Kofi")] {
+      _ = rider.rides(survey, "A,Bee,C,D,E")
+      _ = rider.submits(Ride { ..take_ride(survey, "EXA"), direction: "inbound" })
+    }
+
+    expect is_filled(survey)
+    renamed = Draft { ..draft("ABCDE"), name: "New name" }.replaces(route_id, 1)
+    expect renamed.json_at("inbound") == `["E","X","A"]`
+    expect renamed.json_at("spellings") == `[{"name":"bee","stop":"B"}]`
+    expect renamed.text_at("name") == "New name" and is_filled(survey)
+
+    // The spelling that's kept would be of a stop that has gone.
+    refused = draft("ACDE").replaces(route_id, 2)
+    expect refused.status() == 422 and refused.text_at("code") == "bad_spelling"
+    cleared = draft("ACDE").spelled([]).replaces(route_id, 2)
+    expect cleared.json_at("spellings") == "[]" and cleared.json_at("inbound") == `["E","X","A"]`
+
+    plain = scene.new_route("ABC")
+    expect draft("ABCD").replaces(plain, 1).json_at("inbound") == `["D","C","B","A"]`
+  })
+}
+
 // ## Assignments
 
 // The status, the legs that are left and the version of the rider's first assignment.
