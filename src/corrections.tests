@@ -211,6 +211,41 @@ test "a correction that only renames a route keeps its inbound and spellings, an
   })
 }
 
+test "leaving a field out of a correction is the same as sending what it keeps" {
+  outbound = each("ABC", "ABCD", "AC", "A,B,Bee")
+  reverse = scene.stops(outbound).reversed()
+
+  // The inbound that the route is added with, and what that becomes if it's left out.
+  (inbound, kept) = each<(List<Text>?, List<Text>)>(
+    (none, reverse),
+    (scene.stops("CBA"), reverse),
+    (scene.stops("c, B,a"), reverse),
+    (scene.stops("CA"), scene.stops("CA")),
+    (scene.stops("ABC"), scene.stops("ABC")),
+    (scene.stops("CBAX"), scene.stops("CBAX")),
+  )
+
+  with_server(() => {
+    added = Draft { ..draft("ABC"), inbound }.spelled([("Bee", "B")])
+    whole = Draft { ..added, outbound: scene.stops(outbound), inbound: kept }
+    expected = corrected(added, whole)
+    for partial in [
+      Draft { ..whole, inbound: none },
+      Draft { ..whole, spellings: none },
+      Draft { ..whole, inbound: none, spellings: none },
+    ] {
+      expect corrected(added, partial) == expected
+    }
+  })
+}
+
+// Returns the route as the correction leaves it, without its id, or else the refusal.
+fn corrected(added: Draft, correction: Draft) -> Text {
+  reply = correction.replaces(added.add().int_at("id"), 1)
+  if reply.status() != 200 { return reply.body }
+  ["name", "outbound", "inbound", "spellings"].map(field => reply.json_at(field)).join(" ")
+}
+
 // ## Assignments
 
 // The status, the legs that are left and the version of the rider's first assignment.

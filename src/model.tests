@@ -465,6 +465,7 @@ type Step =
   | close_or_reopen
   | move_to(Survey)
   | correct(Version)
+  | rename
 
 data Taken { rider: Rider, survey: Survey, ended: Int, day: Int, closed: List<Survey>, ride: Ride }
 
@@ -626,6 +627,8 @@ fn World.step(edit self, step: Step) {
     }
     :move_to(next) => @current = next
     :correct(version) => @correct(version)
+    // This only sends what a correction has to. The model has no name to change.
+    :rename => scene.draft(@model.version.stops).corrects(survey)
   }
 }
 
@@ -829,4 +832,14 @@ test "the server agrees with the model about which corrections lose an assigned 
     :withdraw(1),
     :correct(first),
   ])
+}
+
+test "the server agrees with the model that renaming a route changes nothing" with scenarios {
+  set_time_limit(5m)
+  var steps: List<Step> = [:correct(each(Version.all))]
+  for survey in Survey.all {
+    steps.extend([:move_to(survey), :ride_together(:ama, :kofi, :around), :ride(:ama, :whole)])
+  }
+
+  compare(steps + [:rename, :move_to(:inbound), :ride(:yaw, :around)])
 }
