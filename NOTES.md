@@ -28,7 +28,7 @@ SPEC.md doesn't say. Each has the answer that the program uses for now.
 - A route or a trip that names a stop twice, by one spelling or two, is refused, even if the trip was assigned. So a rider whose bus doubles back has to leave stops out, and a circular route can't end at its first stop.
 - The one exception is a promised ride that names two stops which a correction has made one. It's accepted if it's judged `assigned`, and fits the assignment's own stops with no repeat.
 - A trip that runs against its assignment's stops, and boards or alights off them, covers the next leg at the end where it did so. On A, B, C, D, the trip C, B, X covers A to B, as X, B, C does.
-- A correction replaces the whole route, so it drops any spellings or `inbound` that it leaves out. It makes a new version even if nothing differs. To survey a route afresh, add it again.
+- A correction's `inbound` or `spellings` that's null counts as left out. Whether the old `inbound` was the reverse of `outbound` goes by their stops' names, without regard to case or extra spaces, and not by whether it was sent. A correction makes a new version even if nothing differs. To survey a route afresh, add it again.
 - A leg's witnesses are the first two different volunteers to send a trip that lists it, as the latest version reads their stops. Every stored trip that isn't late counts, whatever its verdict, even one that would now be refused.
 - A `not_needed` trip that a correction makes a witness's first report of a leg becomes `needed_later` for good, and is repaid even if its orders have closed. No other verdict ever changes.
 - A trip that's sent or taken back during a correction is judged wholly before it or wholly after.

@@ -67,6 +67,8 @@ A trip that's taken back is gone, and its times are free, so a ride that was sen
 
 A spelling's `name` is read as its `stop`, in both directions, in old and new trips and in an assignment's `from` and `to`. Reports show the stop's own name. It's 422 `bad_spelling` if `stop` is on neither list, or if `name` is on either or is given twice.
 
+A correction that leaves out `spellings` keeps them, and they're checked as if they were sent. `[]` clears them. One that leaves out `inbound` keeps that too, unless it was the reverse of the old `outbound`, when it's the reverse of the new.
+
 A correction keeps a route's surveys and their orders, and works their witnesses, disagreements and detours out again from every stored trip. A stored trip keeps its `stops` and its legs, and a hop from a stop to itself is ignored. A `not_needed` trip that becomes a witness's first report of a leg is `needed_later`, and its fare is due. No other verdict changes, and no repayment is taken back.
 
 An assignment keeps the stops that it was made with. A trip's stop is matched to those by that version's spellings, or failing that by the latest's, taking the earliest match. While it's pending, its rider's trips in that survey may fit either those stops or the latest, and count toward it whichever way they run. Credit always goes by the latest.
@@ -136,4 +138,4 @@ The database takes the server's word for which legs a trip's stops report, ride 
 
 **Checked by the compiler:** one module may read everyone's witnesses, and lists them only for a coordinator. One other may read everyone's hops.
 
-**Only tested:** which rows a caller may see and change, that only an account's newest token works, the limits on a volunteer, when a ride may be assigned, which orders count as open for a trip, that an assignment becomes `ridden` as soon as no leg is left, that a trip counts toward one assignment at most, that a late trip gets `same_ride` if it's sent again, that a payout gathers every fare that qualifies, disagreements and detours, that a survey doesn't depend on the corrections in between or on trips that were taken back, and races, crashes and retries. The tests compare the server with a plain model, and race two built copies on one database. They also check that no reply to a volunteer depends on who else rode, or on what they were paid.
+**Only tested:** which rows a caller may see and change, that only an account's newest token works, the limits on a volunteer, when a ride may be assigned, which orders count as open for a trip, that an assignment becomes `ridden` as soon as no leg is left, that a trip counts toward one assignment at most, that a late trip gets `same_ride` if it's sent again, that a payout gathers every fare that qualifies, that a correction keeps what it leaves out, disagreements and detours, that a survey doesn't depend on the corrections in between or on trips that were taken back, and races, crashes and retries. The tests compare the server with a plain model, and race two built copies on one database. They also check that no reply to a volunteer depends on who else rode, or on what they were paid.

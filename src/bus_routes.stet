@@ -67,11 +67,20 @@ pub data NewRoute {
 
 pub NewRoute is Json
 
-// Returns the stops of both directions, and the spellings.
-fn NewRoute.checked(self) -> (List<Text>, List<Text>, json.AsText<List<Spelling>>) {
+// Returns the inbound stops, unless they're just the outbound ones in reverse.
+fn Route.own_inbound(self) -> List<Text>? {
+  if names.stop_keys(@inbound) == names.stop_keys(@outbound).reversed() { none } else { @inbound }
+}
+
+// Returns the stops of both directions, and the spellings. What a correction leaves out is kept
+// from the version `before` it.
+fn NewRoute.checked(
+  self,
+  before: Route? = none,
+) -> (List<Text>, List<Text>, json.AsText<List<Spelling>>) {
   outbound: List<Text> = @outbound
-  inbound: List<Text> = @inbound else outbound.reversed()
-  spellings: List<Spelling> = @spellings else []
+  inbound: List<Text> = @inbound else before?.own_inbound() else outbound.reversed()
+  spellings: List<Spelling> = @spellings else before?.spellings.value else []
   if not itinerary.are_spellings_of(spellings, outbound + inbound) {
     fail error.new(422, "Each spelling has to be a new name for a stop.", code: "bad_spelling")
   }
@@ -88,18 +97,18 @@ fn add_route(coordinator: Coordinator, edit tx: Tx, new: NewRoute) -> Created<Ro
 }
 
 // Makes the route's next version. The caller has to give its surveys their witnesses and hops.
-pub fn replace(coordinator: Coordinator, edit tx: Tx, id: Int, new: NewRoute) -> Route {
-  (outbound, inbound, spellings) = new.checked()
+pub fn replace(coordinator: Coordinator, edit tx: Tx, before: Route, new: NewRoute) -> Route {
+  (outbound, inbound, spellings) = new.checked(before)
   tx.execute("""
     insert into {access.editable_past_routes(coordinator)}
       (id, version, name, outbound, inbound, spellings)
     select route.id, route.version, route.name, route.outbound, route.inbound, route.spellings
-    from {access.routes()} where route.id = {id}
+    from {access.routes()} where route.id = {before.id}
     """)
 
   row.required(tx.execute_one<Route>("""
     update {access.editable_routes(coordinator)} set version = version + 1, name = {new.name},
       outbound = {outbound}::text[], inbound = {inbound}::text[], spellings = {spellings}
-    where id = {id} returning *
+    where id = {before.id} returning *
     """))
 }

@@ -32,7 +32,7 @@ fn correct_route(coordinator: Coordinator, edit tx: Tx, id: Int, correction: Cor
     fail error.conflict("That isn't the route's latest version.", code: "stale_version")
   }
 
-  after = bus_routes.replace(coordinator, edit tx, id, correction.route.value)
+  after = bus_routes.replace(coordinator, edit tx, before, correction.route.value)
   affected = surveys.of_route(edit tx, id)
   if not correction.drops_stops {
     for survey in affected {

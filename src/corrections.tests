@@ -89,7 +89,7 @@ test "a trip that a spelling makes a witness is repaid once, even if the correct
     expect kofi.client.get("/trips/2").json_at("stops") == `["A","Bee","C"]`
     expect new_payout(kofi).json_at("total") == "6.00"
 
-    draft("ABCDE").corrects(survey)
+    draft("ABCDE").spelled([]).corrects(survey)
     shown = admin().get("/surveys/{survey.id}")
     for leg in [0, 1] {
       expect shown.text_at("legs.{leg}.status") == "needs_second_witness"
@@ -236,6 +236,15 @@ test "leaving a field out of a correction is the same as sending what it keeps" 
     ] {
       expect corrected(added, partial) == expected
     }
+  })
+}
+
+test "a field of a correction that's null counts as left out" {
+  with_server(() => {
+    added = Draft { ..with_bee(), inbound: scene.stops("EXA") }.add()
+    body = `{"version":1,"name":"R","outbound":["A","B"],"inbound":null,"spellings":null}`
+    reply = admin().put("/routes/1", body)
+    for field in ["inbound", "spellings"] { expect reply.json_at(field) == added.json_at(field) }
   })
 }
 

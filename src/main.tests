@@ -61,6 +61,8 @@ fn set_up_volunteer(name: Str) -> Customer {
     .dropping_stops()
     .corrects(survey)
 
+  Draft { ..draft("ABCD"), drops_stops: false }.corrects(survey)
+
   // The access test only tries `after` on a list once it has seen that work.
   lists: List<Text> = [
     "routes",
