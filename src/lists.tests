@@ -1,6 +1,6 @@
 // The lists whose rows each belong to a volunteer.
 import keys
-import server/scenarios { Reply }
+import server/scenarios { Reply, TestClient }
 import ./scene { Person, admin, morning_survey, new_payout, new_person, with_server }
 
 with scenarios
@@ -45,5 +45,71 @@ test "a parameter that a list doesn't have is refused by name, and those for pag
     first = admin().get("/payouts?limit=1")
     expect owners(first) == [ama.id]
     expect owners(admin().get("/payouts?limit=1&after={first.text_at("next")}")) == [kofi.id]
+  })
+}
+
+// Each filter comes with a value that it may have.
+table Listed  | filters: Str {
+  trips       | "survey_id=1"
+  assignments | "survey_id=1 status=pending"
+  repayments  | "payout_id=2 is_due=true"
+  payouts     | "is_paid=false"
+}
+
+// Follows the list's pages to its end, and returns each item's owner and JSON.
+fn every_item(client: TestClient, target: Str) -> List<(Int, Text)> {
+  var items = List<(Int, Text)>(), page = client.get(target)
+  loop {
+    for at, owner in owners(page) { items.push((owner, page.json_at("items.{at}"))) }
+    if not page.body.contains(`"next"`) { return items }
+    page = client.get("{target}&after={page.text_at("next")}")
+  }
+}
+
+test "filtering by a volunteer picks out exactly their rows, for any caller, filter and page" {
+  list = each(Listed.all)
+  with_server(() => {
+    (ama, kofi) = start()
+    other = morning_survey("ABC")
+    for rider in [kofi, ama] {
+      _ = (rider.is_sent(other, "A", "B"), rider.rides(other, "AB"), new_payout(rider))
+      _ = rider.rides(other, "BC")
+    }
+
+    _ = admin().post("/payouts/3/paid", `{"reference":"MOMO-1"}`)
+    for client in [admin(), ama.client] {
+      for filter in ["limit=100", "limit=1"] + list.filters.words().list() {
+        target = "/{list.name}?{filter}"
+        everyone = every_item(client, target)
+        for id in [0, 1, ama.id, kofi.id] {
+          expect every_item(client, "{target}&volunteer_id={id}")
+            == everyone.filter(((owner, _)) => owner == id)
+        }
+      }
+    }
+  })
+}
+
+test "a list takes its own parameters, and refuses any other by name" {
+  list = each(Listed.all)
+  with_server(() => {
+    (ama, kofi) = start()
+    own = list.filters.words().list() + ["volunteer_id=3", "limit=1", "after="]
+    mistyped = ["volunteer=3", "Volunteer_id=3", "volunteer_id[]=3", "page=", "next", "=3"]
+    for sent in own + mistyped + Listed.all.flat_map(other => other.filters.words().list()) {
+      for client in [admin(), ama.client] {
+        reply = client.get("/{list.name}?{sent}")
+        expect if own.has(sent) {
+          reply.status() == 200
+        } else {
+          is_refused_for(reply, sent.cut('=').0)
+        }
+      }
+    }
+
+    // A name isn't missed for coming after a good one, or for being escaped.
+    expect is_refused_for(admin().get("/{list.name}?limit=1&%76olunteer=3"), "volunteer")
+    expect owners(admin().get("/{list.name}?%76olunteer_id={kofi.id}&")) == [kofi.id]
+    expect admin().get("/{list.name}?volunteer_id=2&volunteer_id=3").status() == 400
   })
 }
