@@ -21,6 +21,7 @@ SPEC.md doesn't say. Each has the answer that the program uses for now.
 13. A trip counts toward one assignment at most, and is repaid once at most.
 14. Taking a trip back never changes a leg's witnesses, an assignment or anyone's money, even during a correction.
 15. No correction loses a stop that an assigned rider still has to ride, unless it says that it drops stops.
+16. A list that's filtered by a volunteer holds nobody else's rows.
 
 ## Other rules
 - Stops' names are compared without regard to case or extra spaces. Any other difference makes it another stop, so "Lapaz" isn't "La Paz" unless the route gives it as a spelling.
@@ -48,4 +49,5 @@ SPEC.md doesn't say. Each has the answer that the program uses for now.
 - A trip may end up to five minutes ahead of the server's clock.
 - A trip that's submitted after its orders have closed still counts toward its legs.
 - Coordinators are trusted with everything. One can issue a token for any account but the admin's, and act as that person. One transfer's reference may be recorded on several payouts.
+- A filter with an empty value, as in `?volunteer_id=`, counts as left out. Only the lists of trips, assignments, repayments and payouts refuse a parameter that they don't have, and other calls ignore one.
 - Ids are counted across all volunteers, so their gaps show how many trips, assignments and payouts others have had, though not whose or for how much.

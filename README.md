@@ -46,16 +46,16 @@ Every call needs a bearer token. Of trips, assignments, repayments and payouts, 
 | `GET /surveys/:id/disagreements` | Both | Lists the stops where riders' ways part or meet, and how many volunteers reported each way. A place shows up to 20 `ways`: the expected one, if it was reported, and the most reported. `more_ways` counts the rest, which are all among the detours |
 | `GET /surveys/:id/detours` | Both | Lists the hops that riders reported and the route doesn't expect |
 | `POST /assignments` `{volunteer_id, survey_id, from?, to?}` | Coordinator | Assigns a stretch, and so promises to repay the first ride over each of its legs |
-| `GET /assignments` | Both | Shows each with its `legs_left`, and the `route_version` that it was made in. Filters by `survey_id`, and by a `status` of `pending`, `ridden` or `withdrawn` |
+| `GET /assignments` | Both | Shows each with its `legs_left`, and the `route_version` that it was made in. Filters by `volunteer_id`, `survey_id` and a `status` of `pending`, `ridden` or `withdrawn` |
 | `POST /assignments/:id/withdraw` | Volunteer | Gives an assignment up, even part way. Its `legs_left` and what it has repaid stay as they are |
 | `POST /trips` `{route_id, direction, stops, boarded_at, alighted_at, fare}` | Volunteer | Submits a ride. The reply has its `reported_legs`, the `credited_legs` that needed it, the `route_version` that those refer to, `is_late` and a `verdict`. `assigned`, `needed` and `needed_later` are repaid, and `not_needed` and `order_closed` aren't |
-| `GET /trips`, `GET /trips/:id` | Both | Filters by `survey_id` |
+| `GET /trips`, `GET /trips/:id` | Both | Filters by `volunteer_id` and `survey_id` |
 | `PUT /trips/:id/fare` `{fare}` | Volunteer | Corrects a fare that isn't in a payout yet |
 | `POST /trips/:id/withdraw` | Volunteer | Takes back a trip that has no repayment and has never been a witness, in any version of its route, and replies with it as it was. Any other is 409 `trip_counted` |
 | `GET /repayments` | Both | Filters by `volunteer_id`, `payout_id` and `is_due` |
 | `POST /payouts` `{volunteer_id, max_fare?}` | Coordinator | Gathers the fares that are due and no higher than any `max_fare`. The others stay due, and can still be corrected. Do this before sending the money |
 | `POST /payouts/:id/paid` `{reference}` | Coordinator | Records that the money was sent |
-| `GET /payouts` | Both | Filters by `is_paid` |
+| `GET /payouts` | Both | Filters by `volunteer_id` and `is_paid` |
 
 An assignment's `legs_left` begin as every leg of its stretch, confirmed or not. Only its rider's trips change them, and none that ended before it was made. A trip *rides* the legs between its earliest and latest stops on the route, whichever way the bus went. If it rides any that are left, it's `assigned`, and they're struck off. A trip that boards or alights off the route also *covers* the next leg at that end. The first that covers a leg that's left and rides none is `assigned` too, as the assignment's one *spare ride*, and strikes nothing off. Once no leg is left, the assignment is `ridden`, and has the finishing trip's `trip_id`.
 
@@ -77,7 +77,7 @@ Nothing can tell a renamed stop from a dropped one. So a correction is 409 `stop
 
 Correcting a route with 5,000 trips of 200 stops, by 50 volunteers, takes 1 to 3 seconds, or up to 10 with the longest names. It takes about 30 if they hold a million hops, counting each once per volunteer, and the correction changes every stop. If new trips keep arriving, a correction has to start again a few times, and then other writes wait for it, for up to 15 seconds. One that takes longer than that needs a quiet moment.
 
-A list is `{items, next}`, with up to 100 items. Pass `next` as `?after=` for the rest. A refusal is `{error}`, and has a `code`, such as `same_ride`, if it comes from one of the rules. To retry a write safely, send an `Idempotency-Key` header. `GET /healthz` needs no token.
+A list is `{items, next}`, with up to 100 items. Pass `next` as `?after=` for the rest, and `?limit=` for smaller pages. On trips, assignments, repayments and payouts, any parameter besides those and the list's filters is 400, and the `error` names it. A refusal is `{error}`, and has a `code`, such as `same_ride`, if it comes from one of the rules. To retry a write safely, send an `Idempotency-Key` header. `GET /healthz` needs no token.
 
 A name has up to 100 characters, a route or a trip 200 stops, a route 400 spellings, and an order 200 surveys. A ride lasts up to 12 hours and costs up to 1,000 cedis, and a volunteer may submit 100 in a day. A volunteer may make 500 writes of any kind at once, counting retries and refusals, and gets another about every three minutes. Past that the reply is 429. Each copy of the server keeps its own count of those, until it restarts.
 
@@ -138,4 +138,4 @@ The database takes the server's word for which legs a trip's stops report, ride 
 
 **Checked by the compiler:** one module may read everyone's witnesses, and lists them only for a coordinator. One other may read everyone's hops.
 
-**Only tested:** which rows a caller may see and change, that only an account's newest token works, the limits on a volunteer, when a ride may be assigned, which orders count as open for a trip, that an assignment becomes `ridden` as soon as no leg is left, that a trip counts toward one assignment at most, that a late trip gets `same_ride` if it's sent again, that a payout gathers every fare that qualifies, that a correction keeps what it leaves out, disagreements and detours, that a survey doesn't depend on the corrections in between or on trips that were taken back, and races, crashes and retries. The tests compare the server with a plain model, and race two built copies on one database. They also check that no reply to a volunteer depends on who else rode, or on what they were paid.
+**Only tested:** which rows a caller may see and change, that a list's filters leave out the right rows, that only an account's newest token works, the limits on a volunteer, when a ride may be assigned, which orders count as open for a trip, that an assignment becomes `ridden` as soon as no leg is left, that a trip counts toward one assignment at most, that a late trip gets `same_ride` if it's sent again, that a payout gathers every fare that qualifies, that a correction keeps what it leaves out, disagreements and detours, that a survey doesn't depend on the corrections in between or on trips that were taken back, and races, crashes and retries. The tests compare the server with a plain model, and race two built copies on one database. They also check that no reply to a volunteer depends on who else rode, or on what they were paid.

@@ -13,6 +13,7 @@ import ./access { Assignments, Coordinator, Role, StruckLegs, Volunteer }
 import ./alignment { Stretch }
 import ./fares { Promise }
 import ./itinerary { Itinerary }
+import ./lists
 import ./names { Name }
 import ./surveys
 
@@ -60,14 +61,21 @@ fn shown_to(rider: Volunteer) -> sql.Rows<Assignment> {
   shown(access.own_assignments(rider).read_only(), access.own_struck_legs(rider).read_only())
 }
 
-data Filter is http.Query { survey_id: Int? = none, status: Status? = none }
+data Filter is http.Query {
+  volunteer_id: Int? = none,
+  survey_id: Int? = none,
+  status: Status? = none,
+}
 
 fn list_assignments(
   user: MaybeStaff<Text>,
+  request: http.Request,
   filter: Filter,
   paging: owned.Wanted<100>,
 ) -> Page<Assignment> {
+  lists.check_parameters<Filter>(request)
   var rows = shown(access.visible_assignments(user), access.visible_struck_legs(user))
+  if filter.volunteer_id is some(id) { rows = rows.where("volunteer_id = {id}") }
   if filter.survey_id is some(survey_id) { rows = rows.where("survey_id = {survey_id}") }
   if filter.status is some(status) { rows = rows.where("status = {status}") }
   db.page<Assignment>(rows, "id", paging.page())

@@ -21,7 +21,7 @@ fn owners(page: Reply) -> List<Int> {
 }
 
 fn is_refused_for(reply: Reply, name: Str) -> Bool {
-  reply.status() == 400 and reply.text_at("error").contains("\"{name}\"")
+  reply.status() == 400 and reply.text_at("error").starts_with("{name}: ")
 }
 
 test "a list of one volunteer's payouts, trips or assignments has nobody else's" {
@@ -95,7 +95,7 @@ test "a list takes its own parameters, and refuses any other by name" {
   with_server(() => {
     (ama, kofi) = start()
     own = list.filters.words().list() + ["volunteer_id=3", "limit=1", "after="]
-    mistyped = ["volunteer=3", "Volunteer_id=3", "volunteer_id[]=3", "page=", "next", "=3"]
+    mistyped = ["volunteer=3", "Volunteer_id=3", "volunteer_id[]=3", "page=", "next"]
     for sent in own + mistyped + Listed.all.flat_map(other => other.filters.words().list()) {
       for client in [admin(), ama.client] {
         reply = client.get("/{list.name}?{sent}")
@@ -110,6 +110,8 @@ test "a list takes its own parameters, and refuses any other by name" {
     // A name isn't missed for coming after a good one, or for being escaped.
     expect is_refused_for(admin().get("/{list.name}?limit=1&%76olunteer=3"), "volunteer")
     expect owners(admin().get("/{list.name}?%76olunteer_id={kofi.id}&")) == [kofi.id]
-    expect admin().get("/{list.name}?volunteer_id=2&volunteer_id=3").status() == 400
+    for unclear in ["=3", "volunteer_id=2&volunteer_id=3"] {
+      expect admin().get("/{list.name}?{unclear}").status() == 400
+    }
   })
 }

@@ -12,6 +12,7 @@ import server/row_ids { Id }
 import server/verbs { Verbs }
 import ./access { Coordinator, Payouts }
 import ./fares { Cedis, Fare }
+import ./lists
 import ./names { Name }
 
 pub fn add_routes(edit router: http.Router<Text>) {
@@ -30,10 +31,17 @@ data Payout is Json, Row {
   reference: Text?,
 }
 
-data Filter is http.Query { is_paid: Bool? = none }
+data Filter is http.Query { volunteer_id: Int? = none, is_paid: Bool? = none }
 
-fn list_payouts(user: MaybeStaff<Text>, filter: Filter, paging: owned.Wanted<100>) -> Page<Payout> {
+fn list_payouts(
+  user: MaybeStaff<Text>,
+  request: http.Request,
+  filter: Filter,
+  paging: owned.Wanted<100>,
+) -> Page<Payout> {
+  lists.check_parameters<Filter>(request)
   var rows = access.visible_payouts(user)
+  if filter.volunteer_id is some(id) { rows = rows.where("volunteer_id = {id}") }
   if filter.is_paid is some(is_paid) { rows = rows.where("(paid_at is not null) = {is_paid}") }
   db.page<Payout>(rows, "id", paging.page())
 }

@@ -9,6 +9,7 @@ import server/owned
 import server/verbs { Verbs }
 import ./access { Coordinator, Volunteer }
 import ./fares { Fare }
+import ./lists
 
 pub fn add_routes(edit router: http.Router<Text>) {
   router.read("GET /repayments", list_repayments)
@@ -56,9 +57,11 @@ data Filter is http.Query {
 
 fn list_repayments(
   user: MaybeStaff<Text>,
+  request: http.Request,
   filter: Filter,
   paging: owned.Wanted<100>,
 ) -> Page<Repayment> {
+  lists.check_parameters<Filter>(request)
   var rows = access.visible_repayments(user)
   if filter.volunteer_id is some(id) { rows = rows.where("volunteer_id = {id}") }
   if filter.payout_id is some(id) { rows = rows.where("payout_id = {id}") }

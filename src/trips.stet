@@ -17,6 +17,7 @@ import ./fares { Fare, Promise, Verdict }
 import ./hops
 import ./itinerary { Itinerary }
 import ./judging { Assigned, Judgment, Report, Standing }
+import ./lists
 import ./names { Stops }
 import ./repayments
 import ./surveys { Direction, NewWitness, Survey }
@@ -48,10 +49,17 @@ data Trip is Json, Row {
   verdict: Verdict,
 }
 
-data Filter is http.Query { survey_id: Int? = none }
+data Filter is http.Query { volunteer_id: Int? = none, survey_id: Int? = none }
 
-fn list_trips(user: MaybeStaff<Text>, filter: Filter, paging: owned.Wanted<100>) -> Page<Trip> {
+fn list_trips(
+  user: MaybeStaff<Text>,
+  request: http.Request,
+  filter: Filter,
+  paging: owned.Wanted<100>,
+) -> Page<Trip> {
+  lists.check_parameters<Filter>(request)
   var rows = access.visible_trips(user)
+  if filter.volunteer_id is some(id) { rows = rows.where("volunteer_id = {id}") }
   if filter.survey_id is some(survey_id) { rows = rows.where("survey_id = {survey_id}") }
   db.page<Trip>(rows, "id", paging.page())
 }
