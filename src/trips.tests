@@ -2,7 +2,7 @@ import keys
 import tasks
 import server/scenarios { move_clock }
 import ./scene {
-  Ride, admin, morning_survey, new_order, new_person, new_route, take_ride, with_server,
+  Ride, admin, draft, morning_survey, new_order, new_person, new_route, take_ride, with_server,
 }
 
 with scenarios
@@ -83,6 +83,45 @@ test "a ride is taken once, even with other stops, other times or another route"
   })
 }
 
+test "a stored trip that's sent again is the same ride, whatever its route has become" {
+  with_server(() => {
+    (ama, survey) = (new_person("Ama"), morning_survey("ABCDE"))
+    ride = take_ride(survey, "ABC")
+    expect ama.submits(ride).text_at("verdict") == "needed"
+    for route in [draft("PQ"), draft("CBA"), draft("ACDE").spelled([("B", "A")])] {
+      route.corrects(survey)
+      for again in [ride, Ride { ..ride, fare: 7 }, Ride { ..ride, stops: ["a", " B", "c"] }] {
+        reply = ama.submits(again)
+        expect reply.status() == 409 and reply.text_at("code") == "same_ride"
+      }
+
+      expect ama.client.get("/repayments").int_at("items.size") == 1
+    }
+  })
+}
+
+test "a trip that differs from the stored one gets its own refusal" {
+  with_server(() => {
+    (ama, survey, other) = (new_person("Ama"), morning_survey("ABCDE"), morning_survey("PQ"))
+    _ = new_order(survey.route_id, [("inbound", "morning")])
+    ride = take_ride(survey, "ABC")
+    expect ama.submits(ride).status() == 201
+    draft("PQ").corrects(survey)
+    expect new_person("Kofi").submits(ride).text_at("code") == "off_route"
+    for differing in [
+      take_ride(survey, "ABC"),
+      Ride { ..ride, boarded_at: ride.boarded_at + 1us },
+      Ride { ..ride, alighted_at: ride.alighted_at + 1us },
+      Ride { ..ride, stops: ["A", "B"] },
+      Ride { ..ride, direction: "inbound" },
+      Ride { ..ride, route_id: other.route_id },
+    ] {
+      reply = ama.submits(differing)
+      expect reply.status() == 422 and reply.text_at("code") == "off_route"
+    }
+  })
+}
+
 test "when a ride is sent twice at once, it's taken once" {
   with_server(() => {
     (ama, ride) = (new_person("Ama"), take_ride(morning_survey("AB"), "AB"))
@@ -104,9 +143,9 @@ test "when three volunteers report a leg at once, two are credited" {
 test "a volunteer may submit a hundred trips in a day" {
   with_server(() => {
     (ama, survey) = (new_person("Ama"), morning_survey("AB"))
-    for _ in 0..100 {
-      expect ama.submits(take_ride(survey, "AB", 1s)).status() == 201
-    }
+    rides = List.filled_by(100, _ => take_ride(survey, "AB", 1s))
+    for taken in rides { expect ama.submits(taken).status() == 201 }
+    expect ama.submits(rides[0]).status() == 429
 
     ride = take_ride(survey, "AB")
     expect ama.submits(ride).status() == 429
