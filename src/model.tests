@@ -270,7 +270,7 @@ fn Model.refusal(self, trip: Trip) -> Text? {
 
 fn Model.submit(edit self, trip: Trip) -> Text {
   late = Trip { ..trip, survey: :morning, is_late: true }
-  if @trips.any(other => other.trip == late) { return "409 same_ride" }
+  if @trips.any(other => other.trip == trip or other.trip == late) { return "409 same_ride" }
   is_late = trip.survey == :midday and @would_assign(late) and not @would_assign(trip)
   @judge(if is_late { late } else { trip })
 }
@@ -567,6 +567,22 @@ fn World.correct(edit self, version: Version) {
 
   @model.correct(version)
   @expect_same_reports(@current)
+  @send_each_trip_again()
+}
+
+// A rider is never told that a trip which is stored doesn't fit.
+fn World.send_each_trip_again(self) {
+  for stored in @model.trips {
+    trip = stored.trip
+    taken = @taken.first_where(each => each.ended == trip.ended) else panic("it was ridden")
+    ride = Ride {
+      ..taken.ride,
+      direction: trip.survey.direction,
+      stops: scene.stops(trip.path.stops),
+    }
+
+    expect outcome(@people[Int(trip.rider)].submits(ride), "verdict") == "409 same_ride"
+  }
 }
 
 fn World.take_back(edit self, at: Size) {
@@ -686,6 +702,7 @@ fn compare(steps: [Step]) {
       world.expect_same_debts()
     }
 
+    world.send_each_trip_again()
     world.expect_same_verdicts()
     for survey in Survey.all { world.expect_same_reports(survey) }
   })
