@@ -35,7 +35,7 @@ SPEC.md doesn't say. Each has the answer that the program uses for now.
 - A trip that's sent or taken back during a correction is judged wholly before it or wholly after.
 - Orders that name the same route, direction and band share one survey, and its confirmed legs.
 - A whole trip counts in the band in which its rider boarded, unless it's late. It's late if they boarded less than 30 minutes after a band ended, and it would be `assigned` in that band but not in the one in which they boarded. It then belongs to the assignment's survey, even if the later band's needed it.
-- A late trip that's sent again is `same_ride`, whatever has become of its assignment or its route. So is any trip that overlaps it, on the same route and direction and within the same grace, and that would otherwise be `not_ordered`.
+- A stored trip that's sent again is `same_ride` even if its stops differ in case or extra spaces. So is any trip that overlaps a late one, on the same route and direction and within the same grace, and that would otherwise be `not_ordered`.
 - A rider reports a leg only by listing its two stops in order, with none between.
 - A trip is refused if no order had named its survey by the time it ended, if it covers no leg of the route, or if it ends earlier on the route than it began. While its rider has a pending assignment in the survey, it need only fit that one's stops or the latest, even if it ended before the assignment was made.
 - A trip that has a repayment, or has been a witness in any version of its route, can't be voided or removed. Only its fare can be changed, by its rider, who may raise or lower it until it's gathered. Its wrong stops count for good, unless the route is given them as spellings, and its wrong times block the rider's real rides at those times.

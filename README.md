@@ -81,7 +81,7 @@ A list is `{items, next}`, with up to 100 items. Pass `next` as `?after=` for th
 
 A name has up to 100 characters, a route or a trip 200 stops, a route 400 spellings, and an order 200 surveys. A ride lasts up to 12 hours and costs up to 1,000 cedis, and a volunteer may submit 100 in a day. A volunteer may make 500 writes of any kind at once, counting retries and refusals, and gets another about every three minutes. Past that the reply is 429. Each copy of the server keeps its own count of those, until it restarts.
 
-Two trips are the same ride if they're one volunteer's and their times overlap. Nothing can tell one ride that's sent as two halves from a change of bus, so each half can be repaid.
+Two trips are the same ride if they're one volunteer's and their times overlap. Nothing can tell one ride that's sent as two halves from a change of bus, so each half can be repaid. A trip with the same route, direction, times and stops as one that its rider has stored is 409 `same_ride`, whatever has become of the route or their assignment, though a 429 comes first.
 
 ## How sure it is
 **Proved,** of the functions that judge one trip or report on a survey. The proofs take what those functions are given on trust, so the work around them is only tested:
@@ -138,4 +138,4 @@ The database takes the server's word for which legs a trip's stops report, ride 
 
 **Checked by the compiler:** one module may read everyone's witnesses, and lists them only for a coordinator. One other may read everyone's hops.
 
-**Only tested:** which rows a caller may see and change, that a list's filters leave out the right rows, that only an account's newest token works, the limits on a volunteer, when a ride may be assigned, which orders count as open for a trip, that an assignment becomes `ridden` as soon as no leg is left, that a trip counts toward one assignment at most, that a late trip gets `same_ride` if it's sent again, that a payout gathers every fare that qualifies, that a correction keeps what it leaves out, disagreements and detours, that a survey doesn't depend on the corrections in between or on trips that were taken back, and races, crashes and retries. The tests compare the server with a plain model, and race two built copies on one database. They also check that no reply to a volunteer depends on who else rode, or on what they were paid.
+**Only tested:** which rows a caller may see and change, that a list's filters leave out the right rows, that only an account's newest token works, the limits on a volunteer, when a ride may be assigned, which orders count as open for a trip, that an assignment becomes `ridden` as soon as no leg is left, that a trip counts toward one assignment at most, that a stored trip gets `same_ride` if it's sent again, that a payout gathers every fare that qualifies, that a correction keeps what it leaves out, disagreements and detours, that a survey doesn't depend on the corrections in between or on trips that were taken back, and races, crashes and retries. The tests compare the server with a plain model, and race two built copies on one database. They also check that no reply to a volunteer depends on who else rode, or on what they were paid.

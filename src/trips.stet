@@ -87,8 +87,10 @@ fn submit_trip(rider: Volunteer, edit tx: Tx, new: NewTrip) -> Created<Trip> {
     fail if late_trips_during(rider, edit tx, new).is_empty() { not_ordered() } else { same_ride() }
   }
 
+  // A stored trip may no longer fit its route. If it does, the database refuses it below.
   judged = judge_or_refuse(report, standing) catch e {
-    is_again = late_trips_during(rider, edit tx, new).any(late => late.stops == new.stops)
+    is_again = is_stored(rider, edit tx, new)
+      or late_trips_during(rider, edit tx, new).any(late => late.stops == new.stops)
     fail if is_again { same_ride() } else { e }
   }
 
@@ -213,6 +215,18 @@ fn place_in(
   }
 
   Placed { survey, route, report, standing }
+}
+
+// Whether the rider has a trip with the same route, direction, times and stops.
+fn is_stored(rider: Volunteer, edit tx: Tx, new: NewTrip) -> Bool {
+  stops = tx.one<List<Text>>("""
+    select trip.stops from {access.own_trips(rider)} join {access.surveys()} on survey.id = trip.survey_id
+    where trip.boarded_at = {new.boarded_at} and trip.alighted_at = {new.alighted_at}
+      and survey.route_id = {new.route_id} and survey.direction = {new.direction}
+    """)
+    else return false
+
+  names.stop_keys(stops) == names.stop_keys(new.stops)
 }
 
 // Returns the rider's late trips that overlap this one, on its route and in the same grace.
