@@ -63,7 +63,7 @@ A trip is in the band in which its rider boarded, unless it's *late*. It's late 
 
 A trip that isn't `assigned` is `needed` if it's credited with a leg and an order counts as open for it. One counts if it's open when the trip is sent. So does one that was issued by the time the ride ended and closed after the rider boarded, if the trip is sent at most 48 hours after the ride ended. With no such order, the trip is `order_closed`.
 
-A trip that's taken back is gone, and its times are free, so a ride that was sent under the wrong route can be sent again under the right one. Every report and later correction is as if it had never been sent. It still counts toward its rider's 100 a day.
+A trip that's taken back is gone, and its times are free, so a ride that was sent under the wrong route can be sent again under the right one. Every report and later correction is as if it had never been sent. It still counts toward its rider's 100 a day. Taking one back may read all of its rider's trips in that survey, which takes up to 10 seconds if they have 5,000 of the longest.
 
 A spelling's `name` is read as its `stop`, in both directions, in old and new trips and in an assignment's `from` and `to`. Reports show the stop's own name. It's 422 `bad_spelling` if `stop` is on neither list, or if `name` is on either or is given twice.
 

@@ -43,7 +43,7 @@ def every_item(path):
     page = ok(ADMIN, "GET", path)
     items = page["items"]
     while page.get("next"):
-        page = ok(ADMIN, "GET", f"{path}?after={page['next']}")
+        page = ok(ADMIN, "GET", f"{path}{'&' if '?' in path else '?'}after={page['next']}")
         items += page["items"]
     return items
 
@@ -99,6 +99,34 @@ def riders_race():
         assert sorted(status for status, _ in replies) == [201] + [409] * 7, replies
 
 
+def withdrawals_race_corrections():
+    riders = [new_volunteer(f"Unsure {n}") for n in range(6)]
+    start = (datetime.now(timezone.utc) + timedelta(minutes=1)).replace(second=0, microsecond=0)
+    for turn in range(6):
+        route = {"name": "Race", "outbound": ["A", "B"]}
+        route_id = ok(ADMIN, "POST", "/routes", route)["id"]
+        order = new_order([route_id])
+        if turn % 2:
+            ok(ADMIN, "POST", f"/orders/{order['id']}/close")
+        ride = trip(route_id, ["A", "X", "Y"], start + timedelta(seconds=turn))
+        trips = [ok(token, "POST", "/trips", ride) for _, token in riders]
+
+        # The correction makes witnesses of the first two trips that are still there.
+        with ThreadPoolExecutor(7) as pool:
+            correction = {**route, "outbound": ["A", "X"], "version": 1}
+            corrected = pool.submit(ok, ADMIN, "PUT", f"/routes/{route_id}", correction)
+            time.sleep(turn / 500)
+            replies = list(pool.map(
+                lambda n: send(riders[n][1], "POST", f"/trips/{trips[n]['id']}/withdraw", None, n % 2), range(6)))
+            corrected.result()
+
+        assert all(status == 200 or reply.get("code") == "trip_counted" for status, reply in replies), replies
+        kept = [rider_id for (rider_id, _), (status, _) in zip(riders, replies) if status != 200]
+        path = f"/surveys/{trips[0]['survey_id']}"
+        assert ok(ADMIN, "GET", path)["legs"][0]["witnesses"] == kept
+        assert [each["volunteers"] for each in every_item(f"{path}/detours")] == ([len(kept)] if kept else [])
+
+
 def largest_inputs():
     rng = random.Random(1)
 
@@ -128,12 +156,19 @@ def largest_inputs():
     assert len(every_item(f"/surveys/{survey_id}/disagreements")) == 198
     assert len(every_item(f"/surveys/{survey_id}/detours")) == 99
 
+    # Ama is assigned every stop, and only the last is lost.
+    shorter = {**route, "outbound": stops[:-1], "spellings": [], "version": 1}
+    status, refusal = send(ADMIN, "PUT", f"/routes/{route_ids[1]}", shorter)
+    assert (status, refusal["code"]) == (409, "stop_assigned") and stops[-1] in refusal["error"]
+
     # Ama is still assigned the old stops of the route that's turned around.
-    turned = {**route, "outbound": stops[::-1], "version": 1}
-    assert ok(ADMIN, "PUT", f"/routes/{route_ids[1]}", turned)["spellings"] == spellings
+    turned = ok(ADMIN, "PUT", f"/routes/{route_ids[1]}", {"name": "Turned", "outbound": stops[::-1], "version": 1})
+    assert (turned["spellings"], turned["inbound"]) == (spellings, route["inbound"])
     for n, route_id in enumerate(route_ids[1:], 1):
         ok(ama, "POST", "/trips", trip(route_id, stops, now + timedelta(seconds=n), fare=1000))
     assert len(every_item("/trips")) == 8 + 3 + 49
+    assert len(every_item(f"/trips?volunteer_id={ama_id}")) == 50
+    assert len(every_item(f"/assignments?volunteer_id={ama_id}")) == 200
     legs_left = [assignment["legs_left"] for assignment in every_item("/assignments")]
     assert sorted(legs_left) == [[]] * 50 + [list(range(199))] * 150
     assert ok(ADMIN, "POST", "/payouts", {"volunteer_id": ama_id, "max_fare": 1000})["total"] == 50_000
@@ -144,6 +179,7 @@ def largest_inputs():
     # Without its spellings, all of Kofi's hops are detours.
     ok(ADMIN, "PUT", f"/routes/{route_ids[0]}", {**route, "spellings": [], "version": 1})
     assert len(every_item(f"/surveys/{survey_id}/detours")) == 99 + 199
+    assert send(kofi, "POST", "/trips", {**whole, "stops": misspelled})[1]["code"] == "same_ride"
 
 
 def largest_late_trip():
@@ -173,6 +209,22 @@ def largest_late_trip():
     assert [(each["verdict"], each["is_late"]) for each in trips] == [("assigned", True)] * 4
     assert [each["status"] for each in every_item(f"/assignments?survey_id={survey_id}")] == ["ridden"] * 4
     assert {leg["status"] for leg in ok(ADMIN, "GET", f"/surveys/{survey_id}")["legs"]} == {"unreported"}
+
+
+def largest_withdrawal():
+    first, others = ([chr(base + n) * 100 for n in range(199)] for base in (0x20000, 0x21000))
+    route_id = ok(ADMIN, "POST", "/routes", {"name": "Astray", "outbound": ["A", "B"]})["id"]
+    new_order([route_id])
+    _, rider = new_volunteer("Astray")
+
+    # Of these trips, which all begin in one minute, only the last has the hops of the first.
+    start = (datetime.now(timezone.utc) + timedelta(minutes=1)).replace(second=0, microsecond=0)
+    trips = []
+    for n, stops in enumerate([first] + [others] * 48 + [first]):
+        trips.append(ok(rider, "POST", "/trips", trip(route_id, ["A"] + stops, start + timedelta(seconds=n))))
+    for taken, detours in [(trips[0], 2 * 199), (trips[-1], 199)]:
+        assert ok(rider, "POST", f"/trips/{taken['id']}/withdraw") == taken
+        assert len(every_item(f"/surveys/{taken['survey_id']}/detours")) == detours
 
 
 def busy_correction():
@@ -229,6 +281,8 @@ try:
     riders_race()
     largest_inputs()
     largest_late_trip()
+    largest_withdrawal()
+    withdrawals_race_corrections()
     busy_correction()
 finally:
     for server in servers:
