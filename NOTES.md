@@ -1,9 +1,7 @@
 # Notes
 
 ## Open questions
-SPEC.md doesn't say. Each has the answer that the program uses for now.
-- **Is a late trip a witness in its assignment's survey?** No. The ticket takes it as the assignment's ride "like any other", but its rider boarded in the next band, and rule 1 confirms a leg only from reports in one band. So it's repaid and strikes legs off, but it's credited with none, in either band's survey, even after a correction. An assignment can therefore be `ridden` while its legs still need a witness. Its stops do count in the survey's detours and disagreements.
-- **Is there grace for an assignment that was made after the band ended?** Yes. As with any ride, it only has to be made by the time the ride ends. So a rider who's assigned a morning survey at 10:05, and boards at 10:10, is late.
+None. REVIEWS.md lists gaps that the owner has chosen to leave as they are.
 
 ## Rules that must always hold
 1. A leg is confirmed only when two different volunteers report it in the same direction and time band.
@@ -35,6 +33,8 @@ SPEC.md doesn't say. Each has the answer that the program uses for now.
 - A trip that's sent or taken back during a correction is judged wholly before it or wholly after.
 - Orders that name the same route, direction and band share one survey, and its confirmed legs.
 - A whole trip counts in the band in which its rider boarded, unless it's late. It's late if they boarded less than 30 minutes after a band ended, and it would be `assigned` in that band but not in the one in which they boarded. It then belongs to the assignment's survey, even if the later band's needed it.
+- A late trip is no witness in either band's survey, even after a correction. So an assignment can be `ridden` while its legs still need a witness.
+- There's grace for an assignment that was made after its band ended, so long as that was by the time the ride ended. A rider who's assigned a morning survey at 10:05, and boards at 10:10, is late.
 - A stored trip that's sent again is `same_ride` even if its stops differ in case or extra spaces. So is any trip that overlaps a late one, on the same route and direction and within the same grace, and that would otherwise be `not_ordered`.
 - A rider reports a leg only by listing its two stops in order, with none between.
 - A trip is refused if no order had named its survey by the time it ended, if it covers no leg of the route, or if it ends earlier on the route than it began. While its rider has a pending assignment in the survey, it need only fit that one's stops or the latest, even if it ended before the assignment was made.

@@ -1,4 +1,5 @@
 # Reviews
+Gaps 1, 6, 8, 9 and 12 below have since been mended, and the owner has left the others as they are.
 
 ## 2027-01-07, at 5bcb2da
 **No bug found.**
