@@ -39,7 +39,7 @@ None. REVIEWS.md lists gaps that the owner has chosen to leave as they are.
 - A rider reports a leg only by listing its two stops in order, with none between.
 - A trip is refused if no order had named its survey by the time it ended, if it covers no leg of the route, or if it ends earlier on the route than it began. While its rider has a pending assignment in the survey, it need only fit that one's stops or the latest, even if it ended before the assignment was made.
 - A trip that has a repayment, or has been a witness in any version of its route, can't be voided or removed. Only its fare can be changed, by its rider, who may raise or lower it until it's gathered. Its wrong stops count for good, unless the route is given them as spellings, and its wrong times block the rider's real rides at those times.
-- A withdrawal that's repeated under its `Idempotency-Key` gets its first reply. The withdrawn trip itself, if it's repeated under its own key, is 409 `already_done` and isn't stored again, so sending it afresh takes a new key.
+- A call that took a trip back gets its first reply if it's repeated under its `Idempotency-Key`. The trip itself, if it's repeated under its own key, is 409 `already_done` and isn't stored again, so sending it afresh takes a new key.
 - A coordinator can't refuse or reduce a repayment, or take a payout apart.
 - Riders disagree at a stop if two of them, in one survey, name different stops just before it or just after it. That doesn't stop a leg from being confirmed.
 - A stretch may be assigned if an order is open, and at least one of its legs is unconfirmed and hasn't been reported by that volunteer.
