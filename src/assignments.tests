@@ -197,6 +197,27 @@ test "an assignment names a volunteer, a survey and two of its stops in order" {
   })
 }
 
+// The admin assigns a new volunteer a stretch, and only gives its `from` or its `to`.
+fn assign_by_one_end(survey: MorningSurvey, end: Str, stop: Str) -> Reply {
+  who = json.object().put("volunteer_id", new_person("Rider").id).put("survey_id", survey.id)
+  admin().post("/assignments", who.put(end, stop).finish())
+}
+
+test "the end of a stretch that's left out is the route's" {
+  with_server(() => {
+    survey = morning_survey("ABCDE")
+    for (end, expected) in [("from", "C E [2,3]"), ("to", "A C [0,1]")] {
+      made = assign_by_one_end(survey, end, "C")
+      expect "{made.text_at("from")} {made.text_at("to")} {made.json_at("legs_left")}" == expected
+    }
+
+    for (end, stop) in [("from", "E"), ("to", "A")] {
+      refused = assign_by_one_end(survey, end, stop)
+      expect refused.status() == 422 and refused.text_at("code") == "wrong_direction"
+    }
+  })
+}
+
 test "only its volunteer gives an assignment up, and only before the ride" {
   with_server(() => {
     (ama, survey) = (new_person("Ama"), morning_survey("ABC"))

@@ -103,6 +103,18 @@ test "a trip that a spelling makes a witness is repaid once, even if the correct
   })
 }
 
+test "a curly apostrophe makes another stop, until it's given as a spelling" {
+  with_server(() => {
+    (ama, survey) = (new_person("Ama"), morning_survey("A,St. John's,C"))
+    expect ama.rides(survey, "A,St. John’s,C").text_at("verdict") == "not_needed"
+    expect detours(survey).size == 2
+
+    draft("A,St. John's,C").spelled([("St. John’s", "St. John's")]).corrects(survey)
+    expect stored(1) == "needed_later [] v1"
+    expect witnesses(survey.id) == "[2] [2]" and detours(survey) == []
+  })
+}
+
 test "a fare that's needed later is due like any other, even once its order has closed" {
   with_server(() => {
     (ama, _, _, survey) = start()

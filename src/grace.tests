@@ -230,6 +230,27 @@ test "other trips at the time of a late one are refused as they always were" {
   })
 }
 
+test "a trip that no longer fits is the same ride at its own times, or if it copies a late one" {
+  with_server(() => {
+    (ama, survey) = assign_ama()
+    (kofi, _) = (new_person("Kofi"), ordered(survey.route_id, "midday"))
+    ride = ride_at("10:10:00", survey, "ABCDE")
+    expect judged(ama.submits(ride)) == "assigned in 1, late"
+    expect judged(kofi.submits(ride)) == "needed in 2"
+    draft("PQ").corrects(survey)
+
+    expect judged(ama.submits(Ride { ..ride, stops: scene.stops("abcde") })) == "409 same_ride"
+    shifted = Ride { ..ride, boarded_at: ride.boarded_at + 1m }
+    expect judged(ama.submits(shifted)) == "409 same_ride"
+    for letters in ["abcde", "AB"] {
+      expect judged(ama.submits(Ride { ..shifted, stops: scene.stops(letters) })) == "422 off_route"
+    }
+
+    expect judged(kofi.submits(ride)) == "409 same_ride"
+    expect judged(kofi.submits(shifted)) == "422 off_route"
+  })
+}
+
 // ## Races
 
 test "when a late trip is sent twice at once, it's taken once" {

@@ -48,6 +48,22 @@ test "a parameter that a list doesn't have is refused by name, and those for pag
   })
 }
 
+test "an empty filter is left out, and orders ignore a filter that they don't have" {
+  with_server(() => {
+    (ama, kofi) = start()
+
+    // One transfer's reference may be on several payouts.
+    for id in [1, 2] {
+      expect admin().post("/payouts/{id}/paid", `{"reference":"MOMO-1"}`).status() == 200
+    }
+
+    expect owners(admin().get("/payouts?volunteer_id=")) == [ama.id, kofi.id]
+    expect owners(kofi.client.get("/payouts?volunteer_id=")) == [kofi.id]
+    orders = admin().get("/orders?volunteer_id=2")
+    expect orders.status() == 200 and orders.body == admin().get("/orders").body
+  })
+}
+
 // Each filter comes with a value that it may have.
 table Listed  | filters: Str {
   trips       | "survey_id=1"

@@ -122,6 +122,29 @@ test "a trip that differs from the stored one gets its own refusal" {
   })
 }
 
+test "a trip's other refusals come before its overlap with a stored one" {
+  with_server(() => {
+    ama = new_person("Ama")
+    survey = scene.morning_survey_of(draft("ABCDE").spelled([("Bee", "B")]).add().int_at("id"))
+    ride = take_ride(survey, "AB")
+    expect ama.submits(ride).status() == 201
+
+    repeat = ama.submits(Ride { ..ride, stops: ["A", "B", "Bee"] })
+    expect repeat.status() == 400
+    expect repeat.body == ama.submits(Ride { ..ride, stops: ["A", "B", "b"] }).body
+    expect ama.submits(Ride { ..ride, direction: "inbound", stops: ["b", "B", "A"] }).status()
+      == 400
+    for (direction, letters, status, code) in [
+      ("inbound", "Bee,B,A", 422, "not_ordered"),
+      ("outbound", "CB", 422, "wrong_direction"),
+      ("outbound", "CD", 409, "same_ride"),
+    ] {
+      reply = ama.submits(Ride { ..ride, direction, stops: scene.stops(letters) })
+      expect reply.status() == status and reply.text_at("code") == code
+    }
+  })
+}
+
 test "when a ride is sent twice at once, it's taken once" {
   with_server(() => {
     (ama, ride) = (new_person("Ama"), take_ride(morning_survey("AB"), "AB"))

@@ -66,6 +66,24 @@ test "a detour that every rider takes is listed, though nobody disagrees" {
   })
 }
 
+test "detours and disagreements follow a correction, and then each trip that's taken back" {
+  with_server(() => {
+    (ama, survey) = (new_person("Ama"), morning_survey("ABCDE"))
+    for name in ["Kofi", "Esi"] { _ = new_person(name).rides(survey, "ABCDE") }
+    (first, second) = (ama.rides(survey, "ACE"), ama.rides(survey, "A,Cee"))
+    scene.draft("ABCDE").spelled([("Cee", "C")]).corrects(survey)
+    expect scene.detours(survey) == ["A C 1", "C E 1"]
+    expect places(disagreements(survey)) == ["after A", "after C", "before C", "before E"]
+
+    expect ama.takes_back(first.int_at("id")).status() == 200
+    expect scene.detours(survey) == ["A C 1"]
+    expect places(disagreements(survey)) == ["after A", "before C"]
+
+    expect ama.takes_back(second.int_at("id")).status() == 200
+    expect scene.detours(survey) == [] and places(disagreements(survey)) == []
+  })
+}
+
 test "one rider's made-up stops don't swell a page of disagreements" {
   with_server(() => {
     (ama, kofi, survey) = (new_person("Ama"), new_person("Kofi"), morning_survey("AB"))

@@ -40,6 +40,19 @@ test "a ride that was sent under the wrong route can be taken back, and repaid u
   })
 }
 
+test "a trip is taken back with its latest fare, and is a new trip if it's sent again" {
+  with_server(() => {
+    (ama, ride) = (new_person("Ama"), take_ride(morning_survey("ABCDE"), "AX"))
+    id = ama.submits(ride).int_at("id")
+    expect ama.client.put("/trips/{id}/fare", `{"fare":7.00}`).status() == 200
+    expect ama.takes_back(id).json_at("fare") == "7.00"
+
+    again = ama.submits(ride)
+    expect again.status() == 201 and again.int_at("id") != id and again.json_at("fare") == "4.50"
+    expect ama.client.get("/trips/{id}").status() == 404
+  })
+}
+
 test "only its rider takes a trip back" {
   with_server(() => {
     (ama, kofi) = (new_person("Ama"), new_person("Kofi"))
