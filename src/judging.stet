@@ -1,5 +1,6 @@
-// All that's decided about a trip, from its stops to its verdict. The handler only loads what this
-// needs and saves what it returns, so these claims hold from the list that the rider sent.
+// Judges a trip against one survey: whether its stops fit, its legs, its verdict and whether it's
+// late. The claims take what they're given on trust. placing.stet finds the survey and matches the
+// stops' names, and submitting.stet has the other reasons to refuse a trip.
 import ./alignment {
   Misfit, Stretch, covers_leg, ends_before_it_begins, fits, has_no_repeats, lists_leg, rides_leg,
 }

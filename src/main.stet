@@ -20,6 +20,8 @@ import ./repayments
 import ./ways
 import ./reports
 import ./trips
+import ./submitting
+import ./taking_back
 import ./orders
 import ./bus_routes
 import ./corrections
@@ -40,6 +42,8 @@ fn add_routes(edit router: http.Router<Text>) {
   corrections.add_routes(edit router)
   orders.add_routes(edit router)
   trips.add_routes(edit router)
+  submitting.add_routes(edit router)
+  taking_back.add_routes(edit router)
   reports.add_routes(edit router)
   ways.add_routes(edit router)
   repayments.add_routes(edit router)

@@ -1,40 +1,38 @@
-// Volunteers submit trips, which are aligned with the route and credited with legs.
+// A trip as it's sent and as it's stored, and the routes that show one or correct its fare.
+// submitting.stet adds trips, and taking_back.stet removes them.
 import error
-import format
 import json { Json }
 import sql { Row }
 import server/db { Page, Tx }
-import server/http { Created, MaybeStaff }
+import server/http { MaybeStaff }
 import server/owned
-import server/row
 import server/row_ids { Id }
 import server/verbs { Verbs }
 import ./access { Trips, Volunteer }
-import ./alignment { Misfit }
-import ./assignments
-import ./bands { Band }
-import ./fares { Fare, Promise, Verdict }
-import ./hops
-import ./itinerary { Itinerary }
-import ./judging { Assigned, Judgment, Report, Standing }
+import ./fares { Fare, Verdict }
 import ./lists
 import ./names { Stops }
 import ./repayments
-import ./surveys { Direction, NewWitness, Survey }
+import ./surveys { Direction }
 
 pub fn add_routes(edit router: http.Router<Text>) {
   router.read("GET /trips", list_trips)
   router.query("GET /trips/:id", show_trip)
-  router.change("POST /trips", submit_trip)
   router.change("PUT /trips/:id/fare", correct_fare)
-
-  // This may read all of its rider's trips in a survey, so it has a correction's limits.
-  router.with(http.Options { time_limit: 2m, cpu: 2s }, group => {
-    group.change("POST /trips/:id/withdraw", withdraw)
-  })
 }
 
-data Trip is Json, Row {
+pub data NewTrip {
+  route_id: Int,
+  direction: Direction,
+  boarded_at: Moment,
+  alighted_at: Moment,
+  fare: Fare,
+  stops: Stops,
+}
+
+pub NewTrip is Json
+
+pub data Trip {
   id: Id<Trips>,
   volunteer_id: Int,
   survey_id: Int,
@@ -48,6 +46,9 @@ data Trip is Json, Row {
   credited_legs: List<Int>,
   verdict: Verdict,
 }
+
+pub Trip is Json
+pub Trip is Row
 
 data Filter is http.Query { volunteer_id: Int? = none, survey_id: Int? = none }
 
@@ -68,211 +69,6 @@ fn show_trip(user: MaybeStaff<Text>, edit tx: Tx, id: Int) -> Trip {
   error.found(tx.find<Trip>(access.visible_trips(user), id))
 }
 
-data NewTrip is Json {
-  route_id: Int,
-  direction: Direction,
-  boarded_at: Moment,
-  alighted_at: Moment,
-  fare: Fare,
-  stops: Stops,
-}
-
-fn submit_trip(rider: Volunteer, edit tx: Tx, new: NewTrip) -> Created<Trip> {
-  now = Clock.now()
-  check_times(new.boarded_at, new.alighted_at, now)
-  check_quota(rider, edit tx)
-
-  // A late trip has used up what made it late, so it may be refused here if it's sent again.
-  Placed { survey, route, report, standing } = place(rider, edit tx, new, now) else {
-    fail if late_trips_during(rider, edit tx, new).is_empty() { not_ordered() } else { same_ride() }
-  }
-
-  // A stored trip may no longer fit its route. If it does, the database refuses it below.
-  judged = judge_or_refuse(report, standing) catch e {
-    is_again = is_stored(rider, edit tx, new)
-      or late_trips_during(rider, edit tx, new).any(late => late.stops == new.stops)
-    fail if is_again { same_ride() } else { e }
-  }
-
-  stretch_version = standing.assigned?.promise.route_version else survey.route_version
-
-  stops: List<Text> = new.stops
-  inserted = tx.execute_one<Trip>("""
-    insert into {access.own_trips(rider)}
-      (survey_id, boarded_at, alighted_at, fare, stops, stretch_version, covered_start, covered_end,
-        ridden_start, ridden_end, route_version, reported_legs, credited_legs, verdict, is_late)
-    values ({survey.id}, {new.boarded_at}, {new.alighted_at}, {new.fare}, {stops}::text[],
-      {stretch_version}, {judged.covered?.start}, {judged.covered?.end}, {judged.ridden?.start},
-      {judged.ridden?.end}, {survey.route_version}, {judged.reported_legs}::bigint[],
-      {judged.credited_legs}::bigint[], {judged.verdict}, {report.band != survey.band})
-    returning *
-    """) catch e {
-    fail explain_overlap(e)
-  }
-
-  trip = row.required(inserted)
-  add_witnesses(rider, edit tx, trip)
-  ridden = hops.Ridden { volunteer_id: rider.id, stops, keys: report.listed }
-  hops.add(rider, edit tx, survey.id, route, ridden)
-  if trip.verdict == :assigned {
-    sent = standing.assigned else panic("an assigned trip met a promise")
-    assignments.record_ride(rider, edit tx, sent.promise, trip.id.value, judged.struck_legs)
-  }
-
-  if trip.verdict.is_repaid { repayments.prepare(rider, edit tx, trip.id.value, trip.fare) }
-  Created(trip)
-}
-
-// A mistyped date would otherwise make a ride so long that it overlapped the rider's next ones.
-const longest_ride = 12h
-
-// A phone's clock may be this far ahead of the server's.
-const clock_slack = 5m
-
-fn check_times(boarded_at: Moment, alighted_at: Moment, now: Moment) {
-  error.check(boarded_at < alighted_at, "A ride has to end after it begins.")
-  error.check(alighted_at - boarded_at <= longest_ride, "A ride can't last over 12 hours.")
-  error.check(alighted_at <= now + clock_slack, "A ride can't end in the future.")
-}
-
-const trips_per_day = 100
-
-fn check_quota(rider: Volunteer, edit tx: Tx) {
-  submitted = row.required(tx.one<Int>("""
-    select count(*) from (
-      select submitted_at from {access.own_trips(rider)}
-      union all select submitted_at from {access.own_withdrawn_trips(rider)}) sent
-    where submitted_at > now() - {24h}
-    """))
-
-  if submitted >= trips_per_day {
-    fail error.new(429, "That's too many trips for one day.", code: "over_quota")
-  }
-}
-
-fn judge_or_refuse(report: Report, standing: Standing) -> Judgment {
-  if names.has_repeats(report.listed) and not judging.is_assigned(report, standing) {
-    fail repeated_stop()
-  }
-
-  judging.judge(report, standing) catch misfit { fail explain_misfit(misfit) }
-}
-
-// Two names can be spellings of one stop. That's refused just as the same name twice is.
-fn repeated_stop() -> error.Error {
-  reason =
-    error.bad_request("must be 2 to 200 different stops, each with a name of 1 to 100 characters")
-  error.with_field(reason, "stops")
-}
-
-// A trip in one survey, with all that judging it there needs.
-data Placed { survey: Survey, route: Itinerary, report: Report, standing: Standing }
-
-// A trip goes in the band in which its rider boarded, unless it's late.
-fn place(rider: Volunteer, edit tx: Tx, new: NewTrip, now: Moment) -> Placed? {
-  boarded = new.survey_in(edit tx, bands.band_at(new.boarded_at)).map(survey => {
-    place_in(rider, edit tx, survey, assignments.promise_to(rider, edit tx, survey.id), new, now)
-  })
-
-  band = bands.just_ended(new.boarded_at) else return boarded
-  survey = new.survey_in(edit tx, band) else return boarded
-  promise = assignments.promise_to(rider, edit tx, survey.id) else return boarded
-  ended = place_in(rider, edit tx, survey, promise, new, now)
-  if judging.is_late(ended.report, ended.standing, boarded?.standing) { ended } else { boarded }
-}
-
-fn NewTrip.survey_in(self, edit tx: Tx, band: Band) -> Survey? {
-  surveys.ordered_before(edit tx, @route_id, @direction, band, @alighted_at)
-}
-
-fn place_in(
-  rider: Volunteer,
-  edit tx: Tx,
-  survey: Survey,
-  pending: Promise?,
-  new: NewTrip,
-  now: Moment,
-) -> Placed {
-  route = survey.itinerary(edit tx, survey.route_version)
-  report = Report {
-    rider_id: rider.id,
-    band: bands.band_at(new.boarded_at),
-    listed: route.keys_of(new.stops),
-    ended_at: new.alighted_at,
-  }
-
-  assigned = pending.map(promise => {
-    made_with = survey.itinerary(edit tx, promise.route_version)
-    Assigned { promise, expected: made_with.keys, listed: made_with.matched_keys(route, new.stops) }
-  })
-
-  standing = Standing {
-    band: survey.band,
-    expected: route.keys,
-    coverage: survey.coverage(edit tx),
-    assigned,
-    is_order_open: survey.has_order_for_trip(edit tx, new.boarded_at, new.alighted_at, now),
-  }
-
-  Placed { survey, route, report, standing }
-}
-
-// Whether the rider has a trip with the same route, direction, times and stops.
-fn is_stored(rider: Volunteer, edit tx: Tx, new: NewTrip) -> Bool {
-  stops = tx.one<List<Text>>("""
-    select trip.stops from {access.own_trips(rider)} join {access.surveys()} on survey.id = trip.survey_id
-    where trip.boarded_at = {new.boarded_at} and trip.alighted_at = {new.alighted_at}
-      and survey.route_id = {new.route_id} and survey.direction = {new.direction}
-    """)
-    else return false
-
-  names.stop_keys(stops) == names.stop_keys(new.stops)
-}
-
-// Returns the rider's late trips that overlap this one, on its route and in the same grace.
-fn late_trips_during(rider: Volunteer, edit tx: Tx, new: NewTrip) -> List<Trip> {
-  band = bands.just_ended(new.boarded_at) else return []
-  tx.all<Trip>("""
-    select trip.* from {access.own_trips(rider)} join {access.surveys()} on survey.id = trip.survey_id
-    where trip.is_late and trip.boarded_at < {new.alighted_at} and {new.boarded_at} < trip.alighted_at
-      and survey.route_id = {new.route_id} and survey.direction = {new.direction}
-      and survey.band = {band}
-    """)
-}
-
-fn not_ordered() -> error.Error {
-  error.new(422, "No order had asked for this route, direction and time band.", code: "not_ordered")
-}
-
-// A trip that doesn't fit isn't saved, so its rider can put it right and send it again.
-fn explain_misfit(misfit: Misfit) -> error.Error {
-  match misfit {
-    :off_route => error.new(422, "Those stops cover no leg of the route.", code: "off_route")
-    :wrong_direction => error.new(422, "Those stops run the other way.", code: "wrong_direction")
-  }
-}
-
-fn explain_overlap(take e: error.Error) -> error.Error {
-  if e.cause == :duplicate("one_ride_at_a_time") { same_ride() } else { e }
-}
-
-fn same_ride() -> error.Error {
-  error.conflict("You've already submitted a ride at that time.", code: "same_ride")
-}
-
-fn add_witnesses(rider: Volunteer, edit tx: Tx, trip: Trip) {
-  _ = tx.insert_all(
-    access.own_witnesses(rider),
-    trip.credited_legs.map(leg => NewWitness {
-      survey_id: trip.survey_id,
-      route_version: trip.route_version,
-      leg,
-      volunteer_id: rider.id,
-      trip_id: trip.id.value,
-    }),
-  )
-}
-
 data NewFare is Json { fare: Fare }
 
 // A repaid ride can't be sent again, so a mistyped fare would otherwise be owed for good.
@@ -285,35 +81,4 @@ fn correct_fare(rider: Volunteer, edit tx: Tx, id: Int, new: NewFare) -> Trip {
 
   if trip.verdict.is_repaid { repayments.correct(rider, edit tx, id, new.fare) }
   trip
-}
-
-// The trip as it was. A retry is sent this too, though the trip's row has gone.
-data Withdrawn is Json { trip: format.Flat<Trip> }
-Withdrawn is row_ids.Searchable { skip trip }
-
-// A trip that nothing counts can be taken back, as when it was sent under the wrong route.
-fn withdraw(rider: Volunteer, edit tx: Tx, id: Int) -> Withdrawn {
-  trips = access.own_trips(rider)
-  trip = error.found(tx.find<Trip>(trips, id))
-  if trip.verdict.is_repaid or has_been_witness(rider, edit tx, id) {
-    fail error.conflict("That trip is repaid, or has been a witness.", code: "trip_counted")
-  }
-
-  submitted_at = row.required(
-    tx.execute_one<Moment>("delete from {trips} where id = {id} returning submitted_at")
-  )
-  tx.execute(
-    "insert into {access.own_withdrawn_trips(rider)} (id, submitted_at) values ({id}, {submitted_at})"
-  )
-
-  survey = row.required(surveys.find(edit tx, trip.survey_id))
-  route = survey.itinerary(edit tx, survey.route_version)
-  hops.remove(rider, edit tx, survey.id, route, trip.stops)
-  Withdrawn { trip: format.Flat(trip) }
-}
-
-// In any version of its route.
-fn has_been_witness(rider: Volunteer, edit tx: Tx, trip_id: Int) -> Bool {
-  witnesses = access.own_witnesses(rider)
-  row.required(tx.one<Bool>("select exists (select 1 from {witnesses} where trip_id = {trip_id})"))
 }
