@@ -1,4 +1,5 @@
 // The names that people type, and when two of them mean the same stop.
+import error
 import unicode
 
 pub type Name = Text where is_name(it), "must be 1 to 100 characters, and not blank"
@@ -26,6 +27,14 @@ expect stop_key("Lapaz") != stop_key("La Paz")
 pub type Stops = List<Text>
   where is_stop_list(it),
     "must be 2 to 200 different stops, each with a name of 1 to 100 characters"
+
+// The refusal that a field of that type gets, for a repeat that only shows once spellings are read.
+// A `where` can't take its message from a constant, so itinerary.tests checks that the two agree.
+pub fn not_stops(field: Str) -> error.Error {
+  reason =
+    error.bad_request("must be 2 to 200 different stops, each with a name of 1 to 100 characters")
+  error.with_field(reason, field)
+}
 
 fn is_stop_list(stops: [Text]) -> Bool {
   2 <= stops.size <= 200 and stops.all(name => is_name(name)) and not has_repeats(stop_keys(stops))
