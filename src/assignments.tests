@@ -3,13 +3,13 @@ import keys
 import tasks
 import server/scenarios { Reply, move_clock }
 import ./scene {
-  MorningSurvey, Person, Ride, admin, morning_survey, new_person, take_ride, with_server,
+  OrderedSurvey, Person, Ride, admin, morning_survey, new_person, take_ride, with_server,
 }
 
 with scenarios
 with Keys, KeyChecks = scene.fake_keys()
 
-fn finish(survey: MorningSurvey, letters: Str) {
+fn finish(survey: OrderedSurvey, letters: Str) {
   for name in ["Kofi", "Yaw"] {
     expect new_person(name).rides(survey, letters).status() == 201
   }
@@ -29,7 +29,7 @@ test "an assigned ride is repaid even if others finish its legs and the order cl
     (ama, survey) = (new_person("Ama"), morning_survey("ABCD"))
     expect ama.is_sent(survey, "b", "d").text_at("from") == "B"
     finish(survey, "ABCD")
-    _ = admin().post("/orders/{survey.order_id}/close", "")
+    _ = survey.close_order()
 
     trip = ama.rides(survey, "BCD")
     expect trip.text_at("verdict") == "assigned" and trip.json_at("credited_legs") == "[]"
@@ -179,7 +179,7 @@ test "a ride is only assigned while one of its legs needs that volunteer" {
     expect assigned.text_at("from") == "A" and assigned.text_at("to") == "D"
     expect ama.is_sent(survey, "C", "D").text_at("code") == "already_assigned"
 
-    _ = admin().post("/orders/{survey.order_id}/close", "")
+    _ = survey.close_order()
     expect new_person("Esi").is_sent(survey, "C", "D").text_at("code") == "order_closed"
   })
 }
@@ -190,7 +190,7 @@ test "an assignment names a volunteer, a survey and two of its stops in order" {
     expect ama.is_sent(survey, "A", "X").text_at("code") == "unknown_stop"
     expect ama.is_sent(survey, "C", "A").text_at("code") == "wrong_direction"
     expect ama.is_sent(survey, "B", "B").text_at("code") == "wrong_direction"
-    expect ama.is_sent(MorningSurvey { ..survey, id: 99 }, "A", "B").text_at("code")
+    expect ama.is_sent(OrderedSurvey { ..survey, id: 99 }, "A", "B").text_at("code")
       == "unknown_survey"
     expect new_person("Efua", "coordinator").is_sent(survey, "A", "B").text_at("code")
       == "unknown_volunteer"
@@ -198,7 +198,7 @@ test "an assignment names a volunteer, a survey and two of its stops in order" {
 }
 
 // The admin assigns a new volunteer a stretch, and only gives its `from` or its `to`.
-fn assign_by_one_end(survey: MorningSurvey, end: Str, stop: Str) -> Reply {
+fn assign_by_one_end(survey: OrderedSurvey, end: Str, stop: Str) -> Reply {
   who = json.object().put("volunteer_id", new_person("Rider").id).put("survey_id", survey.id)
   admin().post("/assignments", who.put(end, stop).finish())
 }

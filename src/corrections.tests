@@ -3,21 +3,21 @@ import keys
 import tasks
 import server/scenarios { Reply, move_clock }
 import ./scene {
-  Draft, MorningSurvey, Person, Ride, admin, detours, draft, morning_survey, new_order, new_payout,
-  new_person, take_ride, with_server, witnesses,
+  Draft, OrderedSurvey, Person, Ride, admin, detours, draft, morning_survey, new_order, new_payout,
+  new_person, order_survey, take_ride, with_server, witnesses,
 }
 
 with scenarios
 with Keys, KeyChecks = scene.fake_keys()
 
 // Ama's account is 2, Kofi's is 3 and Esi's is 4.
-fn start() -> (Person, Person, Person, MorningSurvey) {
+fn start() -> (Person, Person, Person, OrderedSurvey) {
   (new_person("Ama"), new_person("Kofi"), new_person("Esi"), morning_survey("ABCDE"))
 }
 
 fn with_bee() -> Draft { draft("ABCDE").spelled([("bee", "B")]) }
 
-fn is_filled(survey: MorningSurvey) -> Bool {
+fn is_filled(survey: OrderedSurvey) -> Bool {
   admin().get("/orders/{survey.order_id}").json_at("is_filled") == "true"
 }
 
@@ -119,7 +119,7 @@ test "a fare that's needed later is due like any other, even once its order has 
   with_server(() => {
     (ama, _, _, survey) = start()
     _ = (ama.rides(survey, "A,Bee"), ama.client.put("/trips/1/fare", `{"fare":5}`))
-    _ = admin().post("/orders/{survey.order_id}/close", "")
+    _ = survey.close_order()
     with_bee().corrects(survey)
     expect ama.client.get("/repayments?is_due=true").json_at("items.0.amount") == "5.00"
     expect ama.client.put("/trips/1/fare", `{"fare":7}`).text_at("verdict") == "needed_later"
@@ -132,7 +132,7 @@ test "a stored trip that names a stop by two spellings counts, and so does one w
   with_server(() => {
     (ama, kofi, _, survey) = start()
     expect judged(kofi.rides(survey, "A,Bee,B,C")) == "needed [1] v1"
-    _ = admin().post("/orders/{survey.order_id}/close", "")
+    _ = survey.close_order()
     expect ama.rides(survey, "A,Bee").text_at("verdict") == "order_closed"
 
     with_bee().corrects(survey)
@@ -145,7 +145,7 @@ test "a stored trip that names a stop by two spellings counts, and so does one w
 test "one correction changes both directions" {
   with_server(() => {
     (ama, kofi, _, survey) = start()
-    inbound = new_order(survey.route_id, [("inbound", "morning")]).int_at("surveys.0.id")
+    inbound = order_survey(survey.route_id, direction: "inbound").id
     for rider in [ama, kofi] {
       _ = rider.submits(Ride { ..take_ride(survey, "E,D,C,X,Bee,A"), direction: "inbound" })
     }
@@ -200,7 +200,7 @@ test "a correction that only renames a route keeps its inbound and spellings, an
   with_server(() => {
     route_id = Draft { ..with_bee(), inbound: scene.stops("EXA") }.add().int_at("id")
     order = new_order(route_id, [("outbound", "morning"), ("inbound", "morning")])
-    survey = MorningSurvey { id: 1, route_id, order_id: order.int_at("id") }
+    survey = OrderedSurvey { id: 1, route_id, order_id: order.int_at("id") }
     for rider in [new_person("Ama"), new_person("Kofi")] {
       _ = rider.rides(survey, "A,Bee,C,D,E")
       _ = rider.submits(Ride { ..take_ride(survey, "EXA"), direction: "inbound" })
@@ -405,7 +405,7 @@ test "if a correction goes through unwarned, an assigned rider is repaid under t
   with_server(() => {
     (ama, survey) = (new_person("Ama"), morning_survey("ABCD"))
     _ = ama.is_sent(survey, "B", "C")
-    _ = admin().post("/orders/{survey.order_id}/close", "")
+    _ = survey.close_order()
 
     shown = fates.map(((fate, stop)) => if fate == :kept { "{stop}" } else { "New {stop}" })
     var outbound = List<Text>(), spellings = List<scene.Spelling>()
@@ -444,8 +444,7 @@ test "only the stops of legs that are left hold a correction up, until it says t
 test "an assigned stop has to stay in its own direction, until its rider withdraws" {
   with_server(() => {
     (ama, _, _, survey) = start()
-    id = new_order(survey.route_id, [("inbound", "morning")]).int_at("surveys.0.id")
-    _ = ama.is_sent(MorningSurvey { ..survey, id }, "D", "C")
+    _ = ama.is_sent(order_survey(survey.route_id, direction: "inbound"), "D", "C")
     one_way = Draft { ..draft("ABCDE"), inbound: scene.stops("EDBA") }
     expect is_refused_for(one_way.replaces(survey.route_id, 1), "C")
 

@@ -7,7 +7,7 @@ import server/scenarios { Reply, move_clock }
 import server/test_db
 import ./main
 import ./scene {
-  MorningSurvey, Person, Ride, take_ride, admin, morning_survey, new_order, new_payout, new_person,
+  Person, Ride, admin, morning_survey, new_order, new_payout, new_person, order_survey, take_ride,
   with_server,
 }
 
@@ -27,7 +27,7 @@ test "the database refuses a write that would break a rule" {
   with_server(() => {
     // Ama's trip 1 was assigned and has been paid. Her trip 2 wasn't needed.
     (ama, kofi, survey) = (new_person("Ama"), new_person("Kofi"), morning_survey("ABC"))
-    _ = new_order(survey.route_id, [("inbound", "morning")])
+    _ = order_survey(survey.route_id, direction: "inbound")
     _ = (ama.is_sent(survey, "A", "B"), ama.rides(survey, "AB"), ama.rides(survey, "AB"))
     _ = (new_payout(ama), admin().post("/payouts/1/paid", `{"reference":"MOMO-1"}`))
     _ = ama.is_sent(survey, "B", "C")
@@ -67,7 +67,7 @@ test "an accepted trip, its repayment, its survey and its route stay as they are
   with_server(() => {
     // Ama's trip 1 has a repayment, and her trip 2 wasn't needed.
     (ama, survey) = (new_person("Ama"), morning_survey("ABC"))
-    _ = new_order(survey.route_id, [("inbound", "morning")])
+    _ = order_survey(survey.route_id, direction: "inbound")
     _ = (ama.rides(survey, "AB"), ama.rides(survey, "AB"))
 
     changes: List<sql.Statement> = [
@@ -114,7 +114,7 @@ test "a trip is only removed if it has no repayment and has never been a witness
     // Ama's trip 1 is repaid and is no witness. Her others are unpaid, and 2 and 3 were witnesses.
     (ama, survey) = (new_person("Ama"), morning_survey("ABC"))
     _ = (ama.is_sent(survey, "A", "C"), ama.rides(survey, "AC"))
-    _ = admin().post("/orders/{survey.order_id}/close", "")
+    _ = survey.close_order()
     move_clock(1m)
     for letters in ["AB", "AX", "AY"] { _ = ama.rides(survey, letters) }
     for letters in ["AXC", "AZC"] { scene.draft(letters).corrects(survey) }
@@ -358,7 +358,7 @@ fn repaid_trip(
 test "a promise isn't changed, taken back, or used up by a ride that didn't meet it" {
   with_server(() => {
     (ama, survey) = (new_person("Ama"), morning_survey("ABCDE"))
-    _ = new_order(survey.route_id, [("inbound", "morning")])
+    _ = order_survey(survey.route_id, direction: "inbound")
     made_at = assigned_at(ama.is_sent(survey, "B", "D"))
 
     changes: List<sql.Statement> = [
@@ -510,13 +510,7 @@ test "stored assignments keep their status, and only ridden ones have no legs le
 
     token = admin().post("/accounts/2/token", "").text_at("token")
     ama = Person { id: 2, client: scene.with_token("Ama", token) }
-    survey = MorningSurvey {
-      id: 1,
-      route_id: 1,
-      order_id: new_order(1, [("outbound", "morning")]).int_at("id"),
-    }
-
-    expect ama.rides(survey, "BC").text_at("verdict") == "assigned"
+    expect ama.rides(order_survey(1), "BC").text_at("verdict") == "assigned"
     expect legs_left() == ["ridden []", "withdrawn [1]", "pending [0]"]
   })
 }

@@ -4,7 +4,7 @@ import tasks
 import time
 import server/scenarios { Reply, checkpoint, move_clock }
 import ./scene {
-  MorningSurvey, Person, Ride, admin, draft, morning_survey, new_order, new_payout, new_person,
+  OrderedSurvey, Person, Ride, admin, draft, morning_survey, new_payout, new_person, order_survey,
   take_ride, with_server,
 }
 
@@ -21,17 +21,12 @@ fn wait_until(clock: Str) -> Moment {
 }
 
 // A ride of ten minutes. This moves the clock to its end.
-fn ride_at(clock: Str, survey: MorningSurvey, letters: Str) -> Ride {
+fn ride_at(clock: Str, survey: OrderedSurvey, letters: Str) -> Ride {
   boarded_at = wait_until(clock)
   Ride { ..take_ride(survey, letters, 10m), boarded_at, alighted_at: boarded_at + 10m, fare: 6 }
 }
 
-fn ordered(route_id: Int, band: Str) -> MorningSurvey {
-  order = new_order(route_id, [("outbound", band)])
-  MorningSurvey { route_id, id: order.int_at("surveys.0.id"), order_id: order.int_at("id") }
-}
-
-fn others_finish(clock: Str, survey: MorningSurvey) {
+fn others_finish(clock: Str, survey: OrderedSurvey) {
   ride = ride_at(clock, survey, "ABCDE")
   for name in ["Kofi", "Esi"] {
     expect judged(new_person(name).submits(ride)) == "needed in 1"
@@ -39,14 +34,14 @@ fn others_finish(clock: Str, survey: MorningSurvey) {
 }
 
 // Ama is assigned all of survey 1, which is the morning's.
-fn assign_ama() -> (Person, MorningSurvey) {
+fn assign_ama() -> (Person, OrderedSurvey) {
   (ama, survey) = (new_person("Ama"), morning_survey("ABCDE"))
   _ = wait_until("08:00:00")
   expect ama.is_sent(survey, "A", "E").status() == 201
   (ama, survey)
 }
 
-fn start() -> (Person, MorningSurvey) {
+fn start() -> (Person, OrderedSurvey) {
   (ama, survey) = assign_ama()
   others_finish("08:30:00", survey)
   (ama, survey)
@@ -137,7 +132,7 @@ test "an assignment in the band of boarding comes first" {
   with_server(() => {
     (ama, survey) = start()
     _ = wait_until("09:00:00")
-    _ = ama.is_sent(ordered(survey.route_id, "midday"), "A", "C")
+    _ = ama.is_sent(order_survey(survey.route_id, "midday"), "A", "C")
     expect judged(ama.submits(ride_at("10:00:00", survey, "ABC"))) == "assigned in 2"
     expect progress(ama) == ["pending [0,1,2,3]", "ridden []"]
     expect judged(ama.submits(ride_at("10:15:00", survey, "CDE"))) == "assigned in 1, late"
@@ -147,7 +142,7 @@ test "an assignment in the band of boarding comes first" {
 
 test "the night has grace after it, and none before" {
   with_server(() => {
-    (ama, night) = (new_person("Ama"), ordered(scene.new_route("ABCDE"), "night"))
+    (ama, night) = (new_person("Ama"), order_survey(scene.new_route("ABCDE"), "night"))
     _ = wait_until("19:00:00")
     _ = ama.is_sent(night, "A", "E")
     expect judged(ama.submits(ride_at("19:45:00", night, "ABC"))) == "422 not_ordered"
@@ -171,7 +166,7 @@ test "a late trip goes by the stops that were assigned" {
 test "a late trip confirms no leg of a band that its rider didn't board in" {
   with_server(() => {
     (ama, survey) = assign_ama()
-    midday = ordered(survey.route_id, "midday")
+    midday = order_survey(survey.route_id, "midday")
     _ = new_person("Kofi").submits(ride_at("08:30:00", survey, "ABC"))
     trip = ama.submits(ride_at("10:10:00", survey, "ABCDX"))
     expect judged(trip) == "assigned in 1, late"
@@ -195,7 +190,7 @@ test "a late trip that's sent again is the same ride, whatever has changed since
   (letters, is_midday_ordered) = (each("ABCDE", "CDE", "CX"), each(false, true))
   with_server(() => {
     (ama, survey) = start()
-    if is_midday_ordered { _ = ordered(survey.route_id, "midday") }
+    if is_midday_ordered { _ = order_survey(survey.route_id, "midday") }
     ride = ride_at("10:10:00", survey, letters)
     expect judged(ama.submits(ride)) == "assigned in 1, late"
     expect judged(ama.submits(ride)) == "409 same_ride"
@@ -224,7 +219,7 @@ test "other trips at the time of a late one are refused as they always were" {
     }
 
     expect judged(new_person("Yaw").submits(ride)) == "422 not_ordered"
-    _ = ordered(survey.route_id, "midday")
+    _ = order_survey(survey.route_id, "midday")
     backward = Ride { ..ride, alighted_at: ride.alighted_at + 41m, stops: ["B", "A"] }
     expect judged(ama.submits(backward)) == "422 wrong_direction"
   })
@@ -233,7 +228,7 @@ test "other trips at the time of a late one are refused as they always were" {
 test "a trip that no longer fits is the same ride at its own times, or if it copies a late one" {
   with_server(() => {
     (ama, survey) = assign_ama()
-    (kofi, _) = (new_person("Kofi"), ordered(survey.route_id, "midday"))
+    (kofi, _) = (new_person("Kofi"), order_survey(survey.route_id, "midday"))
     ride = ride_at("10:10:00", survey, "ABCDE")
     expect judged(ama.submits(ride)) == "assigned in 1, late"
     expect judged(kofi.submits(ride)) == "needed in 2"
@@ -266,7 +261,7 @@ test "when a late trip is sent twice at once, it's taken once" {
 test "when two rides that meet both bands' assignments are sent at once, each counts toward one" {
   with_server(() => {
     (ama, survey) = start()
-    _ = ama.is_sent(ordered(survey.route_id, "midday"), "A", "C")
+    _ = ama.is_sent(order_survey(survey.route_id, "midday"), "A", "C")
     rides = [ride_at("10:00:00", survey, "ABC"), ride_at("10:15:00", survey, "ABC")]
     replies = simulate(only: [], () => tasks.map_index(2, i => ama.submits(rides[i])))
     expect replies.map(reply => judged(reply)).sorted() == ["assigned in 1, late", "assigned in 2"]

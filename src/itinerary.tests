@@ -1,8 +1,6 @@
 import keys
 import server/scenarios
-import ./scene {
-  Draft, Ride, admin, draft, morning_survey_of, new_order, new_person, take_ride, with_server,
-}
+import ./scene { Draft, Ride, admin, draft, new_person, order_survey, take_ride, with_server }
 
 with scenarios
 with Keys, KeyChecks = scene.fake_keys()
@@ -65,7 +63,7 @@ test "a spelling is read as its stop, in a trip and in an assignment" {
   with_server(() => {
     (ama, kofi) = (new_person("Ama"), new_person("Kofi"))
     route = draft("A,La Paz,C").spelled([("Lapaz  Stop", "la paz")]).add()
-    survey = morning_survey_of(route.int_at("id"))
+    survey = order_survey(route.int_at("id"))
     expect kofi.is_sent(survey, "lapaz stop", "C").text_at("from") == "La Paz"
 
     trip = ama.rides(survey, "A, LAPAZ stop,C")
@@ -79,8 +77,8 @@ test "a spelling is read as its stop, in a trip and in an assignment" {
 test "a spelling holds in a direction that doesn't list its stop" {
   with_server(() => {
     route = Draft { ..draft("ABC"), inbound: scene.stops("CA") }.spelled([("Bee", "b")]).add()
-    survey = morning_survey_of(route.int_at("id"))
-    inbound = new_order(survey.route_id, [("inbound", "morning")]).int_at("surveys.0.id")
+    survey = order_survey(route.int_at("id"))
+    inbound = order_survey(survey.route_id, direction: "inbound").id
     for letters in ["C,Bee", "C,b"] {
       _ = new_person("Rider").submits(Ride { ..take_ride(survey, letters), direction: "inbound" })
     }
@@ -93,7 +91,7 @@ test "a spelling holds in a direction that doesn't list its stop" {
 test "a trip that names a stop by two spellings is refused like any repeat" {
   with_server(() => {
     ama = new_person("Ama")
-    survey = morning_survey_of(draft("ABC").spelled([("Bee", "B")]).add().int_at("id"))
+    survey = order_survey(draft("ABC").spelled([("Bee", "B")]).add().int_at("id"))
     for letters in ["A,Bee,B", "Bee,B", "B,C,Bee"] {
       reply = ama.rides(survey, letters)
       expect reply.status() == 400 and reply.body == ama.rides(survey, "ABb").body

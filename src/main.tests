@@ -7,7 +7,7 @@ import server/request_search
 import server/scenarios { wait }
 import server/test_db
 import ./scene {
-  Draft, Ride, admin, draft, morning_survey, new_order, new_payout, new_person, take_ride,
+  Draft, Ride, admin, draft, morning_survey, new_payout, new_person, order_survey, take_ride,
   with_server,
 }
 
@@ -54,7 +54,7 @@ fn set_up_volunteer(name: Str) -> Customer {
 
   _ = Draft { ..draft("AB"), name: "One way", inbound: scene.stops("BXA") }.spelled([("Bee", "B")])
     .add()
-  _ = new_order(survey.route_id, [("inbound", "morning")])
+  _ = order_survey(survey.route_id, direction: "inbound")
   _ = rider.submits(Ride { ..take_ride(survey, "DC"), direction: "inbound" })
 
   Draft { ..draft("ABCD"), inbound: scene.stops("DCBA") }.spelled([("Bee", "B")])

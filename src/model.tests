@@ -4,7 +4,8 @@ import json
 import keys
 import server/scenarios { Reply, checkpoint, move_clock }
 import ./scene {
-  MorningSurvey, Person, Ride, admin, new_order, new_payout, new_person, take_ride, with_server,
+  OrderedSurvey, Person, Ride, admin, new_payout, new_person, order_survey, take_ride, with_server,
+  witnesses,
 }
 
 with Keys, KeyChecks = scene.fake_keys()
@@ -472,17 +473,12 @@ data Taken { rider: Rider, survey: Survey, ended: Int, day: Int, closed: List<Su
 // The lists of ids are in the order of the model's rows. Each survey has an order of its own.
 data World {
   people: List<Person>,
-  surveys: List<MorningSurvey>,
+  surveys: List<OrderedSurvey>,
   current: Survey = :morning,
   model: Model = Model {},
   taken: List<Taken> = [],
   trip_ids: List<Int> = [],
   assignment_ids: List<Int> = [],
-}
-
-fn issue_order(route_id: Int, survey: Survey) -> MorningSurvey {
-  order = new_order(route_id, [(survey.direction, survey.band)])
-  MorningSurvey { id: order.int_at("surveys.0.id"), route_id, order_id: order.int_at("id") }
 }
 
 fn new_world() -> World {
@@ -491,7 +487,7 @@ fn new_world() -> World {
   route_id = admin().post("/routes", route.finish()).int_at("id")
   World {
     people: Rider.all.map(rider => new_person(rider.name)),
-    surveys: Survey.all.map(survey => issue_order(route_id, survey)),
+    surveys: Survey.all.map(survey => order_survey(route_id, survey.band, survey.direction)),
   }
 }
 
@@ -635,10 +631,10 @@ fn World.step(edit self, step: Step) {
       expect outcome(reply, "total") == @model.pay(rider, max_fare)
     }
     :close_or_reopen => if @model.closed.find(@current) is some(at) {
-      @surveys[Int(@current)] = issue_order(survey.route_id, @current)
+      @surveys[Int(@current)] = order_survey(survey.route_id, @current.band, @current.direction)
       _ = @model.closed.remove(at)
     } else {
-      expect admin().post("/orders/{survey.order_id}/close", "").status() == 200
+      _ = survey.close_order()
       @model.closed.push(@current)
     }
     :move_to(next) => @current = next

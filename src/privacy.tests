@@ -6,7 +6,7 @@ import keys
 import server/scenarios { Reply }
 import server/two_worlds
 import ./scene {
-  MorningSurvey, Person, Ride, admin, morning_survey, new_payout, new_person, take_ride,
+  OrderedSurvey, Person, Ride, admin, morning_survey, new_payout, new_person, take_ride,
   with_server,
 }
 
@@ -14,14 +14,14 @@ with scenarios
 with Keys, KeyChecks = scene.fake_keys()
 
 // Ama has a trip, a payout and an assignment of her own, in the same survey as the secret.
-fn take_part(ama: Person) -> MorningSurvey {
+fn take_part(ama: Person) -> OrderedSurvey {
   survey = morning_survey("ABCDE")
   _ = (ama.rides(survey, "ABC"), new_payout(ama), ama.is_sent(survey, "C", "E"))
   survey
 }
 
 // They confirm a leg, disagree with Ama, take a detour and leave a leg with one witness.
-fn rides_and_is_paid(rider: Person, survey: MorningSurvey, fare: scene.Amount) -> Reply {
+fn rides_and_is_paid(rider: Person, survey: OrderedSurvey, fare: scene.Amount) -> Reply {
   _ = rider.is_sent(survey, "A", "B")
   trip = rider.submits(Ride { ..take_ride(survey, "ABXDE"), fare })
   payout_id = new_payout(rider).int_at("id")
@@ -32,7 +32,7 @@ fn rides_and_is_paid(rider: Person, survey: MorningSurvey, fare: scene.Amount) -
 }
 
 // two_worlds can't make these requests up.
-fn probe_trips(ama: Person, survey: MorningSurvey, others_trip: Reply) {
+fn probe_trips(ama: Person, survey: OrderedSurvey, others_trip: Reply) {
   for id in [1, others_trip.int_at("id")] {
     _ = (ama.client.put("/trips/{id}/fare", `{"fare":4.50}`), ama.takes_back(id))
   }

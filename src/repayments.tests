@@ -5,7 +5,8 @@ import server/scenarios { Reply, checkpoint, move_clock }
 import server/test_db
 import ./surveys
 import ./scene {
-  Ride, admin, morning_survey, new_order, new_person, new_route, take_ride, with_server,
+  Ride, admin, morning_survey, new_order, new_person, new_route, order_survey, take_ride,
+  with_server,
 }
 
 with scenarios
@@ -32,7 +33,7 @@ test "a ride is repaid if it gives an open leg a new witness" {
 test "a ride that fills two orders is repaid once" {
   with_server(() => {
     (ama, survey) = (new_person("Ama"), morning_survey("ABC"))
-    _ = new_order(survey.route_id, [("outbound", "morning")])
+    _ = order_survey(survey.route_id)
     _ = ama.rides(survey, "ABC")
     expect admin().get("/repayments").int_at("items.size") == 1
   })
@@ -41,11 +42,11 @@ test "a ride that fills two orders is repaid once" {
 test "once every order for it has closed, a ride is credited but not repaid" {
   with_server(() => {
     (ama, survey) = (new_person("Ama"), morning_survey("ABC"))
-    second = new_order(survey.route_id, [("outbound", "morning")]).int_at("id")
-    _ = admin().post("/orders/{survey.order_id}/close", "")
+    second = order_survey(survey.route_id)
+    _ = survey.close_order()
     expect ama.rides(survey, "AB").text_at("verdict") == "needed"
 
-    _ = admin().post("/orders/{second}/close", "")
+    _ = second.close_order()
     late = ama.rides(survey, "BC")
     expect late.text_at("verdict") == "order_closed" and late.json_at("credited_legs") == "[1]"
     expect admin().get("/repayments").int_at("items.size") == 1
@@ -64,7 +65,7 @@ fn ordered_from_six_to_eight() -> (Int, Moment) {
   move_clock_to(at(6, 0))
   survey = morning_survey("ABCDE")
   move_clock_to(at(8, 0) - 1s)
-  closed = admin().post("/orders/{survey.order_id}/close", "").text_at("closed_at")
+  closed = survey.close_order().text_at("closed_at")
   (survey.route_id, time.parse(closed) else panic("that's a time"))
 }
 

@@ -70,7 +70,7 @@ pub fn Draft.replaces(self, route_id: Int, version: Int) -> Reply {
 }
 
 // Corrects the latest version of the survey's route.
-pub fn Draft.corrects(self, survey: MorningSurvey) {
+pub fn Draft.corrects(self, survey: OrderedSurvey) {
   version = admin().get("/routes/{survey.route_id}").int_at("version")
   expect @replaces(survey.route_id, version).int_at("version") == version + 1
 }
@@ -83,14 +83,26 @@ pub fn new_order(route_id: Int, surveys: [(Str, Str)]) -> Reply {
   admin().post("/orders", json.object().put("title", "March").put("surveys", targets).finish())
 }
 
-pub data MorningSurvey { id: Int, route_id: Int, order_id: Int }
+// A survey, and an order that names only it.
+pub data OrderedSurvey { id: Int, route_id: Int, order_id: Int }
 
-// Adds a route, and orders it outbound in the morning, which lasts for a scene's first hour.
-pub fn morning_survey(letters: Str) -> MorningSurvey { morning_survey_of(new_route(letters)) }
+// The morning lasts for a scene's first hour.
+pub fn order_survey(
+  route_id: Int,
+  band: Str = "morning",
+  direction: Str = "outbound",
+) -> OrderedSurvey {
+  order = new_order(route_id, [(direction, band)])
+  OrderedSurvey { id: order.int_at("surveys.0.id"), route_id, order_id: order.int_at("id") }
+}
 
-pub fn morning_survey_of(route_id: Int) -> MorningSurvey {
-  order = new_order(route_id, [("outbound", "morning")])
-  MorningSurvey { id: order.int_at("surveys.0.id"), route_id, order_id: order.int_at("id") }
+// Adds a route, and orders it outbound in the morning.
+pub fn morning_survey(letters: Str) -> OrderedSurvey { order_survey(new_route(letters)) }
+
+pub fn OrderedSurvey.close_order(self) -> Reply {
+  closed = admin().post("/orders/{@order_id}/close", "")
+  expect closed.status() == 200
+  closed
 }
 
 pub type Amount = Decimal(2)
@@ -105,7 +117,7 @@ pub data Ride is Json {
 }
 
 // Moves the clock to the end of the ride.
-pub fn take_ride(survey: MorningSurvey, letters: Str, length: Duration = 1m) -> Ride {
+pub fn take_ride(survey: OrderedSurvey, letters: Str, length: Duration = 1m) -> Ride {
   boarded_at = Moment.from_ms(checkpoint().at)
   move_clock(length)
   Ride {
@@ -118,7 +130,7 @@ pub fn take_ride(survey: MorningSurvey, letters: Str, length: Duration = 1m) -> 
 
 pub fn Person.submits(self, ride: Ride) -> Reply { @client.post("/trips", json.encode(ride)) }
 
-pub fn Person.rides(self, survey: MorningSurvey, letters: Str) -> Reply {
+pub fn Person.rides(self, survey: OrderedSurvey, letters: Str) -> Reply {
   @submits(take_ride(survey, letters))
 }
 
@@ -127,7 +139,7 @@ pub fn Person.takes_back(self, trip_id: Int) -> Reply {
 }
 
 // The admin assigns them the stretch.
-pub fn Person.is_sent(self, survey: MorningSurvey, start: Str, end: Str) -> Reply {
+pub fn Person.is_sent(self, survey: OrderedSurvey, start: Str, end: Str) -> Reply {
   who = json.object().put("volunteer_id", @id).put("survey_id", survey.id)
   admin().post("/assignments", who.put("from", start).put("to", end).finish())
 }
@@ -143,7 +155,7 @@ pub fn witnesses(survey_id: Int) -> Text {
   List.filled_by(shown.int_at("legs.size"), at => shown.json_at("legs.{at}.witnesses")).join(" ")
 }
 
-pub fn detours(survey: MorningSurvey) -> List<Text> {
+pub fn detours(survey: OrderedSurvey) -> List<Text> {
   page = admin().get("/surveys/{survey.id}/detours")
   List.filled_by(page.int_at("items.size"), at => {
     ["from", "to", "volunteers"].map(field => page.text_at("items.{at}.{field}")).join(" ")

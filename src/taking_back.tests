@@ -94,7 +94,7 @@ test "a stop that's off the route is shown as it was typed in the trips that are
 test "an unpaid trip that has been a witness in any version can't be taken back" {
   with_server(() => {
     (ama, survey) = (new_person("Ama"), morning_survey("ABCDE"))
-    _ = admin().post("/orders/{survey.order_id}/close", "")
+    _ = survey.close_order()
     move_clock(1m)
     for letters in ["AB", "AX", "AY"] {
       expect ama.rides(survey, letters).text_at("verdict") == "order_closed"
@@ -139,7 +139,7 @@ test "a trip that's taken back during a correction is either a witness for good,
   is_closed = each(false, true)
   with_server(() => {
     (ama, kofi, survey) = (new_person("Ama"), new_person("Kofi"), morning_survey("ABC"))
-    if is_closed { _ = admin().post("/orders/{survey.order_id}/close", "") }
+    if is_closed { _ = survey.close_order() }
     move_clock(1m)
     _ = (ama.rides(survey, "A,Bee,X"), kofi.rides(survey, "A,Bee"))
     (withdrawn, corrected) = simulate(

@@ -2,7 +2,7 @@ import keys
 import tasks
 import server/scenarios { move_clock }
 import ./scene {
-  Ride, admin, draft, morning_survey, new_order, new_person, new_route, take_ride, with_server,
+  Ride, admin, draft, morning_survey, new_person, order_survey, take_ride, with_server,
 }
 
 with scenarios
@@ -103,7 +103,7 @@ test "a stored trip that's sent again is the same ride, whatever its route has b
 test "a trip that differs from the stored one gets its own refusal" {
   with_server(() => {
     (ama, survey, other) = (new_person("Ama"), morning_survey("ABCDE"), morning_survey("PQ"))
-    _ = new_order(survey.route_id, [("inbound", "morning")])
+    _ = order_survey(survey.route_id, direction: "inbound")
     ride = take_ride(survey, "ABC")
     expect ama.submits(ride).status() == 201
     draft("PQ").corrects(survey)
@@ -125,7 +125,7 @@ test "a trip that differs from the stored one gets its own refusal" {
 test "a trip's other refusals come before its overlap with a stored one" {
   with_server(() => {
     ama = new_person("Ama")
-    survey = scene.morning_survey_of(draft("ABCDE").spelled([("Bee", "B")]).add().int_at("id"))
+    survey = order_survey(draft("ABCDE").spelled([("Bee", "B")]).add().int_at("id"))
     ride = take_ride(survey, "AB")
     expect ama.submits(ride).status() == 201
 

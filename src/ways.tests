@@ -1,13 +1,13 @@
 import keys
 import server/scenarios { Reply, move_clock }
 import ./scene {
-  MorningSurvey, admin, morning_survey, new_order, new_person, take_ride, with_server,
+  OrderedSurvey, admin, morning_survey, new_person, order_survey, take_ride, with_server,
 }
 
 with scenarios
 with Keys, KeyChecks = scene.fake_keys()
 
-fn disagreements(survey: MorningSurvey, query: Str = "") -> Reply {
+fn disagreements(survey: OrderedSurvey, query: Str = "") -> Reply {
   admin().get("/surveys/{survey.id}/disagreements{query}")
 }
 
@@ -48,7 +48,7 @@ test "riders can disagree about a skipped stop, or away from the route" {
 test "it takes two riders in one band to disagree, and getting off early isn't disagreeing" {
   with_server(() => {
     (ama, kofi, survey) = (new_person("Ama"), new_person("Kofi"), morning_survey("ABCD"))
-    _ = new_order(survey.route_id, [("outbound", "midday")])
+    _ = order_survey(survey.route_id, "midday")
     _ = (ama.rides(survey, "ABCD"), ama.rides(survey, "BXD"), kofi.rides(survey, "AB"))
     move_clock(1h)
     expect kofi.rides(survey, "AYD").status() == 201
