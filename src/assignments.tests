@@ -96,7 +96,7 @@ test "a rider who withdraws part way keeps what they earned" {
     expect progress(ama) == "pending [0,2,3]"
     expect ama.is_sent(survey, "A", "E").text_at("code") == "already_assigned"
 
-    expect ama.client.post("/assignments/{id}/withdraw", "").json_at("legs_left") == "[0,2,3]"
+    expect ama.withdraws(id).json_at("legs_left") == "[0,2,3]"
     expect repayment_count(ama) == 1
     expect ama.rides(survey, "CD").text_at("verdict") == "needed"
     expect progress(ama) == "withdrawn [0,2,3]"
@@ -221,18 +221,16 @@ test "the end of a stretch that's left out is the route's" {
 test "only its volunteer gives an assignment up, and only before the ride" {
   with_server(() => {
     (ama, survey) = (new_person("Ama"), morning_survey("ABC"))
-    path = "/assignments/{ama.is_sent(survey, "A", "C").int_at("id")}/withdraw"
-    expect admin().post(path, "").status() == 403
-    expect new_person("Esi").client.post(path, "").status() == 404
-    for _ in 0..2 {
-      expect ama.client.post(path, "").text_at("status") == "withdrawn"
-    }
+    first = ama.is_sent(survey, "A", "C").int_at("id")
+    expect Person { id: 1, client: admin() }.withdraws(first).status() == 403
+    expect new_person("Esi").withdraws(first).status() == 404
+    for _ in 0..2 { expect ama.withdraws(first).text_at("status") == "withdrawn" }
 
     expect ama.rides(survey, "AB").text_at("verdict") == "needed"
 
     id = ama.is_sent(survey, "A", "C").int_at("id")
     expect ama.rides(survey, "ABC").text_at("verdict") == "assigned"
-    expect ama.client.post("/assignments/{id}/withdraw", "").text_at("code") == "ridden"
+    expect ama.withdraws(id).text_at("code") == "ridden"
   })
 }
 
@@ -277,9 +275,8 @@ test "a ride that's sent as its rider withdraws strikes its leg off only if it's
     _ = ama.is_sent(survey, "A", "C")
     finish(survey, "ABC")
     ride = take_ride(survey, "AB")
-    (trip, withdrawn) = simulate(only: [], () => {
-      tasks.all(() => ama.submits(ride), () => ama.client.post("/assignments/1/withdraw", ""))
-    })
+    (trip, withdrawn) =
+      simulate(only: [], () => { tasks.all(() => ama.submits(ride), () => ama.withdraws(1)) })
 
     outcome = (trip.text_at("verdict"), progress(ama))
     expect outcome is ("assigned", "withdrawn [1]") | ("not_needed", "withdrawn [0,1]")

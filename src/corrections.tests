@@ -118,13 +118,13 @@ test "a curly apostrophe makes another stop, until it's given as a spelling" {
 test "a fare that's needed later is due like any other, even once its order has closed" {
   with_server(() => {
     (ama, _, _, survey) = start()
-    _ = (ama.rides(survey, "A,Bee"), ama.client.put("/trips/1/fare", `{"fare":5}`))
+    _ = (ama.rides(survey, "A,Bee"), ama.corrects_fare(1, 5))
     _ = survey.close_order()
     with_bee().corrects(survey)
     expect ama.client.get("/repayments?is_due=true").json_at("items.0.amount") == "5.00"
-    expect ama.client.put("/trips/1/fare", `{"fare":7}`).text_at("verdict") == "needed_later"
+    expect ama.corrects_fare(1, 7).text_at("verdict") == "needed_later"
     expect new_payout(ama).json_at("total") == "7.00"
-    expect ama.client.put("/trips/1/fare", `{"fare":8}`).text_at("code") == "in_payout"
+    expect ama.corrects_fare(1, 8).text_at("code") == "in_payout"
   })
 }
 
@@ -453,7 +453,7 @@ test "an assigned stop has to stay in its own direction, until its rider withdra
     expect is_refused_for(spelled.replaces(survey.route_id, 1), "C")
     Draft { ..draft("AB"), inbound: scene.stops("c,  d ") }.corrects(survey)
 
-    _ = ama.client.post("/assignments/1/withdraw", "")
+    _ = ama.withdraws(1)
     one_way.corrects(survey)
   })
 }
@@ -527,10 +527,7 @@ test "a fare that's corrected as it becomes due is owed as corrected" {
     _ = ama.rides(survey, "A,Bee")
     _ = simulate(
       only: [],
-      () => tasks.all(
-        () => ama.client.put("/trips/1/fare", `{"fare":7}`),
-        () => with_bee().replaces(survey.route_id, 1),
-      ),
+      () => tasks.all(() => ama.corrects_fare(1, 7), () => with_bee().replaces(survey.route_id, 1)),
     )
 
     expect new_payout(ama).json_at("total") == "7.00"

@@ -7,8 +7,8 @@ import server/scenarios { Reply, move_clock }
 import server/test_db
 import ./main
 import ./scene {
-  Person, Ride, admin, morning_survey, new_order, new_payout, new_person, order_survey, take_ride,
-  with_server,
+  Ride, admin, record_transfer, morning_survey, new_order, new_payout, new_person, order_survey,
+  sign_in, take_ride, with_server,
 }
 
 with scenarios
@@ -29,7 +29,7 @@ test "the database refuses a write that would break a rule" {
     (ama, kofi, survey) = (new_person("Ama"), new_person("Kofi"), morning_survey("ABC"))
     _ = order_survey(survey.route_id, direction: "inbound")
     _ = (ama.is_sent(survey, "A", "B"), ama.rides(survey, "AB"), ama.rides(survey, "AB"))
-    _ = (new_payout(ama), admin().post("/payouts/1/paid", `{"reference":"MOMO-1"}`))
+    _ = (new_payout(ama), record_transfer(1, "MOMO-1"))
     _ = ama.is_sent(survey, "B", "C")
 
     expect refusal("insert into witness values (1, 0, {ama.id}, 2)").contains("witness_pkey")
@@ -411,7 +411,7 @@ test "an assignment lasts while a leg is left, and repays one ride for each, and
       """)
       .contains("struck_leg_is_kept")
 
-    _ = ama.client.post("/assignments/1/withdraw", "")
+    _ = ama.withdraws(1)
     expect refusal(repaid_trip(made_at, (2, 3), Effect { strikes: [2] }))
       .contains("struck_leg_was_ridden")
   })
@@ -490,11 +490,10 @@ fn with_upgrade(inserts: [Sql], scene: fn()) {
 
 test "the first release's trips keep the later rules, and their fares can still be corrected" {
   with_upgrade([first_release_rows], () => {
-    token = admin().post("/accounts/2/token", "").text_at("token")
-    ama = scenarios.as_user("Ama").with_header("authorization", "Bearer {token}")
-    expect ama.get("/trips/1").json_at("is_late") == "false"
-    expect ama.put("/trips/1/fare", `{"fare":5}`).status() == 200
-    expect admin().post("/payouts", `{"volunteer_id":2}`).json_at("total") == "5.00"
+    ama = sign_in("Ama", 2)
+    expect ama.client.get("/trips/1").json_at("is_late") == "false"
+    expect ama.corrects_fare(1, 5).status() == 200
+    expect new_payout(ama).json_at("total") == "5.00"
     expect refusal("update trip set covered_start = 0").contains("covered_stretch_is_final")
   })
 }
@@ -508,9 +507,7 @@ test "stored assignments keep their status, and only ridden ones have no legs le
   with_upgrade([first_release_rows, others], () => {
     expect legs_left() == ["ridden []", "withdrawn [1]", "pending [0,1]"]
 
-    token = admin().post("/accounts/2/token", "").text_at("token")
-    ama = Person { id: 2, client: scene.with_token("Ama", token) }
-    expect ama.rides(order_survey(1), "BC").text_at("verdict") == "assigned"
+    expect sign_in("Ama", 2).rides(order_survey(1), "BC").text_at("verdict") == "assigned"
     expect legs_left() == ["ridden []", "withdrawn [1]", "pending [0]"]
   })
 }

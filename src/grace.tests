@@ -123,7 +123,7 @@ test "there's no grace without a pending assignment in that direction" {
     expect judged(ama.submits(inbound)) == "422 not_ordered"
 
     _ = wait_until("10:16:00")
-    expect ama.client.post("/assignments/1/withdraw", "").status() == 200
+    expect ama.withdraws(1).status() == 200
     expect judged(ama.submits(ride_at("10:20:00", survey, "ABC"))) == "422 not_ordered"
   })
 }
@@ -195,7 +195,7 @@ test "a late trip that's sent again is the same ride, whatever has changed since
     expect judged(ama.submits(ride)) == "assigned in 1, late"
     expect judged(ama.submits(ride)) == "409 same_ride"
 
-    _ = ama.client.post("/assignments/1/withdraw", "")
+    _ = ama.withdraws(1)
     expect judged(ama.submits(Ride { ..ride, boarded_at: ride.boarded_at + 1m })) == "409 same_ride"
     draft("PQ").corrects(survey)
     expect judged(ama.submits(Ride { ..ride, fare: 7 })) == "409 same_ride"
@@ -273,9 +273,8 @@ test "a ride that's sent as its rider withdraws is late only if it strikes its l
   with_server(() => {
     (ama, survey) = start()
     ride = ride_at("10:10:00", survey, "ABC")
-    (trip, _) = simulate(only: [], () => {
-      tasks.all(() => ama.submits(ride), () => ama.client.post("/assignments/1/withdraw", ""))
-    })
+    (trip, _) =
+      simulate(only: [], () => { tasks.all(() => ama.submits(ride), () => ama.withdraws(1)) })
 
     expect (judged(trip), progress(ama)[0], repayment_count(ama)) is (
       "assigned in 1, late",

@@ -1,7 +1,9 @@
 // The lists whose rows each belong to a volunteer.
 import keys
 import server/scenarios { Reply, TestClient }
-import ./scene { Person, admin, morning_survey, new_payout, new_person, with_server }
+import ./scene {
+  Person, admin, record_transfer, morning_survey, new_payout, new_person, with_server,
+}
 
 with scenarios
 with Keys, KeyChecks = scene.fake_keys()
@@ -53,9 +55,7 @@ test "an empty filter is left out, and orders ignore a filter that they don't ha
     (ama, kofi) = start()
 
     // One transfer's reference may be on several payouts.
-    for id in [1, 2] {
-      expect admin().post("/payouts/{id}/paid", `{"reference":"MOMO-1"}`).status() == 200
-    }
+    for id in [1, 2] { expect record_transfer(id, "MOMO-1").status() == 200 }
 
     expect owners(admin().get("/payouts?volunteer_id=")) == [ama.id, kofi.id]
     expect owners(kofi.client.get("/payouts?volunteer_id=")) == [kofi.id]
@@ -92,7 +92,7 @@ test "filtering by a volunteer picks out exactly their rows, for any caller, fil
       _ = rider.rides(other, "BC")
     }
 
-    _ = admin().post("/payouts/3/paid", `{"reference":"MOMO-1"}`)
+    _ = record_transfer(3, "MOMO-1")
     for client in [admin(), ama.client] {
       for filter in ["limit=100", "limit=1"] + list.filters.words().list() {
         target = "/{list.name}?{filter}"

@@ -1,5 +1,4 @@
 // Tests of the whole server, which cover routes that are added later too.
-import json
 import keys
 import sql
 import server/access_test { Customer }
@@ -7,8 +6,8 @@ import server/request_search
 import server/scenarios { wait }
 import server/test_db
 import ./scene {
-  Draft, Ride, admin, draft, morning_survey, new_payout, new_person, order_survey, take_ride,
-  with_server,
+  Draft, Ride, admin, draft, record_transfer, morning_survey, new_payout, new_person, order_survey,
+  take_ride, with_server,
 }
 
 with scenarios
@@ -41,12 +40,9 @@ fn set_up_volunteer(name: Str) -> Customer {
   (rider, survey) = (new_person(name), morning_survey("ABCD"))
   _ = rider.is_sent(survey, "A", "B")
   _ = rider.rides(survey, "AB")
-  _ = admin().post(
-    "/payouts/{new_payout(rider).int_at("id")}/paid",
-    json.object().put("reference", name).finish(),
-  )
+  _ = record_transfer(new_payout(rider).int_at("id"), name)
   trip_id = rider.rides(survey, "BCXD").int_at("id")
-  _ = rider.client.put("/trips/{trip_id}/fare", `{"fare":5}`)
+  _ = rider.corrects_fare(trip_id, 5)
   _ = new_payout(rider, max_fare: 5)
   _ = new_person("Second witness").rides(survey, "BYD")
   _ = (rider.takes_back(rider.rides(survey, "AZ").int_at("id")), rider.rides(survey, "AZ"))
@@ -145,19 +141,15 @@ test "a volunteer who keeps on writing stops adding rows, and holds nobody else 
     var enough = 0
     for n in 0..600 {
       if n == 550 { enough = stored_rows() }
-      client = ama.client.with_header("idempotency-key", "{n}")
+      keyed = ama.with_key("{n}")
       reply = match write {
-        :submit => client.post("/trips", json.encode(take_ride(survey, "AB", 1ms)))
-        :correct_fare => client.put("/trips/1/fare", `{"fare":5}`)
+        :submit => keyed.submits(take_ride(survey, "AB", 1ms))
+        :correct_fare => keyed.corrects_fare(1, 5)
         :take_back => {
           trip = ama.submits(take_ride(survey, "AB", 1ms))
-          if trip.status() == 201 {
-            client.post("/trips/{trip.int_at("id")}/withdraw", "")
-          } else {
-            trip
-          }
+          if trip.status() == 201 { keyed.takes_back(trip.int_at("id")) } else { trip }
         }
-        :withdraw => client.post("/assignments/{assignment_id}/withdraw", "")
+        :withdraw => keyed.withdraws(assignment_id)
       }
 
       expect reply.status() is 200 | 201 | 429

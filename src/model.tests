@@ -616,14 +616,13 @@ fn World.step(edit self, step: Step) {
     }
     :withdraw(back) => if pick(back, @assignment_ids.size) is some(at) {
       rider = @people[Int(@model.assignments[at].rider)]
-      reply = rider.client.post("/assignments/{@assignment_ids[at]}/withdraw", "")
+      reply = rider.withdraws(@assignment_ids[at])
       expect outcome(reply, "status") == @model.withdraw(at)
     }
     :take_back(back) => if pick(back, @trip_ids.size) is some(at) { @take_back(at) }
     :correct_fare(back, fare) => if pick(back, @trip_ids.size) is some(at) {
       rider = @people[Int(@model.trips[at].trip.rider)]
-      reply =
-        rider.client.put("/trips/{@trip_ids[at]}/fare", json.object().put("fare", fare).finish())
+      reply = rider.corrects_fare(@trip_ids[at], scene.Amount(fare))
       expect outcome(reply, "fare") == @model.correct_fare(at, fare)
     }
     :pay(rider, max_fare) => {

@@ -2,15 +2,12 @@ import json
 import keys
 import tasks
 import server/scenarios { Reply }
-import ./scene { Ride, admin, morning_survey, new_payout, new_person, take_ride, with_server }
+import ./scene {
+  Ride, admin, record_transfer, morning_survey, new_payout, new_person, take_ride, with_server,
+}
 
 with scenarios
 with Keys, KeyChecks = scene.fake_keys()
-
-fn pay(payout: Reply, reference: Str) -> Reply {
-  body = json.object().put("reference", reference).finish()
-  admin().post("/payouts/{payout.int_at("id")}/paid", body)
-}
 
 test "a payout gathers what's due to one volunteer, and no fare is gathered again" {
   with_server(() => {
@@ -35,13 +32,13 @@ test "a payout is paid once" {
   with_server(() => {
     ama = new_person("Ama")
     _ = ama.rides(morning_survey("AB"), "AB")
-    payout = new_payout(ama)
+    id = new_payout(ama).int_at("id")
     expect admin().get("/payouts?is_paid=false").int_at("items.size") == 1
     expect ama.client.post("/payouts/1/paid", `{"reference":"mine"}`).status() == 403
 
-    paid = pay(payout, "MOMO-1")
-    expect pay(payout, "MOMO-1").body == paid.body
-    expect pay(payout, "MOMO-2").text_at("code") == "already_paid"
+    paid = record_transfer(id, "MOMO-1")
+    expect record_transfer(id, "MOMO-1").body == paid.body
+    expect record_transfer(id, "MOMO-2").text_at("code") == "already_paid"
     expect admin().get("/payouts?is_paid=false").int_at("items.size") == 0
     expect ama.client.get("/payouts?is_paid=true").text_at("items.0.reference") == "MOMO-1"
   })
@@ -65,14 +62,14 @@ test "a rider can correct a fare until it's in a payout" {
   with_server(() => {
     (ama, kofi, survey) = (new_person("Ama"), new_person("Kofi"), morning_survey("AB"))
     _ = (ama.submits(Ride { ..take_ride(survey, "AB"), fare: 450 }), ama.rides(survey, "AB"))
-    expect kofi.client.put("/trips/1/fare", `{"fare":1}`).status() == 404
-    expect ama.client.put("/trips/1/fare", `{"fare":4.50}`).json_at("fare") == "4.50"
+    expect kofi.corrects_fare(1, 1).status() == 404
+    expect ama.corrects_fare(1, 4.50).json_at("fare") == "4.50"
 
-    // The second ride wasn't needed, and a new fare doesn't change that.
+    // The second ride wasn't needed, and a new fare doesn't change that. It needs no decimal point.
     expect ama.client.put("/trips/2/fare", `{"fare":9}`).status() == 200
     expect new_payout(ama).json_at("total") == "4.50"
 
-    expect ama.client.put("/trips/1/fare", `{"fare":9}`).text_at("code") == "in_payout"
+    expect ama.corrects_fare(1, 9).text_at("code") == "in_payout"
     expect ama.client.get("/trips/1").json_at("fare") == "4.50"
   })
 }
@@ -82,7 +79,7 @@ test "a fare that's corrected as it's gathered is the one that's paid, or is ref
     ama = new_person("Ama")
     _ = ama.rides(morning_survey("AB"), "AB")
     (corrected, payout) = simulate(only: [], () => {
-      tasks.all(() => ama.client.put("/trips/1/fare", `{"fare":6}`), () => new_payout(ama))
+      tasks.all(() => ama.corrects_fare(1, 6), () => new_payout(ama))
     })
 
     outcome = (corrected.status(), payout.json_at("total"))
@@ -107,7 +104,7 @@ test "a fare above max_fare is left out, and can be corrected and gathered later
 
     expect ama.client.get("/repayments?is_due=true").json_at("items")
       == `[{"trip_id":3,"volunteer_id":2,"amount":450.00}]`
-    expect ama.client.put("/trips/3/fare", `{"fare":4.50}`).status() == 200
+    expect ama.corrects_fare(3, 4.50).status() == 200
     expect new_payout(ama).json_at("total") == "4.50"
   })
 }
@@ -117,10 +114,7 @@ test "a fare that's raised past max_fare as it's gathered stays due, or isn't ra
     ama = new_person("Ama")
     _ = ama.rides(morning_survey("AB"), "AB")
     (raised, payout) = simulate(only: [], () => {
-      tasks.all(
-        () => ama.client.put("/trips/1/fare", `{"fare":450}`),
-        () => new_payout(ama, max_fare: 20),
-      )
+      tasks.all(() => ama.corrects_fare(1, 450), () => new_payout(ama, max_fare: 20))
     })
 
     if raised.status() == 200 {
@@ -136,9 +130,7 @@ test "a rider can't fill the database by correcting a fare over and over" {
   with_server(() => {
     ama = new_person("Ama")
     _ = ama.rides(morning_survey("AB"), "AB")
-    statuses = List.filled_by(600, n => {
-      ama.client.with_header("idempotency-key", "{n}").put("/trips/1/fare", `{"fare":5}`).status()
-    })
+    statuses = List.filled_by(600, n => { ama.with_key("{n}").corrects_fare(1, 5).status() })
 
     expect statuses[0] == 200 and statuses[599] == 429
   })

@@ -1,12 +1,11 @@
 // Each scene is played in two worlds that differ in one secret. Ama then calls every route, and
 // has to be sent the same bytes in both. That covers counts, orders and refusals, and routes that
 // are added later.
-import json
 import keys
 import server/scenarios { Reply }
 import server/two_worlds
 import ./scene {
-  OrderedSurvey, Person, Ride, admin, morning_survey, new_payout, new_person, take_ride,
+  OrderedSurvey, Person, Ride, record_transfer, morning_survey, new_payout, new_person, take_ride,
   with_server,
 }
 
@@ -25,17 +24,14 @@ fn rides_and_is_paid(rider: Person, survey: OrderedSurvey, fare: scene.Amount) -
   _ = rider.is_sent(survey, "A", "B")
   trip = rider.submits(Ride { ..take_ride(survey, "ABXDE"), fare })
   payout_id = new_payout(rider).int_at("id")
-  transfer = json.object().put("reference", "{rider.id} got {fare}").finish()
-  expect admin().post("/payouts/{payout_id}/paid", transfer).status() == 200
+  expect record_transfer(payout_id, "{rider.id} got {fare}").status() == 200
   expect rider.is_sent(survey, "C", "D").status() == 201
   trip
 }
 
 // two_worlds can't make these requests up.
 fn probe_trips(ama: Person, survey: OrderedSurvey, others_trip: Reply) {
-  for id in [1, others_trip.int_at("id")] {
-    _ = (ama.client.put("/trips/{id}/fare", `{"fare":4.50}`), ama.takes_back(id))
-  }
+  for id in [1, others_trip.int_at("id")] { _ = (ama.corrects_fare(id, 4.50), ama.takes_back(id)) }
 
   // She takes back a detour that the other rider took too.
   expect ama.takes_back(ama.rides(survey, "BX").int_at("id")).status() == 200

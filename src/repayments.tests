@@ -175,7 +175,7 @@ test "a useful ride is repaid if an order is open, or was during the ride and it
 test "whatever fails, a ride that's sent again is repaid exactly once" {
   with_server(() => {
     (ama, ride) = (new_person("Ama"), take_ride(morning_survey("AB"), "AB"))
-    ama_with_key = scene.Person { ..ama, client: ama.client.with_header("idempotency-key", "k") }
+    ama_with_key = ama.with_key("k")
     _ = simulate(() => ama_with_key.submits(ride))
     expect ama_with_key.submits(ride).json_at("credited_legs") == "[0]"
     expect ama.submits(ride).text_at("code") == "same_ride"

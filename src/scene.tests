@@ -27,8 +27,16 @@ pub data Person { id: Int, client: TestClient }
 
 pub fn new_person(name: Str, role: Str = "volunteer") -> Person {
   body = json.object().put("name", name).put("role", role).finish()
-  id = admin().post("/accounts", body).int_at("id")
+  sign_in(name, admin().post("/accounts", body).int_at("id"))
+}
+
+// The admin gives the account a new token.
+pub fn sign_in(name: Str, id: Int) -> Person {
   Person { id, client: with_token(name, admin().post("/accounts/{id}/token", "").text_at("token")) }
+}
+
+pub fn Person.with_key(self, key: Str) -> Person {
+  Person { ..self, client: @client.with_header("idempotency-key", key) }
 }
 
 // In these tests, each letter is the name of a stop. Longer names have commas between them.
@@ -134,6 +142,10 @@ pub fn Person.rides(self, survey: OrderedSurvey, letters: Str) -> Reply {
   @submits(take_ride(survey, letters))
 }
 
+pub fn Person.corrects_fare(self, trip_id: Int, fare: Amount) -> Reply {
+  @client.put("/trips/{trip_id}/fare", json.object().put("fare", fare).finish())
+}
+
 pub fn Person.takes_back(self, trip_id: Int) -> Reply {
   @client.post("/trips/{trip_id}/withdraw", "")
 }
@@ -144,10 +156,18 @@ pub fn Person.is_sent(self, survey: OrderedSurvey, start: Str, end: Str) -> Repl
   admin().post("/assignments", who.put("from", start).put("to", end).finish())
 }
 
+pub fn Person.withdraws(self, assignment_id: Int) -> Reply {
+  @client.post("/assignments/{assignment_id}/withdraw", "")
+}
+
 data Gathering is Json { volunteer_id: Int, max_fare: Amount? }
 
 pub fn new_payout(rider: Person, max_fare: Amount? = none) -> Reply {
   admin().post("/payouts", json.encode(Gathering { volunteer_id: rider.id, max_fare }))
+}
+
+pub fn record_transfer(payout_id: Int, reference: Str) -> Reply {
+  admin().post("/payouts/{payout_id}/paid", json.object().put("reference", reference).finish())
 }
 
 pub fn witnesses(survey_id: Int) -> Text {

@@ -3,8 +3,8 @@ import keys
 import tasks
 import server/scenarios { Reply, move_clock }
 import ./scene {
-  Person, Ride, admin, detours, draft, morning_survey, new_payout, new_person, take_ride,
-  with_server, witnesses,
+  Ride, admin, detours, draft, morning_survey, new_payout, new_person, take_ride, with_server,
+  witnesses,
 }
 
 with scenarios
@@ -28,7 +28,7 @@ test "a ride that was sent under the wrong route can be taken back, and repaid u
     withdrawn = ama.takes_back(id)
     expect withdrawn.status() == 200 and withdrawn.body == slip.body
     expect ama.takes_back(id).status() == 404 and admin().get("/trips/{id}").status() == 404
-    expect ama.client.put("/trips/{id}/fare", `{"fare":5}`).status() == 404
+    expect ama.corrects_fare(id, 5).status() == 404
     expect detours(wrong) == [] and ama.client.get("/trips").json_at("items") == "[]"
 
     trip = ama.submits(Ride { ..ride, route_id: right.route_id })
@@ -44,7 +44,7 @@ test "a trip is taken back with its latest fare, and is a new trip if it's sent 
   with_server(() => {
     (ama, ride) = (new_person("Ama"), take_ride(morning_survey("ABCDE"), "AX"))
     id = ama.submits(ride).int_at("id")
-    expect ama.client.put("/trips/{id}/fare", `{"fare":7.00}`).status() == 200
+    expect ama.corrects_fare(id, 7.00).status() == 200
     expect ama.takes_back(id).json_at("fare") == "7.00"
 
     again = ama.submits(ride)
@@ -178,7 +178,7 @@ test "whatever fails, a withdrawal that's sent again under its key gets the trip
   with_server(() => {
     (ama, survey) = (new_person("Ama"), morning_survey("ABC"))
     trip = ama.rides(survey, "AX")
-    with_key = Person { ..ama, client: ama.client.with_header("idempotency-key", "k") }
+    with_key = ama.with_key("k")
     _ = simulate(() => with_key.takes_back(1))
     expect with_key.takes_back(1).body == trip.body and detours(survey) == []
   })
@@ -187,7 +187,7 @@ test "whatever fails, a withdrawal that's sent again under its key gets the trip
 test "a late retry of a trip that has been taken back doesn't store it again" {
   with_server(() => {
     (ama, ride) = (new_person("Ama"), take_ride(morning_survey("ABC"), "AX"))
-    with_key = Person { ..ama, client: ama.client.with_header("idempotency-key", "k") }
+    with_key = ama.with_key("k")
     expect ama.takes_back(with_key.submits(ride).int_at("id")).status() == 200
     expect with_key.submits(ride).text_at("code") == "already_done"
     expect ama.client.get("/trips").json_at("items") == "[]"

@@ -183,12 +183,10 @@ test "a whole day's trips can be sent, retried and corrected in one sitting" {
     for n in 0..100 {
       ride = take_ride(survey, "AB", 1ms)
       expect ama.submits(Ride { ..ride, stops: ["B", "A"] }).text_at("code") == "wrong_direction"
-      with_key = scene.Person { ..ama, client: ama.client.with_header("idempotency-key", "{n}") }
+      with_key = ama.with_key("{n}")
       id = with_key.submits(ride).int_at("id")
       expect with_key.submits(ride).int_at("id") == id
-      for _ in 0..2 {
-        expect ama.client.put("/trips/{id}/fare", `{"fare":5}`).status() == 200
-      }
+      for _ in 0..2 { expect ama.corrects_fare(id, 5).status() == 200 }
     }
   })
 }
