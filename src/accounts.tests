@@ -1,6 +1,6 @@
 import keys
 import server/scenarios { anonymous }
-import ./scene { Person, admin, new_person, with_server, with_token }
+import ./scene { Person, admin, new_person, status_and_code, with_server, with_token }
 
 with scenarios
 with Keys, KeyChecks = scene.fake_keys()
@@ -28,7 +28,7 @@ test "a new token ends the last one" {
 test "the admin's account can't be given a second token" {
   with_server(() => {
     refused = new_person("Efua", "coordinator").client.post("/accounts/1/token", "")
-    expect refused.status() == 409 and refused.text_at("code") == "admin_account"
+    expect status_and_code(refused) == "409 admin_account"
     expect admin().get("/accounts").status() == 200
   })
 }

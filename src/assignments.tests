@@ -3,7 +3,8 @@ import keys
 import tasks
 import server/scenarios { Reply, move_clock }
 import ./scene {
-  OrderedSurvey, Person, Ride, admin, morning_survey, new_person, take_ride, with_server,
+  OrderedSurvey, Person, Ride, admin, morning_survey, new_person, progress, repayment_count,
+  status_and_code, take_ride, with_server,
 }
 
 with scenarios
@@ -13,15 +14,6 @@ fn finish(survey: OrderedSurvey, letters: Str) {
   for name in ["Kofi", "Yaw"] {
     expect new_person(name).rides(survey, letters).status() == 201
   }
-}
-
-fn repayment_count(rider: Person) -> Int { rider.client.get("/repayments").int_at("items.size") }
-
-// The status, the legs that are left and any finishing trip of the rider's first assignment.
-fn progress(rider: Person) -> Text {
-  page = rider.client.get("/assignments")
-  trip = if page.body.contains("trip_id") { " by {page.int_at("items.0.trip_id")}" } else { "" }
-  "{page.text_at("items.0.status")} {page.json_at("items.0.legs_left")}{trip}"
 }
 
 test "an assigned ride is repaid even if others finish its legs and the order closes" {
@@ -38,7 +30,7 @@ test "an assigned ride is repaid even if others finish its legs and the order cl
 
     // The promise was for one ride over each leg.
     expect ama.rides(survey, "CD").text_at("verdict") == "order_closed"
-    expect repayment_count(ama) == 1
+    expect repayment_count(ama.client) == 1
   })
 }
 
@@ -48,13 +40,13 @@ test "a bus that leaves the route where the stretch begins doesn't cost the ride
     _ = ama.is_sent(survey, "C", "D")
     finish(survey, "ABCDE")
     expect ama.rides(survey, "ABCX").text_at("verdict") == "assigned"
-    expect progress(ama) == "pending [2]"
+    expect progress(ama.client) == ["pending [2] v1"]
     expect ama.rides(survey, "BCY").text_at("verdict") == "not_needed"
 
     asked = ama.rides(survey, "CD")
     expect asked.text_at("verdict") == "assigned"
-    expect progress(ama) == "ridden [] by {asked.int_at("id")}"
-    expect repayment_count(ama) == 2
+    expect progress(ama.client) == ["ridden [] v1 by {asked.int_at("id")}"]
+    expect repayment_count(ama.client) == 2
   })
 }
 
@@ -65,10 +57,10 @@ test "a rider who changes bus within the stretch is repaid for each" {
     expect ama.is_sent(survey, "A", "E").json_at("legs_left") == "[0,1,2,3]"
     finish(survey, "CDE")
     expect ama.rides(survey, "ABC").text_at("verdict") == "assigned"
-    expect progress(ama) == "pending [2,3]"
+    expect progress(ama.client) == ["pending [2,3] v1"]
     expect ama.rides(survey, "ABC").text_at("verdict") == "not_needed"
     expect ama.rides(survey, "CXE").text_at("verdict") == "assigned"
-    expect progress(ama) == "ridden [] by 7"
+    expect progress(ama.client) == ["ridden [] v1 by 7"]
     expect ama.rides(survey, "ABCDE").text_at("verdict") == "not_needed"
   })
 }
@@ -82,9 +74,9 @@ test "a rider who's assigned during a short ride is repaid for the whole stretch
     short = Ride { ..begun, alighted_at: begun.alighted_at + 1m }
     finish(survey, "ABCDE")
     expect ama.submits(short).text_at("verdict") == "assigned"
-    expect progress(ama) == "pending [0,1,2]"
+    expect progress(ama.client) == ["pending [0,1,2] v1"]
     expect ama.rides(survey, "ABCDE").text_at("verdict") == "assigned"
-    expect progress(ama) == "ridden [] by 4"
+    expect progress(ama.client) == ["ridden [] v1 by 4"]
   })
 }
 
@@ -93,13 +85,13 @@ test "a rider who withdraws part way keeps what they earned" {
     (ama, survey) = (new_person("Ama"), morning_survey("ABCDE"))
     id = ama.is_sent(survey, "A", "E").int_at("id")
     expect ama.rides(survey, "BC").text_at("verdict") == "assigned"
-    expect progress(ama) == "pending [0,2,3]"
+    expect progress(ama.client) == ["pending [0,2,3] v1"]
     expect ama.is_sent(survey, "A", "E").text_at("code") == "already_assigned"
 
     expect ama.withdraws(id).json_at("legs_left") == "[0,2,3]"
-    expect repayment_count(ama) == 1
+    expect repayment_count(ama.client) == 1
     expect ama.rides(survey, "CD").text_at("verdict") == "needed"
-    expect progress(ama) == "withdrawn [0,2,3]"
+    expect progress(ama.client) == ["withdrawn [0,2,3] v1"]
   })
 }
 
@@ -132,9 +124,9 @@ test "the first ride over each assigned leg is repaid, and at most one other is"
 
     var ridden = Set<Int>(), others_repaid = 0
     for bus in buses {
-      (repaid_before, ridden_before) = (repayment_count(ama), ridden.size)
+      (repaid_before, ridden_before) = (repayment_count(ama.client), ridden.size)
       _ = ama.rides(survey, bus.stops())
-      repaid = repayment_count(ama) - repaid_before
+      repaid = repayment_count(ama.client) - repaid_before
 
       (first, last) = in_order(bus.ends)
       for leg in max(start, first)..min(end, last) { _ = ridden.add(leg) }
@@ -213,7 +205,7 @@ test "the end of a stretch that's left out is the route's" {
 
     for (end, stop) in [("from", "E"), ("to", "A")] {
       refused = assign_by_one_end(survey, end, stop)
-      expect refused.status() == 422 and refused.text_at("code") == "wrong_direction"
+      expect status_and_code(refused) == "422 wrong_direction"
     }
   })
 }
@@ -242,7 +234,7 @@ test "when two rides are sent at once, one assignment repays one of them" {
     rides = [take_ride(survey, "AB"), take_ride(survey, "AB")]
     replies = simulate(only: [], () => tasks.map_index(2, i => ama.submits(rides[i])))
     expect replies.map(reply => reply.text_at("verdict")).sorted() == ["assigned", "not_needed"]
-    expect repayment_count(ama) == 1
+    expect repayment_count(ama.client) == 1
   })
 }
 
@@ -254,7 +246,8 @@ test "when the parts of a stretch are sent at once, each is repaid and the last 
     rides = [take_ride(survey, "AB"), take_ride(survey, "BC")]
     replies = simulate(only: [], () => tasks.map_index(2, i => ama.submits(rides[i])))
     expect replies.all(reply => reply.text_at("verdict") == "assigned")
-    expect progress(ama) == "ridden [] by {max(replies[0].int_at("id"), replies[1].int_at("id"))}"
+    expect progress(ama.client)
+      == ["ridden [] v1 by {max(replies[0].int_at("id"), replies[1].int_at("id"))}"]
   })
 }
 
@@ -265,7 +258,7 @@ test "when two rides that only cover a leg are sent at once, one is the spare ri
     rides = [take_ride(survey, "AX"), take_ride(survey, "YB")]
     replies = simulate(only: [], () => tasks.map_index(2, i => ama.submits(rides[i])))
     expect replies.map(reply => reply.text_at("verdict")).sorted() == ["assigned", "not_needed"]
-    expect progress(ama) == "pending [0]"
+    expect progress(ama.client) == ["pending [0] v1"]
   })
 }
 
@@ -278,9 +271,9 @@ test "a ride that's sent as its rider withdraws strikes its leg off only if it's
     (trip, withdrawn) =
       simulate(only: [], () => { tasks.all(() => ama.submits(ride), () => ama.withdraws(1)) })
 
-    outcome = (trip.text_at("verdict"), progress(ama))
-    expect outcome is ("assigned", "withdrawn [1]") | ("not_needed", "withdrawn [0,1]")
-    expect progress(ama) == "withdrawn {withdrawn.json_at("legs_left")}"
+    outcome = (trip.text_at("verdict"), progress(ama.client)[0])
+    expect outcome is ("assigned", "withdrawn [1] v1") | ("not_needed", "withdrawn [0,1] v1")
+    expect progress(ama.client) == ["withdrawn {withdrawn.json_at("legs_left")} v1"]
   })
 }
 
@@ -297,6 +290,6 @@ test "a ride that's assigned just as its leg is finished is either refused or re
     was_assigned = assigned.status() == 201
     expect was_assigned or assigned.text_at("code") == "not_needed"
     _ = ama.rides(survey, "AB")
-    expect repayment_count(ama) == if was_assigned { 1 } else { 0 }
+    expect repayment_count(ama.client) == if was_assigned { 1 } else { 0 }
   })
 }

@@ -4,7 +4,8 @@ import tasks
 import server/scenarios { Reply, move_clock }
 import ./scene {
   Draft, OrderedSurvey, Person, Ride, admin, detours, draft, morning_survey, new_order, new_payout,
-  new_person, order_survey, take_ride, with_server, witnesses,
+  new_person, order_survey, progress, repayment_count, status_and_code, take_ride, with_server,
+  witnesses,
 }
 
 with scenarios
@@ -22,13 +23,11 @@ fn is_filled(survey: OrderedSurvey) -> Bool {
 }
 
 // A trip's verdict, its credited legs and the version that they refer to.
-fn judged(trip: Reply) -> Text {
+fn credit(trip: Reply) -> Text {
   "{trip.text_at("verdict")} {trip.json_at("credited_legs")} v{trip.int_at("route_version")}"
 }
 
-fn stored(trip_id: Int) -> Text { judged(admin().get("/trips/{trip_id}")) }
-
-fn repayment_count() -> Int { admin().get("/repayments").int_at("items.size") }
+fn stored(trip_id: Int) -> Text { credit(admin().get("/trips/{trip_id}")) }
 
 test "adding the stop that riders agree on fills the order" {
   with_server(() => {
@@ -65,11 +64,11 @@ test "a correction can open a filled order again, and undoing it takes no fare b
     expect shown.json_at("unconfirmed") == `[{"from":"B","to":"C","legs":2}]`
     for leg in [1, 2] { expect shown.text_at("legs.{leg}.status") == "unreported" }
     expect detours(survey) == ["B C 2"]
-    expect judged(ama.rides(survey, "BXC")) == "needed [1,2] v2"
+    expect credit(ama.rides(survey, "BXC")) == "needed [1,2] v2"
 
     expect draft("ABCDE").replaces(survey.route_id, 2).int_at("version") == 3
     expect is_filled(survey) and detours(survey) == ["B X 1", "X C 1"]
-    expect repayment_count() == 3
+    expect repayment_count(admin()) == 3
   })
 }
 
@@ -98,7 +97,7 @@ test "a trip that a spelling makes a witness is repaid once, even if the correct
     expect stored(2) == "needed_later [] v1"
 
     with_bee().corrects(survey)
-    expect kofi.client.get("/repayments").int_at("items.size") == 1
+    expect repayment_count(kofi.client) == 1
     expect new_payout(kofi).text_at("code") == "nothing_due"
   })
 }
@@ -131,13 +130,13 @@ test "a fare that's needed later is due like any other, even once its order has 
 test "a stored trip that names a stop by two spellings counts, and so does one with no order" {
   with_server(() => {
     (ama, kofi, _, survey) = start()
-    expect judged(kofi.rides(survey, "A,Bee,B,C")) == "needed [1] v1"
+    expect credit(kofi.rides(survey, "A,Bee,B,C")) == "needed [1] v1"
     _ = survey.close_order()
     expect ama.rides(survey, "A,Bee").text_at("verdict") == "order_closed"
 
     with_bee().corrects(survey)
     expect witnesses(survey.id) == "[3,2] [3] [] []" and detours(survey) == []
-    expect stored(2) == "order_closed [] v1" and repayment_count() == 1
+    expect stored(2) == "order_closed [] v1" and repayment_count(admin()) == 1
     expect ama.rides(survey, "A,Bee,B").status() == 400
   })
 }
@@ -169,13 +168,13 @@ test "only a coordinator corrects a route, at its latest version and with good s
     expect with_bee().replaces(survey.route_id, 1).status() == 200
     for version in [1, 3] {
       stale = with_bee().replaces(survey.route_id, version)
-      expect stale.status() == 409 and stale.text_at("code") == "stale_version"
+      expect status_and_code(stale) == "409 stale_version"
     }
 
     bad: List<List<(Str, Str)>> = [[("X", "Y")], [("C", "B")], [("Bee", "B"), ("BEE", "C")]]
     for pairs in bad {
       reply = draft("ABCDE").spelled(pairs).replaces(survey.route_id, 2)
-      expect reply.status() == 422 and reply.text_at("code") == "bad_spelling"
+      expect status_and_code(reply) == "422 bad_spelling"
     }
 
     expect admin().get(path).int_at("version") == 2
@@ -214,7 +213,7 @@ test "a correction that only renames a route keeps its inbound and spellings, an
 
     // The spelling that's kept would be of a stop that has gone.
     refused = draft("ACDE").replaces(route_id, 2)
-    expect refused.status() == 422 and refused.text_at("code") == "bad_spelling"
+    expect status_and_code(refused) == "422 bad_spelling"
     cleared = draft("ACDE").spelled([]).replaces(route_id, 2)
     expect cleared.json_at("spellings") == "[]" and cleared.json_at("inbound") == `["E","X","A"]`
 
@@ -269,26 +268,19 @@ fn corrected(added: Draft, correction: Draft) -> Text {
 
 // ## Assignments
 
-// The status, the legs that are left and the version of the rider's first assignment.
-fn assignment(rider: Person) -> Text {
-  page = rider.client.get("/assignments")
-  left = page.json_at("items.0.legs_left")
-  "{page.text_at("items.0.status")} {left} v{page.int_at("items.0.route_version")}"
-}
-
 test "an assigned rider is repaid for legs that the route no longer has" {
   with_server(() => {
     (ama, kofi, _, survey) = start()
     _ = ama.is_sent(survey, "C", "E")
     draft("ZABC").dropping_stops().corrects(survey)
-    expect assignment(ama) == "pending [2,3] v1"
+    expect progress(ama.client) == ["pending [2,3] v1"]
 
     refused = kofi.rides(survey, "CD")
-    expect refused.status() == 422 and refused.text_at("code") == "off_route"
-    expect judged(ama.rides(survey, "CD")) == "assigned [] v2"
-    expect assignment(ama) == "pending [3] v1"
-    expect judged(ama.rides(survey, "DE")) == "assigned [] v2"
-    expect assignment(ama) == "ridden [] v1"
+    expect status_and_code(refused) == "422 off_route"
+    expect credit(ama.rides(survey, "CD")) == "assigned [] v2"
+    expect progress(ama.client) == ["pending [3] v1"]
+    expect credit(ama.rides(survey, "DE")) == "assigned [] v2"
+    expect progress(ama.client) == ["ridden [] v1 by 2"]
     expect ama.rides(survey, "DE").text_at("code") == "off_route"
   })
 }
@@ -299,12 +291,13 @@ test "assignments of two versions each keep their own legs" {
     _ = ama.is_sent(survey, "B", "C")
     draft("A,Bee,X,C,D,E").spelled([("B", "Bee")]).corrects(survey)
     expect kofi.is_sent(survey, "B", "C").text_at("from") == "Bee"
-    expect assignment(kofi) == "pending [1,2] v2" and assignment(ama) == "pending [1] v1"
+    expect progress(kofi.client) == ["pending [1,2] v2"]
+      and progress(ama.client) == ["pending [1] v1"]
 
-    expect judged(ama.rides(survey, "Bee,X,C")) == "assigned [1,2] v2"
-    expect assignment(ama) == "ridden [] v1"
-    expect judged(kofi.rides(survey, "BX")) == "assigned [1] v2"
-    expect assignment(kofi) == "pending [2] v2"
+    expect credit(ama.rides(survey, "Bee,X,C")) == "assigned [1,2] v2"
+    expect progress(ama.client) == ["ridden [] v1 by 1"]
+    expect credit(kofi.rides(survey, "BX")) == "assigned [1] v2"
+    expect progress(kofi.client) == ["pending [2] v2"]
   })
 }
 
@@ -313,15 +306,15 @@ test "a trip that fits either version counts toward an assignment, whichever way
     (ama, _, _, survey) = start()
     _ = ama.is_sent(survey, "A", "E")
     draft("EDCBA").corrects(survey)
-    expect judged(ama.rides(survey, "CB")) == "assigned [2] v2"
-    expect assignment(ama) == "pending [0,2,3] v1"
+    expect credit(ama.rides(survey, "CB")) == "assigned [2] v2"
+    expect progress(ama.client) == ["pending [0,2,3] v1"]
 
     // This runs against the latest version, though it lists a leg of it.
-    expect judged(ama.rides(survey, "CED")) == "assigned [0] v2"
-    expect assignment(ama) == "pending [0] v1"
-    expect judged(ama.rides(survey, "CBX")) == "assigned [] v2"
-    expect judged(ama.rides(survey, "XBC")) == "not_needed [] v2"
-    expect assignment(ama) == "pending [0] v1"
+    expect credit(ama.rides(survey, "CED")) == "assigned [0] v2"
+    expect progress(ama.client) == ["pending [0] v1"]
+    expect credit(ama.rides(survey, "CBX")) == "assigned [] v2"
+    expect credit(ama.rides(survey, "XBC")) == "not_needed [] v2"
+    expect progress(ama.client) == ["pending [0] v1"]
   })
 }
 
@@ -342,8 +335,8 @@ test "a ride from before an assignment may fit its stops, and doesn't count towa
     move_clock(1m)
     _ = ama.is_sent(survey, "C", "E")
     draft("ZABC").dropping_stops().corrects(survey)
-    expect judged(ama.submits(earlier)) == "not_needed [] v2"
-    expect assignment(ama) == "pending [2,3] v1"
+    expect credit(ama.submits(earlier)) == "not_needed [] v2"
+    expect progress(ama.client) == ["pending [2,3] v1"]
   })
 }
 
@@ -355,8 +348,8 @@ test "making two assigned stops into one doesn't cost the ride between them" {
     expect kofi.rides(survey, "BC").status() == 400
     expect ama.rides(survey, "BMC").status() == 400
     expect ama.rides(survey, "CDM").status() == 400
-    expect judged(ama.rides(survey, "BC")) == "assigned [] v2"
-    expect assignment(ama) == "ridden [] v1" and detours(survey) == []
+    expect credit(ama.rides(survey, "BC")) == "assigned [] v2"
+    expect progress(ama.client) == ["ridden [] v1 by 1"] and detours(survey) == []
   })
 }
 
@@ -371,10 +364,8 @@ test "two assigned stops that have become one are a repeat in a ride that isn't 
 
 // ## Assigned stops
 
-fn is_refused_for(reply: Reply, stop: Str) -> Bool {
-  reply.status() == 409
-    and reply.text_at("code") == "stop_assigned"
-    and reply.text_at("error").contains("\"{stop}\"")
+fn would_lose_stop(reply: Reply, stop: Str) -> Bool {
+  status_and_code(reply) == "409 stop_assigned" and reply.text_at("error").contains("\"{stop}\"")
 }
 
 test "renaming assigned stops takes spellings, until the assignment has been ridden" {
@@ -382,7 +373,7 @@ test "renaming assigned stops takes spellings, until the assignment has been rid
     (ama, survey) = (new_person("Ama"), morning_survey("Circle,Kaneshi,Odorkr,Mallam"))
     _ = ama.is_sent(survey, "Kaneshi", "Odorkr")
     renamed = draft("Circle,Kaneshie,Odorkor,Mallam")
-    expect is_refused_for(renamed.replaces(survey.route_id, 1), "Kaneshi")
+    expect would_lose_stop(renamed.replaces(survey.route_id, 1), "Kaneshi")
     expect admin().get("/routes/{survey.route_id}").int_at("version") == 1
 
     renamed.spelled([("Kaneshi", "Kaneshie"), ("Odorkr", "Odorkor")]).corrects(survey)
@@ -390,9 +381,9 @@ test "renaming assigned stops takes spellings, until the assignment has been rid
       _ = new_person(name).rides(survey, "Circle,Kaneshie,Odorkor,Mallam")
     }
 
-    expect is_refused_for(renamed.spelled([]).replaces(survey.route_id, 2), "Kaneshi")
+    expect would_lose_stop(renamed.spelled([]).replaces(survey.route_id, 2), "Kaneshi")
     expect ama.rides(survey, "Kaneshie,Odorkor").text_at("verdict") == "assigned"
-    expect assignment(ama) == "ridden [] v1"
+    expect progress(ama.client) == ["ridden [] v1 by 3"]
     renamed.spelled([]).corrects(survey)
   })
 }
@@ -420,7 +411,7 @@ test "if a correction goes through unwarned, an assigned rider is repaid under t
     if reply.status() == 200 {
       ride = Ride { ..take_ride(survey, ""), stops: [shown[1], shown[2]] }
       expect ama.submits(ride).text_at("verdict") == "assigned"
-      expect assignment(ama) == "ridden [] v1"
+      expect progress(ama.client) == ["ridden [] v1 by 1"]
     }
 
     expect (reply.status() == 200) == fates[1..3].all(((fate, _)) => fate is :kept | :respelled)
@@ -431,13 +422,13 @@ test "only the stops of legs that are left hold a correction up, until it says t
   with_server(() => {
     (ama, _, _, survey) = start()
     _ = (ama.is_sent(survey, "A", "E"), ama.rides(survey, "ABC"))
-    expect assignment(ama) == "pending [2,3] v1"
+    expect progress(ama.client) == ["pending [2,3] v1"]
     draft("BCDE").corrects(survey)
-    expect is_refused_for(draft("BCD").replaces(survey.route_id, 2), "E")
+    expect would_lose_stop(draft("BCD").replaces(survey.route_id, 2), "E")
     draft("BCD").dropping_stops().corrects(survey)
     draft("ZBCD").corrects(survey)
     expect ama.rides(survey, "CDE").text_at("verdict") == "assigned"
-    expect assignment(ama) == "ridden [] v1"
+    expect progress(ama.client) == ["ridden [] v1 by 2"]
   })
 }
 
@@ -446,11 +437,11 @@ test "an assigned stop has to stay in its own direction, until its rider withdra
     (ama, _, _, survey) = start()
     _ = ama.is_sent(order_survey(survey.route_id, direction: "inbound"), "D", "C")
     one_way = Draft { ..draft("ABCDE"), inbound: scene.stops("EDBA") }
-    expect is_refused_for(one_way.replaces(survey.route_id, 1), "C")
+    expect would_lose_stop(one_way.replaces(survey.route_id, 1), "C")
 
     // Nor does it help to spell a stop that only the other direction has.
     spelled = Draft { ..one_way, outbound: scene.stops("ABXDE") }.spelled([("C", "X")])
-    expect is_refused_for(spelled.replaces(survey.route_id, 1), "C")
+    expect would_lose_stop(spelled.replaces(survey.route_id, 1), "C")
     Draft { ..draft("AB"), inbound: scene.stops("c,  d ") }.corrects(survey)
 
     _ = ama.withdraws(1)
@@ -467,7 +458,7 @@ test "a correction's other refusals come before an assigned stop's, which names 
     expect draft("AB").spelled([("X", "Y")]).replaces(survey.route_id, 1).text_at("code")
       == "bad_spelling"
     for unsaid in [draft("AB"), Draft { ..draft("AB"), drops_stops: false }] {
-      expect is_refused_for(unsaid.replaces(survey.route_id, 1), odd)
+      expect would_lose_stop(unsaid.replaces(survey.route_id, 1), odd)
     }
 
     expect draft("AB").dropping_stops().add().status() == 400
@@ -485,10 +476,10 @@ test "a trip that's sent during a correction is judged wholly before it or wholl
     })
 
     expect corrected.status() == 200
-    expect (judged(trip), stored(trip.int_at("id"))) is ("not_needed [] v1", "needed_later [] v1")
+    expect (credit(trip), stored(trip.int_at("id"))) is ("not_needed [] v1", "needed_later [] v1")
       | ("needed [0] v2", "needed [0] v2")
     expect witnesses(survey.id) == "[2] [] [] []" and detours(survey) == ["B X 1"]
-    expect repayment_count() == 1
+    expect repayment_count(admin()) == 1
   })
 }
 
@@ -505,7 +496,7 @@ test "a stop that's assigned as a correction drops it holds that up, or is no lo
     if corrected.status() == 200 {
       expect assigned.text_at("code") == "unknown_stop"
     } else {
-      expect assigned.status() == 201 and is_refused_for(corrected, "E")
+      expect assigned.status() == 201 and would_lose_stop(corrected, "E")
     }
   })
 }
@@ -517,7 +508,7 @@ test "of two corrections at once, one is stale" {
     replies =
       simulate(only: [], () => tasks.map_index(2, _ => with_bee().replaces(survey.route_id, 1)))
     expect replies.map(reply => reply.status()).sorted() == [200, 409]
-    expect replies.any(reply => reply.contains("stale_version")) and repayment_count() == 1
+    expect replies.any(reply => reply.contains("stale_version")) and repayment_count(admin()) == 1
   })
 }
 
@@ -542,6 +533,6 @@ test "whatever fails, a correction that's sent again is made once" {
     body = json.encode(Draft { ..with_bee(), version: 1 })
     _ = simulate(() => client.put("/routes/{survey.route_id}", body))
     expect client.put("/routes/{survey.route_id}", body).int_at("version") == 2
-    expect witnesses(survey.id) == "[2] [] [] []" and repayment_count() == 1
+    expect witnesses(survey.id) == "[2] [] [] []" and repayment_count(admin()) == 1
   })
 }

@@ -7,8 +7,8 @@ import server/scenarios { Reply, move_clock }
 import server/test_db
 import ./main
 import ./scene {
-  Ride, admin, record_transfer, morning_survey, new_order, new_payout, new_person, order_survey,
-  sign_in, take_ride, with_server,
+  Ride, admin, morning_survey, new_order, new_payout, new_person, order_survey, progress,
+  record_transfer, sign_in, take_ride, with_server,
 }
 
 with scenarios
@@ -505,10 +505,10 @@ test "stored assignments keep their status, and only ridden ones have no legs le
     """
 
   with_upgrade([first_release_rows, others], () => {
-    expect legs_left() == ["ridden []", "withdrawn [1]", "pending [0,1]"]
+    expect progress(admin()) == ["ridden [] v1 by 1", "withdrawn [1] v1", "pending [0,1] v1"]
 
     expect sign_in("Ama", 2).rides(order_survey(1), "BC").text_at("verdict") == "assigned"
-    expect legs_left() == ["ridden []", "withdrawn [1]", "pending [0]"]
+    expect progress(admin()) == ["ridden [] v1 by 1", "withdrawn [1] v1", "pending [0] v1"]
   })
 }
 
@@ -535,13 +535,6 @@ test "what an earlier release stored belongs to version 1, and follows a correct
     trip = admin().get("/trips/2")
     expect trip.int_at("route_version") == 1 and trip.text_at("verdict") == "needed_later"
     expect admin().post("/payouts", `{"volunteer_id":2}`).json_at("total") == "9.00"
-  })
-}
-
-fn legs_left() -> List<Text> {
-  page = admin().get("/assignments")
-  List.filled_by(page.int_at("items.size"), at => {
-    "{page.text_at("items.{at}.status")} {page.json_at("items.{at}.legs_left")}"
   })
 }
 

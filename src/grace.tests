@@ -5,7 +5,7 @@ import time
 import server/scenarios { Reply, checkpoint, move_clock }
 import ./scene {
   OrderedSurvey, Person, Ride, admin, draft, morning_survey, new_payout, new_person, order_survey,
-  take_ride, with_server,
+  progress, repayment_count, status_and_code, take_ride, with_server, witnesses,
 }
 
 with scenarios
@@ -29,7 +29,7 @@ fn ride_at(clock: Str, survey: OrderedSurvey, letters: Str) -> Ride {
 fn others_finish(clock: Str, survey: OrderedSurvey) {
   ride = ride_at(clock, survey, "ABCDE")
   for name in ["Kofi", "Esi"] {
-    expect judged(new_person(name).submits(ride)) == "needed in 1"
+    expect placement(new_person(name).submits(ride)) == "needed in 1"
   }
 }
 
@@ -48,32 +48,23 @@ fn start() -> (Person, OrderedSurvey) {
 }
 
 // A trip's verdict and survey, or why it was refused.
-fn judged(trip: Reply) -> Text {
-  if trip.status() >= 400 { return "{trip.status()} {trip.text_at("code")}" }
+fn placement(trip: Reply) -> Text {
+  if trip.status() >= 400 { return status_and_code(trip) }
   lateness = if trip.json_at("is_late") == "true" { ", late" } else { "" }
   "{trip.text_at("verdict")} in {trip.int_at("survey_id")}{lateness}"
 }
-
-fn progress(rider: Person) -> List<Text> {
-  page = rider.client.get("/assignments")
-  List.filled_by(page.int_at("items.size"), at => {
-    "{page.text_at("items.{at}.status")} {page.json_at("items.{at}.legs_left")}"
-  })
-}
-
-fn repayment_count(rider: Person) -> Int { rider.client.get("/repayments").int_at("items.size") }
 
 test "a late trip is its assignment's ride, and is repaid" {
   with_server(() => {
     (ama, survey) = start()
     ride = ride_at("10:10:00", survey, "ABCDE")
     trip = ama.submits(ride)
-    expect judged(trip) == "assigned in 1, late"
+    expect placement(trip) == "assigned in 1, late"
     expect trip.text_at("boarded_at") == "2027-03-02T10:10:00.000Z"
     expect ama.client.get("/trips/{trip.int_at("id")}").body == trip.body
-    expect progress(ama) == ["ridden []"]
+    expect progress(ama.client) == ["ridden [] v1 by 3"]
     expect ama.client.get("/assignments").int_at("items.0.trip_id") == trip.int_at("id")
-    expect judged(ama.submits(ride)) == "409 same_ride"
+    expect placement(ama.submits(ride)) == "409 same_ride"
     expect new_payout(ama).json_at("total") == "6.00"
     expect admin().get("/trips").json_at("items.0.is_late") == "false"
   })
@@ -81,36 +72,36 @@ test "a late trip is its assignment's ride, and is repaid" {
 
 test "the grace runs from the band's end up to half past" {
   (clock, outcome, left) = each(
-    ("09:59:59", "assigned in 1", "ridden []"),
-    ("10:00:00", "assigned in 1, late", "ridden []"),
-    ("10:29:59", "assigned in 1, late", "ridden []"),
-    ("10:30:00", "422 not_ordered", "pending [0,1,2,3]"),
+    ("09:59:59", "assigned in 1", "ridden [] v1 by 3"),
+    ("10:00:00", "assigned in 1, late", "ridden [] v1 by 3"),
+    ("10:29:59", "assigned in 1, late", "ridden [] v1 by 3"),
+    ("10:30:00", "422 not_ordered", "pending [0,1,2,3] v1"),
   )
 
   with_server(() => {
     (ama, survey) = start()
-    expect judged(ama.submits(ride_at(clock, survey, "ABCDE"))) == outcome
-    expect progress(ama) == [left]
+    expect placement(ama.submits(ride_at(clock, survey, "ABCDE"))) == outcome
+    expect progress(ama.client) == [left]
   })
 }
 
 test "there's only grace for a leg that's left" {
   with_server(() => {
     (ama, survey) = start()
-    expect judged(ama.submits(ride_at("09:45:00", survey, "ABC"))) == "assigned in 1"
-    expect progress(ama) == ["pending [2,3]"]
-    expect judged(ama.submits(ride_at("10:00:00", survey, "AB"))) == "422 not_ordered"
-    expect judged(ama.submits(ride_at("10:15:00", survey, "CDE"))) == "assigned in 1, late"
-    expect progress(ama) == ["ridden []"] and repayment_count(ama) == 2
+    expect placement(ama.submits(ride_at("09:45:00", survey, "ABC"))) == "assigned in 1"
+    expect progress(ama.client) == ["pending [2,3] v1"]
+    expect placement(ama.submits(ride_at("10:00:00", survey, "AB"))) == "422 not_ordered"
+    expect placement(ama.submits(ride_at("10:15:00", survey, "CDE"))) == "assigned in 1, late"
+    expect progress(ama.client) == ["ridden [] v1 by 4"] and repayment_count(ama.client) == 2
   })
 }
 
 test "a late trip can be the spare ride, once" {
   with_server(() => {
     (ama, survey) = start()
-    expect judged(ama.submits(ride_at("10:00:00", survey, "AX"))) == "assigned in 1, late"
-    expect progress(ama) == ["pending [0,1,2,3]"]
-    expect judged(ama.submits(ride_at("10:15:00", survey, "AX"))) == "422 not_ordered"
+    expect placement(ama.submits(ride_at("10:00:00", survey, "AX"))) == "assigned in 1, late"
+    expect progress(ama.client) == ["pending [0,1,2,3] v1"]
+    expect placement(ama.submits(ride_at("10:15:00", survey, "AX"))) == "422 not_ordered"
   })
 }
 
@@ -118,13 +109,13 @@ test "there's no grace without a pending assignment in that direction" {
   with_server(() => {
     (ama, survey) = start()
     ride = ride_at("10:05:00", survey, "ABC")
-    expect judged(new_person("Yaw").submits(ride)) == "422 not_ordered"
+    expect placement(new_person("Yaw").submits(ride)) == "422 not_ordered"
     inbound = Ride { ..ride, direction: "inbound", stops: scene.stops("EDC") }
-    expect judged(ama.submits(inbound)) == "422 not_ordered"
+    expect placement(ama.submits(inbound)) == "422 not_ordered"
 
     _ = wait_until("10:16:00")
     expect ama.withdraws(1).status() == 200
-    expect judged(ama.submits(ride_at("10:20:00", survey, "ABC"))) == "422 not_ordered"
+    expect placement(ama.submits(ride_at("10:20:00", survey, "ABC"))) == "422 not_ordered"
   })
 }
 
@@ -133,10 +124,10 @@ test "an assignment in the band of boarding comes first" {
     (ama, survey) = start()
     _ = wait_until("09:00:00")
     _ = ama.is_sent(order_survey(survey.route_id, "midday"), "A", "C")
-    expect judged(ama.submits(ride_at("10:00:00", survey, "ABC"))) == "assigned in 2"
-    expect progress(ama) == ["pending [0,1,2,3]", "ridden []"]
-    expect judged(ama.submits(ride_at("10:15:00", survey, "CDE"))) == "assigned in 1, late"
-    expect progress(ama) == ["pending [0,1]", "ridden []"]
+    expect placement(ama.submits(ride_at("10:00:00", survey, "ABC"))) == "assigned in 2"
+    expect progress(ama.client) == ["pending [0,1,2,3] v1", "ridden [] v1 by 3"]
+    expect placement(ama.submits(ride_at("10:15:00", survey, "CDE"))) == "assigned in 1, late"
+    expect progress(ama.client) == ["pending [0,1] v1", "ridden [] v1 by 3"]
   })
 }
 
@@ -145,10 +136,10 @@ test "the night has grace after it, and none before" {
     (ama, night) = (new_person("Ama"), order_survey(scene.new_route("ABCDE"), "night"))
     _ = wait_until("19:00:00")
     _ = ama.is_sent(night, "A", "E")
-    expect judged(ama.submits(ride_at("19:45:00", night, "ABC"))) == "422 not_ordered"
+    expect placement(ama.submits(ride_at("19:45:00", night, "ABC"))) == "422 not_ordered"
     others_finish("21:00:00", night)
-    expect judged(ama.submits(ride_at("05:20:00", night, "ABC"))) == "assigned in 1, late"
-    expect progress(ama) == ["pending [2,3]"]
+    expect placement(ama.submits(ride_at("05:20:00", night, "ABC"))) == "assigned in 1, late"
+    expect progress(ama.client) == ["pending [2,3] v1"]
   })
 }
 
@@ -158,8 +149,8 @@ test "a late trip goes by the stops that were assigned" {
     _ = wait_until("09:00:00")
     draft("ZABC").dropping_stops().corrects(survey)
     trip = ama.submits(ride_at("10:10:00", survey, "CDE"))
-    expect judged(trip) == "assigned in 1, late" and trip.int_at("route_version") == 2
-    expect progress(ama) == ["pending [0,1]"]
+    expect placement(trip) == "assigned in 1, late" and trip.int_at("route_version") == 2
+    expect progress(ama.client) == ["pending [0,1] v1"]
   })
 }
 
@@ -169,15 +160,14 @@ test "a late trip confirms no leg of a band that its rider didn't board in" {
     midday = order_survey(survey.route_id, "midday")
     _ = new_person("Kofi").submits(ride_at("08:30:00", survey, "ABC"))
     trip = ama.submits(ride_at("10:10:00", survey, "ABCDX"))
-    expect judged(trip) == "assigned in 1, late"
+    expect placement(trip) == "assigned in 1, late"
     expect trip.json_at("reported_legs") == "[0,1,2]" and trip.json_at("credited_legs") == "[]"
 
     // Nor does it once a correction has worked the witnesses out again.
     for is_corrected in [false, true] {
       if is_corrected { draft("ABCDY").dropping_stops().corrects(survey) }
       for (id, expected) in [(survey.id, "[3] [3] [] []"), (midday.id, "[] [] [] []")] {
-        shown = admin().get("/surveys/{id}")
-        expect List.filled_by(4, at => shown.json_at("legs.{at}.witnesses")).join(" ") == expected
+        expect witnesses(id) == expected
       }
 
       expect admin().get("/surveys/{survey.id}/detours").json_at("items")
@@ -192,14 +182,15 @@ test "a late trip that's sent again is the same ride, whatever has changed since
     (ama, survey) = start()
     if is_midday_ordered { _ = order_survey(survey.route_id, "midday") }
     ride = ride_at("10:10:00", survey, letters)
-    expect judged(ama.submits(ride)) == "assigned in 1, late"
-    expect judged(ama.submits(ride)) == "409 same_ride"
+    expect placement(ama.submits(ride)) == "assigned in 1, late"
+    expect placement(ama.submits(ride)) == "409 same_ride"
 
     _ = ama.withdraws(1)
-    expect judged(ama.submits(Ride { ..ride, boarded_at: ride.boarded_at + 1m })) == "409 same_ride"
+    expect placement(ama.submits(Ride { ..ride, boarded_at: ride.boarded_at + 1m }))
+      == "409 same_ride"
     draft("PQ").corrects(survey)
-    expect judged(ama.submits(Ride { ..ride, fare: 7 })) == "409 same_ride"
-    expect repayment_count(ama) == 1
+    expect placement(ama.submits(Ride { ..ride, fare: 7 })) == "409 same_ride"
+    expect repayment_count(ama.client) == 1
   })
 }
 
@@ -207,7 +198,7 @@ test "other trips at the time of a late one are refused as they always were" {
   with_server(() => {
     (ama, survey) = start()
     ride = ride_at("10:10:00", survey, "ABCDE")
-    expect judged(ama.submits(ride)) == "assigned in 1, late"
+    expect placement(ama.submits(ride)) == "assigned in 1, late"
     _ = wait_until("11:00:00")
     for other in [
       Ride { ..ride, direction: "inbound" },
@@ -215,13 +206,13 @@ test "other trips at the time of a late one are refused as they always were" {
       Ride { ..ride, boarded_at: ride.alighted_at, alighted_at: ride.alighted_at + 1m },
       Ride { ..ride, boarded_at: ride.boarded_at - 1m, alighted_at: ride.boarded_at },
     ] {
-      expect judged(ama.submits(other)) == "422 not_ordered"
+      expect placement(ama.submits(other)) == "422 not_ordered"
     }
 
-    expect judged(new_person("Yaw").submits(ride)) == "422 not_ordered"
+    expect placement(new_person("Yaw").submits(ride)) == "422 not_ordered"
     _ = order_survey(survey.route_id, "midday")
     backward = Ride { ..ride, alighted_at: ride.alighted_at + 41m, stops: ["B", "A"] }
-    expect judged(ama.submits(backward)) == "422 wrong_direction"
+    expect placement(ama.submits(backward)) == "422 wrong_direction"
   })
 }
 
@@ -230,19 +221,20 @@ test "a trip that no longer fits is the same ride at its own times, or if it cop
     (ama, survey) = assign_ama()
     (kofi, _) = (new_person("Kofi"), order_survey(survey.route_id, "midday"))
     ride = ride_at("10:10:00", survey, "ABCDE")
-    expect judged(ama.submits(ride)) == "assigned in 1, late"
-    expect judged(kofi.submits(ride)) == "needed in 2"
+    expect placement(ama.submits(ride)) == "assigned in 1, late"
+    expect placement(kofi.submits(ride)) == "needed in 2"
     draft("PQ").corrects(survey)
 
-    expect judged(ama.submits(Ride { ..ride, stops: scene.stops("abcde") })) == "409 same_ride"
+    expect placement(ama.submits(Ride { ..ride, stops: scene.stops("abcde") })) == "409 same_ride"
     shifted = Ride { ..ride, boarded_at: ride.boarded_at + 1m }
-    expect judged(ama.submits(shifted)) == "409 same_ride"
+    expect placement(ama.submits(shifted)) == "409 same_ride"
     for letters in ["abcde", "AB"] {
-      expect judged(ama.submits(Ride { ..shifted, stops: scene.stops(letters) })) == "422 off_route"
+      expect placement(ama.submits(Ride { ..shifted, stops: scene.stops(letters) }))
+        == "422 off_route"
     }
 
-    expect judged(kofi.submits(ride)) == "409 same_ride"
-    expect judged(kofi.submits(shifted)) == "422 off_route"
+    expect placement(kofi.submits(ride)) == "409 same_ride"
+    expect placement(kofi.submits(shifted)) == "422 off_route"
   })
 }
 
@@ -253,8 +245,9 @@ test "when a late trip is sent twice at once, it's taken once" {
     (ama, survey) = start()
     ride = ride_at("10:10:00", survey, "ABCDE")
     replies = simulate(only: [], () => tasks.map_index(2, _ => ama.submits(ride)))
-    expect replies.map(reply => judged(reply)).sorted() == ["409 same_ride", "assigned in 1, late"]
-    expect repayment_count(ama) == 1
+    expect replies.map(reply => placement(reply)).sorted()
+      == ["409 same_ride", "assigned in 1, late"]
+    expect repayment_count(ama.client) == 1
   })
 }
 
@@ -264,8 +257,11 @@ test "when two rides that meet both bands' assignments are sent at once, each co
     _ = ama.is_sent(order_survey(survey.route_id, "midday"), "A", "C")
     rides = [ride_at("10:00:00", survey, "ABC"), ride_at("10:15:00", survey, "ABC")]
     replies = simulate(only: [], () => tasks.map_index(2, i => ama.submits(rides[i])))
-    expect replies.map(reply => judged(reply)).sorted() == ["assigned in 1, late", "assigned in 2"]
-    expect progress(ama) == ["pending [2,3]", "ridden []"] and repayment_count(ama) == 2
+    expect replies.map(reply => placement(reply)).sorted()
+      == ["assigned in 1, late", "assigned in 2"]
+    midday_trip = ama.client.get("/trips?survey_id=2").int_at("items.0.id")
+    expect progress(ama.client) == ["pending [2,3] v1", "ridden [] v1 by {midday_trip}"]
+    expect repayment_count(ama.client) == 2
   })
 }
 
@@ -276,10 +272,10 @@ test "a ride that's sent as its rider withdraws is late only if it strikes its l
     (trip, _) =
       simulate(only: [], () => { tasks.all(() => ama.submits(ride), () => ama.withdraws(1)) })
 
-    expect (judged(trip), progress(ama)[0], repayment_count(ama)) is (
+    expect (placement(trip), progress(ama.client)[0], repayment_count(ama.client)) is (
       "assigned in 1, late",
-      "withdrawn [2,3]",
+      "withdrawn [2,3] v1",
       1,
-    ) | ("422 not_ordered", "withdrawn [0,1,2,3]", 0)
+    ) | ("422 not_ordered", "withdrawn [0,1,2,3] v1", 0)
   })
 }

@@ -1,6 +1,8 @@
 import keys
 import server/scenarios
-import ./scene { Draft, Ride, admin, draft, new_person, order_survey, take_ride, with_server }
+import ./scene {
+  Draft, Ride, admin, draft, new_person, order_survey, status_and_code, take_ride, with_server,
+}
 
 with scenarios
 with Keys, KeyChecks = scene.fake_keys()
@@ -42,7 +44,7 @@ test "a spelling is a new name for a stop on either list" {
 
     for pairs in bad {
       reply = route.spelled(pairs).add()
-      expect reply.status() == 422 and reply.text_at("code") == "bad_spelling"
+      expect status_and_code(reply) == "422 bad_spelling"
     }
 
     expect route.spelled([(" ", "B")]).add().status() == 400

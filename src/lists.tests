@@ -22,7 +22,7 @@ fn owners(page: Reply) -> List<Int> {
   List.filled_by(page.int_at("items.size"), at => page.int_at("items.{at}.volunteer_id"))
 }
 
-fn is_refused_for(reply: Reply, name: Str) -> Bool {
+fn refuses_parameter(reply: Reply, name: Str) -> Bool {
   reply.status() == 400 and reply.text_at("error").starts_with("{name}: ")
 }
 
@@ -41,8 +41,8 @@ test "a list of one volunteer's payouts, trips or assignments has nobody else's"
 test "a parameter that a list doesn't have is refused by name, and those for paging aren't" {
   with_server(() => {
     (ama, kofi) = start()
-    expect is_refused_for(admin().get("/repayments?volunteer=2"), "volunteer")
-    expect is_refused_for(admin().get("/payouts?survey_id=1"), "survey_id")
+    expect refuses_parameter(admin().get("/repayments?volunteer=2"), "volunteer")
+    expect refuses_parameter(admin().get("/payouts?survey_id=1"), "survey_id")
 
     first = admin().get("/payouts?limit=1")
     expect owners(first) == [ama.id]
@@ -118,13 +118,13 @@ test "a list takes its own parameters, and refuses any other by name" {
         expect if own.has(sent) {
           reply.status() == 200
         } else {
-          is_refused_for(reply, sent.cut('=').0)
+          refuses_parameter(reply, sent.cut('=').0)
         }
       }
     }
 
     // A name isn't missed for coming after a good one, or for being escaped.
-    expect is_refused_for(admin().get("/{list.name}?limit=1&%76olunteer=3"), "volunteer")
+    expect refuses_parameter(admin().get("/{list.name}?limit=1&%76olunteer=3"), "volunteer")
     expect owners(admin().get("/{list.name}?%76olunteer_id={kofi.id}&")) == [kofi.id]
     for unclear in ["=3", "volunteer_id=2&volunteer_id=3"] {
       expect admin().get("/{list.name}?{unclear}").status() == 400

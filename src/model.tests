@@ -4,8 +4,8 @@ import json
 import keys
 import server/scenarios { Reply, checkpoint, move_clock }
 import ./scene {
-  OrderedSurvey, Person, Ride, admin, new_payout, new_person, order_survey, take_ride, with_server,
-  witnesses,
+  OrderedSurvey, Person, Ride, admin, new_payout, new_person, order_survey, status_and_code,
+  take_ride, with_server, witnesses,
 }
 
 with Keys, KeyChecks = scene.fake_keys()
@@ -497,7 +497,7 @@ fn outcome(reply: Reply, field: Str) -> Text {
   } else if reply.status() == 400 and reply.contains("different stops") {
     "400"
   } else {
-    "{reply.status()} {reply.text_at("code")}"
+    status_and_code(reply)
   }
 }
 

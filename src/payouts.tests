@@ -3,7 +3,8 @@ import keys
 import tasks
 import server/scenarios { Reply }
 import ./scene {
-  Ride, admin, record_transfer, morning_survey, new_payout, new_person, take_ride, with_server,
+  Ride, admin, morning_survey, new_payout, new_person, record_transfer, status_and_code, take_ride,
+  with_server,
 }
 
 with scenarios
@@ -96,7 +97,7 @@ test "a fare above max_fare is left out, and can be corrected and gathered later
 
     expect new_payout(ama, max_fare: 20).json_at("total") == "24.50"
     again = new_payout(ama, max_fare: 20)
-    expect again.status() == 409 and again.text_at("code") == "nothing_due"
+    expect status_and_code(again) == "409 nothing_due"
     for unfit in ["-1", "1000.01", "450.001"] {
       body = "\{\"volunteer_id\":{ama.id},\"max_fare\":{unfit}}"
       expect admin().post("/payouts", body).status() == 400

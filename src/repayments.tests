@@ -5,8 +5,8 @@ import server/scenarios { Reply, checkpoint, move_clock }
 import server/test_db
 import ./surveys
 import ./scene {
-  Ride, admin, morning_survey, new_order, new_person, new_route, order_survey, take_ride,
-  with_server,
+  Ride, admin, morning_survey, new_order, new_person, new_route, order_survey, repayment_count,
+  take_ride, with_server,
 }
 
 with scenarios
@@ -22,10 +22,10 @@ test "a ride is repaid if it gives an open leg a new witness" {
       == "needed"
     expect yaw.rides(survey, "AB").text_at("verdict") == "not_needed"
 
-    expect admin().get("/repayments").int_at("items.size") == 2
+    expect repayment_count(admin()) == 2
     expect admin().get("/repayments?volunteer_id={kofi.id}").json_at("items")
       == `[{"trip_id":3,"volunteer_id":3,"amount":7.25}]`
-    expect ama.client.get("/repayments").int_at("items.size") == 1
+    expect repayment_count(ama.client) == 1
     expect ama.client.get("/repayments?volunteer_id={kofi.id}").int_at("items.size") == 0
   })
 }
@@ -35,7 +35,7 @@ test "a ride that fills two orders is repaid once" {
     (ama, survey) = (new_person("Ama"), morning_survey("ABC"))
     _ = order_survey(survey.route_id)
     _ = ama.rides(survey, "ABC")
-    expect admin().get("/repayments").int_at("items.size") == 1
+    expect repayment_count(admin()) == 1
   })
 }
 
@@ -49,7 +49,7 @@ test "once every order for it has closed, a ride is credited but not repaid" {
     _ = second.close_order()
     late = ama.rides(survey, "BC")
     expect late.text_at("verdict") == "order_closed" and late.json_at("credited_legs") == "[1]"
-    expect admin().get("/repayments").int_at("items.size") == 1
+    expect repayment_count(admin()) == 1
   })
 }
 
@@ -179,6 +179,6 @@ test "whatever fails, a ride that's sent again is repaid exactly once" {
     _ = simulate(() => ama_with_key.submits(ride))
     expect ama_with_key.submits(ride).json_at("credited_legs") == "[0]"
     expect ama.submits(ride).text_at("code") == "same_ride"
-    expect admin().get("/repayments").int_at("items.size") == 1
+    expect repayment_count(admin()) == 1
   })
 }

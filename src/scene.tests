@@ -170,6 +170,24 @@ pub fn record_transfer(payout_id: Int, reference: Str) -> Reply {
   admin().post("/payouts/{payout_id}/paid", json.object().put("reference", reference).finish())
 }
 
+// A refusal, as in "409 same_ride".
+pub fn status_and_code(reply: Reply) -> Text { "{reply.status()} {reply.text_at("code")}" }
+
+// Each assignment that the viewer sees, with its status, its legs that are left, the version that
+// it was made in and any trip that finished it, as in "pending [2,3] v1" or "ridden [] v1 by 7".
+pub fn progress(viewer: TestClient) -> List<Text> {
+  page = viewer.get("/assignments")
+  List.filled_by(page.int_at("items.size"), at => {
+    item = "items.{at}"
+    (status, left) = (page.text_at("{item}.status"), page.json_at("{item}.legs_left"))
+    shown = "{status} {left} v{page.int_at("{item}.route_version")}"
+    if not page.json_at(item).contains("trip_id") { return shown }
+    "{shown} by {page.int_at("{item}.trip_id")}"
+  })
+}
+
+pub fn repayment_count(viewer: TestClient) -> Int { viewer.get("/repayments").int_at("items.size") }
+
 pub fn witnesses(survey_id: Int) -> Text {
   shown = admin().get("/surveys/{survey_id}")
   List.filled_by(shown.int_at("legs.size"), at => shown.json_at("legs.{at}.witnesses")).join(" ")

@@ -3,16 +3,14 @@ import keys
 import tasks
 import server/scenarios { Reply, move_clock }
 import ./scene {
-  Ride, admin, detours, draft, morning_survey, new_payout, new_person, take_ride, with_server,
-  witnesses,
+  Ride, admin, detours, draft, morning_survey, new_payout, new_person, repayment_count,
+  status_and_code, take_ride, with_server, witnesses,
 }
 
 with scenarios
 with Keys, KeyChecks = scene.fake_keys()
 
-fn is_counted(reply: Reply) -> Bool {
-  reply.status() == 409 and reply.text_at("code") == "trip_counted"
-}
+fn is_counted(reply: Reply) -> Bool { status_and_code(reply) == "409 trip_counted" }
 
 test "a ride that was sent under the wrong route can be taken back, and repaid under the right one" {
   with_server(() => {
@@ -151,7 +149,7 @@ test "a trip that's taken back during a correction is either a witness for good,
     )
 
     expect corrected.status() == 200
-    repaid = ama.client.get("/repayments").int_at("items.size")
+    repaid = repayment_count(ama.client)
     if withdrawn.status() == 200 {
       expect witnesses(survey.id) == "[3] []" and detours(survey) == [] and repaid == 0
     } else {

@@ -2,7 +2,8 @@ import keys
 import tasks
 import server/scenarios { move_clock }
 import ./scene {
-  Ride, admin, draft, morning_survey, new_person, order_survey, take_ride, with_server,
+  Ride, admin, draft, morning_survey, new_person, order_survey, repayment_count, status_and_code,
+  take_ride, with_server,
 }
 
 with scenarios
@@ -92,10 +93,10 @@ test "a stored trip that's sent again is the same ride, whatever its route has b
       route.corrects(survey)
       for again in [ride, Ride { ..ride, fare: 7 }, Ride { ..ride, stops: ["a", " B", "c"] }] {
         reply = ama.submits(again)
-        expect reply.status() == 409 and reply.text_at("code") == "same_ride"
+        expect status_and_code(reply) == "409 same_ride"
       }
 
-      expect ama.client.get("/repayments").int_at("items.size") == 1
+      expect repayment_count(ama.client) == 1
     }
   })
 }
@@ -117,7 +118,7 @@ test "a trip that differs from the stored one gets its own refusal" {
       Ride { ..ride, route_id: other.route_id },
     ] {
       reply = ama.submits(differing)
-      expect reply.status() == 422 and reply.text_at("code") == "off_route"
+      expect status_and_code(reply) == "422 off_route"
     }
   })
 }
@@ -134,13 +135,13 @@ test "a trip's other refusals come before its overlap with a stored one" {
     expect repeat.body == ama.submits(Ride { ..ride, stops: ["A", "B", "b"] }).body
     expect ama.submits(Ride { ..ride, direction: "inbound", stops: ["b", "B", "A"] }).status()
       == 400
-    for (direction, letters, status, code) in [
-      ("inbound", "Bee,B,A", 422, "not_ordered"),
-      ("outbound", "CB", 422, "wrong_direction"),
-      ("outbound", "CD", 409, "same_ride"),
+    for (direction, letters, refusal) in [
+      ("inbound", "Bee,B,A", "422 not_ordered"),
+      ("outbound", "CB", "422 wrong_direction"),
+      ("outbound", "CD", "409 same_ride"),
     ] {
       reply = ama.submits(Ride { ..ride, direction, stops: scene.stops(letters) })
-      expect reply.status() == status and reply.text_at("code") == code
+      expect status_and_code(reply) == refusal
     }
   })
 }
