@@ -1,7 +1,7 @@
 #!/usr/bin/env python3
 """Runs two copies of the built server on one database. Riders race across them, and then each route
 gets the largest input that it allows. Last, a route with 5,000 trips is corrected as riders send
-more."""
+more. Each check adds the rows that it needs, so they can run in any order."""
 import json
 import os
 import random
@@ -85,13 +85,14 @@ def riders_race():
     new_order([route_id])
     riders = [new_volunteer(f"Rider {n}") for n in range(8)]
     ride = trip(route_id, stops, datetime.now(timezone.utc))
+    owed_before = every_item("/repayments")
 
     # Each rider sends their one ride to both copies at once.
     with ThreadPoolExecutor(16) as pool:
         replies = list(pool.map(lambda n: send(riders[n // 2][1], "POST", "/trips", ride, n % 2), range(16)))
         assert sorted(status for status, _ in replies) == [201] * 8 + [409] * 8, replies
 
-        owed = every_item("/repayments")
+        owed = [each for each in every_item("/repayments") if each not in owed_before]
         assert len(owed) == 2 and owed[0]["volunteer_id"] != owed[1]["volunteer_id"], owed
 
         body = {"volunteer_id": owed[0]["volunteer_id"]}
@@ -127,59 +128,114 @@ def withdrawals_race_corrections():
         assert [each["volunteers"] for each in every_item(f"{path}/detours")] == ([len(kept)] if kept else [])
 
 
-def largest_inputs():
+def ids(path):
+    return [item["id"] for item in every_item(path)]
+
+
+def largest_route():
+    """Its first 200 spellings are of its outbound stops, in order."""
     rng = random.Random(1)
 
-    def longest_stops():
-        return ["".join(chr(rng.randrange(0x20000, 0x2A000)) for _ in range(100)) for _ in range(200)]
+    def longest_names(count):
+        return ["".join(chr(rng.randrange(0x20000, 0x2A000)) for _ in range(100)) for _ in range(count)]
 
-    stops = longest_stops()
-    misspelled = longest_stops()
-    spellings = [{"name": name, "stop": stop} for name, stop in zip(misspelled + longest_stops(), stops * 2)]
-    route = {"name": stops[0], "outbound": stops, "inbound": longest_stops(), "spellings": spellings}
+    stops = longest_names(200)
+    spellings = [{"name": name, "stop": stop} for name, stop in zip(longest_names(400), stops * 2)]
+    return {"name": stops[0], "outbound": stops, "inbound": longest_names(200), "spellings": spellings}
+
+
+def misspelled(route):
+    return [spelling["name"] for spelling in route["spellings"][:200]]
+
+
+def assign_all(rider_id, order):
+    return [
+        ok(ADMIN, "POST", "/assignments", {"volunteer_id": rider_id, "survey_id": survey["id"]})["id"]
+        for survey in order["surveys"]
+    ]
+
+
+def largest_order():
+    routes_before, assignments_before, trips_before = map(ids, ["/routes", "/assignments", "/trips"])
+    route = largest_route()
     route_ids = [ok(ADMIN, "POST", "/routes", route)["id"] for _ in range(50)]
-    assert len(every_item("/routes")) == 51
+    assert ids("/routes") == routes_before + route_ids
     order = new_order(route_ids)
     assert len(order["surveys"]) == 200
 
-    (ama_id, ama), (_, kofi), (_, yaw) = map(new_volunteer, ["Ama", "Kofi", "Yaw"])
-    for survey in order["surveys"]:
-        ok(ADMIN, "POST", "/assignments", {"volunteer_id": ama_id, "survey_id": survey["id"]})
+    # Ama is assigned every survey, and rides each route once. Kofi confirms the first.
+    (ama_id, ama), (_, kofi) = map(new_volunteer, ["Ama", "Kofi"])
+    assignment_ids = assign_all(ama_id, order)
     now = datetime.now(timezone.utc)
-    whole = trip(route_ids[0], stops, now, fare=1000)
-    survey_id = ok(ama, "POST", "/trips", whole)["survey_id"]
-    assert len(ok(kofi, "POST", "/trips", {**whole, "stops": misspelled})["credited_legs"]) == 199
-    assert ok(ADMIN, "GET", f"/surveys/{survey_id}")["unconfirmed"] == []
+    rides = [
+        trip(route_id, route["outbound"], now + timedelta(seconds=n), fare=1000)
+        for n, route_id in enumerate(route_ids)
+    ]
+    trip_ids = [ok(ama, "POST", "/trips", ride)["id"] for ride in rides]
+    confirming_id = ok(kofi, "POST", "/trips", rides[0])["id"]
 
-    # Yaw skips every second stop, so the riders disagree after 99 stops, and before 99.
-    ok(yaw, "POST", "/trips", trip(route_ids[0], stops[::2], now))
-    assert len(every_item(f"/surveys/{survey_id}/disagreements")) == 198
-    assert len(every_item(f"/surveys/{survey_id}/detours")) == 99
-
-    # Ama is assigned every stop, and only the last is lost.
-    shorter = {**route, "outbound": stops[:-1], "spellings": [], "version": 1}
-    status, refusal = send(ADMIN, "PUT", f"/routes/{route_ids[1]}", shorter)
-    assert (status, refusal["code"]) == (409, "stop_assigned") and stops[-1] in refusal["error"]
-
-    # Ama is still assigned the old stops of the route that's turned around.
-    turned = ok(ADMIN, "PUT", f"/routes/{route_ids[1]}", {"name": "Turned", "outbound": stops[::-1], "version": 1})
-    assert (turned["spellings"], turned["inbound"]) == (spellings, route["inbound"])
-    for n, route_id in enumerate(route_ids[1:], 1):
-        ok(ama, "POST", "/trips", trip(route_id, stops, now + timedelta(seconds=n), fare=1000))
-    assert len(every_item("/trips")) == 8 + 3 + 49
-    assert len(every_item(f"/trips?volunteer_id={ama_id}")) == 50
-    assert len(every_item(f"/assignments?volunteer_id={ama_id}")) == 200
-    legs_left = [assignment["legs_left"] for assignment in every_item("/assignments")]
+    assert ids("/trips") == trips_before + trip_ids + [confirming_id]
+    assert ids(f"/trips?volunteer_id={ama_id}") == trip_ids
+    assert ids("/assignments") == assignments_before + assignment_ids
+    legs_left = [each["legs_left"] for each in every_item(f"/assignments?volunteer_id={ama_id}")]
     assert sorted(legs_left) == [[]] * 50 + [list(range(199))] * 150
     assert ok(ADMIN, "POST", "/payouts", {"volunteer_id": ama_id, "max_fare": 1000})["total"] == 50_000
-
     report = ok(ADMIN, "GET", f"/orders/{order['id']}")
     assert sum(not survey["unconfirmed"] for survey in report["surveys"]) == 1
 
-    # Without its spellings, all of Kofi's hops are detours.
-    ok(ADMIN, "PUT", f"/routes/{route_ids[0]}", {**route, "spellings": [], "version": 1})
-    assert len(every_item(f"/surveys/{survey_id}/detours")) == 99 + 199
-    assert send(kofi, "POST", "/trips", {**whole, "stops": misspelled})[1]["code"] == "same_ride"
+
+def ride_three_ways(route):
+    """Adds the route. Ama rides it all, Kofi misspells every stop, and Yaw skips every second one.
+    Returns the survey's path, and Kofi's token and ride."""
+    route_id = ok(ADMIN, "POST", "/routes", route)["id"]
+    new_order([route_id])
+    ama, kofi, yaw = (new_volunteer(name)[1] for name in ["Ama", "Kofi", "Yaw"])
+    whole = trip(route_id, route["outbound"], datetime.now(timezone.utc))
+    kofis_ride = {**whole, "stops": misspelled(route)}
+    path = f"/surveys/{ok(ama, 'POST', '/trips', whole)['survey_id']}"
+    assert len(ok(kofi, "POST", "/trips", kofis_ride)["credited_legs"]) == 199
+    ok(yaw, "POST", "/trips", {**whole, "stops": route["outbound"][::2]})
+    return path, kofi, kofis_ride
+
+
+def largest_survey_reports():
+    path, _, _ = ride_three_ways(largest_route())
+    assert ok(ADMIN, "GET", path)["unconfirmed"] == []
+
+    # Yaw disagrees with the others after 99 stops, and before 99.
+    assert len(every_item(f"{path}/disagreements")) == 198
+    assert len(every_item(f"{path}/detours")) == 99
+
+
+def largest_correction_of_spellings():
+    route = largest_route()
+    path, kofi, ride = ride_three_ways(route)
+
+    # Without its spellings, all of Kofi's hops are detours, as Yaw's are.
+    ok(ADMIN, "PUT", f"/routes/{ride['route_id']}", {**route, "spellings": [], "version": 1})
+    assert len(every_item(f"{path}/detours")) == 99 + 199
+    assert send(kofi, "POST", "/trips", ride)[1]["code"] == "same_ride"
+
+
+def largest_correction_of_assigned_stops():
+    route = largest_route()
+    stops = route["outbound"]
+    route_id = ok(ADMIN, "POST", "/routes", route)["id"]
+    ama_id, ama = new_volunteer("Ama")
+    assign_all(ama_id, new_order([route_id]))
+
+    # Ama is assigned every stop, and only the last is lost.
+    shorter = {**route, "outbound": stops[:-1], "spellings": [], "version": 1}
+    status, refusal = send(ADMIN, "PUT", f"/routes/{route_id}", shorter)
+    assert (status, refusal["code"]) == (409, "stop_assigned") and stops[-1] in refusal["error"]
+
+    # She's still assigned the old stops once the route is turned around.
+    turned = ok(ADMIN, "PUT", f"/routes/{route_id}", {"name": "Turned", "outbound": stops[::-1], "version": 1})
+    assert (turned["spellings"], turned["inbound"]) == (route["spellings"], route["inbound"])
+    ok(ama, "POST", "/trips", trip(route_id, stops, datetime.now(timezone.utc), fare=1000))
+    legs_left = [each["legs_left"] for each in every_item(f"/assignments?volunteer_id={ama_id}")]
+    assert sorted(legs_left) == [[]] + [list(range(199))] * 3
+    assert ok(ADMIN, "POST", "/payouts", {"volunteer_id": ama_id})["total"] == 1000
 
 
 def largest_late_trip():
@@ -279,7 +335,10 @@ try:
     for port in PORTS:
         wait_until_up(port)
     riders_race()
-    largest_inputs()
+    largest_order()
+    largest_survey_reports()
+    largest_correction_of_spellings()
+    largest_correction_of_assigned_stops()
     largest_late_trip()
     largest_withdrawal()
     withdrawals_race_corrections()
