@@ -3,7 +3,6 @@
 import error
 import format
 import json { Json }
-import sql { Row }
 import server/db { Tx }
 import server/http
 import server/verbs { Verbs }
@@ -12,10 +11,11 @@ import ./alignment
 import ./assignments
 import ./bus_routes { NewRoute, Route }
 import ./hops
-import ./itinerary
+import ./itinerary { Itinerary }
 import ./repayments
 import ./replay { Sent }
 import ./surveys { Survey }
+import ./trip_stops { Batches, TripStops }
 
 pub fn add_routes(edit router: http.Router<Text>) {
   // With a time limit of its own, a request is only limited in the CPU time between its waits.
@@ -65,44 +65,40 @@ fn check_assigned_stops(
   }
 }
 
-data StoredTrip is Row { id: Int, volunteer_id: Int, is_late: Bool, stops: List<Text> }
-
+// Works the survey's hops and witnesses out again. Reading the trips takes most of the time, so
+// that's done once for both.
 fn rework(coordinator: Coordinator, edit tx: Tx, survey: Survey, before: Route, after: Route) {
   route = survey.itinerary_in(after)
   changed = survey.itinerary_in(before).stops_changed_in(route)
   hops.remove_at(coordinator, edit tx, survey.id, changed)
 
-  // A volunteer's trips are read together, since they repeat most of each other's hops.
-  trips = access.all_trips(coordinator)
-  ids = tx.all<Int>(
-    "select id from {trips} where survey_id = {survey.id} order by volunteer_id, id"
-  )
-  var sent = List<Sent>()
-  for batch in ids.chunks(hops.batch_size) {
-    var ridden = List<hops.Ridden>()
-    for trip in take tx.all<StoredTrip>(
-      "select * from {trips} where id = any({batch}) order by volunteer_id, id"
-    ) {
-      keys = route.keys_of(trip.stops)
-
-      // A late trip began in another band, so it's no witness in this one.
-      if not trip.is_late {
-        sent.push(Sent {
-          trip_id: trip.id,
-          volunteer_id: trip.volunteer_id,
-          legs: alignment.reported_legs(route.keys, keys),
-        })
-      }
-
-      ridden.push(hops.Ridden { volunteer_id: trip.volunteer_id, stops: take trip.stops, keys })
-    }
-
-    hops.add_at(coordinator, edit tx, survey.id, route, changed, ridden)
+  var candidates = List<Sent>()
+  var trips = Batches(edit tx, access.all_trips(coordinator).read_only(), survey.id)
+  while trips.read_next(edit tx, route) is some(batch) {
+    hops.add_at(coordinator, edit tx, survey.id, route, changed, batch)
+    candidates.append(batch.filter_map(trip => as_candidate(trip, route)))
   }
 
-  sent.sort_by(trip => trip.trip_id)
+  choose_witnesses(coordinator, edit tx, survey, candidates)
+}
+
+// A late trip began in another band, so it can't be a witness in this one.
+fn as_candidate(trip: TripStops, route: Itinerary) -> Sent? {
+  if trip.is_late { return none }
+  legs = alignment.reported_legs(route.keys, trip.keys)
+  Sent { trip_id: trip.trip_id, volunteer_id: trip.volunteer_id, legs }
+}
+
+// Saves each leg's witnesses, and repays those whose trips weren't needed until now.
+fn choose_witnesses(
+  coordinator: Coordinator,
+  edit tx: Tx,
+  survey: Survey,
+  take candidates: List<Sent>,
+) {
+  candidates.sort_by(trip => trip.trip_id)
   var reports = List<replay.FirstReport>()
-  for leg in 0..route.keys.size - 1 { reports.append(replay.first_reports(sent, leg)) }
+  for leg in 0..survey.stops.size - 1 { reports.append(replay.first_reports(candidates, leg)) }
   survey.add_witnesses(coordinator, edit tx, reports)
   repayments.prepare_late(coordinator, edit tx, reports.map(report => report.trip_id))
 }

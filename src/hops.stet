@@ -7,6 +7,7 @@ import ./access { Coordinator, Hops, Volunteer }
 import ./itinerary { Itinerary }
 import ./names
 import ./surveys { Survey }
+import ./trip_stops { Batches, TripStops }
 
 data Hop is Row {
   survey_id: Int,
@@ -18,23 +19,31 @@ data Hop is Row {
   is_expected: Bool,
 }
 
-// A trip's stops as they were typed, and the keys of the stops that those stand for.
-pub data Ridden { volunteer_id: Int, stops: List<Text>, keys: List<Text> }
-
-// Returns the hop that ends at this position, unless that's only a second spelling of the stop
-// before. A stop has the route's name for it, if there is one.
-fn Ridden.hop_to(self, at: Int, survey_id: Int, route: Itinerary) -> Hop? {
-  (from_key, to_key) = (@keys[at - 1], @keys[at])
-  if from_key == to_key { return none }
-  Hop {
-    survey_id,
-    volunteer_id: @volunteer_id,
-    from_key,
-    to_key,
-    from_name: route.own_name(from_key) else @stops[at - 1],
-    to_name: route.own_name(to_key) else @stops[at],
-    is_expected: route.next_after(from_key) == to_key,
+// Returns those of the trip's hops that are wanted, going by the keys of their two stops. Going
+// from a stop to a second spelling of it isn't a hop. A stop has the route's name for it, if there
+// is one.
+fn hops_of(
+  trip: TripStops,
+  survey_id: Int,
+  route: Itinerary,
+  is_wanted: fn(Text, Text) -> Bool,
+) -> List<Hop> {
+  var hops = List<Hop>()
+  for at in 1..trip.keys.size {
+    (from_key, to_key) = (trip.keys[at - 1], trip.keys[at])
+    if not is_wanted(from_key, to_key) or from_key == to_key { continue }
+    hops.push(Hop {
+      survey_id,
+      volunteer_id: trip.volunteer_id,
+      from_key,
+      to_key,
+      from_name: route.own_name(from_key) else trip.typed[at - 1],
+      to_name: route.own_name(to_key) else trip.typed[at],
+      is_expected: route.next_after(from_key) == to_key,
+    })
   }
+
+  hops
 }
 
 // A volunteer counts once for a hop, however often they ride it.
@@ -42,14 +51,9 @@ fn save(edit tx: Tx, rows: sql.Writable<Hops, sql.Everyone>, hops: [Hop]) {
   _ = tx.insert_all_new_and_count(rows, "survey_id, from_key, to_key, volunteer_id", hops)
 }
 
-pub fn add(rider: Volunteer, edit tx: Tx, survey_id: Int, route: Itinerary, trip: Ridden) {
-  var hops = List<Hop>()
-  for at in 1..trip.keys.size { hops.push(trip.hop_to(at, survey_id, route) else continue) }
-  save(edit tx, access.own_hops(rider), hops)
+pub fn add(rider: Volunteer, edit tx: Tx, survey_id: Int, route: Itinerary, trip: TripStops) {
+  save(edit tx, access.own_hops(rider), hops_of(trip, survey_id, route, (_, _) => true))
 }
-
-// This many of the longest trips are read well within a request's limits on memory and CPU time.
-pub const batch_size = 50
 
 // Takes the stops of a trip that has just been removed. Any of its hops that its rider's other
 // trips have is made again, from the first of those, since a hop keeps the names that were typed
@@ -64,18 +68,10 @@ pub fn remove(rider: Volunteer, edit tx: Tx, survey_id: Int, route: Itinerary, s
 
   var removed = Set.of(List.filled_by(from_keys.size, at => (copy from_keys[at], copy to_keys[at])))
   var hops = List<Hop>()
-  trips = access.own_trips(rider)
-  ids = tx.all<Int>("select id from {trips} where survey_id = {survey_id} order by id")
-  for batch in ids.chunks(batch_size) {
-    if removed.is_empty() { break }
-    for typed in take tx.all<List<Text>>(
-      "select stops from {trips} where id = any({batch}) order by id"
-    ) {
-      other = Ridden { volunteer_id: rider.id, keys: route.keys_of(typed), stops: typed }
-      for at in 1..other.keys.size {
-        if not removed.swap_remove((other.keys[at - 1], other.keys[at])) { continue }
-        hops.push(other.hop_to(at, survey_id, route) else continue)
-      }
+  var others = Batches(edit tx, access.own_trips(rider).read_only(), survey_id)
+  while not removed.is_empty() and others.read_next(edit tx, route) is some(batch) {
+    for trip in batch {
+      hops.append(hops_of(trip, survey_id, route, (from, to) => removed.swap_remove((from, to))))
     }
   }
 
@@ -101,16 +97,13 @@ pub fn add_at(
   survey_id: Int,
   route: Itinerary,
   changed: Set<Text>,
-  trips: [Ridden],
+  trips: [TripStops],
 ) {
   var hops = List<Hop>(), seen = Set<(Int, Text, Text)>()
   for trip in trips {
-    for at in 1..trip.keys.size {
-      (from_key, to_key) = (trip.keys[at - 1], trip.keys[at])
-      if not changed.has(from_key) and not changed.has(to_key) { continue }
-      if not seen.add((trip.volunteer_id, from_key, to_key)) { continue }
-      hops.push(trip.hop_to(at, survey_id, route) else continue)
-    }
+    hops.append(hops_of(trip, survey_id, route, (from, to) => {
+      (changed.has(from) or changed.has(to)) and seen.add((trip.volunteer_id, from, to))
+    }))
   }
 
   save(edit tx, access.editable_hops(coordinator), hops)

@@ -13,6 +13,7 @@ import ./placing { Placed }
 import ./refusals { Refusal }
 import ./repayments
 import ./surveys { NewWitness }
+import ./trip_stops { TripStops }
 import ./trips { NewTrip, Trip }
 
 pub fn add_routes(edit router: http.Router<Text>) { router.change("POST /trips", submit_trip) }
@@ -72,8 +73,14 @@ fn save(rider: Volunteer, edit tx: Tx, new: NewTrip, placed: Placed, judged: Jud
   Placed { survey, route, report, standing } = placed
   trip = insert(rider, edit tx, new, placed, judged)
   add_witnesses(rider, edit tx, trip)
-  ridden = hops.Ridden { volunteer_id: rider.id, stops: trip.stops, keys: report.listed }
-  hops.add(rider, edit tx, survey.id, route, ridden)
+  hops.add(rider, edit tx, survey.id, route, TripStops {
+    trip_id: trip.id.value,
+    volunteer_id: rider.id,
+    is_late: trip.is_late,
+    typed: trip.stops,
+    keys: report.listed,
+  })
+
   if trip.verdict == :assigned {
     assigned = standing.assigned else panic("an assigned trip met a promise")
     assignments.record_ride(rider, edit tx, assigned.promise, trip.id.value, judged.struck_legs)
