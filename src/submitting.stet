@@ -12,7 +12,6 @@ import ./names
 import ./placing { Placed }
 import ./refusals { Refusal }
 import ./repayments
-import ./surveys { NewWitness }
 import ./trip_stops { TripStops }
 import ./trips { NewTrip, Trip }
 
@@ -72,7 +71,7 @@ fn judge(placed: Placed) -> Judgment {
 fn save(rider: Volunteer, edit tx: Tx, new: NewTrip, placed: Placed, judged: Judgment) -> Trip {
   Placed { survey, route, report, standing } = placed
   trip = insert(rider, edit tx, new, placed, judged)
-  add_witnesses(rider, edit tx, trip)
+  survey.credit(rider, edit tx, trip.id.value, judged.credited_legs)
   hops.add(rider, edit tx, survey.id, route, TripStops {
     trip_id: trip.id.value,
     volunteer_id: rider.id,
@@ -109,17 +108,4 @@ fn insert(rider: Volunteer, edit tx: Tx, new: NewTrip, placed: Placed, judged: J
   }
 
   row.required(inserted)
-}
-
-fn add_witnesses(rider: Volunteer, edit tx: Tx, trip: Trip) {
-  _ = tx.insert_all(
-    access.own_witnesses(rider),
-    trip.credited_legs.map(leg => NewWitness {
-      survey_id: trip.survey_id,
-      route_version: trip.route_version,
-      leg,
-      volunteer_id: rider.id,
-      trip_id: trip.id.value,
-    }),
-  )
 }

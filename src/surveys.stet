@@ -4,7 +4,7 @@ import json { Json }
 import sql { Row }
 import server/db { Tx }
 import server/row
-import ./access { Coordinator }
+import ./access { Coordinator, Volunteer, Witnesses }
 import ./bands { Band }
 import ./bus_routes { Route }
 import ./coverage { Coverage, Witness }
@@ -27,6 +27,8 @@ pub data Survey {
 
 pub Survey is Row
 
+// This picks the stops in SQL, and not by `both_ways`, so that an order of 200 surveys doesn't read
+// the other direction's too.
 fn all() -> sql.Rows<Survey> {
   """
     select survey.id, survey.route_id, route.version as route_version, survey.direction, survey.band,
@@ -69,9 +71,17 @@ fn Survey.route_at(self, edit tx: Tx, version: Int) -> Route {
   row.required(bus_routes.find_version(edit tx, @route_id, version))
 }
 
+// Returns the route's stops in the survey's direction, and then those in the other.
+fn Survey.both_ways(self, route: Route) -> (read List<Text>, read List<Text>) {
+  match @direction {
+    :outbound => (route.outbound, route.inbound)
+    :inbound => (route.inbound, route.outbound)
+  }
+}
+
 pub fn Survey.stops_at(self, edit tx: Tx, version: Int) -> List<Text> {
   route = @route_at(edit tx, version)
-  if @direction == :outbound { route.outbound } else { route.inbound }
+  @both_ways(route).0
 }
 
 pub fn Survey.itinerary(self, edit tx: Tx, version: Int) -> Itinerary {
@@ -79,10 +89,8 @@ pub fn Survey.itinerary(self, edit tx: Tx, version: Int) -> Itinerary {
 }
 
 pub fn Survey.itinerary_in(self, route: Route) -> Itinerary {
-  match @direction {
-    :outbound => Itinerary(route.outbound, route.inbound, route.spellings.value)
-    :inbound => Itinerary(route.inbound, route.outbound, route.spellings.value)
-  }
+  (stops, other_way) = @both_ways(route)
+  Itinerary(stops, other_way, route.spellings.value)
 }
 
 pub fn Survey.has_open_order(self, edit tx: Tx) -> Bool {
@@ -128,7 +136,18 @@ pub fn Survey.coverage(self, edit tx: Tx) -> Coverage {
   Coverage(@stops.size - 1, witnesses)
 }
 
-pub data NewWitness {
+// Makes the rider a witness to the legs that their new trip was credited with.
+pub fn Survey.credit(self, rider: Volunteer, edit tx: Tx, trip_id: Int, legs: [Int]) {
+  reports = legs.map(leg => FirstReport { leg, volunteer_id: rider.id, trip_id })
+  @save_witnesses(edit tx, access.own_witnesses(rider), reports)
+}
+
+// Gives a new version of the route its witnesses. Those of earlier versions are kept.
+pub fn Survey.add_witnesses(self, coordinator: Coordinator, edit tx: Tx, reports: [FirstReport]) {
+  @save_witnesses(edit tx, access.editable_witnesses(coordinator), reports)
+}
+
+data NewWitness is Row {
   survey_id: Int,
   route_version: Int,
   leg: Int,
@@ -136,18 +155,17 @@ pub data NewWitness {
   trip_id: Int,
 }
 
-pub NewWitness is Row
-
-// Gives a new version of the route its witnesses. Those of earlier versions are kept.
-pub fn Survey.add_witnesses(self, coordinator: Coordinator, edit tx: Tx, reports: [FirstReport]) {
-  _ = tx.insert_all(
-    access.editable_witnesses(coordinator),
-    reports.map(report => NewWitness {
-      survey_id: @id,
-      route_version: @route_version,
-      leg: report.leg,
-      volunteer_id: report.volunteer_id,
-      trip_id: report.trip_id,
-    }),
-  )
+fn Survey.save_witnesses(
+  self,
+  edit tx: Tx,
+  rows: sql.Writable<Witnesses, sql.Everyone>,
+  reports: [FirstReport],
+) {
+  _ = tx.insert_all(rows, reports.map(report => NewWitness {
+    survey_id: @id,
+    route_version: @route_version,
+    leg: report.leg,
+    volunteer_id: report.volunteer_id,
+    trip_id: report.trip_id,
+  }))
 }
