@@ -152,16 +152,18 @@ pub fn visible_trips(user: MaybeStaff<Text>) -> sql.Rows<Trips> {
   Trips.readable(user.caller.owner())
 }
 
-// The trips that riders have taken back. A row has only its trip's id, and when that was sent.
-pub type WithdrawnTrips {}
+// The trips that riders have taken back. A row has only its trip's id, and when that was sent. The
+// table is named after the route, which says "withdraw". Elsewhere, only an assignment is
+// withdrawn.
+pub type TakenBackTrips {}
 
-WithdrawnTrips is tables.OfMember {
+TakenBackTrips is tables.OfMember {
   name = "withdrawn_trip"
   member_column = "volunteer_id"
 }
 
-pub fn own_withdrawn_trips(rider: Volunteer) -> sql.Writable<WithdrawnTrips> {
-  WithdrawnTrips.writable(rider.caller.owner())
+pub fn own_taken_back_trips(rider: Volunteer) -> sql.Writable<TakenBackTrips> {
+  TakenBackTrips.writable(rider.caller.owner())
 }
 
 // Whether a leg is confirmed depends on everyone's reports. The rows say who rode, so package.stet

@@ -19,7 +19,7 @@ fn finish(survey: OrderedSurvey, letters: Str) {
 test "an assigned ride is repaid even if others finish its legs and the order closes" {
   with_server(() => {
     (ama, survey) = (new_person("Ama"), morning_survey("ABCD"))
-    expect ama.is_sent(survey, "b", "d").text_at("from") == "B"
+    expect ama.gets_assigned(survey, "b", "d").text_at("from") == "B"
     finish(survey, "ABCD")
     _ = survey.close_order()
 
@@ -37,7 +37,7 @@ test "an assigned ride is repaid even if others finish its legs and the order cl
 test "a bus that leaves the route where the stretch begins doesn't cost the ride that was asked for" {
   with_server(() => {
     (ama, survey) = (new_person("Ama"), morning_survey("ABCDE"))
-    _ = ama.is_sent(survey, "C", "D")
+    _ = ama.gets_assigned(survey, "C", "D")
     finish(survey, "ABCDE")
     expect ama.rides(survey, "ABCX").text_at("verdict") == "assigned"
     expect progress(ama.client) == ["pending [2] v1"]
@@ -54,7 +54,7 @@ test "a rider who changes bus within the stretch is repaid for each" {
   with_server(() => {
     (ama, survey) = (new_person("Ama"), morning_survey("ABCDE"))
     finish(survey, "ABC")
-    expect ama.is_sent(survey, "A", "E").json_at("legs_left") == "[0,1,2,3]"
+    expect ama.gets_assigned(survey, "A", "E").json_at("legs_left") == "[0,1,2,3]"
     finish(survey, "CDE")
     expect ama.rides(survey, "ABC").text_at("verdict") == "assigned"
     expect progress(ama.client) == ["pending [2,3] v1"]
@@ -69,7 +69,7 @@ test "a rider who's assigned during a short ride is repaid for the whole stretch
   with_server(() => {
     (ama, survey) = (new_person("Ama"), morning_survey("ABCDE"))
     begun = take_ride(survey, "DE")
-    _ = ama.is_sent(survey, "A", "E")
+    _ = ama.gets_assigned(survey, "A", "E")
     move_clock(1m)
     short = Ride { ..begun, alighted_at: begun.alighted_at + 1m }
     finish(survey, "ABCDE")
@@ -83,10 +83,10 @@ test "a rider who's assigned during a short ride is repaid for the whole stretch
 test "a rider who withdraws part way keeps what they earned" {
   with_server(() => {
     (ama, survey) = (new_person("Ama"), morning_survey("ABCDE"))
-    id = ama.is_sent(survey, "A", "E").int_at("id")
+    id = ama.gets_assigned(survey, "A", "E").int_at("id")
     expect ama.rides(survey, "BC").text_at("verdict") == "assigned"
     expect progress(ama.client) == ["pending [0,2,3] v1"]
-    expect ama.is_sent(survey, "A", "E").text_at("code") == "already_assigned"
+    expect ama.gets_assigned(survey, "A", "E").text_at("code") == "already_assigned"
 
     expect ama.withdraws(id).json_at("legs_left") == "[0,2,3]"
     expect repayment_count(ama.client) == 1
@@ -119,7 +119,7 @@ test "the first ride over each assigned leg is repaid, and at most one other is"
   (start, end) = each((0, 4), (1, 3), (2, 3))
   with_server(() => {
     (ama, survey) = (new_person("Ama"), morning_survey("ABCDE"))
-    _ = ama.is_sent(survey, "ABCDE"[start..start + 1], "ABCDE"[end..end + 1])
+    _ = ama.gets_assigned(survey, "ABCDE"[start..start + 1], "ABCDE"[end..end + 1])
     finish(survey, "ABCDE")
 
     var ridden = Set<Int>(), others_repaid = 0
@@ -140,7 +140,7 @@ test "the first ride over each assigned leg is repaid, and at most one other is"
 test "an assigned ride is repaid even if the bus goes another way" {
   with_server(() => {
     (ama, survey) = (new_person("Ama"), morning_survey("ABCD"))
-    _ = ama.is_sent(survey, "B", "C")
+    _ = ama.gets_assigned(survey, "B", "C")
     expect ama.rides(survey, "AXD").text_at("verdict") == "assigned"
   })
 }
@@ -150,7 +150,7 @@ test "an earlier ride, another stretch or another rider doesn't use an assignmen
     (ama, survey) = (new_person("Ama"), morning_survey("ABCD"))
     earlier = take_ride(survey, "CD")
     move_clock(1m)
-    _ = ama.is_sent(survey, "C", "D")
+    _ = ama.gets_assigned(survey, "C", "D")
     finish(survey, "ABCD")
     expect ama.submits(earlier).text_at("verdict") == "not_needed"
     expect ama.rides(survey, "ABC").text_at("verdict") == "not_needed"
@@ -163,28 +163,28 @@ test "a ride is only assigned while one of its legs needs that volunteer" {
     (ama, survey) = (new_person("Ama"), morning_survey("ABCD"))
     finish(survey, "AB")
     _ = ama.rides(survey, "BC")
-    expect ama.is_sent(survey, "A", "C").text_at("code") == "not_needed"
+    expect ama.gets_assigned(survey, "A", "C").text_at("code") == "not_needed"
 
     whole = json.object().put("volunteer_id", ama.id).put("survey_id", survey.id).finish()
     expect ama.client.post("/assignments", whole).status() == 403
     assigned = admin().post("/assignments", whole)
     expect assigned.text_at("from") == "A" and assigned.text_at("to") == "D"
-    expect ama.is_sent(survey, "C", "D").text_at("code") == "already_assigned"
+    expect ama.gets_assigned(survey, "C", "D").text_at("code") == "already_assigned"
 
     _ = survey.close_order()
-    expect new_person("Esi").is_sent(survey, "C", "D").text_at("code") == "order_closed"
+    expect new_person("Esi").gets_assigned(survey, "C", "D").text_at("code") == "order_closed"
   })
 }
 
 test "an assignment names a volunteer, a survey and two of its stops in order" {
   with_server(() => {
     (ama, survey) = (new_person("Ama"), morning_survey("ABC"))
-    expect ama.is_sent(survey, "A", "X").text_at("code") == "unknown_stop"
-    expect ama.is_sent(survey, "C", "A").text_at("code") == "wrong_direction"
-    expect ama.is_sent(survey, "B", "B").text_at("code") == "wrong_direction"
-    expect ama.is_sent(OrderedSurvey { ..survey, id: 99 }, "A", "B").text_at("code")
+    expect ama.gets_assigned(survey, "A", "X").text_at("code") == "unknown_stop"
+    expect ama.gets_assigned(survey, "C", "A").text_at("code") == "wrong_direction"
+    expect ama.gets_assigned(survey, "B", "B").text_at("code") == "wrong_direction"
+    expect ama.gets_assigned(OrderedSurvey { ..survey, id: 99 }, "A", "B").text_at("code")
       == "unknown_survey"
-    expect new_person("Efua", "coordinator").is_sent(survey, "A", "B").text_at("code")
+    expect new_person("Efua", "coordinator").gets_assigned(survey, "A", "B").text_at("code")
       == "unknown_volunteer"
   })
 }
@@ -213,14 +213,14 @@ test "the end of a stretch that's left out is the route's" {
 test "only its volunteer gives an assignment up, and only before the ride" {
   with_server(() => {
     (ama, survey) = (new_person("Ama"), morning_survey("ABC"))
-    first = ama.is_sent(survey, "A", "C").int_at("id")
+    first = ama.gets_assigned(survey, "A", "C").int_at("id")
     expect Person { id: 1, client: admin() }.withdraws(first).status() == 403
     expect new_person("Esi").withdraws(first).status() == 404
     for _ in 0..2 { expect ama.withdraws(first).text_at("status") == "withdrawn" }
 
     expect ama.rides(survey, "AB").text_at("verdict") == "needed"
 
-    id = ama.is_sent(survey, "A", "C").int_at("id")
+    id = ama.gets_assigned(survey, "A", "C").int_at("id")
     expect ama.rides(survey, "ABC").text_at("verdict") == "assigned"
     expect ama.withdraws(id).text_at("code") == "ridden"
   })
@@ -229,7 +229,7 @@ test "only its volunteer gives an assignment up, and only before the ride" {
 test "when two rides are sent at once, one assignment repays one of them" {
   with_server(() => {
     (ama, survey) = (new_person("Ama"), morning_survey("AB"))
-    _ = ama.is_sent(survey, "A", "B")
+    _ = ama.gets_assigned(survey, "A", "B")
     finish(survey, "AB")
     rides = [take_ride(survey, "AB"), take_ride(survey, "AB")]
     replies = simulate(only: [], () => tasks.map_index(2, i => ama.submits(rides[i])))
@@ -241,7 +241,7 @@ test "when two rides are sent at once, one assignment repays one of them" {
 test "when the parts of a stretch are sent at once, each is repaid and the last one finishes it" {
   with_server(() => {
     (ama, survey) = (new_person("Ama"), morning_survey("ABC"))
-    _ = ama.is_sent(survey, "A", "C")
+    _ = ama.gets_assigned(survey, "A", "C")
     finish(survey, "ABC")
     rides = [take_ride(survey, "AB"), take_ride(survey, "BC")]
     replies = simulate(only: [], () => tasks.map_index(2, i => ama.submits(rides[i])))
@@ -254,7 +254,7 @@ test "when the parts of a stretch are sent at once, each is repaid and the last 
 test "when two rides that only cover a leg are sent at once, one is the spare ride" {
   with_server(() => {
     (ama, survey) = (new_person("Ama"), morning_survey("AB"))
-    _ = ama.is_sent(survey, "A", "B")
+    _ = ama.gets_assigned(survey, "A", "B")
     rides = [take_ride(survey, "AX"), take_ride(survey, "YB")]
     replies = simulate(only: [], () => tasks.map_index(2, i => ama.submits(rides[i])))
     expect replies.map(reply => reply.text_at("verdict")).sorted() == ["assigned", "not_needed"]
@@ -265,7 +265,7 @@ test "when two rides that only cover a leg are sent at once, one is the spare ri
 test "a ride that's sent as its rider withdraws strikes its leg off only if it's repaid" {
   with_server(() => {
     (ama, survey) = (new_person("Ama"), morning_survey("ABC"))
-    _ = ama.is_sent(survey, "A", "C")
+    _ = ama.gets_assigned(survey, "A", "C")
     finish(survey, "ABC")
     ride = take_ride(survey, "AB")
     (trip, withdrawn) =
@@ -283,7 +283,7 @@ test "a ride that's assigned just as its leg is finished is either refused or re
     _ = new_person("Kofi").rides(survey, "AB")
     ride = take_ride(survey, "AB")
     (assigned, finished) = simulate(only: [], () => {
-      tasks.all(() => ama.is_sent(survey, "A", "B"), () => yaw.submits(ride))
+      tasks.all(() => ama.gets_assigned(survey, "A", "B"), () => yaw.submits(ride))
     })
 
     expect finished.text_at("verdict") == "needed"

@@ -40,7 +40,7 @@ test "a route begins at version 1, and its trips and assignments refer to that" 
       expect ama.client.get("{path}?version={version}").status() == 404
     }
 
-    expect ama.is_sent(survey, "A", "B").int_at("route_version") == 1
+    expect ama.gets_assigned(survey, "A", "B").int_at("route_version") == 1
     expect ama.rides(survey, "AB").int_at("route_version") == 1
   })
 }

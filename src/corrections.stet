@@ -13,7 +13,7 @@ import ./bus_routes { NewRoute, Route }
 import ./hops
 import ./itinerary { Itinerary }
 import ./repayments
-import ./replay { Sent }
+import ./replay { TripLegs }
 import ./surveys { Survey }
 import ./trip_stops { Batches, TripStops }
 
@@ -72,7 +72,7 @@ fn rework(coordinator: Coordinator, edit tx: Tx, survey: Survey, before: Route, 
   changed = survey.itinerary_in(before).stops_changed_in(route)
   hops.remove_at(coordinator, edit tx, survey.id, changed)
 
-  var candidates = List<Sent>()
+  var candidates = List<TripLegs>()
   var trips = Batches(edit tx, access.all_trips(coordinator).read_only(), survey.id)
   while trips.read_next(edit tx, route) is some(batch) {
     hops.add_at(coordinator, edit tx, survey.id, route, changed, batch)
@@ -83,10 +83,10 @@ fn rework(coordinator: Coordinator, edit tx: Tx, survey: Survey, before: Route, 
 }
 
 // A late trip began in another band, so it can't be a witness in this one.
-fn as_candidate(trip: TripStops, route: Itinerary) -> Sent? {
+fn as_candidate(trip: TripStops, route: Itinerary) -> TripLegs? {
   if trip.is_late { return none }
   legs = alignment.reported_legs(route.keys, trip.keys)
-  Sent { trip_id: trip.trip_id, volunteer_id: trip.volunteer_id, legs }
+  TripLegs { trip_id: trip.trip_id, volunteer_id: trip.volunteer_id, legs }
 }
 
 // Saves each leg's witnesses, and repays those whose trips weren't needed until now.
@@ -94,11 +94,11 @@ fn choose_witnesses(
   coordinator: Coordinator,
   edit tx: Tx,
   survey: Survey,
-  take candidates: List<Sent>,
+  take candidates: List<TripLegs>,
 ) {
   candidates.sort_by(trip => trip.trip_id)
   var reports = List<replay.FirstReport>()
   for leg in 0..survey.stops.size - 1 { reports.append(replay.first_reports(candidates, leg)) }
   survey.add_witnesses(coordinator, edit tx, reports)
-  repayments.prepare_late(coordinator, edit tx, reports.map(report => report.trip_id))
+  repayments.prepare_needed_later(coordinator, edit tx, reports.map(report => report.trip_id))
 }

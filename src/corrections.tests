@@ -271,7 +271,7 @@ fn corrected(added: Draft, correction: Draft) -> Text {
 test "an assigned rider is repaid for legs that the route no longer has" {
   with_server(() => {
     (ama, kofi, _, survey) = start()
-    _ = ama.is_sent(survey, "C", "E")
+    _ = ama.gets_assigned(survey, "C", "E")
     draft("ZABC").dropping_stops().corrects(survey)
     expect progress(ama.client) == ["pending [2,3] v1"]
 
@@ -288,9 +288,9 @@ test "an assigned rider is repaid for legs that the route no longer has" {
 test "assignments of two versions each keep their own legs" {
   with_server(() => {
     (ama, kofi, _, survey) = start()
-    _ = ama.is_sent(survey, "B", "C")
+    _ = ama.gets_assigned(survey, "B", "C")
     draft("A,Bee,X,C,D,E").spelled([("B", "Bee")]).corrects(survey)
-    expect kofi.is_sent(survey, "B", "C").text_at("from") == "Bee"
+    expect kofi.gets_assigned(survey, "B", "C").text_at("from") == "Bee"
     expect progress(kofi.client) == ["pending [1,2] v2"]
       and progress(ama.client) == ["pending [1] v1"]
 
@@ -304,7 +304,7 @@ test "assignments of two versions each keep their own legs" {
 test "a trip that fits either version counts toward an assignment, whichever way it runs" {
   with_server(() => {
     (ama, _, _, survey) = start()
-    _ = ama.is_sent(survey, "A", "E")
+    _ = ama.gets_assigned(survey, "A", "E")
     draft("EDCBA").corrects(survey)
     expect credit(ama.rides(survey, "CB")) == "assigned [2] v2"
     expect progress(ama.client) == ["pending [0,2,3] v1"]
@@ -321,7 +321,7 @@ test "a trip that fits either version counts toward an assignment, whichever way
 test "a trip that fits neither version gets the latest's refusal" {
   with_server(() => {
     (ama, _, _, survey) = start()
-    _ = ama.is_sent(survey, "A", "E")
+    _ = ama.gets_assigned(survey, "A", "E")
     draft("XYZ").dropping_stops().corrects(survey)
     expect ama.rides(survey, "CB").text_at("code") == "off_route"
     expect ama.rides(survey, "ZY").text_at("code") == "wrong_direction"
@@ -333,7 +333,7 @@ test "a ride from before an assignment may fit its stops, and doesn't count towa
     (ama, _, _, survey) = start()
     earlier = take_ride(survey, "CD")
     move_clock(1m)
-    _ = ama.is_sent(survey, "C", "E")
+    _ = ama.gets_assigned(survey, "C", "E")
     draft("ZABC").dropping_stops().corrects(survey)
     expect credit(ama.submits(earlier)) == "not_needed [] v2"
     expect progress(ama.client) == ["pending [2,3] v1"]
@@ -343,7 +343,7 @@ test "a ride from before an assignment may fit its stops, and doesn't count towa
 test "making two assigned stops into one doesn't cost the ride between them" {
   with_server(() => {
     (ama, kofi, _, survey) = start()
-    _ = ama.is_sent(survey, "B", "C")
+    _ = ama.gets_assigned(survey, "B", "C")
     draft("AMDE").spelled([("B", "M"), ("C", "M")]).corrects(survey)
     expect kofi.rides(survey, "BC").status() == 400
     expect ama.rides(survey, "BMC").status() == 400
@@ -356,7 +356,7 @@ test "making two assigned stops into one doesn't cost the ride between them" {
 test "two assigned stops that have become one are a repeat in a ride that isn't promised" {
   with_server(() => {
     (ama, _, _, survey) = start()
-    _ = ama.is_sent(survey, "D", "E")
+    _ = ama.gets_assigned(survey, "D", "E")
     draft("AMDE").spelled([("B", "M"), ("C", "M")]).corrects(survey)
     expect ama.rides(survey, "ABC").status() == 400
   })
@@ -371,7 +371,7 @@ fn would_lose_stop(reply: Reply, stop: Str) -> Bool {
 test "renaming assigned stops takes spellings, until the assignment has been ridden" {
   with_server(() => {
     (ama, survey) = (new_person("Ama"), morning_survey("Circle,Kaneshi,Odorkr,Mallam"))
-    _ = ama.is_sent(survey, "Kaneshi", "Odorkr")
+    _ = ama.gets_assigned(survey, "Kaneshi", "Odorkr")
     renamed = draft("Circle,Kaneshie,Odorkor,Mallam")
     expect would_lose_stop(renamed.replaces(survey.route_id, 1), "Kaneshi")
     expect admin().get("/routes/{survey.route_id}").int_at("version") == 1
@@ -395,7 +395,7 @@ test "if a correction goes through unwarned, an assigned rider is repaid under t
   fates = [(Fate.kept, "A"), (each(Fate.all), "B"), (each(Fate.all), "C"), (each(Fate.all), "D")]
   with_server(() => {
     (ama, survey) = (new_person("Ama"), morning_survey("ABCD"))
-    _ = ama.is_sent(survey, "B", "C")
+    _ = ama.gets_assigned(survey, "B", "C")
     _ = survey.close_order()
 
     shown = fates.map(((fate, stop)) => if fate == :kept { "{stop}" } else { "New {stop}" })
@@ -421,7 +421,7 @@ test "if a correction goes through unwarned, an assigned rider is repaid under t
 test "only the stops of legs that are left hold a correction up, until it says that it drops them" {
   with_server(() => {
     (ama, _, _, survey) = start()
-    _ = (ama.is_sent(survey, "A", "E"), ama.rides(survey, "ABC"))
+    _ = (ama.gets_assigned(survey, "A", "E"), ama.rides(survey, "ABC"))
     expect progress(ama.client) == ["pending [2,3] v1"]
     draft("BCDE").corrects(survey)
     expect would_lose_stop(draft("BCD").replaces(survey.route_id, 2), "E")
@@ -435,7 +435,7 @@ test "only the stops of legs that are left hold a correction up, until it says t
 test "an assigned stop has to stay in its own direction, until its rider withdraws" {
   with_server(() => {
     (ama, _, _, survey) = start()
-    _ = ama.is_sent(order_survey(survey.route_id, direction: "inbound"), "D", "C")
+    _ = ama.gets_assigned(order_survey(survey.route_id, direction: "inbound"), "D", "C")
     one_way = Draft { ..draft("ABCDE"), inbound: scene.stops("EDBA") }
     expect would_lose_stop(one_way.replaces(survey.route_id, 1), "C")
 
@@ -453,7 +453,7 @@ test "a correction's other refusals come before an assigned stop's, which names 
   with_server(() => {
     odd = `St. "John's" {stop} 100%`
     (ama, survey) = (new_person("Ama"), morning_survey("A,B,{odd}"))
-    _ = ama.is_sent(survey, "A", odd)
+    _ = ama.gets_assigned(survey, "A", odd)
     expect draft("AB").replaces(survey.route_id, 2).text_at("code") == "stale_version"
     expect draft("AB").spelled([("X", "Y")]).replaces(survey.route_id, 1).text_at("code")
       == "bad_spelling"
@@ -488,7 +488,7 @@ test "a stop that's assigned as a correction drops it holds that up, or is no lo
     (ama, _, _, survey) = start()
     (assigned, corrected) = simulate(only: [], () => {
       tasks.all(
-        () => ama.is_sent(survey, "D", "E"),
+        () => ama.gets_assigned(survey, "D", "E"),
         () => draft("ABCD").replaces(survey.route_id, 1),
       )
     })

@@ -28,9 +28,9 @@ test "the database refuses a write that would break a rule" {
     // Ama's trip 1 was assigned and has been paid. Her trip 2 wasn't needed.
     (ama, kofi, survey) = (new_person("Ama"), new_person("Kofi"), morning_survey("ABC"))
     _ = order_survey(survey.route_id, direction: "inbound")
-    _ = (ama.is_sent(survey, "A", "B"), ama.rides(survey, "AB"), ama.rides(survey, "AB"))
+    _ = (ama.gets_assigned(survey, "A", "B"), ama.rides(survey, "AB"), ama.rides(survey, "AB"))
     _ = (new_payout(ama), record_transfer(1, "MOMO-1"))
-    _ = ama.is_sent(survey, "B", "C")
+    _ = ama.gets_assigned(survey, "B", "C")
 
     expect refusal("insert into witness values (1, 0, {ama.id}, 2)").contains("witness_pkey")
     expect refusal("insert into witness values (1, 0, {kofi.id}, 1)").contains("_fkey")
@@ -100,8 +100,8 @@ test "an accepted trip, its repayment, its survey and its route stay as they are
   })
 }
 
-// Removes the trip as a withdrawal does, but with or without its witnesses.
-fn withdrawal(trip_id: Int, removes_witnesses: Bool = false) -> sql.Statement {
+// Removes the trip as taking it back does, but with or without its witnesses.
+fn removal(trip_id: Int, removes_witnesses: Bool = false) -> sql.Statement {
   """
     with removed as (delete from trip where id = {trip_id} returning *),
     unwitnessed as (delete from witness where trip_id = {trip_id} and {removes_witnesses})
@@ -113,15 +113,15 @@ test "a trip is only removed if it has no repayment and has never been a witness
   with_server(() => {
     // Ama's trip 1 is repaid and is no witness. Her others are unpaid, and 2 and 3 were witnesses.
     (ama, survey) = (new_person("Ama"), morning_survey("ABC"))
-    _ = (ama.is_sent(survey, "A", "C"), ama.rides(survey, "AC"))
+    _ = (ama.gets_assigned(survey, "A", "C"), ama.rides(survey, "AC"))
     _ = survey.close_order()
     move_clock(1m)
     for letters in ["AB", "AX", "AY"] { _ = ama.rides(survey, letters) }
     for letters in ["AXC", "AZC"] { scene.draft(letters).corrects(survey) }
 
-    for trip_id in 1..=3 { expect refusal(withdrawal(trip_id)).contains("_fkey") }
+    for trip_id in 1..=3 { expect refusal(removal(trip_id)).contains("_fkey") }
     for trip_id in 2..=3 {
-      expect refusal(withdrawal(trip_id, removes_witnesses: true)).contains("witness_is_kept")
+      expect refusal(removal(trip_id, removes_witnesses: true)).contains("witness_is_kept")
     }
 
     expect refusal("""
@@ -129,7 +129,7 @@ test "a trip is only removed if it has no repayment and has never been a witness
       insert into withdrawn_trip select id, volunteer_id, submitted_at - interval '1 day' from removed
       """)
       .contains("trip_is_kept_unless_withdrawn")
-    expect refusal(withdrawal(4)) == "it was accepted"
+    expect refusal(removal(4)) == "it was accepted"
   })
 }
 
@@ -164,7 +164,7 @@ fn new_version(outbound: Str, kept: Str) -> sql.Statement {
 test "a version of a route is kept as it was, and so is each reference to it" {
   with_server(() => {
     (ama, survey) = (new_person("Ama"), morning_survey("ABC"))
-    _ = (ama.rides(survey, "AB"), ama.is_sent(survey, "B", "C"))
+    _ = (ama.rides(survey, "AB"), ama.gets_assigned(survey, "B", "C"))
 
     expect refusal("update route set version = 2").contains("route_is_final")
     expect refusal(new_version("AXC", kept: "AXC")).contains("route_is_final")
@@ -187,7 +187,7 @@ test "a version of a route is kept as it was, and so is each reference to it" {
 test "a trip's stretches go by the version of its rider's pending assignment" {
   with_server(() => {
     (ama, survey) = (new_person("Ama"), morning_survey("ABC"))
-    _ = (ama.is_sent(survey, "A", "B"), refusal(new_version("BCD", kept: "ABC")))
+    _ = (ama.gets_assigned(survey, "A", "B"), refusal(new_version("BCD", kept: "ABC")))
     ride = take_ride(survey, "BCD")
     expect refusal("""
       insert into trip (volunteer_id, survey_id, boarded_at, alighted_at, fare, stops,
@@ -280,7 +280,7 @@ fn bare_trip(
 test "a trip that meets a pending assignment can't be saved as if it hadn't" {
   with_server(() => {
     (ama, kofi, survey) = (new_person("Ama"), new_person("Kofi"), morning_survey("ABCDE"))
-    made_at = assigned_at(ama.is_sent(survey, "B", "D"))
+    made_at = assigned_at(ama.gets_assigned(survey, "B", "D"))
 
     // It goes around a leg, or it lists one and comes from a build that doesn't save what's
     // covered.
@@ -304,7 +304,7 @@ test "a trip that meets a pending assignment can't be saved as if it hadn't" {
 test "once the spare ride is used, a trip still has to strike off each leg that it rode" {
   with_server(() => {
     (ama, survey) = (new_person("Ama"), morning_survey("ABCDE"))
-    made_at = assigned_at(ama.is_sent(survey, "B", "D"))
+    made_at = assigned_at(ama.gets_assigned(survey, "B", "D"))
     move_clock(1m)
     _ = (ama.rides(survey, "BC"), ama.rides(survey, "CX"))
 
@@ -359,7 +359,7 @@ test "a promise isn't changed, taken back, or used up by a ride that didn't meet
   with_server(() => {
     (ama, survey) = (new_person("Ama"), morning_survey("ABCDE"))
     _ = order_survey(survey.route_id, direction: "inbound")
-    made_at = assigned_at(ama.is_sent(survey, "B", "D"))
+    made_at = assigned_at(ama.gets_assigned(survey, "B", "D"))
 
     changes: List<sql.Statement> = [
       "update assignment set volunteer_id = 1",
@@ -391,7 +391,7 @@ test "a promise isn't changed, taken back, or used up by a ride that didn't meet
 test "an assignment lasts while a leg is left, and repays one ride for each, and one more" {
   with_server(() => {
     (ama, survey) = (new_person("Ama"), morning_survey("ABCDE"))
-    made_at = assigned_at(ama.is_sent(survey, "B", "E"))
+    made_at = assigned_at(ama.gets_assigned(survey, "B", "E"))
     move_clock(1m)
     _ = (ama.rides(survey, "BC"), ama.rides(survey, "CX"))
 
@@ -420,7 +420,7 @@ test "an assignment lasts while a leg is left, and repays one ride for each, and
 test "a late trip is an assigned ride from the 30 minutes after its band, and is no witness" {
   with_server(() => {
     (ama, survey) = (new_person("Ama"), morning_survey("ABC"))
-    ten = assigned_at(ama.is_sent(survey, "A", "C")).round_down(1h) + 1h
+    ten = assigned_at(ama.gets_assigned(survey, "A", "C")).round_down(1h) + 1h
     first = Effect { strikes: [0] }
 
     // These trips end a microsecond after they begin.

@@ -37,7 +37,7 @@ fn others_finish(clock: Str, survey: OrderedSurvey) {
 fn assign_ama() -> (Person, OrderedSurvey) {
   (ama, survey) = (new_person("Ama"), morning_survey("ABCDE"))
   _ = wait_until("08:00:00")
-  expect ama.is_sent(survey, "A", "E").status() == 201
+  expect ama.gets_assigned(survey, "A", "E").status() == 201
   (ama, survey)
 }
 
@@ -123,7 +123,7 @@ test "an assignment in the band of boarding comes first" {
   with_server(() => {
     (ama, survey) = start()
     _ = wait_until("09:00:00")
-    _ = ama.is_sent(order_survey(survey.route_id, "midday"), "A", "C")
+    _ = ama.gets_assigned(order_survey(survey.route_id, "midday"), "A", "C")
     expect placement(ama.submits(ride_at("10:00:00", survey, "ABC"))) == "assigned in 2"
     expect progress(ama.client) == ["pending [0,1,2,3] v1", "ridden [] v1 by 3"]
     expect placement(ama.submits(ride_at("10:15:00", survey, "CDE"))) == "assigned in 1, late"
@@ -135,7 +135,7 @@ test "the night has grace after it, and none before" {
   with_server(() => {
     (ama, night) = (new_person("Ama"), order_survey(scene.new_route("ABCDE"), "night"))
     _ = wait_until("19:00:00")
-    _ = ama.is_sent(night, "A", "E")
+    _ = ama.gets_assigned(night, "A", "E")
     expect placement(ama.submits(ride_at("19:45:00", night, "ABC"))) == "422 not_ordered"
     others_finish("21:00:00", night)
     expect placement(ama.submits(ride_at("05:20:00", night, "ABC"))) == "assigned in 1, late"
@@ -254,7 +254,7 @@ test "when a late trip is sent twice at once, it's taken once" {
 test "when two rides that meet both bands' assignments are sent at once, each counts toward one" {
   with_server(() => {
     (ama, survey) = start()
-    _ = ama.is_sent(order_survey(survey.route_id, "midday"), "A", "C")
+    _ = ama.gets_assigned(order_survey(survey.route_id, "midday"), "A", "C")
     rides = [ride_at("10:00:00", survey, "ABC"), ride_at("10:15:00", survey, "ABC")]
     replies = simulate(only: [], () => tasks.map_index(2, i => ama.submits(rides[i])))
     expect replies.map(reply => placement(reply)).sorted()

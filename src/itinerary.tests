@@ -66,7 +66,7 @@ test "a spelling is read as its stop, in a trip and in an assignment" {
     (ama, kofi) = (new_person("Ama"), new_person("Kofi"))
     route = draft("A,La Paz,C").spelled([("Lapaz  Stop", "la paz")]).add()
     survey = order_survey(route.int_at("id"))
-    expect kofi.is_sent(survey, "lapaz stop", "C").text_at("from") == "La Paz"
+    expect kofi.gets_assigned(survey, "lapaz stop", "C").text_at("from") == "La Paz"
 
     trip = ama.rides(survey, "A, LAPAZ stop,C")
     expect trip.json_at("credited_legs") == "[0,1]" and trip.text_at("stops.1") == " LAPAZ stop"

@@ -12,7 +12,7 @@ with Keys, KeyChecks = scene.fake_keys()
 fn start() -> (Person, Person) {
   (ama, kofi, survey) = (new_person("Ama"), new_person("Kofi"), morning_survey("ABCDE"))
   for rider in [ama, kofi] {
-    _ = (rider.is_sent(survey, "A", "E"), rider.rides(survey, "AB"), new_payout(rider))
+    _ = (rider.gets_assigned(survey, "A", "E"), rider.rides(survey, "AB"), new_payout(rider))
   }
 
   (ama, kofi)
@@ -88,7 +88,7 @@ test "filtering by a volunteer picks out exactly their rows, for any caller, fil
     (ama, kofi) = start()
     other = morning_survey("ABC")
     for rider in [kofi, ama] {
-      _ = (rider.is_sent(other, "A", "B"), rider.rides(other, "AB"), new_payout(rider))
+      _ = (rider.gets_assigned(other, "A", "B"), rider.rides(other, "AB"), new_payout(rider))
       _ = rider.rides(other, "BC")
     }
 

@@ -38,7 +38,7 @@ fn out_of_reach(rider_id: Int) -> Sql {
 // that they took back and one that they could.
 fn set_up_volunteer(name: Str) -> Customer {
   (rider, survey) = (new_person(name), morning_survey("ABCD"))
-  _ = rider.is_sent(survey, "A", "B")
+  _ = rider.gets_assigned(survey, "A", "B")
   _ = rider.rides(survey, "AB")
   _ = record_transfer(new_payout(rider).int_at("id"), name)
   trip_id = rider.rides(survey, "BCXD").int_at("id")
@@ -46,7 +46,7 @@ fn set_up_volunteer(name: Str) -> Customer {
   _ = new_payout(rider, max_fare: 5)
   _ = new_person("Second witness").rides(survey, "BYD")
   _ = (rider.takes_back(rider.rides(survey, "AZ").int_at("id")), rider.rides(survey, "AZ"))
-  _ = rider.is_sent(survey, "C", "D")
+  _ = rider.gets_assigned(survey, "C", "D")
 
   _ = Draft { ..draft("AB"), name: "One way", inbound: scene.stops("BXA") }.spelled([("Bee", "B")])
     .add()
@@ -134,9 +134,9 @@ test "a volunteer who keeps on writing stops adding rows, and holds nobody else 
   write = each(Write.all)
   with_server(() => {
     (ama, kofi, survey) = (new_person("Ama"), new_person("Kofi"), morning_survey("AB"))
-    _ = (ama.rides(survey, "AB"), kofi.is_sent(survey, "A", "B"))
+    _ = (ama.rides(survey, "AB"), kofi.gets_assigned(survey, "A", "B"))
     other = morning_survey("AB")
-    assignment_id = ama.is_sent(other, "A", "B").int_at("id")
+    assignment_id = ama.gets_assigned(other, "A", "B").int_at("id")
 
     var enough = 0
     for n in 0..600 {

@@ -610,7 +610,7 @@ fn World.step(edit self, step: Step) {
     :ride_and_wait(rider) => _ = @take_ride(rider)
     :submit(back, path) => if pick(back, @taken.size) is some(at) { @submit(@taken[at], path) }
     :assign(rider, part) => {
-      reply = @people[Int(rider)].is_sent(survey, part.start, part.end)
+      reply = @people[Int(rider)].gets_assigned(survey, part.start, part.end)
       expect outcome(reply, "status") == @model.assign(rider, @current, part)
       if reply.status() == 201 { @assignment_ids.push(reply.int_at("id")) }
     }
@@ -711,7 +711,8 @@ test "the server agrees with a plain model" (steps: Steps) with scenarios {
 }
 
 // Generated steps seldom line up like these.
-test "the server agrees with the model about rides that are sent late, or again" with scenarios {
+test "the server agrees with the model about rides that are held back, or sent again"
+    with scenarios {
   compare([
     // A ride from before an assignment doesn't use it, and one from after it outlasts the order.
     :ride_and_wait(:ama),

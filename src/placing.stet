@@ -5,12 +5,12 @@ import ./assignments
 import ./bands { Band }
 import ./fares { Promise }
 import ./itinerary { Itinerary }
-import ./judging { Assigned, Report, Standing }
+import ./judging { Assigned, Submission, Standing }
 import ./surveys { Survey }
 import ./trips { NewTrip }
 
 // A trip in one survey, with all that judging it there needs.
-pub data Placed { survey: Survey, route: Itinerary, report: Report, standing: Standing }
+pub data Placed { survey: Survey, route: Itinerary, submission: Submission, standing: Standing }
 
 // A trip goes in the band in which its rider boarded, unless it's late.
 pub fn place(rider: Volunteer, edit tx: Tx, new: NewTrip, now: Moment) -> Placed? {
@@ -22,7 +22,7 @@ pub fn place(rider: Volunteer, edit tx: Tx, new: NewTrip, now: Moment) -> Placed
   survey = survey_in(edit tx, new, band) else return boarded
   promise = assignments.promise_to(rider, edit tx, survey.id) else return boarded
   ended = place_in(rider, edit tx, survey, promise, new, now)
-  if judging.is_late(ended.report, ended.standing, boarded?.standing) { ended } else { boarded }
+  if judging.is_late(ended.submission, ended.standing, boarded?.standing) { ended } else { boarded }
 }
 
 fn survey_in(edit tx: Tx, new: NewTrip, band: Band) -> Survey? {
@@ -38,7 +38,7 @@ fn place_in(
   now: Moment,
 ) -> Placed {
   route = survey.itinerary(edit tx, survey.route_version)
-  report = Report {
+  submission = Submission {
     rider_id: rider.id,
     band: bands.band_at(new.boarded_at),
     listed: route.keys_of(new.stops),
@@ -58,5 +58,5 @@ fn place_in(
     is_order_open: survey.has_order_for_trip(edit tx, new.boarded_at, new.alighted_at, now),
   }
 
-  Placed { survey, route, report, standing }
+  Placed { survey, route, submission, standing }
 }

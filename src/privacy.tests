@@ -15,17 +15,17 @@ with Keys, KeyChecks = scene.fake_keys()
 // Ama has a trip, a payout and an assignment of her own, in the same survey as the secret.
 fn take_part(ama: Person) -> OrderedSurvey {
   survey = morning_survey("ABCDE")
-  _ = (ama.rides(survey, "ABC"), new_payout(ama), ama.is_sent(survey, "C", "E"))
+  _ = (ama.rides(survey, "ABC"), new_payout(ama), ama.gets_assigned(survey, "C", "E"))
   survey
 }
 
 // They confirm a leg, disagree with Ama, take a detour and leave a leg with one witness.
 fn rides_and_is_paid(rider: Person, survey: OrderedSurvey, fare: scene.Amount) -> Reply {
-  _ = rider.is_sent(survey, "A", "B")
+  _ = rider.gets_assigned(survey, "A", "B")
   trip = rider.submits(Ride { ..take_ride(survey, "ABXDE"), fare })
   payout_id = new_payout(rider).int_at("id")
   expect record_transfer(payout_id, "{rider.id} got {fare}").status() == 200
-  expect rider.is_sent(survey, "C", "D").status() == 201
+  expect rider.gets_assigned(survey, "C", "D").status() == 201
   trip
 }
 

@@ -25,7 +25,7 @@ data Owed is Row { trip_id: Int, volunteer_id: Int, amount: Fare }
 
 // Takes the trips that a correction has made witnesses' first reports. Those that weren't needed
 // when they were sent are repaid after all, and the rest keep their verdicts.
-pub fn prepare_late(coordinator: Coordinator, edit tx: Tx, trip_ids: [Int]) {
+pub fn prepare_needed_later(coordinator: Coordinator, edit tx: Tx, trip_ids: [Int]) {
   owed = tx.execute_all<Owed>("""
     update {access.all_trips(coordinator)} set verdict = 'needed_later'
     where id = any({trip_ids}) and verdict = 'not_needed'

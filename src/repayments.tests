@@ -47,8 +47,8 @@ test "once every order for it has closed, a ride is credited but not repaid" {
     expect ama.rides(survey, "AB").text_at("verdict") == "needed"
 
     _ = second.close_order()
-    late = ama.rides(survey, "BC")
-    expect late.text_at("verdict") == "order_closed" and late.json_at("credited_legs") == "[1]"
+    unpaid = ama.rides(survey, "BC")
+    expect unpaid.text_at("verdict") == "order_closed" and unpaid.json_at("credited_legs") == "[1]"
     expect repayment_count(admin()) == 1
   })
 }
@@ -83,8 +83,9 @@ test "a ride that began while the order was open is repaid, though it's sent aft
     expect send(route_id, "ABC", at(7, 59), at(8, 30)).text_at("verdict") == "needed"
     expect send(route_id, "ABC", at(7, 10), at(7, 40)).text_at("verdict") == "not_needed"
 
-    late = send(route_id, "CDE", closed_at, at(8, 30))
-    expect late.text_at("verdict") == "order_closed" and late.json_at("credited_legs") == "[2,3]"
+    unpaid = send(route_id, "CDE", closed_at, at(8, 30))
+    expect unpaid.text_at("verdict") == "order_closed"
+      and unpaid.json_at("credited_legs") == "[2,3]"
     expect send(route_id, "CDE", closed_at - 1us, at(8, 30)).text_at("verdict") == "needed"
   })
 }
@@ -96,8 +97,8 @@ test "once its order has closed, a ride has to be sent within 48 hours" {
     expect send(route_id, "AB", at(7, 0), at(7, 30)).text_at("verdict") == "needed"
 
     move_clock(2m)
-    late = send(route_id, "AB", at(7, 0), at(7, 30))
-    expect late.text_at("verdict") == "order_closed" and late.json_at("credited_legs") == "[0]"
+    unpaid = send(route_id, "AB", at(7, 0), at(7, 30))
+    expect unpaid.text_at("verdict") == "order_closed" and unpaid.json_at("credited_legs") == "[0]"
   })
 }
 

@@ -151,7 +151,7 @@ pub fn Person.takes_back(self, trip_id: Int) -> Reply {
 }
 
 // The admin assigns them the stretch.
-pub fn Person.is_sent(self, survey: OrderedSurvey, start: Str, end: Str) -> Reply {
+pub fn Person.gets_assigned(self, survey: OrderedSurvey, start: Str, end: Str) -> Reply {
   who = json.object().put("volunteer_id", @id).put("survey_id", survey.id)
   admin().post("/assignments", who.put("from", start).put("to", end).finish())
 }

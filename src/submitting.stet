@@ -49,7 +49,7 @@ fn check_quota(rider: Volunteer, edit tx: Tx) {
   submitted = row.required(tx.one<Int>("""
     select count(*) from (
       select submitted_at from {access.own_trips(rider)}
-      union all select submitted_at from {access.own_withdrawn_trips(rider)}) sent
+      union all select submitted_at from {access.own_taken_back_trips(rider)}) sent
     where submitted_at > now() - {24h}
     """))
 
@@ -59,17 +59,17 @@ fn check_quota(rider: Volunteer, edit tx: Tx) {
 }
 
 fn judge(placed: Placed) -> Judgment {
-  Placed { report, standing, .. } = placed
-  if names.has_repeats(report.listed) and not judging.is_assigned(report, standing) {
+  Placed { submission, standing, .. } = placed
+  if names.has_repeats(submission.listed) and not judging.is_assigned(submission, standing) {
     fail Refusal.repeated_stop
   }
 
-  judging.judge(report, standing) catch misfit { fail Refusal.misfit(misfit) }
+  judging.judge(submission, standing) catch misfit { fail Refusal.misfit(misfit) }
 }
 
 // Saves the trip, and what it adds to its survey, its assignment and its rider's repayments.
 fn save(rider: Volunteer, edit tx: Tx, new: NewTrip, placed: Placed, judged: Judgment) -> Trip {
-  Placed { survey, route, report, standing } = placed
+  Placed { survey, route, submission, standing } = placed
   trip = insert(rider, edit tx, new, placed, judged)
   survey.credit(rider, edit tx, trip.id.value, judged.credited_legs)
   hops.add(rider, edit tx, survey.id, route, TripStops {
@@ -77,7 +77,7 @@ fn save(rider: Volunteer, edit tx: Tx, new: NewTrip, placed: Placed, judged: Jud
     volunteer_id: rider.id,
     is_late: trip.is_late,
     typed: trip.stops,
-    keys: report.listed,
+    keys: submission.listed,
   })
 
   if trip.verdict == :assigned {
@@ -90,7 +90,7 @@ fn save(rider: Volunteer, edit tx: Tx, new: NewTrip, placed: Placed, judged: Jud
 }
 
 fn insert(rider: Volunteer, edit tx: Tx, new: NewTrip, placed: Placed, judged: Judgment) -> Trip {
-  Placed { survey, report, standing, .. } = placed
+  Placed { survey, submission, standing, .. } = placed
   stretch_version = standing.assigned?.promise.route_version else survey.route_version
   stops: List<Text> = new.stops
   inserted = tx.execute_one<Trip>("""
@@ -100,7 +100,7 @@ fn insert(rider: Volunteer, edit tx: Tx, new: NewTrip, placed: Placed, judged: J
     values ({survey.id}, {new.boarded_at}, {new.alighted_at}, {new.fare}, {stops}::text[],
       {stretch_version}, {judged.covered?.start}, {judged.covered?.end}, {judged.ridden?.start},
       {judged.ridden?.end}, {survey.route_version}, {judged.reported_legs}::bigint[],
-      {judged.credited_legs}::bigint[], {judged.verdict}, {report.band != survey.band})
+      {judged.credited_legs}::bigint[], {judged.verdict}, {submission.band != survey.band})
     returning *
     """) catch e {
     if e.cause == :duplicate("one_ride_at_a_time") { fail Refusal.overlap }

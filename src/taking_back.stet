@@ -34,7 +34,7 @@ fn take_back(rider: Volunteer, edit tx: Tx, id: Int) -> TakenBack {
     tx.execute_one<Moment>("delete from {rows} where id = {id} returning submitted_at")
   )
   tx.execute(
-    "insert into {access.own_withdrawn_trips(rider)} (id, submitted_at) values ({id}, {submitted_at})"
+    "insert into {access.own_taken_back_trips(rider)} (id, submitted_at) values ({id}, {submitted_at})"
   )
 
   survey = row.required(surveys.find(edit tx, trip.survey_id))

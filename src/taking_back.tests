@@ -17,14 +17,14 @@ test "a ride that was sent under the wrong route can be taken back, and repaid u
     (ama, kofi) = (new_person("Ama"), new_person("Kofi"))
     right = morning_survey("Circle,Kaneshie,Odorkor,Mallam")
     wrong = morning_survey("Circle,Achimota,Dome")
-    _ = ama.is_sent(right, "Circle", "Mallam")
+    _ = ama.gets_assigned(right, "Circle", "Mallam")
     ride = Ride { ..take_ride(wrong, "Circle,Kaneshie,Odorkor,Mallam"), fare: 6 }
     slip = ama.submits(ride)
     expect slip.text_at("verdict") == "not_needed" and detours(wrong).size == 3
 
     id = slip.int_at("id")
-    withdrawn = ama.takes_back(id)
-    expect withdrawn.status() == 200 and withdrawn.body == slip.body
+    taken_back = ama.takes_back(id)
+    expect taken_back.status() == 200 and taken_back.body == slip.body
     expect ama.takes_back(id).status() == 404 and admin().get("/trips/{id}").status() == 404
     expect ama.corrects_fare(id, 5).status() == 404
     expect detours(wrong) == [] and ama.client.get("/trips").json_at("items") == "[]"
@@ -140,7 +140,7 @@ test "a trip that's taken back during a correction is either a witness for good,
     if is_closed { _ = survey.close_order() }
     move_clock(1m)
     _ = (ama.rides(survey, "A,Bee,X"), kofi.rides(survey, "A,Bee"))
-    (withdrawn, corrected) = simulate(
+    (taken_back, corrected) = simulate(
       only: [],
       () => tasks.all(
         () => ama.takes_back(1),
@@ -150,10 +150,10 @@ test "a trip that's taken back during a correction is either a witness for good,
 
     expect corrected.status() == 200
     repaid = repayment_count(ama.client)
-    if withdrawn.status() == 200 {
+    if taken_back.status() == 200 {
       expect witnesses(survey.id) == "[3] []" and detours(survey) == [] and repaid == 0
     } else {
-      expect is_counted(withdrawn) and repaid == if is_closed { 0 } else { 1 }
+      expect is_counted(taken_back) and repaid == if is_closed { 0 } else { 1 }
       expect witnesses(survey.id) == "[2,3] []" and detours(survey) == ["B X 1"]
     }
   })
@@ -172,7 +172,7 @@ test "a rider's detours are those of the trips that are left, however their call
   })
 }
 
-test "whatever fails, a withdrawal that's sent again under its key gets the trip" {
+test "whatever fails, a take-back that's sent again under its key gets the trip" {
   with_server(() => {
     (ama, survey) = (new_person("Ama"), morning_survey("ABC"))
     trip = ama.rides(survey, "AX")
@@ -182,7 +182,7 @@ test "whatever fails, a withdrawal that's sent again under its key gets the trip
   })
 }
 
-test "a late retry of a trip that has been taken back doesn't store it again" {
+test "a delayed retry of a trip that has been taken back doesn't store it again" {
   with_server(() => {
     (ama, ride) = (new_person("Ama"), take_ride(morning_survey("ABC"), "AX"))
     with_key = ama.with_key("k")

@@ -100,7 +100,7 @@ def riders_race():
         assert sorted(status for status, _ in replies) == [201] + [409] * 7, replies
 
 
-def withdrawals_race_corrections():
+def take_backs_race_corrections():
     riders = [new_volunteer(f"Unsure {n}") for n in range(6)]
     start = (datetime.now(timezone.utc) + timedelta(minutes=1)).replace(second=0, microsecond=0)
     for turn in range(6):
@@ -267,7 +267,7 @@ def largest_late_trip():
     assert {leg["status"] for leg in ok(ADMIN, "GET", f"/surveys/{survey_id}")["legs"]} == {"unreported"}
 
 
-def largest_withdrawal():
+def largest_take_back():
     first, others = ([chr(base + n) * 100 for n in range(199)] for base in (0x20000, 0x21000))
     route_id = ok(ADMIN, "POST", "/routes", {"name": "Astray", "outbound": ["A", "B"]})["id"]
     new_order([route_id])
@@ -289,7 +289,7 @@ def busy_correction():
     route_id = ok(ADMIN, "POST", "/routes", {"name": "Busy", "outbound": listed})["id"]
     new_order([route_id])
     riders = [new_volunteer(f"Regular {n}")[1] for n in range(50)]
-    latecomers = [new_volunteer(f"Latecomer {n}")[1] for n in range(4)]
+    newcomers = [new_volunteer(f"Newcomer {n}")[1] for n in range(4)]
 
     # The rides begin in one minute, so they're all in one band.
     start = (datetime.now(timezone.utc) + timedelta(minutes=1)).replace(second=0, microsecond=0)
@@ -313,12 +313,12 @@ def busy_correction():
 
     with ThreadPoolExecutor(4) as pool:
         trips = list(pool.map(lambda n: ride(riders[n % 50], n // 50, real), range(5000)))
-        late = [pool.submit(keep_riding, rider) for rider in latecomers]
+        riding = [pool.submit(keep_riding, rider) for rider in newcomers]
         time.sleep(0.5)
         body = {"name": "Busy", "outbound": listed[:20] + ["La Paz"] + listed[20:], "version": 1}
         ok(ADMIN, "PUT", f"/routes/{route_id}", {**body, "spellings": [{"name": "Lapaz", "stop": "La Paz"}]})
         corrected.set()
-        assert all(0 < each.result() < 100 for each in late), "the correction waited for the riders to stop"
+        assert all(0 < each.result() < 100 for each in riding), "the correction waited for the riders to stop"
 
     path = f"/surveys/{trips[0]['survey_id']}"
     by_id = sorted(trips, key=lambda each: each["id"])
@@ -340,8 +340,8 @@ try:
     largest_correction_of_spellings()
     largest_correction_of_assigned_stops()
     largest_late_trip()
-    largest_withdrawal()
-    withdrawals_race_corrections()
+    largest_take_back()
+    take_backs_race_corrections()
     busy_correction()
 finally:
     for server in servers:
