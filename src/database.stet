@@ -1,13 +1,108 @@
-// The tables, and the rules that the database keeps whichever route writes to them.
+// The rules that the database keeps today, whichever route writes to it, and then the steps that
+// made its tables and those rules.
 import server/db
 import server/db_rules
 import server/idempotency_sql
+
+// Every named rule that's in force. A step below has its SQL, under the same name, and a test
+// compares this list with what the steps leave in the database.
+//
+// Besides these, the tables' keys give a trip one repayment, strike each leg off an assignment
+// once, and make a volunteer a witness to a leg once in each version, by their own trip in that
+// survey. A plain check keeps a trip's credited legs among those that it reported.
+pub type Rule =
+  // ## Trips
+  // A volunteer's trips never overlap in time, so a ride can't be sent and repaid twice.
+  | one_ride_at_a_time
+  // A new trip is in the band in which its rider boarded. A late one is in the band that ended less
+  // than 30 minutes before that.
+  | trip_is_in_its_band
+  // Only an assignment's ride can be late.
+  | late_trip_is_assigned
+  // A trip covers each leg that it rides, and each that it reports if that's of the same version.
+  | covers_what_it_rides
+  | covers_what_it_reports
+  // The legs that a new trip rides and covers are those of any pending assignment's version.
+  | stretches_are_as_assigned
+  // Only a trip's fare changes, or its verdict from `not_needed` to `needed_later`. Otherwise it
+  // could be moved to another time, and the ride sent again. The last five cover later columns.
+  | only_a_fare_is_corrected_or_made_due
+  | covered_stretch_is_final
+  | ridden_stretch_is_final
+  | trip_version_is_final
+  | stretch_version_is_final
+  | lateness_is_final
+  // A trip that's removed leaves a record, so that it counts toward its rider's daily limit. One
+  // that a repayment, a witness or an assignment refers to can't be removed, since those are all
+  // kept.
+  | trip_is_kept_unless_withdrawn
+
+  // ## Witnesses
+  // In its own version of the route, a trip is a witness to exactly its credited legs.
+  | witnessed_as_credited_in_its_version
+  // A trip that wasn't needed is `needed_later` exactly if it's a witness in a later version.
+  | needed_later_as_witnessed
+  // A leg's witnesses all boarded in its survey's band.
+  | late_trip_is_no_witness
+  // A trip that has been a witness can never be taken back.
+  | witness_is_kept
+
+  // ## Assignments
+  // A volunteer has at most one pending assignment in a survey.
+  | one_pending
+  // An assignment is never removed or given other terms, and only changes while it's pending.
+  | assignment_is_kept
+  | promise_is_final
+  | assignment_version_is_final
+  | assignment_is_used_once
+  // A new trip strikes off each leg that's left and that it rode, or reported in the assignment's
+  // version. If it only covers one, it's `assigned` unless the spare ride has been used.
+  | met_assignment_is_used_in_its_version
+  // A trip is `assigned` exactly if it struck a leg off, was a spare ride or finished an
+  // assignment.
+  | assigned_as_judged
+  // A leg, the spare ride or a whole assignment isn't lost to a trip that didn't meet it.
+  | struck_leg_was_ridden
+  | spare_ride_was_met
+  | ridden_assignment_was_met
+  // A leg isn't given back to repay a second ride.
+  | struck_leg_is_final
+  | struck_leg_is_kept
+  // An assignment only becomes `ridden` when no leg is left, by a trip that struck one off.
+  | ridden_when_no_leg_is_left
+  // The trip that finished an assignment has a repayment.
+  | assigned_ride_is_repaid
+
+  // ## Money
+  // A trip has a repayment of its fare exactly if its verdict is one that's repaid.
+  | repaid_as_judged
+  | repayment_is_kept
+  // A repayment doesn't change once it's in a payout, and nor does a payout once it's paid.
+  | fare_is_gathered_once
+  | payout_is_paid_once
+  // A payout's total is the sum of its repayments, and none is above its `max_fare`.
+  | payout_adds_up
+  | no_fare_above_max
+
+  // ## Routes and surveys
+  // A route only changes to its next version, while the last is kept as it was, and a survey never
+  // changes. Otherwise riders would become witnesses to legs that they never rode.
+  | route_is_final_in_each_version
+  | past_route_is_final
+  | past_route_is_kept
+  | survey_is_final
+  // A new trip or assignment refers to its route's latest version.
+  | is_of_latest_version
+
+  // ## Accounts
+  // The admin's token is a setting, so a stored one would be a second way in.
+  | admin_has_no_stored_token
 
 pub type Migrations {}
 
 // At startup the server runs any of these that it hasn't run before. To change a table, add a step
 // at the end, and never edit one that has run. For a rule that spans rows, such as a total, add a
-// step from server/db_rules.
+// step from server/db_rules, and list it in Rule. A rule that's marked "Dropped" no longer holds.
 pub Migrations is db.Schema {
   steps = [
     // Another app has another id, so neither starts on the other's database. Only change it if you
@@ -180,7 +275,7 @@ pub Migrations is db.Schema {
     ),
     db_rules.on_update("fare_is_gathered_once", "repayment", "old.payout_id is null"),
     db_rules.on_update("payout_is_paid_once", "payout", "old.paid_at is null"),
-    // A ride could be sent and repaid again if its trip were moved to another time, or removed.
+    // Dropped, and replaced by only_a_fare_is_corrected_or_made_due.
     db_rules.on_update(
       "only_a_fare_is_corrected",
       "trip",
@@ -192,14 +287,16 @@ pub Migrations is db.Schema {
           and new.submitted_at = old.submitted_at
         """,
     ),
+    // Dropped, and replaced by trip_is_kept_unless_withdrawn.
     db_rules.on_delete("trip_is_kept", "trip", "false"),
     db_rules.on_delete("repayment_is_kept", "repayment", "false"),
-    // A change to either would make its riders witnesses to legs that they never rode.
+    // Dropped, and replaced by route_is_final_in_each_version.
     db_rules.on_update("route_is_final", "route", "false"),
     db_rules.on_update("survey_is_final", "survey", "false"),
     // As a step from db_rules, this would have all of a survey's riders take turns to commit. A
     // plain trigger is enough, since neither the trip's time nor the survey can change later. It
     // fails with a broken rule's code, which is a 500, since a check's would blame the rider.
+    // add_late_trip replaces its function.
     db.step(
       "trip_is_in_its_band",
       """
@@ -225,13 +322,13 @@ pub Migrations is db.Schema {
       "index_witness_by_trip",
       "create index concurrently if not exists witness_by_trip on witness (trip_id)",
     ),
-    // A trip's credited legs are among those that it reported, so its witnesses' legs are too.
+    // Dropped, and replaced by witnessed_as_credited_in_its_version.
     db_rules.always(
       "witnessed_as_credited",
       "trip",
       "credited_legs = array(select leg from witness where trip_id = trip.id order by leg)",
     ),
-    // These are null in a trip that an older build saved.
+    // These are null in a trip that an older build saved. add_stretch_version replaces the check.
     db.step(
       "add_covered_stretch",
       """
@@ -248,8 +345,7 @@ pub Migrations is db.Schema {
           and new.covered_end is not distinct from old.covered_end
         """,
     ),
-    // A trip that meets a pending assignment has to use it up. By the next rule it's then judged
-    // `assigned`, and so has a repayment.
+    // Dropped, and replaced by met_assignment_is_used_in_its_version.
     db_rules.on_insert(
       "met_assignment_is_ridden",
       "trip",
@@ -262,12 +358,12 @@ pub Migrations is db.Schema {
               or int8range(start_position, end_position) @> any (new.reported_legs)))
         """,
     ),
+    // Dropped, and replaced by assigned_as_judged.
     db_rules.always(
       "ridden_as_judged",
       "trip",
       "(verdict = 'assigned') = exists (select 1 from assignment where trip_id = trip.id)",
     ),
-    // Nor can the promise be lost to some other ride, or be changed or taken back.
     db_rules.always(
       "ridden_assignment_was_met",
       "assignment",
@@ -288,7 +384,6 @@ pub Migrations is db.Schema {
         """,
     ),
     db_rules.on_delete("assignment_is_kept", "assignment", "false"),
-    // The admin's token is a setting, so a stored one would be a second way in.
     db.step(
       "admin_has_no_stored_token",
       """
@@ -340,10 +435,7 @@ pub Migrations is db.Schema {
         create index struck_leg_by_trip on struck_leg (trip_id)
         """,
     ),
-    // A trip has to strike off each leg that it rode, and if it only covers one that's left, to
-    // take the spare ride. By the next rule it's then judged `assigned`, and so has a repayment.
-    // Here and in struck_leg_was_ridden, each table is tied to `new.volunteer_id`. Without that,
-    // all riders' trips would take turns to commit.
+    // Dropped, and replaced by met_assignment_is_used_in_its_version.
     db_rules.on_insert(
       "met_assignment_is_used",
       "trip",
@@ -375,8 +467,6 @@ pub Migrations is db.Schema {
     ),
     db_rules.drop("met_assignment_is_ridden"),
     db_rules.drop("ridden_as_judged"),
-    // Nor can a leg or the spare ride be lost to some other trip, or be given back to repay
-    // another.
     db_rules.on_insert(
       "struck_leg_was_ridden",
       "struck_leg",
@@ -536,8 +626,9 @@ pub Migrations is db.Schema {
       "trip",
       "new.stretch_version = old.stretch_version",
     ),
-    // This is met_assignment_is_used, except that a reported leg of another version isn't one of
-    // the assignment's.
+    // A reported leg of another version isn't one of the assignment's. Here and in
+    // struck_leg_was_ridden, each table is tied to `new.volunteer_id`. Without that, all riders'
+    // trips would take turns to commit.
     db_rules.on_insert(
       "met_assignment_is_used_in_its_version",
       "trip",
@@ -560,8 +651,6 @@ pub Migrations is db.Schema {
         """,
     ),
     db_rules.drop("met_assignment_is_used"),
-    // This is only_a_fare_is_corrected, except that a trip can become `needed_later`. By
-    // repaid_as_judged it then has a repayment.
     db_rules.on_update(
       "only_a_fare_is_corrected_or_made_due",
       "trip",
@@ -612,7 +701,6 @@ pub Migrations is db.Schema {
         """,
     ).block_rollback(),
     db_rules.on_update("lateness_is_final", "trip", "new.is_late = old.is_late"),
-    // So a leg's witnesses still all boarded in its survey's band.
     db_rules.always(
       "late_trip_is_no_witness",
       "trip",
@@ -630,8 +718,6 @@ pub Migrations is db.Schema {
         create index withdrawn_trip_by_submission on withdrawn_trip (volunteer_id, submitted_at)
         """,
     ),
-    // Repayments, witnesses, struck legs and assignments are all kept, and each refers to its trip.
-    // So a trip that any of them counts can't be removed.
     db_rules.on_delete("witness_is_kept", "witness", "false"),
     db_rules.on_delete(
       "trip_is_kept_unless_withdrawn",

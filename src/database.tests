@@ -4,7 +4,7 @@ import sql
 import time
 import server/scenarios { Reply, move_clock }
 import server/test_db
-import ./direct_sql { refusal }
+import ./direct_sql { broken_rule, refusal }
 import ./scene {
   Ride, morning_survey, new_order, new_payout, new_person, order_survey, record_transfer, take_ride,
   with_server,
@@ -12,6 +12,24 @@ import ./scene {
 
 with scenarios
 with Keys, KeyChecks = scene.fake_keys()
+
+// A step from db_rules makes numbered triggers. Postgres names the constraints that a step doesn't.
+const named_rules: Sql = """
+  select regexp_replace(tgname, '^st_rule_(.*)_[0-9]+$', '\\1') from pg_trigger where not tgisinternal
+  union select conname from pg_constraint
+    where connamespace = 'public'::regnamespace and contype in ('c', 'x', 'u', 'f')
+      and conname !~ '_(check|key|fkey)[0-9]*$'
+  union select indexrelid::regclass::text from pg_index join pg_class on pg_class.oid = indrelid
+    where relnamespace = 'public'::regnamespace and indisunique
+      and not exists (select 1 from pg_constraint where conindid = indexrelid)
+  """
+
+test "Rule lists exactly the named rules that are in force" {
+  with_server(() => {
+    in_force = test_db.rows(named_rules).map(row => row[0] else panic("a rule has a name"))
+    expect in_force.sorted() == Rule.all.map(rule => "{rule.name}").sorted()
+  })
+}
 
 test "the database refuses a write that would break a rule" {
   with_server(() => {
@@ -26,17 +44,17 @@ test "the database refuses a write that would break a rule" {
     expect refusal("insert into witness values (1, 0, {kofi.id}, 1)").contains("_fkey")
     expect refusal("insert into witness values (2, 0, {ama.id}, 1)").contains("_fkey")
     expect refusal("insert into repayment values (1, {ama.id}, 4.50)").contains("repayment_pkey")
-    expect refusal("insert into repayment values (2, {ama.id}, 4.50)").contains("repaid_as_judged")
-    expect refusal("update trip set fare = 9 where id = 1").contains("repaid_as_judged")
-    expect refusal("update assignment set status = 'ridden', trip_id = 2 where id = 2")
-      .contains("assigned_ride_is_repaid")
-    expect refusal("update assignment set status = 'withdrawn', trip_id = null where id = 1")
-      .contains("assignment_is_used_once")
-    expect refusal("update repayment set payout_id = payout_id").contains("fare_is_gathered_once")
-    expect refusal(
+    expect broken_rule("insert into repayment values (2, {ama.id}, 4.50)") == :repaid_as_judged
+    expect broken_rule("update trip set fare = 9 where id = 1") == :repaid_as_judged
+    expect broken_rule("update assignment set status = 'ridden', trip_id = 2 where id = 2")
+      == :assigned_ride_is_repaid
+    expect broken_rule("update assignment set status = 'withdrawn', trip_id = null where id = 1")
+      == :assignment_is_used_once
+    expect broken_rule("update repayment set payout_id = payout_id") == :fare_is_gathered_once
+    expect broken_rule(
       "insert into payout (volunteer_id, total, gathered_by) values ({ama.id}, 4.50, 1)"
-    ).contains("payout_adds_up")
-    expect refusal("update payout set reference = 'MOMO-2'").contains("payout_is_paid_once")
+    ) == :payout_adds_up
+    expect broken_rule("update payout set reference = 'MOMO-2'") == :payout_is_paid_once
   })
 }
 
@@ -45,11 +63,11 @@ test "a payout can't hold a fare above its max_fare" {
     (ama, survey) = (new_person("Ama"), morning_survey("ABC"))
     _ = (ama.rides(survey, "AB"), ama.submits(Ride { ..take_ride(survey, "BC"), fare: 4.51 }))
     _ = new_payout(ama, max_fare: 4.50)
-    expect refusal("""
+    expect broken_rule("""
       with gathered as (update repayment set payout_id = 1 where trip_id = 2)
       update payout set total = 9.01
       """)
-      .contains("no_fare_above_max")
+      == :no_fare_above_max
   })
 }
 
@@ -76,17 +94,19 @@ test "an accepted trip, its repayment, its survey and its route stay as they are
       "update trip set submitted_at = boarded_at where id = 2",
     ]
 
-    for change in changes { expect refusal(change).contains("only_a_fare_is_corrected") }
+    for change in changes {
+      expect broken_rule(change) == :only_a_fare_is_corrected_or_made_due
+    }
 
     expect refusal("update trip set fare = 9 where id = 2") == "it was accepted"
-    expect refusal("delete from trip where id = 2").contains("trip_is_kept")
-    expect refusal("""
+    expect broken_rule("delete from trip where id = 2") == :trip_is_kept_unless_withdrawn
+    expect broken_rule("""
       with removed as (delete from repayment returning trip_id, volunteer_id, amount)
       insert into repayment select * from removed
       """)
-      .contains("repayment_is_kept")
-    expect refusal("update survey set band = 'night' where id = 2").contains("survey_is_final")
-    expect refusal("update route set outbound = inbound").contains("route_is_final")
+      == :repayment_is_kept
+    expect broken_rule("update survey set band = 'night' where id = 2") == :survey_is_final
+    expect broken_rule("update route set outbound = inbound") == :route_is_final_in_each_version
   })
 }
 
@@ -111,14 +131,14 @@ test "a trip is only removed if it has no repayment and has never been a witness
 
     for trip_id in 1..=3 { expect refusal(removal(trip_id)).contains("_fkey") }
     for trip_id in 2..=3 {
-      expect refusal(removal(trip_id, removes_witnesses: true)).contains("witness_is_kept")
+      expect broken_rule(removal(trip_id, removes_witnesses: true)) == :witness_is_kept
     }
 
-    expect refusal("""
+    expect broken_rule("""
       with removed as (delete from trip where id = 4 returning *)
       insert into withdrawn_trip select id, volunteer_id, submitted_at - interval '1 day' from removed
       """)
-      .contains("trip_is_kept_unless_withdrawn")
+      == :trip_is_kept_unless_withdrawn
     expect refusal(removal(4)) == "it was accepted"
   })
 }
@@ -136,7 +156,10 @@ test "a trip's witnesses are exactly the legs that it was credited with" {
       "delete from witness",
     ]
 
-    for change in changes { expect refusal(change).contains("witnessed_as_credited") }
+    for change in changes {
+      expect broken_rule(change) == :witnessed_as_credited_in_its_version
+    }
+
     expect refusal("update trip set credited_legs = array[1, 2]").contains("trip_check")
   })
 }
@@ -156,21 +179,21 @@ test "a version of a route is kept as it was, and so is each reference to it" {
     (ama, survey) = (new_person("Ama"), morning_survey("ABC"))
     _ = (ama.rides(survey, "AB"), ama.gets_assigned(survey, "B", "C"))
 
-    expect refusal("update route set version = 2").contains("route_is_final")
-    expect refusal(new_version("AXC", kept: "AXC")).contains("route_is_final")
+    expect broken_rule("update route set version = 2") == :route_is_final_in_each_version
+    expect broken_rule(new_version("AXC", kept: "AXC")) == :route_is_final_in_each_version
     expect refusal(new_version("AXC", kept: "ABC")) == "it was accepted"
-    expect refusal("update past_route set outbound = inbound").contains("past_route_is_final")
-    expect refusal("delete from past_route").contains("past_route_is_kept")
-    expect refusal("update trip set route_version = 2").contains("trip_version_is_final")
-    expect refusal("update assignment set route_version = 2")
-      .contains("assignment_version_is_final")
-    expect refusal("update witness set route_version = 2").contains("witnessed_as_credited")
+    expect broken_rule("update past_route set outbound = inbound") == :past_route_is_final
+    expect broken_rule("delete from past_route") == :past_route_is_kept
+    expect broken_rule("update trip set route_version = 2") == :trip_version_is_final
+    expect broken_rule("update assignment set route_version = 2") == :assignment_version_is_final
+    expect broken_rule("update witness set route_version = 2")
+      == :witnessed_as_credited_in_its_version
 
     // These leave the version out, as an older build would.
-    expect refusal(unpaid_trip(ama.id, 1, take_ride(survey, "").boarded_at))
-      .contains("is_of_latest_version")
-    expect refusal("insert into assignment values (default, 1, 1, 0, 1, 'A', 'B')")
-      .contains("is_of_latest_version")
+    expect broken_rule(unpaid_trip(ama.id, 1, take_ride(survey, "").boarded_at))
+      == :is_of_latest_version
+    expect broken_rule("insert into assignment values (default, 1, 1, 0, 1, 'A', 'B')")
+      == :is_of_latest_version
   })
 }
 
@@ -179,19 +202,19 @@ test "a trip's stretches go by the version of its rider's pending assignment" {
     (ama, survey) = (new_person("Ama"), morning_survey("ABC"))
     _ = (ama.gets_assigned(survey, "A", "B"), refusal(new_version("BCD", kept: "ABC")))
     ride = take_ride(survey, "BCD")
-    expect refusal("""
+    expect broken_rule("""
       insert into trip (volunteer_id, survey_id, boarded_at, alighted_at, fare, stops,
         route_version, stretch_version, reported_legs, credited_legs, verdict)
       values ({ama.id}, 1, {ride.boarded_at}, {ride.alighted_at}, 1, array['A', 'B'], 2, 2,
         array[]::bigint[], array[]::bigint[], 'not_needed')
       """)
-      .contains("stretches_are_as_assigned")
+      == :stretches_are_as_assigned
 
     // It reports leg 0 of the new version, which isn't the leg 0 that she was assigned.
     expect ama.submits(ride).text_at("verdict") == "needed"
     expect test_db.rows("select stretch_version, ridden_start, ridden_end from trip")
       == [[some("1"), some("1"), some("2")]]
-    expect refusal("update trip set stretch_version = 3").contains("stretch_version_is_final")
+    expect broken_rule("update trip set stretch_version = 3") == :stretch_version_is_final
   })
 }
 
@@ -202,8 +225,8 @@ test "a trip is needed later exactly if it wasn't needed, and a later version ma
     _ = (ama.rides(survey, "AX"), ama.rides(survey, "AX"))
     scene.draft("AXC").corrects(survey)
 
-    expect refusal("update trip set verdict = 'needed' where id = 1")
-      .contains("only_a_fare_is_corrected")
+    expect broken_rule("update trip set verdict = 'needed' where id = 1")
+      == :only_a_fare_is_corrected_or_made_due
     changes: List<sql.Statement> = [
       "insert into witness values (1, 1, {ama.id}, 2, 2)",
       "delete from witness",
@@ -213,7 +236,7 @@ test "a trip is needed later exactly if it wasn't needed, and a later version ma
         """,
     ]
 
-    for change in changes { expect refusal(change).contains("needed_later_as_witnessed") }
+    for change in changes { expect broken_rule(change) == :needed_later_as_witnessed }
   })
 }
 
@@ -239,7 +262,7 @@ test "the server and the database put a trip in the same band, at both ends of e
       for boarded_at in [start, start + 1h - 1us] {
         trip = ama.submits(Ride { ..ride, boarded_at, alighted_at: boarded_at + 1us })
         next_band = trip.int_at("survey_id") % 4 + 1
-        expect refusal(unpaid_trip(kofi.id, next_band, boarded_at)).contains("trip_is_in_its_band")
+        expect broken_rule(unpaid_trip(kofi.id, next_band, boarded_at)) == :trip_is_in_its_band
       }
     }
   })
@@ -275,11 +298,11 @@ test "a trip that meets a pending assignment can't be saved as if it hadn't" {
     // It goes around a leg, or it lists one and comes from a build that doesn't save what's
     // covered.
     for (covered, reported) in [(some((0, 2)), [0]), (some((2, 4)), [3]), (none, [2])] {
-      expect refusal(bare_trip(ama.id, made_at, covered, reported))
-        .contains("met_assignment_is_used")
+      expect broken_rule(bare_trip(ama.id, made_at, covered, reported))
+        == :met_assignment_is_used_in_its_version
     }
 
-    expect refusal(bare_trip(ama.id, made_at, (0, 1), [1])).contains("covers_what_it_reports")
+    expect broken_rule(bare_trip(ama.id, made_at, (0, 1), [1])) == :covers_what_it_reports
     for unmet in [
       bare_trip(ama.id, made_at - 1us, (1, 3), [1, 2]),
       bare_trip(ama.id, made_at + 1s, (0, 1), [0]),
@@ -302,7 +325,7 @@ test "once the spare ride is used, a trip still has to strike off each leg that 
       bare_trip(ama.id, made_at, (2, 3), [], ridden: (2, 3)),
       bare_trip(ama.id, made_at, none, [2]),
     ] {
-      expect refusal(met).contains("met_assignment_is_used")
+      expect broken_rule(met) == :met_assignment_is_used_in_its_version
     }
 
     for unmet in [
@@ -359,21 +382,21 @@ test "a promise isn't changed, taken back, or used up by a ride that didn't meet
       "update assignment set assigned_at = assigned_at + interval '1 hour'",
     ]
 
-    for change in changes { expect refusal(change).contains("promise_is_final") }
-    expect refusal("delete from assignment").contains("assignment_is_kept")
+    for change in changes { expect broken_rule(change) == :promise_is_final }
+    expect broken_rule("delete from assignment") == :assignment_is_kept
     for (ended_at, ridden) in [(made_at - 1us, (1, 3)), (made_at, (0, 1)), (made_at, (3, 4))] {
       for (effect, rule) in [
-        (Effect { finishes: true }, "ridden_assignment_was_met"),
-        (Effect { strikes: [1] }, "struck_leg_was_ridden"),
-        (Effect { strikes: [ridden.0] }, "struck_leg_was_ridden"),
-        (Effect { is_spare: true }, "spare_ride_was_met"),
+        (Effect { finishes: true }, Rule.ridden_assignment_was_met),
+        (Effect { strikes: [1] }, Rule.struck_leg_was_ridden),
+        (Effect { strikes: [ridden.0] }, Rule.struck_leg_was_ridden),
+        (Effect { is_spare: true }, Rule.spare_ride_was_met),
       ] {
-        expect refusal(repaid_trip(ended_at, ridden, effect)).contains(rule)
+        expect broken_rule(repaid_trip(ended_at, ridden, effect)) == rule
       }
     }
 
     whole = Effect { strikes: [1, 2], finishes: true }
-    expect refusal(repaid_trip(made_at, (1, 4), whole, "needed")).contains("assigned_as_judged")
+    expect broken_rule(repaid_trip(made_at, (1, 4), whole, "needed")) == :assigned_as_judged
     expect refusal(repaid_trip(made_at, (1, 4), whole)) == "it was accepted"
   })
 }
@@ -386,24 +409,25 @@ test "an assignment lasts while a leg is left, and repays one ride for each, and
     _ = (ama.rides(survey, "BC"), ama.rides(survey, "CX"))
 
     for (ridden, effect, rule) in [
-      ((2, 3), Effect { strikes: [2], finishes: true }, "ridden_when_no_leg_is_left"),
-      ((1, 2), Effect { strikes: [1] }, "struck_leg_pkey"),
-      ((1, 2), Effect { is_spare: true }, "assigned_as_judged"),
-      ((1, 2), Effect {}, "assigned_as_judged"),
+      ((2, 3), Effect { strikes: [2], finishes: true }, Rule.ridden_when_no_leg_is_left),
+      ((1, 2), Effect { is_spare: true }, Rule.assigned_as_judged),
+      ((1, 2), Effect {}, Rule.assigned_as_judged),
     ] {
-      expect refusal(repaid_trip(made_at, ridden, effect)).contains(rule)
+      expect broken_rule(repaid_trip(made_at, ridden, effect)) == rule
     }
 
-    expect refusal("update struck_leg set leg = 2").contains("struck_leg_is_final")
-    expect refusal("""
+    again = repaid_trip(made_at, (1, 2), Effect { strikes: [1] })
+    expect refusal(again).contains("struck_leg_pkey")
+    expect broken_rule("update struck_leg set leg = 2") == :struck_leg_is_final
+    expect broken_rule("""
       with removed as (delete from struck_leg returning *)
       insert into struck_leg select * from removed
       """)
-      .contains("struck_leg_is_kept")
+      == :struck_leg_is_kept
 
     _ = ama.withdraws(1)
-    expect refusal(repaid_trip(made_at, (2, 3), Effect { strikes: [2] }))
-      .contains("struck_leg_was_ridden")
+    expect broken_rule(repaid_trip(made_at, (2, 3), Effect { strikes: [2] }))
+      == :struck_leg_was_ridden
   })
 }
 
@@ -415,20 +439,20 @@ test "a late trip is an assigned ride from the 30 minutes after its band, and is
 
     // These trips end a microsecond after they begin.
     for boarded_at in [ten - 1us, ten + 30m, ten + 5h, ten + 19h] {
-      expect refusal(repaid_trip(boarded_at + 1us, (0, 1), first, is_late: true))
-        .contains("trip_is_in_its_band")
+      expect broken_rule(repaid_trip(boarded_at + 1us, (0, 1), first, is_late: true))
+        == :trip_is_in_its_band
     }
 
-    expect refusal(repaid_trip(ten + 1us, (0, 1), first)).contains("trip_is_in_its_band")
-    expect refusal(repaid_trip(ten + 1us, (0, 1), Effect {}, "needed", is_late: true))
-      .contains("late_trip_is_assigned")
+    expect broken_rule(repaid_trip(ten + 1us, (0, 1), first)) == :trip_is_in_its_band
+    expect broken_rule(repaid_trip(ten + 1us, (0, 1), Effect {}, "needed", is_late: true))
+      == :late_trip_is_assigned
     expect refusal(repaid_trip(ten + 1us, (0, 1), first, is_late: true)) == "it was accepted"
     expect refusal(repaid_trip(ten + 30m, (1, 2), Effect { strikes: [1] }, is_late: true))
       == "it was accepted"
 
-    expect refusal("update trip set is_late = false").contains("lateness_is_final")
-    expect refusal("insert into witness select 1, 0, volunteer_id, id, 2 from trip limit 1")
-      .contains("late_trip_is_no_witness")
+    expect broken_rule("update trip set is_late = false") == :lateness_is_final
+    expect broken_rule("insert into witness select 1, 0, volunteer_id, id, 2 from trip limit 1")
+      == :late_trip_is_no_witness
   })
 }
 
@@ -436,8 +460,8 @@ test "the server saves the stretch that a trip covered, and that doesn't change"
   with_server(() => {
     _ = new_person("Ama").rides(morning_survey("ABCDE"), "XCD")
     expect test_db.rows("select covered_start, covered_end from trip") == [[some("1"), some("3")]]
-    expect refusal("update trip set covered_start = 0").contains("covered_stretch_is_final")
-    expect refusal("update trip set covered_end = null").contains("covered_stretch_is_final")
+    expect broken_rule("update trip set covered_start = 0") == :covered_stretch_is_final
+    expect broken_rule("update trip set covered_end = null") == :covered_stretch_is_final
   })
 }
 
@@ -447,8 +471,8 @@ test "the server saves the stretch that a trip rode, and that doesn't change" {
     _ = (ama.rides(survey, "XCD"), ama.rides(survey, "XCY"))
     expect test_db.rows("select ridden_start, ridden_end from trip order by id")
       == [[some("2"), some("3")], [none, none]]
-    expect refusal("update trip set ridden_start = 1").contains("ridden_stretch_is_final")
-    expect refusal("update trip set ridden_end = null").contains("ridden_stretch_is_final")
-    expect refusal("update trip set ridden_start = 0").contains("covers_what_it_rides")
+    expect broken_rule("update trip set ridden_start = 1") == :ridden_stretch_is_final
+    expect broken_rule("update trip set ridden_end = null") == :ridden_stretch_is_final
+    expect broken_rule("update trip set ridden_start = 0") == :covers_what_it_rides
   })
 }

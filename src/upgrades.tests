@@ -5,7 +5,7 @@ import server/db { Schema }
 import server/scenarios
 import server/test_db
 import ./database { Migrations }
-import ./direct_sql { refusal }
+import ./direct_sql { broken_rule }
 import ./main
 import ./scene { admin, new_payout, order_survey, progress, sign_in }
 
@@ -43,7 +43,7 @@ test "the first release's trips keep the later rules, and their fares can still 
     expect ama.client.get("/trips/1").json_at("is_late") == "false"
     expect ama.corrects_fare(1, 5).status() == 200
     expect new_payout(ama).json_at("total") == "5.00"
-    expect refusal("update trip set covered_start = 0").contains("covered_stretch_is_final")
+    expect broken_rule("update trip set covered_start = 0") == :covered_stretch_is_final
   })
 }
 
@@ -95,7 +95,7 @@ test "a token that an earlier release stored for the admin is ended, and no othe
 
   with_upgrade([tokens], () => {
     expect test_db.rows("select name from account where token_hash is not null") == [[some("Ama")]]
-    expect refusal("update account set token_hash = 'third' where id = 1")
-      .contains("admin_has_no_stored_token")
+    expect broken_rule("update account set token_hash = 'third' where id = 1")
+      == :admin_has_no_stored_token
   })
 }
