@@ -16,7 +16,7 @@
 ## Other rules
 
 ### Routes and corrections
-- Stops' names are compared without regard to case or extra spaces. Any other difference makes it another stop, so "Lapaz" isn't "La Paz" unless the route gives it as a spelling.
+- Stops' names are compared without regard to case or extra spaces. Any other difference makes it another stop, so "Lapaz" isn't "La Paz" unless the route gives it as a spelling. Nor is "St. John’s", with a phone's curly apostrophe, the same as "St. John's".
 - A spelling holds even in a direction that doesn't list its stop, and reports there use the name that the other list gives the stop. A route shows its spellings as they were sent.
 - A route or a trip that names a stop twice, by one spelling or two, is refused, even if the trip was assigned. So a rider whose bus doubles back has to leave stops out, and a circular route can't end at its first stop. The one exception is a promised ride that names two stops which a correction has made one. It's accepted if it's judged `assigned`, and fits the assignment's own stops with no repeat.
 - A correction's `inbound` or `spellings` that's null counts as left out. Whether the old `inbound` was the reverse of `outbound` goes by their stops' names, and not by whether it was sent.
@@ -30,8 +30,9 @@
 
 ### Assignments
 - A stretch may be assigned if an order is open, and at least one of its legs is unconfirmed and hasn't been reported by that volunteer.
-- A volunteer has at most one pending assignment in a survey. It doesn't expire, it outlasts its order, and only they can give it up.
+- A volunteer has at most one pending assignment in a survey. It doesn't expire, it outlasts its order, and only they can give it up. It repays a trip that rides its legs even if that reports none, and at any fare.
 - A rider's first ride over a leg is the first that they *send* while the assignment is pending. A ride that's only sent after they withdraw is judged as if unassigned.
+- A rider who changes bus off the route may be left with a fare. If they're assigned A to B, then A, X is the spare ride, X, B is `not_needed`, and the assignment stays pending.
 - A trip that runs against its assignment's stops, and boards or alights off them, covers the next leg at the end where it did so. On A, B, C, D, the trip C, B, X covers A to B, as X, B, C does.
 - There's grace for an assignment that was made after its band ended, so long as that was by the time the ride ended. A rider who's assigned a morning survey at 10:05, and boards at 10:10, is late.
 
@@ -48,6 +49,8 @@
 
 ### Money
 - A trip that becomes `needed_later` stays so, and is repaid even if its orders have closed.
+- Whether a ride is repaid can depend on when it's sent. One that was taken while no order was open is `order_closed` if it's sent then, and may be `needed` if it's held back until another opens. Two `order_closed` trips still confirm their legs, so a later order for them repays neither rider.
+- A rider may raise or lower a fare until it's gathered, even after a coordinator has looked at it. Only a payout's `max_fare` guards against that.
 - A coordinator can't refuse or reduce a repayment, or take a payout apart. One transfer's reference may be recorded on several payouts.
 
 ### Callers and lists

@@ -75,9 +75,9 @@ An assignment keeps the stops that it was made with. A trip's stop is matched to
 
 Nothing can tell a renamed stop from a dropped one. So a correction is 409 `stop_assigned`, and changes nothing, if it would lose a stop at either end of a leg that's left on a pending assignment. That's a stop whose assigned name the route now reads as a stop in that direction, directly or by a spelling, and afterwards wouldn't. The `error` names one, and a correction's other refusals come first. To rename the stop, give its old name as a spelling. To drop it, send `"drops_stops": true`. **A dropped stop's rider must use its old name,** since a ride under any new one may not be repaid.
 
-Correcting a route with 5,000 trips of 200 stops, by 50 volunteers, takes 1 to 3 seconds, or up to 10 with the longest names. It takes about 30 if they hold a million hops, counting each once per volunteer, and the correction changes every stop. If new trips keep arriving, a correction has to start again a few times, and then other writes wait for it, for up to 15 seconds. One that takes longer than that needs a quiet moment.
+Correcting a route with 5,000 trips of 200 stops, by 50 volunteers, takes 1 to 3 seconds, or up to 10 with the longest names. It takes about 30 if they hold a million hops, counting each once per volunteer, and the correction changes every stop. If new trips keep arriving, a correction has to start again a few times, and then other writes wait for it, for up to 15 seconds. One that takes longer than that needs a quiet moment on every route, and may get 503.
 
-A list is `{items, next}`, with up to 100 items. Pass `next` as `?after=` for the rest, and `?limit=` for smaller pages. On trips, assignments, repayments and payouts, any parameter besides those and the list's filters is 400, and the `error` names it. A refusal is `{error}`, and has a `code`, such as `same_ride`, if it comes from one of the rules. To retry a write safely, send an `Idempotency-Key` header. `GET /healthz` needs no token.
+A list is `{items, next}`, with up to 100 items. Pass `next` as `?after=` for the rest, and `?limit=` for smaller pages. On trips, assignments, repayments and payouts, any parameter besides those and the list's filters is 400, and the `error` names it. A refusal is `{error}`, and has a `code`, such as `same_ride`, if it comes from one of the rules. To retry a write safely, send an `Idempotency-Key` header. A trip that's sent several times at once without one is answered rightly, but eight copies have taken 25 seconds. `GET /healthz` needs no token, and doesn't look at the database.
 
 A name has up to 100 characters, a route or a trip 200 stops, a route 400 spellings, and an order 200 surveys. A ride lasts up to 12 hours and costs up to 1,000 cedis, and a volunteer may submit 100 in a day. A volunteer may make 500 writes of any kind at once, counting retries and refusals, and gets another about every three minutes. Past that the reply is 429. Each copy of the server keeps its own count of those, until it restarts.
 
