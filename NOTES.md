@@ -17,30 +17,34 @@
 
 ### Routes and corrections
 - Stops' names are compared without regard to case or extra spaces. Any other difference makes it another stop, so "Lapaz" isn't "La Paz" unless the route gives it as a spelling. Nor is "St. John’s", with a phone's curly apostrophe, the same as "St. John's".
-- A spelling holds even in a direction that doesn't list its stop, and reports there use the name that the other list gives the stop. A route shows its spellings as they were sent.
+- A spelling's `stop` has to be on either direction's list, and its `name` on neither and given once. It holds in both directions, even one that doesn't list its stop. Reports show the stop's own name, from the other list if need be. A route shows its spellings as they were sent.
 - A route or a trip that names a stop twice, by one spelling or two, is refused, even if the trip was assigned. So a rider whose bus doubles back has to leave stops out, and a circular route can't end at its first stop. The one exception is a promised ride that names two stops which a correction has made one. It's accepted if it's judged `assigned`, and fits the assignment's own stops with no repeat.
-- A correction's `inbound` or `spellings` that's null counts as left out. Whether the old `inbound` was the reverse of `outbound` goes by their stops' names, and not by whether it was sent.
+- A correction's `inbound` or `spellings` that's null counts as left out, and spellings that it keeps are checked as if they were sent. Whether the old `inbound` was the reverse of `outbound` goes by their stops' names, and not by whether it was sent.
+- A correction loses an assigned stop if that's at either end of a leg that's left on a pending assignment, and the route now reads its assigned name as a stop in that direction, directly or by a spelling, but afterwards wouldn't. The `error` names one such stop, and a correction's other refusals come first.
 - A correction makes a new version even if nothing differs. To survey a route afresh, add it again.
-- A trip that's sent or taken back during a correction is judged wholly before it or wholly after.
+- A trip that's sent or taken back during a correction is judged wholly before it or wholly after. New trips can make the correction start again a few times, before they have to wait for it. One that changes every stop of a survey with a million hops takes about 30 seconds.
 
 ### Surveys
 - Orders that name the same route, direction and band share one survey, and its confirmed legs.
-- A leg's witnesses are the first two different volunteers to send a trip that lists it, as the latest version reads their stops. Every stored trip that isn't late counts, whatever its verdict, even one that was sent after its orders closed or that would now be refused.
-- Riders disagree at a stop if two of them, in one survey, name different stops just before it or just after it. That doesn't stop a leg from being confirmed.
+- A leg's witnesses are the first two different volunteers to send a trip that lists it, as the latest version reads their stops. Every stored trip that isn't late counts, whatever its verdict, even one that was sent after its orders closed or that would now be refused. A hop from a stop to itself is ignored.
+- Riders disagree at a stop if two of them, in one survey, name different stops just before it or just after it. That doesn't stop a leg from being confirmed. A place shows up to 20 `ways`: the expected one, if it was reported, and the most reported. `more_ways` counts the rest, which are all among the detours.
 
 ### Assignments
 - A stretch may be assigned if an order is open, and at least one of its legs is unconfirmed and hasn't been reported by that volunteer.
 - A volunteer has at most one pending assignment in a survey. It doesn't expire, it outlasts its order, and only they can give it up. It repays a trip that rides its legs even if that reports none, and at any fare.
-- A rider's first ride over a leg is the first that they *send* while the assignment is pending. A ride that's only sent after they withdraw is judged as if unassigned.
+- A rider's first ride over a leg is the first that they *send* while the assignment is pending. A ride that's only sent after they withdraw is judged as if unassigned, and the assignment keeps its `legs_left`. A `ridden` one has the `trip_id` that finished it.
+- A trip's stop is matched to an assignment's by that version's spellings, or failing that by the latest's, taking the earliest match. A trip that fits either version counts toward the assignment whichever way it runs. Credit always goes by the latest.
 - A rider who changes bus off the route may be left with a fare. If they're assigned A to B, then A, X is the spare ride, X, B is `not_needed`, and the assignment stays pending.
 - A trip that runs against its assignment's stops, and boards or alights off them, covers the next leg at the end where it did so. On A, B, C, D, the trip C, B, X covers A to B, as X, B, C does.
+- A late trip has `is_late`, its assignment's `survey_id` and the times that were sent, whether or not the later band was ordered or needed it.
 - There's grace for an assignment that was made after its band ended, so long as that was by the time the ride ended. A rider who's assigned a morning survey at 10:05, and boards at 10:10, is late.
 
 ### Trips
 - A trip may end up to five minutes ahead of the server's clock.
 - A trip is `not_ordered` if no order had named its survey by the time it ended.
+- An order was open during a ride if it was issued by the time the ride ended, and closed after the rider boarded.
 - While its rider has a pending assignment in the survey, a trip need only fit that one's stops or the latest, even if it ended before the assignment was made.
-- A trip that would be accepted is `same_ride` if it overlaps any of its rider's. One that would be refused for its stops, or as `not_ordered`, is only `same_ride` in three cases. In each, the rider has a stored trip on the same route and in the same direction:
+- A 429 comes before `same_ride`. A trip that would be accepted is `same_ride` if it overlaps any of its rider's. One that would be refused for its stops, or as `not_ordered`, is only `same_ride` in three cases. In each, the rider has a stored trip on the same route and in the same direction:
   - That trip has the same times, and the same stops apart from case and extra spaces.
   - That trip is late, this one overlaps it and began in the same band's grace, and their stops were typed exactly alike.
   - That trip is late, this one overlaps it and began in the same band's grace, and this one would be `not_ordered`, whatever its stops.
@@ -55,5 +59,6 @@
 
 ### Callers and lists
 - Coordinators are trusted with everything. One can issue a token for any account but the admin's, and act as that person.
-- A filter with an empty value, as in `?volunteer_id=`, counts as left out. Calls other than the lists of trips, assignments, repayments and payouts ignore a parameter that they don't have.
+- A volunteer's 500 writes include retries and refusals, and they get another about every three minutes. Each copy of the server keeps its own count, until it restarts.
+- A filter with an empty value, as in `?volunteer_id=`, counts as left out. A list that refuses a parameter names it in the `error`, and calls with no filters ignore one that they don't have.
 - Ids are counted across all volunteers, so their gaps show how many trips, assignments and payouts others have had, though not whose or for how much.
